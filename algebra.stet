@@ -2,6 +2,11 @@
 
 pub module
 
+import ./src/expr
 import ./src/fraction
+import ./src/limits
 
+pub type Expr = expr.Expr
 pub type Fraction = fraction.Fraction
+pub type Limits = limits.Limits
+pub type Problem = limits.Problem

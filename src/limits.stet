@@ -1,0 +1,37 @@
+// How much work a call may do, and the ways in which it can fail.
+
+import ./fraction { Fraction }
+
+// How many levels deep an expression's tree may be. This comes from the size of the stack.
+pub const max_nesting = 2_000
+
+pub data Limits {
+  // A power of a number is refused if it's sure to have more bits than this, since a text as short
+  // as 9^99999999999 would otherwise use up all memory.
+  max_power_bits: Size = 1_000_000,
+}
+
+pub type Problem = division_by_zero | no_value(Text) | power_too_large
+
+pub Problem is Shown {
+  fn text(self) -> Text {
+    match self {
+      :division_by_zero => "division by zero"
+      :no_value(name) => "no value was given for {name}"
+      :power_too_large => "a power of a number is larger than Limits.max_power_bits allows"
+    }
+  }
+}
+
+// Raises a number to any whole power, unless the result would be too large.
+pub fn Limits.power(self, base: Fraction, exponent: Int) -> Fraction fails Problem {
+  factor = if exponent < 0 { Fraction(1).over(base) else fail :division_by_zero } else { base }
+  count = max(i128(exponent), -i128(exponent))
+  bits_each =
+    max(factor.numerator.magnitude.bit_length(), factor.denominator.magnitude.bit_length()) - 1
+
+  // The powers of 0, 1 and -1 repeat, so their exponents can be any size.
+  if bits_each == 0 and count > 2 { return factor.power(Size(2 - count % 2)) }
+  if count > 1 and count * bits_each >= @max_power_bits { fail :power_too_large }
+  factor.power(Size(count))
+}
