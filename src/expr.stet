@@ -1,5 +1,7 @@
 // Expressions as callers see them, and what they mean.
 
+part printing
+
 import ./fraction { Fraction }
 import ./limits { Limits, Problem, max_nesting }
 

@@ -26,3 +26,18 @@ test "a long sum is fine, and a tree that's too deep is refused" {
   expect long.evaluate(where_x_is(1)) == Fraction(5_001)
   expect deep.evaluate(where_x_is(1)) fails TooDeep {}
 }
+
+test "text has the parentheses that it needs" {
+  next = x().plus(whole(1))
+  expect "{x().times(x()).minus(next)}" == "x*x - (x + 1)"
+  expect "{next.over(whole(2).times(x()))}" == "(x + 1)/(2*x)"
+  expect "{x().over(:number(Fraction(1, 2)))}" == "x/(1/2)"
+  expect "{x().over(x().pow(-1))}" == "x/(1/x)"
+  expect "{whole(-2).pow(2).pow(-3)}" == "((-2)^2)^-3"
+  expect "{next.abs().pow(2).negated()}" == "-|x + 1|^2"
+}
+
+test "a name that could be misread is quoted" {
+  names = ["θ_1", "a+b", "2", "f'", ""].map(name => Expr.variable(name))
+  expect "{Expr.sum(names)}" == "θ_1 + 'a+b' + '2' + 'f''' + ''"
+}
