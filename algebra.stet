@@ -2,11 +2,16 @@
 
 pub module
 
+import scan
 import ./src/expr
 import ./src/fraction
 import ./src/limits
+import ./src/parser
 
 pub type Expr = expr.Expr
 pub type Fraction = fraction.Fraction
 pub type Limits = limits.Limits
 pub type Problem = limits.Problem
+
+// Reads an expression such as "(x^2 - 1)/(x - 1) + 0.5*|y|".
+pub fn parse(text: Str) -> Expr fails scan.ParseError | TooDeep { parser.parse(text) }

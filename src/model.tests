@@ -1,0 +1,31 @@
+// What an expression means, written as plainly as possible. The only code of the package's that it
+// calls is the proved arithmetic of fractions.
+
+import ./expr { Expr }
+import ./fraction { Fraction }
+
+// Returns none if the expression divides by zero.
+pub fn value(expression: Expr, point: Map<Text, Fraction>) -> Fraction? {
+  match expression {
+    :number(number) => number
+    :variable(name) => point.get(name) else panic("the point has every variable")
+    :sum(terms) => {
+      var total = Fraction(0)
+      for term in terms { total = total.plus(try value(term, point)) }
+      total
+    }
+    :product(factors) => {
+      var total = Fraction(1)
+      for factor in factors { total = total.times(try value(factor, point)) }
+      total
+    }
+    :negation(inner) => Fraction(0).minus(try value(inner, point))
+    :power(base, exponent) => {
+      factor = try value(base, point)
+      var total = Fraction(1)
+      for _ in 0..exponent.abs() { total = total.times(factor) }
+      if exponent < 0 { Fraction(1).over(total) } else { total }
+    }
+    :absolute(inner) => (try value(inner, point)).abs()
+  }
+}

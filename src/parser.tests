@@ -1,0 +1,59 @@
+import random
+import ./limits { Problem }
+import ./model
+import ./samples
+
+fn value_of(text: Str) -> Text { "{parse(text).evaluate(Map())}" }
+
+test "operators bind as they do on paper" {
+  expect value_of("1 + 2*3^2") == "19"
+  expect value_of("1 - 2 - 3") == "-4"
+  expect value_of("1/2/3*5") == "5/6"
+  expect value_of("-2^2") == "-4"
+  expect value_of("2*-3 - -1 + +1") == "-4"
+  expect value_of("2^-1 + 2^( -2 )") == "3/4"
+}
+
+test "absolute values nest" {
+  expect value_of("||1 - 3| - |-7||*|2|") == "10"
+  expect parse("abs(x)") == parse("|x|")
+  expect parse("abs") == :variable("abs")
+}
+
+test "numbers are exact, however long" {
+  expect value_of("0.1 + .2") == "3/10"
+  expect value_of("9".repeat(6_000)) == "9".repeat(6_000)
+}
+
+test "text that isn't an expression is refused" {
+  text = each("", "x +", "2x", "1e3", "(x", "|x", "'x", ".", "sin(x)", "x²", "a−b")
+  expect parse(text) fails ParseError { .. }
+}
+
+test "an exponent is one whole number" {
+  text = each("x^y", "x^0.5", "x^(1/2)", "x^2^3", "x^9223372036854775808")
+  expect parse(text) fails ParseError { .. }
+}
+
+expect parse("x +\n  * y") fails ParseError { line: 2, column: 3, .. }
+
+test "text that's nested too deeply is refused" {
+  expect parse(each("(", "-", "|").repeat(100_000)) fails TooDeep {}
+}
+
+test "any name reads back" (name: Text) { expect parse("{Expr.variable(name)}") == :variable(name) }
+
+test "no text causes a panic" (text: Text) {
+  _ = parse(text) catch _ { return }
+}
+
+test "printed text reads back, and has the model's value" (seed: Int) {
+  var rng = random.new(seed)
+  original = samples.expression(edit rng, 8)
+  point = samples.point(edit rng)
+  reread = parse("{original}")
+  match model.value(original, point) {
+    some(value) => expect reread.evaluate(point) == value
+    none => expect reread.evaluate(point) fails Problem.division_by_zero
+  }
+}

@@ -1,0 +1,51 @@
+// Random inputs for the tests. They have few variables and small numbers, and repeat their own
+// parts, so that terms gather, factors cancel and divisors are often zero.
+
+import random { Rng }
+import ./expr { Expr }
+import ./fraction { Fraction }
+
+const names: List<Text> = ["x", "y", "z"]
+
+pub fn number(edit rng: Rng) -> Fraction {
+  Fraction(rng.below(7) - 3, if rng.chance(0.2) { 2 } else { 1 })
+}
+
+pub fn point(edit rng: Rng) -> Map<Text, Fraction> {
+  var values = Map<Text, Fraction>()
+  for name in names { values[name] = number(edit rng) }
+  values
+}
+
+// Each step makes a new part from the earlier ones.
+pub fn expression(edit rng: Rng, steps: Int) -> Expr {
+  var parts: List<Expr> = [leaf(edit rng)]
+  for _ in 0..steps {
+    a = if rng.chance(0.7) { parts[parts.size - 1] } else { operand(edit rng, parts) }
+    b = operand(edit rng, parts)
+    next: Expr = match rng.below(12) {
+      0 | 1 => :sum([a, b])
+      2 => a.minus(b)
+      3 => :sum([b, a, operand(edit rng, parts)])
+      4 | 5 => :product([a, b])
+      6 => a.over(b)
+      7 => b.over(a)
+      8 => a.pow(rng.below(6) - 2)
+      9 => a.pow(2).minus(b.pow(2))
+      10 => b.minus(a).negated()
+      else => a.abs()
+    }
+
+    parts.push(next)
+  }
+
+  parts[parts.size - 1]
+}
+
+fn operand(edit rng: Rng, parts: [Expr]) -> Expr {
+  if rng.chance(0.5) { leaf(edit rng) } else { parts[rng.below(parts.size)] }
+}
+
+fn leaf(edit rng: Rng) -> Expr {
+  if rng.chance(0.3) { :number(number(edit rng)) } else { :variable(names[rng.below(names.size)]) }
+}
