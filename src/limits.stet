@@ -11,7 +11,7 @@ pub data Limits {
   max_power_bits: Size = 1_000_000,
 }
 
-pub type Problem = division_by_zero | no_value(Text) | power_too_large
+pub type Problem = division_by_zero | no_value(Text) | power_too_large | exponent_too_large
 
 pub Problem is Shown {
   fn text(self) -> Text {
@@ -19,6 +19,7 @@ pub Problem is Shown {
       :division_by_zero => "division by zero"
       :no_value(name) => "no value was given for {name}"
       :power_too_large => "a power of a number is larger than Limits.max_power_bits allows"
+      :exponent_too_large => "an exponent doesn't fit in 64 bits"
     }
   }
 }
@@ -34,4 +35,16 @@ pub fn Limits.power(self, base: Fraction, exponent: Int) -> Fraction fails Probl
   if bits_each == 0 and count > 2 { return factor.power(Size(2 - count % 2)) }
   if count > 1 and count * bits_each >= @max_power_bits { fail :power_too_large }
   factor.power(Size(count))
+}
+
+// Any Int that can be negated.
+pub type Exponent = Int where it > Int.min_value()
+
+// Exponents are added and multiplied in an i128, and then have to fit again.
+pub fn to_exponent(wide: i128) -> Exponent fails Problem {
+  claim fails == (wide > Int.max_value() or -wide > Int.max_value())
+  claim if succeeds { result == wide }
+
+  if not (Int.min_value() < wide <= Int.max_value()) { fail :exponent_too_large }
+  Int(wide)
 }

@@ -1,0 +1,108 @@
+// The form that the simplifier works in: a sum of terms, each a number times some powers.
+//
+// Terms and factors are always sorted and merged, so the order in which they were written leaves
+// no trace. A sum is a list of terms, and the empty list is 0.
+
+part order, rendering
+
+import ./fraction { Fraction }
+import ./limits { Exponent, Limits, Problem, to_exponent }
+
+// A group is a sum in parentheses. It's shared, since expanding a product copies it many times.
+pub type Base = variable(Text) | group(Frozen<List<Term>>)
+
+// A power of the base, or of its absolute value.
+pub data Factor { base: Base, is_absolute: Bool = false, exponent: Exponent = 1 }
+
+pub data Term { coefficient: Fraction = Fraction(1), factors: List<Factor> = [] }
+
+pub fn Term.of(take base: Base) -> Term { Term { factors: [Factor { base }] } }
+
+pub fn Term.is_one(self) -> Bool { @coefficient.is_one() and @factors.is_empty() }
+
+pub fn Term.scaled(self, scale: Fraction) -> Term {
+  Term { coefficient: @coefficient.times(scale), factors: @factors }
+}
+
+// Adds terms up. A multiple of a group, such as 2*(x + 1), loses its parentheses.
+pub fn gather(take terms: List<Term>) -> List<Term> {
+  var flat = List<Term>()
+  for term in take terms {
+    if term.factors is [Factor { base: :group(inner), is_absolute: false, exponent: 1 }] {
+      flat.append(inner.map(part => part.scaled(term.coefficient)))
+    } else {
+      flat.push(term)
+    }
+  }
+
+  add_like_terms(flat)
+}
+
+// Sorts terms, adds those that have the same factors, and drops any that come to 0.
+pub fn add_like_terms(take terms: List<Term>) -> List<Term> {
+  terms.sort_with((a, b) => compare_factors(a.factors, b.factors) < 0)
+  var sum = List<Term>()
+  for term in take terms {
+    if edit sum.last() is some(last) and last.factors == term.factors {
+      last.coefficient = last.coefficient.plus(term.coefficient)
+    } else {
+      sum.push(term)
+    }
+  }
+
+  sum.retain(term => not term.coefficient.is_zero())
+  sum
+}
+
+// Multiplies terms. This turns x/x into 1, so the caller has to have noted its divisors.
+pub fn multiply(terms: [Term]) -> Term fails Problem {
+  var coefficient = Fraction(1)
+  for term in terms { coefficient = coefficient.times(term.coefficient) }
+  if coefficient.is_zero() { return Term { coefficient } }
+
+  var unmerged = terms.flat_map(term => term.factors), factors = List<Factor>()
+  unmerged.sort_with((a, b) => compare_bases(a.base, b.base) < 0)
+  for powers in unmerged.chunks_by(factor => factor.base) { factors.append(merge_powers(powers)) }
+  Term { coefficient, factors }
+}
+
+// Merges powers of one base b. Since |b|^2 is b^2, all that matters is the total exponent, and
+// whether an odd number of the b's are absolute.
+fn merge_powers(powers: [Factor]) -> List<Factor> {
+  base = powers[0].base
+  total = to_exponent(powers.sum(power => i128(power.exponent)))
+  is_absolute = powers.count(power => power.is_absolute and power.exponent % 2 != 0) % 2 == 1
+  if not is_absolute and total == 0 { return [] }
+  if not is_absolute or total % 2 != 0 { return [Factor { base, is_absolute, exponent: total }] }
+
+  // What's left takes two factors to write, as b*|b|, b/|b| and 1/(b*|b|) do.
+  exponent = if total > 0 { 1 } else { -1 }
+  [Factor { base, exponent: total - exponent }, Factor { base, is_absolute, exponent }]
+}
+
+pub fn Term.power(self, exponent: Int, limits: Limits) -> Term fails Problem {
+  if exponent == 1 { return self }
+  coefficient = limits.power(@coefficient, exponent)
+  factors = @factors.map(factor => Factor {
+    ..factor,
+    exponent: to_exponent(i128(factor.exponent) * exponent),
+  })
+
+  multiply([Term { coefficient, factors }])
+}
+
+// The measure of clutter. It counts each use of a variable, and each number that stands alone or
+// is a whole numerator. Other coefficients and exponents are free, so 3*x^2 + 1/y has length 3.
+pub fn length(sum: [Term]) -> Int { sum.sum(term => term.length()) }
+
+pub fn Term.length(self) -> Int {
+  lone_number = if @factors.any(factor => factor.exponent > 0) { 0 } else { 1 }
+  lone_number + @factors.sum(factor => factor.base.length())
+}
+
+pub fn Base.length(self) -> Int {
+  match self {
+    :variable(_) => 1
+    :group(terms) => length(terms)
+  }
+}

@@ -1,0 +1,51 @@
+// The one order in which factors and terms are kept. Each function returns a negative number if
+// `a` goes first, a positive one if `b` does, and 0 only if they're the same.
+
+part of form
+
+// Variables go by name, and before groups.
+pub fn compare_bases(a: Base, b: Base) -> Int {
+  match (a, b) {
+    (:variable(x), :variable(y)) => compare(x[..], y[..])
+    (:variable(_), :group(_)) => -1
+    (:group(_), :variable(_)) => 1
+    (:group(x), :group(y)) => compare_sums(x, y)
+  }
+}
+
+// Compares what two factors are powers of, where b goes before |b|.
+pub fn compare_unknowns(a: Factor, b: Factor) -> Int {
+  by_base = compare_bases(a.base, b.base)
+  if by_base != 0 { by_base } else { compare(a.is_absolute, b.is_absolute) }
+}
+
+// Higher powers of earlier variables go first, as in x^2 + x*y + x + y + 1. This is lexicographic
+// order, which the division of polynomials relies on.
+fn compare_factors(a: [Factor], b: [Factor]) -> Int {
+  for at, left in a {
+    right = b.get(at) else return -1
+    by_unknown = compare_unknowns(left, right)
+    if by_unknown != 0 { return by_unknown }
+    if left.exponent != right.exponent { return compare(right.exponent, left.exponent) }
+  }
+
+  compare(b.size, a.size)
+}
+
+fn compare_sums(a: [Term], b: [Term]) -> Int {
+  if a.size != b.size { return compare(a.size, b.size) }
+  for at, left in a {
+    right = b[at]
+    by_factors = compare_factors(left.factors, right.factors)
+    if by_factors != 0 { return by_factors }
+    if left.coefficient != right.coefficient {
+      return if left.coefficient.minus(right.coefficient).is_negative() { -1 } else { 1 }
+    }
+  }
+
+  0
+}
+
+fn compare<T: Ordered>(a: T, b: T) -> Int {
+  if a < b { -1 } else if a == b { 0 } else { 1 }
+}
