@@ -1,5 +1,6 @@
-// Reads expressions from text.
+// Reads expressions and facts from text.
 //
+//     fact    = sum relation sum
 //     sum     = product { ("+" | "-") product }
 //     product = factor { ("*" | "/") factor }
 //     factor  = ("+" | "-") factor | atom [ "^" exponent ]
@@ -8,6 +9,7 @@
 import big { Integer }
 import scan { ParseError, Scanner }
 import ./expr { Expr }
+import ./fact { Fact, Relation }
 import ./fraction { Fraction }
 import ./limits { max_nesting }
 
@@ -18,6 +20,23 @@ pub fn parse(text: Str) -> Expr fails ParseError | TooDeep {
   expression = parse_sum(edit input)
   input.expect_end()
   expression
+}
+
+pub fn parse_fact(text: Str) -> Fact fails ParseError | TooDeep {
+  var input = scan.new(text)
+  left = parse_sum(edit input)
+  relation = parse_relation(edit input)
+  right = parse_sum(edit input)
+  input.expect_end()
+  Fact { left, relation, right }
+}
+
+fn parse_relation(edit input: Scanner) -> Relation {
+  for relation in Relation.all {
+    if input.eat_token(relation.symbol) { return relation }
+  }
+
+  fail input.error("expected <, <=, >, >=, == or !=")
 }
 
 fn parse_sum(edit input: Scanner) -> Expr {

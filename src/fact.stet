@@ -1,0 +1,60 @@
+// Comparisons, which serve both as a caller's facts and as the conditions that come back.
+
+import ./expr { Expr }
+import ./fraction { Fraction }
+import ./limits { Limits, Problem }
+import ./signs { Signs }
+
+// The parser tries these in order, so <= has to come before <.
+pub table Relation | symbol: Str {
+  at_most          | "<="
+  at_least         | ">="
+  less             | "<"
+  greater          | ">"
+  equal            | "=="
+  unequal          | "!="
+}
+
+// What a relation says of the left side minus the right.
+pub table signs_of_difference(relation: Relation) -> Signs {
+  :at_most  => Signs { negative: true, zero: true }
+  :at_least => Signs { zero: true, positive: true }
+  :less     => Signs { negative: true }
+  :greater  => Signs { positive: true }
+  :equal    => Signs { zero: true }
+  :unequal  => Signs { negative: true, positive: true }
+}
+
+pub fn Relation.holds(self, left: Fraction, right: Fraction) -> Bool {
+  spec a = left.top() * right.bottom()
+  spec b = right.top() * left.bottom()
+
+  claim result == match self {
+    :at_most => a <= b
+    :at_least => a >= b
+    :less => a < b
+    :greater => a > b
+    :equal => a == b
+    :unequal => a != b
+  }
+
+  not Signs.of(left.minus(right)).intersection(signs_of_difference(self)).is_impossible()
+}
+
+// `Fact { left: x, relation: :greater }` says that x is positive.
+pub data Fact { left: Expr, relation: Relation, right: Expr = :number(Fraction(0)) }
+
+pub Fact is Shown {
+  fn text(self) -> Text { "{@left} {@relation.symbol} {@right}" }
+}
+
+// A fact doesn't hold where either side divides by zero.
+pub fn Fact.holds(self, values: Map<Text, Fraction>, limits: Limits = Limits {}) -> Bool
+    fails Problem | TooDeep {
+  @relation.holds(
+    @left.evaluate(values, limits),
+    @right.evaluate(values, limits),
+  ) catch :division_by_zero {
+    false
+  }
+}
