@@ -6,18 +6,27 @@ import scan
 import ./src/expr
 import ./src/fact
 import ./src/fraction
-import ./src/limits
+import ./src/limits as bounds
 import ./src/parser
+import ./src/simplifier
 
 pub type Expr = expr.Expr
 pub type Fact = fact.Fact
 pub type Relation = fact.Relation
 pub type Fraction = fraction.Fraction
-pub type Limits = limits.Limits
-pub type Problem = limits.Problem
+pub type Limits = bounds.Limits
+pub type Problem = bounds.Problem
+pub type Simplified = simplifier.Simplified
 
 // Reads an expression such as "(x^2 - 1)/(x - 1) + 0.5*|y|".
 pub fn parse(text: Str) -> Expr fails scan.ParseError | TooDeep { parser.parse(text) }
 
 // Reads a comparison such as "x > 0" or "a != b".
 pub fn parse_fact(text: Str) -> Fact fails scan.ParseError | TooDeep { parser.parse_fact(text) }
+
+// Returns a tidy expression that has the original's value wherever the facts and the returned
+// conditions hold. It fails with `:division_by_zero` if it finds a divisor that's always zero.
+pub fn simplify(expression: Expr, limits: Limits = Limits {}) -> Simplified
+    fails Problem | TooDeep {
+  simplifier.simplify(expression, limits)
+}

@@ -54,7 +54,7 @@ pub fn Fact.holds(self, values: Map<Text, Fraction>, limits: Limits = Limits {})
   @relation.holds(
     @left.evaluate(values, limits),
     @right.evaluate(values, limits),
-  ) catch :division_by_zero {
+  ) catch Problem.division_by_zero {
     false
   }
 }

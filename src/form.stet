@@ -14,14 +14,29 @@ pub type Base = variable(Text) | group(Frozen<List<Term>>)
 // A power of the base, or of its absolute value.
 pub data Factor { base: Base, is_absolute: Bool = false, exponent: Exponent = 1 }
 
+// What this is a power of, such as x, |x| or (x + 1).
+pub fn Factor.unknown(self) -> Factor { Factor { ..self, exponent: 1 } }
+
 pub data Term { coefficient: Fraction = Fraction(1), factors: List<Factor> = [] }
 
 pub fn Term.of(take base: Base) -> Term { Term { factors: [Factor { base }] } }
 
 pub fn Term.is_one(self) -> Bool { @coefficient.is_one() and @factors.is_empty() }
 
+pub fn Term.numerator(self) -> List<Factor> { @factors.filter(factor => factor.exponent > 0) }
+pub fn Term.divisors(self) -> List<Factor> { @factors.filter(factor => factor.exponent < 0) }
+
 pub fn Term.scaled(self, scale: Fraction) -> Term {
   Term { coefficient: @coefficient.times(scale), factors: @factors }
+}
+
+pub fn Term.negated(self) -> Term {
+  Term { coefficient: @coefficient.negated(), factors: @factors }
+}
+
+pub fn Term.abs(self) -> Term fails Problem {
+  factors = @factors.map(factor => Factor { ..factor, is_absolute: true })
+  multiply([Term { coefficient: @coefficient.abs(), factors }])
 }
 
 // Adds terms up. A multiple of a group, such as 2*(x + 1), loses its parentheses.

@@ -9,6 +9,10 @@ pub data Limits {
   // A power of a number is refused if it's sure to have more bits than this, since a text as short
   // as 9^99999999999 would otherwise use up all memory.
   max_power_bits: Size = 1_000_000,
+
+  // Fractions inside a fraction or a product stay there if giving them a common denominator would
+  // add more names and numbers than this. Otherwise a continued fraction would grow exponentially.
+  max_growth: Size = 100,
 }
 
 pub type Problem = division_by_zero | no_value(Text) | power_too_large | exponent_too_large

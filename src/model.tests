@@ -2,6 +2,7 @@
 // calls is the proved arithmetic of fractions.
 
 import ./expr { Expr }
+import ./fact { Fact }
 import ./fraction { Fraction }
 
 // Returns none if the expression divides by zero.
@@ -27,5 +28,19 @@ pub fn value(expression: Expr, point: Map<Text, Fraction>) -> Fraction? {
       if exponent < 0 { Fraction(1).over(total) } else { total }
     }
     :absolute(inner) => (try value(inner, point)).abs()
+  }
+}
+
+pub fn holds(claimed: Fact, point: Map<Text, Fraction>) -> Bool {
+  left = value(claimed.left, point) else return false
+  right = value(claimed.right, point) else return false
+  sign = left.minus(right).numerator.sign()
+  match claimed.relation {
+    :less => sign < 0
+    :at_most => sign <= 0
+    :equal => sign == 0
+    :unequal => sign != 0
+    :at_least => sign >= 0
+    :greater => sign > 0
   }
 }

@@ -39,6 +39,7 @@ fn parse_relation(edit input: Scanner) -> Relation {
   fail input.error("expected <, <=, >, >=, == or !=")
 }
 
+// allow(deep-input): generated formulas nest deeply, and a test shows that this many levels fit.
 fn parse_sum(edit input: Scanner) -> Expr {
   var terms: List<Expr> = [parse_product(edit input)]
   loop {

@@ -49,3 +49,30 @@ fn operand(edit rng: Rng, parts: [Expr]) -> Expr {
 fn leaf(edit rng: Rng) -> Expr {
   if rng.chance(0.3) { :number(number(edit rng)) } else { :variable(names[rng.below(names.size)]) }
 }
+
+// Shuffles the terms of every sum and the factors of every product, and sometimes regroups them.
+pub fn reordered(edit rng: Rng, original: Expr) -> Expr {
+  match original {
+    :number(_) | :variable(_) => original
+    :sum(terms) => {
+      var parts = shuffled(edit rng, terms)
+      if rng.chance(0.3) {
+        tail = parts.split_off(1)
+        parts.push(:sum(tail))
+      }
+
+      :sum(parts)
+    }
+    :product(factors) => :product(shuffled(edit rng, factors))
+    :negation(inner) => reordered(edit rng, inner).negated()
+    :power(base, exponent) => reordered(edit rng, base).pow(exponent)
+    :absolute(inner) => reordered(edit rng, inner).abs()
+  }
+}
+
+fn shuffled(edit rng: Rng, originals: [Expr]) -> List<Expr> {
+  var parts = List<Expr>()
+  for original in originals { parts.push(reordered(edit rng, original)) }
+  rng.shuffle(edit parts)
+  parts
+}

@@ -1,0 +1,51 @@
+fn tidied(text: Str) -> Text { "{simplify(parse(text))}" }
+
+test "constants are folded exactly" {
+  expect tidied("1/3 + 1/6") == "1/2"
+  expect tidied("0.1 + 0.2 - 0.3") == "0"
+  expect tidied("2^64 * x / 3") == "18446744073709551616*x/3"
+  expect simplify(parse("1 - 3/2")).expression == :number(Fraction(-1, 2))
+}
+
+test "like terms are gathered" {
+  expect tidied("0*y + 1*x + 0") == "x"
+  expect tidied("y*x + 3 + 2*x*y - x^2") == "-x^2 + 3*x*y + 3"
+  expect tidied("2*(x^2 + x) - (x + x)") == "2*x^2"
+  expect tidied("1/a + 1/b + 1/a") == "2/a + 1/b if a != 0 and b != 0"
+}
+
+test "powers are combined" {
+  expect tidied("x*x^2*(x*y)^3") == "x^6*y^3"
+  expect tidied("(x + 1)*(2 + 2*x)^2") == "4*(x + 1)^3"
+  expect tidied("(x + y)^1000000000 * (y + x)") == "(x + y)^1000000001"
+  expect tidied("x^0 + 0^0") == "2"
+}
+
+test "a canceled divisor becomes a condition" {
+  expect tidied("x/x") == "1 if x != 0"
+  expect tidied("0/x") == "0 if x != 0"
+  expect tidied("1/x - 1/x") == "0 if x != 0"
+  expect tidied("1/(1/x)") == "x if x != 0"
+  expect tidied("(1/x)^0") == "1 if x != 0"
+  expect tidied("(a - b)/(b - a)") == "-1 if a - b != 0"
+  expect tidied("(x^2*y + x*y)/(x*y)") == "x + 1 if x != 0 and y != 0"
+  expect tidied("1/x^0") == "1"
+}
+
+test "fractions inside fractions are flattened" {
+  expect tidied("(a/b)/(c/d)") == "a*d/(b*c) if b != 0 and c != 0 and d != 0"
+  expect tidied("1/(1/a + 1/b)") == "a*b/(a + b) if a != 0 and b != 0 and a + b != 0"
+  expect tidied("1/(1 + 1/(1 + 1/x))")
+    == "(x + 1)/(2*x + 1) if x != 0 and x + 1 != 0 and 2*x + 1 != 0"
+}
+
+test "a divisor that's always zero is refused" {
+  expect tidied(
+    each("1/0", "0/(x - x)", "0*(1/0)", "(1/0)^0", "1/(1/0)", "0^-1")
+  ) fails Problem.division_by_zero
+}
+
+test "a power that can't be held is refused" {
+  expect tidied("9^99999999999") fails Problem.power_too_large
+  expect tidied("(x^9223372036854775807)^2") fails Problem.exponent_too_large
+}

@@ -1,0 +1,131 @@
+// Walks an expression from the inside out, and notes each divisor before anything can cancel it.
+
+import ./expr { Expr }
+import ./fact { Fact }
+import ./form { Base, Term, gather, multiply }
+import ./limits { Limits, Problem, max_nesting, to_exponent }
+import ./rewriting { as_term }
+
+// Each condition says that something isn't zero.
+pub data Simplified { expression: Expr, conditions: List<Fact> }
+
+pub Simplified is Shown {
+  fn text(self) -> Text {
+    if @conditions.is_empty() { return "{@expression}" }
+    "{@expression} if {@conditions.map(condition => "{condition}").join(" and ")}"
+  }
+}
+
+pub fn simplify(expression: Expr, limits: Limits) -> Simplified fails Problem | TooDeep {
+  check_depth(expression)
+  var simplifier = Simplifier { limits }
+  sum = simplifier.reduce(expression)
+  Simplified { expression: form.render(sum), conditions: simplifier.conditions() }
+}
+
+// Every later recursion follows this tree, so one check covers them all.
+fn check_depth(expression: Expr) {
+  max_depth max_nesting
+
+  match expression {
+    :number(_) | :variable(_) => {}
+    :sum(parts) | :product(parts) => for part in parts { check_depth(part) }
+    :negation(inner) | :power(inner, _) | :absolute(inner) => check_depth(inner)
+  }
+}
+
+type Simplifier { limits: Limits, assumed_nonzero: Set<Base> = Set() }
+
+// One of the things that a product multiplies.
+type Operand { sum: List<Term>, exponent: Int, is_divisor: Bool }
+
+fn Simplifier.reduce(edit self, expression: Expr) -> List<Term> {
+  var terms = List<Term>()
+  @collect_terms(expression, false, edit terms)
+  gather(terms)
+}
+
+// Nested sums become one list, so it doesn't matter how their terms were grouped.
+fn Simplifier.collect_terms(edit self, expression: Expr, is_negated: Bool, edit terms: List<Term>) {
+  found: List<Term> = match expression {
+    :sum(parts) => {
+      for part in parts { @collect_terms(part, is_negated, edit terms) }
+      return
+    }
+    :negation(inner) => return @collect_terms(inner, not is_negated, edit terms)
+    :number(coefficient) => [Term { coefficient }]
+    :variable(name) => [Term.of(:variable(name))]
+    :product(_) | :power(_, _) => @reduce_product(expression)
+    :absolute(inner) => [@reduce_absolute(inner)]
+  }
+
+  terms.append(if is_negated { found.map(term => term.negated()) } else { found })
+}
+
+fn Simplifier.reduce_product(edit self, product: Expr) -> List<Term> {
+  var operands = List<Operand>()
+  @collect_operands(product, 1, false, edit operands)
+
+  // Sums wait until last. One that's only multiplied by numbers needn't become a single term.
+  var factors = List<Term>(), sums = List<List<Term>>()
+  for operand in take operands {
+    if operand.sum.size > 1 and operand.exponent == 1 and not operand.is_divisor {
+      sums.push(operand.sum)
+    } else {
+      base = as_term(operand.sum, @limits)
+      if operand.is_divisor { @note_divisor(base) }
+      factors.push(base.power(operand.exponent, @limits))
+    }
+  }
+
+  scale = multiply(factors)
+  if sums is [only] and scale.factors.is_empty() {
+    return only.map(term => term.scaled(scale.coefficient))
+  }
+
+  [multiply([scale] + sums.map(sum => as_term(sum, @limits)))]
+}
+
+// Nested products and powers become one list. The x in 1/(1/x) ends up with the exponent 1, but is
+// still a divisor.
+fn Simplifier.collect_operands(
+  edit self,
+  expression: Expr,
+  exponent: Int,
+  is_divisor: Bool,
+  edit operands: List<Operand>,
+) {
+  match expression {
+    :product(parts) => for part in parts {
+      @collect_operands(part, exponent, is_divisor, edit operands)
+    }
+    :negation(inner) => {
+      operands.push(Operand { sum: [Term {}.negated()], exponent, is_divisor })
+      @collect_operands(inner, exponent, is_divisor, edit operands)
+    }
+    // This is 1, but only where its base has a value, so the divisors in the base are noted.
+    :power(base, 0) => _ = @reduce(base)
+    :power(base, power) => {
+      combined = to_exponent(i128(exponent) * power)
+      @collect_operands(base, combined, is_divisor or power < 0, edit operands)
+    }
+    :number(_) | :variable(_) | :sum(_) | :absolute(_) =>
+      operands.push(Operand { sum: @reduce(expression), exponent, is_divisor })
+  }
+}
+
+fn Simplifier.reduce_absolute(edit self, inner: Expr) -> Term {
+  as_term(@reduce(inner), @limits).abs()
+}
+
+// A term is zero only if something above its line is.
+fn Simplifier.note_divisor(edit self, divisor: Term) {
+  if divisor.coefficient.is_zero() { fail Problem.division_by_zero }
+  for factor in divisor.numerator() { @assumed_nonzero.add(factor.base) }
+}
+
+fn Simplifier.conditions(self) -> List<Fact> {
+  var bases = @assumed_nonzero.keys()
+  bases.sort_with((a, b) => form.compare_bases(a, b) < 0)
+  bases.map(base => Fact { left: form.render_base(base), relation: :unequal })
+}

@@ -1,0 +1,51 @@
+// The rules in NOTES.md, tried on random expressions.
+
+import random
+import ./model
+import ./samples
+
+// Returns what went wrong with the case that this seed makes, if anything did.
+fn broken_rule(seed: Int, limits: Limits) -> Text? {
+  var rng = random.new(seed)
+  steps = 1 + rng.below(9)
+  original = samples.expression(edit rng, steps)
+  points = List.filled_by(12, _ => samples.point(edit rng))
+  tidy = simplify(original, limits) catch Problem.division_by_zero {
+    has_value = points.any(point => model.value(original, point) is not none)
+    return if has_value { "{original} was refused, but has a value" } else { none }
+  }
+
+  report = "{original} gave {tidy}"
+  for point in points {
+    value = model.value(original, point)
+    is_allowed = tidy.conditions.all(condition => model.holds(condition, point))
+    if is_allowed and value is none { return "{report}, which hides a zero divisor at {point}" }
+    if not is_allowed and value is not none { return "{report}, which rules out {point}" }
+    if is_allowed and model.value(tidy.expression, point) != value {
+      return "{report}, which has another value at {point}"
+    }
+  }
+
+  reordered = simplify(samples.reordered(edit rng, original), limits)
+  if reordered != tidy { return "{report}, but reordered it gave {reordered}" }
+
+  again = simplify(tidy.expression, limits)
+  is_settled = again.expression == tidy.expression
+    and again.conditions.all(condition => tidy.conditions.has(condition))
+  if not is_settled { return "{report}, and then {again}" }
+  none
+}
+
+test "the rules hold for any seed" (seed: Int) { expect broken_rule(seed, Limits {}) == none }
+
+test "the rules hold for a run of seeds" {
+  set_time_limit(120s)
+  for seed in 0..3_000 { expect broken_rule(seed, Limits {}) == none }
+}
+
+test "the rules hold when the limits cut the work short" {
+  set_time_limit(120s)
+  for seed in 3_000..6_000 {
+    expect broken_rule(seed, Limits { max_growth: seed % 5 }) == none
+  }
+}
