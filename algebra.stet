@@ -26,7 +26,7 @@ pub fn parse_fact(text: Str) -> Fact fails scan.ParseError | TooDeep { parser.pa
 
 // Returns a tidy expression that has the original's value wherever the facts and the returned
 // conditions hold. It fails with `:division_by_zero` if it finds a divisor that's always zero.
-pub fn simplify(expression: Expr, limits: Limits = Limits {}) -> Simplified
+pub fn simplify(expression: Expr, facts: [Fact] = [], limits: Limits = Limits {}) -> Simplified
     fails Problem | TooDeep {
-  simplifier.simplify(expression, limits)
+  simplifier.simplify(expression, facts, limits)
 }

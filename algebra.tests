@@ -1,4 +1,4 @@
-fn tidied(text: Str) -> Text { "{simplify(parse(text))}" }
+fn tidied(text: Str, facts: [Str] = []) -> Text { "{simplify(parse(text), facts.map(parse_fact))}" }
 
 test "constants are folded exactly" {
   expect tidied("1/3 + 1/6") == "1/2"
@@ -48,4 +48,38 @@ test "a divisor that's always zero is refused" {
 test "a power that can't be held is refused" {
   expect tidied("9^99999999999") fails Problem.power_too_large
   expect tidied("(x^9223372036854775807)^2") fails Problem.exponent_too_large
+}
+
+test "an absolute value is resolved where its sign is known" {
+  expect tidied("|x| + |y|", ["x >= 0", "y < 0"]) == "x - y"
+  expect tidied("|-2*x*y|", ["x > 0"]) == "2*x*|y|"
+  expect tidied("|x*y*z|", ["x/y > 0", "z < 0"]) == "-x*y*z"
+  expect tidied("|a - b|", ["a <= b"]) == "b - a"
+  expect tidied("|x| + |x - 1|", ["x > 0.25", "2*x < 1"]) == "1"
+  expect tidied("|x^2 + 1|") == "x^2 + 1"
+}
+
+test "an absolute value stays where its sign isn't known" {
+  expect tidied("|x - 2|", ["x > 1"]) == "|x - 2|"
+  expect tidied("|x|", ["x*y > 0"]) == "|x|"
+  expect tidied("|y|", ["x^2*y >= 0"]) == "|y|"
+  expect tidied("|a - b| + ||b - a||") == "2*|a - b|"
+  expect tidied("|x|*|x| - x^2") == "0"
+}
+
+test "a divisor that can't be zero needs no condition" {
+  expect tidied("x/x", [each("x > 0", "x != 0", "x <= -1", "x*y > 1", "1/x <= 0")]) == "1"
+  expect tidied("(x + y)/(x + y)", ["x > 0", "y >= 0"]) == "1"
+  expect tidied("(x^2 + 1)/(x^2 + 1)") == "1"
+  expect tidied("x/|x|", ["x >= 0"]) == "1 if x != 0"
+}
+
+test "a divisor that the facts make zero is refused" {
+  expect tidied("x/x", ["x == 0"]) fails Problem.division_by_zero
+  expect tidied("1/(|x| - x)", ["x > 0"]) fails Problem.division_by_zero
+}
+
+test "facts that plainly conflict are refused" {
+  expect tidied("x", ["x > 2", "x <= 1"]) fails Problem.contradictory_facts
+  expect tidied("x", [each("1 > 2", "y != y", "y^2 < 0")]) fails Problem.contradictory_facts
 }

@@ -11,6 +11,13 @@ import ./limits { Exponent, Limits, Problem, to_exponent }
 // A group is a sum in parentheses. It's shared, since expanding a product copies it many times.
 pub type Base = variable(Text) | group(Frozen<List<Term>>)
 
+pub fn Base.terms(self) -> List<Term> {
+  match self {
+    :variable(_) => [Term.of(self)]
+    :group(terms) => terms.value
+  }
+}
+
 // A power of the base, or of its absolute value.
 pub data Factor { base: Base, is_absolute: Bool = false, exponent: Exponent = 1 }
 

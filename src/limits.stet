@@ -15,12 +15,18 @@ pub data Limits {
   max_growth: Size = 100,
 }
 
-pub type Problem = division_by_zero | no_value(Text) | power_too_large | exponent_too_large
+pub type Problem =
+  | division_by_zero
+  | contradictory_facts
+  | no_value(Text)
+  | power_too_large
+  | exponent_too_large
 
 pub Problem is Shown {
   fn text(self) -> Text {
     match self {
       :division_by_zero => "division by zero"
+      :contradictory_facts => "the facts can't all be true"
       :no_value(name) => "no value was given for {name}"
       :power_too_large => "a power of a number is larger than Limits.max_power_bits allows"
       :exponent_too_large => "an exponent doesn't fit in 64 bits"

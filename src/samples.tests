@@ -3,7 +3,9 @@
 
 import random { Rng }
 import ./expr { Expr }
+import ./fact { Fact, Relation }
 import ./fraction { Fraction }
+import ./model
 
 const names: List<Text> = ["x", "y", "z"]
 
@@ -75,4 +77,29 @@ fn shuffled(edit rng: Rng, originals: [Expr]) -> List<Expr> {
   for original in originals { parts.push(reordered(edit rng, original)) }
   rng.shuffle(edit parts)
   parts
+}
+
+// Returns facts that hold at the point, mostly about parts of the subject.
+pub fn facts(edit rng: Rng, subject: Expr, at: Map<Text, Fraction>) -> List<Fact> {
+  var chosen = List<Fact>()
+  for _ in 0..rng.below(7) {
+    left = if rng.chance(0.7) { part_of(edit rng, subject) } else { expression(edit rng, 1) }
+    right: Expr = if rng.chance(0.6) { :number(Fraction(0)) } else { leaf(edit rng) }
+    candidate = Fact { left, relation: Relation.all[rng.below(Relation.all.size)], right }
+    if model.holds(candidate, at) { chosen.push(candidate) }
+  }
+
+  chosen
+}
+
+fn part_of(edit rng: Rng, whole: Expr) -> Expr {
+  if rng.chance(0.25) { return whole }
+  match whole {
+    :number(_) | :variable(_) => whole
+    :sum(parts) | :product(parts) => {
+      at = rng.below(parts.size)
+      part_of(edit rng, parts[at])
+    }
+    :negation(inner) | :power(inner, _) | :absolute(inner) => part_of(edit rng, inner)
+  }
 }

@@ -3,6 +3,7 @@
 import ./expr { Expr }
 import ./fact { Fact }
 import ./form { Base, Term, gather, multiply }
+import ./knowledge { Knowledge }
 import ./limits { Limits, Problem, max_nesting, to_exponent }
 import ./rewriting { as_term }
 
@@ -16,11 +17,36 @@ pub Simplified is Shown {
   }
 }
 
-pub fn simplify(expression: Expr, limits: Limits) -> Simplified fails Problem | TooDeep {
+pub fn simplify(expression: Expr, facts: [Fact], limits: Limits) -> Simplified
+    fails Problem | TooDeep {
   check_depth(expression)
-  var simplifier = Simplifier { limits }
+  var simplifier = Simplifier { knowledge: learn(facts, limits), limits }
   sum = simplifier.reduce(expression)
   Simplified { expression: form.render(sum), conditions: simplifier.conditions() }
+}
+
+// Each fact is simplified without the others, so their order doesn't matter. A fact only holds
+// where it has a value, so its own divisors aren't conditions.
+fn learn(facts: [Fact], limits: Limits) -> Knowledge {
+  var reader = Simplifier { knowledge: Knowledge(), limits }
+  var known = Knowledge(), differences = List<List<Term>>()
+  for given in facts {
+    check_depth(given.left)
+    check_depth(given.right)
+    difference = reader.reduce(given.left.minus(given.right))
+    known.learn(difference, fact.signs_of_difference(given.relation), limits)
+    differences.push(difference)
+  }
+
+  // Anything would follow from facts that can't all hold, and they're surely a mistake.
+  for at, given in facts {
+    possible = known.signs_of_sum(differences[at])
+    if possible.intersection(fact.signs_of_difference(given.relation)).is_impossible() {
+      fail Problem.contradictory_facts
+    }
+  }
+
+  known
 }
 
 // Every later recursion follows this tree, so one check covers them all.
@@ -34,7 +60,7 @@ fn check_depth(expression: Expr) {
   }
 }
 
-type Simplifier { limits: Limits, assumed_nonzero: Set<Base> = Set() }
+type Simplifier { knowledge: Knowledge, limits: Limits, assumed_nonzero: Set<Base> = Set() }
 
 // One of the things that a product multiplies.
 type Operand { sum: List<Term>, exponent: Int, is_divisor: Bool }
@@ -56,7 +82,7 @@ fn Simplifier.collect_terms(edit self, expression: Expr, is_negated: Bool, edit 
     :number(coefficient) => [Term { coefficient }]
     :variable(name) => [Term.of(:variable(name))]
     :product(_) | :power(_, _) => @reduce_product(expression)
-    :absolute(inner) => [@reduce_absolute(inner)]
+    :absolute(inner) => @knowledge.absolute(@reduce(inner), @limits)
   }
 
   terms.append(if is_negated { found.map(term => term.negated()) } else { found })
@@ -114,14 +140,15 @@ fn Simplifier.collect_operands(
   }
 }
 
-fn Simplifier.reduce_absolute(edit self, inner: Expr) -> Term {
-  as_term(@reduce(inner), @limits).abs()
-}
-
 // A term is zero only if something above its line is.
 fn Simplifier.note_divisor(edit self, divisor: Term) {
   if divisor.coefficient.is_zero() { fail Problem.division_by_zero }
-  for factor in divisor.numerator() { @assumed_nonzero.add(factor.base) }
+  for factor in divisor.numerator() {
+    signs = @knowledge.signs_of_base(factor.base)
+    if not signs.zero { continue }
+    if not signs.negative and not signs.positive { fail Problem.division_by_zero }
+    @assumed_nonzero.add(factor.base)
+  }
 }
 
 fn Simplifier.conditions(self) -> List<Fact> {

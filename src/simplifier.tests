@@ -9,13 +9,15 @@ fn broken_rule(seed: Int, limits: Limits) -> Text? {
   var rng = random.new(seed)
   steps = 1 + rng.below(9)
   original = samples.expression(edit rng, steps)
-  points = List.filled_by(12, _ => samples.point(edit rng))
-  tidy = simplify(original, limits) catch Problem.division_by_zero {
-    has_value = points.any(point => model.value(original, point) is not none)
+  var points = List.filled_by(16, _ => samples.point(edit rng))
+  facts = samples.facts(edit rng, original, points[0])
+  points.retain(point => facts.all(given => model.holds(given, point)))
+  has_value = points.any(point => model.value(original, point) is not none)
+  tidy = simplify(original, facts, limits) catch Problem.division_by_zero {
     return if has_value { "{original} was refused, but has a value" } else { none }
   }
 
-  report = "{original} gave {tidy}"
+  report = "{original}, given {facts}, gave {tidy}"
   for point in points {
     value = model.value(original, point)
     is_allowed = tidy.conditions.all(condition => model.holds(condition, point))
@@ -26,13 +28,21 @@ fn broken_rule(seed: Int, limits: Limits) -> Text? {
     }
   }
 
-  reordered = simplify(samples.reordered(edit rng, original), limits)
+  reordered = simplify(samples.reordered(edit rng, original), facts.reversed(), limits)
   if reordered != tidy { return "{report}, but reordered it gave {reordered}" }
 
-  again = simplify(tidy.expression, limits)
+  again = simplify(tidy.expression, facts, limits)
   is_settled = again.expression == tidy.expression
     and again.conditions.all(condition => tidy.conditions.has(condition))
   if not is_settled { return "{report}, and then {again}" }
+
+  // The conditions can be passed back as facts, as long as some point meets them all.
+  if not has_value { return none }
+  assumed = simplify(tidy.expression, facts + tidy.conditions, limits)
+  if assumed != Simplified { expression: tidy.expression, conditions: [] } {
+    return "{report}, and with those conditions {assumed}"
+  }
+
   none
 }
 

@@ -1,0 +1,125 @@
+// What the caller's facts say about signs.
+//
+// An answer may include a sign that can't occur, which only costs a simplification. It must never
+// leave out one that can.
+
+import ./form { Base, Factor, Term, gather }
+import ./fraction { Fraction }
+import ./limits { Limits, Problem }
+import ./rewriting { as_term }
+import ./signs { Signs, nonzero, unknown }
+
+// Facts are filed by shape, so that x > 1 answers questions about x, x + 3 and 2 - 2*x.
+pub type Knowledge { by_shape: Map<List<Term>, List<Bound>> }
+
+// The signs of a shape plus this offset.
+type Bound { offset: Fraction, signs: Signs }
+
+// A sum, written as scale*(shape + offset). The shape's first coefficient is 1.
+type Split { scale: Fraction, shape: List<Term>, offset: Fraction }
+
+// Returns none if the sum is just a number.
+fn split(sum: [Term]) -> Split? {
+  varying = sum.filter(term => not term.factors.is_empty())
+  scale = (try varying.first()).coefficient
+  inverse = Fraction(1).over(scale) else panic("a sum has no zero terms")
+  constant = sum.first_where(term => term.factors.is_empty())?.coefficient else Fraction(0)
+  Split { scale, shape: varying.map(term => term.scaled(inverse)), offset: constant.times(inverse) }
+}
+
+pub fn Knowledge.new() -> Knowledge { Knowledge { by_shape: Map() } }
+
+// Learns that a sum has a value, with one of these signs.
+pub fn Knowledge.learn(edit self, sum: [Term], signs: Signs, limits: Limits) fails Problem {
+  parts = split(sum) else return
+  @record(sum, signs)
+  @learn_factors(as_term(sum, limits), signs)
+
+  // x*y > 1 also says that x*y > 0.
+  shape_signs = signs.times(Signs.of(parts.scale)).plus(Signs.of(parts.offset.negated()))
+  @learn_factors(as_term(parts.shape, limits), shape_signs)
+}
+
+fn Knowledge.learn_factors(edit self, term: Term, signs: Signs) {
+  for factor in term.factors {
+    if not signs.zero or factor.exponent < 0 { @record(factor.base.terms(), nonzero) }
+  }
+
+  // x^2*y >= 0 says nothing about y, since x may be 0.
+  if signs.zero and term.numerator().any(hides_sign) { return }
+  @record(signed_part(term), signs.times(Signs.of(term.coefficient)))
+}
+
+fn Knowledge.record(edit self, sum: [Term], signs: Signs) {
+  parts = split(sum) else return
+  bound = Bound { offset: parts.offset, signs: signs.times(Signs.of(parts.scale)) }
+  @by_shape.get_or_insert(parts.shape, []).push_unique(bound)
+}
+
+pub fn Knowledge.signs_of_sum(self, sum: [Term]) -> Signs {
+  var signs = Signs { zero: true }
+  for term in sum { signs = signs.plus(@signs_of_term(term)) }
+  signs.intersection(@recorded(sum))
+}
+
+pub fn Knowledge.signs_of_term(self, term: Term) -> Signs {
+  var signed = Signs { positive: true }, rest = Signs.of(term.coefficient)
+  for factor in term.factors {
+    var signs = @signs_of_base(factor.base)
+
+    // Only the points where the term has a value matter.
+    if factor.exponent < 0 { signs = signs.intersection(nonzero) }
+    if hides_sign(factor) { rest = rest.times(signs.abs()) } else { signed = signed.times(signs) }
+  }
+
+  signed.intersection(@recorded(signed_part(term))).times(rest)
+}
+
+pub fn Knowledge.signs_of_base(self, base: Base) -> Signs {
+  match base {
+    :variable(_) => @recorded(base.terms())
+    :group(terms) => @signs_of_sum(terms)
+  }
+}
+
+fn Knowledge.recorded(self, sum: [Term]) -> Signs {
+  if @by_shape.is_empty() { return unknown }
+  parts = split(sum) else return unknown
+  bounds = @by_shape.get(parts.shape) else return unknown
+  var signs = unknown
+  for bound in bounds {
+    signs = signs.intersection(bound.signs.plus(Signs.of(parts.offset.minus(bound.offset))))
+  }
+
+  signs.times(Signs.of(parts.scale))
+}
+
+// Returns a sum's absolute value, with bars only around the factors whose signs aren't known.
+pub fn Knowledge.absolute(self, sum: [Term], limits: Limits) -> List<Term> fails Problem {
+  whole = as_term(sum, limits)
+  signs = @signs_of_sum(sum).intersection(@signs_of_term(whole))
+  if signs.is_one_sided() { return sum.map(term => without_bars(term, signs)) }
+
+  var known = Term { coefficient: whole.coefficient }, open = Term {}
+  for factor in whole.factors {
+    edit part = if @signs_of_base(factor.base).is_one_sided() { known } else { open }
+    part.factors.push(factor)
+  }
+
+  // The open factors may still have a known product, as x and y do if x*y > 0.
+  open_signs = @signs_of_term(open)
+  rest = if open_signs.is_one_sided() { without_bars(open, open_signs) } else { open.abs() }
+  [form.multiply([without_bars(known, @signs_of_term(known)), rest])]
+}
+
+fn without_bars(term: Term, signs: Signs) -> Term {
+  if signs.negative { term.negated() } else { term }
+}
+
+fn hides_sign(factor: Factor) -> Bool { factor.is_absolute or factor.exponent % 2 == 0 }
+
+// The product of the bases that give a term its sign. For 5*x^3*z^2/y, that's x*y.
+fn signed_part(term: Term) -> List<Term> {
+  factors = term.factors.filter(factor => not hides_sign(factor)).map(factor => factor.unknown())
+  gather([Term { factors }])
+}
