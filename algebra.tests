@@ -83,3 +83,17 @@ test "facts that plainly conflict are refused" {
   expect tidied("x", ["x > 2", "x <= 1"]) fails Problem.contradictory_facts
   expect tidied("x", [each("1 > 2", "y != y", "y^2 < 0")]) fails Problem.contradictory_facts
 }
+
+test "parentheses are multiplied out where that's shorter" {
+  expect tidied("(x + 1)^2 - (x - 1)^2") == "4*x"
+  expect tidied("x*(y + 1) - x*y + (a + b)^5") == "x + (a + b)^5"
+  expect tidied("(x + 1)/y - x/y") == "1/y if y != 0"
+  expect tidied("(|x| + 1)*(|x| - 1) - x^2") == "-1"
+  expect tidied("|(x - 1)^2 + (x - 2)^2|") == "2*x^2 - 6*x + 5"
+  expect tidied("1/((x + 1)^2 - x^2 - 2*x - 1)") fails Problem.division_by_zero
+}
+
+test "parentheses stay where they're shorter" {
+  text = each("(a + b)*(c + d)", "(x + 1)^10 + 1", "(x + y)^1000000000 + 1")
+  expect tidied(text) == text
+}

@@ -6,7 +6,7 @@
 import ./form { Base, Factor, Term, gather }
 import ./fraction { Fraction }
 import ./limits { Limits, Problem }
-import ./rewriting { as_term }
+import ./rewriting { as_term, shorten }
 import ./signs { Signs, nonzero, unknown }
 
 // Facts are filed by shape, so that x > 1 answers questions about x, x + 3 and 2 - 2*x.
@@ -95,9 +95,13 @@ fn Knowledge.recorded(self, sum: [Term]) -> Signs {
 }
 
 // Returns a sum's absolute value, with bars only around the factors whose signs aren't known.
-pub fn Knowledge.absolute(self, sum: [Term], limits: Limits) -> List<Term> fails Problem {
+pub fn Knowledge.absolute(self, written: [Term], limits: Limits) -> List<Term> fails Problem {
+  sum = shorten(written, limits)
   whole = as_term(sum, limits)
-  signs = @signs_of_sum(sum).intersection(@signs_of_term(whole))
+
+  // Each form can show a sign that the others hide, as a sum of squares does until it's expanded.
+  signs =
+    @signs_of_sum(written).intersection(@signs_of_sum(sum)).intersection(@signs_of_term(whole))
   if signs.is_one_sided() { return sum.map(term => without_bars(term, signs)) }
 
   var known = Term { coefficient: whole.coefficient }, open = Term {}

@@ -13,6 +13,10 @@ pub data Limits {
   // Fractions inside a fraction or a product stay there if giving them a common denominator would
   // add more names and numbers than this. Otherwise a continued fraction would grow exponentially.
   max_growth: Size = 100,
+
+  // The work, in about as many factors multiplied, that one attempt to find hidden like terms or a
+  // hidden common factor may take. Past that, the part is left as it is.
+  max_effort: Size = 20_000,
 }
 
 pub type Problem =

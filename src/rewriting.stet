@@ -1,12 +1,14 @@
 // Rewrites that keep a value the same wherever it has one. They may drop a divisor, so the caller
 // has to have noted those.
 
+part shortening
+
 import ./form { Factor, Term, gather, length, multiply }
 import ./fraction { Fraction, common_measure }
 import ./limits { Limits, Problem }
 
-// Writes a sum as a single term, so that it can be multiplied, raised to a power or canceled. For
-// example, 2*x + 2/y becomes 2*(x*y + 1)/y.
+// Writes a shortened sum as a single term, so that it can be multiplied, raised to a power or
+// canceled. For example, 2*x + 2/y becomes 2*(x*y + 1)/y.
 //
 // Every group is made here, and has nothing left to take out. So two sums that differ only by a
 // factor give the same group, and a group's own terms give that group again.
@@ -17,7 +19,7 @@ pub fn as_term(take sum: List<Term>, limits: Limits) -> Term fails Problem {
     if common.is_one() { return multiply([outside, Term.of(:group(Frozen.of(sum)))]) }
     inverse = common.power(-1, limits)
     outside = multiply([outside, common])
-    sum = gather(sum.map(term => multiply([term, inverse])))
+    sum = shorten(gather(sum.map(term => multiply([term, inverse]))), limits)
   }
 
   if sum is [only] { multiply([outside, only]) } else { Term { coefficient: Fraction(0) } }

@@ -5,7 +5,7 @@ import ./fact { Fact }
 import ./form { Base, Term, gather, multiply }
 import ./knowledge { Knowledge }
 import ./limits { Limits, Problem, max_nesting, to_exponent }
-import ./rewriting { as_term }
+import ./rewriting { as_term, shorten }
 
 // Each condition says that something isn't zero.
 pub data Simplified { expression: Expr, conditions: List<Fact> }
@@ -66,6 +66,10 @@ type Simplifier { knowledge: Knowledge, limits: Limits, assumed_nonzero: Set<Bas
 type Operand { sum: List<Term>, exponent: Int, is_divisor: Bool }
 
 fn Simplifier.reduce(edit self, expression: Expr) -> List<Term> {
+  shorten(@gathered(expression), @limits)
+}
+
+fn Simplifier.gathered(edit self, expression: Expr) -> List<Term> {
   var terms = List<Term>()
   @collect_terms(expression, false, edit terms)
   gather(terms)
@@ -82,7 +86,7 @@ fn Simplifier.collect_terms(edit self, expression: Expr, is_negated: Bool, edit 
     :number(coefficient) => [Term { coefficient }]
     :variable(name) => [Term.of(:variable(name))]
     :product(_) | :power(_, _) => @reduce_product(expression)
-    :absolute(inner) => @knowledge.absolute(@reduce(inner), @limits)
+    :absolute(inner) => @knowledge.absolute(@gathered(inner), @limits)
   }
 
   terms.append(if is_negated { found.map(term => term.negated()) } else { found })

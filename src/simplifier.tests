@@ -56,6 +56,7 @@ test "the rules hold for a run of seeds" {
 test "the rules hold when the limits cut the work short" {
   set_time_limit(120s)
   for seed in 3_000..6_000 {
-    expect broken_rule(seed, Limits { max_growth: seed % 5 }) == none
+    limits = Limits { max_growth: seed % 5, max_effort: seed % 7 * 60 }
+    expect broken_rule(seed, limits) == none
   }
 }

@@ -1,0 +1,62 @@
+// Finds the like terms that parentheses hide. A rewrite is only kept if it makes the sum shorter,
+// so the search ends, and it ends on a sum that a second search would leave alone.
+
+part of rewriting
+
+import graph
+import ./polynomial
+
+// Takes a sum that's been gathered, so that the outcome can't depend on how it was written.
+pub fn shorten(take sum: List<Term>, limits: Limits) -> List<Term> fails Problem {
+  while sum.size > 1 {
+    shorter = multiplied_out(sum, limits) else break
+    sum = shorter
+  }
+
+  sum
+}
+
+fn if_shorter(take rewritten: List<Term>, original: [Term]) -> List<Term>? {
+  sum = gather(rewritten)
+  if length(sum) < length(original) { sum } else { none }
+}
+
+// Terms whose expansions overlap are tried together. So x*(y + 1) - x*y becomes x, while a
+// (a + b)^5 beside it stays as it is.
+fn multiplied_out(sum: [Term], limits: Limits) -> List<Term>? {
+  if not sum.any(term => term.factors.any(polynomial.is_expandable)) { return none }
+  expansions = sum.map(term => expansion_of(term, limits))
+  var rewritten = List<Term>()
+  for members in overlapping(expansions) {
+    original = members.map(at => sum[at])
+    if members.size == 1 {
+      rewritten.append(original)
+      continue
+    }
+
+    expanded = gather(members.flat_map(at => expansions[at]))
+    rewritten.append(if_shorter(expanded, original) else original)
+  }
+
+  if_shorter(rewritten, sum)
+}
+
+// A term that's too large to multiply out stands for itself.
+fn expansion_of(term: Term, limits: Limits) -> List<Term> {
+  parts = polynomial.expanded(term, limits) else return [term]
+  parts.map(part => multiply([part]))
+}
+
+// Groups the positions of the sums that are linked by like terms.
+fn overlapping(sums: [List<Term>]) -> List<List<Size>> {
+  var links = graph.UnionFind(), first_with = Map<List<Factor>, Size>()
+  for at, sum in sums {
+    for term in sum {
+      _ = links.union(at, first_with.get_or_insert(term.factors, at))
+    }
+  }
+
+  var groups = Map<Size, List<Size>>()
+  for at in 0..sums.size { groups.get_or_insert(links.find(at), []).push(at) }
+  groups.values()
+}
