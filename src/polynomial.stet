@@ -3,6 +3,8 @@
 // This can take exponential time, and is only ever an attempt at something tidier. So each attempt
 // has a budget, and gives up when that's spent.
 
+part gcd
+
 import ./form { Factor, Term, add_like_terms }
 import ./limits { Exponent, Limits }
 
