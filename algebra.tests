@@ -97,3 +97,18 @@ test "parentheses stay where they're shorter" {
   text = each("(a + b)*(c + d)", "(x + 1)^10 + 1", "(x + y)^1000000000 + 1")
   expect tidied(text) == text
 }
+
+test "a hidden common factor is canceled, and listed" {
+  expect tidied("(x^2 - 1)/(x - 1)") == "x + 1 if x - 1 != 0"
+  expect tidied("(x^2 - 1)/(x - 1)", ["x > 1"]) == "x + 1"
+  expect tidied("(x - 1)/(x^2 - 1)") == "1/(x + 1) if x - 1 != 0 and x + 1 != 0"
+  expect tidied("(a*c + a*d + b*c + b*d)/(a + b)") == "c + d if a + b != 0"
+  expect tidied("((x + h)^3 - x^3)/h") == "h^2 + 3*h*x + 3*x^2 if h != 0"
+  expect tidied("(a^3 - b^3)/(a^2 - b^2)")
+    == "(a^2 + a*b + b^2)/(a + b) if a - b != 0 and a + b != 0"
+}
+
+test "a fraction stays if canceling would make it much longer" {
+  text = "(x^{each(99, 1_000_000_000)} - 1)/(x - 1)"
+  expect tidied(text) == "{text} if x - 1 != 0"
+}

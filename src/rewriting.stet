@@ -1,7 +1,7 @@
 // Rewrites that keep a value the same wherever it has one. They may drop a divisor, so the caller
 // has to have noted those.
 
-part shortening
+part canceling, shortening
 
 import ./form { Factor, Term, gather, length, multiply }
 import ./fraction { Fraction, common_measure }
@@ -19,7 +19,7 @@ pub fn as_term(take sum: List<Term>, limits: Limits) -> Term fails Problem {
     if common.is_one() { return multiply([outside, Term.of(:group(Frozen.of(sum)))]) }
     inverse = common.power(-1, limits)
     outside = multiply([outside, common])
-    sum = shorten(gather(sum.map(term => multiply([term, inverse]))), limits)
+    sum = shorten(gather(sum.map(term => cancel(multiply([term, inverse]), limits))), limits)
   }
 
   if sum is [only] { multiply([outside, only]) } else { Term { coefficient: Fraction(0) } }

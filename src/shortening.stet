@@ -16,8 +16,12 @@ pub fn shorten(take sum: List<Term>, limits: Limits) -> List<Term> fails Problem
   sum
 }
 
-fn if_shorter(take rewritten: List<Term>, original: [Term]) -> List<Term>? {
-  sum = gather(rewritten)
+fn if_shorter(take rewritten: List<Term>, original: [Term], limits: Limits) -> List<Term>? {
+  gathered = gather(rewritten)
+  if length(gathered) >= length(original) { return none }
+
+  // Every term has to be left in lowest terms, and that can make it longer again.
+  sum = gather(gathered.map(term => cancel(term, limits)))
   if length(sum) < length(original) { sum } else { none }
 }
 
@@ -34,11 +38,11 @@ fn multiplied_out(sum: [Term], limits: Limits) -> List<Term>? {
       continue
     }
 
-    expanded = gather(members.flat_map(at => expansions[at]))
-    rewritten.append(if_shorter(expanded, original) else original)
+    expanded = members.flat_map(at => expansions[at])
+    rewritten.append(if_shorter(expanded, original, limits) else original)
   }
 
-  if_shorter(rewritten, sum)
+  if_shorter(rewritten, sum, limits)
 }
 
 // A term that's too large to multiply out stands for itself.

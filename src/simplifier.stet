@@ -5,7 +5,7 @@ import ./fact { Fact }
 import ./form { Base, Term, gather, multiply }
 import ./knowledge { Knowledge }
 import ./limits { Limits, Problem, max_nesting, to_exponent }
-import ./rewriting { as_term, shorten }
+import ./rewriting { as_term, cancel, shorten }
 
 // Each condition says that something isn't zero.
 pub data Simplified { expression: Expr, conditions: List<Fact> }
@@ -22,6 +22,7 @@ pub fn simplify(expression: Expr, facts: [Fact], limits: Limits) -> Simplified
   check_depth(expression)
   var simplifier = Simplifier { knowledge: learn(facts, limits), limits }
   sum = simplifier.reduce(expression)
+  simplifier.note_new_divisors(sum)
   Simplified { expression: form.render(sum), conditions: simplifier.conditions() }
 }
 
@@ -113,7 +114,7 @@ fn Simplifier.reduce_product(edit self, product: Expr) -> List<Term> {
     return only.map(term => term.scaled(scale.coefficient))
   }
 
-  [multiply([scale] + sums.map(sum => as_term(sum, @limits)))]
+  [cancel(multiply([scale] + sums.map(sum => as_term(sum, @limits))), @limits)]
 }
 
 // Nested products and powers become one list. The x in 1/(1/x) ends up with the exponent 1, but is
@@ -152,6 +153,25 @@ fn Simplifier.note_divisor(edit self, divisor: Term) {
     if not signs.zero { continue }
     if not signs.negative and not signs.positive { fail Problem.division_by_zero }
     @assumed_nonzero.add(factor.base)
+  }
+}
+
+// Canceling can leave a divisor that the original didn't show, as (x - 1)/(x^2 - 1) leaves x + 1.
+// Simplifying again would ask for x + 1 != 0, so the condition on x^2 - 1 is split to say that now.
+fn Simplifier.note_new_divisors(edit self, result: [Term]) {
+  earlier = replace(edit @assumed_nonzero, Set())
+  @note_divisors_in(result)
+  added = multiply(@assumed_nonzero.difference(earlier).map(base => Term.of(base)))
+  inverse = added.power(-1, @limits)
+  for base in earlier.difference(@assumed_nonzero) {
+    @note_divisor(cancel(multiply([Term.of(base), inverse]), @limits))
+  }
+}
+
+fn Simplifier.note_divisors_in(edit self, sum: [Term]) {
+  for factor in sum.flat_map(term => term.factors) {
+    if factor.exponent < 0 { @note_divisor(Term.of(factor.base)) }
+    if factor.base is :group(terms) { @note_divisors_in(terms) }
   }
 }
 

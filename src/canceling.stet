@@ -1,0 +1,67 @@
+// Cancels the factors that a numerator and a divisor share without showing it, as x^2 - 1 and
+// x - 1 do.
+
+part of rewriting
+
+// A factor, with its base multiplied out.
+type Candidate { factor: Factor, expansion: List<Term> }
+
+// Each round lowers the term's degree, and the last one finds nothing to cancel.
+pub fn cancel(take term: Term, limits: Limits) -> Term fails Problem {
+  loop {
+    lower = cancel_round(term, limits) else return term
+    term = lower
+  }
+}
+
+// Pairs each factor with at most one other. Returns none if no pair cancels.
+fn cancel_round(term: Term, limits: Limits) -> Term? {
+  if term.factors.all(factor => factor.base is :variable(_)) { return none }
+  if term.numerator().is_empty() or term.divisors().is_empty() { return none }
+
+  var divisors = candidates(term.divisors(), limits), pieces = List<Term>(), used = Set<Factor>()
+  for above in candidates(term.numerator(), limits) {
+    for at in 0..divisors.size {
+      piece = cancel_pair(above, divisors[at], limits) else continue
+      pieces.push(piece)
+      used.add(above.factor)
+      used.add(divisors.remove(at).factor)
+      break
+    }
+  }
+
+  if pieces.is_empty() { return none }
+  pieces.push(Term { ..term, factors: term.factors.filter(factor => not used.has(factor)) })
+  multiply(pieces)
+}
+
+fn candidates(factors: [Factor], limits: Limits) -> List<Candidate> {
+  factors.filter_map(factor => {
+    if factor.is_absolute or not is_polynomial(factor.base) { return none }
+    some(Candidate { factor, expansion: try polynomial.expanded(Term.of(factor.base), limits) })
+  })
+}
+
+fn is_polynomial(base: form.Base) -> Bool {
+  :group(terms) = base else return true
+  terms.all(term => term.factors.all(factor => factor.exponent > 0 and is_polynomial(factor.base)))
+}
+
+fn cancel_pair(above: Candidate, below: Candidate, limits: Limits) -> Term? {
+  found = try polynomial.factor_pair(above.expansion, below.expansion, limits)
+
+  // Lowest terms are worth some length, but (x^99 - 1)/(x - 1) is tidier than its 99 terms.
+  before = above.factor.base.length() + below.factor.base.length()
+  if length(found.left) + length(found.right) > 2 * before { return none }
+
+  common = polynomial_as_term(found.common, limits)
+  multiply([
+    multiply([common, polynomial_as_term(found.left, limits)]).power(above.factor.exponent, limits),
+    multiply([common, polynomial_as_term(found.right, limits)])
+      .power(below.factor.exponent, limits),
+  ])
+}
+
+fn polynomial_as_term(terms: [Term], limits: Limits) -> Term {
+  as_term(shorten(gather(terms.map(term => multiply([term]))), limits), limits)
+}
