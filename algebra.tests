@@ -112,3 +112,11 @@ test "a fraction stays if canceling would make it much longer" {
   text = "(x^{each(99, 1_000_000_000)} - 1)/(x - 1)"
   expect tidied(text) == "{text} if x - 1 != 0"
 }
+
+test "fractions are added where that's shorter" {
+  expect tidied("x/(x + 1) + y + 1/(x + 1)") == "y + 1 if x + 1 != 0"
+  expect tidied("a^2/(a - b) + b^2/(b - a)") == "a + b if a - b != 0"
+  expect tidied("1/(x - 1) - 1/(x + 1) - 2/(x^2 - 1)", ["x > 1"]) == "0 if x^2 - 1 != 0"
+  expect tidied("1 - 1/(x + 1)", ["x > 0"]) == "x/(x + 1)"
+  expect tidied("a/(x + 1) + b/(y + 1)", ["x > 0", "y > 0"]) == "a/(x + 1) + b/(y + 1)"
+}

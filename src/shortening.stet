@@ -1,5 +1,5 @@
-// Finds the like terms that parentheses hide. A rewrite is only kept if it makes the sum shorter,
-// so the search ends, and it ends on a sum that a second search would leave alone.
+// Finds the like terms that parentheses and fractions hide. A rewrite is only kept if it makes the
+// sum shorter, so the search ends, and it ends on a sum that a second search would leave alone.
 
 part of rewriting
 
@@ -9,7 +9,7 @@ import ./polynomial
 // Takes a sum that's been gathered, so that the outcome can't depend on how it was written.
 pub fn shorten(take sum: List<Term>, limits: Limits) -> List<Term> fails Problem {
   while sum.size > 1 {
-    shorter = multiplied_out(sum, limits) else break
+    shorter = multiplied_out(sum, limits) else fractions_added(sum, limits) else break
     sum = shorter
   }
 
@@ -63,4 +63,31 @@ fn overlapping(sums: [List<Term>]) -> List<List<Size>> {
   var groups = Map<Size, List<Size>>()
   for at in 0..sums.size { groups.get_or_insert(links.find(at), []).push(at) }
   groups.values()
+}
+
+// Tries the fractions that share a divisor, then all the fractions, and then the whole sum. Only
+// a divisor that's a group counts, since like terms over plain variables have been added already.
+fn fractions_added(sum: [Term], limits: Limits) -> List<Term>? {
+  if sum.all(term => dividing_groups(term).is_empty()) { return none }
+  added_in_sets(sum.group_by(dividing_groups).values(), limits)
+    else added_in_sets(sum.group_by(term => dividing_groups(term).is_empty()).values(), limits)
+    else as_shorter_fraction(sum, limits)
+}
+
+// Returns none if no set gets shorter.
+fn added_in_sets(sets: [List<Term>], limits: Limits) -> List<Term>? {
+  rewritten = sets.flat_map(terms => as_shorter_fraction(terms, limits) else terms)
+  if_shorter(rewritten, sets.flat_map(terms => terms), limits)
+}
+
+fn as_shorter_fraction(terms: [Term], limits: Limits) -> List<Term>? {
+  if terms.size == 1 or terms.all(term => dividing_groups(term).is_empty()) { return none }
+
+  // Without a common denominator, as_term would shorten these same terms, and never end.
+  if common_denominator(terms, limits) is none { return none }
+  if_shorter([cancel(as_term(terms, limits), limits)], terms, limits)
+}
+
+fn dividing_groups(term: Term) -> List<form.Base> {
+  term.divisors().map(factor => factor.base).filter(base => base is :group(_))
 }
