@@ -3,6 +3,8 @@
 
 part of rewriting
 
+import ./variable_index { VariableIndex }
+
 // A factor, with its base multiplied out.
 type Candidate { factor: Factor, expansion: List<Term> }
 
@@ -19,13 +21,16 @@ fn cancel_round(term: Term, limits: Limits) -> Term? {
   if term.factors.all(factor => factor.base is :variable(_)) { return none }
   if term.numerator().is_empty() or term.divisors().is_empty() { return none }
 
-  var divisors = candidates(term.divisors(), limits), pieces = List<Term>(), used = Set<Factor>()
+  divisors = candidates(term.divisors(), limits)
+  index = VariableIndex(divisors.map(below => below.factor.base))
+  var pieces = List<Term>(), used = Set<Factor>()
   for above in candidates(term.numerator(), limits) {
-    for at in 0..divisors.size {
-      piece = cancel_pair(above, divisors[at], limits) else continue
+    for at in index.related_to(above.factor.base) {
+      below = divisors[at]
+      if used.has(below.factor) { continue }
+      piece = cancel_pair(above, below, limits) else continue
       pieces.push(piece)
-      used.add(above.factor)
-      used.add(divisors.remove(at).factor)
+      used.extend([above.factor, below.factor])
       break
     }
   }
@@ -42,12 +47,19 @@ fn candidates(factors: [Factor], limits: Limits) -> List<Candidate> {
   })
 }
 
-fn is_polynomial(base: form.Base) -> Bool {
+fn is_polynomial(base: Base) -> Bool {
   :group(terms) = base else return true
   terms.all(term => term.factors.all(factor => factor.exponent > 0 and is_polynomial(factor.base)))
 }
 
+fn is_linear(base: Base) -> Bool {
+  :group(terms) = base else return true
+  terms.all(term => term.factors is [] | [Factor { base: :variable(_), exponent: 1, .. }])
+}
+
 fn cancel_pair(above: Candidate, below: Candidate, limits: Limits) -> Term? {
+  // Two different linear bases share nothing, or they'd have been merged.
+  if is_linear(above.factor.base) and is_linear(below.factor.base) { return none }
   found = try polynomial.factor_pair(above.expansion, below.expansion, limits)
 
   // Lowest terms are worth some length, but (x^99 - 1)/(x - 1) is tidier than its 99 terms.

@@ -3,7 +3,7 @@
 
 part canceling, shortening
 
-import ./form { Factor, Term, gather, length, multiply }
+import ./form { Base, Factor, Term, gather, length, multiply }
 import ./fraction { Fraction, common_measure }
 import ./limits { Limits, Problem }
 
@@ -19,7 +19,7 @@ pub fn as_term(take sum: List<Term>, limits: Limits) -> Term fails Problem {
     if common.is_one() { return multiply([outside, Term.of(:group(Frozen.of(sum)))]) }
     inverse = common.power(-1, limits)
     outside = multiply([outside, common])
-    sum = shorten(gather(sum.map(term => cancel(multiply([term, inverse]), limits))), limits)
+    sum = shorten(gather(sum.map(term => cancel(multiply([term, copy inverse]), limits))), limits)
   }
 
   if sum is [only] { multiply([outside, only]) } else { Term { coefficient: Fraction(0) } }
@@ -48,7 +48,7 @@ fn common_denominator(sum: [Term], limits: Limits) -> Term? {
   denominator = Term { factors: divisors }.power(-1, limits)
   var growth = denominator.length() - length(sum)
   for term in sum {
-    growth += multiply([term, denominator]).length()
+    growth += multiply([term, copy denominator]).length()
     if growth > limits.max_growth { return none }
   }
 

@@ -88,6 +88,6 @@ fn as_shorter_fraction(terms: [Term], limits: Limits) -> List<Term>? {
   if_shorter([cancel(as_term(terms, limits), limits)], terms, limits)
 }
 
-fn dividing_groups(term: Term) -> List<form.Base> {
+fn dividing_groups(term: Term) -> List<Base> {
   term.divisors().map(factor => factor.base).filter(base => base is :group(_))
 }

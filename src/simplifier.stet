@@ -2,10 +2,11 @@
 
 import ./expr { Expr }
 import ./fact { Fact }
-import ./form { Base, Term, gather, multiply }
+import ./form { Base, Factor, Term, gather, multiply }
 import ./knowledge { Knowledge }
 import ./limits { Limits, Problem, max_nesting, to_exponent }
 import ./rewriting { as_term, cancel, shorten }
+import ./variable_index { VariableIndex }
 
 // Each condition says that something isn't zero.
 pub data Simplified { expression: Expr, conditions: List<Fact> }
@@ -161,10 +162,11 @@ fn Simplifier.note_divisor(edit self, divisor: Term) {
 fn Simplifier.note_new_divisors(edit self, result: [Term]) {
   earlier = replace(edit @assumed_nonzero, Set())
   @note_divisors_in(result)
-  added = multiply(@assumed_nonzero.difference(earlier).map(base => Term.of(base)))
-  inverse = added.power(-1, @limits)
+  added = @assumed_nonzero.difference(earlier).keys()
+  index = VariableIndex(added)
   for base in earlier.difference(@assumed_nonzero) {
-    @note_divisor(cancel(multiply([Term.of(base), inverse]), @limits))
+    divisors = index.related_to(base).map(at => Factor { base: added[at], exponent: -1 })
+    @note_divisor(cancel(multiply([Term.of(base), Term { factors: divisors }]), @limits))
   }
 }
 

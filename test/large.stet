@@ -1,0 +1,60 @@
+// Runs long and deep formulas through the package, as a program that generates them would.
+
+import algebra
+
+data Failed { what: Text }
+
+fn repeated(count: Size, separator: Str, part: fn(Int) -> Text) -> Text {
+  List.filled_by(count, at => part(at + 1)).join(separator)
+}
+
+fn nested(depth: Size, opener: fn(Int) -> Text, closer: Str) -> Text {
+  "{repeated(depth, "", opener)}x{closer.repeat(depth)}"
+}
+
+// Checks that the result is settled and hasn't exploded, and returns it.
+fn tidied(name: Str, text: Str, given: [Str] = []) -> Text {
+  start = Clock.monotonic()
+  facts = given.map(algebra.parse_fact)
+  tidy = algebra.simplify(algebra.parse(text), facts).expression
+  written = "{tidy}"
+  Log.line("{name}: {text.size} bytes to {written.size}, in {Clock.monotonic() - start}")
+  if algebra.simplify(tidy, facts).expression != tidy {
+    fail Failed { what: "{name} changed again" }
+  }
+
+  if written.size > 3 * text.size + 2_000 { fail Failed { what: "{name} grew too much" } }
+  written
+}
+
+fn check(name: Str, text: Str, expected: Str) {
+  if tidied(name, text) != expected { fail Failed { what: "{name} isn't {expected}" } }
+}
+
+fn main() {
+  check("like terms", repeated(100_000, " + ", n => "{n}*x*y"), "5000050000*x*y")
+  check(
+    "telescoping product",
+    repeated(10_000, "*", n => "(x + {n})/(x + {n + 1})"),
+    "(x + 1)/(x + 10001)",
+  )
+  check("hidden zeros", repeated(5_000, " + ", n => "(x{n} + 1)^2 - x{n}^2 - 2*x{n}"), "5000")
+  check("hidden ones", repeated(200, "*", n => "(x^2 - {n * n})/(x - {n})/(x + {n})"), "1")
+  check("large numbers", "(2/3)^100000*x/(2/3)^99999", "2*x/3")
+  check("deepest parentheses", nested(1_999, _ => "(", ")"), "x")
+
+  _ = tidied("distinct terms", repeated(100_000, " + ", n => "x{n}"))
+  _ = tidied("distinct factors", repeated(100_000, "*", n => "x{n}"))
+  _ = tidied("wide fraction", "(a + b)*{repeated(5_000, "*", n => "x{n}/y{n}")}")
+  _ = tidied("unrelated groups", repeated(1_000, "*", n => "(x{n}^2 - 2)/(y{n}^2 - 2)"))
+  _ = tidied("coprime groups", repeated(1_000, "*", n => "(x + {n})/(x - {n})"))
+  _ = tidied("many fractions", repeated(5_000, " + ", n => "1/(x + {n})"))
+  _ = tidied("many new divisors", repeated(1_000, " + ", n => "(x{n} - 1)/(x{n}^2 - 1)"))
+  _ = tidied("parallel resistors", "1/({repeated(5_000, " + ", n => "1/r{n}")})")
+  _ = tidied("large powers", repeated(500, " + ", n => "(a + b + c + {n})^50"))
+  _ = tidied("harmonic number", repeated(2_000, " + ", n => "1/{n}"))
+  _ = tidied("Horner's rule", nested(990, n => "{n} + x*(", ")"))
+  _ = tidied("continued fraction", nested(600, n => "a{n} + 1/(", ")"))
+  _ = tidied("continued fraction in x", nested(300, _ => "x + 1/(", ")"))
+  _ = tidied("nested absolute values", nested(600, n => "|y{n} - ", "|"), ["x > 0"])
+}
