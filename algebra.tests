@@ -120,3 +120,15 @@ test "fractions are added where that's shorter" {
   expect tidied("1 - 1/(x + 1)", ["x > 0"]) == "x/(x + 1)"
   expect tidied("a/(x + 1) + b/(y + 1)", ["x > 0", "y > 0"]) == "a/(x + 1) + b/(y + 1)"
 }
+
+test "a sign follows from a chain of facts" {
+  expect tidied("|c|/c", ["c >= b", "a >= 0", "b > a"]) == "1"
+  expect tidied("|c|/c", ["c >= b", "a >= 0", "b >= a"]) == "1 if c != 0"
+  expect tidied("|x|", ["x + y^2 < 0"]) == "-x"
+  expect tidied("|a|", ["b > a", "b > 0"]) == "|a|"
+}
+
+test "passing a condition back as a fact doesn't change the result" {
+  expect tidied("|y|/z", ["x^2*y >= z", "z >= 0"]) == "|y|/z if z != 0"
+  expect tidied("|y|/z", ["x^2*y >= z", "z >= 0", "z != 0"]) == "|y|/z"
+}

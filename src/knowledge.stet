@@ -8,6 +8,7 @@ import ./fraction { Fraction }
 import ./limits { Limits, Problem }
 import ./rewriting { as_term, shorten }
 import ./signs { Signs, nonzero, unknown }
+import ./variable_index { VariableIndex }
 
 // Facts are filed by shape, so that x > 1 answers questions about x, x + 3 and 2 - 2*x.
 pub type Knowledge { by_shape: Map<List<Term>, List<Bound>> }
@@ -27,10 +28,63 @@ fn split(sum: [Term]) -> Split? {
   Split { scale, shape: varying.map(term => term.scaled(inverse)), offset: constant.times(inverse) }
 }
 
-pub fn Knowledge.new() -> Knowledge { Knowledge { by_shape: Map() } }
+// Says that a sum has a value, with one of these signs.
+pub data Premise { sum: List<Term>, signs: Signs }
 
-// Learns that a sum has a value, with one of these signs.
-pub fn Knowledge.learn(edit self, sum: [Term], signs: Signs, limits: Limits) fails Problem {
+pub fn Knowledge.new(premises: [Premise], limits: Limits) -> Knowledge fails Problem {
+  var known = Knowledge { by_shape: Map() }
+  for premise in premises { known.learn(premise.sum, premise.signs, limits) }
+  known.follow_chains(premises, limits)
+
+  // Anything would follow from facts that can't all hold, and they're surely a mistake.
+  for premise in premises {
+    possible = known.signs_of_sum(premise.sum).intersection(premise.signs)
+    if possible.is_impossible() { fail :contradictory_facts }
+  }
+
+  known
+}
+
+// Works out each term's sign from the rest of its premise, so b > a and a > 0 give b > 0. A premise
+// is only looked at again after something new is found, and a term has only eight sets of signs.
+fn Knowledge.follow_chains(edit self, premises: [Premise], limits: Limits) {
+  chains = premises.filter(premise => premise.sum.count(term => not term.factors.is_empty()) > 1)
+  index = VariableIndex(chains.map(premise => Base.group(Frozen.of(premise.sum))))
+  var waiting = Set.of(List.filled_by(chains.size, at => Size(at)))
+  var found = Set<(List<Factor>, Signs)>()
+  while not waiting.is_empty() {
+    for at in replace(edit waiting, Set()) {
+      for (factors, signs) in @implied_signs(chains[at]) {
+        if signs == unknown or found.has((factors, signs)) { continue }
+        found.add((factors, signs))
+        @learn_implied(Term { factors }, signs, limits)
+        for factor in factors { waiting.extend(index.related_to(factor.base)) }
+      }
+    }
+  }
+}
+
+// Which side of zero a term is on, and whether it can be zero, are learned apart. Otherwise a
+// condition that's passed back as a fact could resolve an absolute value, and change the result.
+fn Knowledge.learn_implied(edit self, term: Term, signs: Signs, limits: Limits) {
+  @learn([term], Signs { ..signs, zero: true }, limits)
+  if not signs.zero { @learn([term], nonzero, limits) }
+}
+
+// Returns each term's factors, with the signs that the premise leaves for their product.
+fn Knowledge.implied_signs(self, premise: Premise) -> List<(List<Factor>, Signs)> {
+  opposites = premise.sum.map(term => @signs_of_term(term.negated()))
+  List.filled_by(premise.sum.size, at => {
+    var signs = premise.signs
+    for other, opposite in opposites {
+      if other != at { signs = signs.plus(opposite) }
+    }
+
+    (premise.sum[at].factors, signs.times(Signs.of(premise.sum[at].coefficient)))
+  })
+}
+
+fn Knowledge.learn(edit self, sum: [Term], signs: Signs, limits: Limits) {
   parts = split(sum) else return
   @record(sum, signs)
   @learn_factors(as_term(sum, limits), signs)

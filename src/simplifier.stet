@@ -3,7 +3,7 @@
 import ./expr { Expr }
 import ./fact { Fact }
 import ./form { Base, Factor, Term, gather, multiply }
-import ./knowledge { Knowledge }
+import ./knowledge { Knowledge, Premise }
 import ./limits { Limits, Problem, max_nesting, to_exponent }
 import ./rewriting { as_term, cancel, shorten }
 import ./variable_index { VariableIndex }
@@ -30,25 +30,15 @@ pub fn simplify(expression: Expr, facts: [Fact], limits: Limits) -> Simplified
 // Each fact is simplified without the others, so their order doesn't matter. A fact only holds
 // where it has a value, so its own divisors aren't conditions.
 fn learn(facts: [Fact], limits: Limits) -> Knowledge {
-  var reader = Simplifier { knowledge: Knowledge(), limits }
-  var known = Knowledge(), differences = List<List<Term>>()
+  var reader = Simplifier { knowledge: Knowledge([], limits), limits }, premises = List<Premise>()
   for given in facts {
     check_depth(given.left)
     check_depth(given.right)
-    difference = reader.reduce(given.left.minus(given.right))
-    known.learn(difference, fact.signs_of_difference(given.relation), limits)
-    differences.push(difference)
+    sum = reader.reduce(given.left.minus(given.right))
+    premises.push(Premise { sum, signs: fact.signs_of_difference(given.relation) })
   }
 
-  // Anything would follow from facts that can't all hold, and they're surely a mistake.
-  for at, given in facts {
-    possible = known.signs_of_sum(differences[at])
-    if possible.intersection(fact.signs_of_difference(given.relation)).is_impossible() {
-      fail Problem.contradictory_facts
-    }
-  }
-
-  known
+  Knowledge(premises, limits)
 }
 
 // Every later recursion follows this tree, so one check covers them all.

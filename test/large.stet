@@ -13,9 +13,9 @@ fn nested(depth: Size, opener: fn(Int) -> Text, closer: Str) -> Text {
 }
 
 // Checks that the result is settled and hasn't exploded, and returns it.
-fn tidied(name: Str, text: Str, given: [Str] = []) -> Text {
+fn tidied(name: Str, text: Str, given: [Text] = []) -> Text {
   start = Clock.monotonic()
-  facts = given.map(algebra.parse_fact)
+  facts = given.map(fact => algebra.parse_fact(fact))
   tidy = algebra.simplify(algebra.parse(text), facts).expression
   written = "{tidy}"
   Log.line("{name}: {text.size} bytes to {written.size}, in {Clock.monotonic() - start}")
@@ -57,4 +57,7 @@ fn main() {
   _ = tidied("continued fraction", nested(600, n => "a{n} + 1/(", ")"))
   _ = tidied("continued fraction in x", nested(300, _ => "x + 1/(", ")"))
   _ = tidied("nested absolute values", nested(600, n => "|y{n} - ", "|"), ["x > 0"])
+
+  chain = List.filled_by(5_000, n => "x{n} > x{n + 1}") + ["x5000 > 0"]
+  if tidied("chain of facts", "|x0|/x0", chain) != "1" { fail Failed { what: "the chain broke" } }
 }
