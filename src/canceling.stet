@@ -9,6 +9,8 @@ import ./variable_index { VariableIndex }
 type Candidate { factor: Factor, expansion: List<Term> }
 
 // Each round lowers the term's degree, and the last one finds nothing to cancel.
+// allow(may-not-terminate): the pieces of a canceled pair have no divisors, so canceling in them
+// stops at once, and adding fractions only goes on into divisors that are nested more deeply.
 pub fn cancel(take term: Term, limits: Limits) -> Term fails Problem {
   loop {
     lower = cancel_round(term, limits) else return term

@@ -27,6 +27,7 @@ fn divide_by_gcd(a: [Term], b: [Term], edit budget: Budget) -> Factored? {
 }
 
 // Euclid's algorithm on the first unknown, whose coefficients are polynomials in the others.
+// allow(may-not-terminate): each level has one unknown fewer, and spends from the budget.
 fn gcd(a: [Term], b: [Term], edit budget: Budget) -> List<Term> {
   if a.is_empty() { return b }
   if is_constant(a) or is_constant(b) { return [Term {}] }

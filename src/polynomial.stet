@@ -26,6 +26,7 @@ pub fn is_expandable(factor: Factor) -> Bool {
   factor.base is :group(_) and not factor.is_absolute and factor.exponent > 0
 }
 
+// allow(may-not-terminate): it only goes into the term's own groups.
 fn expand(term: Term, edit budget: Budget) -> List<Term> {
   budget.spend(1)
   kept = term.factors.filter(factor => not is_expandable(factor))

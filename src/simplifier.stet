@@ -57,6 +57,7 @@ type Simplifier { knowledge: Knowledge, limits: Limits, assumed_nonzero: Set<Bas
 // One of the things that a product multiplies.
 type Operand { sum: List<Term>, exponent: Int, is_divisor: Bool }
 
+// allow(may-not-terminate): it only goes into the expression's parts, whose depth was checked.
 fn Simplifier.reduce(edit self, expression: Expr) -> List<Term> {
   shorten(@gathered(expression), @limits)
 }
@@ -160,6 +161,7 @@ fn Simplifier.note_new_divisors(edit self, result: [Term]) {
   }
 }
 
+// allow(may-not-terminate): it only goes into the sum's own groups.
 fn Simplifier.note_divisors_in(edit self, sum: [Term]) {
   for factor in sum.flat_map(term => term.factors) {
     if factor.exponent < 0 { @note_divisor(Term.of(factor.base)) }
