@@ -13,3 +13,12 @@
 4. Reordering the terms of a sum gives the same result, with the same conditions.
 5. Simplifying the result again gives the same expression, and no new condition.
 6. A number is never rounded, and never wraps around.
+
+## Other rules
+- A fact holds only where both its sides have values, so `1/x <= 0` also says that `x` isn't zero.
+- Passing the conditions back as facts, with the result, gives the same expression and no conditions.
+- Conflicting facts and divisors that are always zero are refused where they're noticed. Otherwise a result comes back, and no point meets both the facts and its conditions.
+- If an expression has several faults, such as `1/0 + 9^99999999999`, the first one met is reported, so that can depend on the order of its terms.
+- Variables are sorted by the bytes of their names, higher powers go first, and the constant goes last. A sum of two terms starts with a positive one if it has one, as in `1 - x`.
+- A number is multiplied into a sum, so `(x + 1)/2` gives `x/2 + 1/2`.
+- An exponent's absolute value has to stay below 2^63. A power of a number is refused if it's sure to pass `Limits.max_power_bits`, which is a million bits unless the caller changes it.
