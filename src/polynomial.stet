@@ -35,6 +35,10 @@ fn expand(term: Term, edit budget: Budget) -> List<Term> {
     var parts = List<Term>()
     for part in factor.base.terms() { parts.append(expand(part, edit budget)) }
     base = add_like_terms(parts)
+
+    // A sum's nth power costs about this much at least, so don't start on one that can't finish.
+    exponent = i128(factor.exponent)
+    if base.size > 1 and exponent * exponent > budget.left / (2 * base.size) { fail GaveUp {} }
     for _ in 0..factor.exponent { result = product(result, base, edit budget) }
   }
 

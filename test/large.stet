@@ -54,6 +54,7 @@ fn main() {
   _ = tidied("large powers", repeated(500, " + ", n => "(a + b + c + {n})^50"))
   _ = tidied("harmonic number", repeated(2_000, " + ", n => "1/{n}"))
   _ = tidied("Horner's rule", nested(990, n => "{n} + x*(", ")"))
+  _ = tidied("discounted payments", nested(300, _ => "(", " + 1)/(1 + r)"))
   _ = tidied("continued fraction", nested(600, n => "a{n} + 1/(", ")"))
   _ = tidied("continued fraction in x", nested(300, _ => "x + 1/(", ")"))
   _ = tidied("nested absolute values", nested(600, n => "|y{n} - ", "|"), ["x > 0"])
