@@ -45,7 +45,7 @@ demo/main.stet builds a formula in code, and also takes one of your own, with an
 
 Each condition is a `Fact` that something isn't zero. Together they rule out exactly the points where your facts hold and the original divides by zero, whether or not that divisor was canceled.
 
-`simplify` fails with a `Problem` if it finds a divisor that's always zero, facts that conflict, or a power that's too large. It fails with `TooDeep` for a tree of more than 2,000 levels. A sum or a product can be any length.
+`simplify` fails with a `Problem` if it finds a divisor that's always zero, facts that conflict, or a power that's too large. It fails with `TooDeep` for a tree of more than 4,000 levels, or if the result or a condition would have more than that. So whatever it returns can be passed back in, even as text. A sum or a product can be any length.
 
 ## What it leaves alone
 
@@ -66,4 +66,4 @@ Only tested, on thousands of random formulas and facts, against a separate plain
 - Reordering or regrouping terms, or reordering factors or facts, gives the same result and conditions.
 - Simplifying again gives the same expression, and no new condition.
 
-Parsing, printing, evaluating, keeping fractions in lowest terms, and that every call ends, are only tested too. test/large.stet runs formulas of up to 100,000 terms or nearly 2,000 levels.
+Parsing, printing, evaluating, keeping fractions in lowest terms, and that every call ends, are only tested too. test/large.stet runs formulas of up to 100,000 terms or nearly 4,000 levels.

@@ -3,7 +3,7 @@
 import ./fraction { Fraction }
 
 // How many levels deep an expression's tree may be. This comes from the size of the stack.
-pub const max_nesting = 2_000
+pub const max_nesting = 4_000
 
 pub data Limits {
   // A power of a number is refused if it's sure to have more bits than this, since a text as short

@@ -24,7 +24,13 @@ pub fn simplify(expression: Expr, facts: [Fact], limits: Limits) -> Simplified
   var simplifier = Simplifier { knowledge: learn(facts, limits), limits }
   sum = simplifier.reduce(expression)
   simplifier.note_new_divisors(sum)
-  Simplified { expression: form.render(sum), conditions: simplifier.conditions() }
+  tidy = Simplified { expression: form.render(sum), conditions: simplifier.conditions() }
+
+  // The answer has to be accepted again, and it can be deeper than the question was, as
+  // a - 2*(...) is than a + (-2)*(...).
+  check_depth(tidy.expression)
+  for condition in tidy.conditions { check_depth(condition.left) }
+  tidy
 }
 
 // Each fact is simplified without the others, so their order doesn't matter. A fact only holds

@@ -8,8 +8,8 @@ fn repeated(count: Size, separator: Str, part: fn(Int) -> Text) -> Text {
   List.filled_by(count, at => part(at + 1)).join(separator)
 }
 
-fn nested(depth: Size, opener: fn(Int) -> Text, closer: Str) -> Text {
-  "{repeated(depth, "", opener)}x{closer.repeat(depth)}"
+fn nested(depth: Size, opener: fn(Int) -> Text, closer: Str, innermost: Str = "x") -> Text {
+  "{repeated(depth, "", opener)}{innermost}{closer.repeat(depth)}"
 }
 
 // Checks that the result is settled and hasn't exploded, and returns it.
@@ -31,7 +31,48 @@ fn check(name: Str, text: Str, expected: Str) {
   if tidied(name, text) != expected { fail Failed { what: "{name} isn't {expected}" } }
 }
 
+// Checks that the printed result is accepted, and comes back the same.
+fn check_reread(name: Str, text: Str) {
+  written = tidied(name, text)
+  if "{algebra.simplify(algebra.parse(written)).expression}" != written {
+    fail Failed { what: "{name} changed when it was read back" }
+  }
+}
+
+fn check_too_deep(name: Str, text: Str) {
+  formula = algebra.parse(text)
+  _ = algebra.simplify(formula) catch TooDeep(_) { return }
+  fail Failed { what: "{name} wasn't refused" }
+}
+
+fn levels_in(expression: algebra.Expr) -> Int {
+  1 + match expression {
+    :number(_) | :variable(_) => 0
+    :sum(parts) | :product(parts) => parts.map(part => levels_in(part)).max() else 0
+    :negation(inner) | :power(inner, _) | :absolute(inner) => levels_in(inner)
+  }
+}
+
+// Each step has four levels, and comes back with seven, as a - 1/(y*|...|^3).
+fn deepening(steps: Size) -> Text { nested(steps, n => "a{n} + (-1)*y^-1*|", "|^-3") }
+
+// Results that are deeper than their formulas, on both sides of the limit of 4,000 levels.
+fn check_deep_results() {
+  check_reread("deeper by a sign", nested(800, n => "a{n} + (-2)*x*(", ")"))
+
+  deepest = "u*(v + w*({deepening(574)}))"
+  levels = levels_in(algebra.simplify(algebra.parse(deepest)).expression)
+  if levels != 4_000 {
+    fail Failed { what: "the deepest result has {levels} levels" }
+  }
+
+  check_reread("deepest result", deepest)
+  check_too_deep("one level more", "t + {deepest}")
+  check_too_deep("a deep condition", "0/({deepening(600)})")
+}
+
 fn main() {
+  check_deep_results()
   check("like terms", repeated(100_000, " + ", n => "{n}*x*y"), "5000050000*x*y")
   check(
     "telescoping product",
@@ -41,7 +82,7 @@ fn main() {
   check("hidden zeros", repeated(5_000, " + ", n => "(x{n} + 1)^2 - x{n}^2 - 2*x{n}"), "5000")
   check("hidden ones", repeated(200, "*", n => "(x^2 - {n * n})/(x - {n})/(x + {n})"), "1")
   check("large numbers", "(2/3)^100000*x/(2/3)^99999", "2*x/3")
-  check("deepest parentheses", nested(1_999, _ => "(", ")"), "x")
+  check("deepest parentheses", nested(3_999, _ => "(", ")"), "x")
 
   _ = tidied("distinct terms", repeated(100_000, " + ", n => "x{n}"))
   _ = tidied("distinct factors", repeated(100_000, "*", n => "x{n}"))
