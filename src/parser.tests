@@ -1,7 +1,7 @@
 import random
 import ./limits { Problem }
 import ./model
-import ./samples
+import ./samples { Range }
 
 fn value_of(text: Str) -> Text { "{parse(text).evaluate(Map())}" }
 
@@ -47,10 +47,10 @@ test "no text causes a panic" (text: Text) {
   _ = parse(text) catch _ { return }
 }
 
-test "printed text reads back, and has the model's value" (seed: Int) {
+test "printed text reads back, and has the model's value" (seed: Int, range: Range) {
   var rng = random.new(seed)
-  original = samples.expression(edit rng, 8)
-  point = samples.point(edit rng)
+  original = samples.expression(edit rng, range, 8)
+  point = samples.point(edit rng, range)
   reread = parse("{original}")
   match model.value(original, point) {
     some(value) => expect reread.evaluate(point) == value

@@ -1,5 +1,5 @@
-// Random inputs for the tests. They have few variables and small numbers, and repeat their own
-// parts, so that terms gather, factors cancel and divisors are often zero.
+// Random inputs for the tests. They repeat their own parts, so that terms gather, factors cancel
+// and divisors are often zero.
 
 import random { Rng }
 import ./expr { Expr }
@@ -7,35 +7,51 @@ import ./fact { Fact, Relation }
 import ./fraction { Fraction }
 import ./model
 
-const names: List<Text> = ["x", "y", "z"]
+// A narrow sample has three variables and small numbers. A wide one has eight variables, some with
+// odd names, numbers past 64 bits, higher powers, and sums and products of any length.
+pub table Range | variables: Size {
+  narrow        | 3
+  wide          | 8
+}
 
-pub fn number(edit rng: Rng) -> Fraction {
+const names: List<Text> = ["x", "y", "z", "x1", "abs", "θ", "a+b", ""]
+
+pub fn number(edit rng: Rng, range: Range) -> Fraction {
+  if range == :wide and rng.chance(0.3) {
+    small = Fraction(rng.below(41) - 20, 1 + rng.below(12))
+    return if rng.chance(0.7) { small } else { small.plus(Fraction(2).power(63 + rng.below(3))) }
+  }
+
   Fraction(rng.below(7) - 3, if rng.chance(0.2) { 2 } else { 1 })
 }
 
-pub fn point(edit rng: Rng) -> Map<Text, Fraction> {
+pub fn point(edit rng: Rng, range: Range) -> Map<Text, Fraction> {
   var values = Map<Text, Fraction>()
-  for name in names { values[name] = number(edit rng) }
+  for name in names[..range.variables] { values[name] = number(edit rng, range) }
   values
 }
 
 // Each step makes a new part from the earlier ones.
-pub fn expression(edit rng: Rng, steps: Int) -> Expr {
-  var parts: List<Expr> = [leaf(edit rng)]
+pub fn expression(edit rng: Rng, range: Range, steps: Int) -> Expr {
+  var parts: List<Expr> = [leaf(edit rng, range)]
   for _ in 0..steps {
-    a = if rng.chance(0.7) { parts[parts.size - 1] } else { operand(edit rng, parts) }
-    b = operand(edit rng, parts)
-    next: Expr = match rng.below(12) {
+    a = if rng.chance(0.7) { parts[parts.size - 1] } else { operand(edit rng, range, parts) }
+    b = operand(edit rng, range, parts)
+    next: Expr = match rng.below(if range == :wide { 16 } else { 12 }) {
       0 | 1 => :sum([a, b])
       2 => a.minus(b)
-      3 => :sum([b, a, operand(edit rng, parts)])
+      3 => :sum([b, a, operand(edit rng, range, parts)])
       4 | 5 => :product([a, b])
       6 => a.over(b)
       7 => b.over(a)
       8 => a.pow(rng.below(6) - 2)
       9 => a.pow(2).minus(b.pow(2))
       10 => b.minus(a).negated()
-      else => a.abs()
+      11 => a.abs()
+      12 => :sum(operands(edit rng, range, parts))
+      13 => :product(operands(edit rng, range, parts))
+      14 => a.plus(leaf(edit rng, range).pow(rng.below(19) - 9))
+      else => a.times(b.abs()).plus(b.times(operand(edit rng, range, parts)))
     }
 
     parts.push(next)
@@ -44,12 +60,17 @@ pub fn expression(edit rng: Rng, steps: Int) -> Expr {
   parts[parts.size - 1]
 }
 
-fn operand(edit rng: Rng, parts: [Expr]) -> Expr {
-  if rng.chance(0.5) { leaf(edit rng) } else { parts[rng.below(parts.size)] }
+fn operand(edit rng: Rng, range: Range, parts: [Expr]) -> Expr {
+  if rng.chance(0.5) { leaf(edit rng, range) } else { parts[rng.below(parts.size)] }
 }
 
-fn leaf(edit rng: Rng) -> Expr {
-  if rng.chance(0.3) { :number(number(edit rng)) } else { :variable(names[rng.below(names.size)]) }
+fn operands(edit rng: Rng, range: Range, parts: [Expr]) -> List<Expr> {
+  List.filled_by(rng.below(6), _ => operand(edit rng, range, parts))
+}
+
+fn leaf(edit rng: Rng, range: Range) -> Expr {
+  if rng.chance(0.3) { return :number(number(edit rng, range)) }
+  :variable(names[rng.below(range.variables)])
 }
 
 // Shuffles the terms of every sum and the factors of every product, and sometimes regroups them.
@@ -58,7 +79,7 @@ pub fn reordered(edit rng: Rng, original: Expr) -> Expr {
     :number(_) | :variable(_) => original
     :sum(terms) => {
       var parts = shuffled(edit rng, terms)
-      if rng.chance(0.3) {
+      if not parts.is_empty() and rng.chance(0.3) {
         tail = parts.split_off(1)
         parts.push(:sum(tail))
       }
@@ -80,11 +101,11 @@ fn shuffled(edit rng: Rng, originals: [Expr]) -> List<Expr> {
 }
 
 // Returns facts that hold at the point, mostly about parts of the subject.
-pub fn facts(edit rng: Rng, subject: Expr, at: Map<Text, Fraction>) -> List<Fact> {
+pub fn facts(edit rng: Rng, range: Range, subject: Expr, at: Map<Text, Fraction>) -> List<Fact> {
   var chosen = List<Fact>()
   for _ in 0..rng.below(7) {
-    left = if rng.chance(0.7) { part_of(edit rng, subject) } else { expression(edit rng, 1) }
-    right: Expr = if rng.chance(0.6) { :number(Fraction(0)) } else { leaf(edit rng) }
+    left = if rng.chance(0.7) { part_of(edit rng, subject) } else { expression(edit rng, range, 1) }
+    right: Expr = if rng.chance(0.6) { :number(Fraction(0)) } else { leaf(edit rng, range) }
     candidate = Fact { left, relation: Relation.all[rng.below(Relation.all.size)], right }
     if model.holds(candidate, at) { chosen.push(candidate) }
   }
@@ -97,6 +118,7 @@ fn part_of(edit rng: Rng, whole: Expr) -> Expr {
   match whole {
     :number(_) | :variable(_) => whole
     :sum(parts) | :product(parts) => {
+      if parts.is_empty() { return whole }
       at = rng.below(parts.size)
       part_of(edit rng, parts[at])
     }

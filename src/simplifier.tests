@@ -2,15 +2,16 @@
 
 import random
 import ./model
-import ./samples
+import ./parser { parse }
+import ./samples { Range }
 
 // Returns what went wrong with the case that this seed makes, if anything did.
-fn broken_rule(seed: Int, limits: Limits) -> Text? {
+fn broken_rule(seed: Int, range: Range, limits: Limits) -> Text? {
   var rng = random.new(seed)
   steps = 1 + rng.below(9)
-  original = samples.expression(edit rng, steps)
-  var points = List.filled_by(16, _ => samples.point(edit rng))
-  facts = samples.facts(edit rng, original, points[0])
+  original = samples.expression(edit rng, range, steps)
+  var points = List.filled_by(16, _ => samples.point(edit rng, range))
+  facts = samples.facts(edit rng, range, original, points[0])
   points.retain(point => facts.all(given => model.holds(given, point)))
   has_value = points.any(point => model.value(original, point) is not none)
   tidy = simplify(original, facts, limits) catch Problem.division_by_zero {
@@ -36,6 +37,9 @@ fn broken_rule(seed: Int, limits: Limits) -> Text? {
     and again.conditions.all(condition => tidy.conditions.has(condition))
   if not is_settled { return "{report}, and then {again}" }
 
+  reread = simplify(parse("{tidy.expression}"), facts, limits)
+  if reread != again { return "{report}, and by way of its text {reread}" }
+
   // The conditions can be passed back as facts, as long as some point meets them all.
   if not has_value { return none }
   assumed = simplify(tidy.expression, facts + tidy.conditions, limits)
@@ -46,17 +50,32 @@ fn broken_rule(seed: Int, limits: Limits) -> Text? {
   none
 }
 
-test "the rules hold for any seed" (seed: Int) { expect broken_rule(seed, Limits {}) == none }
+test "the rules hold for any seed" (seed: Int, range: Range) {
+  expect broken_rule(seed, range, Limits {}) == none
+}
 
 test "the rules hold for a run of seeds" {
   set_time_limit(120s)
-  for seed in 0..3_000 { expect broken_rule(seed, Limits {}) == none }
+  for seed in 0..3_000 { expect broken_rule(seed, :narrow, Limits {}) == none }
 }
 
 test "the rules hold when the limits cut the work short" {
   set_time_limit(120s)
   for seed in 3_000..6_000 {
     limits = Limits { max_growth: seed % 5, max_effort: seed % 7 * 60 }
-    expect broken_rule(seed, limits) == none
+    expect broken_rule(seed, :narrow, limits) == none
+  }
+}
+
+test "the rules hold with more variables and larger numbers" {
+  set_time_limit(120s)
+  for seed in 0..2_000 {
+    limits = if seed % 3 == 0 {
+      Limits { max_growth: seed % 5, max_effort: seed % 7 * 60 }
+    } else {
+      Limits {}
+    }
+
+    expect broken_rule(seed, :wide, limits) == none
   }
 }
