@@ -9,6 +9,7 @@ import ./src/fraction
 import ./src/limits as bounds
 import ./src/parser
 import ./src/simplifier
+import ./src/value
 
 pub type Expr = expr.Expr
 pub type Fact = fact.Fact
@@ -17,6 +18,9 @@ pub type Fraction = fraction.Fraction
 pub type Limits = bounds.Limits
 pub type Problem = bounds.Problem
 pub type Simplified = simplifier.Simplified
+
+// What an expression comes to at a point, for claims. It's a rational number, or undefined.
+pub type Value = value.Value
 
 // Reads an expression such as "(x^2 - 1)/(x - 1) + 0.5*|y|".
 pub fn parse(text: Str) -> Expr fails scan.ParseError | TooDeep { parser.parse(text) }

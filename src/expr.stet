@@ -4,6 +4,7 @@ part printing
 
 import ./fraction { Fraction }
 import ./limits { Limits, Problem, max_nesting }
+import ./value { Value, product, total }
 
 // A difference is a sum with a negation in it, and a quotient is a product with a power of -1 in
 // it. An empty sum is 0, and an empty product is 1.
@@ -15,6 +16,27 @@ pub type Expr =
   | negation(Expr)
   | power(Expr, Int)
   | absolute(Expr)
+
+// A value for each variable.
+pub type Point = Map<Text, Fraction>
+
+// A variable that the point leaves out counts as 0 in the claims. `evaluate` refuses it.
+pub spec fn variable_at(name: Text, point: Point) -> Value {
+  if point.get(name) is some(number) { number.value() } else { value.zero() }
+}
+
+// What an expression means. It's undefined if any part of it divides by zero.
+pub spec fn Expr.at(self, point: Point) -> Value {
+  match self {
+    :number(number) => number.value()
+    :variable(name) => variable_at(name, point)
+    :sum(terms) => total(terms.map(term => term.at(point)))
+    :product(factors) => product(factors.map(factor => factor.at(point)))
+    :negation(inner) => inner.at(point).negated()
+    :power(base, exponent) => base.at(point).power(exponent)
+    :absolute(inner) => inner.at(point).abs()
+  }
+}
 
 pub fn Expr.plus(take self, take other: Expr) -> Expr {
   // A sum that's built in a loop gets longer, and not deeper.
@@ -47,19 +69,35 @@ pub fn Expr.abs(take self) -> Expr { :absolute(self) }
 pub fn Expr.evaluate(self, values: Map<Text, Fraction>, limits: Limits = Limits {}) -> Fraction
     fails Problem | TooDeep {
   max_depth max_nesting
+  claim if succeeds { result.value() == @at(values) }
+  claim if fails Problem.division_by_zero { not @at(values).is_defined() }
 
   match self {
     :number(number) => number
     :variable(name) => values.get(name) else fail Problem.no_value(name)
     :sum(terms) => {
-      var total = Fraction(0)
-      for term in terms { total = total.plus(term.evaluate(values, limits)) }
-      total
+      var sum = Fraction(0)
+      spec parts = terms.map(term => term.at(values))
+      for at, term in terms {
+        invariant sum.value() == total(parts[..at])
+
+        proof value.one_more(parts, at)
+        sum = sum.plus(term.evaluate(values, limits))
+      }
+
+      sum
     }
     :product(factors) => {
-      var total = Fraction(1)
-      for factor in factors { total = total.times(factor.evaluate(values, limits)) }
-      total
+      var multiple = Fraction(1)
+      spec parts = factors.map(factor => factor.at(values))
+      for at, factor in factors {
+        invariant multiple.value() == product(parts[..at])
+
+        proof value.one_more(parts, at)
+        multiple = multiple.times(factor.evaluate(values, limits))
+      }
+
+      multiple
     }
     :negation(inner) => inner.evaluate(values, limits).negated()
     :power(base, exponent) => limits.power(base.evaluate(values, limits), exponent)

@@ -1,6 +1,6 @@
 // Comparisons, which serve both as a caller's facts and as the conditions that come back.
 
-import ./expr { Expr }
+import ./expr { Expr, Point }
 import ./fraction { Fraction }
 import ./limits { Limits, Problem }
 import ./signs { Signs }
@@ -25,6 +25,18 @@ pub table signs_of_difference(relation: Relation) -> Signs {
   :unequal  => Signs { negative: true, positive: true }
 }
 
+// Whether the relation holds, given the sign of the left side minus the right.
+pub spec fn Relation.allows(self, sign: Int) -> Bool {
+  match self {
+    :at_most => sign <= 0
+    :at_least => sign >= 0
+    :less => sign < 0
+    :greater => sign > 0
+    :equal => sign == 0
+    :unequal => sign != 0
+  }
+}
+
 pub fn Relation.holds(self, left: Fraction, right: Fraction) -> Bool {
   spec a = left.top() * right.bottom()
   spec b = right.top() * left.bottom()
@@ -38,7 +50,11 @@ pub fn Relation.holds(self, left: Fraction, right: Fraction) -> Bool {
     :unequal => a != b
   }
 
-  not Signs.of(left.minus(right)).intersection(signs_of_difference(self)).is_impossible()
+  claim result == @allows(left.value().plus(right.value().negated()).sign())
+
+  difference = left.minus(right)
+  prove (difference.top() < 0) == (a < b) and (difference.top() > 0) == (a > b)
+  not Signs.of(difference).intersection(signs_of_difference(self)).is_impossible()
 }
 
 // `Fact { left: x, relation: :greater }` says that x is positive.
@@ -49,8 +65,15 @@ pub Fact is Shown {
 }
 
 // A fact doesn't hold where either side divides by zero.
+pub spec fn Fact.holds_at(self, point: Point) -> Bool {
+  difference = @left.at(point).plus(@right.at(point).negated())
+  difference.is_defined() and @relation.allows(difference.sign())
+}
+
 pub fn Fact.holds(self, values: Map<Text, Fraction>, limits: Limits = Limits {}) -> Bool
     fails Problem | TooDeep {
+  claim if succeeds { result == @holds_at(values) }
+
   @relation.holds(
     @left.evaluate(values, limits),
     @right.evaluate(values, limits),

@@ -1,8 +1,12 @@
 // Exact fractions of any size.
 //
-// The claims compare fractions by cross-multiplying, so a/b = c/d is written a * d == c * b.
+// The claims compare fractions by cross-multiplying, so a/b = c/d is written a * d == c * b. They
+// say the same of each fraction's Value, which is what other modules' claims use.
+
+part proofs/fraction
 
 import big { Integer }
+import ./value as values { Value }
 
 // Always in lowest terms, so that `==` compares values.
 pub type Fraction { pub readonly numerator: Integer, pub readonly denominator: Integer }
@@ -20,10 +24,29 @@ pub Fraction is Shown {
 pub spec fn Fraction.top(self) -> Int { @numerator.value() }
 pub spec fn Fraction.bottom(self) -> Int { @denominator.value() }
 
+pub spec fn Fraction.value(self) -> Value {
+  opaque
+
+  claim result.is_defined() and result.top * @bottom() == @top() * result.bottom
+  claim (result.sign() < 0) == (@top() < 0) and (result == values.zero()) == (@top() == 0)
+  claim (result == values.one()) == (@top() == @bottom())
+
+  values.sign_of_ratio(@top(), @bottom())
+  values.zero_by_top(values.ratio(@top(), @bottom()))
+  if @top() == @bottom() {
+    values.same_by_crossing(values.ratio(@top(), @bottom()), values.one())
+  }
+
+  values.ratio(@top(), @bottom())
+}
+
 // `Fraction(3)` is 3, and `Fraction(1, 2)` is a half.
 pub fn Fraction.new(numerator: Int, denominator: Int = 1) -> Fraction {
   require denominator != 0
   claim result.top() * denominator == numerator * result.bottom()
+  claim result.value() == values.ratio(numerator, denominator) by {
+    has_ratio(result, numerator, denominator)
+  }
 
   Fraction.ratio(Integer.from_int(numerator), Integer.from_int(denominator))
 }
@@ -32,6 +55,9 @@ pub fn Fraction.new(numerator: Int, denominator: Int = 1) -> Fraction {
 pub fn Fraction.ratio(take numerator: Integer, take denominator: Integer) -> Fraction {
   require not denominator.is_zero()
   claim result.top() * (old denominator).value() == (old numerator).value() * result.bottom()
+  claim result.value() == values.ratio(numerator.value(), denominator.value()) by {
+    has_ratio(result, numerator.value(), denominator.value())
+  }
 
   if denominator.to_int() == 1 { return Fraction { numerator, denominator } }
   common = gcd(numerator, denominator)
@@ -57,16 +83,28 @@ pub fn Fraction.is_negative(self) -> Bool {
 }
 
 pub fn Fraction.is_whole(self) -> Bool { @denominator.to_int() == 1 }
-pub fn Fraction.is_one(self) -> Bool { @numerator == @denominator }
+
+pub fn Fraction.is_one(self) -> Bool {
+  claim result == (@value() == values.one())
+
+  proof @numerator.equals_by_value(@denominator)
+  @numerator == @denominator
+}
 
 pub fn Fraction.negated(self) -> Fraction {
   claim result.top() == -@top() and result.bottom() == @bottom()
+  claim result.value() == @value().negated() by { negates(self, result) }
 
   Fraction { numerator: @numerator.neg(), denominator: @denominator }
 }
 
 pub fn Fraction.abs(self) -> Fraction {
   claim result.top() == max(@top(), -@top()) and result.bottom() == @bottom()
+  claim result.value() == @value().abs() by {
+    negates(self, result)
+    unfold @value()
+    unfold result.value()
+  }
 
   Fraction { numerator: @numerator.abs(), denominator: @denominator }
 }
@@ -74,6 +112,11 @@ pub fn Fraction.abs(self) -> Fraction {
 pub fn Fraction.plus(self, other: Fraction) -> Fraction {
   claim result.top() * (@bottom() * other.bottom())
     == (@top() * other.bottom() + other.top() * @bottom()) * result.bottom()
+  claim result.value() == @value().plus(other.value()) by {
+    unfold @value()
+    unfold other.value()
+    values.sum_of_ratios(@top(), @bottom(), other.top(), other.bottom())
+  }
 
   Fraction.ratio(
     @numerator.mul(other.denominator).add(other.numerator.mul(@denominator)),
@@ -84,12 +127,18 @@ pub fn Fraction.plus(self, other: Fraction) -> Fraction {
 pub fn Fraction.minus(self, other: Fraction) -> Fraction {
   claim result.top() * (@bottom() * other.bottom())
     == (@top() * other.bottom() - other.top() * @bottom()) * result.bottom()
+  claim result.value() == @value().plus(other.value().negated())
 
   @plus(other.negated())
 }
 
 pub fn Fraction.times(self, other: Fraction) -> Fraction {
   claim result.top() * (@bottom() * other.bottom()) == @top() * other.top() * result.bottom()
+  claim result.value() == @value().times(other.value()) by {
+    unfold @value()
+    unfold other.value()
+    values.product_of_ratios(@top(), @bottom(), other.top(), other.bottom())
+  }
 
   Fraction.ratio(@numerator.mul(other.numerator), @denominator.mul(other.denominator))
 }
@@ -101,6 +150,15 @@ pub fn Fraction.over(self, divisor: Fraction) -> Fraction? {
     quotient.top() * (@bottom() * divisor.top()) == @top() * divisor.bottom() * quotient.bottom()
   }
 
+  claim if result is some(quotient) {
+    quotient.value() == @value().times(divisor.value().inverse())
+  } by {
+    unfold @value()
+    unfold divisor.value()
+    values.inverse_of_ratio(divisor.top(), divisor.bottom())
+    values.product_of_ratios(@top(), @bottom(), divisor.bottom(), divisor.top())
+  }
+
   if divisor.is_zero() { return none }
   Fraction.ratio(@numerator.mul(divisor.denominator), @denominator.mul(divisor.numerator))
 }
@@ -109,6 +167,11 @@ pub fn Fraction.over(self, divisor: Fraction) -> Fraction? {
 pub fn Fraction.power(self, exponent: Size) -> Fraction {
   claim result.top() == big.power(@top(), exponent)
   claim result.bottom() == big.power(@bottom(), exponent)
+  claim result.value() == @value().power(exponent) by {
+    unfold @value()
+    unfold result.value()
+    power_of_ratio(@top(), @bottom(), exponent)
+  }
 
   Fraction { numerator: @numerator.pow(exponent), denominator: @denominator.pow(exponent) }
 }

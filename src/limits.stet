@@ -1,6 +1,8 @@
 // How much work a call may do, and the ways in which it can fail.
 
+import big
 import ./fraction { Fraction }
+import ./value
 
 // How many levels deep an expression's tree may be. This comes from the size of the stack.
 pub const max_nesting = 4_000
@@ -40,15 +42,34 @@ pub Problem is Shown {
 
 // Raises a number to any whole power, unless the result would be too large.
 pub fn Limits.power(self, base: Fraction, exponent: Int) -> Fraction fails Problem {
+  claim if succeeds { result.value() == base.value().power(exponent) }
+  claim (fails :division_by_zero) == not base.value().power(exponent).is_defined()
+
   factor = if exponent < 0 { Fraction(1).over(base) else fail :division_by_zero } else { base }
   count = max(i128(exponent), -i128(exponent))
   bits_each =
     max(factor.numerator.magnitude.bit_length(), factor.denominator.magnitude.bit_length()) - 1
+  proof unfold base.value().power(exponent)
+  proof if bits_each == 0 { powers_repeat(factor, count) }
 
   // The powers of 0, 1 and -1 repeat, so their exponents can be any size.
   if bits_each == 0 and count > 2 { return factor.power(Size(2 - count % 2)) }
   if count > 1 and count * bits_each >= @max_power_bits { fail :power_too_large }
   factor.power(Size(count))
+}
+
+proof fn powers_repeat(base: Fraction, count: Int) {
+  require base.numerator.magnitude.bit_length() <= 1, base.denominator.magnitude.bit_length() <= 1
+  claim if count > 2 {
+    base.value().power(count) == base.value().power(2 - count % 2)
+  }
+
+  big.bit_size_upper_bound(base.numerator.magnitude.value())
+  big.bit_size_upper_bound(base.denominator.magnitude.value())
+  prove base.bottom() == 1 and -1 <= base.top() <= 1
+  value.power_of_unit(count)
+  value.power_of_unit(2 - count % 2)
+  unfold base.value()
 }
 
 // Any Int that can be negated.

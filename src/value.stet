@@ -13,6 +13,7 @@ pub spec fn ratio(top: Int, bottom: Int) -> Value {
 
   claim result.is_defined() == (bottom != 0)
   claim result.bottom >= 0 and result.top * bottom == top * result.bottom
+  claim if bottom == 1 { result.top == top and result.bottom == 1 }
 
   lowest_is_settled(top, bottom)
   Value { top: lowest_terms(top, bottom).0, bottom: lowest_terms(top, bottom).1 }

@@ -9,6 +9,15 @@ pub proof fn one_value(a: Value) {
   unfold product([a])
 }
 
+pub proof fn one_more(values: [Value], at: Int) {
+  require 0 <= at < values.size
+  claim total(values[..at + 1]) == total(values[..at]).plus(values[at])
+  claim product(values[..at + 1]) == product(values[..at]).times(values[at])
+
+  unfold total(values[..at + 1])
+  unfold product(values[..at + 1])
+}
+
 pub proof fn joined(a: [Value], b: [Value]) {
   decreases b.size
   claim total(a + b) == total(a).plus(total(b))

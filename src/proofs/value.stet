@@ -106,6 +106,15 @@ pub proof fn product_of_ratios(a: Int, b: Int, c: Int, d: Int) {
   unfold x.times(y)
 }
 
+pub proof fn inverse_of_ratio(top: Int, bottom: Int) {
+  require bottom != 0
+  claim ratio(top, bottom).inverse() == ratio(bottom, top)
+
+  x = ratio(top, bottom)
+  same_ratio(x.bottom, x.top, bottom, top)
+  unfold x.inverse()
+}
+
 pub proof fn is_own_ratio(a: Value) {
   claim ratio(a.top, a.bottom) == a
 
