@@ -3,7 +3,7 @@
 // Terms and factors are always sorted and merged, so the order in which they were written leaves
 // no trace. A sum is a list of terms, and the empty list is 0.
 
-part order, rendering
+part meaning, order, rendering, proofs/form
 
 import ./fraction { Fraction }
 import ./limits { Exponent, Limits, Problem, to_exponent }
@@ -12,6 +12,8 @@ import ./limits { Exponent, Limits, Problem, to_exponent }
 pub type Base = variable(Text) | group(Frozen<List<Term>>)
 
 pub fn Base.terms(self) -> List<Term> {
+  claim every point: Point { sum_at(result, point) == @at(point) }
+
   match self {
     :variable(_) => [Term.of(self)]
     :group(terms) => terms.value
@@ -26,7 +28,11 @@ pub fn Factor.unknown(self) -> Factor { Factor { ..self, exponent: 1 } }
 
 pub data Term { coefficient: Fraction = Fraction(1), factors: List<Factor> = [] }
 
-pub fn Term.of(take base: Base) -> Term { Term { factors: [Factor { base }] } }
+pub fn Term.of(take base: Base) -> Term {
+  claim every point: Point { result.at(point) == base.at(point) }
+
+  Term { factors: [Factor { base }] }
+}
 
 pub fn Term.is_one(self) -> Bool { @coefficient.is_one() and @factors.is_empty() }
 
@@ -34,10 +40,18 @@ pub fn Term.numerator(self) -> List<Factor> { @factors.filter(factor => factor.e
 pub fn Term.divisors(self) -> List<Factor> { @factors.filter(factor => factor.exponent < 0) }
 
 pub fn Term.scaled(self, scale: Fraction) -> Term {
+  claim every point: Point { result.at(point) == scale.value().times(@at(point)) } by {
+    value.times_associates(scale.value(), @coefficient.value(), factors_at(@factors, point))
+  }
+
   Term { coefficient: @coefficient.times(scale), factors: @factors }
 }
 
 pub fn Term.negated(self) -> Term {
+  claim every point: Point { result.at(point) == @at(point).negated() } by {
+    value.times_associates(value.minus_one(), @coefficient.value(), factors_at(@factors, point))
+  }
+
   Term { coefficient: @coefficient.negated(), factors: @factors }
 }
 
@@ -46,12 +60,35 @@ pub fn Term.abs(self) -> Term fails Problem {
   multiply([Term { coefficient: @coefficient.abs(), factors }])
 }
 
+pub fn scaled(sum: [Term], scale: Fraction) -> List<Term> {
+  claim every point: Point {
+    sum_at(result, point) == scale.value().times(sum_at(sum, point))
+  } by {
+    terms_scaled(sum, result, scale.value(), point)
+  }
+
+  sum.map(term => term.scaled(scale))
+}
+
+pub fn negated(sum: [Term]) -> List<Term> {
+  claim every point: Point { sum_at(result, point) == sum_at(sum, point).negated() } by {
+    terms_scaled(sum, result, value.minus_one(), point)
+  }
+
+  sum.map(term => term.negated())
+}
+
 // Adds terms up. A multiple of a group, such as 2*(x + 1), loses its parentheses.
 pub fn gather(take terms: List<Term>) -> List<Term> {
+  claim keeps_value(terms, result)
+
   var flat = List<Term>()
-  for term in take terms {
+  for at, term in take terms {
+    invariant every point: Point { sum_at(flat, point) == sum_at((old terms)[..at], point) }
+
+    proof next_term(old terms, at)
     if term.factors is [Factor { base: :group(inner), is_absolute: false, exponent: 1 }] {
-      flat.append(inner.map(part => part.scaled(term.coefficient)))
+      flat.append(scaled(inner, term.coefficient))
     } else {
       flat.push(term)
     }
@@ -62,16 +99,26 @@ pub fn gather(take terms: List<Term>) -> List<Term> {
 
 // Sorts terms, adds those that have the same factors, and drops any that come to 0.
 pub fn add_like_terms(take terms: List<Term>) -> List<Term> {
+  claim keeps_value(terms, result)
+
   terms.sort_with((a, b) => compare_factors(a.factors, b.factors) < 0)
+  spec sorted = terms
+  proof terms_reordered(sorted, old terms)
   var sum = List<Term>()
-  for term in take terms {
+  for at, term in take terms {
+    invariant every point: Point { sum_at(sum, point) == sum_at(sorted[..at], point) }
+
+    spec before = sum
+    proof next_term(sorted, at)
     if edit sum.last() is some(last) and last.factors == term.factors {
       last.coefficient = last.coefficient.plus(term.coefficient)
+      proof like_term_added(before, term, sum)
     } else {
       sum.push(term)
     }
   }
 
+  proof zeros_dropped(sum)
   sum.retain(term => not term.coefficient.is_zero())
   sum
 }
