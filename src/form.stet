@@ -3,7 +3,7 @@
 // Terms and factors are always sorted and merged, so the order in which they were written leaves
 // no trace. A sum is a list of terms, and the empty list is 0.
 
-part meaning, order, rendering, proofs/form
+part meaning, order, rendering, proofs/form, proofs/products
 
 import ./fraction { Fraction }
 import ./limits { Exponent, Limits, Problem, to_exponent }
@@ -56,7 +56,12 @@ pub fn Term.negated(self) -> Term {
 }
 
 pub fn Term.abs(self) -> Term fails Problem {
+  claim if succeeds {
+    every point: Point { @at(point).abs().is_kept_by(result.at(point)) }
+  }
+
   factors = @factors.map(factor => Factor { ..factor, is_absolute: true })
+  proof factors_made_absolute(self, factors)
   multiply([Term { coefficient: @coefficient.abs(), factors }])
 }
 
@@ -125,20 +130,46 @@ pub fn add_like_terms(take terms: List<Term>) -> List<Term> {
 
 // Multiplies terms. This turns x/x into 1, so the caller has to have noted its divisors.
 pub fn multiply(terms: [Term]) -> Term fails Problem {
-  var coefficient = Fraction(1)
-  for term in terms { coefficient = coefficient.times(term.coefficient) }
-  if coefficient.is_zero() { return Term { coefficient } }
+  claim if succeeds {
+    every point: Point { product_at(terms, point).is_kept_by(result.at(point)) }
+  }
 
-  var unmerged = terms.flat_map(term => term.factors), factors = List<Factor>()
+  var coefficient = Fraction(1)
+  for at, term in terms {
+    invariant coefficient.value() == coefficient_of(terms[..at])
+
+    coefficient = coefficient.times(term.coefficient)
+  }
+
+  proof product_by_parts(terms)
+  if coefficient.is_zero() { return Term { coefficient } }
+  Term { coefficient, factors: merge_factors(terms.flat_map(term => term.factors)) }
+}
+
+fn merge_factors(take unmerged: List<Factor>) -> List<Factor> {
+  claim if succeeds { keeps_product(unmerged, result) }
+
   unmerged.sort_with((a, b) => compare_bases(a.base, b.base) < 0)
-  for powers in unmerged.chunks_by(factor => factor.base) { factors.append(merge_powers(powers)) }
-  Term { coefficient, factors }
+  proof factors_reordered(unmerged, old unmerged)
+  runs = unmerged.chunks_by(factor => factor.base)
+  var factors = List<Factor>()
+  for at, powers in runs {
+    invariant keeps_product(runs[..at].flat_map(run => run), factors)
+
+    factors.append(merge_powers(powers))
+  }
+
+  factors
 }
 
 // Merges powers of one base b. Since |b|^2 is b^2, all that matters is the total exponent, and
 // whether an odd number of the b's are absolute.
 fn merge_powers(powers: [Factor]) -> List<Factor> {
+  proved require every power in powers { power.base == powers[0].base }
+  claim if succeeds { keeps_product(powers, result) }
+
   base = powers[0].base
+  proof powers_merged(powers, base)
   total = to_exponent(powers.sum(power => i128(power.exponent)))
   is_absolute = powers.count(power => power.is_absolute and power.exponent % 2 != 0) % 2 == 1
   if not is_absolute and total == 0 { return [] }
@@ -146,10 +177,19 @@ fn merge_powers(powers: [Factor]) -> List<Factor> {
 
   // What's left takes two factors to write, as b*|b|, b/|b| and 1/(b*|b|) do.
   exponent = if total > 0 { 1 } else { -1 }
-  [Factor { base, exponent: total - exponent }, Factor { base, is_absolute, exponent }]
+  pair: List<Factor> = [
+    Factor { base, exponent: total - exponent },
+    Factor { base, is_absolute, exponent },
+  ]
+  proof pair_is_signed_power(pair, base, total)
+  pair
 }
 
 pub fn Term.power(self, exponent: Int, limits: Limits) -> Term fails Problem {
+  claim if succeeds {
+    every point: Point { @at(point).power(exponent).is_kept_by(result.at(point)) }
+  }
+
   if exponent == 1 { return self }
   coefficient = limits.power(@coefficient, exponent)
   factors = @factors.map(factor => Factor {
@@ -157,6 +197,7 @@ pub fn Term.power(self, exponent: Int, limits: Limits) -> Term fails Problem {
     exponent: to_exponent(i128(factor.exponent) * exponent),
   })
 
+  proof factors_raised(self, exponent, factors)
   multiply([Term { coefficient, factors }])
 }
 

@@ -36,3 +36,9 @@ pub spec fn product_at(terms: [Term], point: Point) -> Value {
 pub spec fn keeps_value(before: [Term], after: [Term]) -> Bool {
   every point: Point { sum_at(before, point).is_kept_by(sum_at(after, point)) }
 }
+
+pub spec fn keeps_product(before: [Factor], after: [Factor]) -> Bool {
+  every point: Point {
+    factors_at(before, point).is_kept_by(factors_at(after, point))
+  }
+}
