@@ -5,6 +5,8 @@ part of form
 
 // Variables go by name, and before groups.
 pub fn compare_bases(a: Base, b: Base) -> Int {
+  claim (result == 0) == (a == b)
+
   match (a, b) {
     (:variable(x), :variable(y)) => compare(x[..], y[..])
     (:variable(_), :group(_)) => -1
@@ -15,6 +17,8 @@ pub fn compare_bases(a: Base, b: Base) -> Int {
 
 // Compares what two factors are powers of, where b goes before |b|.
 pub fn compare_unknowns(a: Factor, b: Factor) -> Int {
+  claim (result == 0) == (a.base == b.base and a.is_absolute == b.is_absolute)
+
   by_base = compare_bases(a.base, b.base)
   if by_base != 0 { by_base } else { compare(a.is_absolute, b.is_absolute) }
 }
@@ -22,7 +26,11 @@ pub fn compare_unknowns(a: Factor, b: Factor) -> Int {
 // Higher powers of earlier variables go first, as in x^2 + x*y + x + y + 1. This is lexicographic
 // order, which the division of polynomials relies on.
 fn compare_factors(a: [Factor], b: [Factor]) -> Int {
+  claim (result == 0) == (a == b)
+
   for at, left in a {
+    invariant at <= b.size and a[..at] == b[..at]
+
     right = b.get(at) else return -1
     by_unknown = compare_unknowns(left, right)
     if by_unknown != 0 { return by_unknown }
@@ -33,8 +41,12 @@ fn compare_factors(a: [Factor], b: [Factor]) -> Int {
 }
 
 fn compare_sums(a: [Term], b: [Term]) -> Int {
+  claim (result == 0) == (a == b)
+
   if a.size != b.size { return compare(a.size, b.size) }
   for at, left in a {
+    invariant a[..at] == b[..at]
+
     right = b[at]
     by_factors = compare_factors(left.factors, right.factors)
     if by_factors != 0 { return by_factors }

@@ -164,3 +164,58 @@ proof fn factors_made_absolute(term: Term, barred: [Factor]) {
     value.abs_of_product(term.coefficient.value(), factors_at(term.factors, point))
   }
 }
+
+pub proof fn next_factor(factors: [Factor], at: Int) {
+  require 0 <= at < factors.size
+  claim every point: Point {
+    factors_at(factors[..at + 1], point)
+      == factors_at(factors[..at], point).times(factors[at].at(point))
+  } by {
+    prove factors[..at + 1] == factors[..at] + [factors[at]]
+    factors_joined(factors[..at], [factors[at]], point)
+  }
+}
+
+pub proof fn factors_shared_out(term: Term, a: [Factor], b: [Factor]) {
+  require is_permutation(a + b, term.factors)
+  claim every point: Point {
+    term.at(point)
+      == term.coefficient.value().times(factors_at(a, point)).times(factors_at(b, point))
+  } by {
+    factors_reordered(a + b, term.factors)
+    value.times_associates(term.coefficient.value(), factors_at(a, point), factors_at(b, point))
+  }
+}
+
+proof fn factor_taken_out(factors: [Factor], at: Int, point: Point) {
+  require 0 <= at < factors.size
+  claim factors_at(factors, point)
+    == factors_at(factors.without(at), point).times(factors[at].at(point))
+
+  value.taken_out(factors.map(factor => factor.at(point)), at)
+  prove factors.map(factor => factor.at(point)).without(at)
+    == factors.without(at).map(factor => factor.at(point))
+}
+
+// Adding to a factor's exponent multiplies by that power.
+pub proof fn exponent_changed(before: [Factor], at: Int, extra: Factor, after: [Factor]) {
+  require 0 <= at < before.size, after.size == before.size
+  require every other in 0..before.size { other == at or after[other] == before[other] }
+  require before[at].base == extra.base, before[at].is_absolute == extra.is_absolute
+  require after[at].base == extra.base, after[at].is_absolute == extra.is_absolute
+  require after[at].exponent == before[at].exponent + extra.exponent
+  claim every point: Point {
+    factors_at(before, point).times(extra.at(point)).is_kept_by(factors_at(after, point))
+  } by {
+    prove after.without(at) == before.without(at)
+    factor_taken_out(before, at, point)
+    factor_taken_out(after, at, point)
+    value.exponents_add(extra.base.at(point), before[at].exponent, extra.exponent)
+    value.exponents_add(extra.base.at(point).abs(), before[at].exponent, extra.exponent)
+    value.times_associates(
+      factors_at(before.without(at), point),
+      before[at].at(point),
+      extra.at(point),
+    )
+  }
+}
