@@ -44,14 +44,9 @@ fn cancel_round(term: Term, limits: Limits) -> Term? {
 
 fn candidates(factors: [Factor], limits: Limits) -> List<Candidate> {
   factors.filter_map(factor => {
-    if factor.is_absolute or not is_polynomial(factor.base) { return none }
+    if factor.is_absolute or not polynomial.has_no_divisor(factor.base) { return none }
     some(Candidate { factor, expansion: try polynomial.expanded(Term.of(factor.base), limits) })
   })
-}
-
-fn is_polynomial(base: Base) -> Bool {
-  :group(terms) = base else return true
-  terms.all(term => term.factors.all(factor => factor.exponent > 0 and is_polynomial(factor.base)))
 }
 
 fn is_linear(base: Base) -> Bool {

@@ -10,11 +10,36 @@ pub data Factored { common: List<Term>, left: List<Term>, right: List<Term> }
 
 // Returns none if the two share no factor, or if finding it is too much work.
 pub fn factor_pair(a: [Term], b: [Term], limits: Limits) -> Factored? {
+  claim if result is some(found) {
+    is_factored(a, found.common, found.left) and is_factored(b, found.common, found.right)
+  }
+
   var budget = Budget { left: limits.max_effort }
-  divide_by_gcd(a, b, edit budget) catch GaveUp(_) { none }
+  found = try (divide_by_gcd(a, b, edit budget) catch GaveUp(_) { none })
+
+  // The search isn't proved, so the proofs rest on multiplying its answer back.
+  check_factors(a, found.common, found.left, limits) catch GaveUp(_) { return none }
+  check_factors(b, found.common, found.right, limits) catch GaveUp(_) { return none }
+  found
 }
 
-// The divisions check the gcd, so a wrong one can't change a value.
+// The two parts have values everywhere, and their product is the whole.
+pub spec fn is_factored(whole: [Term], a: [Term], b: [Term]) -> Bool {
+  every point: Point {
+    sum_at(whole, point).is_defined()
+      and sum_at(whole, point) == sum_at(a, point).times(sum_at(b, point))
+  }
+}
+
+fn check_factors(whole: [Term], a: [Term], b: [Term], limits: Limits) {
+  claim if succeeds { is_factored(whole, a, b) }
+
+  var budget = Budget { left: limits.max_effort }
+  if not is_polynomial(a) or not is_polynomial(b) or product(a, b, edit budget) != whole {
+    panic("a common factor leaves no remainder")
+  }
+}
+
 fn divide_by_gcd(a: [Term], b: [Term], edit budget: Budget) -> Factored? {
   if is_constant(a) or is_constant(b) { return none }
   common = gcd(a, b, edit budget)

@@ -6,7 +6,7 @@
 part gcd, proofs/polynomial
 
 import ./expr { Point }
-import ./form { Factor, Term, add_like_terms, factors_at, keeps_product, keeps_value, sum_at }
+import ./form { Base, Factor, Term, add_like_terms, factors_at, keeps_product, keeps_value, sum_at }
 import ./limits { Exponent, Limits }
 import ./value
 
@@ -24,6 +24,32 @@ pub fn expanded(term: Term, limits: Limits) -> List<Term>? {
 
   var budget = Budget { left: limits.max_effort }
   some(expand(term, edit budget)) catch GaveUp(_) { none }
+}
+
+// Whether there's no divisor anywhere in the sum.
+pub fn is_polynomial(sum: [Term]) -> Bool {
+  claim if result {
+    every point: Point { sum_at(sum, point).is_defined() }
+  }
+
+  sum.all(term => is_monomial(term))
+}
+
+fn is_monomial(term: Term) -> Bool {
+  claim if result {
+    every point: Point { term.at(point).is_defined() }
+  }
+
+  term.factors.all(factor => factor.exponent > 0 and has_no_divisor(factor.base))
+}
+
+pub fn has_no_divisor(base: Base) -> Bool {
+  claim if result {
+    every point: Point { base.at(point).is_defined() }
+  }
+
+  :group(terms) = base else return true
+  is_polynomial(terms)
 }
 
 pub fn is_expandable(factor: Factor) -> Bool {
