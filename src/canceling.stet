@@ -5,8 +5,8 @@ part of rewriting
 
 import ./variable_index { VariableIndex }
 
-// A factor, with its base multiplied out.
-type Candidate { factor: Factor, expansion: List<Term> }
+// A term's factor, with its position there and its base multiplied out.
+type Candidate { at: Size, factor: Factor, expansion: List<Term> }
 
 // Each round lowers the term's degree, and the last one finds nothing to cancel.
 // allow(may-not-terminate): the pieces of a canceled pair have no divisors, so canceling in them
@@ -23,30 +23,42 @@ fn cancel_round(term: Term, limits: Limits) -> Term? {
   if term.factors.all(factor => factor.base is :variable(_)) { return none }
   if term.numerator().is_empty() or term.divisors().is_empty() { return none }
 
-  divisors = candidates(term.divisors(), limits)
+  divisors = divisor_candidates(term, limits)
   index = VariableIndex(divisors.map(below => below.factor.base))
-  var pieces = List<Term>(), used = Set<Factor>()
-  for above in candidates(term.numerator(), limits) {
-    for at in index.related_to(above.factor.base) {
-      below = divisors[at]
-      if used.has(below.factor) { continue }
+
+  // A factor that's gone into a piece is left in the rest with the exponent 0.
+  var pieces = List<Term>(), rest = term
+  for at, factor in term.factors {
+    if factor.exponent <= 0 { continue }
+    above = candidate(at, factor, limits) else continue
+    for related in index.related_to(factor.base) {
+      below = divisors[related]
+      if rest.factors[below.at].exponent == 0 { continue }
       piece = cancel_pair(above, below, limits) else continue
       pieces.push(piece)
-      used.extend([above.factor, below.factor])
+      rest.factors[above.at].exponent = 0
+      rest.factors[below.at].exponent = 0
       break
     }
   }
 
   if pieces.is_empty() { return none }
-  pieces.push(Term { ..term, factors: term.factors.filter(factor => not used.has(factor)) })
+  pieces.push(rest)
   multiply(pieces)
 }
 
-fn candidates(factors: [Factor], limits: Limits) -> List<Candidate> {
-  factors.filter_map(factor => {
-    if factor.is_absolute or not polynomial.has_no_divisor(factor.base) { return none }
-    some(Candidate { factor, expansion: try polynomial.expanded(Term.of(factor.base), limits) })
-  })
+fn divisor_candidates(term: Term, limits: Limits) -> List<Candidate> {
+  var found = List<Candidate>()
+  for at, factor in term.factors {
+    if factor.exponent < 0 and candidate(at, factor, limits) is some(below) { found.push(below) }
+  }
+
+  found
+}
+
+fn candidate(at: Size, factor: Factor, limits: Limits) -> Candidate? {
+  if factor.is_absolute or not polynomial.has_no_divisor(factor.base) { return none }
+  Candidate { at, factor, expansion: try polynomial.expanded(Term.of(factor.base), limits) }
 }
 
 fn is_linear(base: Base) -> Bool {

@@ -15,24 +15,50 @@ import ./limits { Limits, Problem }
 pub fn as_term(take sum: List<Term>, limits: Limits) -> Term fails Problem {
   var outside = Term {}
   while sum.size > 1 {
-    common = common_factor(sum, limits)
-    if common.is_one() { return multiply([outside, Term.of(:group(Frozen.of(sum)))]) }
-    inverse = common.power(-1, limits)
-    outside = multiply([outside, common])
-    sum = shorten(gather(sum.map(term => cancel(multiply([term, copy inverse]), limits))), limits)
+    scale = common_scale(sum, limits)
+    shared = Term { factors: shared_numerator(sum) }
+    if scale.is_one() and shared.is_one() {
+      return multiply([outside, Term.of(:group(Frozen.of(sum)))])
+    }
+
+    outside = multiply([outside, copy scale, copy shared])
+    sum = shorten(gather(divided(sum, scale, shared.factors, limits)), limits)
   }
 
   if sum is [only] { multiply([outside, only]) } else { Term { coefficient: Fraction(0) } }
 }
 
-// Dividing by this leaves whole coefficients, of which the first is positive.
-fn common_factor(sum: [Term], limits: Limits) -> Term {
+// Dividing by this leaves whole coefficients, of which the first is positive, and no divisors
+// unless the limits keep them.
+fn common_scale(sum: [Term], limits: Limits) -> Term {
   var measure = Fraction(0)
   for term in sum { measure = common_measure(measure, term.coefficient) }
-  coefficient = if sum[0].coefficient.is_negative() { measure.negated() } else { measure }
-  shared = Term { coefficient, factors: shared_numerator(sum) }
-  denominator = common_denominator(sum, limits) else return shared
-  multiply([shared, denominator.power(-1, limits)])
+  if measure.is_zero() { panic("a sum has no zero terms") }
+  number = Term {
+    coefficient: if sum[0].coefficient.is_negative() { measure.negated() } else { measure },
+  }
+
+  denominator = common_denominator(sum, limits) else return number
+  multiply([number, denominator.power(-1, limits)])
+}
+
+// Divides each term by the scale and by the shared factors.
+fn divided(sum: [Term], scale: Term, shared: [Factor], limits: Limits) -> List<Term> {
+  inverse = scale.power(-1, limits)
+  sum.map(term => cancel(multiply([without_factors(term, shared), copy inverse]), limits))
+}
+
+// A shared factor may be zero, so it's taken out by lowering an exponent, and never by dividing.
+// Both lists are in order.
+fn without_factors(take term: Term, shared: [Factor]) -> Term {
+  var at: Size = 0
+  for factor in shared {
+    while form.compare_unknowns(term.factors[at], factor) != 0 { at += 1 }
+    if not (0 < factor.exponent <= term.factors[at].exponent) { panic("each term has the factor") }
+    term.factors[at].exponent -= factor.exponent
+  }
+
+  term
 }
 
 // Returns the factors that every term has above the line.

@@ -60,17 +60,21 @@ fn overlapping(sums: [List<Term>]) -> List<List<Size>> {
     }
   }
 
-  var groups = Map<Size, List<Size>>()
-  for at in 0..sums.size { groups.get_or_insert(links.find(at), []).push(at) }
-  groups.values()
+  roots = links.labels(sums.size)
+  in_sets(List.filled_by(sums.size, at => Size(at)), at => roots[at])
+}
+
+// Puts the items that have the same key in a list of their own.
+fn in_sets<T: Copy, K: Key + Copy>(items: [T], key: fn(T) -> K) -> List<List<T>> {
+  items.group_by(key).values()
 }
 
 // Tries the fractions that share a divisor, then all the fractions, and then the whole sum. Only
 // a divisor that's a group counts, since like terms over plain variables have been added already.
 fn fractions_added(sum: [Term], limits: Limits) -> List<Term>? {
   if sum.all(term => dividing_groups(term).is_empty()) { return none }
-  added_in_sets(sum.group_by(dividing_groups).values(), limits)
-    else added_in_sets(sum.group_by(term => dividing_groups(term).is_empty()).values(), limits)
+  added_in_sets(in_sets(sum, dividing_groups), limits)
+    else added_in_sets(in_sets(sum, term => dividing_groups(term).is_empty()), limits)
     else as_shorter_fraction(sum, limits)
 }
 
