@@ -7,12 +7,19 @@ import ./variable_index { VariableIndex }
 
 // A term's factor, with its position there and its base multiplied out.
 type Candidate { at: Size, factor: Factor, expansion: List<Term> }
+  claim every point: Point {
+    @factor.at(point) == sum_at(@expansion, point).power(@factor.exponent)
+  }
 
 // Each round lowers the term's degree, and the last one finds nothing to cancel.
 // allow(may-not-terminate): the pieces of a canceled pair have no divisors, so canceling in them
 // stops at once, and adding fractions only goes on into divisors that are nested more deeply.
 pub fn cancel(take term: Term, limits: Limits) -> Term fails Problem {
+  claim if succeeds { keeps_value([term], [result]) }
+
   loop {
+    invariant keeps_value([old term], [term])
+
     lower = cancel_round(term, limits) else return term
     term = lower
   }
@@ -20,6 +27,8 @@ pub fn cancel(take term: Term, limits: Limits) -> Term fails Problem {
 
 // Pairs each factor with at most one other. Returns none if no pair cancels.
 fn cancel_round(term: Term, limits: Limits) -> Term? {
+  claim if succeeds and result is some(lower) { keeps_value([term], [lower]) }
+
   if term.factors.all(factor => factor.base is :variable(_)) { return none }
   if term.numerator().is_empty() or term.divisors().is_empty() { return none }
 
@@ -29,12 +38,18 @@ fn cancel_round(term: Term, limits: Limits) -> Term? {
   // A factor that's gone into a piece is left in the rest with the exponent 0.
   var pieces = List<Term>(), rest = term
   for at, factor in term.factors {
+    invariant is_left_of(rest, term, at)
+    invariant every point: Point {
+      term.at(point).is_kept_by(product_at(pieces, point).times(rest.at(point)))
+    }
+
     if factor.exponent <= 0 { continue }
     above = candidate(at, factor, limits) else continue
     for related in index.related_to(factor.base) {
       below = divisors[related]
       if rest.factors[below.at].exponent == 0 { continue }
       piece = cancel_pair(above, below, limits) else continue
+      proof pair_taken(pieces, piece, rest, above.at, below.at)
       pieces.push(piece)
       rest.factors[above.at].exponent = 0
       rest.factors[below.at].exponent = 0
@@ -48,6 +63,10 @@ fn cancel_round(term: Term, limits: Limits) -> Term? {
 }
 
 fn divisor_candidates(term: Term, limits: Limits) -> List<Candidate> {
+  claim every below in result {
+    term.factors.get(below.at) == below.factor and below.factor.exponent < 0
+  }
+
   var found = List<Candidate>()
   for at, factor in term.factors {
     if factor.exponent < 0 and candidate(at, factor, limits) is some(below) { found.push(below) }
@@ -67,6 +86,12 @@ fn is_linear(base: Base) -> Bool {
 }
 
 fn cancel_pair(above: Candidate, below: Candidate, limits: Limits) -> Term? {
+  claim if succeeds and result is some(piece) {
+    every point: Point {
+      above.factor.at(point).times(below.factor.at(point)).is_kept_by(piece.at(point))
+    }
+  }
+
   // Two different linear bases share nothing, or they'd have been merged.
   if is_linear(above.factor.base) and is_linear(below.factor.base) { return none }
   found = try polynomial.factor_pair(above.expansion, below.expansion, limits)
@@ -84,5 +109,16 @@ fn cancel_pair(above: Candidate, below: Candidate, limits: Limits) -> Term? {
 }
 
 fn polynomial_as_term(terms: [Term], limits: Limits) -> Term {
-  as_term(shorten(gather(terms.map(term => multiply([term]))), limits), limits)
+  claim if succeeds { keeps_value(terms, [result]) }
+
+  as_term(shorten(gather(merged(terms)), limits), limits)
+}
+
+// Multiplying out treats x and |x| as unrelated, so their powers have to be merged afterward.
+fn merged(terms: [Term]) -> List<Term> {
+  claim if succeeds { keeps_value(terms, result) }
+
+  tidy = terms.map(term => multiply([term]))
+  proof each_term_kept(terms, tidy)
+  tidy
 }

@@ -1,11 +1,15 @@
 // Rewrites that keep a value the same wherever it has one. They may drop a divisor, so the caller
 // has to have noted those.
 
-part canceling, shortening
+part canceling, shortening, proofs/rewriting
 
-import ./form { Base, Factor, Term, gather, length, multiply }
+import ./expr { Point }
+import ./form {
+  Base, Factor, Term, factors_at, gather, keeps_value, length, multiply, product_at, sum_at,
+}
 import ./fraction { Fraction, common_measure }
-import ./limits { Limits, Problem }
+import ./limits { Exponent, Limits, Problem }
+import ./value
 
 // Writes a shortened sum as a single term, so that it can be multiplied, raised to a power or
 // canceled. For example, 2*x + 2/y becomes 2*(x*y + 1)/y.
@@ -13,24 +17,41 @@ import ./limits { Limits, Problem }
 // Every group is made here, and has nothing left to take out. So two sums that differ only by a
 // factor give the same group, and a group's own terms give that group again.
 pub fn as_term(take sum: List<Term>, limits: Limits) -> Term fails Problem {
+  claim if succeeds { keeps_value(sum, [result]) }
+
   var outside = Term {}
   while sum.size > 1 {
+    invariant every point: Point {
+      sum_at(old sum, point).is_kept_by(outside.at(point).times(sum_at(sum, point)))
+    }
+
     scale = common_scale(sum, limits)
     shared = Term { factors: shared_numerator(sum) }
     if scale.is_one() and shared.is_one() {
       return multiply([outside, Term.of(:group(Frozen.of(sum)))])
     }
 
-    outside = multiply([outside, copy scale, copy shared])
+    common = multiply([copy scale, copy shared])
     sum = shorten(gather(divided(sum, scale, shared.factors, limits)), limits)
+    proof moved_outside(outside, common, sum)
+    outside = multiply([outside, common])
   }
 
   if sum is [only] { multiply([outside, only]) } else { Term { coefficient: Fraction(0) } }
 }
 
+// The term has a value other than zero wherever the sum has a value.
+spec fn is_safe_divisor(term: Term, sum: [Term]) -> Bool {
+  every point: Point {
+    if sum_at(sum, point).is_defined() { term.at(point).is_nonzero() }
+  }
+}
+
 // Dividing by this leaves whole coefficients, of which the first is positive, and no divisors
 // unless the limits keep them.
 fn common_scale(sum: [Term], limits: Limits) -> Term {
+  claim if succeeds { is_safe_divisor(result, sum) }
+
   var measure = Fraction(0)
   for term in sum { measure = common_measure(measure, term.coefficient) }
   if measure.is_zero() { panic("a sum has no zero terms") }
@@ -44,17 +65,44 @@ fn common_scale(sum: [Term], limits: Limits) -> Term {
 
 // Divides each term by the scale and by the shared factors.
 fn divided(sum: [Term], scale: Term, shared: [Factor], limits: Limits) -> List<Term> {
+  proved require sum.size > 0, is_safe_divisor(scale, sum)
+  claim if succeeds {
+    every point: Point {
+      sum_at(sum, point)
+        .is_kept_by(scale.at(point).times(factors_at(shared, point)).times(sum_at(result, point)))
+    }
+  }
+
   inverse = scale.power(-1, limits)
-  sum.map(term => cancel(multiply([without_factors(term, shared), copy inverse]), limits))
+  parts = sum.map(term => divided_term(term, inverse, shared, limits))
+  proof terms_divided(sum, parts, scale, inverse, shared)
+  parts
+}
+
+fn divided_term(term: Term, inverse: Term, shared: [Factor], limits: Limits) -> Term {
+  claim if succeeds { is_divided(term, inverse, shared, result) }
+
+  lowered = without_factors(term, shared)
+  proof scaled_first(lowered, inverse, shared)
+  cancel(multiply([lowered, inverse]), limits)
 }
 
 // A shared factor may be zero, so it's taken out by lowering an exponent, and never by dividing.
 // Both lists are in order.
 fn without_factors(take term: Term, shared: [Factor]) -> Term {
+  claim every point: Point {
+    term.at(point).is_kept_by(result.at(point).times(factors_at(shared, point)))
+  }
+
   var at: Size = 0
-  for factor in shared {
+  for done, factor in shared {
+    invariant every point: Point {
+      (old term).at(point).is_kept_by(term.at(point).times(factors_at(shared[..done], point)))
+    }
+
     while form.compare_unknowns(term.factors[at], factor) != 0 { at += 1 }
     if not (0 < factor.exponent <= term.factors[at].exponent) { panic("each term has the factor") }
+    proof shared_factor_taken(term, at, shared, done)
     term.factors[at].exponent -= factor.exponent
   }
 
@@ -69,7 +117,14 @@ fn shared_numerator(sum: [Term]) -> List<Factor> {
 
 // Returns none if putting the terms over it would add more clutter than the limits allow.
 fn common_denominator(sum: [Term], limits: Limits) -> Term? {
+  claim if succeeds and result is some(found) { is_safe_divisor(found, sum) }
+
   divisors = by_unknown(sum.flat_map(term => term.divisors())).map(lowest_power)
+  prove every factor in divisors {
+    factor.exponent < 0 and any term in sum { term.factors.has(factor) }
+  }
+
+  prove is_safe_divisor(Term { factors: divisors }, sum)
   if divisors.is_empty() { return Term {} }
   denominator = Term { factors: divisors }.power(-1, limits)
   var growth = denominator.length() - length(sum)
@@ -83,10 +138,16 @@ fn common_denominator(sum: [Term], limits: Limits) -> Term? {
 
 // Puts the powers of each unknown in a list of their own.
 fn by_unknown(take factors: List<Factor>) -> List<List<Factor>> {
+  claim every powers in result {
+    every power in powers { factors.has(power) }
+  }
+
   factors.sort_with((a, b) => form.compare_unknowns(a, b) < 0)
   factors.chunks_by(factor => factor.unknown()).map(powers => copy powers)
 }
 
 fn lowest_power(powers: List<Factor>) -> Factor {
+  claim powers.has(result)
+
   powers.min_by(power => power.exponent) else panic("each unknown has a power")
 }

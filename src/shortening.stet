@@ -8,7 +8,11 @@ import ./polynomial
 
 // Takes a sum that's been gathered, so that the outcome can't depend on how it was written.
 pub fn shorten(take sum: List<Term>, limits: Limits) -> List<Term> fails Problem {
+  claim if succeeds { keeps_value(sum, result) }
+
   while sum.size > 1 {
+    invariant keeps_value(old sum, sum)
+
     shorter = multiplied_out(sum, limits) else fractions_added(sum, limits) else break
     sum = shorter
   }
@@ -17,28 +21,42 @@ pub fn shorten(take sum: List<Term>, limits: Limits) -> List<Term> fails Problem
 }
 
 fn if_shorter(take rewritten: List<Term>, original: [Term], limits: Limits) -> List<Term>? {
+  claim if succeeds and result is some(shorter) { keeps_value(rewritten, shorter) }
+
   gathered = gather(rewritten)
   if length(gathered) >= length(original) { return none }
 
   // Every term has to be left in lowest terms, and that can make it longer again.
-  sum = gather(gathered.map(term => cancel(term, limits)))
+  canceled = gathered.map(term => cancel(term, limits))
+  proof each_term_kept(gathered, canceled)
+  sum = gather(canceled)
   if length(sum) < length(original) { sum } else { none }
 }
 
 // Terms whose expansions overlap are tried together. So x*(y + 1) - x*y becomes x, while a
 // (a + b)^5 beside it stays as it is.
 fn multiplied_out(sum: [Term], limits: Limits) -> List<Term>? {
+  claim if succeeds and result is some(shorter) { keeps_value(sum, shorter) }
+
   if not sum.any(term => term.factors.any(polynomial.is_expandable)) { return none }
   expansions = sum.map(term => expansion_of(term, limits))
+  sets = overlapping(expansions)
+  proof all_picked(sum, sets.flat_map(members => members))
   var rewritten = List<Term>()
-  for members in overlapping(expansions) {
+  for done, members in sets {
+    invariant keeps_value(picked(sum, sets[..done].flat_map(set => set)), rewritten)
+
+    proof next_set_picked(sum, sets, done)
     original = members.map(at => sum[at])
+    prove original == picked(sum, members)
     if members.size == 1 {
       rewritten.append(original)
       continue
     }
 
     expanded = members.flat_map(at => expansions[at])
+    proof picks_expanded(sum, expansions, members)
+    prove keeps_value(original, expanded)
     rewritten.append(if_shorter(expanded, original, limits) else original)
   }
 
@@ -47,12 +65,15 @@ fn multiplied_out(sum: [Term], limits: Limits) -> List<Term>? {
 
 // A term that's too large to multiply out stands for itself.
 fn expansion_of(term: Term, limits: Limits) -> List<Term> {
-  parts = polynomial.expanded(term, limits) else return [term]
-  parts.map(part => multiply([part]))
+  claim if succeeds { keeps_value([term], result) }
+
+  merged(polynomial.expanded(term, limits) else return [term])
 }
 
 // Groups the positions of the sums that are linked by like terms.
 fn overlapping(sums: [List<Term>]) -> List<List<Size>> {
+  claim is_permutation(result.flat_map(members => members), range_list(0, sums.size))
+
   var links = graph.UnionFind(), first_with = Map<List<Factor>, Size>()
   for at, sum in sums {
     for term in sum {
@@ -61,30 +82,48 @@ fn overlapping(sums: [List<Term>]) -> List<List<Size>> {
   }
 
   roots = links.labels(sums.size)
-  in_sets(List.filled_by(sums.size, at => Size(at)), at => roots[at])
+  in_sets(List.filled_by(sums.size, at => Size(at)), at => roots.get(at))
 }
 
 // Puts the items that have the same key in a list of their own.
 fn in_sets<T: Copy, K: Key + Copy>(items: [T], key: fn(T) -> K) -> List<List<T>> {
-  items.group_by(key).values()
+  claim is_permutation(result.flat_map(set => set), items)
+
+  groups = items.group_by(key)
+  proof groups_are_complete(items, key, groups)
+  groups.values()
 }
 
 // Tries the fractions that share a divisor, then all the fractions, and then the whole sum. Only
 // a divisor that's a group counts, since like terms over plain variables have been added already.
 fn fractions_added(sum: [Term], limits: Limits) -> List<Term>? {
+  claim if succeeds and result is some(shorter) { keeps_value(sum, shorter) }
+
   if sum.all(term => dividing_groups(term).is_empty()) { return none }
-  added_in_sets(in_sets(sum, dividing_groups), limits)
-    else added_in_sets(in_sets(sum, term => dividing_groups(term).is_empty()), limits)
+  added_in_sets(sum, in_sets(sum, dividing_groups), limits)
+    else added_in_sets(sum, in_sets(sum, term => dividing_groups(term).is_empty()), limits)
     else as_shorter_fraction(sum, limits)
 }
 
 // Returns none if no set gets shorter.
-fn added_in_sets(sets: [List<Term>], limits: Limits) -> List<Term>? {
-  rewritten = sets.flat_map(terms => as_shorter_fraction(terms, limits) else terms)
-  if_shorter(rewritten, sets.flat_map(terms => terms), limits)
+fn added_in_sets(sum: [Term], sets: [List<Term>], limits: Limits) -> List<Term>? {
+  proved require is_permutation(sets.flat_map(terms => terms), sum)
+  claim if succeeds and result is some(shorter) { keeps_value(sum, shorter) }
+
+  proof form.terms_reordered(sets.flat_map(terms => terms), sum)
+  var rewritten = List<Term>()
+  for done, terms in sets {
+    invariant keeps_value(sets[..done].flat_map(set => set), rewritten)
+
+    rewritten.append(as_shorter_fraction(terms, limits) else terms)
+  }
+
+  if_shorter(rewritten, sum, limits)
 }
 
 fn as_shorter_fraction(terms: [Term], limits: Limits) -> List<Term>? {
+  claim if succeeds and result is some(shorter) { keeps_value(terms, shorter) }
+
   if terms.size == 1 or terms.all(term => dividing_groups(term).is_empty()) { return none }
 
   // Without a common denominator, as_term would shorten these same terms, and never end.
