@@ -3,11 +3,15 @@
 // An answer may include a sign that can't occur, which only costs a simplification. It must never
 // leave out one that can.
 
-import ./form { Base, Factor, Term, gather }
+part proofs/knowledge
+
+import ./expr { Point }
+import ./form { Base, Factor, Term, factors_at, gather, sum_at }
 import ./fraction { Fraction }
 import ./limits { Limits, Problem }
 import ./rewriting { as_term, shorten }
-import ./signs { Signs, nonzero, unknown }
+import ./signs { Signs, no_value_is_missed, nonzero, unknown }
+import ./value { Value }
 import ./variable_index { VariableIndex }
 
 // Facts are filed by shape, so that x > 1 answers questions about x, x + 3 and 2 - 2*x.
@@ -16,16 +20,45 @@ pub type Knowledge { by_shape: Map<List<Term>, List<Bound>> }
 // The signs of a shape plus this offset.
 type Bound { offset: Fraction, signs: Signs }
 
+// Every bound is true at the point.
+pub spec fn Knowledge.holds_at(self, point: Point) -> Bool {
+  every shape, bounds in @by_shape {
+    every bound in bounds {
+      bound.signs.include(sum_at(shape, point).plus(bound.offset.value()))
+    }
+  }
+}
+
 // A sum, written as scale*(shape + offset). The shape's first coefficient is 1.
 type Split { scale: Fraction, shape: List<Term>, offset: Fraction }
 
 // Returns none if the sum is just a number.
 fn split(sum: [Term]) -> Split? {
-  varying = sum.filter(term => not term.factors.is_empty())
+  claim if result is some(parts) {
+    parts.scale.value().is_nonzero() and every point: Point {
+      sum_at(sum, point)
+        == parts.scale.value().times(sum_at(parts.shape, point).plus(parts.offset.value()))
+    }
+  }
+
+  var varying = List<Term>(), constant = Fraction(0)
+  for at, term in sum {
+    invariant every point: Point {
+      sum_at(sum[..at], point) == sum_at(varying, point).plus(constant.value())
+    }
+
+    proof next_term_sorted(sum, at, varying, constant.value())
+    if term.factors.is_empty() {
+      constant = constant.plus(term.coefficient)
+    } else {
+      varying.push(term)
+    }
+  }
+
   scale = (try varying.first()).coefficient
   inverse = Fraction(1).over(scale) else panic("a sum has no zero terms")
-  constant = sum.first_where(term => term.factors.is_empty())?.coefficient else Fraction(0)
-  Split { scale, shape: varying.map(term => term.scaled(inverse)), offset: constant.times(inverse) }
+  proof scale_taken_out(varying, constant.value(), scale.value())
+  Split { scale, shape: form.scaled(varying, inverse), offset: constant.times(inverse) }
 }
 
 // Says that a sum has a value, with one of these signs.
@@ -105,31 +138,62 @@ fn Knowledge.learn_factors(edit self, term: Term, signs: Signs) {
 }
 
 fn Knowledge.record(edit self, sum: [Term], signs: Signs) {
+  claim every point: Point {
+    if (old self).holds_at(point) and signs.include(sum_at(sum, point)) { @holds_at(point) }
+  }
+
   parts = split(sum) else return
-  bound = Bound { offset: parts.offset, signs: signs.times(Signs.of(parts.scale)) }
+  bound = Bound { offset: parts.offset, signs: signs.over(parts.scale) }
   @by_shape.get_or_insert(parts.shape, []).push_unique(bound)
 }
 
+// Wherever the knowledge holds and a value is defined, it has one of the signs.
+pub spec fn Knowledge.vouches_for(self, signs: Signs, value: Value, point: Point) -> Bool {
+  not @holds_at(point) or not value.is_defined() or signs.include(value)
+}
+
 pub fn Knowledge.signs_of_sum(self, sum: [Term]) -> Signs {
+  claim every point: Point { @vouches_for(result, sum_at(sum, point), point) }
+
   var signs = Signs { zero: true }
-  for term in sum { signs = signs.plus(@signs_of_term(term)) }
+  for at, term in sum {
+    invariant every point: Point { @vouches_for(signs, sum_at(sum[..at], point), point) }
+
+    of_term = @signs_of_term(term)
+    proof next_term_signed(sum, at, signs, of_term)
+    signs = signs.plus(of_term)
+  }
+
   signs.intersection(@recorded(sum))
 }
 
 pub fn Knowledge.signs_of_term(self, term: Term) -> Signs {
+  claim every point: Point { @vouches_for(result, term.at(point), point) }
+
   var signed = Signs { positive: true }, rest = Signs.of(term.coefficient)
-  for factor in term.factors {
+  for at, factor in term.factors {
+    invariant every point: Point {
+      if @holds_at(point) and term.at(point).is_defined() {
+        are_signs_up_to(term, at, signed, rest, point)
+      }
+    }
+
+    if factor.exponent == 0 { continue }
     var signs = @signs_of_base(factor.base)
 
     // Only the points where the term has a value matter.
     if factor.exponent < 0 { signs = signs.intersection(nonzero) }
+    proof next_factor_signed(term, at, signed, rest, signs)
     if hides_sign(factor) { rest = rest.times(signs.abs()) } else { signed = signed.times(signs) }
   }
 
+  proof sign_by_parts(term)
   signed.intersection(@recorded(signed_part(term))).times(rest)
 }
 
 pub fn Knowledge.signs_of_base(self, base: Base) -> Signs {
+  claim every point: Point { @vouches_for(result, base.at(point), point) }
+
   match base {
     :variable(_) => @recorded(base.terms())
     :group(terms) => @signs_of_sum(terms)
@@ -137,15 +201,35 @@ pub fn Knowledge.signs_of_base(self, base: Base) -> Signs {
 }
 
 fn Knowledge.recorded(self, sum: [Term]) -> Signs {
+  claim every point: Point { @vouches_for(result, sum_at(sum, point), point) }
+
   if @by_shape.is_empty() { return unknown }
   parts = split(sum) else return unknown
   bounds = @by_shape.get(parts.shape) else return unknown
   var signs = unknown
   for bound in bounds {
-    signs = signs.intersection(bound.signs.plus(Signs.of(parts.offset.minus(bound.offset))))
+    invariant every point: Point {
+      @vouches_for(signs, sum_at(parts.shape, point).plus(parts.offset.value()), point)
+    }
+
+    shift = Signs.of(parts.offset.minus(bound.offset))
+    proof offset_changed(parts.shape, bound, parts.offset.value(), shift)
+    signs = signs.intersection(bound.signs.plus(shift))
   }
 
-  signs.times(Signs.of(parts.scale))
+  of_scale = Signs.of(parts.scale)
+  prove every point: Point {
+    @vouches_for(of_scale.times(signs), sum_at(sum, point), point)
+  } by {
+    no_value_is_missed(
+      of_scale,
+      signs,
+      parts.scale.value(),
+      sum_at(parts.shape, point).plus(parts.offset.value()),
+    )
+  }
+
+  of_scale.times(signs)
 }
 
 // Returns a sum's absolute value, with bars only around the factors whose signs aren't known.
@@ -178,6 +262,11 @@ fn hides_sign(factor: Factor) -> Bool { factor.is_absolute or factor.exponent % 
 
 // The product of the bases that give a term its sign. For 5*x^3*z^2/y, that's x*y.
 fn signed_part(term: Term) -> List<Term> {
+  claim every point: Point {
+    signed_product(term.factors, point).is_kept_by(sum_at(result, point))
+  }
+
   factors = term.factors.filter(factor => not hides_sign(factor)).map(factor => factor.unknown())
+  proof signed_factors_multiply(term.factors)
   gather([Term { factors }])
 }

@@ -3,6 +3,7 @@
 // The claims are about whole numbers. A fraction has the sign of its numerator.
 
 import ./fraction { Fraction }
+import ./value as values { Value }
 
 pub data Signs { negative: Bool = false, zero: Bool = false, positive: Bool = false }
 
@@ -13,10 +14,16 @@ pub spec fn Signs.allows(self, value: Int) -> Bool {
   if value < 0 { @negative } else if value == 0 { @zero } else { @positive }
 }
 
+// The value is defined, and has one of these signs.
+pub spec fn Signs.include(self, value: Value) -> Bool {
+  value.is_defined() and @allows(value.sign())
+}
+
 pub fn Signs.of(number: Fraction) -> Signs {
   claim result.negative == (number.top() < 0)
   claim result.zero == (number.top() == 0)
   claim result.positive == (number.top() > 0)
+  claim result.include(number.value())
 
   negative = number.is_negative()
   zero = number.is_zero()
@@ -53,6 +60,17 @@ pub fn Signs.times(self, other: Signs) -> Signs {
   }
 }
 
+// A product by 0 says nothing about its other factor.
+pub fn Signs.over(self, divisor: Fraction) -> Signs {
+  claim every rest: Value {
+    if @include(divisor.value().times(rest)) { result.include(rest) }
+  } by {
+    values.sign_of_product(divisor.value(), rest)
+  }
+
+  if divisor.is_zero() { unknown } else { @times(Signs.of(divisor)) }
+}
+
 pub fn Signs.abs(self) -> Signs { Signs { zero: @zero, positive: @negative or @positive } }
 
 fn Signs.may_oppose(self, other: Signs) -> Bool {
@@ -67,4 +85,14 @@ pub proof fn no_sign_is_missed(left: Signs, right: Signs, a: Int, b: Int) {
   claim left.times(right).allows(a * b)
   claim left.abs().allows(max(a, -a))
   claim if a == b { left.intersection(right).allows(a) }
+}
+
+// The same holds for fractions.
+pub proof fn no_value_is_missed(left: Signs, right: Signs, a: Value, b: Value) {
+  claim if left.include(a) and right.include(b) {
+    left.plus(right).include(a.plus(b)) and left.times(right).include(a.times(b))
+  }
+
+  values.sign_of_product(a, b)
+  if a.is_defined() and b.is_defined() { values.sign_of_sum(a, b) }
 }

@@ -1,0 +1,199 @@
+// Why no sign that can occur is left out.
+
+part of knowledge
+
+proof fn next_term_sorted(sum: [Term], at: Int, varying: [Term], constant: Value) {
+  require 0 <= at < sum.size
+  require every point: Point {
+    sum_at(sum[..at], point) == sum_at(varying, point).plus(constant)
+  }
+
+  claim every point: Point {
+    sum_at(sum[..at + 1], point) == sum_at(varying, point).plus(constant.plus(sum[at].at(point)))
+      and sum_at(sum[..at + 1], point) == sum_at(varying + [sum[at]], point).plus(constant)
+  } by {
+    form.next_term(sum, at)
+    value.plus_associates(sum_at(varying, point), constant, sum[at].at(point))
+    value.plus_associates(sum_at(varying, point), sum[at].at(point), constant)
+  }
+}
+
+proof fn scale_taken_out(varying: [Term], constant: Value, scale: Value) {
+  require scale.is_nonzero()
+  claim every point: Point {
+    sum_at(varying, point).plus(constant) == scale.times(
+      scale.inverse().times(sum_at(varying, point)).plus(scale.inverse().times(constant))
+    )
+  } by {
+    value.times_distributes(scale.inverse(), sum_at(varying, point), constant)
+    value.times_associates(scale, scale.inverse(), sum_at(varying, point).plus(constant))
+    value.inverse_cancels(scale)
+  }
+}
+
+proof fn next_term_signed(sum: [Term], at: Int, before: Signs, of_term: Signs) {
+  require 0 <= at < sum.size
+  claim every point: Point {
+    if before.include(sum_at(sum[..at], point)) and of_term.include(sum[at].at(point)) {
+      before.plus(of_term).include(sum_at(sum[..at + 1], point))
+    }
+  } by {
+    form.next_term(sum, at)
+    no_value_is_missed(before, of_term, sum_at(sum[..at], point), sum[at].at(point))
+  }
+}
+
+proof fn offset_changed(shape: [Term], bound: Bound, offset: Value, shift: Signs) {
+  spec before = bound.offset.value()
+
+  require shift.include(offset.plus(before.negated()))
+
+  claim every point: Point {
+    if bound.signs.include(sum_at(shape, point).plus(before)) {
+      bound.signs.plus(shift).include(sum_at(shape, point).plus(offset))
+    }
+  } by {
+    value.negation_cancels(before)
+    value.plus_associates(before, before.negated(), offset)
+    value.plus_associates(sum_at(shape, point), before, offset.plus(before.negated()))
+    no_value_is_missed(
+      bound.signs,
+      shift,
+      sum_at(shape, point).plus(before),
+      offset.plus(before.negated()),
+    )
+  }
+}
+
+// The product of the bases whose signs aren't hidden.
+spec fn signed_product(factors: [Factor], point: Point) -> Value {
+  last = factors.last() else return value.one()
+  earlier = signed_product(factors[..factors.size - 1], point)
+  if hides_sign(last) { earlier } else { earlier.times(last.base.at(point)) }
+}
+
+spec fn has_hidden_zero(factors: [Factor], point: Point) -> Bool {
+  any factor in factors { hides_sign(factor) and factor.at(point) == value.zero() }
+}
+
+proof fn signed_factors_multiply(factors: [Factor]) {
+  spec signed = factors.filter(factor => not hides_sign(factor)).map(factor => factor.unknown())
+
+  decreases factors.size
+
+  claim every point: Point { factors_at(signed, point) == signed_product(factors, point) }
+
+  if factors.last() is some(last) {
+    rest = factors[..factors.size - 1]
+    signed_factors_multiply(rest)
+    prove signed
+      == rest.filter(factor => not hides_sign(factor)).map(factor => factor.unknown())
+        + if hides_sign(last) { [] } else { [last.unknown()] }
+  }
+}
+
+proof fn sign_of_factors(factors: [Factor], point: Point) {
+  require factors_at(factors, point).is_defined()
+  decreases factors.size
+  claim signed_product(factors, point).is_defined()
+  claim factors_at(factors, point).sign()
+    == if has_hidden_zero(factors, point) { 0 } else { signed_product(factors, point).sign() }
+
+  if factors.last() is some(last) {
+    rest = factors[..factors.size - 1]
+    base = last.base.at(point)
+    form.next_factor(factors, rest.size)
+    sign_of_factors(rest, point)
+    sign_of_factor(last, point)
+    value.zero_by_top(last.at(point))
+    value.sign_of_product(factors_at(rest, point), last.at(point))
+    value.sign_of_product(signed_product(rest, point), base)
+    prove has_hidden_zero(factors, point)
+      == (has_hidden_zero(rest, point) or (hides_sign(last) and last.at(point) == value.zero()))
+  }
+}
+
+proof fn sign_of_factor(factor: Factor, point: Point) {
+  spec base = factor.base.at(point)
+
+  require factor.at(point).is_defined()
+
+  claim base.is_defined()
+  claim if hides_sign(factor) {
+    factor.at(point).sign() >= 0
+  } else {
+    factor.at(point).sign() == base.sign()
+  }
+
+  claim (factor.at(point) == value.zero()) == (base.sign() == 0 and factor.exponent != 0)
+  claim factor.exponent >= 0 or base.sign() != 0
+
+  value.zero_by_top(base)
+  value.sign_of_product(value.minus_one(), base)
+  value.sign_of_power(base, factor.exponent)
+  value.sign_of_power(base.abs(), factor.exponent)
+}
+
+proof fn sign_by_parts(term: Term) {
+  claim every point: Point {
+    if term.at(point).is_defined() {
+      signed_product(term.factors, point).is_defined()
+        and term.at(point).sign()
+          == if has_hidden_zero(term.factors, point) {
+            0
+          } else {
+            term.coefficient.value().times(signed_product(term.factors, point)).sign()
+          }
+        and term.coefficient.value().times(signed_product(term.factors, point)).sign()
+          == term.coefficient.value().sign() * signed_product(term.factors, point).sign()
+    }
+  } by {
+    if term.at(point).is_defined() { sign_of_factors(term.factors, point) }
+    value.sign_of_product(term.coefficient.value(), factors_at(term.factors, point))
+    value.sign_of_product(term.coefficient.value(), signed_product(term.factors, point))
+  }
+}
+
+// These cover a term's first few signed bases, and its coefficient times the other factors there.
+spec fn are_signs_up_to(term: Term, done: Int, signed: Signs, rest: Signs, point: Point) -> Bool {
+  require 0 <= done <= term.factors.size
+
+  signed.include(signed_product(term.factors[..done], point))
+    and rest.allows(
+      if has_hidden_zero(term.factors[..done], point) { 0 } else { term.coefficient.value().sign() }
+    )
+}
+
+proof fn next_factor_signed(term: Term, at: Int, signed: Signs, rest: Signs, of_base: Signs) {
+  require 0 <= at < term.factors.size, term.factors[at].exponent != 0
+
+  spec factor = term.factors[at]
+  claim every point: Point {
+    if term.at(point).is_defined() {
+      factor.base.at(point).is_defined()
+        and (factor.exponent > 0 or factor.base.at(point).sign() != 0)
+        and if are_signs_up_to(term, at, signed, rest, point)
+            and of_base.include(factor.base.at(point)) {
+              if hides_sign(factor) {
+                are_signs_up_to(term, at + 1, signed, rest.times(of_base.abs()), point)
+              } else {
+                are_signs_up_to(term, at + 1, signed.times(of_base), rest, point)
+              }
+            }
+    }
+  } by {
+    if term.at(point).is_defined() {
+      sign_of_factor(factor, point)
+      no_value_is_missed(
+        signed,
+        of_base,
+        signed_product(term.factors[..at], point),
+        factor.base.at(point),
+      )
+      prove has_hidden_zero(term.factors[..at + 1], point)
+        == (has_hidden_zero(term.factors[..at], point)
+          or (hides_sign(factor) and factor.at(point) == value.zero()))
+      unfold signed_product(term.factors[..at + 1], point)
+    }
+  }
+}
