@@ -64,9 +64,36 @@ fn split(sum: [Term]) -> Split? {
 // Says that a sum has a value, with one of these signs.
 pub data Premise { sum: List<Term>, signs: Signs }
 
+pub spec fn Premise.holds_at(self, point: Point) -> Bool { @signs.include(sum_at(@sum, point)) }
+
+pub spec fn all_hold(premises: [Premise], point: Point) -> Bool {
+  every premise in premises { premise.holds_at(point) }
+}
+
+// The knowledge is true wherever the premises are.
+pub spec fn Knowledge.follows_from(self, premises: [Premise]) -> Bool {
+  every point: Point {
+    if all_hold(premises, point) { @holds_at(point) }
+  }
+}
+
+// The knowledge is true wherever the earlier knowledge is, and the sum has one of the signs.
+spec fn Knowledge.adds_only(self, earlier: Knowledge, sum: [Term], signs: Signs) -> Bool {
+  every point: Point {
+    if earlier.holds_at(point) and signs.include(sum_at(sum, point)) { @holds_at(point) }
+  }
+}
+
 pub fn Knowledge.new(premises: [Premise], limits: Limits) -> Knowledge fails Problem {
+  claim if succeeds { result.follows_from(premises) }
+
   var known = Knowledge { by_shape: Map() }
-  for premise in premises { known.learn(premise.sum, premise.signs, limits) }
+  for premise in premises {
+    invariant known.follows_from(premises)
+
+    known.learn(premise.sum, premise.signs, limits)
+  }
+
   known.follow_chains(premises, limits)
 
   // Anything would follow from facts that can't all hold, and they're surely a mistake.
@@ -81,15 +108,28 @@ pub fn Knowledge.new(premises: [Premise], limits: Limits) -> Knowledge fails Pro
 // Works out each term's sign from the rest of its premise, so b > a and a > 0 give b > 0. A premise
 // is only looked at again after something new is found, and a term has only eight sets of signs.
 fn Knowledge.follow_chains(edit self, premises: [Premise], limits: Limits) {
+  proved require @follows_from(premises)
+  claim if succeeds { @follows_from(premises) }
+
   chains = premises.filter(premise => premise.sum.count(term => not term.factors.is_empty()) > 1)
   index = VariableIndex(chains.map(premise => Base.group(Frozen.of(premise.sum))))
   var waiting = Set.of(List.filled_by(chains.size, at => Size(at)))
   var found = Set<(List<Factor>, Signs)>()
   while not waiting.is_empty() {
+    invariant @follows_from(premises)
+
     for at in replace(edit waiting, Set()) {
+      invariant @follows_from(premises)
+
       for (factors, signs) in @implied_signs(chains[at]) {
+        invariant @follows_from(premises)
+
         if signs == unknown or found.has((factors, signs)) { continue }
         found.add((factors, signs))
+        prove every point: Point {
+          if all_hold(premises, point) { signs.include(factors_at(factors, point)) }
+        }
+
         @learn_implied(Term { factors }, signs, limits)
         for factor in factors { waiting.extend(index.related_to(factor.base)) }
       }
@@ -100,47 +140,85 @@ fn Knowledge.follow_chains(edit self, premises: [Premise], limits: Limits) {
 // Which side of zero a term is on, and whether it can be zero, are learned apart. Otherwise a
 // condition that's passed back as a fact could resolve an absolute value, and change the result.
 fn Knowledge.learn_implied(edit self, term: Term, signs: Signs, limits: Limits) {
+  claim if succeeds { @adds_only(old self, [term], signs) }
+
   @learn([term], Signs { ..signs, zero: true }, limits)
   if not signs.zero { @learn([term], nonzero, limits) }
 }
 
 // Returns each term's factors, with the signs that the premise leaves for their product.
 fn Knowledge.implied_signs(self, premise: Premise) -> List<(List<Factor>, Signs)> {
+  claim every (factors, signs) in result {
+    every point: Point {
+      if @holds_at(point) and premise.holds_at(point) { signs.include(factors_at(factors, point)) }
+    }
+  }
+
   opposites = premise.sum.map(term => @signs_of_term(term.negated()))
-  List.filled_by(premise.sum.size, at => {
-    var signs = premise.signs
-    for other, opposite in opposites {
-      if other != at { signs = signs.plus(opposite) }
+  List.filled_by(
+    premise.sum.size,
+    at => (premise.sum[at].factors, premise.signs_left_for(at, opposites)),
+  )
+}
+
+// Moves the other terms to the other side, given the signs of their negations.
+fn Premise.signs_left_for(self, at: Size, opposites: [Signs]) -> Signs {
+  require at < @sum.size, opposites.size == @sum.size
+  claim every point: Point {
+    if @holds_at(point) and are_opposites(@sum, opposites, point) {
+      result.include(factors_at(@sum[at].factors, point))
+    }
+  }
+
+  var signs = @signs
+  for other, opposite in opposites {
+    invariant every point: Point {
+      if @holds_at(point) and are_opposites(@sum, opposites, point) {
+        signs.include(unmoved(@sum, at, other, point))
+      }
     }
 
-    (premise.sum[at].factors, signs.times(Signs.of(premise.sum[at].coefficient)))
-  })
+    proof next_term_moved(@sum, at, other, signs, opposite)
+    if other != at { signs = signs.plus(opposite) }
+  }
+
+  signs.over(@sum[at].coefficient)
 }
 
 fn Knowledge.learn(edit self, sum: [Term], signs: Signs, limits: Limits) {
+  claim if succeeds { @adds_only(old self, sum, signs) }
+
   parts = split(sum) else return
   @record(sum, signs)
   @learn_factors(as_term(sum, limits), signs)
 
   // x*y > 1 also says that x*y > 0.
-  shape_signs = signs.times(Signs.of(parts.scale)).plus(Signs.of(parts.offset.negated()))
-  @learn_factors(as_term(parts.shape, limits), shape_signs)
+  unscaled = signs.over(parts.scale)
+  shift = Signs.of(parts.offset.negated())
+  proof offset_removed(parts.shape, parts.offset.value(), unscaled, shift)
+  @learn_factors(as_term(parts.shape, limits), unscaled.plus(shift))
 }
 
 fn Knowledge.learn_factors(edit self, term: Term, signs: Signs) {
+  claim @adds_only(old self, [term], signs)
+
   for factor in term.factors {
-    if not signs.zero or factor.exponent < 0 { @record(factor.base.terms(), nonzero) }
+    invariant @adds_only(old self, [term], signs)
+
+    proof base_is_nonzero(term, factor)
+    if factor.exponent < 0 or (factor.exponent > 0 and not signs.zero) {
+      @record(factor.base.terms(), nonzero)
+    }
   }
 
   // x^2*y >= 0 says nothing about y, since x may be 0.
   if signs.zero and term.numerator().any(hides_sign) { return }
-  @record(signed_part(term), signs.times(Signs.of(term.coefficient)))
+  proof signed_part_decides(term, signs)
+  @record(signed_part(term), signs.over(term.coefficient))
 }
 
 fn Knowledge.record(edit self, sum: [Term], signs: Signs) {
-  claim every point: Point {
-    if (old self).holds_at(point) and signs.include(sum_at(sum, point)) { @holds_at(point) }
-  }
+  claim @adds_only(old self, sum, signs)
 
   parts = split(sum) else return
   bound = Bound { offset: parts.offset, signs: signs.over(parts.scale) }
@@ -234,27 +312,48 @@ fn Knowledge.recorded(self, sum: [Term]) -> Signs {
 
 // Returns a sum's absolute value, with bars only around the factors whose signs aren't known.
 pub fn Knowledge.absolute(self, written: [Term], limits: Limits) -> List<Term> fails Problem {
+  claim if succeeds {
+    every point: Point {
+      if @holds_at(point) {
+        sum_at(written, point).abs().is_kept_by(sum_at(result, point))
+      }
+    }
+  }
+
   sum = shorten(written, limits)
   whole = as_term(sum, limits)
 
   // Each form can show a sign that the others hide, as a sum of squares does until it's expanded.
   signs =
     @signs_of_sum(written).intersection(@signs_of_sum(sum)).intersection(@signs_of_term(whole))
-  if signs.is_one_sided() { return sum.map(term => without_bars(term, signs)) }
+  if signs.is_one_sided() {
+    return if signs.negative { form.negated(sum) } else { sum }
+  }
 
+  spec unsplit = whole
   var known = Term { coefficient: whole.coefficient }, open = Term {}
-  for factor in whole.factors {
+  for at, factor in whole.factors {
+    invariant known.coefficient == unsplit.coefficient and open.coefficient.value() == value.one()
+    invariant is_permutation(known.factors + open.factors, unsplit.factors[..at])
+
     edit part = if @signs_of_base(factor.base).is_one_sided() { known } else { open }
     part.factors.push(factor)
   }
 
   // The open factors may still have a known product, as x and y do if x*y > 0.
-  open_signs = @signs_of_term(open)
-  rest = if open_signs.is_one_sided() { without_bars(open, open_signs) } else { open.abs() }
-  [form.multiply([without_bars(known, @signs_of_term(known)), rest])]
+  proof bars_shared_out(unsplit, known, open)
+  [form.multiply([@absolute_term(known), @absolute_term(open)])]
 }
 
-fn without_bars(term: Term, signs: Signs) -> Term {
+fn Knowledge.absolute_term(self, term: Term) -> Term {
+  claim if succeeds {
+    every point: Point {
+      if @holds_at(point) { term.at(point).abs().is_kept_by(result.at(point)) }
+    }
+  }
+
+  signs = @signs_of_term(term)
+  if not signs.is_one_sided() { return term.abs() }
   if signs.negative { term.negated() } else { term }
 }
 

@@ -67,6 +67,9 @@ pub spec fn Value.inverse(self) -> Value {
 pub spec fn Value.negated(self) -> Value { minus_one().times(self) }
 
 pub spec fn Value.abs(self) -> Value {
+  claim if @sign() <= 0 { result == @negated() }
+
+  zero_by_top(self)
   if @sign() < 0 { @negated() } else { self }
 }
 

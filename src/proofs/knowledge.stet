@@ -197,3 +197,86 @@ proof fn next_factor_signed(term: Term, at: Int, signed: Signs, rest: Signs, of_
     }
   }
 }
+
+spec fn are_opposites(sum: [Term], opposites: [Signs], point: Point) -> Bool {
+  opposites.size == sum.size
+    and every at in 0..sum.size { opposites[at].include(sum[at].at(point).negated()) }
+}
+
+// What's left of the sum once its first few terms have been moved, apart from the one that's kept.
+spec fn unmoved(sum: [Term], kept: Int, moved: Int, point: Point) -> Value {
+  require 0 <= kept < sum.size, 0 <= moved <= sum.size
+
+  sum_at(sum[moved..], point).plus(if kept < moved { sum[kept].at(point) } else { value.zero() })
+}
+
+proof fn next_term_moved(sum: [Term], kept: Int, moved: Int, signs: Signs, opposite: Signs) {
+  require 0 <= kept < sum.size, 0 <= moved < sum.size
+  claim every point: Point {
+    if moved == kept {
+      unmoved(sum, kept, moved + 1, point) == unmoved(sum, kept, moved, point)
+    } else {
+      not signs.include(unmoved(sum, kept, moved, point))
+        or not opposite.include(sum[moved].at(point).negated())
+        or signs.plus(opposite).include(unmoved(sum, kept, moved + 1, point))
+    }
+  } by {
+    term = sum[moved].at(point)
+    stays = if kept < moved { sum[kept].at(point) } else { value.zero() }
+    prove sum[moved..] == [sum[moved]] + sum[moved + 1..]
+    prove sum_at([sum[moved]] + sum[moved + 1..], point)
+      == term.plus(sum_at(sum[moved + 1..], point))
+    value.plus_associates(term, sum_at(sum[moved + 1..], point), stays)
+    value.plus_associates(unmoved(sum, kept, moved + 1, point), term, term.negated())
+    value.negation_cancels(term)
+    no_value_is_missed(signs, opposite, unmoved(sum, kept, moved, point), term.negated())
+  }
+}
+
+proof fn offset_removed(shape: [Term], offset: Value, signs: Signs, shift: Signs) {
+  require shift.include(offset.negated())
+  claim every point: Point {
+    if signs.include(sum_at(shape, point).plus(offset)) {
+      signs.plus(shift).include(sum_at(shape, point))
+    }
+  } by {
+    value.negation_cancels(offset)
+    value.plus_associates(sum_at(shape, point), offset, offset.negated())
+    no_value_is_missed(signs, shift, sum_at(shape, point).plus(offset), offset.negated())
+  }
+}
+
+proof fn base_is_nonzero(term: Term, factor: Factor) {
+  require term.factors.has(factor)
+  claim every point: Point {
+    if (factor.exponent < 0 and term.at(point).is_defined())
+        or (factor.exponent > 0 and term.at(point).sign() != 0) {
+      nonzero.include(factor.base.at(point))
+    }
+  } by {
+    if term.at(point).is_defined() { sign_of_factor(factor, point) }
+  }
+}
+
+proof fn signed_part_decides(term: Term, signs: Signs) {
+  require not signs.zero
+    or every factor in term.factors { factor.exponent <= 0 or not hides_sign(factor) }
+  claim every point: Point {
+    if signs.include(term.at(point)) {
+      signs.include(term.coefficient.value().times(signed_product(term.factors, point)))
+    }
+  }
+
+  sign_by_parts(term)
+}
+
+proof fn bars_shared_out(whole: Term, known: Term, open: Term) {
+  require known.coefficient == whole.coefficient, open.coefficient.value() == value.one()
+  require is_permutation(known.factors + open.factors, whole.factors)
+  claim every point: Point {
+    whole.at(point).abs() == known.at(point).abs().times(open.at(point).abs())
+  } by {
+    form.factors_shared_out(whole, known.factors, open.factors)
+    value.abs_of_product(known.at(point), open.at(point))
+  }
+}
