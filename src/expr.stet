@@ -39,22 +39,28 @@ pub spec fn Expr.at(self, point: Point) -> Value {
 }
 
 pub fn Expr.plus(take self, take other: Expr) -> Expr {
+  claim every point: Point { result.at(point) == @at(point).plus(other.at(point)) }
+
   // A sum that's built in a loop gets longer, and not deeper.
   var terms: List<Expr> = match take self {
     :sum(earlier) => earlier
     single => [single]
   }
 
+  proof one_part_more(terms, other)
   terms.push(other)
   :sum(terms)
 }
 
 pub fn Expr.times(take self, take other: Expr) -> Expr {
+  claim every point: Point { result.at(point) == @at(point).times(other.at(point)) }
+
   var factors: List<Expr> = match take self {
     :product(earlier) => earlier
     single => [single]
   }
 
+  proof one_part_more(factors, other)
   factors.push(other)
   :product(factors)
 }
@@ -102,5 +108,20 @@ pub fn Expr.evaluate(self, values: Map<Text, Fraction>, limits: Limits = Limits 
     :negation(inner) => inner.evaluate(values, limits).negated()
     :power(base, exponent) => limits.power(base.evaluate(values, limits), exponent)
     :absolute(inner) => inner.evaluate(values, limits).abs()
+  }
+}
+
+pub spec fn values_of(parts: [Expr], point: Point) -> List<Value> {
+  parts.map(part => part.at(point))
+}
+
+pub proof fn one_part_more(parts: [Expr], last: Expr) {
+  claim every point: Point {
+    total(values_of(parts + [last], point)) == total(values_of(parts, point)).plus(last.at(point))
+      and product(values_of(parts + [last], point))
+        == product(values_of(parts, point)).times(last.at(point))
+  } by {
+    value.one_value(last.at(point))
+    value.joined(values_of(parts, point), [last.at(point)])
   }
 }

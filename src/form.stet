@@ -3,7 +3,7 @@
 // Terms and factors are always sorted and merged, so the order in which they were written leaves
 // no trace. A sum is a list of terms, and the empty list is 0.
 
-part meaning, order, rendering, proofs/form, proofs/products
+part meaning, order, rendering, proofs/form, proofs/products, proofs/rendering
 
 import ./fraction { Fraction }
 import ./limits { Exponent, Limits, Problem, to_exponent }

@@ -9,6 +9,14 @@ pub proof fn one_value(a: Value) {
   unfold product([a])
 }
 
+proof fn few_values(values: [Value]) {
+  about total(values)
+  about product(values)
+  claim if values.size == 1 { total(values) == values[0] and product(values) == values[0] }
+
+  if values.size == 1 { one_value(values[0]) }
+}
+
 pub proof fn one_more(values: [Value], at: Int) {
   require 0 <= at < values.size
   claim total(values[..at + 1]) == total(values[..at]).plus(values[at])
