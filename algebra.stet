@@ -3,8 +3,8 @@
 pub module
 
 import scan
-import ./src/expr
-import ./src/fact
+import ./src/expr { Point }
+import ./src/fact { hold_at }
 import ./src/fraction
 import ./src/limits as bounds
 import ./src/parser
@@ -32,5 +32,32 @@ pub fn parse_fact(text: Str) -> Fact fails scan.ParseError | TooDeep { parser.pa
 // conditions hold. It fails with `:division_by_zero` if it finds a divisor that's always zero.
 pub fn simplify(expression: Expr, facts: [Fact] = [], limits: Limits = Limits {}) -> Simplified
     fails Problem | TooDeep {
+  // Wherever the facts and the conditions hold, the result has exactly the original's value.
+  claim if succeeds {
+    every point: Point {
+      if hold_at(facts, point) and hold_at(result.conditions, point) {
+        expression.at(point).is_defined() and result.expression.at(point) == expression.at(point)
+      }
+    }
+  }
+
+  // No divisor is canceled silently. Where the original divides by zero, a condition is false.
+  claim if succeeds {
+    every point: Point {
+      if hold_at(facts, point) and not expression.at(point).is_defined() {
+        any condition in result.conditions { not condition.holds_at(point) }
+      }
+    }
+  }
+
+  // The conditions rule out nothing else.
+  claim if succeeds {
+    every point: Point {
+      if hold_at(facts, point) and expression.at(point).is_defined() {
+        hold_at(result.conditions, point)
+      }
+    }
+  }
+
   simplifier.simplify(expression, facts, limits)
 }

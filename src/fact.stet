@@ -81,3 +81,7 @@ pub fn Fact.holds(self, values: Map<Text, Fraction>, limits: Limits = Limits {})
     false
   }
 }
+
+pub spec fn hold_at(facts: [Fact], point: Point) -> Bool {
+  every fact in facts { fact.holds_at(point) }
+}

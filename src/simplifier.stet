@@ -1,11 +1,14 @@
 // Walks an expression from the inside out, and notes each divisor before anything can cancel it.
 
-import ./expr { Expr }
-import ./fact { Fact }
-import ./form { Base, Factor, Term, gather, multiply }
+part proofs/simplifier
+
+import ./expr { Expr, Point, values_of }
+import ./fact { Fact, hold_at }
+import ./form { Base, Factor, Term, factors_at, gather, multiply, product_at, sum_at }
 import ./knowledge { Knowledge, Premise }
 import ./limits { Limits, Problem, max_nesting, to_exponent }
 import ./rewriting { as_term, cancel, shorten }
+import ./value { Value, product, total }
 import ./variable_index { VariableIndex }
 
 // Each condition says that something isn't zero.
@@ -18,8 +21,20 @@ pub Simplified is Shown {
   }
 }
 
+// The conditions hold just where the original has a value, and there the result has the same one.
+pub spec fn Simplified.stands_for(self, original: Expr, point: Point) -> Bool {
+  hold_at(@conditions, point) == original.at(point).is_defined()
+    and original.at(point).is_kept_by(@expression.at(point))
+}
+
 pub fn simplify(expression: Expr, facts: [Fact], limits: Limits) -> Simplified
     fails Problem | TooDeep {
+  claim if succeeds {
+    every point: Point {
+      if hold_at(facts, point) { result.stands_for(expression, point) }
+    }
+  }
+
   check_depth(expression)
   var simplifier = Simplifier { knowledge: learn(facts, limits), limits }
   sum = simplifier.reduce(expression)
@@ -36,8 +51,19 @@ pub fn simplify(expression: Expr, facts: [Fact], limits: Limits) -> Simplified
 // Each fact is simplified without the others, so their order doesn't matter. A fact only holds
 // where it has a value, so its own divisors aren't conditions.
 fn learn(facts: [Fact], limits: Limits) -> Knowledge {
+  claim if succeeds {
+    every point: Point {
+      if hold_at(facts, point) { result.holds_at(point) }
+    }
+  }
+
   var reader = Simplifier { knowledge: Knowledge([], limits), limits }, premises = List<Premise>()
   for given in facts {
+    invariant every point: Point { reader.knowledge.holds_at(point) }
+    invariant every point: Point {
+      if hold_at(facts, point) { knowledge.all_hold(premises, point) }
+    }
+
     check_depth(given.left)
     check_depth(given.right)
     sum = reader.reduce(given.left.minus(given.right))
@@ -60,15 +86,46 @@ fn check_depth(expression: Expr) {
 
 type Simplifier { knowledge: Knowledge, limits: Limits, assumed_nonzero: Set<Base> = Set() }
 
+// Everything that's assumed has a value other than zero, so the conditions hold.
+spec fn Simplifier.assumes_rightly(self, point: Point) -> Bool {
+  every base in @assumed_nonzero { base.at(point).is_nonzero() }
+}
+
+// This is weaker, since it lets something that's assumed have no value.
+spec fn Simplifier.assumes_no_zero(self, point: Point) -> Bool {
+  every base in @assumed_nonzero { base.at(point) != value.zero() }
+}
+
+// What's been assumed since `earlier` is enough to make `goal` true, and `goal` is enough for it.
+spec fn Simplifier.assumes_just(self, earlier: Simplifier, goal: Bool, point: Point) -> Bool {
+  (not @assumes_no_zero(point) or (earlier.assumes_no_zero(point) and goal))
+    and (not goal or not earlier.assumes_rightly(point) or @assumes_rightly(point))
+}
+
+// The divisors in the expression have been noted, and the sum has its value.
+spec fn Simplifier.has_reduced(self, earlier: Simplifier, expression: Expr, sum: [Term]) -> Bool {
+  every point: Point {
+    if earlier.knowledge.holds_at(point) {
+      @assumes_just(earlier, expression.at(point).is_defined(), point)
+        and expression.at(point).is_kept_by(sum_at(sum, point))
+    }
+  }
+}
+
 // One of the things that a product multiplies.
 type Operand { sum: List<Term>, exponent: Int, is_divisor: Bool }
+  claim @exponent > 0 or (@exponent < 0 and @is_divisor)
 
 // allow(may-not-terminate): it only goes into the expression's parts, whose depth was checked.
 fn Simplifier.reduce(edit self, expression: Expr) -> List<Term> {
+  claim if succeeds { @has_reduced(old self, expression, result) }
+
   shorten(@gathered(expression), @limits)
 }
 
 fn Simplifier.gathered(edit self, expression: Expr) -> List<Term> {
+  claim if succeeds { @has_reduced(old self, expression, result) }
+
   var terms = List<Term>()
   @collect_terms(expression, false, edit terms)
   gather(terms)
@@ -76,28 +133,75 @@ fn Simplifier.gathered(edit self, expression: Expr) -> List<Term> {
 
 // Nested sums become one list, so it doesn't matter how their terms were grouped.
 fn Simplifier.collect_terms(edit self, expression: Expr, is_negated: Bool, edit terms: List<Term>) {
+  claim if succeeds {
+    every point: Point {
+      if @knowledge.holds_at(point) {
+        @assumes_just(old self, expression.at(point).is_defined(), point)
+          and sum_at(old terms, point)
+            .plus(signed(expression.at(point), is_negated))
+            .is_kept_by(sum_at(terms, point))
+      }
+    }
+  }
+
   found: List<Term> = match expression {
     :sum(parts) => {
-      for part in parts { @collect_terms(part, is_negated, edit terms) }
+      for at, part in parts {
+        invariant every point: Point {
+          if @knowledge.holds_at(point) {
+            @assumes_just(old self, total_of(parts[..at], point).is_defined(), point)
+              and sum_at(old terms, point)
+                .plus(signed(total_of(parts[..at], point), is_negated))
+                .is_kept_by(sum_at(terms, point))
+          }
+        }
+
+        proof next_part_added(old terms, parts, at, is_negated)
+        @collect_terms(part, is_negated, edit terms)
+      }
+
       return
     }
-    :negation(inner) => return @collect_terms(inner, not is_negated, edit terms)
+    :negation(inner) => {
+      proof negated_twice(inner)
+      return @collect_terms(inner, not is_negated, edit terms)
+    }
     :number(coefficient) => [Term { coefficient }]
     :variable(name) => [Term.of(:variable(name))]
     :product(_) | :power(_, _) => @reduce_product(expression)
     :absolute(inner) => @knowledge.absolute(@gathered(inner), @limits)
   }
 
-  terms.append(if is_negated { found.map(term => term.negated()) } else { found })
+  prove @has_reduced(old self, expression, found)
+  terms.append(if is_negated { form.negated(found) } else { found })
 }
 
-fn Simplifier.reduce_product(edit self, product: Expr) -> List<Term> {
+fn Simplifier.reduce_product(edit self, expression: Expr) -> List<Term> {
+  claim if succeeds { @has_reduced(old self, expression, result) }
+
   var operands = List<Operand>()
-  @collect_operands(product, 1, false, edit operands)
+  @collect_operands(expression, 1, false, edit operands)
+  @multiply_operands(operands)
+}
+
+fn Simplifier.multiply_operands(edit self, take operands: List<Operand>) -> List<Term> {
+  claim if succeeds {
+    every point: Point {
+      @has_noted(old self, operands, point)
+        and operands_at(operands, point).is_kept_by(sum_at(result, point))
+    }
+  }
 
   // Sums wait until last. One that's only multiplied by numbers needn't become a single term.
   var factors = List<Term>(), sums = List<List<Term>>()
-  for operand in take operands {
+  for at, operand in take operands {
+    invariant every point: Point { @has_noted(old self, (old operands)[..at], point) }
+    invariant every point: Point {
+      operands_at((old operands)[..at], point)
+        .is_kept_by(product_at(factors, point).times(sums_at(sums, point)))
+    }
+
+    proof next_operand(old operands, at, factors, sums)
     if operand.sum.size > 1 and operand.exponent == 1 and not operand.is_divisor {
       sums.push(operand.sum)
     } else {
@@ -107,12 +211,20 @@ fn Simplifier.reduce_product(edit self, product: Expr) -> List<Term> {
     }
   }
 
-  scale = multiply(factors)
-  if sums is [only] and scale.factors.is_empty() {
-    return only.map(term => term.scaled(scale.coefficient))
+  times_sums(multiply(factors), sums, @limits)
+}
+
+fn times_sums(take scale: Term, sums: [List<Term>], limits: Limits) -> List<Term> {
+  claim if succeeds {
+    every point: Point {
+      scale.at(point).times(sums_at(sums, point)).is_kept_by(sum_at(result, point))
+    }
   }
 
-  [cancel(multiply([scale] + sums.map(sum => as_term(sum, @limits))), @limits)]
+  if sums is [only] and scale.factors.is_empty() { return form.scaled(only, scale.coefficient) }
+  terms = sums.map(sum => as_term(sum, limits))
+  proof each_sum_kept(sums, terms)
+  [cancel(multiply([scale] + terms), limits)]
 }
 
 // Nested products and powers become one list. The x in 1/(1/x) ends up with the exponent 1, but is
@@ -124,29 +236,104 @@ fn Simplifier.collect_operands(
   is_divisor: Bool,
   edit operands: List<Operand>,
 ) {
+  proved require exponent > 0 or (exponent < 0 and is_divisor)
+  claim if succeeds {
+    every point: Point {
+      if @knowledge.holds_at(point) {
+        @assumes_just(old self, has_operands(expression, point), point)
+          and if has_operands(expression, point) {
+            is_multiplied_by(
+              old operands,
+              raised(expression.at(point), exponent, is_divisor),
+              operands,
+              point,
+            )
+          }
+      }
+    }
+  }
+
   match expression {
-    :product(parts) => for part in parts {
-      @collect_operands(part, exponent, is_divisor, edit operands)
+    :product(parts) => {
+      proof value.power_of_unit(exponent)
+      for at, part in parts {
+        invariant every point: Point {
+          if @knowledge.holds_at(point) {
+            @assumes_just(old self, all_have_operands(parts[..at], point), point)
+              and if all_have_operands(parts[..at], point) {
+                is_multiplied_by(
+                  old operands,
+                  raised(product_of(parts[..at], point), exponent, is_divisor),
+                  operands,
+                  point,
+                )
+              }
+          }
+        }
+
+        proof next_part_multiplied(old operands, parts, at, exponent, is_divisor)
+        @collect_operands(part, exponent, is_divisor, edit operands)
+      }
     }
     :negation(inner) => {
-      operands.push(Operand { sum: [Term {}.negated()], exponent, is_divisor })
+      sign = Operand { sum: [Term {}.negated()], exponent, is_divisor }
+      proof operand_added(operands, sign)
+      proof sign_multiplied(operands, inner, exponent, is_divisor)
+      operands.push(sign)
       @collect_operands(inner, exponent, is_divisor, edit operands)
     }
     // This is 1, but only where its base has a value, so the divisors in the base are noted.
-    :power(base, 0) => _ = @reduce(base)
+    :power(base, 0) => {
+      proof value.power_of_unit(exponent)
+      _ = @reduce(base)
+    }
     :power(base, power) => {
       combined = to_exponent(i128(exponent) * power)
+      proof raised_twice(base, power, exponent, is_divisor)
       @collect_operands(base, combined, is_divisor or power < 0, edit operands)
     }
-    :number(_) | :variable(_) | :sum(_) | :absolute(_) =>
-      operands.push(Operand { sum: @reduce(expression), exponent, is_divisor })
+    :number(_) | :variable(_) | :sum(_) | :absolute(_) => {
+      operand = Operand { sum: @reduce(expression), exponent, is_divisor }
+      proof operand_added(operands, operand)
+      operands.push(operand)
+    }
   }
 }
 
 // A term is zero only if something above its line is.
 fn Simplifier.note_divisor(edit self, divisor: Term) {
+  claim @assumed_nonzero.has_all(old @assumed_nonzero)
+  claim if succeeds {
+    every point: Point {
+      if @knowledge.holds_at(point) and @assumes_no_zero(point) {
+        divisor.at(point) != value.zero()
+      }
+    }
+  }
+
+  claim every point: Point {
+    if (old self).assumes_rightly(point) and divisor.at(point).is_nonzero() {
+      @assumes_rightly(point)
+    }
+  }
+
   if divisor.coefficient.is_zero() { fail Problem.division_by_zero }
-  for factor in divisor.numerator() {
+  above = divisor.numerator()
+  proof zero_only_above(divisor)
+  for at, factor in above {
+    invariant @assumed_nonzero.has_all(old @assumed_nonzero)
+    invariant every point: Point {
+      if @knowledge.holds_at(point) and @assumes_no_zero(point) {
+        every done in above[..at] { done.base.at(point) != value.zero() }
+      }
+    }
+
+    invariant every point: Point {
+      if (old self).assumes_rightly(point) and divisor.at(point).is_nonzero() {
+        @assumes_rightly(point)
+      }
+    }
+
     signs = @knowledge.signs_of_base(factor.base)
     if not signs.zero { continue }
     if not signs.negative and not signs.positive { fail Problem.division_by_zero }
@@ -156,27 +343,106 @@ fn Simplifier.note_divisor(edit self, divisor: Term) {
 
 // Canceling can leave a divisor that the original didn't show, as (x - 1)/(x^2 - 1) leaves x + 1.
 // Simplifying again would ask for x + 1 != 0, so the condition on x^2 - 1 is split to say that now.
-fn Simplifier.note_new_divisors(edit self, result: [Term]) {
+fn Simplifier.note_new_divisors(edit self, sum: [Term]) {
+  claim if succeeds {
+    every point: Point {
+      if @knowledge.holds_at(point) and @assumes_rightly(point) {
+        (old self).assumes_no_zero(point)
+      }
+    }
+  }
+
+  claim if succeeds {
+    every point: Point {
+      if (old self).assumes_rightly(point) and sum_at(sum, point).is_defined() {
+        @assumes_rightly(point)
+      }
+    }
+  }
+
   earlier = replace(edit @assumed_nonzero, Set())
-  @note_divisors_in(result)
+  @note_divisors_in(sum)
+  spec shown = @assumed_nonzero
   added = @assumed_nonzero.difference(earlier).keys()
   index = VariableIndex(added)
-  for base in earlier.difference(@assumed_nonzero) {
-    divisors = index.related_to(base).map(at => Factor { base: added[at], exponent: -1 })
-    @note_divisor(cancel(multiply([Term.of(base), Term { factors: divisors }]), @limits))
+  unshown = earlier.difference(@assumed_nonzero).keys()
+  for at, base in unshown {
+    invariant @assumed_nonzero.has_all(shown)
+    invariant every point: Point {
+      if @knowledge.holds_at(point) and @assumes_rightly(point) {
+        every done in unshown[..at] { done.at(point) != value.zero() }
+      }
+    }
+
+    invariant every point: Point {
+      if (old self).assumes_rightly(point) and sum_at(sum, point).is_defined() {
+        @assumes_rightly(point)
+      }
+    }
+
+    related = index.related_to(base).map(position => added[position])
+    prove every divisor in related { @assumed_nonzero.has(divisor) }
+    @note_divisor(left_after(base, related, @limits))
   }
+}
+
+// Returns what's left of the base once it's divided by the others.
+fn left_after(base: Base, others: [Base], limits: Limits) -> Term {
+  claim if succeeds {
+    every point: Point {
+      if base.at(point).is_defined() and (every other in others { other.at(point).is_nonzero() }) {
+        result.at(point).is_defined()
+          and result.at(point).is_nonzero() == base.at(point).is_nonzero()
+      }
+    }
+  }
+
+  divisors = others.map(other => Factor { base: other, exponent: -1 })
+  prove every point: Point {
+    if every other in others { other.at(point).is_nonzero() } {
+      factors_at(divisors, point).is_nonzero()
+    }
+  }
+
+  cancel(multiply([Term.of(base), Term { factors: divisors }]), limits)
 }
 
 // allow(may-not-terminate): it only goes into the sum's own groups.
 fn Simplifier.note_divisors_in(edit self, sum: [Term]) {
+  claim every point: Point {
+    if (old self).assumes_rightly(point) and sum_at(sum, point).is_defined() {
+      @assumes_rightly(point)
+    }
+  }
+
   for factor in sum.flat_map(term => term.factors) {
+    invariant every point: Point {
+      if (old self).assumes_rightly(point) and sum_at(sum, point).is_defined() {
+        @assumes_rightly(point)
+      }
+    }
+
+    prove every point: Point {
+      if sum_at(sum, point).is_defined() { factor.at(point).is_defined() }
+    }
+
     if factor.exponent < 0 { @note_divisor(Term.of(factor.base)) }
     if factor.base is :group(terms) { @note_divisors_in(terms) }
   }
 }
 
 fn Simplifier.conditions(self) -> List<Fact> {
+  claim every point: Point { hold_at(result, point) == @assumes_rightly(point) }
+
   var bases = @assumed_nonzero.keys()
   bases.sort_with((a, b) => form.compare_bases(a, b) < 0)
-  bases.map(base => Fact { left: form.render_base(base), relation: :unequal })
+  bases.map(is_not_zero)
+}
+
+fn is_not_zero(base: Base) -> Fact {
+  claim every point: Point { result.holds_at(point) == base.at(point).is_nonzero() } by {
+    value.zero_by_top(base.at(point))
+  }
+
+  Fact { left: form.render_base(base), relation: :unequal }
 }
