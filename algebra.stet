@@ -59,5 +59,18 @@ pub fn simplify(expression: Expr, facts: [Fact] = [], limits: Limits = Limits {}
     }
   }
 
+  // Limits aside, it only refuses an expression that has no value at any point where the facts
+  // hold.
+  claim if fails Problem(problem) {
+    problem.is_a_limit() or every point: Point {
+      not (hold_at(facts, point) and expression.at(point).is_defined())
+    }
+  }
+
+  // It only says that facts conflict if they do.
+  claim if fails Problem.contradictory_facts {
+    every point: Point { not hold_at(facts, point) }
+  }
+
   simplifier.simplify(expression, facts, limits)
 }

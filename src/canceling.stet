@@ -16,6 +16,7 @@ type Candidate { at: Size, factor: Factor, expansion: List<Term> }
 // stops at once, and adding fractions only goes on into divisors that are nested more deeply.
 pub fn cancel(take term: Term, limits: Limits) -> Term fails Problem {
   claim if succeeds { keeps_value([term], [result]) }
+  claim if fails problem { problem.is_a_limit() }
 
   loop {
     invariant keeps_value([old term], [term])
@@ -28,6 +29,7 @@ pub fn cancel(take term: Term, limits: Limits) -> Term fails Problem {
 // Pairs each factor with at most one other. Returns none if no pair cancels.
 fn cancel_round(term: Term, limits: Limits) -> Term? {
   claim if succeeds and result is some(lower) { keeps_value([term], [lower]) }
+  claim if fails problem { problem.is_a_limit() }
 
   if term.factors.all(factor => factor.base is :variable(_)) { return none }
   if term.numerator().is_empty() or term.divisors().is_empty() { return none }
@@ -86,11 +88,14 @@ fn is_linear(base: Base) -> Bool {
 }
 
 fn cancel_pair(above: Candidate, below: Candidate, limits: Limits) -> Term? {
+  proved require above.factor.exponent > 0
   claim if succeeds and result is some(piece) {
     every point: Point {
       above.factor.at(point).times(below.factor.at(point)).is_kept_by(piece.at(point))
     }
   }
+
+  claim if fails problem { problem.is_a_limit() }
 
   // Two different linear bases share nothing, or they'd have been merged.
   if is_linear(above.factor.base) and is_linear(below.factor.base) { return none }
@@ -101,15 +106,18 @@ fn cancel_pair(above: Candidate, below: Candidate, limits: Limits) -> Term? {
   if length(found.left) + length(found.right) > 2 * before { return none }
 
   common = polynomial_as_term(found.common, limits)
+  numerator = multiply([common, polynomial_as_term(found.left, limits)])
+  divisor = multiply([common, polynomial_as_term(found.right, limits)])
+  if divisor.coefficient.is_zero() { return none }
   multiply([
-    multiply([common, polynomial_as_term(found.left, limits)]).power(above.factor.exponent, limits),
-    multiply([common, polynomial_as_term(found.right, limits)])
-      .power(below.factor.exponent, limits),
+    numerator.power(above.factor.exponent, limits),
+    divisor.power(below.factor.exponent, limits),
   ])
 }
 
 fn polynomial_as_term(terms: [Term], limits: Limits) -> Term {
   claim if succeeds { keeps_value(terms, [result]) }
+  claim if fails problem { problem.is_a_limit() }
 
   as_term(shorten(gather(merged(terms)), limits), limits)
 }
@@ -117,6 +125,7 @@ fn polynomial_as_term(terms: [Term], limits: Limits) -> Term {
 // Multiplying out treats x and |x| as unrelated, so their powers have to be merged afterward.
 fn merged(terms: [Term]) -> List<Term> {
   claim if succeeds { keeps_value(terms, result) }
+  claim if fails problem { problem.is_a_limit() }
 
   tidy = terms.map(term => multiply([term]))
   proof each_term_kept(terms, tidy)

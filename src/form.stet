@@ -60,6 +60,8 @@ pub fn Term.abs(self) -> Term fails Problem {
     every point: Point { @at(point).abs().is_kept_by(result.at(point)) }
   }
 
+  claim if fails problem { problem.is_a_limit() }
+
   factors = @factors.map(factor => Factor { ..factor, is_absolute: true })
   proof factors_made_absolute(self, factors)
   multiply([Term { coefficient: @coefficient.abs(), factors }])
@@ -134,9 +136,15 @@ pub fn multiply(terms: [Term]) -> Term fails Problem {
     every point: Point { product_at(terms, point).is_kept_by(result.at(point)) }
   }
 
+  claim if fails problem { problem.is_a_limit() }
+  claim if succeeds and terms.all(term => term.coefficient.top() != 0) {
+    result.coefficient.top() != 0
+  }
+
   var coefficient = Fraction(1)
   for at, term in terms {
     invariant coefficient.value() == coefficient_of(terms[..at])
+    invariant if terms.all(each => each.coefficient.top() != 0) { coefficient.top() != 0 }
 
     coefficient = coefficient.times(term.coefficient)
   }
@@ -148,6 +156,7 @@ pub fn multiply(terms: [Term]) -> Term fails Problem {
 
 fn merge_factors(take unmerged: List<Factor>) -> List<Factor> {
   claim if succeeds { keeps_product(unmerged, result) }
+  claim if fails problem { problem.is_a_limit() }
 
   unmerged.sort_with((a, b) => compare_bases(a.base, b.base) < 0)
   proof factors_reordered(unmerged, old unmerged)
@@ -167,6 +176,7 @@ fn merge_factors(take unmerged: List<Factor>) -> List<Factor> {
 fn merge_powers(powers: [Factor]) -> List<Factor> {
   proved require every power in powers { power.base == powers[0].base }
   claim if succeeds { keeps_product(powers, result) }
+  claim if fails problem { problem.is_a_limit() }
 
   base = powers[0].base
   proof powers_merged(powers, base)
@@ -189,6 +199,13 @@ pub fn Term.power(self, exponent: Int, limits: Limits) -> Term fails Problem {
   claim if succeeds {
     every point: Point { @at(point).power(exponent).is_kept_by(result.at(point)) }
   }
+
+  claim if fails problem {
+    problem.is_a_limit()
+      or (problem is :division_by_zero and exponent < 0 and @coefficient.top() == 0)
+  }
+
+  claim if succeeds and @coefficient.top() != 0 { result.coefficient.top() != 0 }
 
   if exponent == 1 { return self }
   coefficient = limits.power(@coefficient, exponent)

@@ -86,6 +86,10 @@ spec fn Knowledge.adds_only(self, earlier: Knowledge, sum: [Term], signs: Signs)
 
 pub fn Knowledge.new(premises: [Premise], limits: Limits) -> Knowledge fails Problem {
   claim if succeeds { result.follows_from(premises) }
+  claim if fails problem {
+    problem.is_a_limit()
+      or (problem is :contradictory_facts and every point: Point { not all_hold(premises, point) })
+  }
 
   var known = Knowledge { by_shape: Map() }
   for premise in premises {
@@ -110,6 +114,7 @@ pub fn Knowledge.new(premises: [Premise], limits: Limits) -> Knowledge fails Pro
 fn Knowledge.follow_chains(edit self, premises: [Premise], limits: Limits) {
   proved require @follows_from(premises)
   claim if succeeds { @follows_from(premises) }
+  claim if fails problem { problem.is_a_limit() }
 
   chains = premises.filter(premise => premise.sum.count(term => not term.factors.is_empty()) > 1)
   index = VariableIndex(chains.map(premise => Base.group(Frozen.of(premise.sum))))
@@ -141,6 +146,7 @@ fn Knowledge.follow_chains(edit self, premises: [Premise], limits: Limits) {
 // condition that's passed back as a fact could resolve an absolute value, and change the result.
 fn Knowledge.learn_implied(edit self, term: Term, signs: Signs, limits: Limits) {
   claim if succeeds { @adds_only(old self, [term], signs) }
+  claim if fails problem { problem.is_a_limit() }
 
   @learn([term], Signs { ..signs, zero: true }, limits)
   if not signs.zero { @learn([term], nonzero, limits) }
@@ -187,6 +193,7 @@ fn Premise.signs_left_for(self, at: Size, opposites: [Signs]) -> Signs {
 
 fn Knowledge.learn(edit self, sum: [Term], signs: Signs, limits: Limits) {
   claim if succeeds { @adds_only(old self, sum, signs) }
+  claim if fails problem { problem.is_a_limit() }
 
   parts = split(sum) else return
   @record(sum, signs)
@@ -320,6 +327,8 @@ pub fn Knowledge.absolute(self, written: [Term], limits: Limits) -> List<Term> f
     }
   }
 
+  claim if fails problem { problem.is_a_limit() }
+
   sum = shorten(written, limits)
   whole = as_term(sum, limits)
 
@@ -351,6 +360,8 @@ fn Knowledge.absolute_term(self, term: Term) -> Term {
       if @holds_at(point) { term.at(point).abs().is_kept_by(result.at(point)) }
     }
   }
+
+  claim if fails problem { problem.is_a_limit() }
 
   signs = @signs_of_term(term)
   if not signs.is_one_sided() { return term.abs() }

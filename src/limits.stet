@@ -28,6 +28,9 @@ pub type Problem =
   | power_too_large
   | exponent_too_large
 
+// The others say that something is wrong with the formula or the facts.
+pub spec fn Problem.is_a_limit(self) -> Bool { self is :power_too_large | :exponent_too_large }
+
 pub Problem is Shown {
   fn text(self) -> Text {
     match self {
@@ -44,6 +47,7 @@ pub Problem is Shown {
 pub fn Limits.power(self, base: Fraction, exponent: Int) -> Fraction fails Problem {
   claim if succeeds { result.value() == base.value().power(exponent) }
   claim (fails :division_by_zero) == not base.value().power(exponent).is_defined()
+  claim if fails problem { problem is :division_by_zero | :power_too_large }
 
   factor = if exponent < 0 { Fraction(1).over(base) else fail :division_by_zero } else { base }
   count = max(i128(exponent), -i128(exponent))
@@ -79,6 +83,7 @@ pub type Exponent = Int where it > Int.min_value()
 pub fn to_exponent(wide: i128) -> Exponent fails Problem {
   claim fails == (wide > Int.max_value() or -wide > Int.max_value())
   claim if succeeds { result == wide }
+  claim if fails { fails :exponent_too_large }
 
   if not (Int.min_value() < wide <= Int.max_value()) { fail :exponent_too_large }
   Int(wide)

@@ -18,6 +18,7 @@ import ./value
 // factor give the same group, and a group's own terms give that group again.
 pub fn as_term(take sum: List<Term>, limits: Limits) -> Term fails Problem {
   claim if succeeds { keeps_value(sum, [result]) }
+  claim if fails problem { problem.is_a_limit() }
 
   var outside = Term {}
   while sum.size > 1 {
@@ -42,7 +43,7 @@ pub fn as_term(take sum: List<Term>, limits: Limits) -> Term fails Problem {
 
 // The term has a value other than zero wherever the sum has a value.
 spec fn is_safe_divisor(term: Term, sum: [Term]) -> Bool {
-  every point: Point {
+  term.coefficient.top() != 0 and every point: Point {
     if sum_at(sum, point).is_defined() { term.at(point).is_nonzero() }
   }
 }
@@ -51,6 +52,7 @@ spec fn is_safe_divisor(term: Term, sum: [Term]) -> Bool {
 // unless the limits keep them.
 fn common_scale(sum: [Term], limits: Limits) -> Term {
   claim if succeeds { is_safe_divisor(result, sum) }
+  claim if fails problem { problem.is_a_limit() }
 
   var measure = Fraction(0)
   for term in sum { measure = common_measure(measure, term.coefficient) }
@@ -73,6 +75,8 @@ fn divided(sum: [Term], scale: Term, shared: [Factor], limits: Limits) -> List<T
     }
   }
 
+  claim if fails problem { problem.is_a_limit() }
+
   inverse = scale.power(-1, limits)
   parts = sum.map(term => divided_term(term, inverse, shared, limits))
   proof terms_divided(sum, parts, scale, inverse, shared)
@@ -81,6 +85,7 @@ fn divided(sum: [Term], scale: Term, shared: [Factor], limits: Limits) -> List<T
 
 fn divided_term(term: Term, inverse: Term, shared: [Factor], limits: Limits) -> Term {
   claim if succeeds { is_divided(term, inverse, shared, result) }
+  claim if fails problem { problem.is_a_limit() }
 
   lowered = without_factors(term, shared)
   proof scaled_first(lowered, inverse, shared)
@@ -118,6 +123,7 @@ fn shared_numerator(sum: [Term]) -> List<Factor> {
 // Returns none if putting the terms over it would add more clutter than the limits allow.
 fn common_denominator(sum: [Term], limits: Limits) -> Term? {
   claim if succeeds and result is some(found) { is_safe_divisor(found, sum) }
+  claim if fails problem { problem.is_a_limit() }
 
   divisors = by_unknown(sum.flat_map(term => term.divisors())).map(lowest_power)
   prove every factor in divisors {

@@ -9,6 +9,7 @@ import ./polynomial
 // Takes a sum that's been gathered, so that the outcome can't depend on how it was written.
 pub fn shorten(take sum: List<Term>, limits: Limits) -> List<Term> fails Problem {
   claim if succeeds { keeps_value(sum, result) }
+  claim if fails problem { problem.is_a_limit() }
 
   while sum.size > 1 {
     invariant keeps_value(old sum, sum)
@@ -22,6 +23,7 @@ pub fn shorten(take sum: List<Term>, limits: Limits) -> List<Term> fails Problem
 
 fn if_shorter(take rewritten: List<Term>, original: [Term], limits: Limits) -> List<Term>? {
   claim if succeeds and result is some(shorter) { keeps_value(rewritten, shorter) }
+  claim if fails problem { problem.is_a_limit() }
 
   gathered = gather(rewritten)
   if length(gathered) >= length(original) { return none }
@@ -37,6 +39,7 @@ fn if_shorter(take rewritten: List<Term>, original: [Term], limits: Limits) -> L
 // (a + b)^5 beside it stays as it is.
 fn multiplied_out(sum: [Term], limits: Limits) -> List<Term>? {
   claim if succeeds and result is some(shorter) { keeps_value(sum, shorter) }
+  claim if fails problem { problem.is_a_limit() }
 
   if not sum.any(term => term.factors.any(polynomial.is_expandable)) { return none }
   expansions = sum.map(term => expansion_of(term, limits))
@@ -66,6 +69,7 @@ fn multiplied_out(sum: [Term], limits: Limits) -> List<Term>? {
 // A term that's too large to multiply out stands for itself.
 fn expansion_of(term: Term, limits: Limits) -> List<Term> {
   claim if succeeds { keeps_value([term], result) }
+  claim if fails problem { problem.is_a_limit() }
 
   merged(polynomial.expanded(term, limits) else return [term])
 }
@@ -98,6 +102,7 @@ fn in_sets<T: Copy, K: Key + Copy>(items: [T], key: fn(T) -> K) -> List<List<T>>
 // a divisor that's a group counts, since like terms over plain variables have been added already.
 fn fractions_added(sum: [Term], limits: Limits) -> List<Term>? {
   claim if succeeds and result is some(shorter) { keeps_value(sum, shorter) }
+  claim if fails problem { problem.is_a_limit() }
 
   if sum.all(term => dividing_groups(term).is_empty()) { return none }
   added_in_sets(sum, in_sets(sum, dividing_groups), limits)
@@ -109,6 +114,7 @@ fn fractions_added(sum: [Term], limits: Limits) -> List<Term>? {
 fn added_in_sets(sum: [Term], sets: [List<Term>], limits: Limits) -> List<Term>? {
   proved require is_permutation(sets.flat_map(terms => terms), sum)
   claim if succeeds and result is some(shorter) { keeps_value(sum, shorter) }
+  claim if fails problem { problem.is_a_limit() }
 
   proof form.terms_reordered(sets.flat_map(terms => terms), sum)
   var rewritten = List<Term>()
@@ -123,6 +129,7 @@ fn added_in_sets(sum: [Term], sets: [List<Term>], limits: Limits) -> List<Term>?
 
 fn as_shorter_fraction(terms: [Term], limits: Limits) -> List<Term>? {
   claim if succeeds and result is some(shorter) { keeps_value(terms, shorter) }
+  claim if fails problem { problem.is_a_limit() }
 
   if terms.size == 1 or terms.all(term => dividing_groups(term).is_empty()) { return none }
 

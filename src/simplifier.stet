@@ -35,6 +35,16 @@ pub fn simplify(expression: Expr, facts: [Fact], limits: Limits) -> Simplified
     }
   }
 
+  claim if fails Problem(problem) {
+    problem.is_a_limit() or every point: Point {
+      not (hold_at(facts, point) and expression.at(point).is_defined())
+    }
+  }
+
+  claim if fails Problem.contradictory_facts {
+    every point: Point { not hold_at(facts, point) }
+  }
+
   check_depth(expression)
   var simplifier = Simplifier { knowledge: learn(facts, limits), limits }
   sum = simplifier.reduce(expression)
@@ -55,6 +65,10 @@ fn learn(facts: [Fact], limits: Limits) -> Knowledge {
     every point: Point {
       if hold_at(facts, point) { result.holds_at(point) }
     }
+  }
+
+  claim if fails Problem(problem) {
+    problem.is_a_limit() or every point: Point { not hold_at(facts, point) }
   }
 
   var reader = Simplifier { knowledge: Knowledge([], limits), limits }, premises = List<Premise>()
@@ -112,6 +126,14 @@ spec fn Simplifier.has_reduced(self, earlier: Simplifier, expression: Expr, sum:
   }
 }
 
+// Unless a limit was reached, the expression divides by zero wherever the knowledge holds.
+spec fn Simplifier.rightly_refuses(self, expression: Expr, problem: Problem) -> Bool {
+  problem.is_a_limit()
+    or (problem is :division_by_zero and every point: Point {
+      if @knowledge.holds_at(point) { not expression.at(point).is_defined() }
+    })
+}
+
 // One of the things that a product multiplies.
 type Operand { sum: List<Term>, exponent: Int, is_divisor: Bool }
   claim @exponent > 0 or (@exponent < 0 and @is_divisor)
@@ -119,12 +141,14 @@ type Operand { sum: List<Term>, exponent: Int, is_divisor: Bool }
 // allow(may-not-terminate): it only goes into the expression's parts, whose depth was checked.
 fn Simplifier.reduce(edit self, expression: Expr) -> List<Term> {
   claim if succeeds { @has_reduced(old self, expression, result) }
+  claim if fails problem { @rightly_refuses(expression, problem) }
 
   shorten(@gathered(expression), @limits)
 }
 
 fn Simplifier.gathered(edit self, expression: Expr) -> List<Term> {
   claim if succeeds { @has_reduced(old self, expression, result) }
+  claim if fails problem { @rightly_refuses(expression, problem) }
 
   var terms = List<Term>()
   @collect_terms(expression, false, edit terms)
@@ -143,6 +167,8 @@ fn Simplifier.collect_terms(edit self, expression: Expr, is_negated: Bool, edit 
       }
     }
   }
+
+  claim if fails problem { @rightly_refuses(expression, problem) }
 
   found: List<Term> = match expression {
     :sum(parts) => {
@@ -178,6 +204,7 @@ fn Simplifier.collect_terms(edit self, expression: Expr, is_negated: Bool, edit 
 
 fn Simplifier.reduce_product(edit self, expression: Expr) -> List<Term> {
   claim if succeeds { @has_reduced(old self, expression, result) }
+  claim if fails problem { @rightly_refuses(expression, problem) }
 
   var operands = List<Operand>()
   @collect_operands(expression, 1, false, edit operands)
@@ -190,6 +217,13 @@ fn Simplifier.multiply_operands(edit self, take operands: List<Operand>) -> List
       @has_noted(old self, operands, point)
         and operands_at(operands, point).is_kept_by(sum_at(result, point))
     }
+  }
+
+  claim if fails problem {
+    problem.is_a_limit()
+      or (problem is :division_by_zero and every point: Point {
+        if @knowledge.holds_at(point) { not operands_at(operands, point).is_defined() }
+      })
   }
 
   // Sums wait until last. One that's only multiplied by numbers needn't become a single term.
@@ -220,6 +254,8 @@ fn times_sums(take scale: Term, sums: [List<Term>], limits: Limits) -> List<Term
       scale.at(point).times(sums_at(sums, point)).is_kept_by(sum_at(result, point))
     }
   }
+
+  claim if fails problem { problem.is_a_limit() }
 
   if sums is [only] and scale.factors.is_empty() { return form.scaled(only, scale.coefficient) }
   terms = sums.map(sum => as_term(sum, limits))
@@ -252,6 +288,8 @@ fn Simplifier.collect_operands(
       }
     }
   }
+
+  claim if fails problem { @rightly_refuses(expression, problem) }
 
   match expression {
     :product(parts) => {
@@ -311,6 +349,13 @@ fn Simplifier.note_divisor(edit self, divisor: Term) {
     }
   }
 
+  claim if fails problem {
+    problem.is_a_limit()
+      or (problem is :division_by_zero and every point: Point {
+        if @knowledge.holds_at(point) { not divisor.at(point).is_nonzero() }
+      })
+  }
+
   claim every point: Point {
     if (old self).assumes_rightly(point) and divisor.at(point).is_nonzero() {
       @assumes_rightly(point)
@@ -336,6 +381,14 @@ fn Simplifier.note_divisor(edit self, divisor: Term) {
 
     signs = @knowledge.signs_of_base(factor.base)
     if not signs.zero { continue }
+    prove every point: Point {
+      if divisor.at(point).is_nonzero() {
+        factor.base.at(point).is_defined() and factor.base.at(point).sign() != 0
+      }
+    } by {
+      value.zero_by_top(factor.base.at(point))
+    }
+
     if not signs.negative and not signs.positive { fail Problem.division_by_zero }
     @assumed_nonzero.add(factor.base)
   }
@@ -350,6 +403,15 @@ fn Simplifier.note_new_divisors(edit self, sum: [Term]) {
         (old self).assumes_no_zero(point)
       }
     }
+  }
+
+  claim if fails problem {
+    problem.is_a_limit()
+      or (problem is :division_by_zero and every point: Point {
+        if @knowledge.holds_at(point) {
+          not ((old self).assumes_rightly(point) and sum_at(sum, point).is_defined())
+        }
+      })
   }
 
   claim if succeeds {
@@ -397,6 +459,8 @@ fn left_after(base: Base, others: [Base], limits: Limits) -> Term {
     }
   }
 
+  claim if fails problem { problem.is_a_limit() }
+
   divisors = others.map(other => Factor { base: other, exponent: -1 })
   prove every point: Point {
     if every other in others { other.at(point).is_nonzero() } {
@@ -413,6 +477,13 @@ fn Simplifier.note_divisors_in(edit self, sum: [Term]) {
     if (old self).assumes_rightly(point) and sum_at(sum, point).is_defined() {
       @assumes_rightly(point)
     }
+  }
+
+  claim if fails problem {
+    problem.is_a_limit()
+      or (problem is :division_by_zero and every point: Point {
+        if @knowledge.holds_at(point) { not sum_at(sum, point).is_defined() }
+      })
   }
 
   for factor in sum.flat_map(term => term.factors) {
