@@ -73,6 +73,23 @@ fn leaf(edit rng: Rng, range: Range) -> Expr {
   :variable(names[rng.below(range.variables)])
 }
 
+// Raises some variables and sums to powers that add or multiply to about the largest exponent.
+pub fn with_huge_powers(edit rng: Rng, original: Expr) -> Expr {
+  changed: Expr = match original {
+    :number(_) => return original
+    :variable(_) => original
+    :sum(terms) => :sum(terms.map(term => with_huge_powers(edit rng, term)))
+    :product(factors) => :product(factors.map(factor => with_huge_powers(edit rng, factor)))
+    :negation(inner) => with_huge_powers(edit rng, inner).negated()
+    :power(base, exponent) => with_huge_powers(edit rng, base).pow(exponent)
+    :absolute(inner) => with_huge_powers(edit rng, inner).abs()
+  }
+
+  if not (original is :variable(_) | :sum(_)) or rng.chance(0.75) { return changed }
+  exponent = Int.max_value() / (1 + rng.below(2)) - rng.below(3)
+  changed.pow(if rng.chance(0.5) { exponent } else { -exponent })
+}
+
 // Shuffles the terms of every sum and the factors of every product, and sometimes regroups them.
 pub fn reordered(edit rng: Rng, original: Expr) -> Expr {
   match original {

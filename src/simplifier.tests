@@ -32,13 +32,7 @@ fn broken_rule(seed: Int, range: Range, limits: Limits) -> Text? {
   reordered = simplify(samples.reordered(edit rng, original), facts.reversed(), limits)
   if reordered != tidy { return "{report}, but reordered it gave {reordered}" }
 
-  again = simplify(tidy.expression, facts, limits)
-  is_settled = again.expression == tidy.expression
-    and again.conditions.all(condition => tidy.conditions.has(condition))
-  if not is_settled { return "{report}, and then {again}" }
-
-  reread = simplify(parse("{tidy.expression}"), facts, limits)
-  if reread != again { return "{report}, and by way of its text {reread}" }
+  if second_thoughts(tidy, facts, limits) is some(change) { return "{report}, and then {change}" }
 
   // The conditions can be passed back as facts, as long as some point meets them all.
   if not has_value { return none }
@@ -48,6 +42,31 @@ fn broken_rule(seed: Int, range: Range, limits: Limits) -> Text? {
   }
 
   none
+}
+
+// Simplifies a result again, directly and by way of its text, and returns any answer that's new.
+fn second_thoughts(tidy: Simplified, facts: [Fact], limits: Limits) -> Simplified? {
+  again = simplify(tidy.expression, facts, limits)
+  is_settled = again.expression == tidy.expression
+    and again.conditions.all(condition => tidy.conditions.has(condition))
+  if not is_settled { return again }
+
+  reread = simplify(parse("{tidy.expression}"), facts, limits)
+  if reread != again { reread } else { none }
+}
+
+// Tries rules 4 and 5, which need no values, so the formula can be too large to evaluate. If one
+// order is refused, the other has to be too.
+fn order_or_repeat_matters(original: Expr, reordered: Expr, limits: Limits) -> Text? {
+  first = some(simplify(original, [], limits)) catch Problem(_) { none }
+  second = some(simplify(reordered, [], limits)) catch Problem(_) { none }
+  if first != second { return "{original} and {reordered} differ" }
+  tidy = try first
+  change = try (second_thoughts(tidy, [], limits) catch e {
+    return "{original} gave {tidy}, and then {e}"
+  })
+
+  "{original} gave {tidy}, and then {change}"
 }
 
 test "the rules hold for any seed" (seed: Int, range: Range) {
@@ -77,5 +96,48 @@ test "the rules hold with more variables and larger numbers" {
     }
 
     expect broken_rule(seed, :wide, limits) == none
+  }
+}
+
+test "order and repeating don't matter where exponents and powers are near their limits" {
+  set_time_limit(120s)
+  for seed in 0..3_000 {
+    var rng = random.new(seed)
+    steps = 1 + rng.below(8)
+    ordinary = samples.expression(edit rng, :narrow, steps)
+    original = samples.with_huge_powers(edit rng, ordinary)
+    limits = Limits { max_power_bits: if seed % 2 == 0 { 4 } else { 1_000 } }
+    expect order_or_repeat_matters(original, samples.reordered(edit rng, original), limits) == none
+  }
+}
+
+test "order and repeating don't matter in a long sum" (seed: Int) {
+  var rng = random.new(seed)
+  original = Expr.sum(List.filled_by(60, at => samples.expression(edit rng, :wide, at % 4)))
+  expect order_or_repeat_matters(original, samples.reordered(edit rng, original), Limits {}) == none
+}
+
+// Each of these gathers, expands, cancels or shares a divisor with some of the others.
+const tangled: List<Text> = [
+  "1", "-x", "x^2", "x*|x|", "-x*y", "x*(y + 1)", "-(x + 1)^2", "(x - 1)*(x + 1)", "1/x", "x/|x|",
+  "1/(x + 1)", "x/(x + 1)", "-1/(x - 1)", "2/(x^2 - 1)", "(x^2 - 1)/(1 - x)", "|1 - x|/(x - 1)",
+]
+
+test "order and repeating don't matter for any three tangled terms" {
+  set_time_limit(120s)
+  terms = tangled.map(text => parse(text))
+  for a in 0..terms.size {
+    for b in a..terms.size {
+      for c in b..terms.size {
+        original = Expr.sum([terms[a], terms[b], terms[c]])
+        for (i, j, k) in [(a, c, b), (b, a, c), (b, c, a), (c, a, b), (c, b, a)] {
+          reordered = Expr.sum([terms[i], terms[j], terms[k]])
+          expect order_or_repeat_matters(original, reordered, Limits {}) == none
+        }
+
+        inverted = Expr.sum([terms[c], terms[b], terms[a]]).pow(-1)
+        expect order_or_repeat_matters(original.pow(-1), inverted, Limits {}) == none
+      }
+    }
   }
 }
