@@ -132,3 +132,9 @@ test "passing a condition back as a fact doesn't change the result" {
   expect tidied("|y|/z", ["x^2*y >= z", "z >= 0"]) == "|y|/z if z != 0"
   expect tidied("|y|/z", ["x^2*y >= z", "z >= 0", "z != 0"]) == "|y|/z"
 }
+
+test "a condition with the largest exponent can be passed back as a fact" {
+  tidy = simplify(parse("1/(x + y - (x + y)^-9223372036854775807)"))
+  again = simplify(tidy.expression, tidy.conditions)
+  expect again == Simplified { expression: tidy.expression, conditions: [] }
+}

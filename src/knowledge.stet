@@ -86,9 +86,8 @@ spec fn Knowledge.adds_only(self, earlier: Knowledge, sum: [Term], signs: Signs)
 
 pub fn Knowledge.new(premises: [Premise], limits: Limits) -> Knowledge fails Problem {
   claim if succeeds { result.follows_from(premises) }
-  claim if fails problem {
-    problem.is_a_limit()
-      or (problem is :contradictory_facts and every point: Point { not all_hold(premises, point) })
+  claim if fails {
+    fails :contradictory_facts and every point: Point { not all_hold(premises, point) }
   }
 
   var known = Knowledge { by_shape: Map() }
@@ -113,8 +112,7 @@ pub fn Knowledge.new(premises: [Premise], limits: Limits) -> Knowledge fails Pro
 // is only looked at again after something new is found, and a term has only eight sets of signs.
 fn Knowledge.follow_chains(edit self, premises: [Premise], limits: Limits) {
   proved require @follows_from(premises)
-  claim if succeeds { @follows_from(premises) }
-  claim if fails problem { problem.is_a_limit() }
+  claim @follows_from(premises)
 
   chains = premises.filter(premise => premise.sum.count(term => not term.factors.is_empty()) > 1)
   index = VariableIndex(chains.map(premise => Base.group(Frozen.of(premise.sum))))
@@ -145,8 +143,7 @@ fn Knowledge.follow_chains(edit self, premises: [Premise], limits: Limits) {
 // Which side of zero a term is on, and whether it can be zero, are learned apart. Otherwise a
 // condition that's passed back as a fact could resolve an absolute value, and change the result.
 fn Knowledge.learn_implied(edit self, term: Term, signs: Signs, limits: Limits) {
-  claim if succeeds { @adds_only(old self, [term], signs) }
-  claim if fails problem { problem.is_a_limit() }
+  claim @adds_only(old self, [term], signs)
 
   @learn([term], Signs { ..signs, zero: true }, limits)
   if not signs.zero { @learn([term], nonzero, limits) }
@@ -192,25 +189,26 @@ fn Premise.signs_left_for(self, at: Size, opposites: [Signs]) -> Signs {
 }
 
 fn Knowledge.learn(edit self, sum: [Term], signs: Signs, limits: Limits) {
-  claim if succeeds { @adds_only(old self, sum, signs) }
-  claim if fails problem { problem.is_a_limit() }
+  claim @adds_only(old self, sum, signs)
 
   parts = split(sum) else return
   @record(sum, signs)
-  @learn_factors(as_term(sum, limits), signs)
+  @learn_factors(sum, signs, limits)
 
   // x*y > 1 also says that x*y > 0.
   unscaled = signs.over(parts.scale)
   shift = Signs.of(parts.offset.negated())
   proof offset_removed(parts.shape, parts.offset.value(), unscaled, shift)
-  @learn_factors(as_term(parts.shape, limits), unscaled.plus(shift))
+  @learn_factors(parts.shape, unscaled.plus(shift), limits)
 }
 
-fn Knowledge.learn_factors(edit self, term: Term, signs: Signs) {
-  claim @adds_only(old self, [term], signs)
+fn Knowledge.learn_factors(edit self, sum: [Term], signs: Signs, limits: Limits) {
+  claim @adds_only(old self, sum, signs)
 
+  // Factoring only fails on a limit, and the fact is still of use without its factors.
+  term = as_term(sum, limits) catch _ { return }
   for factor in term.factors {
-    invariant @adds_only(old self, [term], signs)
+    invariant @adds_only(old self, sum, signs)
 
     proof base_is_nonzero(term, factor)
     if factor.exponent < 0 or (factor.exponent > 0 and not signs.zero) {
