@@ -32,3 +32,43 @@ test "an exponent never wraps around" {
 }
 
 expect length([power_of("x", 2).scaled(Fraction(3)), power_of("y", -1)]) == 3
+
+// Terms that differ in each thing that the order looks at, even deep inside a group.
+fn assorted_terms() -> List<Term> {
+  x = power_of("x")
+  sums: List<List<Term>> = [
+    [x, Term {}],
+    [x, Term {}.negated()],
+    [x.scaled(Fraction(1, 2)), Term {}],
+    [x, power_of("y")],
+    [x, power_of("y"), Term {}],
+  ]
+
+  groups = sums.map(sum => Term.of(:group(Frozen.of(sum))))
+  nested = groups.first_items(2)
+    .map(group => Term.of(:group(Frozen.of([multiply([copy x, group]), Term {}]))))
+  singles = [
+    Term {},
+    x,
+    power_of("x", 2),
+    power_of("x", -1),
+    power_of("x", 1, true),
+    power_of("x1"),
+    power_of("y"),
+  ]
+    + groups
+    + nested
+  singles + singles.map(term => multiply([term, power_of("x")]))
+}
+
+// Otherwise a sort could depend on the order that it was given, and keep like terms apart.
+test "the order of terms is a consistent one" {
+  lists = assorted_terms().map(term => term.factors)
+  for a in lists {
+    for b in lists {
+      expect compare_factors(a, b).sign() == -compare_factors(b, a).sign()
+      if compare_factors(a, b) >= 0 { continue }
+      expect lists.all(c => compare_factors(b, c) >= 0 or compare_factors(a, c) < 0)
+    }
+  }
+}

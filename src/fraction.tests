@@ -9,6 +9,25 @@ test "equal values are equal fractions" (top: i32, bottom: i32, scale: i32) {
   expect Fraction(Int(top) * scale, Int(bottom) * scale) == Fraction(top, bottom)
 }
 
+// Like terms are found by `==`, so the order of a sum would show if this failed.
+test "a total is the same fraction in any order" (parts: [(Int, Int)]) {
+  numbers = parts.first_items(12)
+    .filter_map(((top, bottom)) => if bottom == 0 { none } else { Fraction(top, bottom) })
+  var forward = Fraction(0), backward = Fraction(0)
+  for number in numbers { forward = forward.plus(number) }
+  for number in reverse numbers { backward = backward.plus(number) }
+  expect forward == backward
+
+  for number in numbers { forward = forward.minus(number) }
+  expect forward == Fraction(0)
+}
+
+test "a common factor of any size is taken out" (top: Int, bottom: Int, scale: Int, exponent: u8) {
+  if bottom == 0 or scale == 0 { return }
+  large = Fraction(scale).power(exponent)
+  expect Fraction(top).times(large).over(Fraction(bottom).times(large)) == Fraction(top, bottom)
+}
+
 test "arithmetic is exact" {
   expect Fraction(1, 10).plus(Fraction(2, 10)) == Fraction(3, 10)
   expect Fraction(1, 3).minus(Fraction(1, 2)) == Fraction(-1, 6)

@@ -12,6 +12,7 @@ test "operators bind as they do on paper" {
   expect value_of("-2^2") == "-4"
   expect value_of("2*-3 - -1 + +1") == "-4"
   expect value_of("2^-1 + 2^( -2 )") == "3/4"
+  expect value_of("2^+3") == "8"
 }
 
 test "absolute values nest" {
@@ -23,6 +24,21 @@ test "absolute values nest" {
 test "numbers are exact, however long" {
   expect value_of("0.1 + .2") == "3/10"
   expect value_of("9".repeat(6_000)) == "9".repeat(6_000)
+}
+
+type Digit = Int where 0 <= it <= 9
+
+test "a decimal is worth just what its digits say" (whole: [Digit], decimals: [Digit]) {
+  var wanted = Fraction(0), place = Fraction(1)
+  for digit in whole { wanted = wanted.times(Fraction(10)).plus(Fraction(digit)) }
+  for digit in decimals {
+    place = place.times(Fraction(1, 10))
+    wanted = wanted.plus(place.times(Fraction(digit)))
+  }
+
+  text = "0{whole.map(digit => "{digit}").join("")}.{decimals.map(digit => "{digit}").join("")}"
+  expect parse(text) == :number(wanted)
+  expect parse("{wanted}").evaluate(Map()) == wanted
 }
 
 test "text that isn't an expression is refused" {
