@@ -59,8 +59,7 @@ pub fn simplify(expression: Expr, facts: [Fact] = [], limits: Limits = Limits {}
     }
   }
 
-  // Limits aside, it only refuses an expression that has no value at any point where the facts
-  // hold.
+  // Limits aside, it only refuses an expression that has no value wherever the facts hold.
   claim if fails Problem(problem) {
     problem.is_a_limit() or every point: Point {
       not (hold_at(facts, point) and expression.at(point).is_defined())

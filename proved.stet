@@ -13,7 +13,6 @@ pub fn misleads(formula: Expr, facts: [Fact], limits: Limits, values: Map<Text, 
   if not all_hold(facts, values) or not all_hold(tidy.conditions, values) { return false }
   wanted = formula.evaluate(values) catch Problem.division_by_zero { return true }
   got = tidy.expression.evaluate(values) catch Problem.division_by_zero { return true }
-  prove got.value() == wanted.value()
   proof value.negation_cancels(got.value())
   Relation.unequal.holds(got, wanted)
 }

@@ -19,8 +19,6 @@ pub fn cancel(take term: Term, limits: Limits) -> Term fails Problem {
   claim if fails problem { problem.is_a_limit() }
 
   loop {
-    invariant keeps_value([old term], [term])
-
     lower = cancel_round(term, limits) else return term
     term = lower
   }

@@ -87,7 +87,6 @@ pub fn Expr.evaluate(self, values: Map<Text, Fraction>, limits: Limits = Limits 
       for at, term in terms {
         invariant sum.value() == total(parts[..at])
 
-        proof value.one_more(parts, at)
         sum = sum.plus(term.evaluate(values, limits))
       }
 
@@ -99,7 +98,6 @@ pub fn Expr.evaluate(self, values: Map<Text, Fraction>, limits: Limits = Limits 
       for at, factor in factors {
         invariant multiple.value() == product(parts[..at])
 
-        proof value.one_more(parts, at)
         multiple = multiple.times(factor.evaluate(values, limits))
       }
 

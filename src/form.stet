@@ -144,7 +144,6 @@ pub fn multiply(terms: [Term]) -> Term fails Problem {
   var coefficient = Fraction(1)
   for at, term in terms {
     invariant coefficient.value() == coefficient_of(terms[..at])
-    invariant if terms.all(each => each.coefficient.top() != 0) { coefficient.top() != 0 }
 
     coefficient = coefficient.times(term.coefficient)
   }

@@ -44,9 +44,7 @@ pub spec fn Fraction.value(self) -> Value {
 pub fn Fraction.new(numerator: Int, denominator: Int = 1) -> Fraction {
   require denominator != 0
   claim result.top() * denominator == numerator * result.bottom()
-  claim result.value() == values.ratio(numerator, denominator) by {
-    has_ratio(result, numerator, denominator)
-  }
+  claim result.value() == values.ratio(numerator, denominator)
 
   Fraction.ratio(Integer.from_int(numerator), Integer.from_int(denominator))
 }
@@ -100,11 +98,7 @@ pub fn Fraction.negated(self) -> Fraction {
 
 pub fn Fraction.abs(self) -> Fraction {
   claim result.top() == max(@top(), -@top()) and result.bottom() == @bottom()
-  claim result.value() == @value().abs() by {
-    negates(self, result)
-    unfold @value()
-    unfold result.value()
-  }
+  claim result.value() == @value().abs() by { negates(self, result) }
 
   Fraction { numerator: @numerator.abs(), denominator: @denominator }
 }
@@ -113,8 +107,6 @@ pub fn Fraction.plus(self, other: Fraction) -> Fraction {
   claim result.top() * (@bottom() * other.bottom())
     == (@top() * other.bottom() + other.top() * @bottom()) * result.bottom()
   claim result.value() == @value().plus(other.value()) by {
-    unfold @value()
-    unfold other.value()
     values.sum_of_ratios(@top(), @bottom(), other.top(), other.bottom())
   }
 
@@ -135,8 +127,6 @@ pub fn Fraction.minus(self, other: Fraction) -> Fraction {
 pub fn Fraction.times(self, other: Fraction) -> Fraction {
   claim result.top() * (@bottom() * other.bottom()) == @top() * other.top() * result.bottom()
   claim result.value() == @value().times(other.value()) by {
-    unfold @value()
-    unfold other.value()
     values.product_of_ratios(@top(), @bottom(), other.top(), other.bottom())
   }
 
@@ -153,8 +143,6 @@ pub fn Fraction.over(self, divisor: Fraction) -> Fraction? {
   claim if result is some(quotient) {
     quotient.value() == @value().times(divisor.value().inverse())
   } by {
-    unfold @value()
-    unfold divisor.value()
     values.inverse_of_ratio(divisor.top(), divisor.bottom())
     values.product_of_ratios(@top(), @bottom(), divisor.bottom(), divisor.top())
   }
@@ -168,8 +156,6 @@ pub fn Fraction.power(self, exponent: Size) -> Fraction {
   claim result.top() == big.power(@top(), exponent)
   claim result.bottom() == big.power(@bottom(), exponent)
   claim result.value() == @value().power(exponent) by {
-    unfold @value()
-    unfold result.value()
     power_of_ratio(@top(), @bottom(), exponent)
   }
 

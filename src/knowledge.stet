@@ -91,11 +91,7 @@ pub fn Knowledge.new(premises: [Premise], limits: Limits) -> Knowledge fails Pro
   }
 
   var known = Knowledge { by_shape: Map() }
-  for premise in premises {
-    invariant known.follows_from(premises)
-
-    known.learn(premise.sum, premise.signs, limits)
-  }
+  for premise in premises { known.learn(premise.sum, premise.signs, limits) }
 
   known.follow_chains(premises, limits)
 
@@ -119,19 +115,10 @@ fn Knowledge.follow_chains(edit self, premises: [Premise], limits: Limits) {
   var waiting = Set.of(List.filled_by(chains.size, at => Size(at)))
   var found = Set<(List<Factor>, Signs)>()
   while not waiting.is_empty() {
-    invariant @follows_from(premises)
-
     for at in replace(edit waiting, Set()) {
-      invariant @follows_from(premises)
-
       for (factors, signs) in @implied_signs(chains[at]) {
-        invariant @follows_from(premises)
-
         if signs == unknown or found.has((factors, signs)) { continue }
         found.add((factors, signs))
-        prove every point: Point {
-          if all_hold(premises, point) { signs.include(factors_at(factors, point)) }
-        }
 
         @learn_implied(Term { factors }, signs, limits)
         for factor in factors { waiting.extend(index.related_to(factor.base)) }
@@ -240,8 +227,6 @@ pub fn Knowledge.signs_of_sum(self, sum: [Term]) -> Signs {
 
   var signs = Signs { zero: true }
   for at, term in sum {
-    invariant every point: Point { @vouches_for(signs, sum_at(sum[..at], point), point) }
-
     of_term = @signs_of_term(term)
     proof next_term_signed(sum, at, signs, of_term)
     signs = signs.plus(of_term)

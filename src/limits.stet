@@ -1,6 +1,5 @@
 // How much work a call may do, and the ways in which it can fail.
 
-import big
 import ./fraction { Fraction }
 import ./value
 
@@ -53,7 +52,6 @@ pub fn Limits.power(self, base: Fraction, exponent: Int) -> Fraction fails Probl
   count = max(i128(exponent), -i128(exponent))
   bits_each =
     max(factor.numerator.magnitude.bit_length(), factor.denominator.magnitude.bit_length()) - 1
-  proof unfold base.value().power(exponent)
   proof if bits_each == 0 { powers_repeat(factor, count) }
 
   // The powers of 0, 1 and -1 repeat, so their exponents can be any size.
@@ -68,12 +66,7 @@ proof fn powers_repeat(base: Fraction, count: Int) {
     base.value().power(count) == base.value().power(2 - count % 2)
   }
 
-  big.bit_size_upper_bound(base.numerator.magnitude.value())
-  big.bit_size_upper_bound(base.denominator.magnitude.value())
-  prove base.bottom() == 1 and -1 <= base.top() <= 1
   value.power_of_unit(count)
-  value.power_of_unit(2 - count % 2)
-  unfold base.value()
 }
 
 // Any Int that can be negated.

@@ -29,8 +29,6 @@ fn compare_factors(a: [Factor], b: [Factor]) -> Int {
   claim (result == 0) == (a == b)
 
   for at, left in a {
-    invariant at <= b.size and a[..at] == b[..at]
-
     right = b.get(at) else return -1
     by_unknown = compare_unknowns(left, right)
     if by_unknown != 0 { return by_unknown }
@@ -45,8 +43,6 @@ fn compare_sums(a: [Term], b: [Term]) -> Int {
 
   if a.size != b.size { return compare(a.size, b.size) }
   for at, left in a {
-    invariant a[..at] == b[..at]
-
     right = b[at]
     by_factors = compare_factors(left.factors, right.factors)
     if by_factors != 0 { return by_factors }

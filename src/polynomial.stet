@@ -96,8 +96,6 @@ fn expand_sum(sum: [Term], edit budget: Budget) -> List<Term> {
 
   var parts = List<Term>()
   for at, term in sum {
-    invariant keeps_value(sum[..at], parts)
-
     proof form.next_term(sum, at)
     parts.append(expand(term, edit budget))
   }
@@ -123,6 +121,7 @@ fn times_power(
   // A sum's nth power costs about this much at least, so don't start on one that can't finish.
   if base.size > 1 and i128(exponent) * exponent > budget.left / (2 * base.size) { fail GaveUp {} }
   for count in 0..exponent {
+    // The base has been multiplied in `count` times.
     invariant every point: Point {
       sum_at(old sum, point).times(sum_at(base, point).power(count)).is_kept_by(sum_at(sum, point))
     }

@@ -23,9 +23,6 @@ pub fn render(sum: [Term]) -> Expr {
 
   prove every point: Point {
     total(values_of(terms, point)) == total(values_of(in_order, point))
-  } by {
-    permutation_map(terms, in_order, term => term.at(point))
-    value.order_is_ignored(values_of(terms, point), values_of(in_order, point))
   }
 
   :sum(terms)

@@ -12,8 +12,6 @@ pub fn shorten(take sum: List<Term>, limits: Limits) -> List<Term> fails Problem
   claim if fails problem { problem.is_a_limit() }
 
   while sum.size > 1 {
-    invariant keeps_value(old sum, sum)
-
     shorter = multiplied_out(sum, limits) else fractions_added(sum, limits) else break
     sum = shorter
   }

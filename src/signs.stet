@@ -1,6 +1,6 @@
 // The signs that a value might have, and what arithmetic does to them.
 //
-// The claims are about whole numbers. A fraction has the sign of its numerator.
+// A fraction has the sign of its numerator, so the rules are stated for whole numbers first.
 
 import ./fraction { Fraction }
 import ./value as values { Value }

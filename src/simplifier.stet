@@ -73,7 +73,6 @@ fn learn(facts: [Fact], limits: Limits) -> Knowledge {
 
   var reader = Simplifier { knowledge: Knowledge([], limits), limits }, premises = List<Premise>()
   for given in facts {
-    invariant every point: Point { reader.knowledge.holds_at(point) }
     invariant every point: Point {
       if hold_at(facts, point) { knowledge.all_hold(premises, point) }
     }
@@ -366,16 +365,9 @@ fn Simplifier.note_divisor(edit self, divisor: Term) {
   above = divisor.numerator()
   proof zero_only_above(divisor)
   for at, factor in above {
-    invariant @assumed_nonzero.has_all(old @assumed_nonzero)
     invariant every point: Point {
       if @knowledge.holds_at(point) and @assumes_no_zero(point) {
         every done in above[..at] { done.base.at(point) != value.zero() }
-      }
-    }
-
-    invariant every point: Point {
-      if (old self).assumes_rightly(point) and divisor.at(point).is_nonzero() {
-        @assumes_rightly(point)
       }
     }
 

@@ -10,8 +10,6 @@ proof fn factors_by_item(factors: [Factor], point: Point) {
     == every factor in factors { factor.at(point).is_nonzero() }
   claim if factors.size == 0 { factors_at(factors, point) == value.one() }
   claim if factors.size == 1 { factors_at(factors, point) == factors[0].at(point) }
-
-  if factors.size == 1 { value.one_value(factors[0].at(point)) }
 }
 
 proof fn sum_by_item(terms: [Term], point: Point) {
@@ -19,8 +17,6 @@ proof fn sum_by_item(terms: [Term], point: Point) {
   claim sum_at(terms, point).is_defined() == every term in terms { term.at(point).is_defined() }
   claim if terms.size == 0 { sum_at(terms, point) == value.zero() }
   claim if terms.size == 1 { sum_at(terms, point) == terms[0].at(point) }
-
-  if terms.size == 1 { value.one_value(terms[0].at(point)) }
 }
 
 proof fn product_by_item(terms: [Term], point: Point) {
@@ -31,10 +27,6 @@ proof fn product_by_item(terms: [Term], point: Point) {
   claim if terms.size == 2 {
     product_at(terms, point) == terms[0].at(point).times(terms[1].at(point))
   }
-
-  values = terms.map(term => term.at(point))
-  if terms.size > 0 { value.one_more(values, 0) }
-  if terms.size > 1 { value.one_more(values, 1) }
 }
 
 proof fn factors_joined(a: [Factor], b: [Factor], point: Point) {
@@ -59,14 +51,12 @@ pub proof fn next_term(terms: [Term], at: Int) {
     sum_at(terms[..at + 1], point) == sum_at(terms[..at], point).plus(terms[at].at(point))
   } by {
     prove terms[..at + 1] == terms[..at] + [terms[at]]
-    terms_joined(terms[..at], [terms[at]], point)
   }
 }
 
 pub proof fn terms_reordered(a: [Term], b: [Term]) {
   require is_permutation(a, b)
   claim every point: Point { sum_at(a, point) == sum_at(b, point) } by {
-    permutation_map(a, b, term => term.at(point))
     value.order_is_ignored(a.map(term => term.at(point)), b.map(term => term.at(point)))
   }
 }
@@ -74,7 +64,6 @@ pub proof fn terms_reordered(a: [Term], b: [Term]) {
 pub proof fn factors_reordered(a: [Factor], b: [Factor]) {
   require is_permutation(a, b)
   claim every point: Point { factors_at(a, point) == factors_at(b, point) } by {
-    permutation_map(a, b, factor => factor.at(point))
     value.order_is_ignored(a.map(factor => factor.at(point)), b.map(factor => factor.at(point)))
   }
 }
@@ -94,7 +83,6 @@ proof fn zeros_dropped(terms: [Term]) {
   if terms.size > 0 {
     zeros_dropped(terms[..terms.size - 1])
     next_term(terms, terms.size - 1)
-    unfold terms.filter(term => term.coefficient.top() != 0)
   }
 }
 

@@ -6,16 +6,12 @@ proof fn has_ratio(number: Fraction, top: Int, bottom: Int) {
   require bottom != 0, number.top() * bottom == top * number.bottom()
   claim number.value() == values.ratio(top, bottom)
 
-  unfold number.value()
   values.same_ratio(number.top(), number.bottom(), top, bottom)
 }
 
 proof fn negates(a: Fraction, b: Fraction) {
   claim if b.top() == -a.top() and b.bottom() == a.bottom() { b.value() == a.value().negated() }
 
-  unfold a.value()
-  unfold b.value()
-  values.is_own_ratio(values.minus_one())
   values.product_of_ratios(-1, 1, a.top(), a.bottom())
 }
 
@@ -25,7 +21,6 @@ proof fn power_of_ratio(top: Int, bottom: Int, n: Int) {
 
   if n > 0 {
     power_of_ratio(top, bottom, n - 1)
-    values.next_power(values.ratio(top, bottom), n - 1)
     values.product_of_ratios(big.power(top, n - 1), big.power(bottom, n - 1), top, bottom)
   }
 }

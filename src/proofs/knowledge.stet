@@ -14,7 +14,6 @@ proof fn next_term_sorted(sum: [Term], at: Int, varying: [Term], constant: Value
   } by {
     form.next_term(sum, at)
     value.plus_associates(sum_at(varying, point), constant, sum[at].at(point))
-    value.plus_associates(sum_at(varying, point), sum[at].at(point), constant)
   }
 }
 
@@ -55,7 +54,6 @@ proof fn offset_changed(shape: [Term], bound: Bound, offset: Value, shift: Signs
   } by {
     value.negation_cancels(before)
     value.plus_associates(before, before.negated(), offset)
-    value.plus_associates(sum_at(shape, point), before, offset.plus(before.negated()))
     no_value_is_missed(
       bound.signs,
       shift,
@@ -86,9 +84,6 @@ proof fn signed_factors_multiply(factors: [Factor]) {
   if factors.last() is some(last) {
     rest = factors[..factors.size - 1]
     signed_factors_multiply(rest)
-    prove signed
-      == rest.filter(factor => not hides_sign(factor)).map(factor => factor.unknown())
-        + if hides_sign(last) { [] } else { [last.unknown()] }
   }
 }
 
@@ -101,15 +96,10 @@ proof fn sign_of_factors(factors: [Factor], point: Point) {
 
   if factors.last() is some(last) {
     rest = factors[..factors.size - 1]
-    base = last.base.at(point)
-    form.next_factor(factors, rest.size)
     sign_of_factors(rest, point)
     sign_of_factor(last, point)
     value.zero_by_top(last.at(point))
     value.sign_of_product(factors_at(rest, point), last.at(point))
-    value.sign_of_product(signed_product(rest, point), base)
-    prove has_hidden_zero(factors, point)
-      == (has_hidden_zero(rest, point) or (hides_sign(last) and last.at(point) == value.zero()))
   }
 }
 
@@ -128,10 +118,8 @@ proof fn sign_of_factor(factor: Factor, point: Point) {
   claim (factor.at(point) == value.zero()) == (base.sign() == 0 and factor.exponent != 0)
   claim factor.exponent >= 0 or base.sign() != 0
 
-  value.zero_by_top(base)
   value.sign_of_product(value.minus_one(), base)
   value.sign_of_power(base, factor.exponent)
-  value.sign_of_power(base.abs(), factor.exponent)
 }
 
 proof fn sign_by_parts(term: Term) {
@@ -150,7 +138,6 @@ proof fn sign_by_parts(term: Term) {
   } by {
     if term.at(point).is_defined() { sign_of_factors(term.factors, point) }
     value.sign_of_product(term.coefficient.value(), factors_at(term.factors, point))
-    value.sign_of_product(term.coefficient.value(), signed_product(term.factors, point))
   }
 }
 
@@ -182,19 +169,7 @@ proof fn next_factor_signed(term: Term, at: Int, signed: Signs, rest: Signs, of_
             }
     }
   } by {
-    if term.at(point).is_defined() {
-      sign_of_factor(factor, point)
-      no_value_is_missed(
-        signed,
-        of_base,
-        signed_product(term.factors[..at], point),
-        factor.base.at(point),
-      )
-      prove has_hidden_zero(term.factors[..at + 1], point)
-        == (has_hidden_zero(term.factors[..at], point)
-          or (hides_sign(factor) and factor.at(point) == value.zero()))
-      unfold signed_product(term.factors[..at + 1], point)
-    }
+    if term.at(point).is_defined() { sign_of_factor(factor, point) }
   }
 }
 

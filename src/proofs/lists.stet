@@ -2,28 +2,12 @@
 
 part of value
 
-pub proof fn one_value(a: Value) {
-  claim total([a]) == a and product([a]) == a
-
-  unfold total([a])
-  unfold product([a])
-}
+pub proof fn one_value(a: Value) { claim total([a]) == a and product([a]) == a }
 
 proof fn few_values(values: [Value]) {
   about total(values)
   about product(values)
   claim if values.size == 1 { total(values) == values[0] and product(values) == values[0] }
-
-  if values.size == 1 { one_value(values[0]) }
-}
-
-pub proof fn one_more(values: [Value], at: Int) {
-  require 0 <= at < values.size
-  claim total(values[..at + 1]) == total(values[..at]).plus(values[at])
-  claim product(values[..at + 1]) == product(values[..at]).times(values[at])
-
-  unfold total(values[..at + 1])
-  unfold product(values[..at + 1])
 }
 
 pub proof fn joined(a: [Value], b: [Value]) {
@@ -34,11 +18,6 @@ pub proof fn joined(a: [Value], b: [Value]) {
   if b.last() is some(last) {
     rest = b[..b.size - 1]
     joined(a, rest)
-    prove (a + b)[..(a + b).size - 1] == a + rest
-    unfold total(a + b)
-    unfold total(b)
-    unfold product(a + b)
-    unfold product(b)
     plus_associates(total(a), total(rest), last)
     times_associates(product(a), product(rest), last)
   }
@@ -51,8 +30,6 @@ pub proof fn taken_out(values: [Value], at: Int) {
 
   front = values[..at]
   back = values[at + 1..]
-  prove values == front + ([values[at]] + back) and values.without(at) == front + back
-  one_value(values[at])
   joined([values[at]], back)
   joined(front, [values[at]] + back)
   joined(front, back)
@@ -66,9 +43,7 @@ pub proof fn order_is_ignored(a: [Value], b: [Value]) {
   claim total(a) == total(b) and product(a) == product(b)
 
   if a.size > 0 {
-    prove b.has(a[0])
     if b.find(a[0]) is some(at) {
-      prove is_permutation(a.without(0), b.without(at))
       order_is_ignored(a.without(0), b.without(at))
       taken_out(a, 0)
       taken_out(b, at)
@@ -79,8 +54,6 @@ pub proof fn order_is_ignored(a: [Value], b: [Value]) {
 pub proof fn each_kept(before: [Value], after: [Value]) {
   require before.size == after.size, every at in 0..before.size { before[at].is_kept_by(after[at]) }
   claim total(before).is_kept_by(total(after)) and product(before).is_kept_by(product(after))
-
-  if every value in before { value.is_defined() } { prove before == after }
 }
 
 pub proof fn each_scaled(before: [Value], after: [Value], scale: Value) {
@@ -93,8 +66,6 @@ pub proof fn each_scaled(before: [Value], after: [Value], scale: Value) {
     last = before.size - 1
     each_scaled(before[..last], after[..last], scale)
     times_distributes(scale, total(before[..last]), before[last])
-    unfold total(before)
-    unfold total(after)
   }
 }
 
@@ -109,8 +80,6 @@ pub proof fn each_raised(before: [Value], after: [Value], exponent: Int) {
     last = before.size - 1
     each_raised(before[..last], after[..last], exponent)
     power_of_times(product(before[..last]), before[last], exponent)
-    unfold product(before)
-    unfold product(after)
   }
 }
 
@@ -123,7 +92,5 @@ pub proof fn each_absolute(before: [Value], after: [Value]) {
     last = before.size - 1
     each_absolute(before[..last], after[..last])
     abs_of_product(product(before[..last]), before[last])
-    unfold product(before)
-    unfold product(after)
   }
 }

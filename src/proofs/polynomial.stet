@@ -8,7 +8,6 @@ proof fn one_power_more(sum: [Term], base: [Term], count: Int) {
     sum_at(sum, point).times(sum_at(base, point).power(count + 1))
       == sum_at(sum, point).times(sum_at(base, point).power(count)).times(sum_at(base, point))
   } by {
-    value.next_power(sum_at(base, point), count)
     value.times_associates(
       sum_at(sum, point),
       sum_at(base, point).power(count),
@@ -78,6 +77,5 @@ proof fn zero_powers_dropped(factors: [Factor]) {
   if factors.size > 0 {
     zero_powers_dropped(factors[..factors.size - 1])
     form.next_factor(factors, factors.size - 1)
-    unfold factors.filter(factor => factor.exponent != 0)
   }
 }

@@ -5,18 +5,13 @@ part of value
 proof fn first_power(a: Value, exponent: Int) {
   about a.power(exponent)
   claim if exponent == 1 { a.power(exponent) == a }
-
-  unfold a.power(1)
 }
 
 pub proof fn next_power(a: Value, n: Int) {
   require n >= 0 or a.is_nonzero()
   claim a.power(n + 1) == a.power(n).times(a)
 
-  unfold a.power(n + 1)
   if n < 0 {
-    unfold a.power(n)
-    unfold a.inverse().power(-n)
     inverse_cancels(a)
     times_associates(a.inverse().power(-n - 1), a.inverse(), a)
   }
@@ -39,7 +34,6 @@ pub proof fn exponents_add(a: Value, m: Int, n: Int) {
     lower = if n > 0 { n - 1 } else { n }
     exponents_add(a, m, if n > 0 { n - 1 } else { n + 1 })
     next_power(a, lower)
-    next_power(a, m + lower)
     times_associates(a.power(m), a.power(lower), a)
     if n < 0 {
       times_cancels(a.power(m).times(a.power(n)), a.power(m + n), a)
@@ -56,7 +50,6 @@ pub proof fn power_of_times(a: Value, b: Value, n: Int) {
     power_of_times(a, b, if n > 0 { n - 1 } else { n + 1 })
     next_power(a, lower)
     next_power(b, lower)
-    next_power(a.times(b), lower)
     times_regroups(a.power(lower), b.power(lower), a, b)
     if n < 0 {
       times_cancels(a.times(b).power(n), a.power(n).times(b.power(n)), a.times(b))
@@ -88,7 +81,6 @@ pub proof fn power_of_unit(n: Int) {
     lower = if n > 0 { n - 1 } else { n }
     power_of_unit(if n > 0 { n - 1 } else { n + 1 })
     next_power(one(), lower)
-    next_power(minus_one(), lower)
     negation_cancels(minus_one().power(lower))
     negation_cancels(one())
   }
@@ -105,7 +97,6 @@ pub proof fn sign_of_power(a: Value, n: Int) {
     sign_of_power(a, if n > 0 { n - 1 } else { n + 1 })
     next_power(a, lower)
     sign_of_product(a.power(lower), a)
-    zero_by_top(a)
   }
 }
 
@@ -118,11 +109,6 @@ pub proof fn power_of_abs(a: Value, n: Int) {
   power_of_times(minus_one(), a, n)
   power_of_unit(n)
   sign_of_power(a, n)
-  zero_by_top(a)
 }
 
-pub proof fn inverse_is_power(a: Value) {
-  claim a.power(-1) == a.inverse()
-
-  unfold a.power(-1)
-}
+pub proof fn inverse_is_power(a: Value) { claim a.power(-1) == a.inverse() }

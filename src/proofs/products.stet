@@ -43,7 +43,6 @@ proof fn signed_powers_multiply(base: Value, m: Int, a: Bool, n: Int, b: Bool) {
   y = base.power(n)
   value.exponents_add(base, m, n)
   value.negation_cancels(x.times(y))
-  value.times_associates(value.minus_one(), x, y)
   value.times_associates(value.minus_one(), y, x)
   value.times_associates(value.minus_one(), x, y.negated())
 }
@@ -72,7 +71,6 @@ proof fn powers_merged_at(powers: [Factor], base: Base, point: Point) {
     rest = powers[..powers.size - 1]
     powers_merged_at(rest, base, point)
     prove powers == rest + [last]
-    factors_joined(rest, [last], point)
     factor_is_signed_power(last, point)
     signed_powers_multiply(
       base.at(point),
@@ -111,8 +109,6 @@ proof fn pair_is_signed_power(pair: [Factor], base: Base, exponent: Int) {
   claim every point: Point {
     factors_at(pair, point).is_kept_by(signed_power(base.at(point), exponent, true))
   } by {
-    prove pair == [pair[0]] + [pair[1]]
-    factors_joined([pair[0]], [pair[1]], point)
     factor_is_signed_power(pair[1], point)
     signed_powers_multiply(base.at(point), pair[0].exponent, false, pair[1].exponent, true)
   }
@@ -172,7 +168,6 @@ pub proof fn next_factor(factors: [Factor], at: Int) {
       == factors_at(factors[..at], point).times(factors[at].at(point))
   } by {
     prove factors[..at + 1] == factors[..at] + [factors[at]]
-    factors_joined(factors[..at], [factors[at]], point)
   }
 }
 

@@ -15,9 +15,6 @@ proof fn is_top_over_bottom(number: Fraction) {
   claim number.value()
     == value.ratio(number.top(), 1).times(value.ratio(number.bottom(), 1).power(-1))
 
-  unfold number.value()
-  value.inverse_is_power(value.ratio(number.bottom(), 1))
-  value.inverse_of_ratio(number.bottom(), 1)
   value.product_of_ratios(number.top(), 1, 1, number.bottom())
 }
 

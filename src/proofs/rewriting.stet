@@ -45,10 +45,7 @@ proof fn power_split_off(term: Term, at: Int, part: Factor, point: Point) {
 
   form.exponent_changed(rest.factors, at, part, term.factors)
   value.times_associates(term.coefficient.value(), factors_at(rest.factors, point), part.at(point))
-  if term.at(point).is_defined() {
-    prove whole.at(point).is_defined()
-    prove every factor in rest.factors { factor.at(point).is_defined() }
-  }
+  if term.at(point).is_defined() { prove whole.at(point).is_defined() }
 }
 
 proof fn shared_factor_taken(term: Term, at: Int, shared: [Factor], done: Int) {
@@ -85,8 +82,6 @@ proof fn scaled_first(term: Term, inverse: Term, shared: [Factor]) {
   claim every point: Point {
     term.at(point).times(factors_at(shared, point)).times(inverse.at(point))
       == term.at(point).times(inverse.at(point)).times(factors_at(shared, point))
-  } by {
-    value.times_regroups(term.at(point), factors_at(shared, point), inverse.at(point), value.one())
   }
 }
 
@@ -150,8 +145,8 @@ proof fn all_picked(sum: [Term], positions: [Int]) {
   claim keeps_value(sum, picked(sum, positions))
   claim every at in positions { 0 <= at < sum.size }
 
-  permutation_map(positions, range_list(0, sum.size), at => sum.get(at) else sum[0])
   prove picked(sum, range_list(0, sum.size)) == sum
+
   form.terms_reordered(picked(sum, positions), sum)
 }
 
@@ -171,7 +166,6 @@ proof fn picks_expanded(sum: [Term], expansions: [List<Term>], positions: [Size]
     rest = positions[..positions.size - 1]
     picks_expanded(sum, expansions, rest)
     prove picked(sum, positions) == picked(sum, rest) + [sum[last]]
-    unfold positions.flat_map(at => expansions[at])
   }
 }
 
@@ -182,9 +176,6 @@ proof fn count_is_a_sum<T: Exact>(items: [T], item: T) {
 proof fn counted_by_set<T: Exact>(sets: [List<T>], item: T) {
   claim sets.flat_map(set => set).count_of(item)
     == sets.sum(set => set.sum(other => Int(identical(other, item))))
-
-  sum_by_pieces(sets.flat_map(set => set), sets, other => Int(identical(other, item)))
-  count_is_a_sum(sets.flat_map(set => set), item)
 }
 
 proof fn groups_are_complete<T, K: Key>(items: [T], key: fn(T) -> K, groups: Map<K, List<T>>) {
@@ -199,7 +190,5 @@ proof fn groups_are_complete<T, K: Key>(items: [T], key: fn(T) -> K, groups: Map
     sum_by_groups(items, key, groups, other => Int(identical(other, item)))
     counted_by_set(sets, item)
     count_is_a_sum(items, item)
-    prove sets.sum(set => set.sum(other => Int(identical(other, item))))
-      == groups.entry_list().sum(entry => entry.value.sum(other => Int(identical(other, item))))
   }
 }

@@ -121,7 +121,6 @@ proof fn next_part_multiplied(
         .times(raised(product_of(parts[..at], point), exponent, is_divisor))
         .times(raised(parts[at].at(point), exponent, is_divisor))
   } by {
-    prove parts[..at + 1] == parts[..at] + [parts[at]]
     expr.one_part_more(parts[..at], parts[at])
     raised_product(
       operands_at(start, point),
@@ -175,7 +174,6 @@ proof fn next_operand(operands: [Operand], at: Int, factors: [Term], sums: [List
       and have_sums(operands[..at + 1], point)
         == (have_sums(operands[..at], point) and sum_at(next.sum, point).is_defined())
   } by {
-    prove operands[..at + 1] == operands[..at] + [next]
     operand_added(operands[..at], next)
   }
 
@@ -190,12 +188,6 @@ proof fn next_operand(operands: [Operand], at: Int, factors: [Term], sums: [List
       product_at(factors, point),
       sums_at(sums, point),
       sum_at(next.sum, point),
-    )
-    value.times_regroups(
-      product_at(factors, point),
-      next.at(point),
-      sums_at(sums, point),
-      value.one(),
     )
   }
 }

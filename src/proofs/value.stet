@@ -23,8 +23,6 @@ proof fn euclid_ignores_scale(top: Int, bottom: Int, scale: Int) {
 
   division_is_unique(top * scale, bottom * scale, top / bottom, top % bottom * scale)
   if top % bottom != 0 { euclid_ignores_scale(bottom, top % bottom, scale) }
-  unfold euclid(top * scale, bottom * scale)
-  unfold euclid(top, bottom)
 }
 
 spec fn magnitude(n: Int) -> Int { max(n, -n) }
@@ -47,10 +45,9 @@ proof fn lowest_is_unique(a: Int, b: Int, c: Int, d: Int) {
   if b != 0 {
     euclid_ignores_scale(magnitude(a), magnitude(b), magnitude(d))
     euclid_ignores_scale(magnitude(c), magnitude(d), magnitude(b))
+
+    // Both fractions are scaled to the same pair of numbers.
     prove magnitude(a) * magnitude(d) == magnitude(c) * magnitude(b)
-    prove euclid(magnitude(a), magnitude(b)) == euclid(magnitude(c), magnitude(d))
-    unfold lowest_terms(a, b)
-    unfold lowest_terms(c, d)
   }
 }
 
@@ -75,8 +72,6 @@ pub proof fn same_by_crossing(a: Value, b: Value) {
   claim a == b
 
   lowest_is_unique(a.top, a.bottom, b.top, b.bottom)
-  unfold is_lowest(a.top, a.bottom)
-  unfold is_lowest(b.top, b.bottom)
 }
 
 pub proof fn same_ratio(a: Int, b: Int, c: Int, d: Int) {
@@ -84,8 +79,6 @@ pub proof fn same_ratio(a: Int, b: Int, c: Int, d: Int) {
   claim ratio(a, b) == ratio(c, d)
 
   lowest_is_unique(a, b, c, d)
-  unfold ratio(a, b)
-  unfold ratio(c, d)
 }
 
 pub proof fn sum_of_ratios(a: Int, b: Int, c: Int, d: Int) {
@@ -94,7 +87,6 @@ pub proof fn sum_of_ratios(a: Int, b: Int, c: Int, d: Int) {
   x = ratio(a, b)
   y = ratio(c, d)
   same_ratio(x.top * y.bottom + y.top * x.bottom, x.bottom * y.bottom, a * d + c * b, b * d)
-  unfold x.plus(y)
 }
 
 pub proof fn product_of_ratios(a: Int, b: Int, c: Int, d: Int) {
@@ -103,7 +95,6 @@ pub proof fn product_of_ratios(a: Int, b: Int, c: Int, d: Int) {
   x = ratio(a, b)
   y = ratio(c, d)
   same_ratio(x.top * y.top, x.bottom * y.bottom, a * c, b * d)
-  unfold x.times(y)
 }
 
 pub proof fn inverse_of_ratio(top: Int, bottom: Int) {
@@ -112,59 +103,36 @@ pub proof fn inverse_of_ratio(top: Int, bottom: Int) {
 
   x = ratio(top, bottom)
   same_ratio(x.bottom, x.top, bottom, top)
-  unfold x.inverse()
 }
 
-pub proof fn is_own_ratio(a: Value) {
-  claim ratio(a.top, a.bottom) == a
-
-  same_by_crossing(ratio(a.top, a.bottom), a)
-}
+pub proof fn is_own_ratio(a: Value) { claim ratio(a.top, a.bottom) == a }
 
 pub proof fn plus_associates(a: Value, b: Value, c: Value) {
   claim a.plus(b).plus(c) == a.plus(b.plus(c))
 
   is_own_ratio(a)
-  is_own_ratio(c)
-  unfold a.plus(b)
-  unfold b.plus(c)
   sum_of_ratios(a.top * b.bottom + b.top * a.bottom, a.bottom * b.bottom, c.top, c.bottom)
   sum_of_ratios(a.top, a.bottom, b.top * c.bottom + c.top * b.bottom, b.bottom * c.bottom)
 }
 
-pub proof fn zero_by_top(a: Value) {
-  claim (a.top == 0) == not a.is_nonzero()
-
-  if a.top == 0 and a.is_defined() { same_by_crossing(a, zero()) }
-}
+pub proof fn zero_by_top(a: Value) { claim (a.top == 0) == not a.is_nonzero() }
 
 proof fn plus_commutes(a: Value, b: Value) {
   about a.plus(b)
   claim a.plus(b) == b.plus(a)
   claim if a == zero() { a.plus(b) == b }
-
-  is_own_ratio(b)
-  unfold a.plus(b)
-  unfold b.plus(a)
 }
 
 proof fn times_commutes(a: Value, b: Value) {
   about a.times(b)
   claim a.times(b) == b.times(a)
   claim if a == one() { a.times(b) == b }
-
-  is_own_ratio(b)
-  unfold a.times(b)
-  unfold b.times(a)
 }
 
 pub proof fn times_associates(a: Value, b: Value, c: Value) {
   claim a.times(b).times(c) == a.times(b.times(c))
 
   is_own_ratio(a)
-  is_own_ratio(c)
-  unfold a.times(b)
-  unfold b.times(c)
   product_of_ratios(a.top * b.top, a.bottom * b.bottom, c.top, c.bottom)
   product_of_ratios(a.top, a.bottom, b.top * c.top, b.bottom * c.bottom)
 }
@@ -172,19 +140,14 @@ pub proof fn times_associates(a: Value, b: Value, c: Value) {
 pub proof fn times_regroups(a: Value, b: Value, c: Value, d: Value) {
   claim a.times(b).times(c.times(d)) == a.times(c).times(b.times(d))
 
-  times_associates(a, b, c.times(d))
   times_associates(b, c, d)
   times_associates(c, b, d)
-  times_associates(a, c, b.times(d))
 }
 
 pub proof fn times_distributes(a: Value, b: Value, c: Value) {
   claim a.times(b.plus(c)) == a.times(b).plus(a.times(c))
 
   is_own_ratio(a)
-  unfold b.plus(c)
-  unfold a.times(b)
-  unfold a.times(c)
   top = b.top * c.bottom + c.top * b.bottom
   product_of_ratios(a.top, a.bottom, top, b.bottom * c.bottom)
   sum_of_ratios(a.top * b.top, a.bottom * b.bottom, a.top * c.top, a.bottom * c.bottom)
@@ -199,10 +162,7 @@ pub proof fn times_distributes(a: Value, b: Value, c: Value) {
 pub proof fn inverse_cancels(a: Value) {
   claim if a.is_nonzero() { a.times(a.inverse()) == one() }
 
-  zero_by_top(a)
   is_own_ratio(a)
-  is_own_ratio(one())
-  unfold a.inverse()
   product_of_ratios(a.top, a.bottom, a.bottom, a.top)
   if a.is_nonzero() { same_ratio(a.top * a.bottom, a.bottom * a.top, 1, 1) }
 }
@@ -211,10 +171,6 @@ pub proof fn negation_cancels(a: Value) {
   claim a.negated().negated() == a
   claim if a.is_defined() { a.plus(a.negated()) == zero() }
 
-  is_own_ratio(one())
-  is_own_ratio(zero())
-  unfold minus_one().times(minus_one())
-  unfold one().plus(minus_one())
   times_associates(minus_one(), minus_one(), a)
   times_distributes(a, one(), minus_one())
 }
@@ -229,7 +185,6 @@ pub proof fn sign_of_product(a: Value, b: Value) {
   claim a.times(b).sign()
     == if a.sign() == 0 { 0 } else if a.sign() > 0 { b.sign() } else { -b.sign() }
 
-  unfold a.times(b)
   if a.is_defined() and b.is_defined() { sign_of_ratio(a.top * b.top, a.bottom * b.bottom) }
 }
 
@@ -237,19 +192,13 @@ pub proof fn sign_of_sum(a: Value, b: Value) {
   require a.is_defined(), b.is_defined()
   claim if a.sign() >= 0 and b.sign() >= 0 { a.plus(b).sign() == max(a.sign(), b.sign()) }
   claim if a.sign() <= 0 and b.sign() <= 0 { a.plus(b).sign() == min(a.sign(), b.sign()) }
-
-  unfold a.plus(b)
-  sign_of_ratio(a.top * b.bottom + b.top * a.bottom, a.bottom * b.bottom)
 }
 
 pub proof fn abs_of_product(a: Value, b: Value) {
   claim a.times(b).abs() == a.abs().times(b.abs())
 
   sign_of_product(a, b)
-  zero_by_top(a)
-  zero_by_top(b)
   negation_cancels(a.times(b))
-  times_associates(minus_one(), a, b)
   times_associates(minus_one(), b, a)
   times_associates(minus_one(), a, b.negated())
 }
