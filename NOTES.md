@@ -11,12 +11,13 @@
 2. A divisor that might be zero is never canceled silently: where my facts hold and my expression divides by zero, a returned condition is false.
 3. The conditions never rule out a point where my facts hold and my expression has a value.
 4. Reordering the terms of a sum gives the same result, with the same conditions.
-5. Simplifying the result again gives the same expression, and no new condition.
+5. Simplifying the result again, directly or from its printed text, gives the same expression, and no new condition.
 6. A number is never rounded, and never wraps around.
 
 ## Other rules
 - A fact holds only where both its sides have values, so `1/x <= 0` also says that `x` isn't zero.
 - Passing the conditions back as facts, with the result, gives the same expression and no conditions.
+- A fact that can't be factored within the limits is still accepted, and only settles fewer signs.
 - Conflicting facts and divisors that are always zero are refused where they're noticed. Otherwise a result comes back, and no point meets both the facts and its conditions.
 - If an expression has several faults, such as `1/0 + 9^99999999999`, the first one met is reported, so that can depend on the order of its terms.
 - Variables are sorted by the bytes of their names, higher powers go first, and the constant goes last. A sum of two terms starts with a positive one if it has one, as in `1 - x`.

@@ -56,14 +56,32 @@ Each condition is a `Fact` that something isn't zero. Together they rule out exa
 
 ## What's proved, and what's tested
 
-Proved, for all inputs:
-- Sums, differences, products, quotients and comparisons of fractions are exact, as are their powers with an exponent of 0 or more. Reducing a fraction checks on every call that the common divisor leaves no remainder.
-- The rules for the sign of a sum or a product of two values, or of an absolute value, never leave out a sign that can occur. Applying them to facts and formulas is only tested.
+### Proved
 
-Only tested, on thousands of random formulas and facts, against a separate plain evaluator:
-- Where the facts and the conditions hold, the result has exactly the original's value.
-- Where the facts hold, the conditions are false exactly where the original divides by zero.
+These hold for every expression, list of facts and limits, with any fractions for the variables. They're the claims of `simplify` in algebra.stet, and are about the calls that return or fail.
+
+- **The value is kept.** Wherever the facts and the returned conditions hold, the original has a value, and the result has exactly the same one.
+- **No divisor is canceled silently.** Where the facts hold and the original divides by zero, a returned condition is false.
+- **The conditions rule out nothing else.** Where the facts hold and the original has a value, they all hold.
+- **A refusal is deserved.** `division_by_zero` means that the original has no value wherever the facts hold, and `contradictory_facts` that the facts never all hold. When it refuses for a limit (`power_too_large`, `exponent_too_large` or `TooDeep`) is only tested.
+
+A "value" there is what `Expr.at` in src/expr.stet says, in the arithmetic of src/value.stet. Also proved:
+
+- A number from `evaluate` is exactly that value, `evaluate` only reports a division by zero if there is one, and an answer from `Fact.holds` is right. So a program that checks the facts and the conditions with `holds` never gets a different number from the result than from its formula (proved.stet).
+- Sums, differences, products, quotients, powers and comparisons of fractions are exact, and an exponent never changes a value by wrapping around.
+
+The proofs stop at `Expr` trees, so they don't cover reading or printing text. They say nothing of irrational values, or of how tidy a result is. They assume the claims of the `big` library.
+
+### Checked on every call
+
+- A result or a condition that's too deep to be passed back in is refused with `TooDeep`.
+- The searches for common factors aren't proved. A common divisor of two integers has to leave no remainder, a common factor of two polynomials is multiplied back, and a factor that's taken out of a sum has to be in each term. If one of these checks failed, the call would panic, and not return a wrong answer.
+
+### Only tested
+
 - Reordering or regrouping terms, or reordering factors or facts, gives the same result and conditions.
-- Simplifying again gives the same expression, and no new condition.
+- Simplifying again gives the same expression and no new condition, even by way of the printed text. Passing the conditions back as facts leaves none.
+- Parsing and printing, including that decimals are read exactly.
+- That fractions are kept in lowest terms, that the clutter in the examples is removed, and that every call ends without a panic.
 
-Parsing, printing, evaluating, keeping fractions in lowest terms, and that every call ends, are only tested too. test/large.stet runs formulas of up to 100,000 terms or nearly 4,000 levels.
+The first two are tried on thousands of random formulas, with up to eight variables and numbers past 64 bits. Without facts, they're also tried on long sums, on exponents near 2^63, and on every sum of three terms from a list of awkward ones, though passing conditions back isn't. The random tests also compare values with a separate plain evaluator. test/large.stet runs formulas of up to 100,000 terms, and results on both sides of the 4,000-level limit.
