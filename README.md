@@ -84,4 +84,4 @@ The proofs stop at `Expr` trees, so they don't cover reading or printing text. T
 - Parsing and printing, including that decimals are read exactly.
 - That fractions are kept in lowest terms, that the clutter in the examples is removed, and that every call ends without a panic.
 
-The first two are tried on thousands of random formulas, with up to eight variables and numbers past 64 bits. Without facts, they're also tried on long sums, on exponents near 2^63, and on every sum of three terms from a list of awkward ones, though passing conditions back isn't. The random tests also compare values with a separate plain evaluator. test/large.stet runs formulas of up to 100,000 terms, and results on both sides of the 4,000-level limit.
+The first two are tried on thousands of random formulas, with up to eight variables and numbers past 64 bits. Reordering and simplifying again are also tried, without facts, on long sums, on exponents near 2^63, and on every sum of three terms from a list of awkward ones. The random tests also compare values with a separate plain evaluator. test/large.stet runs formulas of up to 100,000 terms, and results on both sides of the 4,000-level limit.
