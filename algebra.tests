@@ -138,3 +138,8 @@ test "a condition with the largest exponent can be passed back as a fact" {
   again = simplify(tidy.expression, tidy.conditions)
   expect again == Simplified { expression: tidy.expression, conditions: [] }
 }
+
+test "factors that come out of bars are canceled at once" {
+  expect tidied("|x^7*y/(x + 1) + y/(x + 1)|", ["x > 0"])
+    == "|y|*(x^6 - x^5 + x^4 - x^3 + x^2 - x + 1)"
+}
