@@ -2,7 +2,7 @@
 
 import random
 import ./model
-import ./parser { parse }
+import ./parser { parse, parse_fact }
 import ./samples { Range }
 
 // Returns what went wrong with the case that this seed makes, if anything did.
@@ -137,6 +137,37 @@ test "order and repeating don't matter for any three tangled terms" {
 
         inverted = Expr.sum([terms[c], terms[b], terms[a]]).pow(-1)
         expect order_or_repeat_matters(original.pow(-1), inverted, Limits {}) == none
+      }
+    }
+  }
+}
+
+// Each place where a sum can be turned into a single term, with S for the sum.
+const places: List<Text> = [
+  "S", "w*S", "S^2", "1/S", "w/(x + 1) + S", "|S|", "w + |S|", "w*|S|", "1/|S|", "|w*S|", "|1/S|",
+]
+
+// As n grows, canceling x - b makes the sum shorter, then longer, and then too long to be worth it.
+test "a factor that a sum hides is never left for a second call to cancel" {
+  set_time_limit(120s)
+  for n in 2..=9 {
+    for b in ["1", "(-1)", "y", "(-y)"] {
+      signs: List<List<Text>> = [
+        [],
+        ["x > 1", "y > 0"],
+        ["x^{n} > {b}^{n}", "x > {b}"],
+        ["(x^{n} - {b}^{n})*(x - {b}) > 0"],
+      ]
+      for c in ["1", "z", "z*w"] {
+        sum = "({c}*x^{n}/(x - {b}) - {c}*{b}^{n}/(x - {b}))"
+        for place in places {
+          for given in signs {
+            facts = given.map(text => parse_fact(text))
+            tidy = simplify(parse(place.replace("S", sum)), facts, Limits {})
+            change = second_thoughts(tidy, facts, Limits {})
+            expect change.map(again => "{tidy}, and then {again}") == none
+          }
+        }
       }
     }
   }
