@@ -9,7 +9,7 @@ import ./expr { Point }
 import ./form { Base, Factor, Term, factors_at, gather, sum_at }
 import ./fraction { Fraction }
 import ./limits { Limits, Problem }
-import ./rewriting { as_term, shorten }
+import ./rewriting { as_term, cancel, shorten }
 import ./signs { Signs, no_value_is_missed, nonzero, unknown }
 import ./value { Value }
 import ./variable_index { VariableIndex }
@@ -334,7 +334,9 @@ pub fn Knowledge.absolute(self, written: [Term], limits: Limits) -> List<Term> f
 
   // The open factors may still have a known product, as x and y do if x*y > 0.
   proof bars_shared_out(unsplit, known, open)
-  [form.multiply([@absolute_term(known), @absolute_term(open)])]
+
+  // Factors that have lost their bars may share one that the sum didn't show.
+  [cancel(form.multiply([@absolute_term(known), @absolute_term(open)]), limits)]
 }
 
 fn Knowledge.absolute_term(self, term: Term) -> Term {
