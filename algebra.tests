@@ -143,3 +143,9 @@ test "factors that come out of bars are canceled at once" {
   expect tidied("|x^7*y/(x + 1) + y/(x + 1)|", ["x > 0"])
     == "|y|*(x^6 - x^5 + x^4 - x^3 + x^2 - x + 1)"
 }
+
+test "a fact with bars still counts when another fact resolves them" {
+  expect tidied("||x| - y|", ["|x| > y"]) == "|x| - y"
+  expect tidied("||x| - y|", ["|x| > y", "x > 0"]) == "x - y"
+  expect tidied("1/(|x| + y)", ["|x| + y != 0", "x < 0"]) == "-1/(x - y)"
+}
