@@ -1,6 +1,7 @@
 // The rules in NOTES.md, tried on random expressions.
 
 import random
+import ./fraction { Fraction }
 import ./model
 import ./parser { parse, parse_fact }
 import ./samples { Range }
@@ -55,6 +56,31 @@ fn second_thoughts(tidy: Simplified, facts: [Fact], limits: Limits) -> Simplifie
   if reread != again { reread } else { none }
 }
 
+// States the sign that a formula has at some point, among other facts that hold there. Returns what
+// went wrong if that sign isn't used.
+fn ignored_sign(seed: Int, range: Range) -> Text? {
+  var rng = random.new(seed)
+  steps = 1 + rng.below(7)
+  subject = samples.expression(edit rng, range, steps)
+  point = samples.point(edit rng, range)
+  at_point = try model.value(subject, point)
+  if at_point.is_zero() { return none }
+  positive = if at_point.is_negative() { subject.negated() } else { subject }
+  var facts = samples.facts(edit rng, range, subject, point)
+  facts.push(Fact { left: positive, relation: :greater })
+
+  plain = simplify(positive, facts, Limits {})
+  barred = simplify(subject.abs(), facts, Limits {})
+  if barred != plain {
+    return "|{subject}|, given {facts}, gave {barred} and not {plain}"
+  }
+
+  // Dividing by it needs no condition but those that it needs itself.
+  divided = simplify(Expr.number(Fraction(0)).over(subject), facts, Limits {})
+  multiplied = simplify(Expr.number(Fraction(0)).times(subject), facts, Limits {})
+  if divided != multiplied { "0/({subject}), given {facts}, gave {divided}" } else { none }
+}
+
 // Tries rules 4 and 5, which need no values, so the formula can be too large to evaluate. If one
 // order is refused, the other has to be too.
 fn order_or_repeat_matters(original: Expr, reordered: Expr, limits: Limits) -> Text? {
@@ -97,6 +123,11 @@ test "the rules hold with more variables and larger numbers" {
 
     expect broken_rule(seed, :wide, limits) == none
   }
+}
+
+test "a sign that a fact states is used, whatever the other facts are" {
+  set_time_limit(120s)
+  for seed in 0..6_000 { expect ignored_sign(seed, Range.all[seed % 2]) == none }
 }
 
 test "order and repeating don't matter where exponents and powers are near their limits" {
