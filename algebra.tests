@@ -149,3 +149,9 @@ test "a fact with bars still counts when another fact resolves them" {
   expect tidied("||x| - y|", ["|x| > y", "x > 0"]) == "x - y"
   expect tidied("1/(|x| + y)", ["|x| + y != 0", "x < 0"]) == "-1/(x - y)"
 }
+
+test "the facts are read again only as often as the limits allow" {
+  facts = ["a > 0", "b > 2*a - |a|", "c > 2*b - |b|"].map(parse_fact)
+  expect "{simplify(parse("|b| + |c|"), facts, Limits { max_rereadings: 1 })}" == "b + |c|"
+  expect "{simplify(parse("|b| + |c|"), facts, Limits { max_rereadings: 2 })}" == "b + c"
+}

@@ -18,6 +18,10 @@ pub data Limits {
   // The work, in about as many factors multiplied, that one attempt to find hidden like terms or a
   // hidden common factor may take. Past that, the part is left as it is.
   max_effort: Size = 20_000,
+
+  // How often the facts may be read again, to resolve their own bars by what they've shown so far.
+  // Otherwise a chain in which each fact resolves the next would take quadratic time.
+  max_rereadings: Size = 10,
 }
 
 pub type Problem =

@@ -58,8 +58,8 @@ pub fn simplify(expression: Expr, facts: [Fact], limits: Limits) -> Simplified
   tidy
 }
 
-// Each fact is simplified without the others, so their order doesn't matter. A fact only holds
-// where it has a value, so its own divisors aren't conditions.
+// Given x > 0, an expression's |x| - y becomes x - y, so the fact |x| > y has to become x > y too.
+// The facts are read in rounds, each with what the last one knew, so their order doesn't matter.
 fn learn(facts: [Fact], limits: Limits) -> Knowledge {
   claim if succeeds {
     every point: Point {
@@ -71,10 +71,41 @@ fn learn(facts: [Fact], limits: Limits) -> Knowledge {
     problem.is_a_limit() or every point: Point { not hold_at(facts, point) }
   }
 
-  var reader = Simplifier { knowledge: Knowledge([], limits), limits }, premises = List<Premise>()
+  var known = Knowledge([], limits), premises = List<Premise>()
+  for _ in 0..=limits.max_rereadings {
+    invariant every point: Point {
+      if hold_at(facts, point) {
+        known.holds_at(point) and knowledge.all_hold(premises, point)
+      }
+    }
+
+    earlier = Set.of(premises)
+    added = premises_of(facts, known, limits).filter(premise => not earlier.has(premise))
+    if added.is_empty() { break }
+    premises.append(added)
+    known = Knowledge(premises, limits)
+  }
+
+  known
+}
+
+// A fact only holds where it has a value, so its own divisors aren't conditions.
+fn premises_of(facts: [Fact], known: Knowledge, limits: Limits) -> List<Premise> {
+  claim if succeeds {
+    every point: Point {
+      if known.holds_at(point) and hold_at(facts, point) { knowledge.all_hold(result, point) }
+    }
+  }
+
+  claim if fails Problem(problem) {
+    problem.is_a_limit()
+      or every point: Point { not (known.holds_at(point) and hold_at(facts, point)) }
+  }
+
+  var reader = Simplifier { knowledge: known, limits }, premises = List<Premise>()
   for given in facts {
     invariant every point: Point {
-      if hold_at(facts, point) { knowledge.all_hold(premises, point) }
+      if known.holds_at(point) and hold_at(facts, point) { knowledge.all_hold(premises, point) }
     }
 
     check_depth(given.left)
@@ -83,7 +114,7 @@ fn learn(facts: [Fact], limits: Limits) -> Knowledge {
     premises.push(Premise { sum, signs: fact.signs_of_difference(given.relation) })
   }
 
-  Knowledge(premises, limits)
+  premises
 }
 
 // Every later recursion follows this tree, so one check covers them all.

@@ -75,10 +75,11 @@ fn ignored_sign(seed: Int, range: Range) -> Text? {
     return "|{subject}|, given {facts}, gave {barred} and not {plain}"
   }
 
-  // Dividing by it needs no condition but those that it needs itself.
-  divided = simplify(Expr.number(Fraction(0)).over(subject), facts, Limits {})
-  multiplied = simplify(Expr.number(Fraction(0)).times(subject), facts, Limits {})
-  if divided != multiplied { "0/({subject}), given {facts}, gave {divided}" } else { none }
+  // Dividing by the result needs no condition but those that it needs itself.
+  divided = simplify(Expr.number(Fraction(0)).over(plain.expression), facts, Limits {})
+  multiplied = simplify(Expr.number(Fraction(0)).times(plain.expression), facts, Limits {})
+  if divided == multiplied { return none }
+  "0/({plain.expression}), given {facts}, gave {divided}"
 }
 
 // Tries rules 4 and 5, which need no values, so the formula can be too large to evaluate. If one

@@ -102,4 +102,11 @@ fn main() {
 
   chain = List.filled_by(5_000, n => "x{n} > x{n + 1}") + ["x5000 > 0"]
   if tidied("chain of facts", "|x0|/x0", chain) != "1" { fail Failed { what: "the chain broke" } }
+
+  // Each fact resolves the bars of the next, so this would take many minutes without
+  // max_rereadings.
+  barred = List.filled_by(5_000, n => "x{n + 1} > 2*x{n} - |x{n}|") + ["x0 > 0"]
+  if tidied("chain of facts with bars", "|x10|", barred) != "x10" {
+    fail Failed { what: "the facts weren't read again" }
+  }
 }
