@@ -155,3 +155,9 @@ test "the facts are read again only as often as the limits allow" {
   expect "{simplify(parse("|b| + |c|"), facts, Limits { max_rereadings: 1 })}" == "b + |c|"
   expect "{simplify(parse("|b| + |c|"), facts, Limits { max_rereadings: 2 })}" == "b + c"
 }
+
+test "a variable can be squared even if no number may be" {
+  limits = Limits { max_power_bits: 0 }
+  tidy = simplify(parse("x*x"), [], limits)
+  expect simplify(tidy.expression, [], limits) == tidy
+}
