@@ -1,5 +1,6 @@
 // How much work a call may do, and the ways in which it can fail.
 
+import big
 import ./fraction { Fraction }
 import ./value
 
@@ -51,6 +52,13 @@ pub fn Limits.power(self, base: Fraction, exponent: Int) -> Fraction fails Probl
   claim if succeeds { result.value() == base.value().power(exponent) }
   claim (fails :division_by_zero) == not base.value().power(exponent).is_defined()
   claim if fails problem { problem is :division_by_zero | :power_too_large }
+
+  // It's only refused if it grows with its exponent, and really has more bits than the limit.
+  spec larger_part = max(max(base.top(), -base.top()), base.bottom())
+  claim if fails :power_too_large {
+    larger_part > 1
+      and big.power(larger_part, max(exponent, -exponent)) >= big.power(2, @max_power_bits)
+  }
 
   factor = if exponent < 0 { Fraction(1).over(base) else fail :division_by_zero } else { base }
   count = max(i128(exponent), -i128(exponent))
