@@ -67,18 +67,43 @@ pub fn Limits.power(self, base: Fraction, exponent: Int) -> Fraction fails Probl
   proof if bits_each == 0 { powers_repeat(factor, count) }
 
   // The powers of 0, 1 and -1 repeat, so their exponents can be any size.
-  if bits_each == 0 and count > 2 { return factor.power(Size(2 - count % 2)) }
+  if bits_each == 0 and count > 1 { return factor.power(Size(2 - count % 2)) }
+  proof power_has_bits(larger_part, bits_each, count, @max_power_bits)
   if count > 1 and count * bits_each >= @max_power_bits { fail :power_too_large }
   factor.power(Size(count))
 }
 
 proof fn powers_repeat(base: Fraction, count: Int) {
   require base.numerator.magnitude.bit_length() <= 1, base.denominator.magnitude.bit_length() <= 1
-  claim if count > 2 {
+  claim if count > 1 {
     base.value().power(count) == base.value().power(2 - count % 2)
   }
 
   value.power_of_unit(count)
+}
+
+// Each factor of at least 2^bits_each adds that many bits.
+proof fn power_has_bits(base: Int, bits_each: Int, count: Int, bits: Int) {
+  decreases count
+  claim if bits_each >= 0
+      and count >= 0
+      and base >= big.power(2, bits_each)
+      and count * bits_each >= bits {
+    big.power(base, count) >= big.power(2, bits)
+  }
+
+  if count > 0 and bits_each >= 0 {
+    power_has_bits(base, bits_each, count - 1, bits - bits_each)
+    bits_add_up(bits_each, bits - bits_each)
+  }
+}
+
+proof fn bits_add_up(a: Int, b: Int) {
+  require a >= 0
+  decreases a
+  claim big.power(2, a) * big.power(2, b) >= big.power(2, a + b)
+
+  if a > 0 { bits_add_up(a - 1, b) }
 }
 
 // Any Int that can be negated.
