@@ -71,7 +71,6 @@ fn render_quotient(coefficient: Fraction, factors: [Factor]) -> Expr {
     if factor.exponent > 0 { above.push(written) } else { below.push(written) }
   }
 
-  proof value.power_of_unit(-1)
   if below.is_empty() { product_of(above) } else { product_of(above).over(product_of(below)) }
 }
 

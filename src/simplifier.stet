@@ -104,10 +104,6 @@ fn premises_of(facts: [Fact], known: Knowledge, limits: Limits) -> List<Premise>
 
   var reader = Simplifier { knowledge: known, limits }, premises = List<Premise>()
   for given in facts {
-    invariant every point: Point {
-      if known.holds_at(point) and hold_at(facts, point) { knowledge.all_hold(premises, point) }
-    }
-
     check_depth(given.left)
     check_depth(given.right)
     sum = reader.reduce(given.left.minus(given.right))

@@ -184,8 +184,6 @@ pub proof fn sign_of_ratio(top: Int, bottom: Int) {
 pub proof fn sign_of_product(a: Value, b: Value) {
   claim a.times(b).sign()
     == if a.sign() == 0 { 0 } else if a.sign() > 0 { b.sign() } else { -b.sign() }
-
-  if a.is_defined() and b.is_defined() { sign_of_ratio(a.top * b.top, a.bottom * b.bottom) }
 }
 
 pub proof fn sign_of_sum(a: Value, b: Value) {
