@@ -1,6 +1,7 @@
 # Notes
 
 ## Open questions about the spec
+- Should a fraction stay inside a power's parentheses? Here it never does, which is how `(x + 1)*(2 + 2*x)^2` finds its common factor. But `(1 + r/12)^360` gets a divisor of 389 digits, and `(1 + x/1000000)^1000000` is refused. Leaving such powers as they're written would be tidier, and would miss some common factors.
 - Is a divisor that stays in the result a condition "relied on"? Here it is: `1/x` gives `1/x` if `x != 0`. So wherever the conditions hold, both sides really have a value.
 - What is `0^0`? Here it is 1, so `x^0` becomes 1 with no condition.
 - Do "whole-number powers" include negative ones? Here they do, and `x^-2` divides by `x`.
@@ -16,7 +17,8 @@
 
 ## Other rules
 - A fact holds only where both its sides have values, so `1/x <= 0` also says that `x` isn't zero.
-- Passing the conditions back as facts, with the result, gives the same expression and no conditions.
+- Passing the conditions back as facts, with the result, gives the same expression and no conditions. If no point meets them all, it may be refused.
+- The bars in a fact are resolved by all the facts, so `|x| > y` and `x > 0` also say that `x > y`. That's repeated at most `Limits.max_rereadings` times, which is ten unless the caller changes it.
 - A fact that can't be factored within the limits is still accepted, and only settles fewer signs.
 - Conflicting facts and divisors that are always zero are refused where they're noticed. Otherwise a result comes back, and no point meets both the facts and its conditions.
 - If an expression has several faults, such as `1/0 + 9^99999999999`, the first one met is reported, so that can depend on the order of its terms.

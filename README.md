@@ -52,7 +52,13 @@ Each condition is a `Fact` that something isn't zero. Together they rule out exa
 - Parentheses are only multiplied out, and fractions only added, where that's shorter. So two equal formulas don't always give the same result.
 - A hidden factor isn't canceled if that would more than double the fraction's length, as in `(x^99 - 1)/(x - 1)`, or if it's inside bars, as in `|x^2 - 1|/|x - 1|`.
 - Facts only settle signs, so `x == 3` doesn't put 3 in place of `x`. Some signs are missed, such as that of `x^2 - 1` when `x > 1`. Then the bars stay, or a condition is listed that wasn't needed.
-- Rewrites that could take exponential time or space are skipped past `Limits.max_effort` and `Limits.max_growth`, which you can raise (src/limits.stet).
+- Multiplying out, adding fractions, canceling and rereading the facts are cut short by `Limits.max_effort`, `max_growth` and `max_rereadings`, which you can raise (src/limits.stet).
+
+## What can get large or slow
+
+- Numbers are always taken out of a power's parentheses, however large that makes them. `(1 + r/12)^360` becomes `(r + 12)^360` over a number of 389 digits, and `(1 + x/1000000)^1000000` is refused with `power_too_large`.
+- Time grows with the square of the nesting, and of the number of divisors or facts that share a variable. A few thousand of any of these can take from seconds to minutes.
+- Printing has no limit of depth, so a tree of a million levels runs out of stack and panics.
 
 ## What's proved, and what's tested
 
@@ -63,12 +69,13 @@ These hold for every expression, list of facts and limits, with any fractions fo
 - **The value is kept.** Wherever the facts and the returned conditions hold, the original has a value, and the result has exactly the same one.
 - **No divisor is canceled silently.** Where the facts hold and the original divides by zero, a returned condition is false.
 - **The conditions rule out nothing else.** Where the facts hold and the original has a value, they all hold.
-- **A refusal is deserved.** `division_by_zero` means that the original has no value wherever the facts hold, and `contradictory_facts` that the facts never all hold. When it refuses for a limit (`power_too_large`, `exponent_too_large` or `TooDeep`) is only tested.
+- **A refusal is deserved.** `division_by_zero` means that the original has no value wherever the facts hold, and `contradictory_facts` that the facts never all hold. When it refuses for a limit (`power_too_large`, `exponent_too_large` or `TooDeep`) is only tested, and a step along the way can pass a limit that the formula doesn't.
 
 A "value" there is what `Expr.at` in src/expr.stet says, in the arithmetic of src/value.stet. Also proved:
 
 - A number from `evaluate` is exactly that value, `evaluate` only reports a division by zero if there is one, and an answer from `Fact.holds` is right. So a program that checks the facts and the conditions with `holds` never gets a different number from the result than from its formula (proved.stet).
 - Sums, differences, products, quotients, powers and comparisons of fractions are exact, and an exponent never changes a value by wrapping around.
+- A number is only refused a power that really has more than `Limits.max_power_bits` bits, and 0, 1 and -1 never are.
 
 The proofs stop at `Expr` trees, so they don't cover reading or printing text. They say nothing of irrational values, or of how tidy a result is. They assume the claims of the `big` library.
 
@@ -80,8 +87,9 @@ The proofs stop at `Expr` trees, so they don't cover reading or printing text. T
 ### Only tested
 
 - Reordering or regrouping terms, or reordering factors or facts, gives the same result and conditions.
-- Simplifying again gives the same expression and no new condition, even by way of the printed text. Passing the conditions back as facts leaves none.
+- Simplifying again gives the same expression and no new condition, even by way of the printed text. Passing the conditions back as facts leaves none, if they can all hold.
+- Where a fact says that a formula is positive, the bars around that formula go, whatever the other facts are, within `Limits.max_rereadings`.
 - Parsing and printing, including that decimals are read exactly.
 - That fractions are kept in lowest terms, that the clutter in the examples is removed, and that every call ends without a panic.
 
-The first two are tried on thousands of random formulas, with up to eight variables and numbers past 64 bits. Reordering and simplifying again are also tried, without facts, on long sums, on exponents near 2^63, and on every sum of three terms from a list of awkward ones. The random tests also compare values with a separate plain evaluator. test/large.stet runs formulas of up to 100,000 terms, and results on both sides of the 4,000-level limit.
+The first three are tried on thousands of random formulas, with up to eight variables and numbers past 64 bits. Reordering and simplifying again are also tried, without facts, on long sums, on exponents near 2^63, and on every sum of three terms from a list of awkward ones. Simplifying again is also tried on sums that hide a factor, inside and outside bars. The random tests also compare values with a separate plain evaluator. test/large.stet runs formulas of up to 100,000 terms, and results on both sides of the 4,000-level limit.
