@@ -1,11 +1,7 @@
 # Notes
 
 ## Open questions about the spec
-- Should a fraction stay inside a power's parentheses? Here it never does, which is how `(x + 1)*(2 + 2*x)^2` finds its common factor. But `(1 + r/12)^360` gets a divisor of 389 digits, and `(1 + x/1000000)^1000000` is refused. Leaving such powers as they're written would be tidier, and would miss some common factors.
-- Is a divisor that stays in the result a condition "relied on"? Here it is: `1/x` gives `1/x` if `x != 0`. So wherever the conditions hold, both sides really have a value.
-- What is `0^0`? Here it is 1, so `x^0` becomes 1 with no condition.
-- Do "whole-number powers" include negative ones? Here they do, and `x^-2` divides by `x`.
-- Does "simplifying again changes nothing" cover the conditions? `x/x` gives `1` if `x != 0`, and `1` alone needs none. Here it means the same expression, and no condition that the first answer didn't list.
+None.
 
 ## Rules that must always hold
 1. Wherever my facts and the returned conditions hold, the result has exactly the value of my expression.
@@ -14,8 +10,15 @@
 4. Reordering the terms of a sum gives the same result, with the same conditions.
 5. Simplifying the result again, directly or from its printed text, gives the same expression, and no new condition.
 6. A number is never rounded, and never wraps around.
+7. Clearing the numbers out of a power of a sum never makes a number of more than six digits, and never gets my formula refused.
 
 ## Other rules
+- A sum, in parentheses or in bars, with an exponent of 2 or more, or of -2 or less, keeps its numbers if the number that would come out of that power has more than six digits above or below its line. It's then written as it would be alone, except that a minus sign may be taken out. This holds in the conditions too.
+- Each power is judged alone, by the exponent that it has once repeated factors are combined. Powers of the same sum combine, cancel and gather whatever their exponents, and facts settle their signs.
+- A divisor that stays in the result is listed as a condition, so `1/x` gives `1/x` if `x != 0`.
+- `0^0` is 1, so `x^0` becomes 1 with no condition.
+- Negative powers are allowed, and `x^-2` divides by `x`.
+- A second pass may list fewer conditions than the first. `x/x` gives `1` if `x != 0`, and `1` alone needs none.
 - A fact holds only where both its sides have values, so `1/x <= 0` also says that `x` isn't zero.
 - Passing the conditions back as facts, with the result, gives the same expression and no conditions. If no point meets them all, it may be refused.
 - The bars in a fact are resolved by all the facts, so `|x| > y` and `x > 0` also say that `x > y`. That's repeated at most `Limits.max_rereadings` times, which is ten unless the caller changes it.
