@@ -161,3 +161,24 @@ test "a variable can be squared even if no number may be" {
   tidy = simplify(parse("x*x"), [], limits)
   expect simplify(tidy.expression, [], limits) == tidy
 }
+
+test "a large power of a sum keeps its numbers" {
+  expect tidied("P*(1 + r/12)^360") == "P*(r/12 + 1)^360"
+  expect tidied("P{"*(1 + r/12)".repeat(360)}") == "P*(r/12 + 1)^360"
+  expect tidied("(1 + x/1000000)^1000000") == "(x/1000000 + 1)^1000000"
+  expect tidied("1/(1 + r/12)^360") == "1/(r/12 + 1)^360 if r + 12 != 0"
+}
+
+test "a number of up to six digits still comes out" {
+  expect tidied("(1 + r/12)^5") == "(r + 12)^5/248832"
+  expect tidied("(1 + r/12)^6") == "(r/12 + 1)^6"
+  expect tidied("(2*x + 2)^19") == "524288*(x + 1)^19"
+  expect tidied("(2*x + 2)^20") == "(2*x + 2)^20"
+}
+
+test "repeated squaring stays short" {
+  tidy = simplify(parse("{"(".repeat(21)}z{")^2 + 1/2".repeat(21)}"))
+  written = "{tidy.expression}"
+  expect written.size < 1_000 and tidy.conditions.is_empty()
+  expect simplify(parse(written)) == tidy
+}
