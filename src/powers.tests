@@ -1,0 +1,73 @@
+// The rule for the numbers in a power of a sum, tried on random powers that are written in random
+// ways. What's expected comes from the rule's words, and from sums that have no number to take out.
+
+import random { Rng }
+import ./expr { Expr }
+import ./fraction { Fraction }
+import ./limits { Limits }
+import ./parser { parse }
+import ./samples
+import ./simplifier { simplify }
+
+// No number comes out of these, though a factor or a divisor may.
+const bare_sums: List<Text> = [
+  "x + 1", "x + 12", "3*x - 2*y", "x^2 - y + 5", "x*y + x", "x + 1/y", "x + y/(z + 1)", "|x| - 2",
+  "(x + 1)^3 + y",
+]
+
+// The power (number*bare)^exponent, with the number multiplied into each term of the sum.
+data Power { bare: Expr, number: Fraction, sum: Expr, exponent: Int }
+
+fn drawn_power(edit rng: Rng) -> Power {
+  sizes = [1, 1, 1, 2, 3, 10, 12, 31, 32, 99, 100, 365, 999, 1_000, 999_999, 1_000_000]
+  bare = parse(bare_sums[rng.below(bare_sums.size)])
+  number = Fraction(sizes[rng.below(sizes.size)], sizes[rng.below(sizes.size)])
+  sum = simplify(Expr.number(number).times(bare), [], Limits {}).expression
+  size = if rng.chance(0.9) { 2 + rng.below(22) } else { 1_000_000 + rng.below(2) }
+  Power { bare, number, sum, exponent: if rng.chance(0.5) { size } else { -size } }
+}
+
+// Any number but 1 has too many digits by its 30th power.
+fn Power.keeps_numbers(self) -> Bool {
+  taken_out = @number.power(min(@exponent.abs(), 30))
+  "{taken_out.numerator}".size > 6 or "{taken_out.denominator}".size > 6
+}
+
+// Splits the power into factors, nests it, reorders the sum, and wraps parts in clutter.
+fn disguised(edit rng: Rng, sum: Expr, exponent: Int, depth: Int) -> Expr {
+  part = rng.below(13) - 6
+  match if depth == 0 { 0 } else { rng.below(5) } {
+    0 => samples.reordered(edit rng, sum).pow(exponent)
+    1 | 2 => {
+      first = disguised(edit rng, sum, part, depth - 1)
+      first.times(disguised(edit rng, sum, exponent - part, depth - 1))
+    }
+    3 if part != 0 and exponent % part == 0 => {
+      disguised(edit rng, sum, exponent / part, depth - 1).pow(part)
+    }
+    else => disguised(edit rng, sum, exponent, depth - 1).plus(parse("0*w"))
+  }
+}
+
+fn tidied(formula: Expr, limits: Limits = Limits {}) -> Text {
+  "{simplify(formula, [], limits).expression}"
+}
+
+test "a power of a sum keeps its numbers just where they'd have more than six digits" {
+  set_time_limit(120s)
+  for seed in 0..4_000 {
+    var rng = random.new(seed)
+    power = drawn_power(edit rng)
+    expected = if not power.keeps_numbers() {
+      tidied(Expr.number(power.number).pow(power.exponent).times(power.bare.pow(power.exponent)))
+    } else if power.exponent > 0 {
+      "({power.sum})^{power.exponent}"
+    } else {
+      "1/({power.sum})^{-power.exponent}"
+    }
+
+    // No limit on the powers of numbers may get it refused.
+    formula = disguised(edit rng, power.sum, power.exponent, rng.below(4))
+    expect "{formula}: {tidied(formula, Limits { max_power_bits: 0 })}" == "{formula}: {expected}"
+  }
+}
