@@ -182,3 +182,28 @@ test "repeated squaring stays short" {
   expect written.size < 1_000 and tidy.conditions.is_empty()
   expect simplify(parse(written)) == tidy
 }
+
+test "a large power of a sum in bars keeps its numbers" {
+  expect tidied("|1 + r/12|^361") == "|r/12 + 1|^361"
+  expect tidied("|(-1 - r/12)^3|^2") == "(r/12 + 1)^6"
+  expect tidied("|1 + r/12|^5") == "|r + 12|^5/248832"
+  expect tidied("(1 + r/12)^5*|1 + r/12|") == "(r/12 + 1)^5*|r/12 + 1|"
+  expect tidied("|1 + r/12|^361", ["r > 0"]) == "(r/12 + 1)^361"
+  expect tidied("|1 + r/(12*n)|^361", ["n != 0"]) == "|r/(12*n) + 1|^361"
+  expect tidied("|1 + r/(12*n)|^361", ["n > 0"]) == "|n + r/12|^361/n^361"
+  expect tidied("|(1 + r/12)*(x^2 - 1)/(x - 1)|^6", ["x > 1"]) == "(x + 1)^6*(r/12 + 1)^6"
+}
+
+test "large powers of one sum combine, cancel and gather" {
+  expect tidied("(1 + r/12)^360/(1 + r/12)^359") == "r/12 + 1 if r + 12 != 0"
+  expect tidied("(1 + r/12)^360 - (r/12 + 1)^360") == "0"
+  expect tidied("(1 - r/12)^360*(r/12 - 1) + (1 - r/12)^361") == "0"
+  expect tidied("{"(".repeat(360)}P{"*(1 + r/12) + 0)".repeat(360)}") == "P*(r/12 + 1)^360"
+}
+
+test "powers of numbers and of products are worked out" {
+  expect tidied("1.05^30") == "{Fraction(21, 20).power(30)}"
+  expect tidied("(x/2)^100") == "x^100/{Fraction(2).power(100)}"
+  expect tidied("((x + 1)/2)^100") == "(x + 1)^100/{Fraction(2).power(100)}"
+  expect tidied("(x/1000000)^1000000") fails Problem.power_too_large
+}

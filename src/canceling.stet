@@ -11,7 +11,8 @@ type Candidate { at: Size, factor: Factor, expansion: List<Term> }
     @factor.at(point) == sum_at(@expansion, point).power(@factor.exponent)
   }
 
-// Each round lowers the term's degree, and the last one finds nothing to cancel.
+// Settles the term too. Each round lowers the term's degree, and the last one finds nothing to
+// cancel.
 // allow(may-not-terminate): the pieces of a canceled pair have no divisors, so canceling in them
 // stops at once, and adding fractions only goes on into divisors that are nested more deeply.
 pub fn cancel(take term: Term, limits: Limits) -> Term fails Problem {
@@ -19,6 +20,7 @@ pub fn cancel(take term: Term, limits: Limits) -> Term fails Problem {
   claim if fails problem { problem.is_a_limit() }
 
   loop {
+    term = settled(term, limits)
     lower = cancel_round(term, limits) else return term
     term = lower
   }
@@ -75,7 +77,9 @@ fn divisor_candidates(term: Term, limits: Limits) -> List<Candidate> {
   found
 }
 
+// A kept sum stays whole, since its factors couldn't be written without its number.
 fn candidate(at: Size, factor: Factor, limits: Limits) -> Candidate? {
+  if factor.base is :kept(_, _) { return none }
   if factor.is_absolute or not polynomial.has_no_divisor(factor.base) { return none }
   Candidate { at, factor, expansion: try polynomial.expanded(Term.of(factor.base), limits) }
 }
@@ -107,10 +111,14 @@ fn cancel_pair(above: Candidate, below: Candidate, limits: Limits) -> Term? {
   numerator = multiply([common, polynomial_as_term(found.left, limits)])
   divisor = multiply([common, polynomial_as_term(found.right, limits)])
   if divisor.coefficient.is_zero() { return none }
-  multiply([
-    numerator.power(above.factor.exponent, limits),
-    divisor.power(below.factor.exponent, limits),
-  ])
+
+  // Multiplying a group out can show a number that it hid.
+  if stays_inside(numerator.coefficient, above.factor.exponent)
+      or stays_inside(divisor.coefficient, below.factor.exponent) {
+    return none
+  }
+
+  multiply([with_base(above.factor, numerator), with_base(below.factor, divisor)])
 }
 
 fn polynomial_as_term(terms: [Term], limits: Limits) -> Term {

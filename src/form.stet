@@ -9,14 +9,22 @@ import ./fraction { Fraction }
 import ./limits { Exponent, Limits, Problem, to_exponent }
 
 // A group is a sum in parentheses. It's shared, since expanding a product copies it many times.
-pub type Base = variable(Text) | group(Frozen<List<Term>>)
+// A group has nothing left to take out, while a kept sum still has its numbers (clearing.stet).
+pub type Base =
+  | variable(Text)
+  | group(Frozen<List<Term>>)
+  | kept(Frozen<List<Term>>, Frozen<Content>)
+
+// The positive number that would come out of a kept sum, and whether nothing else would. If so, the
+// sum is a multiple of a group, as r/12 + 1 is of r + 12.
+pub data Content { number: Fraction, is_multiple: Bool }
 
 pub fn Base.terms(self) -> List<Term> {
   claim every point: Point { sum_at(result, point) == @at(point) }
 
   match self {
     :variable(_) => [Term.of(self)]
-    :group(terms) => terms.value
+    :group(terms) | :kept(terms, _) => terms.value
   }
 }
 
@@ -35,6 +43,8 @@ pub fn Term.of(take base: Base) -> Term {
 }
 
 pub fn Term.is_one(self) -> Bool { @coefficient.is_one() and @factors.is_empty() }
+
+pub fn Term.has_kept_sum(self) -> Bool { @factors.any(factor => factor.base is :kept(_, _)) }
 
 pub fn Term.numerator(self) -> List<Factor> { @factors.filter(factor => factor.exponent > 0) }
 pub fn Term.divisors(self) -> List<Factor> { @factors.filter(factor => factor.exponent < 0) }
@@ -229,6 +239,6 @@ pub fn Term.length(self) -> Int {
 pub fn Base.length(self) -> Int {
   match self {
     :variable(_) => 1
-    :group(terms) => length(terms)
+    :group(terms) | :kept(terms, _) => length(terms)
   }
 }

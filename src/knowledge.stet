@@ -9,7 +9,10 @@ import ./expr { Point }
 import ./form { Base, Factor, Term, factors_at, gather, sum_at }
 import ./fraction { Fraction }
 import ./limits { Limits, Problem }
-import ./rewriting { as_term, cancel, shorten }
+import ./rewriting {
+  as_kept_term, as_term, cancel, kept_whole, rebuilt, settled, settled_sum, shorten, unsettled,
+  with_number_inside,
+}
 import ./signs { Signs, no_value_is_missed, nonzero, unknown }
 import ./value { Value }
 import ./variable_index { VariableIndex }
@@ -264,7 +267,7 @@ pub fn Knowledge.signs_of_base(self, base: Base) -> Signs {
 
   match base {
     :variable(_) => @recorded(base.terms())
-    :group(terms) => @signs_of_sum(terms)
+    :group(terms) | :kept(terms, _) => @signs_of_sum(terms)
   }
 }
 
@@ -301,6 +304,8 @@ fn Knowledge.recorded(self, sum: [Term]) -> Signs {
 }
 
 // Returns a sum's absolute value, with bars only around the factors whose signs aren't known.
+// Neither the sum nor the result has to be settled.
+// allow(may-not-terminate): it only goes into the sum's own kept sums.
 pub fn Knowledge.absolute(self, written: [Term], limits: Limits) -> List<Term> fails Problem {
   claim if succeeds {
     every point: Point {
@@ -312,15 +317,42 @@ pub fn Knowledge.absolute(self, written: [Term], limits: Limits) -> List<Term> f
 
   claim if fails problem { problem.is_a_limit() }
 
-  sum = shorten(written, limits)
+  gathered = settled_sum(written, limits)
+  sum = shorten(gathered, limits)
   whole = as_term(sum, limits)
+  inner = unsettled(written, sum, limits)
 
   // Each form can show a sign that the others hide, as a sum of squares does until it's expanded.
   signs =
-    @signs_of_sum(written).intersection(@signs_of_sum(sum)).intersection(@signs_of_term(whole))
+    @signs_of_sum(gathered).intersection(@signs_of_sum(sum)).intersection(@signs_of_term(whole))
   if signs.is_one_sided() {
-    return if signs.negative { form.negated(sum) } else { sum }
+    return if signs.negative { form.negated(inner) } else { inner }
   }
+
+  // Factors that have lost their bars may share one that the sum didn't show.
+  resolved = cancel(@with_bars(settled(whole, limits), limits), limits)
+
+  // These bars may be raised to a power, so the numbers stay inside them for now.
+  if sum.size > 1 and not whole.coefficient.abs().is_one() {
+    kept = kept_whole(sum, whole).abs()
+    return [
+      if cancel(kept, limits) == resolved { kept } else { with_number_inside(resolved, limits) },
+    ]
+  }
+
+  if inner == sum { return [resolved] }
+  barred = @with_bars(as_term(inner, limits), limits)
+  [if cancel(barred, limits) == resolved { barred } else { resolved }]
+}
+
+fn Knowledge.with_bars(self, whole: Term, limits: Limits) -> Term {
+  claim if succeeds {
+    every point: Point {
+      if @holds_at(point) { whole.at(point).abs().is_kept_by(result.at(point)) }
+    }
+  }
+
+  claim if fails problem { problem.is_a_limit() }
 
   spec unsplit = whole
   var known = Term { coefficient: whole.coefficient }, open = Term {}
@@ -334,9 +366,16 @@ pub fn Knowledge.absolute(self, written: [Term], limits: Limits) -> List<Term> f
 
   // The open factors may still have a known product, as x and y do if x*y > 0.
   proof bars_shared_out(unsplit, known, open)
+  barred = form.multiply([@absolute_term(known), @absolute_term(open)])
+  if not barred.has_kept_sum() { return barred }
+  rebuilt(barred, barred.factors.map(factor => @without_needless_bars(factor, limits)))
+}
 
-  // Factors that have lost their bars may share one that the sum didn't show.
-  [cancel(form.multiply([@absolute_term(known), @absolute_term(open)]), limits)]
+// A kept sum can show more of its sign when it's taken alone, as it would be by a second call.
+fn Knowledge.without_needless_bars(self, factor: Factor, limits: Limits) -> Term {
+  if not factor.is_absolute or factor.base is not :kept(_, _) { return Term { factors: [factor] } }
+  resolved = as_kept_term(@absolute(factor.base.terms(), limits), limits)
+  resolved.power(factor.exponent, limits)
 }
 
 fn Knowledge.absolute_term(self, term: Term) -> Term {

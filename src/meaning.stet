@@ -8,7 +8,7 @@ import ./value { Value, product, total }
 pub spec fn Base.at(self, point: Point) -> Value {
   match self {
     :variable(name) => variable_at(name, point)
-    :group(terms) => sum_at(terms, point)
+    :group(terms) | :kept(terms, _) => sum_at(terms, point)
   }
 }
 

@@ -3,15 +3,19 @@
 
 part of form
 
-// Variables go by name, and before groups.
+// Variables go by name, and before groups, which go before kept sums.
 pub fn compare_bases(a: Base, b: Base) -> Int {
   claim (result == 0) == (a == b)
 
   match (a, b) {
     (:variable(x), :variable(y)) => compare(x[..], y[..])
-    (:variable(_), :group(_)) => -1
-    (:group(_), :variable(_)) => 1
     (:group(x), :group(y)) => compare_sums(x, y)
+    (:kept(x, of_x), :kept(y, of_y)) => {
+      by_terms = compare_sums(x, y)
+      if by_terms != 0 { by_terms } else { compare_contents(of_x, of_y) }
+    }
+    (:variable(_), _) | (:group(_), :kept(_, _)) => -1
+    (_, :variable(_)) | (:kept(_, _), :group(_)) => 1
   }
 }
 
@@ -47,11 +51,20 @@ fn compare_sums(a: [Term], b: [Term]) -> Int {
     by_factors = compare_factors(left.factors, right.factors)
     if by_factors != 0 { return by_factors }
     if left.coefficient != right.coefficient {
-      return if left.coefficient.minus(right.coefficient).is_negative() { -1 } else { 1 }
+      return compare_unequal(left.coefficient, right.coefficient)
     }
   }
 
   0
+}
+
+fn compare_contents(a: Content, b: Content) -> Int {
+  if a.number != b.number { return compare_unequal(a.number, b.number) }
+  compare(a.is_multiple, b.is_multiple)
+}
+
+fn compare_unequal(a: Fraction, b: Fraction) -> Int {
+  if a.minus(b).is_negative() { -1 } else { 1 }
 }
 
 fn compare<T: Ordered>(a: T, b: T) -> Int {

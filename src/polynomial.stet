@@ -48,12 +48,14 @@ pub fn has_no_divisor(base: Base) -> Bool {
     every point: Point { base.at(point).is_defined() }
   }
 
-  :group(terms) = base else return true
-  is_polynomial(terms)
+  match base {
+    :variable(_) => true
+    :group(terms) | :kept(terms, _) => is_polynomial(terms)
+  }
 }
 
 pub fn is_expandable(factor: Factor) -> Bool {
-  factor.base is :group(_) and not factor.is_absolute and factor.exponent > 0
+  factor.base is not :variable(_) and not factor.is_absolute and factor.exponent > 0
 }
 
 // allow(may-not-terminate): it only goes into the term's own groups.

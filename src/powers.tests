@@ -36,7 +36,7 @@ fn Power.keeps_numbers(self) -> Bool {
 // Splits the power into factors, nests it, reorders the sum, and wraps parts in clutter.
 fn disguised(edit rng: Rng, sum: Expr, exponent: Int, depth: Int) -> Expr {
   part = rng.below(13) - 6
-  match if depth == 0 { 0 } else { rng.below(5) } {
+  match if depth == 0 { 0 } else { rng.below(6) } {
     0 => samples.reordered(edit rng, sum).pow(exponent)
     1 | 2 => {
       first = disguised(edit rng, sum, part, depth - 1)
@@ -45,6 +45,7 @@ fn disguised(edit rng: Rng, sum: Expr, exponent: Int, depth: Int) -> Expr {
     3 if part != 0 and exponent % part == 0 => {
       disguised(edit rng, sum, exponent / part, depth - 1).pow(part)
     }
+    4 if exponent % 2 == 0 => disguised(edit rng, sum, exponent / 2, depth - 1).abs().pow(2)
     else => disguised(edit rng, sum, exponent, depth - 1).plus(parse("0*w"))
   }
 }

@@ -33,7 +33,7 @@ pub fn render_base(base: Base) -> Expr {
 
   match base {
     :variable(name) => :variable(name)
-    :group(terms) => render(terms)
+    :group(terms) | :kept(terms, _) => render(terms)
   }
 }
 

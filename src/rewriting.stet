@@ -1,11 +1,12 @@
 // Rewrites that keep a value the same wherever it has one. They may drop a divisor, so the caller
 // has to have noted those.
 
-part canceling, shortening, proofs/rewriting
+part canceling, clearing, shortening, proofs/rewriting
 
 import ./expr { Point }
 import ./form {
-  Base, Factor, Term, factors_at, gather, keeps_value, length, multiply, product_at, sum_at,
+  Base, Content, Factor, Term, factors_at, gather, keeps_value, length, multiply, product_at,
+  sum_at,
 }
 import ./fraction { Fraction, common_measure }
 import ./limits { Exponent, Limits, Problem }
@@ -15,7 +16,8 @@ import ./value
 // canceled. For example, 2*x + 2/y becomes 2*(x*y + 1)/y.
 //
 // Every group is made here, and has nothing left to take out. So two sums that differ only by a
-// factor give the same group, and a group's own terms give that group again.
+// factor give the same group, and a group's own terms give that group again. The result isn't
+// settled.
 pub fn as_term(take sum: List<Term>, limits: Limits) -> Term fails Problem {
   claim if succeeds { keeps_value(sum, [result]) }
   claim if fails problem { problem.is_a_limit() }

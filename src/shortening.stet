@@ -137,5 +137,5 @@ fn as_shorter_fraction(terms: [Term], limits: Limits) -> List<Term>? {
 }
 
 fn dividing_groups(term: Term) -> List<Base> {
-  term.divisors().map(factor => factor.base).filter(base => base is :group(_))
+  term.divisors().map(factor => factor.base).filter(base => base is not :variable(_))
 }

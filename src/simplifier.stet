@@ -7,7 +7,7 @@ import ./fact { Fact, hold_at }
 import ./form { Base, Factor, Term, factors_at, gather, multiply, product_at, sum_at }
 import ./knowledge { Knowledge, Premise }
 import ./limits { Limits, Problem, max_nesting, to_exponent }
-import ./rewriting { as_term, cancel, shorten }
+import ./rewriting { as_kept_term, cancel, cleared, settled, settled_sum, shorten, unsettled }
 import ./value { Value, product, total }
 import ./variable_index { VariableIndex }
 
@@ -169,9 +169,19 @@ fn Simplifier.reduce(edit self, expression: Expr) -> List<Term> {
   claim if succeeds { @has_reduced(old self, expression, result) }
   claim if fails problem { @rightly_refuses(expression, problem) }
 
-  shorten(@gathered(expression), @limits)
+  shorten(settled_sum(@gathered(expression), @limits), @limits)
 }
 
+// Like reduce, but a lone term isn't settled yet, so the powers in (b^3 + 0)*b^3 still combine.
+fn Simplifier.reduce_operand(edit self, expression: Expr) -> List<Term> {
+  claim if succeeds { @has_reduced(old self, expression, result) }
+  claim if fails problem { @rightly_refuses(expression, problem) }
+
+  written = @gathered(expression)
+  unsettled(written, shorten(settled_sum(written, @limits), @limits), @limits)
+}
+
+// The terms aren't settled yet.
 fn Simplifier.gathered(edit self, expression: Expr) -> List<Term> {
   claim if succeeds { @has_reduced(old self, expression, result) }
   claim if fails problem { @rightly_refuses(expression, problem) }
@@ -265,7 +275,7 @@ fn Simplifier.multiply_operands(edit self, take operands: List<Operand>) -> List
     if operand.sum.size > 1 and operand.exponent == 1 and not operand.is_divisor {
       sums.push(operand.sum)
     } else {
-      base = as_term(operand.sum, @limits)
+      base = as_kept_term(operand.sum, @limits)
       if operand.is_divisor { @note_divisor(base) }
       factors.push(base.power(operand.exponent, @limits))
     }
@@ -283,10 +293,16 @@ fn times_sums(take scale: Term, sums: [List<Term>], limits: Limits) -> List<Term
 
   claim if fails problem { problem.is_a_limit() }
 
-  if sums is [only] and scale.factors.is_empty() { return form.scaled(only, scale.coefficient) }
-  terms = sums.map(sum => as_term(sum, limits))
+  if sums is [only] and settled(scale, limits) is Term { coefficient, factors: [] } {
+    return form.scaled(only, coefficient)
+  }
+
+  terms = sums.map(sum => as_kept_term(sum, limits))
   proof each_sum_kept(sums, terms)
-  [cancel(multiply([scale] + terms), limits)]
+  whole = multiply([scale] + terms)
+
+  // Canceling would settle the term, so it waits for the sum that the term goes into.
+  [if whole.has_kept_sum() { whole } else { cancel(whole, limits) }]
 }
 
 // Nested products and powers become one list. The x in 1/(1/x) ends up with the exponent 1, but is
@@ -357,14 +373,15 @@ fn Simplifier.collect_operands(
       @collect_operands(base, combined, is_divisor or power < 0, edit operands)
     }
     :number(_) | :variable(_) | :sum(_) | :absolute(_) => {
-      operand = Operand { sum: @reduce(expression), exponent, is_divisor }
+      operand = Operand { sum: @reduce_operand(expression), exponent, is_divisor }
       proof operand_added(operands, operand)
       operands.push(operand)
     }
   }
 }
 
-// A term is zero only if something above its line is.
+// A term is zero only if something above its line is. A kept sum is noted by its factors.
+// allow(may-not-terminate): the kept sums among those factors are nested more deeply.
 fn Simplifier.note_divisor(edit self, divisor: Term) {
   claim @assumed_nonzero.has_all(old @assumed_nonzero)
   claim if succeeds {
@@ -396,6 +413,11 @@ fn Simplifier.note_divisor(edit self, divisor: Term) {
       if @knowledge.holds_at(point) and @assumes_no_zero(point) {
         every done in above[..at] { done.base.at(point) != value.zero() }
       }
+    }
+
+    if factor.base is :kept(_, _) {
+      @note_divisor(cleared(factor.base, @limits))
+      continue
     }
 
     signs = @knowledge.signs_of_base(factor.base)
@@ -517,7 +539,7 @@ fn Simplifier.note_divisors_in(edit self, sum: [Term]) {
     }
 
     if factor.exponent < 0 { @note_divisor(Term.of(factor.base)) }
-    if factor.base is :group(terms) { @note_divisors_in(terms) }
+    if factor.base is :group(terms) | :kept(terms, _) { @note_divisors_in(terms) }
   }
 }
 

@@ -29,6 +29,7 @@ pub fn VariableIndex.related_to(self, base: Base) -> List<Size> {
 fn names_in(base: Base) -> List<Text> {
   match base {
     :variable(name) => [name]
-    :group(terms) => terms.flat_map(term => term.factors.flat_map(factor => names_in(factor.base)))
+    :group(terms) | :kept(terms, _) =>
+      terms.flat_map(term => term.factors.flat_map(factor => names_in(factor.base)))
   }
 }

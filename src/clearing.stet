@@ -1,0 +1,160 @@
+// Decides whether the number comes out of a power of a sum, as 1/144 does out of (r/12 + 1)^2.
+//
+// That depends on the exponent once repeated factors are combined. So every sum that has a number
+// to give up is kept whole at first, and its term is settled when nothing more will multiply it.
+// The terms inside parentheses, and those of a result, are always settled.
+
+part of rewriting
+
+// The most that may come out of a power, above or below its line.
+const largest_short_number = 999_999
+
+// Whether a power is too large for this number to be taken out of it.
+fn stays_inside(number: Fraction, exponent: i128) -> Bool {
+  count = max(exponent, -exponent)
+  if count < 2 { return false }
+  if not is_short(number) { return true }
+
+  // Even 2 is long by its 20th power.
+  not is_short(number.power(Size(min(count, 20))))
+}
+
+fn is_short(number: Fraction) -> Bool {
+  top = number.numerator.magnitude.to_u64() else return false
+  bottom = number.denominator.magnitude.to_u64() else return false
+  max(top, bottom) <= largest_short_number
+}
+
+// Like as_term, but a sum that would give up a number is kept whole, apart from its sign.
+pub fn as_kept_term(sum: [Term], limits: Limits) -> Term fails Problem {
+  claim if succeeds { keeps_value(sum, [result]) }
+  claim if fails problem { problem.is_a_limit() }
+
+  kept_whole(sum, as_term(sum, limits))
+}
+
+// The same, for a caller that has called as_term already.
+pub fn kept_whole(sum: [Term], take factored: Term) -> Term {
+  proved require keeps_value(sum, [factored])
+  claim keeps_value(sum, [result])
+
+  number = factored.coefficient.abs()
+  if sum.size < 2 or number.is_one() { return factored }
+  is_multiple = factored.factors is [Factor { base: :group(_), is_absolute: false, exponent: 1 }]
+    and gather([factored]) == sum
+  content = Frozen.of(Content { number, is_multiple })
+  if sum[0].coefficient.is_negative() {
+    Term.of(:kept(Frozen.of(form.negated(sum)), content)).negated()
+  } else {
+    Term.of(:kept(Frozen.of(copy sum), content))
+  }
+}
+
+// Takes out of a kept sum all that as_term would have.
+pub fn cleared(base: Base, limits: Limits) -> Term fails Problem {
+  claim if succeeds { stands_for(result, base) }
+  claim if fails problem { problem.is_a_limit() }
+
+  :kept(terms, content) = base else return Term.of(base)
+  if not content.is_multiple { return as_term(terms.value, limits) }
+  inverse = Fraction(1).over(content.number) else panic("a sum has no zero terms")
+  Term.of(:group(Frozen.of(form.scaled(terms, inverse)))).scaled(content.number)
+}
+
+// Wherever the base has a value, the term has the same one.
+pub spec fn stands_for(term: Term, base: Base) -> Bool {
+  every point: Point { base.at(point).is_kept_by(term.at(point)) }
+}
+
+// Clears each kept sum whose power is small enough.
+pub fn settled(take term: Term, limits: Limits) -> Term fails Problem {
+  claim if succeeds { keeps_value([term], [result]) }
+  claim if fails problem { problem.is_a_limit() }
+
+  loop {
+    small = small_powers(term)
+    if small.is_empty() { return term }
+    parts = term.factors.map(factor => if small.has(factor.base) {
+      with_base(factor, cleared(factor.base, limits))
+    } else {
+      Term { factors: [factor] }
+    })
+
+    term = rebuilt(term, parts)
+  }
+}
+
+// Puts a term in the place of each factor.
+pub fn rebuilt(term: Term, parts: [Term]) -> Term fails Problem {
+  multiply(parts + [Term { coefficient: term.coefficient }])
+}
+
+// Returns the kept sums whose numbers should come out. b^5*|b| counts as one power of b.
+fn small_powers(term: Term) -> Set<Base> {
+  var small = Set<Base>()
+  if not term.has_kept_sum() { return small }
+  for powers in term.factors.chunks_by(factor => factor.base) {
+    exponent = powers.sum(power => i128(power.exponent))
+    if powers[0].base is :kept(_, content) and not stays_inside(content.number, exponent) {
+      small.add(powers[0].base)
+    }
+  }
+
+  small
+}
+
+// Returns the same power of another base. The caller has seen that its number stays short, so the
+// user's limit on the powers of numbers doesn't apply.
+fn with_base(factor: Factor, base: Term) -> Term fails Problem {
+  (if factor.is_absolute { base.abs() } else { base }).power(factor.exponent, Limits {})
+}
+
+// Settles a sum's terms, cancels in those that waited for that, and gathers them again.
+pub fn settled_sum(take sum: List<Term>, limits: Limits) -> List<Term> fails Problem {
+  claim if succeeds { keeps_value(sum, result) }
+  claim if fails problem { problem.is_a_limit() }
+
+  if not sum.any(term => term.has_kept_sum()) { return sum }
+  terms = sum.map(term => if term.has_kept_sum() { cancel(term, limits) } else { term })
+  proof each_term_kept(sum, terms)
+  gather(terms)
+}
+
+// Returns the sum, or if it was written as one term, that term as it was before it was settled.
+pub fn unsettled(written: [Term], take sum: List<Term>, limits: Limits) -> List<Term>
+    fails Problem {
+  proved require keeps_value(written, sum)
+  claim if succeeds { keeps_value(written, result) }
+  claim if fails problem { problem.is_a_limit() }
+
+  [only] = written else return sum
+  if not only.has_kept_sum() { return sum }
+  var term = only
+  while cancel_round(term, limits) is some(lower) { term = lower }
+
+  // A kept sum may have canceled once it was cleared, and then there's no going back.
+  if sum == [settled(term, limits)] { [term] } else { sum }
+}
+
+// Moves a term's number into its last group, if it has one, as x*|y + 1|/2 becomes x*|y/2 + 1/2|.
+pub fn with_number_inside(take term: Term, limits: Limits) -> Term fails Problem {
+  claim if succeeds { keeps_value([term], [result]) }
+  claim if fails problem { problem.is_a_limit() }
+
+  last = term.factors.last_where(factor => factor.base is :group(_) and factor.exponent == 1)
+    else return term
+  parts = term.factors.map(factor => if factor == last {
+    as_multiple(factor, term.coefficient.abs(), limits)
+  } else {
+    Term { factors: [factor] }
+  })
+
+  rebuilt(term, parts)
+}
+
+// Writes a power of a group as a power of this multiple of it, as 144*(r/12 + 1)^2.
+fn as_multiple(factor: Factor, number: Fraction, limits: Limits) -> Term fails Problem {
+  inverse = Fraction(1).over(number) else panic("a sum has no zero terms")
+  multiple = as_kept_term(shorten(form.scaled(factor.base.terms(), number), limits), limits)
+  with_base(factor, multiple.scaled(inverse))
+}
