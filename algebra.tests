@@ -207,3 +207,12 @@ test "powers of numbers and of products are worked out" {
   expect tidied("((x + 1)/2)^100") == "(x + 1)^100/{Fraction(2).power(100)}"
   expect tidied("(x/1000000)^1000000") fails Problem.power_too_large
 }
+
+test "a fact about one power of a sum settles the sign of another" {
+  expect tidied("|x*(1 + r/12)^361|", ["x*(1 + r/12) > 0"]) == "x*(r/12 + 1)^361"
+  expect tidied("|x*(r + 12)|", ["x*(1 + r/12)^361 < 0"]) == "-x*(r + 12)"
+  expect tidied("|1 + r/12|", ["(1 + r/12)^361 > 1"]) == "r/12 + 1"
+  expect tidied("1/(x*y/2 + x/2)^100", ["(x*y/2 + x/2)^50 > 0"]) == "1/(x*y/2 + x/2)^100"
+  expect tidied("1/(1 + r/12)^360", ["r > 0"]) == "1/(r/12 + 1)^360"
+  expect tidied("1/(1 + r/12)^360", ["r == -12"]) fails Problem.division_by_zero
+}

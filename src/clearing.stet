@@ -105,7 +105,7 @@ fn small_powers(term: Term) -> Set<Base> {
 
 // Returns the same power of another base. The caller has seen that its number stays short, so the
 // user's limit on the powers of numbers doesn't apply.
-fn with_base(factor: Factor, base: Term) -> Term fails Problem {
+pub fn with_base(factor: Factor, base: Term) -> Term fails Problem {
   (if factor.is_absolute { base.abs() } else { base }).power(factor.exponent, Limits {})
 }
 

@@ -10,15 +10,15 @@ import ./form { Base, Factor, Term, factors_at, gather, sum_at }
 import ./fraction { Fraction }
 import ./limits { Limits, Problem }
 import ./rewriting {
-  as_kept_term, as_term, cancel, kept_whole, rebuilt, settled, settled_sum, shorten, unsettled,
-  with_number_inside,
+  as_kept_term, as_term, cancel, cleared, kept_whole, rebuilt, settled, settled_sum, shorten,
+  unsettled, with_base, with_number_inside,
 }
 import ./signs { Signs, no_value_is_missed, nonzero, unknown }
 import ./value { Value }
 import ./variable_index { VariableIndex }
 
 // Facts are filed by shape, so that x > 1 answers questions about x, x + 3 and 2 - 2*x.
-pub type Knowledge { by_shape: Map<List<Term>, List<Bound>> }
+pub type Knowledge { by_shape: Map<List<Term>, List<Bound>>, limits: Limits }
 
 // The signs of a shape plus this offset.
 type Bound { offset: Fraction, signs: Signs }
@@ -93,7 +93,7 @@ pub fn Knowledge.new(premises: [Premise], limits: Limits) -> Knowledge fails Pro
     fails :contradictory_facts and every point: Point { not all_hold(premises, point) }
   }
 
-  var known = Knowledge { by_shape: Map() }
+  var known = Knowledge { by_shape: Map(), limits }
   for premise in premises { known.learn(premise.sum, premise.signs, limits) }
 
   known.follow_chains(premises, limits)
@@ -196,7 +196,7 @@ fn Knowledge.learn_factors(edit self, sum: [Term], signs: Signs, limits: Limits)
   claim @adds_only(old self, sum, signs)
 
   // Factoring only fails on a limit, and the fact is still of use without its factors.
-  term = as_term(sum, limits) catch _ { return }
+  term = sign_of(as_term(sum, limits), limits) catch _ { return }
   for factor in term.factors {
     invariant @adds_only(old self, sum, signs)
 
@@ -239,6 +239,31 @@ pub fn Knowledge.signs_of_sum(self, sum: [Term]) -> Signs {
 }
 
 pub fn Knowledge.signs_of_term(self, term: Term) -> Signs {
+  claim every point: Point { @vouches_for(result, term.at(point), point) }
+
+  if not term.has_kept_sum() { return @signs_of_factors(term) }
+
+  // As with a fact, a limit only means that the kept sums are taken as they are.
+  @signs_of_factors(sign_of(term, @limits) catch _ { term })
+}
+
+// Returns a term with the same sign and no kept sum, so that a fact about one power of a sum
+// settles the sign of any other.
+fn sign_of(take term: Term, limits: Limits) -> Term {
+  while term.has_kept_sum() {
+    parts = term.factors.map(factor => {
+      base = cleared(factor.base, limits)
+      sign = Fraction(base.coefficient.numerator.sign())
+      with_base(factor, Term { ..base, coefficient: sign })
+    })
+
+    term = rebuilt(term, parts)
+  }
+
+  term
+}
+
+fn Knowledge.signs_of_factors(self, term: Term) -> Signs {
   claim every point: Point { @vouches_for(result, term.at(point), point) }
 
   var signed = Signs { positive: true }, rest = Signs.of(term.coefficient)
