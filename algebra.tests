@@ -216,3 +216,15 @@ test "a fact about one power of a sum settles the sign of another" {
   expect tidied("1/(1 + r/12)^360", ["r > 0"]) == "1/(r/12 + 1)^360"
   expect tidied("1/(1 + r/12)^360", ["r == -12"]) fails Problem.division_by_zero
 }
+
+test "a large power takes in a small power of a multiple of its sum" {
+  expect tidied("(1 + r/12)^360*(r + 12)") == "12*(r/12 + 1)^361"
+  expect tidied("(x*(1 + r/12) + y*(1 + r/12))*(1 + r/12)^360") == "(x + y)*(r/12 + 1)^361"
+  expect tidied("1/(1 + r/12)^9 + (r/12)/(1 + r/12)^9", ["r > 0"]) == "1/(r/12 + 1)^8"
+  expect tidied("(1 + r/12)^9*(a/(1 + r/12)^9 + b/(1 + r/12)^2)", ["r > 0"]) == "a + b*(r/12 + 1)^7"
+}
+
+test "other multiples of one sum are judged apart" {
+  expect tidied("(1 + r/12)^360/(r + 12)^360", ["r > 0"]) == "(r/12 + 1)^360/(r + 12)^360"
+  expect tidied("(2*x + 2)^19*(x + 1)") == "524288*(x + 1)^20"
+}

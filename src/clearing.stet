@@ -57,8 +57,7 @@ pub fn cleared(base: Base, limits: Limits) -> Term fails Problem {
 
   :kept(terms, content) = base else return Term.of(base)
   if not content.is_multiple { return as_term(terms.value, limits) }
-  inverse = Fraction(1).over(content.number) else panic("a sum has no zero terms")
-  Term.of(:group(Frozen.of(form.scaled(terms, inverse)))).scaled(content.number)
+  Term.of(:group(Frozen.of(form.scaled(terms, reciprocal(content.number))))).scaled(content.number)
 }
 
 // Wherever the base has a value, the term has the same one.
@@ -66,41 +65,99 @@ pub spec fn stands_for(term: Term, base: Base) -> Bool {
   every point: Point { base.at(point).is_kept_by(term.at(point)) }
 }
 
-// Clears each kept sum whose power is small enough.
+// A term to put in the place of each of some bases.
+type Substitutes = Map<Base, Term>
+
+spec fn are_equivalent(substitutes: Substitutes) -> Bool {
+  every base, term in substitutes { stands_for(term, base) }
+}
+
+// Clears each kept sum whose power is small enough. Those that stay take in the small powers of
+// their groups, so (r/12 + 1)^9*(r + 12) becomes 12*(r/12 + 1)^10.
 pub fn settled(take term: Term, limits: Limits) -> Term fails Problem {
   claim if succeeds { keeps_value([term], [result]) }
   claim if fails problem { problem.is_a_limit() }
 
-  loop {
-    small = small_powers(term)
-    if small.is_empty() { return term }
-    parts = term.factors.map(factor => if small.has(factor.base) {
-      with_base(factor, cleared(factor.base, limits))
-    } else {
-      Term { factors: [factor] }
-    })
+  while term.has_kept_sum() {
+    var substitutes = small_powers_cleared(term, limits)
+    if substitutes.is_empty() {
+      substitutes = for_small_powers(term, multiples_in(term.factors))
+    }
 
-    term = rebuilt(term, parts)
+    if substitutes.is_empty() { break }
+    term = substituted(term, substitutes)
   }
+
+  term
+}
+
+// b^5*|b| counts as one power of b.
+fn exponents_in(term: Term) -> List<(Base, i128)> {
+  runs = term.factors.chunks_by(factor => factor.base)
+  runs.map(powers => (powers[0].base, powers.sum(power => i128(power.exponent))))
+}
+
+fn small_powers_cleared(term: Term, limits: Limits) -> Substitutes {
+  claim if succeeds { are_equivalent(result) }
+  claim if fails problem { problem.is_a_limit() }
+
+  var substitutes = Substitutes()
+  for (base, exponent) in exponents_in(term) {
+    if base is :kept(_, content) and not stays_inside(content.number, exponent) {
+      substitutes[base] = cleared(base, limits)
+    }
+  }
+
+  substitutes
+}
+
+// Says how to write a group by a kept sum among these factors, as r + 12 is 12*(r/12 + 1).
+fn multiples_in(factors: [Factor]) -> Substitutes {
+  claim are_equivalent(result)
+
+  var substitutes = Substitutes()
+  for factor in factors {
+    :kept(terms, content) = factor.base else continue
+    if not content.is_multiple { continue }
+    inverse = reciprocal(content.number)
+    group = Base.group(Frozen.of(form.scaled(terms, inverse)))
+    if not substitutes.has(group) { substitutes[group] = Term.of(factor.base).scaled(inverse) }
+  }
+
+  substitutes
+}
+
+// Returns the substitutes that the term can use without getting a long number.
+fn for_small_powers(term: Term, substitutes: Substitutes) -> Substitutes {
+  proved require are_equivalent(substitutes)
+  claim are_equivalent(result)
+
+  var usable = Substitutes()
+  for (base, exponent) in exponents_in(term) {
+    substitute = substitutes.get(base) else continue
+    if not stays_inside(substitute.coefficient, exponent) { usable[base] = substitute }
+  }
+
+  usable
+}
+
+fn substituted(term: Term, substitutes: Substitutes) -> Term fails Problem {
+  proved require are_equivalent(substitutes)
+  claim if succeeds { keeps_value([term], [result]) }
+  claim if fails problem { problem.is_a_limit() }
+
+  parts = term.factors.map(factor => if substitutes.get(factor.base) is some(base) {
+    with_base(factor, base)
+  } else {
+    Term { factors: [factor] }
+  })
+
+  rebuilt(term, parts)
 }
 
 // Puts a term in the place of each factor.
 pub fn rebuilt(term: Term, parts: [Term]) -> Term fails Problem {
   multiply(parts + [Term { coefficient: term.coefficient }])
-}
-
-// Returns the kept sums whose numbers should come out. b^5*|b| counts as one power of b.
-fn small_powers(term: Term) -> Set<Base> {
-  var small = Set<Base>()
-  if not term.has_kept_sum() { return small }
-  for powers in term.factors.chunks_by(factor => factor.base) {
-    exponent = powers.sum(power => i128(power.exponent))
-    if powers[0].base is :kept(_, content) and not stays_inside(content.number, exponent) {
-      small.add(powers[0].base)
-    }
-  }
-
-  small
 }
 
 // Returns the same power of another base. The caller has seen that its number stays short, so the
@@ -143,18 +200,13 @@ pub fn with_number_inside(take term: Term, limits: Limits) -> Term fails Problem
 
   last = term.factors.last_where(factor => factor.base is :group(_) and factor.exponent == 1)
     else return term
-  parts = term.factors.map(factor => if factor == last {
-    as_multiple(factor, term.coefficient.abs(), limits)
-  } else {
-    Term { factors: [factor] }
-  })
-
-  rebuilt(term, parts)
+  number = term.coefficient.abs()
+  multiple = as_kept_term(shorten(form.scaled(last.base.terms(), number), limits), limits)
+  substituted(term, Map.of_pairs([(last.base, multiple.scaled(reciprocal(number)))]))
 }
 
-// Writes a power of a group as a power of this multiple of it, as 144*(r/12 + 1)^2.
-fn as_multiple(factor: Factor, number: Fraction, limits: Limits) -> Term fails Problem {
-  inverse = Fraction(1).over(number) else panic("a sum has no zero terms")
-  multiple = as_kept_term(shorten(form.scaled(factor.base.terms(), number), limits), limits)
-  with_base(factor, multiple.scaled(inverse))
+fn reciprocal(number: Fraction) -> Fraction {
+  claim result.value().times(number.value()) == value.one()
+
+  Fraction(1).over(number) else panic("a sum has no zero terms")
 }

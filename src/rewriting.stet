@@ -127,7 +127,11 @@ fn common_denominator(sum: [Term], limits: Limits) -> Term? {
   claim if succeeds and result is some(found) { is_safe_divisor(found, sum) }
   claim if fails problem { problem.is_a_limit() }
 
-  divisors = by_unknown(sum.flat_map(term => term.divisors())).map(lowest_power)
+  lowest = by_unknown(sum.flat_map(term => term.divisors())).map(lowest_power)
+
+  // (r/12 + 1)^9 will take in (r + 12)^2, so it will do for both.
+  covered = for_small_powers(Term { factors: lowest }, multiples_in(lowest))
+  divisors = lowest.filter(factor => not covered.has(factor.base))
   prove every factor in divisors {
     factor.exponent < 0 and any term in sum { term.factors.has(factor) }
   }
