@@ -228,3 +228,28 @@ test "other multiples of one sum are judged apart" {
   expect tidied("(1 + r/12)^360/(r + 12)^360", ["r > 0"]) == "(r/12 + 1)^360/(r + 12)^360"
   expect tidied("(2*x + 2)^19*(x + 1)") == "524288*(x + 1)^20"
 }
+
+fn has_long_number(text: Str) -> Bool {
+  var digits = 0
+  for byte in text.bytes {
+    digits = if byte.is_digit() { digits + 1 } else { 0 }
+    if digits > 6 { return true }
+  }
+
+  false
+}
+
+test "a loan's payment has no long number, however many months it runs" {
+  months = each(6, 7, 12, 24, 60, 360)
+  payment = each(
+    "P*(r/12)*(1 + r/12)^{months}/((1 + r/12)^{months} - 1)",
+    "P*(r/12)/(1 - (1 + r/12)^-{months})",
+  )
+  expect not has_long_number(tidied(payment))
+}
+
+test "a large power is only multiplied out if that leaves no long number" {
+  expect tidied("((1 + r/12)^6 - 1)/r") == "((r/12 + 1)^6 - 1)/r if r != 0"
+  expect tidied("(1 + r/12)^7 - (1 + r/12)^6 - r/12*(1 + r/12)^6") == "0"
+  expect not has_long_number(tidied(List.filled_by(24, n => "(1 + r/12)^{n}").join(" + ")))
+}

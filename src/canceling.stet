@@ -118,7 +118,9 @@ fn cancel_pair(above: Candidate, below: Candidate, limits: Limits) -> Term? {
     return none
   }
 
-  multiply([with_base(above.factor, numerator), with_base(below.factor, divisor)])
+  piece = multiply([with_base(above.factor, numerator), with_base(below.factor, divisor)])
+  pair = Term { factors: [above.factor, below.factor] }
+  if spills_numbers([pair], [copy piece]) { none } else { piece }
 }
 
 fn polynomial_as_term(terms: [Term], limits: Limits) -> Term {

@@ -6,6 +6,8 @@
 
 part of rewriting
 
+import big { Nat }
+
 // The most that may come out of a power, above or below its line.
 const largest_short_number = 999_999
 
@@ -209,4 +211,37 @@ fn reciprocal(number: Fraction) -> Fraction {
   claim result.value().times(number.value()) == value.one()
 
   Fraction(1).over(number) else panic("a sum has no zero terms")
+}
+
+// Whether a rewrite made a long number from a kept sum, as multiplying out (r/12 + 1)^9 would.
+fn spills_numbers(before: [Term], after: [Term]) -> Bool {
+  before.any(hides_kept_sum) and longest_number(after).compare(longest_number(before)) > 0
+}
+
+fn hides_kept_sum(term: Term) -> Bool {
+  term.factors.any(factor => match factor.base {
+    :variable(_) => false
+    :group(terms) => terms.any(hides_kept_sum)
+    :kept(_, _) => true
+  })
+}
+
+// The largest numerator or denominator anywhere in the sum. Short ones all count as the same.
+fn longest_number(sum: [Term]) -> Nat {
+  var longest = Nat.from_u64(largest_short_number)
+  for term in sum {
+    longest = larger(longest, term.coefficient.numerator.magnitude)
+    longest = larger(longest, term.coefficient.denominator.magnitude)
+    for factor in term.factors {
+      if factor.base is :group(terms) | :kept(terms, _) {
+        longest = larger(longest, longest_number(terms))
+      }
+    }
+  }
+
+  longest
+}
+
+fn larger(take a: Nat, b: Nat) -> Nat {
+  if a.compare(b) < 0 { b } else { a }
 }

@@ -33,6 +33,14 @@ fn if_shorter(take rewritten: List<Term>, original: [Term], limits: Limits) -> L
   if length(sum) < length(original) { sum } else { none }
 }
 
+fn if_tidier(take rewritten: List<Term>, original: [Term], limits: Limits) -> List<Term>? {
+  claim if succeeds and result is some(shorter) { keeps_value(rewritten, shorter) }
+  claim if fails problem { problem.is_a_limit() }
+
+  shorter = try if_shorter(rewritten, original, limits)
+  if spills_numbers(original, shorter) { none } else { shorter }
+}
+
 // Terms whose expansions overlap are tried together. So x*(y + 1) - x*y becomes x, while a
 // (a + b)^5 beside it stays as it is.
 fn multiplied_out(sum: [Term], limits: Limits) -> List<Term>? {
@@ -58,7 +66,7 @@ fn multiplied_out(sum: [Term], limits: Limits) -> List<Term>? {
     expanded = members.flat_map(at => expansions[at])
     proof picks_expanded(sum, expansions, members)
     prove keeps_value(original, expanded)
-    rewritten.append(if_shorter(expanded, original, limits) else original)
+    rewritten.append(if_tidier(expanded, original, limits) else original)
   }
 
   if_shorter(rewritten, sum, limits)
@@ -133,7 +141,7 @@ fn as_shorter_fraction(terms: [Term], limits: Limits) -> List<Term>? {
 
   // Without a common denominator, as_term would shorten these same terms, and never end.
   if common_denominator(terms, limits) is none { return none }
-  if_shorter([cancel(as_term(terms, limits), limits)], terms, limits)
+  if_tidier([cancel(as_term(terms, limits), limits)], terms, limits)
 }
 
 fn dividing_groups(term: Term) -> List<Base> {

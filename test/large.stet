@@ -71,8 +71,21 @@ fn check_deep_results() {
   check_too_deep("a deep condition", "0/({deepening(600)})")
 }
 
+// Ten years of daily cash flows, with the amount that `amount` gives for each day.
+fn check_cash_flows(name: Str, amount: fn(Int) -> Text) {
+  text = repeated(3_650, " + ", n => "{amount(n)}/(1 + r/365)^{n}")
+  if tidied(name, text).size >= 2 * text.size { fail Failed { what: "{name} doubled in length" } }
+  conditions = algebra.simplify(algebra.parse(text)).conditions
+  if conditions != [algebra.parse_fact("r + 365 != 0")] {
+    fail Failed { what: "{name} has the conditions {conditions}" }
+  }
+}
+
 fn main() {
   check_deep_results()
+  check_cash_flows("cash flows", n => "c{n}")
+  check_cash_flows("equal cash flows", _ => "c")
+  check_reread("repeated squaring", nested(600, _ => "(", ")^2 + 1/2", "z"))
   check("like terms", repeated(100_000, " + ", n => "{n}*x*y"), "5000050000*x*y")
   check(
     "telescoping product",
