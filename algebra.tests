@@ -253,3 +253,15 @@ test "a large power is only multiplied out if that leaves no long number" {
   expect tidied("(1 + r/12)^7 - (1 + r/12)^6 - r/12*(1 + r/12)^6") == "0"
   expect not has_long_number(tidied(List.filled_by(24, n => "(1 + r/12)^{n}").join(" + ")))
 }
+
+test "small powers that come out of a sum combine with the others" {
+  expect tidied("(x*(1 + r/12)^3 + y*(1 + r/12)^3)*(1 + r/12)^3") == "(x + y)*(r/12 + 1)^6"
+  expect tidied("((1 + r/12)^360 + (1 + r/12)^2)/(1 + r/12)^2")
+    == "(r/12 + 1)^358 + 1 if r + 12 != 0"
+  expect tidied("(1 - 1/(1 + r/12))^360") == "r^360/(r + 12)^360 if r + 12 != 0"
+}
+
+test "payments that are discounted one month at a time get no long number" {
+  months = List.filled_by(16, n => " + c{n})/(1 + r/12)")
+  expect not has_long_number(tidied("{"(".repeat(16)}0{months.join("")}"))
+}

@@ -213,6 +213,51 @@ fn reciprocal(number: Fraction) -> Fraction {
   Fraction(1).over(number) else panic("a sum has no zero terms")
 }
 
+// Returns the powers of kept sums that settling a sum of several terms would clear.
+pub fn small_powers_in(sum: [Term]) -> List<Factor> {
+  if sum.size < 2 { return [] }
+  sum.flat_map(
+    term => term.factors.filter(
+      factor => factor.base is :kept(_, content)
+        and not stays_inside(content.number, factor.exponent)
+    )
+  )
+}
+
+// Like as_term, but these powers get their numbers back before they come out of the sum. Returns
+// none if none of them comes out, or if the term's own number is too long for the exponent.
+pub fn as_term_keeping(sum: [Term], powers: [Factor], exponent: Int, limits: Limits) -> Term?
+    fails Problem {
+  claim if succeeds and result is some(term) { keeps_value(sum, [term]) }
+
+  if powers.is_empty() or sum.size < 2 { return none }
+  multiples = multiples_in(powers)
+  restored = sum.map(term => substituted(term, for_small_powers(term, multiples)))
+  proof each_term_kept(sum, restored)
+  shared = Term { factors: shared_numerator(restored) }
+  if not shared.has_kept_sum() and not common_scale(restored, limits).has_kept_sum() { return none }
+  term = as_term(restored, limits)
+  if stays_inside(term.coefficient, exponent) { none } else { term }
+}
+
+// Compares two ways to write a product. They only differ by choice if one has a large power, and
+// then the shorter numbers win. Failing that, a whole sum that's kept stays, or the shorter one
+// wins, or the one that keeps more numbers inside.
+pub fn is_tidier(a: Term, b: Term) -> Bool {
+  if not hides_kept_sum(a) and not hides_kept_sum(b) { return false }
+  by_numbers = longest_number([a]).compare(longest_number([b]))
+  if by_numbers != 0 { return by_numbers < 0 }
+  if b.factors.any(factor => factor.base is :kept(_, content) and not content.is_multiple) {
+    return false
+  }
+
+  if a.length() != b.length() {
+    a.length() < b.length()
+  } else {
+    a.has_kept_sum() and not b.has_kept_sum()
+  }
+}
+
 // Whether a rewrite made a long number from a kept sum, as multiplying out (r/12 + 1)^9 would.
 fn spills_numbers(before: [Term], after: [Term]) -> Bool {
   before.any(hides_kept_sum) and longest_number(after).compare(longest_number(before)) > 0

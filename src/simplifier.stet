@@ -1,13 +1,15 @@
 // Walks an expression from the inside out, and notes each divisor before anything can cancel it.
 
-part proofs/simplifier
+part matching, proofs/simplifier
 
 import ./expr { Expr, Point, values_of }
 import ./fact { Fact, hold_at }
 import ./form { Base, Factor, Term, factors_at, gather, multiply, product_at, sum_at }
 import ./knowledge { Knowledge, Premise }
 import ./limits { Limits, Problem, max_nesting, to_exponent }
-import ./rewriting { as_kept_term, cancel, cleared, settled, settled_sum, shorten, unsettled }
+import ./rewriting {
+  as_kept_term, cancel, cleared, settled, settled_sum, shorten, small_powers_in, unsettled,
+}
 import ./value { Value, product, total }
 import ./variable_index { VariableIndex }
 
@@ -160,8 +162,8 @@ spec fn Simplifier.rightly_refuses(self, expression: Expr, problem: Problem) -> 
     })
 }
 
-// One of the things that a product multiplies.
-type Operand { sum: List<Term>, exponent: Int, is_divisor: Bool }
+// One of the things that a product multiplies, with the powers that were cleared to settle it.
+type Operand { sum: List<Term>, exponent: Int, is_divisor: Bool, cleared_powers: List<Factor> = [] }
   claim @exponent > 0 or (@exponent < 0 and @is_divisor)
 
 // allow(may-not-terminate): it only goes into the expression's parts, whose depth was checked.
@@ -170,15 +172,6 @@ fn Simplifier.reduce(edit self, expression: Expr) -> List<Term> {
   claim if fails problem { @rightly_refuses(expression, problem) }
 
   shorten(settled_sum(@gathered(expression), @limits), @limits)
-}
-
-// Like reduce, but a lone term isn't settled yet, so the powers in (b^3 + 0)*b^3 still combine.
-fn Simplifier.reduce_operand(edit self, expression: Expr) -> List<Term> {
-  claim if succeeds { @has_reduced(old self, expression, result) }
-  claim if fails problem { @rightly_refuses(expression, problem) }
-
-  written = @gathered(expression)
-  unsettled(written, shorten(settled_sum(written, @limits), @limits), @limits)
 }
 
 // The terms aren't settled yet.
@@ -244,7 +237,7 @@ fn Simplifier.reduce_product(edit self, expression: Expr) -> List<Term> {
 
   var operands = List<Operand>()
   @collect_operands(expression, 1, false, edit operands)
-  @multiply_operands(operands)
+  @multiply_operands(with_powers_matched(operands, @limits))
 }
 
 fn Simplifier.multiply_operands(edit self, take operands: List<Operand>) -> List<Term> {
@@ -373,7 +366,10 @@ fn Simplifier.collect_operands(
       @collect_operands(base, combined, is_divisor or power < 0, edit operands)
     }
     :number(_) | :variable(_) | :sum(_) | :absolute(_) => {
-      operand = Operand { sum: @reduce_operand(expression), exponent, is_divisor }
+      // A lone term isn't settled yet, so the powers in (b^3 + 0)*b^3 still combine.
+      written = @gathered(expression)
+      sum = unsettled(written, shorten(settled_sum(written, @limits), @limits), @limits)
+      operand = Operand { sum, exponent, is_divisor, cleared_powers: small_powers_in(written) }
       proof operand_added(operands, operand)
       operands.push(operand)
     }

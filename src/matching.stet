@@ -1,0 +1,32 @@
+// A sum is settled before it's multiplied, so the small powers in it have been cleared by then. One
+// of those may come out of the sum and become part of a large power, as when (a/b^3 + c)/b^3
+// divides by b^6. So such a product is also tried with those powers as they were written.
+
+part of simplifier
+
+// Returns the operands unchanged, unless that other way gives a tidier product.
+fn with_powers_matched(take operands: List<Operand>, limits: Limits) -> List<Operand> {
+  if operands.all(operand => operand.cleared_powers.is_empty()) { return operands }
+
+  // This is only an attempt, so reaching a limit just ends it.
+  better = tidier_operands(operands, limits) catch _ { none }
+  better else operands
+}
+
+fn tidier_operands(operands: [Operand], limits: Limits) -> List<Operand>? {
+  matched = operands.map(operand => operand.as_written(limits))
+  if matched == operands { return none }
+  if rewriting.is_tidier(trial(matched, limits), trial(operands, limits)) { matched } else { none }
+}
+
+fn Operand.as_written(self, limits: Limits) -> Operand {
+  term = rewriting.as_term_keeping(@sum, @cleared_powers, @exponent, limits) else return self
+  Operand { ..self, sum: [term] }
+}
+
+// What the operands would multiply to. No divisor is noted, so it mustn't go into a result.
+fn trial(operands: [Operand], limits: Limits) -> Term {
+  powers =
+    operands.map(operand => as_kept_term(operand.sum, limits).power(operand.exponent, limits))
+  cancel(multiply(powers), limits)
+}
