@@ -234,8 +234,10 @@ pub fn as_term_keeping(sum: [Term], powers: [Factor], exponent: Int, limits: Lim
   multiples = multiples_in(powers)
   restored = sum.map(term => substituted(term, for_small_powers(term, multiples)))
   proof each_term_kept(sum, restored)
-  shared = Term { factors: shared_numerator(restored) }
-  if not shared.has_kept_sum() and not common_scale(restored, limits).has_kept_sum() { return none }
+  outside = Set.of(
+    (shared_numerator(restored) + common_scale(restored, limits).factors).map(factor => factor.base)
+  )
+  if not powers.any(power => outside.has(power.base)) { return none }
   term = as_term(restored, limits)
   if stays_inside(term.coefficient, exponent) { none } else { term }
 }

@@ -241,10 +241,13 @@ pub fn Knowledge.signs_of_sum(self, sum: [Term]) -> Signs {
 pub fn Knowledge.signs_of_term(self, term: Term) -> Signs {
   claim every point: Point { @vouches_for(result, term.at(point), point) }
 
-  if not term.has_kept_sum() { return @signs_of_factors(term) }
+  signs = @signs_of_factors(term, looks_inside: true)
+  if not term.has_kept_sum() or @by_shape.is_empty() { return signs }
 
-  // As with a fact, a limit only means that the kept sums are taken as they are.
-  @signs_of_factors(sign_of(term, @limits) catch _ { term })
+  // Facts are filed by the factors of a kept sum. Those repeat its divisors, so looking inside them
+  // too would take exponential time.
+  factored = sign_of(term, @limits) catch _ { return signs }
+  signs.intersection(@signs_of_factors(factored, looks_inside: false))
 }
 
 // Returns a term with the same sign and no kept sum, so that a fact about one power of a sum
@@ -263,7 +266,7 @@ fn sign_of(take term: Term, limits: Limits) -> Term {
   term
 }
 
-fn Knowledge.signs_of_factors(self, term: Term) -> Signs {
+fn Knowledge.signs_of_factors(self, term: Term, looks_inside: Bool) -> Signs {
   claim every point: Point { @vouches_for(result, term.at(point), point) }
 
   var signed = Signs { positive: true }, rest = Signs.of(term.coefficient)
@@ -275,7 +278,11 @@ fn Knowledge.signs_of_factors(self, term: Term) -> Signs {
     }
 
     if factor.exponent == 0 { continue }
-    var signs = @signs_of_base(factor.base)
+    var signs = if looks_inside {
+      @signs_of_base(factor.base)
+    } else {
+      @recorded(factor.base.terms())
+    }
 
     // Only the points where the term has a value matter.
     if factor.exponent < 0 { signs = signs.intersection(nonzero) }

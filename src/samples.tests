@@ -6,15 +6,24 @@ import ./expr { Expr }
 import ./fact { Fact, Relation }
 import ./fraction { Fraction }
 import ./model
+import ./parser { parse }
 
 // A narrow sample has three variables and small numbers. A wide one has eight variables, some with
-// odd names, numbers past 64 bits, higher powers, and sums and products of any length.
+// odd names, numbers past 64 bits, higher powers, and sums and products of any length. A
+// scaled one is a narrow one with sums that keep their numbers at low powers.
 pub table Range | variables: Size {
   narrow        | 3
   wide          | 8
+  scaled        | 3
 }
 
 const names: List<Text> = ["x", "y", "z", "x1", "abs", "θ", "a+b", ""]
+
+// Multiples of a few sums, some with a factor or a divisor to give up as well as a number.
+const scaled_sums: List<Text> = [
+  "x/100 + 1/100", "x/100 + 1/100", "-x/100 - 1/100", "x + 1", "32*x + 32", "x^2/1000 - 1/1000",
+  "x*y/100 + y/100", "1 + y/(100*z)", "y + 100*z",
+]
 
 pub fn number(edit rng: Rng, range: Range) -> Fraction {
   if range == :wide and rng.chance(0.3) {
@@ -69,6 +78,11 @@ fn operands(edit rng: Rng, range: Range, parts: [Expr]) -> List<Expr> {
 }
 
 fn leaf(edit rng: Rng, range: Range) -> Expr {
+  if range == :scaled and rng.chance(0.5) {
+    sum = parse(scaled_sums[rng.below(scaled_sums.size)]) catch e { panic("{e}") }
+    return if rng.chance(0.5) { sum } else { sum.pow(rng.below(9) - 4) }
+  }
+
   if rng.chance(0.3) { return :number(number(edit rng, range)) }
   :variable(names[rng.below(range.variables)])
 }

@@ -126,6 +126,20 @@ test "the rules hold with more variables and larger numbers" {
   }
 }
 
+test "the rules hold on both sides of the six digits" {
+  set_time_limit(120s)
+  for seed in 0..600 {
+    limits = if seed % 3 == 0 {
+      Limits { max_growth: seed % 5, max_effort: seed % 7 * 60 }
+    } else {
+      Limits {}
+    }
+
+    expect broken_rule(seed, :scaled, limits) == none
+    expect ignored_sign(seed, :scaled) == none
+  }
+}
+
 test "a sign that a fact states is used, whatever the other facts are" {
   set_time_limit(120s)
   for seed in 0..6_000 { expect ignored_sign(seed, Range.all[seed % 2]) == none }

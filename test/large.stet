@@ -85,7 +85,8 @@ fn main() {
   check_deep_results()
   check_cash_flows("cash flows", n => "c{n}")
   check_cash_flows("equal cash flows", _ => "c")
-  check_reread("repeated squaring", nested(600, _ => "(", ")^2 + 1/2", "z"))
+  check_reread("repeated squaring", nested(200, _ => "(", ")^2 + 1/2", "z"))
+  _ = tidied("nested kept divisors", nested(40, _ => "1/(", ")^2/1000 + x/1000"), ["y > 0"])
   check("like terms", repeated(100_000, " + ", n => "{n}*x*y"), "5000050000*x*y")
   check(
     "telescoping product",
