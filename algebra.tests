@@ -251,6 +251,7 @@ test "a loan's payment has no long number, however many months it runs" {
 test "a large power is only multiplied out if that leaves no long number" {
   expect tidied("((1 + r/12)^6 - 1)/r") == "((r/12 + 1)^6 - 1)/r if r != 0"
   expect tidied("(1 + r/12)^7 - (1 + r/12)^6 - r/12*(1 + r/12)^6") == "0"
+  expect tidied("(x + 0.001)^2 - (x - 0.001)^2") == "x/250"
   expect not has_long_number(tidied(List.filled_by(24, n => "(1 + r/12)^{n}").join(" + ")))
 }
 

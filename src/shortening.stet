@@ -48,7 +48,8 @@ fn multiplied_out(sum: [Term], limits: Limits) -> List<Term>? {
   claim if fails problem { problem.is_a_limit() }
 
   if not sum.any(term => term.factors.any(polynomial.is_expandable)) { return none }
-  expansions = sum.map(term => expansion_of(term, limits))
+  highest = if sum.any(expands_kept_sum) { highest_shared_degree(sum) } else { 0 }
+  expansions = sum.map(term => expansion_of(term, highest, limits))
   sets = overlapping(expansions)
   proof all_picked(sum, sets.flat_map(members => members))
   var rewritten = List<Term>()
@@ -72,12 +73,42 @@ fn multiplied_out(sum: [Term], limits: Limits) -> List<Term>? {
   if_shorter(rewritten, sum, limits)
 }
 
-// A term that's too large to multiply out stands for itself.
-fn expansion_of(term: Term, limits: Limits) -> List<Term> {
+// A term that's too large to multiply out stands for itself. So does one with a kept sum, if its
+// degree is too high for other terms to cancel its long numbers.
+fn expansion_of(term: Term, highest_degree: Int, limits: Limits) -> List<Term> {
   claim if succeeds { keeps_value([term], result) }
   claim if fails problem { problem.is_a_limit() }
 
+  if expands_kept_sum(term) and degree(term) > highest_degree { return [term] }
   merged(polynomial.expanded(term, limits) else return [term])
+}
+
+fn expands_kept_sum(term: Term) -> Bool {
+  term.factors.any(factor => factor.base is :kept(_, _) and polynomial.is_expandable(factor))
+}
+
+// The highest degree that two of the terms have, or 0 if there's none.
+fn highest_shared_degree(sum: [Term]) -> Int {
+  degrees = sum.map(degree).sorted()
+  degrees.chunks_by(it => it).filter(run => run.size > 1).map(run => run[0]).max() else 0
+}
+
+// The degree of what's above the line, once it's multiplied out. Any that's past the largest Int
+// counts as that, since no such term can be multiplied out.
+fn degree(term: Term) -> Int {
+  var total = 0
+  for factor in term.factors {
+    if factor.exponent < 0 { continue }
+    each_power = if polynomial.is_expandable(factor) {
+      factor.base.terms().map(degree).max() else 0
+    } else {
+      1
+    }
+
+    total = total.saturating_add(each_power.saturating_mul(factor.exponent))
+  }
+
+  total
 }
 
 // Groups the positions of the sums that are linked by like terms.

@@ -85,6 +85,7 @@ fn main() {
   check_deep_results()
   check_cash_flows("cash flows", n => "c{n}")
   check_cash_flows("equal cash flows", _ => "c")
+  _ = tidied("monthly discounts", nested(360, _ => "(", " + c)/(1 + r/12)"))
   check_reread("repeated squaring", nested(200, _ => "(", ")^2 + 1/2", "z"))
   _ = tidied("nested kept divisors", nested(40, _ => "1/(", ")^2/1000 + x/1000"), ["y > 0"])
   check("like terms", repeated(100_000, " + ", n => "{n}*x*y"), "5000050000*x*y")
