@@ -226,6 +226,9 @@ test "a large power takes in a small power of a multiple of its sum" {
 
 test "other multiples of one sum are judged apart" {
   expect tidied("(1 + r/12)^360/(r + 12)^360", ["r > 0"]) == "(r/12 + 1)^360/(r + 12)^360"
+  expect tidied("(2*x + 2)^20/(x + 1)", ["x > 0"]) == "(2*x + 2)^20/(x + 1)"
+  expect tidied("(1 + r/12)^6/(r + 12) + 11*(1 + r/12)^6/(r + 12)", ["r > 0"])
+    == "(r + 12)^5/248832"
   expect tidied("(2*x + 2)^19*(x + 1)") == "524288*(x + 1)^20"
 }
 
@@ -252,7 +255,8 @@ test "a large power is only multiplied out if that leaves no long number" {
   expect tidied("((1 + r/12)^6 - 1)/r") == "((r/12 + 1)^6 - 1)/r if r != 0"
   expect tidied("(1 + r/12)^7 - (1 + r/12)^6 - r/12*(1 + r/12)^6") == "0"
   expect tidied("(x + 0.001)^2 - (x - 0.001)^2") == "x/250"
-  expect not has_long_number(tidied(List.filled_by(24, n => "(1 + r/12)^{n}").join(" + ")))
+  savings = List.filled_by(24, n => "(1 + r/12)^{n}").join(" + ")
+  expect not has_long_number(tidied(each(savings, "c*({savings})")))
 }
 
 test "small powers that come out of a sum combine with the others" {

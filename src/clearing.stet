@@ -75,22 +75,23 @@ spec fn are_equivalent(substitutes: Substitutes) -> Bool {
 }
 
 // Clears each kept sum whose power is small enough. Those that stay take in the small powers of
-// their groups, so (r/12 + 1)^9*(r + 12) becomes 12*(r/12 + 1)^10.
+// their groups, so (r/12 + 1)^9*(r + 12) becomes 12*(r/12 + 1)^10, unless that makes a long number.
+// allow(may-not-terminate): each call has a group fewer, or has cleared a kept sum.
 pub fn settled(take term: Term, limits: Limits) -> Term fails Problem {
   claim if succeeds { keeps_value([term], [result]) }
   claim if fails problem { problem.is_a_limit() }
 
-  while term.has_kept_sum() {
-    var substitutes = small_powers_cleared(term, limits)
-    if substitutes.is_empty() {
-      substitutes = for_small_powers(term, multiples_in(term.factors))
-    }
-
-    if substitutes.is_empty() { break }
-    term = substituted(term, substitutes)
+  if not term.has_kept_sum() { return term }
+  small = small_powers_cleared(term, limits)
+  if not small.is_empty() { return settled(substituted(term, small), limits) }
+  groups = for_small_powers(term, multiples_in(term.factors))
+  if groups.is_empty() { return term }
+  joined = settled(substituted(term, groups), limits)
+  if larger_part(joined.coefficient).compare(larger_part(term.coefficient)) > 0 {
+    term
+  } else {
+    joined
   }
-
-  term
 }
 
 // b^5*|b| counts as one power of b.
@@ -168,15 +169,20 @@ pub fn with_base(factor: Factor, base: Term) -> Term fails Problem {
   (if factor.is_absolute { base.abs() } else { base }).power(factor.exponent, Limits {})
 }
 
-// Settles a sum's terms, cancels in those that waited for that, and gathers them again.
+// Settles a gathered sum's terms, and cancels in those that waited for that. Gathering them again
+// changes their numbers, and so may let more be settled.
 pub fn settled_sum(take sum: List<Term>, limits: Limits) -> List<Term> fails Problem {
   claim if succeeds { keeps_value(sum, result) }
   claim if fails problem { problem.is_a_limit() }
 
-  if not sum.any(term => term.has_kept_sum()) { return sum }
-  terms = sum.map(term => if term.has_kept_sum() { cancel(term, limits) } else { term })
-  proof each_term_kept(sum, terms)
-  gather(terms)
+  while sum.any(term => term.has_kept_sum()) {
+    terms = sum.map(term => if term.has_kept_sum() { cancel(term, limits) } else { term })
+    if terms == sum { break }
+    proof each_term_kept(sum, terms)
+    sum = gather(terms)
+  }
+
+  sum
 }
 
 // Returns the sum, or if it was written as one term, that term as it was before it was settled.
@@ -203,7 +209,10 @@ pub fn with_number_inside(take term: Term, limits: Limits) -> Term fails Problem
   last = term.factors.last_where(factor => factor.base is :group(_) and factor.exponent == 1)
     else return term
   number = term.coefficient.abs()
-  multiple = as_kept_term(shorten(form.scaled(last.base.terms(), number), limits), limits)
+  multiple = as_kept_term(
+    shorten(settled_sum(form.scaled(last.base.terms(), number), limits), limits),
+    limits,
+  )
   substituted(term, Map.of_pairs([(last.base, multiple.scaled(reciprocal(number)))]))
 }
 
@@ -273,12 +282,11 @@ fn hides_kept_sum(term: Term) -> Bool {
   })
 }
 
-// The largest numerator or denominator anywhere in the sum. Short ones all count as the same.
+// The largest numerator or denominator anywhere in the sum.
 fn longest_number(sum: [Term]) -> Nat {
   var longest = Nat.from_u64(largest_short_number)
   for term in sum {
-    longest = larger(longest, term.coefficient.numerator.magnitude)
-    longest = larger(longest, term.coefficient.denominator.magnitude)
+    longest = larger(longest, larger_part(term.coefficient))
     for factor in term.factors {
       if factor.base is :group(terms) | :kept(terms, _) {
         longest = larger(longest, longest_number(terms))
@@ -287,6 +295,14 @@ fn longest_number(sum: [Term]) -> Nat {
   }
 
   longest
+}
+
+// The larger of a number's two parts. Short ones all count as the same.
+fn larger_part(number: Fraction) -> Nat {
+  larger(
+    larger(Nat.from_u64(largest_short_number), number.numerator.magnitude),
+    number.denominator.magnitude,
+  )
 }
 
 fn larger(take a: Nat, b: Nat) -> Nat {

@@ -35,7 +35,7 @@ pub fn as_term(take sum: List<Term>, limits: Limits) -> Term fails Problem {
     }
 
     common = multiply([copy scale, copy shared])
-    sum = shorten(gather(divided(sum, scale, shared.factors, limits)), limits)
+    sum = shorten(settled_sum(gather(divided(sum, scale, shared.factors, limits)), limits), limits)
     proof moved_outside(outside, common, sum)
     outside = multiply([outside, common])
   }

@@ -29,7 +29,7 @@ fn if_shorter(take rewritten: List<Term>, original: [Term], limits: Limits) -> L
   // Every term has to be left in lowest terms, and that can make it longer again.
   canceled = gathered.map(term => cancel(term, limits))
   proof each_term_kept(gathered, canceled)
-  sum = gather(canceled)
+  sum = settled_sum(gather(canceled), limits)
   if length(sum) < length(original) { sum } else { none }
 }
 
@@ -48,8 +48,13 @@ fn multiplied_out(sum: [Term], limits: Limits) -> List<Term>? {
   claim if fails problem { problem.is_a_limit() }
 
   if not sum.any(term => term.factors.any(polynomial.is_expandable)) { return none }
-  highest = if sum.any(expands_kept_sum) { highest_shared_degree(sum) } else { 0 }
-  expansions = sum.map(term => expansion_of(term, highest, limits))
+  too_high = too_high_to_expand(sum)
+  expansions: List<List<Term>> = List.filled_by(sum.size, at => if too_high.has(at) {
+    [sum[at]]
+  } else {
+    expansion_of(sum[at], limits)
+  })
+
   sets = overlapping(expansions)
   proof all_picked(sum, sets.flat_map(members => members))
   var rewritten = List<Term>()
@@ -73,18 +78,29 @@ fn multiplied_out(sum: [Term], limits: Limits) -> List<Term>? {
   if_shorter(rewritten, sum, limits)
 }
 
-// A term that's too large to multiply out stands for itself. So does one with a kept sum, if its
-// degree is too high for other terms to cancel its long numbers.
-fn expansion_of(term: Term, highest_degree: Int, limits: Limits) -> List<Term> {
+// A term that's too large to multiply out stands for itself.
+fn expansion_of(term: Term, limits: Limits) -> List<Term> {
   claim if succeeds { keeps_value([term], result) }
   claim if fails problem { problem.is_a_limit() }
 
-  if expands_kept_sum(term) and degree(term) > highest_degree { return [term] }
   merged(polynomial.expanded(term, limits) else return [term])
 }
 
-fn expands_kept_sum(term: Term) -> Bool {
-  term.factors.any(factor => factor.base is :kept(_, _) and polynomial.is_expandable(factor))
+// Finds the terms that are powers of a kept sum, or of its group, and whose degree is too high for
+// the other terms to cancel. Multiplying those out could only make long numbers.
+fn too_high_to_expand(sum: [Term]) -> Set<Size> {
+  var found = Set<Size>()
+  if not sum.any(term => term.has_kept_sum()) { return found }
+  multiples = multiples_in(sum.flat_map(term => term.factors))
+  highest = highest_shared_degree(sum)
+  for at, term in sum {
+    expanded = term.factors.filter(polynomial.is_expandable).map(factor => factor.base)
+    if expanded.any(base => base is :kept(_, _) or multiples.has(base)) and degree(term) > highest {
+      found.add(at)
+    }
+  }
+
+  found
 }
 
 // The highest degree that two of the terms have, or 0 if there's none.
