@@ -270,3 +270,10 @@ test "payments that are discounted one month at a time get no long number" {
   months = List.filled_by(16, n => " + c{n})/(1 + r/12)")
   expect not has_long_number(tidied("{"(".repeat(16)}0{months.join("")}"))
 }
+
+test "a sum that becomes one fraction keeps its number in that fraction's parentheses" {
+  expect tidied("(a/(1 + r/12) + b/(1 + r/12))^360", ["r > 0"]) == "(a + b)^360/(r/12 + 1)^360"
+  expect tidied("(2 - 2/(x + 1))^1000000", ["x > 0"]) == "x^1000000/(x/2 + 1/2)^1000000"
+  expect tidied("(2 - 2/(x + 1))^3", ["x > 0"]) == "8*x^3/(x + 1)^3"
+  expect tidied("(x + x)^100") == tidied("(2*x)^100")
+}

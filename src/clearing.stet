@@ -185,35 +185,37 @@ pub fn settled_sum(take sum: List<Term>, limits: Limits) -> List<Term> fails Pro
   sum
 }
 
-// Returns the sum, or if it was written as one term, that term as it was before it was settled.
+// Takes a sum as it was written and as it's been tidied. If that's one term, its numbers are put
+// back inside its parentheses, since it may yet be multiplied or raised to a power.
 pub fn unsettled(written: [Term], take sum: List<Term>, limits: Limits) -> List<Term>
     fails Problem {
   proved require keeps_value(written, sum)
   claim if succeeds { keeps_value(written, result) }
   claim if fails problem { problem.is_a_limit() }
 
-  [only] = written else return sum
-  if not only.has_kept_sum() { return sum }
-  var term = only
+  [only] = sum else return sum
+  var term = if written is [first] { first } else { with_number_inside(only, limits) }
+  if not term.has_kept_sum() { return sum }
   while cancel_round(term, limits) is some(lower) { term = lower }
 
   // A kept sum may have canceled once it was cleared, and then there's no going back.
-  if sum == [settled(term, limits)] { [term] } else { sum }
+  if settled(term, limits) == only { [term] } else { sum }
 }
 
-// Moves a term's number into its last group, if it has one, as x*|y + 1|/2 becomes x*|y/2 + 1/2|.
+// Moves a term's number into its last group that isn't a higher power, if it has one. For example,
+// x*|y + 1|/2 becomes x*|y/2 + 1/2|.
 pub fn with_number_inside(take term: Term, limits: Limits) -> Term fails Problem {
   claim if succeeds { keeps_value([term], [result]) }
   claim if fails problem { problem.is_a_limit() }
 
-  last = term.factors.last_where(factor => factor.base is :group(_) and factor.exponent == 1)
+  size = term.coefficient.abs()
+  if size.is_one() { return term }
+  last = term.factors.last_where(factor => factor.base is :group(_) and factor.exponent.abs() == 1)
     else return term
-  number = term.coefficient.abs()
-  multiple = as_kept_term(
-    shorten(settled_sum(form.scaled(last.base.terms(), number), limits), limits),
-    limits,
-  )
-  substituted(term, Map.of_pairs([(last.base, multiple.scaled(reciprocal(number)))]))
+  number = if last.exponent > 0 { size } else { reciprocal(size) }
+  sum = shorten(settled_sum(form.scaled(last.base.terms(), number), limits), limits)
+  multiple = as_kept_term(sum, limits).scaled(reciprocal(number))
+  substituted(term, Map.of_pairs([(last.base, multiple)]))
 }
 
 fn reciprocal(number: Fraction) -> Fraction {
