@@ -118,7 +118,10 @@ fn cancel_pair(above: Candidate, below: Candidate, limits: Limits) -> Term? {
     return none
   }
 
-  piece = multiply([with_base(above.factor, numerator), with_base(below.factor, divisor)])
+  piece = multiply([
+    short_power(numerator, above.factor.exponent),
+    short_power(divisor, below.factor.exponent),
+  ])
   pair = Term { factors: [above.factor, below.factor] }
   if spills_numbers([pair], [copy piece]) { none } else { piece }
 }

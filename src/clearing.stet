@@ -13,8 +13,17 @@ const largest_short_number = 999_999
 
 // Whether a power is too large for this number to be taken out of it.
 fn stays_inside(number: Fraction, exponent: i128) -> Bool {
+  // It's just where the exponent is 2 or more, or -2 or less, and the number's power has more than
+  // six digits above or below its line.
+  spec size = max(exponent, -exponent)
+  claim result
+    == (size >= 2
+      and (is_long(big.power(number.top(), size)) or is_long(big.power(number.bottom(), size))))
+
   count = max(exponent, -exponent)
   if count < 2 { return false }
+  proof long_by_twentieth(number.top(), count)
+  proof long_by_twentieth(number.bottom(), count)
   if not is_short(number) { return true }
 
   // Even 2 is long by its 20th power.
@@ -22,6 +31,8 @@ fn stays_inside(number: Fraction, exponent: i128) -> Bool {
 }
 
 fn is_short(number: Fraction) -> Bool {
+  claim result == not (is_long(number.top()) or is_long(number.bottom()))
+
   top = number.numerator.magnitude.to_u64() else return false
   bottom = number.denominator.magnitude.to_u64() else return false
   max(top, bottom) <= largest_short_number
@@ -41,11 +52,15 @@ pub fn kept_whole(sum: [Term], take factored: Term) -> Term {
   claim keeps_value(sum, [result])
 
   number = factored.coefficient.abs()
-  if sum.size < 2 or number.is_one() { return factored }
+  if sum.size < 2 or number.is_one() or factored.factors.is_empty() { return factored }
   is_multiple = factored.factors is [Factor { base: :group(_), is_absolute: false, exponent: 1 }]
     and gather([factored]) == sum
   content = Frozen.of(Content { number, is_multiple })
   if sum[0].coefficient.is_negative() {
+    prove every point: Point { sum_at(sum, point).negated().negated() == sum_at(sum, point) } by {
+      value.negation_cancels(sum_at(sum, point))
+    }
+
     Term.of(:kept(Frozen.of(form.negated(sum)), content)).negated()
   } else {
     Term.of(:kept(Frozen.of(copy sum), content))
@@ -58,21 +73,19 @@ pub fn cleared(base: Base, limits: Limits) -> Term fails Problem {
   claim if fails problem { problem.is_a_limit() }
 
   :kept(terms, content) = base else return Term.of(base)
-  if not content.is_multiple { return as_term(terms.value, limits) }
-  Term.of(:group(Frozen.of(form.scaled(terms, reciprocal(content.number))))).scaled(content.number)
-}
+  if not content.is_multiple {
+    factored = as_term(terms.value, limits)
+    if factored.coefficient.is_zero() { panic("a kept sum had a number to give up") }
+    return factored
+  }
 
-// Wherever the base has a value, the term has the same one.
-pub spec fn stands_for(term: Term, base: Base) -> Bool {
-  every point: Point { base.at(point).is_kept_by(term.at(point)) }
+  inverse = reciprocal(content.number)
+  proof scaled_back(inverse.value(), content.number.value())
+  Term.of(:group(Frozen.of(form.scaled(terms, inverse)))).scaled(content.number)
 }
 
 // A term to put in the place of each of some bases.
 type Substitutes = Map<Base, Term>
-
-spec fn are_equivalent(substitutes: Substitutes) -> Bool {
-  every base, term in substitutes { stands_for(term, base) }
-}
 
 // Clears each kept sum whose power is small enough. Those that stay take in the small powers of
 // their groups, so (r/12 + 1)^9*(r + 12) becomes 12*(r/12 + 1)^10, unless that makes a long number.
@@ -124,7 +137,9 @@ fn multiples_in(factors: [Factor]) -> Substitutes {
     if not content.is_multiple { continue }
     inverse = reciprocal(content.number)
     group = Base.group(Frozen.of(form.scaled(terms, inverse)))
-    if not substitutes.has(group) { substitutes[group] = Term.of(factor.base).scaled(inverse) }
+    multiple = Term.of(factor.base).scaled(inverse)
+    prove stands_for(multiple, group)
+    if not substitutes.has(group) { substitutes[group] = multiple }
   }
 
   substitutes
@@ -155,19 +170,44 @@ fn substituted(term: Term, substitutes: Substitutes) -> Term fails Problem {
     Term { factors: [factor] }
   })
 
+  prove every point: Point {
+    term.at(point).is_kept_by(term.coefficient.value().times(product_at(parts, point)))
+  } by {
+    factors_replaced(term, parts, point)
+  }
+
   rebuilt(term, parts)
 }
 
 // Puts a term in the place of each factor.
-pub fn rebuilt(term: Term, parts: [Term]) -> Term fails Problem {
+pub fn rebuilt(take term: Term, parts: [Term]) -> Term fails Problem {
+  claim if succeeds {
+    every point: Point {
+      term.coefficient.value().times(product_at(parts, point)).is_kept_by(result.at(point))
+    }
+  }
+
+  claim if fails problem { problem.is_a_limit() }
+
   multiply(parts + [Term { coefficient: term.coefficient }])
 }
 
-// Returns the same power of another base. The caller has seen that its number stays short, so the
-// user's limit on the powers of numbers doesn't apply.
+// Returns the same power of another base.
 pub fn with_base(factor: Factor, base: Term) -> Term fails Problem {
-  (if factor.is_absolute { base.abs() } else { base }).power(factor.exponent, Limits {})
+  proved require factor.exponent >= 0 or base.coefficient.top() != 0
+  claim if succeeds {
+    every point: Point {
+      power_of(base.at(point), factor).is_kept_by(result.at(point))
+    }
+  }
+
+  claim if fails problem { problem.is_a_limit() }
+
+  short_power(if factor.is_absolute { base.abs() } else { base }, factor.exponent)
 }
+
+// For a term whose number is known to stay short, so the user's limit on powers doesn't apply.
+fn short_power(term: Term, exponent: Int) -> Term { term.power(exponent, Limits {}) }
 
 // Settles a gathered sum's terms, and cancels in those that waited for that. Gathering them again
 // changes their numbers, and so may let more be settled.
@@ -176,13 +216,22 @@ pub fn settled_sum(take sum: List<Term>, limits: Limits) -> List<Term> fails Pro
   claim if fails problem { problem.is_a_limit() }
 
   while sum.any(term => term.has_kept_sum()) {
-    terms = sum.map(term => if term.has_kept_sum() { cancel(term, limits) } else { term })
+    invariant keeps_value(old sum, sum)
+
+    terms = sum.map(term => finished(term, limits))
     if terms == sum { break }
     proof each_term_kept(sum, terms)
     sum = gather(terms)
   }
 
   sum
+}
+
+fn finished(term: Term, limits: Limits) -> Term {
+  claim if succeeds { keeps_value([term], [result]) }
+  claim if fails problem { problem.is_a_limit() }
+
+  if term.has_kept_sum() { cancel(term, limits) } else { term }
 }
 
 // Takes a sum as it was written and as it's been tidied. If that's one term, its numbers are put
@@ -214,12 +263,19 @@ pub fn with_number_inside(take term: Term, limits: Limits) -> Term fails Problem
     else return term
   number = if last.exponent > 0 { size } else { reciprocal(size) }
   sum = shorten(settled_sum(form.scaled(last.base.terms(), number), limits), limits)
-  multiple = as_kept_term(sum, limits).scaled(reciprocal(number))
-  substituted(term, Map.of_pairs([(last.base, multiple)]))
+  inverse = reciprocal(number)
+  proof scaled_back(inverse.value(), number.value())
+  multiple = as_kept_term(sum, limits).scaled(inverse)
+  if multiple.coefficient.is_zero() { return term }
+  var substitutes = Substitutes()
+  substitutes[last.base] = multiple
+  substituted(term, substitutes)
 }
 
 fn reciprocal(number: Fraction) -> Fraction {
-  claim result.value().times(number.value()) == value.one()
+  claim result.value().times(number.value()) == value.one() by {
+    value.inverse_cancels(number.value())
+  }
 
   Fraction(1).over(number) else panic("a sum has no zero terms")
 }

@@ -71,6 +71,7 @@ pub fn Term.abs(self) -> Term fails Problem {
   }
 
   claim if fails problem { problem.is_a_limit() }
+  claim if succeeds and @coefficient.top() != 0 { result.coefficient.top() != 0 }
 
   factors = @factors.map(factor => Factor { ..factor, is_absolute: true })
   proof factors_made_absolute(self, factors)

@@ -196,7 +196,7 @@ fn Knowledge.learn_factors(edit self, sum: [Term], signs: Signs, limits: Limits)
   claim @adds_only(old self, sum, signs)
 
   // Factoring only fails on a limit, and the fact is still of use without its factors.
-  term = sign_of(as_term(sum, limits), limits) catch _ { return }
+  term = without_kept_sums(as_term(sum, limits), limits) catch _ { return }
   for factor in term.factors {
     invariant @adds_only(old self, sum, signs)
 
@@ -241,32 +241,62 @@ pub fn Knowledge.signs_of_sum(self, sum: [Term]) -> Signs {
 pub fn Knowledge.signs_of_term(self, term: Term) -> Signs {
   claim every point: Point { @vouches_for(result, term.at(point), point) }
 
-  signs = @signs_of_factors(term, looks_inside: true)
+  signs = @signs_of_product(term, term.factors.map(factor => @signs_of_base(factor.base)))
   if not term.has_kept_sum() or @by_shape.is_empty() { return signs }
 
   // Facts are filed by the factors of a kept sum. Those repeat its divisors, so looking inside them
   // too would take exponential time.
-  factored = sign_of(term, @limits) catch _ { return signs }
-  signs.intersection(@signs_of_factors(factored, looks_inside: false))
+  factored = without_kept_sums(term, @limits) catch _ { return signs }
+  of_bases = factored.factors.map(factor => @recorded(factor.base.terms()))
+  signs.intersection(@signs_of_product(factored, of_bases))
 }
 
-// Returns a term with the same sign and no kept sum, so that a fact about one power of a sum
-// settles the sign of any other.
-fn sign_of(take term: Term, limits: Limits) -> Term {
-  while term.has_kept_sum() {
-    parts = term.factors.map(factor => {
-      base = cleared(factor.base, limits)
-      sign = Fraction(base.coefficient.numerator.sign())
-      with_base(factor, Term { ..base, coefficient: sign })
-    })
+// Only the term's sign is kept. This lets a fact about one power of a sum settle any other.
+fn without_kept_sums(take term: Term, limits: Limits) -> Term {
+  claim if succeeds {
+    every point: Point { keeps_sign(term.at(point), result.at(point)) }
+  }
 
+  while term.has_kept_sum() {
+    invariant every point: Point { keeps_sign((old term).at(point), term.at(point)) }
+
+    parts = term.factors.map(factor => without_number(factor, limits))
+    proof parts_keep_sign(term, parts)
     term = rebuilt(term, parts)
   }
 
   term
 }
 
-fn Knowledge.signs_of_factors(self, term: Term, looks_inside: Bool) -> Signs {
+fn without_number(factor: Factor, limits: Limits) -> Term {
+  claim if succeeds {
+    every point: Point { keeps_sign(factor.at(point), result.at(point)) }
+  }
+
+  base = cleared(factor.base, limits)
+  spec signed = base
+  unit = Term { ..base, coefficient: Fraction(if base.coefficient.is_negative() { -1 } else { 1 }) }
+  prove every point: Point {
+    keeps_sign(factor.at(point), rewriting.power_of(unit.at(point), factor))
+  } by {
+    value.sign_of_product(signed.coefficient.value(), factors_at(unit.factors, point))
+    value.sign_of_product(unit.coefficient.value(), factors_at(unit.factors, point))
+    value.zero_by_top(signed.coefficient.value())
+    power_keeps_sign(factor, unit.at(point), point)
+  }
+
+  with_base(factor, unit)
+}
+
+// Returns a term's signs, given those of each factor's base.
+fn Knowledge.signs_of_product(self, term: Term, of_bases: [Signs]) -> Signs {
+  proved require of_bases.size == term.factors.size
+  proved require every at in 0..of_bases.size {
+    every point: Point {
+      @vouches_for(of_bases[at], term.factors[at].base.at(point), point)
+    }
+  }
+
   claim every point: Point { @vouches_for(result, term.at(point), point) }
 
   var signed = Signs { positive: true }, rest = Signs.of(term.coefficient)
@@ -278,11 +308,7 @@ fn Knowledge.signs_of_factors(self, term: Term, looks_inside: Bool) -> Signs {
     }
 
     if factor.exponent == 0 { continue }
-    var signs = if looks_inside {
-      @signs_of_base(factor.base)
-    } else {
-      @recorded(factor.base.terms())
-    }
+    var signs = of_bases[at]
 
     // Only the points where the term has a value matter.
     if factor.exponent < 0 { signs = signs.intersection(nonzero) }
@@ -400,13 +426,45 @@ fn Knowledge.with_bars(self, whole: Term, limits: Limits) -> Term {
   proof bars_shared_out(unsplit, known, open)
   barred = form.multiply([@absolute_term(known), @absolute_term(open)])
   if not barred.has_kept_sum() { return barred }
-  rebuilt(barred, barred.factors.map(factor => @without_needless_bars(factor, limits)))
+  var parts = List<Term>()
+  for at, factor in barred.factors {
+    invariant parts.size == at
+    invariant every point: Point {
+      if @holds_at(point) {
+        every done in 0..at {
+          barred.factors[done].at(point).is_kept_by(parts[done].at(point))
+        }
+      }
+    }
+
+    parts.push(@without_needless_bars(factor, limits))
+  }
+
+  prove every point: Point {
+    if @holds_at(point) {
+      barred.at(point).is_kept_by(barred.coefficient.value().times(form.product_at(parts, point)))
+    }
+  } by {
+    rewriting.factors_replaced(barred, parts, point)
+  }
+
+  rebuilt(barred, parts)
 }
 
 // A kept sum can show more of its sign when it's taken alone, as it would be by a second call.
 fn Knowledge.without_needless_bars(self, factor: Factor, limits: Limits) -> Term {
-  if not factor.is_absolute or factor.base is not :kept(_, _) { return Term { factors: [factor] } }
+  claim if succeeds {
+    every point: Point {
+      if @holds_at(point) { factor.at(point).is_kept_by(result.at(point)) }
+    }
+  }
+
+  claim if fails problem { problem.is_a_limit() }
+
+  unchanged = Term { factors: [factor] }
+  if not factor.is_absolute or factor.base is not :kept(_, _) { return unchanged }
   resolved = as_kept_term(@absolute(factor.base.terms(), limits), limits)
+  if resolved.coefficient.is_zero() { return unchanged }
   resolved.power(factor.exponent, limits)
 }
 

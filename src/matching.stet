@@ -6,6 +6,8 @@ part of simplifier
 
 // Returns the operands unchanged, unless that other way gives a tidier product.
 fn with_powers_matched(take operands: List<Operand>, limits: Limits) -> List<Operand> {
+  claim are_rewritten(operands, result)
+
   if operands.all(operand => operand.cleared_powers.is_empty()) { return operands }
 
   // This is only an attempt, so reaching a limit just ends it.
@@ -14,12 +16,16 @@ fn with_powers_matched(take operands: List<Operand>, limits: Limits) -> List<Ope
 }
 
 fn tidier_operands(operands: [Operand], limits: Limits) -> List<Operand>? {
+  claim if succeeds and result is some(matched) { are_rewritten(operands, matched) }
+
   matched = operands.map(operand => operand.as_written(limits))
   if matched == operands { return none }
   if rewriting.is_tidier(trial(matched, limits), trial(operands, limits)) { matched } else { none }
 }
 
 fn Operand.as_written(self, limits: Limits) -> Operand {
+  claim if succeeds { result.is_rewritten_from(self) }
+
   term = rewriting.as_term_keeping(@sum, @cleared_powers, @exponent, limits) else return self
   Operand { ..self, sum: [term] }
 }

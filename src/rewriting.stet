@@ -1,7 +1,7 @@
 // Rewrites that keep a value the same wherever it has one. They may drop a divisor, so the caller
 // has to have noted those.
 
-part canceling, clearing, shortening, proofs/rewriting
+part canceling, clearing, shortening, proofs/clearing, proofs/rewriting
 
 import ./expr { Point }
 import ./form {
@@ -10,7 +10,7 @@ import ./form {
 }
 import ./fraction { Fraction, common_measure }
 import ./limits { Exponent, Limits, Problem }
-import ./value
+import ./value { Value }
 
 // Writes a shortened sum as a single term, so that it can be multiplied, raised to a power or
 // canceled. For example, 2*x + 2/y becomes 2*(x*y + 1)/y.

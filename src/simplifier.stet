@@ -237,7 +237,10 @@ fn Simplifier.reduce_product(edit self, expression: Expr) -> List<Term> {
 
   var operands = List<Operand>()
   @collect_operands(expression, 1, false, edit operands)
-  @multiply_operands(with_powers_matched(operands, @limits))
+  spec collected = operands
+  matched = with_powers_matched(operands, @limits)
+  proof operands_rewritten(collected, matched)
+  @multiply_operands(matched)
 }
 
 fn Simplifier.multiply_operands(edit self, take operands: List<Operand>) -> List<Term> {

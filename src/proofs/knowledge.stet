@@ -255,3 +255,61 @@ proof fn bars_shared_out(whole: Term, known: Term, open: Term) {
     value.abs_of_product(known.at(point), open.at(point))
   }
 }
+
+// If the first has a value, the second has one with the same sign.
+spec fn keeps_sign(before: Value, after: Value) -> Bool {
+  not before.is_defined() or (after.is_defined() and after.sign() == before.sign())
+}
+
+proof fn power_keeps_sign(factor: Factor, other: Value, point: Point) {
+  spec base = factor.base.at(point)
+
+  require keeps_sign(base, other)
+
+  claim keeps_sign(factor.at(point), rewriting.power_of(other, factor))
+
+  value.zero_by_top(base)
+  value.zero_by_top(other)
+  value.sign_of_product(value.minus_one(), base)
+  value.sign_of_product(value.minus_one(), other)
+  value.sign_of_power(base, factor.exponent)
+  value.sign_of_power(other, factor.exponent)
+  value.sign_of_power(base.abs(), factor.exponent)
+  value.sign_of_power(other.abs(), factor.exponent)
+}
+
+proof fn product_keeps_sign(before: [Value], after: [Value]) {
+  require before.size == after.size,
+    every at in 0..before.size { keeps_sign(before[at], after[at]) }
+  decreases before.size
+  claim keeps_sign(value.product(before), value.product(after))
+
+  if before.size > 0 {
+    last = before.size - 1
+    product_keeps_sign(before[..last], after[..last])
+    prove before == before[..last] + [before[last]]
+    prove after == after[..last] + [after[last]]
+    value.joined(before[..last], [before[last]])
+    value.joined(after[..last], [after[last]])
+    value.sign_of_product(value.product(before[..last]), before[last])
+    value.sign_of_product(value.product(after[..last]), after[last])
+  }
+}
+
+proof fn parts_keep_sign(term: Term, parts: [Term]) {
+  require parts.size == term.factors.size
+  require every at in 0..parts.size {
+    every point: Point { keeps_sign(term.factors[at].at(point), parts[at].at(point)) }
+  }
+
+  claim every point: Point {
+    keeps_sign(term.at(point), term.coefficient.value().times(form.product_at(parts, point)))
+  } by {
+    product_keeps_sign(
+      term.factors.map(factor => factor.at(point)),
+      parts.map(part => part.at(point)),
+    )
+    value.sign_of_product(term.coefficient.value(), factors_at(term.factors, point))
+    value.sign_of_product(term.coefficient.value(), form.product_at(parts, point))
+  }
+}

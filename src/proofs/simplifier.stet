@@ -216,3 +216,28 @@ proof fn zero_only_above(term: Term) {
     }
   }
 }
+
+// Only the sum may differ, and it keeps its value.
+spec fn Operand.is_rewritten_from(self, original: Operand) -> Bool {
+  @exponent == original.exponent
+    and @is_divisor == original.is_divisor
+    and form.keeps_value(original.sum, @sum)
+}
+
+spec fn are_rewritten(before: [Operand], after: [Operand]) -> Bool {
+  before.size == after.size
+    and every at in 0..before.size { after[at].is_rewritten_from(before[at]) }
+}
+
+proof fn operands_rewritten(before: [Operand], after: [Operand]) {
+  require are_rewritten(before, after)
+  claim every point: Point {
+    if have_sums(before, point) {
+      have_sums(after, point) and operands_at(after, point) == operands_at(before, point)
+    }
+  } by {
+    if have_sums(before, point) {
+      prove after.map(operand => operand.at(point)) == before.map(operand => operand.at(point))
+    }
+  }
+}

@@ -1,0 +1,79 @@
+// Why moving a number into or out of a sum keeps a value, and why the six digits are counted right.
+
+part of rewriting
+
+spec fn is_long(whole: Int) -> Bool {
+  whole > largest_short_number or -whole > largest_short_number
+}
+
+// A part that's long at one power is long at every higher one, and 0, 1 and -1 never are.
+proof fn long_from_then_on(part: Int, low: Int, high: Int) {
+  require 1 <= low <= high
+  decreases high
+  claim if is_long(big.power(part, low)) { is_long(big.power(part, high)) }
+
+  if high > low {
+    long_from_then_on(part, low, high - 1)
+    prove part != 0 or big.power(part, low) == 0
+  }
+}
+
+proof fn at_least_doubles(part: Int, count: Int) {
+  decreases count
+  claim if -1 <= part <= 1 { -1 <= big.power(part, count) <= 1 }
+  claim if part > 1 or part < -1 {
+    max(big.power(part, count), -big.power(part, count)) >= big.power(2, count)
+  }
+
+  if count > 0 { at_least_doubles(part, count - 1) }
+}
+
+proof fn long_by_twentieth(part: Int, count: Int) {
+  require count >= 1
+  claim is_long(big.power(part, count)) == is_long(big.power(part, min(count, 20)))
+  claim if is_long(part) { is_long(big.power(part, count)) }
+
+  prove big.power(2, 20) == 1_048_576 by { unfold big.power(2, 20) 21 }
+  prove big.power(part, 1) == part
+
+  long_from_then_on(part, 1, count)
+  at_least_doubles(part, 20)
+  at_least_doubles(part, count)
+}
+
+// Wherever the base has a value, the term has the same one. The term isn't a plain 0.
+pub spec fn stands_for(term: Term, base: Base) -> Bool {
+  term.coefficient.top() != 0 and every point: Point { base.at(point).is_kept_by(term.at(point)) }
+}
+
+spec fn are_equivalent(substitutes: Substitutes) -> Bool {
+  every base, term in substitutes { stands_for(term, base) }
+}
+
+// What a factor would come to if its base had this value.
+pub spec fn power_of(base: Value, factor: Factor) -> Value {
+  (if factor.is_absolute { base.abs() } else { base }).power(factor.exponent)
+}
+
+proof fn scaled_back(a: Value, b: Value) {
+  require a.times(b) == value.one()
+  claim every other: Value {
+    a.times(b.times(other)) == other and b.times(a.times(other)) == other
+  } by {
+    value.times_associates(a, b, other)
+    value.times_associates(b, a, other)
+  }
+}
+
+pub proof fn factors_replaced(term: Term, parts: [Term], point: Point) {
+  require parts.size == term.factors.size
+  claim if every at in 0..parts.size {
+    term.factors[at].at(point).is_kept_by(parts[at].at(point))
+  } {
+    term.at(point).is_kept_by(term.coefficient.value().times(product_at(parts, point)))
+  }
+
+  if every at in 0..parts.size { term.factors[at].at(point).is_kept_by(parts[at].at(point)) } {
+    value.each_kept(term.factors.map(factor => factor.at(point)), parts.map(part => part.at(point)))
+  }
+}
