@@ -258,8 +258,6 @@ fn without_kept_sums(take term: Term, limits: Limits) -> Term {
   }
 
   while term.has_kept_sum() {
-    invariant every point: Point { keeps_sign((old term).at(point), term.at(point)) }
-
     parts = term.factors.map(factor => without_number(factor, limits))
     proof parts_keep_sign(term, parts)
     term = rebuilt(term, parts)
@@ -280,7 +278,6 @@ fn without_number(factor: Factor, limits: Limits) -> Term {
     keeps_sign(factor.at(point), rewriting.power_of(unit.at(point), factor))
   } by {
     value.sign_of_product(signed.coefficient.value(), factors_at(unit.factors, point))
-    value.sign_of_product(unit.coefficient.value(), factors_at(unit.factors, point))
     value.zero_by_top(signed.coefficient.value())
     power_keeps_sign(factor, unit.at(point), point)
   }
@@ -415,7 +412,6 @@ fn Knowledge.with_bars(self, whole: Term, limits: Limits) -> Term {
   spec unsplit = whole
   var known = Term { coefficient: whole.coefficient }, open = Term {}
   for at, factor in whole.factors {
-    invariant known.coefficient == unsplit.coefficient and open.coefficient.value() == value.one()
     invariant is_permutation(known.factors + open.factors, unsplit.factors[..at])
 
     edit part = if @signs_of_base(factor.base).is_one_sided() { known } else { open }

@@ -527,12 +527,6 @@ fn Simplifier.note_divisors_in(edit self, sum: [Term]) {
   }
 
   for factor in sum.flat_map(term => term.factors) {
-    invariant every point: Point {
-      if (old self).assumes_rightly(point) and sum_at(sum, point).is_defined() {
-        @assumes_rightly(point)
-      }
-    }
-
     prove every point: Point {
       if sum_at(sum, point).is_defined() { factor.at(point).is_defined() }
     }

@@ -6,18 +6,6 @@ spec fn is_long(whole: Int) -> Bool {
   whole > largest_short_number or -whole > largest_short_number
 }
 
-// A part that's long at one power is long at every higher one, and 0, 1 and -1 never are.
-proof fn long_from_then_on(part: Int, low: Int, high: Int) {
-  require 1 <= low <= high
-  decreases high
-  claim if is_long(big.power(part, low)) { is_long(big.power(part, high)) }
-
-  if high > low {
-    long_from_then_on(part, low, high - 1)
-    prove part != 0 or big.power(part, low) == 0
-  }
-}
-
 proof fn at_least_doubles(part: Int, count: Int) {
   decreases count
   claim if -1 <= part <= 1 { -1 <= big.power(part, count) <= 1 }
@@ -33,12 +21,7 @@ proof fn long_by_twentieth(part: Int, count: Int) {
   claim is_long(big.power(part, count)) == is_long(big.power(part, min(count, 20)))
   claim if is_long(part) { is_long(big.power(part, count)) }
 
-  prove big.power(2, 20) == 1_048_576 by { unfold big.power(2, 20) 21 }
-  prove big.power(part, 1) == part
-
-  long_from_then_on(part, 1, count)
   at_least_doubles(part, 20)
-  at_least_doubles(part, count)
 }
 
 // Wherever the base has a value, the term has the same one. The term isn't a plain 0.
@@ -61,7 +44,6 @@ proof fn scaled_back(a: Value, b: Value) {
     a.times(b.times(other)) == other and b.times(a.times(other)) == other
   } by {
     value.times_associates(a, b, other)
-    value.times_associates(b, a, other)
   }
 }
 

@@ -268,14 +268,9 @@ proof fn power_keeps_sign(factor: Factor, other: Value, point: Point) {
 
   claim keeps_sign(factor.at(point), rewriting.power_of(other, factor))
 
-  value.zero_by_top(base)
   value.zero_by_top(other)
   value.sign_of_product(value.minus_one(), base)
-  value.sign_of_product(value.minus_one(), other)
   value.sign_of_power(base, factor.exponent)
-  value.sign_of_power(other, factor.exponent)
-  value.sign_of_power(base.abs(), factor.exponent)
-  value.sign_of_power(other.abs(), factor.exponent)
 }
 
 proof fn product_keeps_sign(before: [Value], after: [Value]) {
@@ -287,11 +282,7 @@ proof fn product_keeps_sign(before: [Value], after: [Value]) {
   if before.size > 0 {
     last = before.size - 1
     product_keeps_sign(before[..last], after[..last])
-    prove before == before[..last] + [before[last]]
-    prove after == after[..last] + [after[last]]
-    value.joined(before[..last], [before[last]])
     value.joined(after[..last], [after[last]])
-    value.sign_of_product(value.product(before[..last]), before[last])
     value.sign_of_product(value.product(after[..last]), after[last])
   }
 }
@@ -310,6 +301,5 @@ proof fn parts_keep_sign(term: Term, parts: [Term]) {
       parts.map(part => part.at(point)),
     )
     value.sign_of_product(term.coefficient.value(), factors_at(term.factors, point))
-    value.sign_of_product(term.coefficient.value(), form.product_at(parts, point))
   }
 }
