@@ -277,3 +277,8 @@ test "a sum that becomes one fraction keeps its number in that fraction's parent
   expect tidied("(2 - 2/(x + 1))^3", ["x > 0"]) == "8*x^3/(x + 1)^3"
   expect tidied("(x + x)^100") == tidied("(2*x)^100")
 }
+
+test "a large power that's written partly in bars doesn't change a second time" {
+  once = simplify(parse("y*|1 + x/12|/(y*|1 + x/12| + (x/6 + 2)*(y*|1 + x/12|)^7)")).expression
+  expect simplify(once).expression == once
+}

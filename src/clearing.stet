@@ -113,17 +113,21 @@ fn exponents_in(term: Term) -> List<(Base, i128)> {
   runs.map(powers => (powers[0].base, powers.sum(power => i128(power.exponent))))
 }
 
+fn small_kept_sums(term: Term) -> List<Base> {
+  if not term.has_kept_sum() { return [] }
+  exponents_in(term)
+    .filter(
+      ((base, exponent)) => base is :kept(_, content) and not stays_inside(content.number, exponent)
+    )
+    .map(((base, _)) => base)
+}
+
 fn small_powers_cleared(term: Term, limits: Limits) -> Substitutes {
   claim if succeeds { are_equivalent(result) }
   claim if fails problem { problem.is_a_limit() }
 
   var substitutes = Substitutes()
-  for (base, exponent) in exponents_in(term) {
-    if base is :kept(_, content) and not stays_inside(content.number, exponent) {
-      substitutes[base] = cleared(base, limits)
-    }
-  }
-
+  for base in small_kept_sums(term) { substitutes[base] = cleared(base, limits) }
   substitutes
 }
 
@@ -283,12 +287,7 @@ fn reciprocal(number: Fraction) -> Fraction {
 // Returns the powers of kept sums that settling a sum of several terms would clear.
 pub fn small_powers_in(sum: [Term]) -> List<Factor> {
   if sum.size < 2 { return [] }
-  sum.flat_map(
-    term => term.factors.filter(
-      factor => factor.base is :kept(_, content)
-        and not stays_inside(content.number, factor.exponent)
-    )
-  )
+  sum.flat_map(term => small_kept_sums(term).map(base => Factor { base }))
 }
 
 // Like as_term, but these powers get their numbers back before they come out of the sum. Returns
