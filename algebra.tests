@@ -279,6 +279,11 @@ test "a sum that becomes one fraction keeps its number in that fraction's parent
 }
 
 test "a large power that's written partly in bars doesn't change a second time" {
-  once = simplify(parse("y*|1 + x/12|/(y*|1 + x/12| + (x/6 + 2)*(y*|1 + x/12|)^7)")).expression
+  text = each(
+    "y*|1 + x/12|/(y*|1 + x/12| + (x/6 + 2)*(y*|1 + x/12|)^7)",
+    "(1000*y + 1000)/(y + 1)/((1000*y + 1000)/(y + 1)*|1000*y + 1000| - x)",
+    "(x/1000 + 1/1000)^2/|x + 1|*|x/1000 + 1/1000|/(x/1000 + 1/1000)",
+  )
+  once = simplify(parse(text)).expression
   expect simplify(once).expression == once
 }

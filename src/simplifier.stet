@@ -289,13 +289,17 @@ fn times_sums(take scale: Term, sums: [List<Term>], limits: Limits) -> List<Term
 
   claim if fails problem { problem.is_a_limit() }
 
-  if sums is [only] and settled(scale, limits) is Term { coefficient, factors: [] } {
-    return form.scaled(only, coefficient)
-  }
-
+  if sums is [only] and scale.factors.is_empty() { return form.scaled(only, scale.coefficient) }
   terms = sums.map(sum => as_kept_term(sum, limits))
   proof each_sum_kept(sums, terms)
-  whole = multiply([scale] + terms)
+  whole = multiply([copy scale] + terms)
+
+  // A scale such as (2*x + 2)^2/(x + 1)^2 is a number too, unless it's part of a large power.
+  if sums is [only]
+      and settled(scale, limits) is Term { coefficient, factors: [] }
+      and not settled(whole, limits).has_kept_sum() {
+    return form.scaled(only, coefficient)
+  }
 
   // Canceling would settle the term, so it waits for the sum that the term goes into.
   [if whole.has_kept_sum() { whole } else { cancel(whole, limits) }]
