@@ -263,6 +263,8 @@ test "small powers that come out of a sum combine with the others" {
   expect tidied("(x*(1 + r/12)^3 + y*(1 + r/12)^3)*(1 + r/12)^3") == "(x + y)*(r/12 + 1)^6"
   expect tidied("((1 + r/12)^360 + (1 + r/12)^2)/(1 + r/12)^2")
     == "(r/12 + 1)^358 + 1 if r + 12 != 0"
+  expect tidied("2*((1 + r/12)^3 + 1/(1 + r/12)^3)", ["r > 0"])
+    == "(r + 12)^3/864 + 3456/(r + 12)^3"
   expect tidied("(1 - 1/(1 + r/12))^360") == "r^360/(r + 12)^360 if r + 12 != 0"
 }
 

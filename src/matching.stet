@@ -10,6 +10,10 @@ fn with_powers_matched(take operands: List<Operand>, limits: Limits) -> List<Ope
 
   if operands.all(operand => operand.cleared_powers.is_empty()) { return operands }
 
+  // Nothing comes out of a sum that's only multiplied by numbers.
+  varying = operands.filter(operand => operand.sum.any(term => not term.factors.is_empty()))
+  if varying is [only] and not only.is_divisor and only.exponent == 1 { return operands }
+
   // This is only an attempt, so reaching a limit just ends it.
   better = tidier_operands(operands, limits) catch _ { none }
   better else operands
