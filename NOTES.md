@@ -15,6 +15,10 @@ None.
 ## Other rules
 - A sum, in parentheses or in bars, with an exponent of 2 or more, or of -2 or less, keeps its numbers if the number that would come out of that power has more than six digits above or below its line. It's then written as it would be alone, except that a minus sign may be taken out. This holds in the conditions too.
 - Each power is judged alone, by the exponent that it has once repeated factors are combined. Powers of the same sum combine, cancel and gather whatever their exponents, and facts settle their signs.
+- A sum that simplifies to one term counts as a product, so `(x + x)^100` is `(2*x)^100`. But if that term has parentheses with an exponent of 1 or -1, its number stays in the last of those, so `(2 - 2/(x + 1))^100` gives `x^100/(x/2 + 1/2)^100`.
+- If the facts settle the sign of just one factor of a sum in bars, that factor comes out and the rest keeps the numbers. Given `n > 0`, `|1 + r/(12*n)|^361` gives `|n + r/12|^361/n^361`.
+- `b^5*|b|` counts as one power of `b`, with the exponent 6.
+- A sum that keeps its numbers goes after a product's other factors. If it's a divisor, its conditions are those of its factors, so `1/(1 + r/12)^360` needs `r + 12 != 0`.
 - A divisor that stays in the result is listed as a condition, so `1/x` gives `1/x` if `x != 0`.
 - `0^0` is 1, so `x^0` becomes 1 with no condition.
 - Negative powers are allowed, and `x^-2` divides by `x`.
@@ -27,4 +31,4 @@ None.
 - If an expression has several faults, such as `1/0 + 9^99999999999`, the first one met is reported, so that can depend on the order of its terms.
 - Variables are sorted by the bytes of their names, higher powers go first, and the constant goes last. A sum of two terms starts with a positive one if it has one, as in `1 - x`.
 - A number is multiplied into a sum, so `(x + 1)/2` gives `x/2 + 1/2`.
-- An exponent's absolute value has to stay below 2^63. A power of a number is refused if it's sure to pass `Limits.max_power_bits`, which is a million bits unless the caller changes it.
+- An exponent's absolute value has to stay below 2^63. A power of a number is refused if it's sure to pass `Limits.max_power_bits`, which is a million bits unless the caller changes it. That limit doesn't apply to a number that comes out of a sum.

@@ -22,6 +22,7 @@ fn main() {
 | `x/x` | `x > 0` | `1` |
 | `(x + 1)^2 - (x - 1)^2` | | `4*x` |
 | `(x + 1)*(2 + 2*x)^2` | | `4*(x + 1)^3` |
+| `P*(1 + r/12)^360` | | `P*(r/12 + 1)^360` |
 | `1/(1/a + 1/b)` | `a > 0`, `b > a` | `a*b/(a + b)` |
 | `((x + h)^3 - x^3)/h` | | `h^2 + 3*h*x + 3*x^2 if h != 0` |
 | `abs(a - b)` | `a <= b` | `b - a` |
@@ -47,16 +48,30 @@ Each condition is a `Fact` that something isn't zero. Together they rule out exa
 
 `simplify` fails with a `Problem` if it finds a divisor that's always zero, facts that conflict, or a power that's too large. It fails with `TooDeep` for a tree of more than 4,000 levels, or if the result or a condition would have more than that. So whatever it returns can be passed back in, even as text. A sum or a product can be any length.
 
+## Numbers in a power of a sum
+
+A number comes out of a power of a sum, unless it would have more than six digits above or below its line. Then the sum is written as it would be alone, apart from a minus sign. So `(1 + r/12)^5` gives `(r + 12)^5/248832`, and `(1 + r/12)^6` gives `(r/12 + 1)^6`. That goes for bars and for conditions too. Each power is judged alone, once its repeated factors are combined, and an exponent of 1 or -1 always gives up its number.
+
+Two sums that differ only by a multiple, such as `1 + r/12` and `r + 12`, are always matched if neither keeps its numbers. If one does:
+
+| The other one | What's done | Example |
+|-|-|-|
+| Has a small power, in the same product | It's taken into the large power, unless that makes a number longer than six digits | `(1 + r/12)^360*(r + 12)` gives `12*(r/12 + 1)^361`, while `(2*x + 2)^20/(x + 1)` stays |
+| Has a large power too | They stay apart | `(1 + r/12)^360/(r + 12)^360` stays |
+| Is in another term | They're only gathered if both can be multiplied out | `(2*x + 2)^20 - 1048576*(x + 1)^20` gives `0` |
+
 ## What it leaves alone
 
 - Parentheses are only multiplied out, and fractions only added, where that's shorter. So two equal formulas don't always give the same result.
 - A hidden factor isn't canceled if that would more than double the fraction's length, as in `(x^99 - 1)/(x - 1)`, or if it's inside bars, as in `|x^2 - 1|/|x - 1|`.
+- No hidden factor is canceled out of a sum that keeps its numbers, as in `(x^2 - 1)/(2*x + 2)^20`. Nor is its power multiplied out where that would leave a long number, as in `((1 + r/12)^6 - 1)/r`.
 - Facts only settle signs, so `x == 3` doesn't put 3 in place of `x`. Some signs are missed, such as that of `x^2 - 1` when `x > 1`. Then the bars stay, or a condition is listed that wasn't needed.
 - Multiplying out, adding fractions, canceling and rereading the facts are cut short by `Limits.max_effort`, `max_growth` and `max_rereadings`, which you can raise (src/limits.stet).
 
 ## What can get large or slow
 
-- Numbers are always taken out of a power's parentheses, however large that makes them. `(1 + r/12)^360` becomes `(r + 12)^360` over a number of 389 digits, and `(1 + x/1000000)^1000000` is refused with `power_too_large`.
+- Powers of numbers and of products are always worked out, as in `1.05^30`, `(x/2)^100` and `((12 + r)/12)^360`. So are those of a sum that's really a product, such as `(x + x)^100`.
+- The six digits are for each power, and the numbers from several still multiply. `(1 + r/12)^5/12` has a divisor of seven digits, and a sum of small powers can get longer ones when it's multiplied out or put over one divisor. A balance that's built up as `((P*(1 + r/12) + c)*(1 + r/12) + c)*...` has no power in it, so its numbers grow with each month.
 - Time grows with the square of the nesting, and of the number of divisors or facts that share a variable. A few thousand of any of these can take from seconds to minutes.
 - Printing has no limit of depth, so a tree of a million levels runs out of stack and panics.
 
@@ -75,6 +90,7 @@ A "value" there is what `Expr.at` in src/expr.stet says, in the arithmetic of sr
 
 - A number from `evaluate` is exactly that value, `evaluate` only reports a division by zero if there is one, and an answer from `Fact.holds` is right. So a program that checks the facts and the conditions with `holds` never gets a different number from the result than from its formula (proved.stet).
 - Sums, differences, products, quotients, powers and comparisons of fractions are exact, and an exponent never changes a value by wrapping around.
+- The test for six digits is exact, for any number and exponent. That it's applied to each power of a sum, with the right number, is only tested.
 - A number is only refused a power that really has more than `Limits.max_power_bits` bits, and 0, 1 and -1 never are.
 
 The proofs stop at `Expr` trees, so they don't cover reading or printing text. They say nothing of irrational values, or of how tidy a result is. They assume the claims of the `big` library.
@@ -89,7 +105,8 @@ The proofs stop at `Expr` trees, so they don't cover reading or printing text. T
 - Reordering or regrouping terms, or reordering factors or facts, gives the same result and conditions.
 - Simplifying again gives the same expression and no new condition, even by way of the printed text. Passing the conditions back as facts leaves none, if they can all hold.
 - Where a fact says that a formula is positive, the bars around that formula go, whatever the other facts are, within `Limits.max_rereadings`.
+- A power of a sum keeps its numbers just where the rule says, and isn't refused for them, however it's split into factors, nested or reordered.
 - Parsing and printing, including that decimals are read exactly.
 - That fractions are kept in lowest terms, that the clutter in the examples is removed, and that every call ends without a panic.
 
-The first three are tried on thousands of random formulas, with up to eight variables and numbers past 64 bits. Reordering and simplifying again are also tried, without facts, on long sums, on exponents near 2^63, and on every sum of three terms from a list of awkward ones. Simplifying again is also tried on sums that hide a factor, inside and outside bars. The random tests also compare values with a separate plain evaluator. test/large.stet runs formulas of up to 100,000 terms, and results on both sides of the 4,000-level limit.
+The first three are tried on thousands of random formulas, with up to eight variables, numbers past 64 bits, and powers on both sides of the six digits. Reordering and simplifying again are also tried, without facts, on long sums, on exponents near 2^63, and on every sum of three terms from a list of awkward ones. Simplifying again is also tried on sums that hide a factor, inside and outside bars. The random tests also compare values with a separate plain evaluator. test/large.stet runs formulas of up to 100,000 terms, ten years of daily cash flows, and results on both sides of the 4,000-level limit.
