@@ -39,11 +39,11 @@ fn is_short(number: Fraction) -> Bool {
 }
 
 // Like as_term, but a sum that would give up a number is kept whole, apart from its sign.
-pub fn as_kept_term(sum: [Term], limits: Limits) -> Term fails Problem {
+pub fn as_kept_term(take sum: List<Term>, limits: Limits) -> Term fails Problem {
   claim if succeeds { keeps_value(sum, [result]) }
   claim if fails problem { problem.is_a_limit() }
 
-  kept_whole(sum, as_term(sum, limits))
+  if sum.size < 2 { as_term(sum, limits) } else { kept_whole(sum, as_term(sum, limits)) }
 }
 
 // The same, for a caller that has called as_term already.

@@ -296,6 +296,7 @@ fn times_sums(take scale: Term, sums: [List<Term>], limits: Limits) -> List<Term
 
   // A scale such as (2*x + 2)^2/(x + 1)^2 is a number too, unless it's part of a large power.
   if sums is [only]
+      and scale.has_kept_sum()
       and settled(scale, limits) is Term { coefficient, factors: [] }
       and not settled(whole, limits).has_kept_sum() {
     return form.scaled(only, coefficient)
@@ -372,7 +373,12 @@ fn Simplifier.collect_operands(
       proof raised_twice(base, power, exponent, is_divisor)
       @collect_operands(base, combined, is_divisor or power < 0, edit operands)
     }
-    :number(_) | :variable(_) | :sum(_) | :absolute(_) => {
+    :number(_) | :variable(_) => {
+      operand = Operand { sum: @reduce(expression), exponent, is_divisor }
+      proof operand_added(operands, operand)
+      operands.push(operand)
+    }
+    :sum(_) | :absolute(_) => {
       // A lone term isn't settled yet, so the powers in (b^3 + 0)*b^3 still combine.
       written = @gathered(expression)
       sum = unsettled(written, shorten(settled_sum(written, @limits), @limits), @limits)
