@@ -282,7 +282,6 @@ proof fn product_keeps_sign(before: [Value], after: [Value]) {
   if before.size > 0 {
     last = before.size - 1
     product_keeps_sign(before[..last], after[..last])
-    value.joined(after[..last], [after[last]])
     value.sign_of_product(value.product(after[..last]), after[last])
   }
 }
