@@ -1,16 +1,17 @@
 # Notes
 
 ## Open questions about the spec
-None.
+- Is canceling a square or a cube "shorter" if it only lowers a power, as in `(x^2 - 1)/(2000*x + 2000)^2`? I took it to be, so that gives `(x - 1)/(4000000*(x + 1))`. It's only held back where it would both add names or numbers and leave a long number.
 
 ## Rules that must always hold
 1. Wherever my facts and the returned conditions hold, the result has exactly the value of my expression.
 2. A divisor that might be zero is never canceled silently: where my facts hold and my expression divides by zero, a returned condition is false.
 3. The conditions never rule out a point where my facts hold and my expression has a value.
-4. Reordering the terms of a sum gives the same result, with the same conditions.
+4. Reordering the terms of a sum, or the arguments of `min` or `max`, gives the same result, with the same conditions.
 5. Simplifying the result again, directly or from its printed text, gives the same expression, and no new condition.
 6. A number is never rounded, and never wraps around.
-7. Clearing the numbers out of a power of a sum never makes a number of more than six digits, and never gets my formula refused.
+7. Clearing the numbers out of a power of a sum never makes a number of more than six digits, and never gets my formula refused. Multiplying out or canceling a power with an exponent from -3 to 3 doesn't count as clearing.
+8. A call that might have no value is never dropped silently. Whatever my functions are, where my facts hold, the conditions hold just where my formula has a value, and there the result has exactly that value.
 
 ## Other rules
 - A sum, in parentheses or in bars, with an exponent of 2 or more, or of -2 or less, keeps its numbers if the number that would come out of that power has more than six digits above or below its line. It's then written as it would be alone, except that a minus sign may be taken out. This holds in the conditions too.
@@ -19,6 +20,14 @@ None.
 - If the facts settle the sign of just one factor of a sum in bars, that factor comes out and the rest keeps the numbers. Given `n > 0`, `|1 + r/(12*n)|^361` gives `|n + r/12|^361/n^361`.
 - `b^5*|b|` counts as one power of `b`, with the exponent 6.
 - A sum that keeps its numbers goes after a product's other factors. If it's a divisor, its conditions are those of its factors, so `1/(1 + r/12)^360` needs `r + 12 != 0`.
+- A power with an exponent from -3 to 3 is multiplied out or canceled where that's shorter, even if that leaves a long number. Otherwise it keeps its numbers like any other, so `(x + 0.001)^2` gives `(x + 1/1000)^2`.
+- A name followed by one or more arguments in parentheses is a call, and the same name may also be a variable. A call with no arguments is an error, and so is `abs` with more than one.
+- Arguments are simplified like any formula, and their conditions are listed. Calls with the same name and the same simplified arguments gather, combine and cancel as a variable does, and facts about a call settle its sign.
+- Any name but `abs`, `min` and `max` is my function. Each distinct call of one is listed as a `defined` condition, whether or not it stays in the result, unless its function is `defined_everywhere` or one of my facts contains the call.
+- A formula has no value if any call in it has none, and a fact is then false. A function that I didn't supply is reported by name, and testing `defined_everywhere` is an error.
+- `min` and `max` have a value where all their arguments do. A `max` directly inside a `max` is flattened, and with one argument left the call goes.
+- An argument of `max` goes if another is known to be at least as large, which is at least wherever the bars around their difference would go. Of equal arguments, one stays. An argument that goes still has its conditions listed.
+- A `max` is positive if any argument is, and negative if all are, and the same goes for "not negative" and "not positive". `min` mirrors all that's said of `max`.
 - A divisor that stays in the result is listed as a condition, so `1/x` gives `1/x` if `x != 0`.
 - `0^0` is 1, so `x^0` becomes 1 with no condition.
 - Negative powers are allowed, and `x^-2` divides by `x`.
