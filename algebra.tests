@@ -289,3 +289,21 @@ test "a large power that's written partly in bars doesn't change a second time" 
   once = simplify(parse(text)).expression
   expect simplify(once).expression == once
 }
+
+test "squares and cubes are multiplied out where that's shorter, even into long numbers" {
+  expect tidied("(x - 0.123)^2 - (x - 0.124)^2") == "x/500 - 247/1000000"
+  expect tidied("((x + 0.001)^3 - (x - 0.001)^3)/0.002") == "3*x^2 + 1/1000000"
+  expect tidied("(x + 0.001)^2 - x^2") == "x/500 + 1/1000000"
+  expect tidied("(x + 0.001)^2 - 0.002*x") == "x^2 + 1/1000000"
+  expect tidied("(x + 0.001)^2") == "(x + 1/1000)^2"
+  expect tidied("(x + 0.001)^4 - (x - 0.001)^4") == "(x + 1/1000)^4 - (x - 1/1000)^4"
+}
+
+test "a higher power doesn't hold back the squares beside it" {
+  squares = "(x - 0.123)^2 - (x - 0.124)^2"
+  expect tidied("{squares} + (1 + x/12)^360") == "x/500 + (x/12 + 1)^360 - 247/1000000"
+  expect tidied("{squares} + (1 + x/12)^9 + (1 + x/13)^9")
+    == "x/500 + (x/13 + 1)^9 + (x/12 + 1)^9 - 247/1000000"
+  expect tidied("(x - 0.123)^2/(1 + r/12)^9 - (x - 0.124)^2/(1 + r/12)^9", ["r > 0"])
+    == "(2000*x - 247)/(1000000*(r/12 + 1)^9)"
+}

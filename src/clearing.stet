@@ -11,6 +11,10 @@ import big { Nat }
 // The most that may come out of a power, above or below its line.
 const largest_short_number = 999_999
 
+// Squares and cubes are multiplied out or canceled where that's shorter, whatever numbers it
+// leaves.
+fn is_past_cube(exponent: i128) -> Bool { exponent < -3 or exponent > 3 }
+
 // Whether a power is too large for this number to be taken out of it.
 fn stays_inside(number: Fraction, exponent: i128) -> Bool {
   // It's just where the exponent is 2 or more, or -2 or less, and the number's power has more than
@@ -326,9 +330,22 @@ pub fn is_tidier(a: Term, b: Term) -> Bool {
   }
 }
 
-// Whether a rewrite made a long number from a kept sum, as multiplying out (r/12 + 1)^9 would.
+// Whether a rewrite made a long number from a kept sum, as multiplying out (r/12 + 1)^9 would. A
+// square or a cube only counts if the rewrite is longer too.
 fn spills_numbers(before: [Term], after: [Term]) -> Bool {
-  before.any(hides_kept_sum) and longest_number(after).compare(longest_number(before)) > 0
+  before.any(hides_kept_sum)
+    and longest_number(after).compare(longest_number(before)) > 0
+    and (before.any(hides_high_power) or length(after) > length(before))
+}
+
+// Whether there's a kept sum anywhere under an exponent that's past a cube.
+fn hides_high_power(term: Term) -> Bool {
+  exponents_in(term).any(((base, exponent)) => match base {
+    :variable(_) => false
+    :group(terms) if is_past_cube(exponent) => terms.any(hides_kept_sum)
+    :group(terms) => terms.any(hides_high_power)
+    :kept(terms, _) => is_past_cube(exponent) or terms.any(hides_high_power)
+  })
 }
 
 fn hides_kept_sum(term: Term) -> Bool {

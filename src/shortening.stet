@@ -41,15 +41,37 @@ fn if_tidier(take rewritten: List<Term>, original: [Term], limits: Limits) -> Li
   if spills_numbers(original, shorter) { none } else { shorter }
 }
 
-// Terms whose expansions overlap are tried together. So x*(y + 1) - x*y becomes x, while a
-// (a + b)^5 beside it stays as it is.
 fn multiplied_out(sum: [Term], limits: Limits) -> List<Term>? {
   claim if succeeds and result is some(shorter) { keeps_value(sum, shorter) }
   claim if fails problem { problem.is_a_limit() }
 
-  if not sum.any(term => term.factors.any(polynomial.is_expandable)) { return none }
+  if not sum.any(is_expandable) { return none }
   too_high = too_high_to_expand(sum)
-  expansions: List<List<Term>> = List.filled_by(sum.size, at => if too_high.has(at) {
+  if multiplied_out_except(sum, too_high, limits) is some(shorter) { return shorter }
+
+  // The squares and cubes may have been held back by the numbers of a higher power beside them.
+  if not sum.any(hides_high_power) { return none }
+  high = Set.of(List.filled_by(sum.size, at => Size(at)).filter(at => expands_past_cube(sum[at])))
+  if high.size == too_high.size or high.size == sum.count(is_expandable) { return none }
+  multiplied_out_except(sum, high, limits)
+}
+
+fn is_expandable(term: Term) -> Bool { term.factors.any(polynomial.is_expandable) }
+
+fn expands_past_cube(term: Term) -> Bool {
+  term.factors.any(
+    factor => polynomial.is_expandable(factor)
+      and (is_past_cube(factor.exponent) or factor.base.terms().any(expands_past_cube))
+  )
+}
+
+// Terms whose expansions overlap are tried together. So x*(y + 1) - x*y becomes x, while a
+// (a + b)^5 beside it stays as it is.
+fn multiplied_out_except(sum: [Term], left_alone: Set<Size>, limits: Limits) -> List<Term>? {
+  claim if succeeds and result is some(shorter) { keeps_value(sum, shorter) }
+  claim if fails problem { problem.is_a_limit() }
+
+  expansions: List<List<Term>> = List.filled_by(sum.size, at => if left_alone.has(at) {
     [sum[at]]
   } else {
     expansion_of(sum[at], limits)
@@ -72,7 +94,13 @@ fn multiplied_out(sum: [Term], limits: Limits) -> List<Term>? {
     expanded = members.flat_map(at => expansions[at])
     proof picks_expanded(sum, expansions, members)
     prove keeps_value(original, expanded)
-    rewritten.append(if_tidier(expanded, original, limits) else original)
+    shorter = if members.any(at => not left_alone.has(at) and expands_past_cube(sum[at])) {
+      if_tidier(expanded, original, limits)
+    } else {
+      if_shorter(expanded, original, limits)
+    }
+
+    rewritten.append(shorter else original)
   }
 
   if_shorter(rewritten, sum, limits)
@@ -86,14 +114,15 @@ fn expansion_of(term: Term, limits: Limits) -> List<Term> {
   merged(polynomial.expanded(term, limits) else return [term])
 }
 
-// Finds the terms that are powers of a kept sum, or of its group, and whose degree is too high for
-// the other terms to cancel. Multiplying those out could only make long numbers.
+// Finds the terms that are high powers of a kept sum, or of its group, and whose degree is too high
+// for the other terms to cancel. Multiplying those out could only make long numbers.
 fn too_high_to_expand(sum: [Term]) -> Set<Size> {
   var found = Set<Size>()
   if not sum.any(term => term.has_kept_sum()) { return found }
   multiples = multiples_in(sum.flat_map(term => term.factors))
   highest = highest_shared_degree(sum)
   for at, term in sum {
+    if not expands_past_cube(term) { continue }
     expanded = term.factors.filter(polynomial.is_expandable).map(factor => factor.base)
     if expanded.any(base => base is :kept(_, _) or multiples.has(base)) and degree(term) > highest {
       found.add(at)
