@@ -307,3 +307,23 @@ test "a higher power doesn't hold back the squares beside it" {
   expect tidied("(x - 0.123)^2/(1 + r/12)^9 - (x - 0.124)^2/(1 + r/12)^9", ["r > 0"])
     == "(2000*x - 247)/(1000000*(r/12 + 1)^9)"
 }
+
+test "squares and cubes are canceled, even into long numbers" {
+  expect tidied("(x^2 + 0.002*x + 0.000001)/(x + 0.001)^2") == "1 if 1000*x + 1 != 0"
+  expect tidied("(x + 0.001)^3/(x^2 - 0.000001)", ["x > 1"])
+    == "(1000*x + 1)^2/(1000*(1000*x - 1)) if 1000000*x^2 - 1 != 0"
+  expect tidied("(x^2 - 1)/(2000*x + 2000)^2", ["x > 0"]) == "(x - 1)/(4000000*(x + 1))"
+  expect tidied("(2000*x + 2000)^2/(x + 1)", ["x > 0"]) == "4000000*x + 4000000"
+  expect tidied("(x + 0.001)^3/(2*x + 0.002)^3", ["x > 0"]) == "1/8"
+  expect tidied("n^2*(1 + r/(1000*n))^2", ["n > 0"]) == "(1000*n + r)^2/1000000"
+}
+
+test "a square that doesn't cancel keeps its numbers, and so does a higher power" {
+  expect tidied("(y + 0.001)^2*(x^2 + 0.002*x + 0.000001)/(x + 0.001)^2", ["x > 0"])
+    == "(y + 1/1000)^2"
+  expect tidied("(x + 0.001)^2/(x + 1)", ["x > 0"]) == "(x + 1/1000)^2/(x + 1)"
+  expect tidied("(x^7 - 1)/(2000*x - 2000)^2", ["x > 1"]) == "(x^7 - 1)/(2000*x - 2000)^2"
+  expect tidied("(x^2 - 1)/(2000*x + 2000)^4", ["x > 0"]) == "(x^2 - 1)/(2000*x + 2000)^4"
+  expect tidied("(y*(2000*x + 2000)^2/(x + 1) + 0)^1000000", ["x > 0"])
+    == "y^1000000*(2000*x + 2000)^2000000/(x + 1)^1000000"
+}

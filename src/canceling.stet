@@ -21,9 +21,45 @@ pub fn cancel(take term: Term, limits: Limits) -> Term fails Problem {
 
   loop {
     term = settled(term, limits)
-    lower = cancel_round(term, limits) else return term
+    lower = cancel_round(term, limits) else low_powers_canceled(term, limits) else return term
     term = lower
   }
+}
+
+// Takes the numbers out of each kept square or cube that then cancels with something. The others
+// stay whole. Returns none if nothing cancels.
+fn low_powers_canceled(term: Term, limits: Limits) -> Term? {
+  claim if succeeds and result is some(lower) { keeps_value([term], [lower]) }
+  claim if fails problem { problem.is_a_limit() }
+
+  if not term.has_kept_sum() or term.factors.size < 2 { return none }
+  low = exponents_in(term)
+    .filter(((base, exponent)) => base is :kept(_, _) and not is_past_cube(exponent))
+  if low.is_empty() { return none }
+  tried = cleared_and_canceled(term, low.map(((base, _)) => base), limits)
+  left = Map.of_pairs(exponents_in(tried))
+  lowered = low.filter(((base, exponent)) => not is_left(cleared(base, limits), exponent, left))
+  if lowered.is_empty() { return none }
+  lower = cleared_and_canceled(term, lowered.map(((base, _)) => base), limits)
+  if length([lower]) > length([term]) and has_longer_number([lower], [term]) { none } else { lower }
+}
+
+fn cleared_and_canceled(term: Term, bases: [Base], limits: Limits) -> Term {
+  claim if succeeds { keeps_value([term], [result]) }
+  claim if fails problem { problem.is_a_limit() }
+
+  var rest = substituted(term, each_cleared(bases, limits))
+  while cancel_round(rest, limits) is some(lower) { rest = lower }
+  rest
+}
+
+// Whether all of this power of a term is still among these powers.
+fn is_left(term: Term, exponent: i128, powers: Map<Base, i128>) -> Bool {
+  exponents_in(term).all(((base, own)) => {
+    needed = own * exponent
+    found = powers.get(base) else 0
+    (needed <= 0 or found >= needed) and (needed >= 0 or found <= needed)
+  })
 }
 
 // Pairs each factor with at most one other. Returns none if no pair cancels.
@@ -77,7 +113,7 @@ fn divisor_candidates(term: Term, limits: Limits) -> List<Candidate> {
   found
 }
 
-// A kept sum stays whole, since its factors couldn't be written without its number.
+// A kept sum stays whole here, since its factors couldn't be written without its number.
 fn candidate(at: Size, factor: Factor, limits: Limits) -> Candidate? {
   if factor.base is :kept(_, _) { return none }
   if factor.is_absolute or not polynomial.has_no_divisor(factor.base) { return none }
@@ -113,8 +149,8 @@ fn cancel_pair(above: Candidate, below: Candidate, limits: Limits) -> Term? {
   if divisor.coefficient.is_zero() { return none }
 
   // Multiplying a group out can show a number that it hid.
-  if stays_inside(numerator.coefficient, above.factor.exponent)
-      or stays_inside(divisor.coefficient, below.factor.exponent) {
+  if holds_back(numerator.coefficient, above.factor.exponent)
+      or holds_back(divisor.coefficient, below.factor.exponent) {
     return none
   }
 
@@ -124,6 +160,10 @@ fn cancel_pair(above: Candidate, below: Candidate, limits: Limits) -> Term? {
   ])
   pair = Term { factors: [above.factor, below.factor] }
   if spills_numbers([pair], [copy piece]) { none } else { piece }
+}
+
+fn holds_back(number: Fraction, exponent: Int) -> Bool {
+  is_past_cube(exponent) and stays_inside(number, exponent)
 }
 
 fn polynomial_as_term(terms: [Term], limits: Limits) -> Term {

@@ -99,7 +99,7 @@ pub fn settled(take term: Term, limits: Limits) -> Term fails Problem {
   claim if fails problem { problem.is_a_limit() }
 
   if not term.has_kept_sum() { return term }
-  small = small_powers_cleared(term, limits)
+  small = each_cleared(small_kept_sums(term), limits)
   if not small.is_empty() { return settled(substituted(term, small), limits) }
   groups = for_small_powers(term, multiples_in(term.factors))
   if groups.is_empty() { return term }
@@ -126,12 +126,12 @@ fn small_kept_sums(term: Term) -> List<Base> {
     .map(((base, _)) => base)
 }
 
-fn small_powers_cleared(term: Term, limits: Limits) -> Substitutes {
+fn each_cleared(bases: [Base], limits: Limits) -> Substitutes {
   claim if succeeds { are_equivalent(result) }
   claim if fails problem { problem.is_a_limit() }
 
   var substitutes = Substitutes()
-  for base in small_kept_sums(term) { substitutes[base] = cleared(base, limits) }
+  for base in bases { substitutes[base] = cleared(base, limits) }
   substitutes
 }
 
@@ -255,8 +255,14 @@ pub fn unsettled(written: [Term], take sum: List<Term>, limits: Limits) -> List<
   if not term.has_kept_sum() { return sum }
   while cancel_round(term, limits) is some(lower) { term = lower }
 
-  // A kept sum may have canceled once it was cleared, and then there's no going back.
-  if settled(term, limits) == only { [term] } else { sum }
+  // A kept sum may have canceled once it was cleared, and then there's no going back. But a square
+  // or a cube waits to be canceled, since it may yet be part of a higher power.
+  tidy = settled(term, limits)
+  if tidy == only or (cancel_round(tidy, limits) is none and cancel(tidy, limits) == only) {
+    [term]
+  } else {
+    sum
+  }
 }
 
 // Moves a term's number into its last group that isn't a higher power, if it has one. For example,
@@ -334,8 +340,12 @@ pub fn is_tidier(a: Term, b: Term) -> Bool {
 // square or a cube only counts if the rewrite is longer too.
 fn spills_numbers(before: [Term], after: [Term]) -> Bool {
   before.any(hides_kept_sum)
-    and longest_number(after).compare(longest_number(before)) > 0
+    and has_longer_number(after, before)
     and (before.any(hides_high_power) or length(after) > length(before))
+}
+
+fn has_longer_number(a: [Term], b: [Term]) -> Bool {
+  longest_number(a).compare(longest_number(b)) > 0
 }
 
 // Whether there's a kept sum anywhere under an exponent that's past a cube.
