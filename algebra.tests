@@ -68,7 +68,8 @@ test "an absolute value stays where its sign isn't known" {
 }
 
 test "a divisor that can't be zero needs no condition" {
-  expect tidied("x/x", [each("x > 0", "x != 0", "x <= -1", "x*y > 1", "1/x <= 0")]) == "1"
+  expect tidied("x/x", [each("x > 0", "x != 0", "x <= -1", "x*y > 1", "1/x <= 0", "defined(1/x)")])
+    == "1"
   expect tidied("(x + y)/(x + y)", ["x > 0", "y >= 0"]) == "1"
   expect tidied("(x^2 + 1)/(x^2 + 1)") == "1"
   expect tidied("x/|x|", ["x >= 0"]) == "1 if x != 0"

@@ -1,18 +1,20 @@
-// Comparisons, which serve both as a caller's facts and as the conditions that come back.
+// Statements about formulas, which serve both as a caller's facts and as the conditions that come
+// back.
 
 import ./expr { Expr, Point }
 import ./fraction { Fraction }
 import ./limits { Limits, Problem }
-import ./signs { Signs }
+import ./signs { Signs, unknown }
 
 // The parser tries these in order, so <= has to come before <.
-pub table Relation | symbol: Str {
-  at_most          | "<="
-  at_least         | ">="
-  less             | "<"
-  greater          | ">"
-  equal            | "=="
-  unequal          | "!="
+pub table Relation | symbol: Str | is_comparison: Bool {
+  at_most          | "<="        | true
+  at_least         | ">="        | true
+  less             | "<"         | true
+  greater          | ">"         | true
+  equal            | "=="        | true
+  unequal          | "!="        | true
+  defined          | "defined"   | false
 }
 
 // What a relation says of the left side minus the right.
@@ -23,6 +25,7 @@ pub table signs_of_difference(relation: Relation) -> Signs {
   :greater  => Signs { positive: true }
   :equal    => Signs { zero: true }
   :unequal  => Signs { negative: true, positive: true }
+  :defined  => unknown
 }
 
 // Whether the relation holds, given the sign of the left side minus the right.
@@ -34,6 +37,7 @@ pub spec fn Relation.allows(self, sign: Int) -> Bool {
     :greater => sign > 0
     :equal => sign == 0
     :unequal => sign != 0
+    :defined => true
   }
 }
 
@@ -48,6 +52,7 @@ pub fn Relation.holds(self, left: Fraction, right: Fraction) -> Bool {
     :greater => a > b
     :equal => a == b
     :unequal => a != b
+    :defined => true
   }
 
   claim result == @allows(left.value().plus(right.value().negated()).sign())
@@ -57,11 +62,23 @@ pub fn Relation.holds(self, left: Fraction, right: Fraction) -> Bool {
   not Signs.of(difference).intersection(signs_of_difference(self)).is_impossible()
 }
 
-// `Fact { left: x, relation: :greater }` says that x is positive.
+// `Fact { left: x, relation: :greater }` says that x is positive. Only a comparison has a right
+// side.
 pub data Fact { left: Expr, relation: Relation, right: Expr = :number(Fraction(0)) }
+  where relation.is_comparison or (right is :number(number) and number.is_zero())
+
+// Says that the expression has a value.
+pub fn Fact.defined(take expression: Expr) -> Fact {
+  claim every point: Point { result.holds_at(point) == expression.at(point).is_defined() }
+
+  Fact { left: expression, relation: :defined }
+}
 
 pub Fact is Shown {
-  fn text(self) -> Text { "{@left} {@relation.symbol} {@right}" }
+  fn text(self) -> Text {
+    symbol = @relation.symbol
+    if @relation.is_comparison { "{@left} {symbol} {@right}" } else { "{symbol}({@left})" }
+  }
 }
 
 // A fact doesn't hold where either side divides by zero.

@@ -2,12 +2,14 @@ import scan { ParseError }
 import ./parser { parse_fact }
 
 test "a fact reads and prints with each relation" {
-  text = "x + 1 {each(Relation.all).symbol} |y|"
+  comparison = each(Relation.all.filter(relation => relation.is_comparison))
+  text = each("x + 1 {comparison.symbol} |y|", "defined(1/x)")
   expect "{parse_fact(text)}" == text
 }
 
 test "a fact has exactly one relation" {
   expect parse_fact(each("x", "x >", "0 < x < 1", "x => 0")) fails ParseError { .. }
+  expect parse_fact(each("x defined 0", "defined()", "defined(x) y")) fails ParseError { .. }
 }
 
 test "a fact holds only where both sides have values" {
@@ -15,5 +17,7 @@ test "a fact holds only where both sides have values" {
   expect parse_fact("x > 0.333").holds(values)
   expect not parse_fact("3*x != 1").holds(values)
   expect not parse_fact("1/(3*x - 1) != 0").holds(values)
+  expect parse_fact("defined(1/x)").holds(values)
+  expect not parse_fact("defined(1/(3*x - 1))").holds(values)
   expect parse_fact("y > 0").holds(values) fails Problem.no_value("y")
 }

@@ -42,5 +42,6 @@ pub fn holds(claimed: Fact, point: Map<Text, Fraction>) -> Bool {
     :unequal => sign != 0
     :at_least => sign >= 0
     :greater => sign > 0
+    :defined => true
   }
 }

@@ -1,6 +1,6 @@
 // Reads expressions and facts from text.
 //
-//     fact    = sum relation sum
+//     fact    = sum relation sum | "defined(" sum ")"
 //     sum     = product { ("+" | "-") product }
 //     product = factor { ("*" | "/") factor }
 //     factor  = ("+" | "-") factor | atom [ "^" exponent ]
@@ -23,6 +23,7 @@ pub fn parse(text: Str) -> Expr fails ParseError | TooDeep {
 }
 
 pub fn parse_fact(text: Str) -> Fact fails ParseError | TooDeep {
+  if only_argument(text, :defined) is some(expression) { return Fact.defined(expression) }
   var input = scan.new(text)
   left = parse_sum(edit input)
   relation = parse_relation(edit input)
@@ -31,9 +32,17 @@ pub fn parse_fact(text: Str) -> Fact fails ParseError | TooDeep {
   Fact { left, relation, right }
 }
 
+// Returns none unless the whole text is the relation's name with one thing in parentheses.
+fn only_argument(text: Str, relation: Relation) -> Expr? {
+  var input = scan.new(text)
+  if not input.eat_token(relation.symbol) or not input.eat_token("(") { return none }
+  argument = parse_sum(edit input)
+  if input.eat_token(")") and input.skip_to_token() is none { argument } else { none }
+}
+
 fn parse_relation(edit input: Scanner) -> Relation {
   for relation in Relation.all {
-    if input.eat_token(relation.symbol) { return relation }
+    if relation.is_comparison and input.eat_token(relation.symbol) { return relation }
   }
 
   fail input.error("expected <, <=, >, >=, == or !=")

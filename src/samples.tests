@@ -133,11 +133,12 @@ fn shuffled(edit rng: Rng, originals: [Expr]) -> List<Expr> {
 
 // Returns facts that hold at the point, mostly about parts of the subject.
 pub fn facts(edit rng: Rng, range: Range, subject: Expr, at: Map<Text, Fraction>) -> List<Fact> {
+  comparisons = Relation.all.filter(relation => relation.is_comparison)
   var chosen = List<Fact>()
   for _ in 0..rng.below(7) {
     left = if rng.chance(0.7) { part_of(edit rng, subject) } else { expression(edit rng, range, 1) }
     right: Expr = if rng.chance(0.6) { :number(Fraction(0)) } else { leaf(edit rng, range) }
-    candidate = Fact { left, relation: Relation.all[rng.below(Relation.all.size)], right }
+    candidate = Fact { left, relation: comparisons[rng.below(comparisons.size)], right }
     if model.holds(candidate, at) { chosen.push(candidate) }
   }
 
