@@ -3,13 +3,18 @@
 pub module
 
 import scan
-import ./src/expr { Point }
+import ./src/expr
+import ./src/point
 import ./src/fact { hold_at }
 import ./src/fraction
 import ./src/limits as bounds
 import ./src/parser
 import ./src/simplifier
 import ./src/value
+
+pub type Answer = point.Answer
+
+pub type Point = point.Point
 
 pub type Expr = expr.Expr
 pub type Fact = fact.Fact

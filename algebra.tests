@@ -328,3 +328,39 @@ test "a square that doesn't cancel keeps its numbers, and so does a higher power
   expect tidied("(y*(2000*x + 2000)^2/(x + 1) + 0)^1000000", ["x > 0"])
     == "y^1000000*(2000*x + 2000)^2000000/(x + 1)^1000000"
 }
+
+test "calls with the same arguments gather, and each is listed" {
+  expect tidied("f(x + x, 0*y + 1) + 2*f(2*x, 1)") == "3*f(2*x, 1) if defined(f(2*x, 1))"
+  expect tidied("f(x, y) - f(y, x)") == "f(x, y) - f(y, x) if defined(f(x, y)) and defined(f(y, x))"
+  expect tidied("f*f(f)*f(f)") == "f*f(f)^2 if defined(f(f))"
+  expect tidied("sqrt(4) + sqrt(x)^2")
+    == "sqrt(x)^2 + sqrt(4) if defined(sqrt(x)) and defined(sqrt(4))"
+}
+
+test "a call that's dropped is still listed" {
+  expect tidied(each("log(x) - log(x)", "0*log(x)")) == "0 if defined(log(x))"
+  expect tidied("log(x)^0") == "1 if defined(log(x))"
+  expect tidied("0*f(g(x))") == "0 if defined(f(g(x))) and defined(g(x))"
+}
+
+test "the conditions of an argument are listed" {
+  expect tidied("f(x/x)") == "f(1) if x != 0 and defined(f(1))"
+  expect tidied("f((x - 1)/(x^2 - 1))")
+    == "f(1/(x + 1)) if x - 1 != 0 and x + 1 != 0 and defined(f(1/(x + 1)))"
+  expect tidied("f(1/0)") fails Problem.division_by_zero
+}
+
+test "a call cancels as a variable does" {
+  expect tidied("(f(1/x)^2 - 1)/(f(1/x) - 1)", ["x > 0"])
+    == "f(1/x) + 1 if f(1/x) - 1 != 0 and defined(f(1/x))"
+  expect tidied("(f(x, y) + 1)^2 - (f(x, y) - 1)^2") == "4*f(x, y) if defined(f(x, y))"
+}
+
+test "a call that's built in code has to have the right number of arguments" {
+  x = Expr.variable("x")
+  expect "{simplify(Expr.call("abs", [x.negated()]))}" == "|x|"
+  expect simplify(Expr.call("abs", [x, x])) fails Problem.wrong_arguments("abs")
+  name = each("f", "max", "abs")
+  expect simplify(Expr.call(name, []).pow(0)) fails Problem.wrong_arguments(name)
+  expect Expr.call(name, []).evaluate(Map()) fails Problem.wrong_arguments(name)
+}

@@ -1,6 +1,7 @@
 // The harm that must never happen, stated with the calls that a program really makes.
 
 import ./algebra { Expr, Fact, Fraction, Limits, Problem, Relation }
+import ./src/point { Point }
 import ./src/value
 
 // A program checks the facts and the conditions on its numbers, and then uses the result in place
@@ -19,7 +20,7 @@ pub fn misleads(formula: Expr, facts: [Fact], limits: Limits, values: Map<Text, 
 
 fn all_hold(facts: [Fact], values: Map<Text, Fraction>) -> Bool {
   claim if succeeds and result {
-    every given in facts { given.holds_at(values) }
+    every given in facts { given.holds_at(Point { values, answers: [] }) }
   }
 
   facts.all(given => given.holds(values))

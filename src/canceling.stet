@@ -8,7 +8,7 @@ import ./variable_index { VariableIndex }
 // A term's factor, with its position there and its base multiplied out.
 type Candidate { at: Size, factor: Factor, expansion: List<Term> }
   claim every point: Point {
-    @factor.at(point) == sum_at(@expansion, point).power(@factor.exponent)
+    @factor.at(point).is_kept_by(sum_at(@expansion, point).power(@factor.exponent))
   }
 
 // Settles the term too. Each round lowers the term's degree, and the last one finds nothing to
@@ -67,7 +67,7 @@ fn cancel_round(term: Term, limits: Limits) -> Term? {
   claim if succeeds and result is some(lower) { keeps_value([term], [lower]) }
   claim if fails problem { problem.is_a_limit() }
 
-  if term.factors.all(factor => factor.base is :variable(_)) { return none }
+  if term.factors.all(factor => not factor.base.is_sum()) { return none }
   if term.numerator().is_empty() or term.divisors().is_empty() { return none }
 
   divisors = divisor_candidates(term, limits)
@@ -122,7 +122,9 @@ fn candidate(at: Size, factor: Factor, limits: Limits) -> Candidate? {
 
 fn is_linear(base: Base) -> Bool {
   :group(terms) = base else return true
-  terms.all(term => term.factors is [] | [Factor { base: :variable(_), exponent: 1, .. }])
+  terms.all(
+    term => term.factors is [] | [Factor { base: :variable(_) | :call(_), exponent: 1, .. }]
+  )
 }
 
 fn cancel_pair(above: Candidate, below: Candidate, limits: Limits) -> Term? {

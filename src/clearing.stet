@@ -351,7 +351,7 @@ fn has_longer_number(a: [Term], b: [Term]) -> Bool {
 // Whether there's a kept sum anywhere under an exponent that's past a cube.
 fn hides_high_power(term: Term) -> Bool {
   exponents_in(term).any(((base, exponent)) => match base {
-    :variable(_) => false
+    :variable(_) | :call(_) => false
     :group(terms) if is_past_cube(exponent) => terms.any(hides_kept_sum)
     :group(terms) => terms.any(hides_high_power)
     :kept(terms, _) => is_past_cube(exponent) or terms.any(hides_high_power)
@@ -360,7 +360,7 @@ fn hides_high_power(term: Term) -> Bool {
 
 fn hides_kept_sum(term: Term) -> Bool {
   term.factors.any(factor => match factor.base {
-    :variable(_) => false
+    :variable(_) | :call(_) => false
     :group(terms) => terms.any(hides_kept_sum)
     :kept(_, _) => true
   })

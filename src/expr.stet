@@ -4,6 +4,7 @@ part printing
 
 import ./fraction { Fraction }
 import ./limits { Limits, Problem, max_nesting }
+import ./point { Point, variable_at }
 import ./value { Value, product, total }
 
 // A difference is a sum with a negation in it, and a quotient is a product with a power of -1 in
@@ -16,16 +17,27 @@ pub type Expr =
   | negation(Expr)
   | power(Expr, Int)
   | absolute(Expr)
+  | call(Text, List<Expr>)
 
-// A value for each variable.
-pub type Point = Map<Text, Fraction>
-
-// A variable that the point leaves out counts as 0 in the claims. `evaluate` refuses it.
-pub spec fn variable_at(name: Text, point: Point) -> Value {
-  if point.get(name) is some(number) { number.value() } else { value.zero() }
+// Whether a function can be called with this many arguments.
+pub fn takes(name: Str, count: Int) -> Bool {
+  if name == "abs" { count == 1 } else { count > 0 }
 }
 
-// What an expression means. It's undefined if any part of it divides by zero.
+pub spec fn call_at(name: Text, arguments: [Value], point: Point) -> Value {
+  if arguments.size == 0 or any argument in arguments { not argument.is_defined() } {
+    return value.undefined()
+  }
+
+  if name == "abs" {
+    return if arguments.size == 1 { arguments[0].abs() } else { value.undefined() }
+  }
+
+  point.answer(name, arguments)
+}
+
+// What an expression means. It's undefined if any part of it divides by zero, or is a call that has
+// no value.
 pub spec fn Expr.at(self, point: Point) -> Value {
   match self {
     :number(number) => number.value()
@@ -35,6 +47,7 @@ pub spec fn Expr.at(self, point: Point) -> Value {
     :negation(inner) => inner.at(point).negated()
     :power(base, exponent) => base.at(point).power(exponent)
     :absolute(inner) => inner.at(point).abs()
+    :call(name, arguments) => call_at(name, arguments.map(argument => argument.at(point)), point)
   }
 }
 
@@ -75,15 +88,16 @@ pub fn Expr.abs(take self) -> Expr { :absolute(self) }
 pub fn Expr.evaluate(self, values: Map<Text, Fraction>, limits: Limits = Limits {}) -> Fraction
     fails Problem | TooDeep {
   max_depth max_nesting
-  claim if succeeds { result.value() == @at(values) }
-  claim if fails Problem.division_by_zero { not @at(values).is_defined() }
+  spec point = Point { values, answers: [] }
+  claim if succeeds { result.value() == @at(point) }
+  claim if fails Problem.division_by_zero { not @at(point).is_defined() }
 
   match self {
     :number(number) => number
     :variable(name) => values.get(name) else fail Problem.no_value(name)
     :sum(terms) => {
       var sum = Fraction(0)
-      spec parts = terms.map(term => term.at(values))
+      spec parts = terms.map(term => term.at(point))
       for at, term in terms {
         invariant sum.value() == total(parts[..at])
 
@@ -94,7 +108,7 @@ pub fn Expr.evaluate(self, values: Map<Text, Fraction>, limits: Limits = Limits 
     }
     :product(factors) => {
       var multiple = Fraction(1)
-      spec parts = factors.map(factor => factor.at(values))
+      spec parts = factors.map(factor => factor.at(point))
       for at, factor in factors {
         invariant multiple.value() == product(parts[..at])
 
@@ -106,6 +120,11 @@ pub fn Expr.evaluate(self, values: Map<Text, Fraction>, limits: Limits = Limits 
     :negation(inner) => inner.evaluate(values, limits).negated()
     :power(base, exponent) => limits.power(base.evaluate(values, limits), exponent)
     :absolute(inner) => inner.evaluate(values, limits).abs()
+    :call(name, arguments) => {
+      if not takes(name, arguments.size) { fail Problem.wrong_arguments(name) }
+      if name != "abs" { fail Problem.no_function(name) }
+      arguments[0].evaluate(values, limits).abs()
+    }
   }
 }
 

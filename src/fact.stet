@@ -1,9 +1,10 @@
 // Statements about formulas, which serve both as a caller's facts and as the conditions that come
 // back.
 
-import ./expr { Expr, Point }
+import ./expr { Expr }
 import ./fraction { Fraction }
 import ./limits { Limits, Problem }
+import ./point { Point }
 import ./signs { Signs, unknown }
 
 // The parser tries these in order, so <= has to come before <.
@@ -81,7 +82,7 @@ pub Fact is Shown {
   }
 }
 
-// A fact doesn't hold where either side divides by zero.
+// A fact doesn't hold where either side has no value.
 pub spec fn Fact.holds_at(self, point: Point) -> Bool {
   difference = @left.at(point).plus(@right.at(point).negated())
   difference.is_defined() and @relation.allows(difference.sign())
@@ -89,7 +90,7 @@ pub spec fn Fact.holds_at(self, point: Point) -> Bool {
 
 pub fn Fact.holds(self, values: Map<Text, Fraction>, limits: Limits = Limits {}) -> Bool
     fails Problem | TooDeep {
-  claim if succeeds { result == @holds_at(values) }
+  claim if succeeds { result == @holds_at(Point { values, answers: [] }) }
 
   @relation.holds(
     @left.evaluate(values, limits),

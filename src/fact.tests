@@ -3,7 +3,12 @@ import ./parser { parse_fact }
 
 test "a fact reads and prints with each relation" {
   comparison = each(Relation.all.filter(relation => relation.is_comparison))
-  text = each("x + 1 {comparison.symbol} |y|", "defined(1/x)")
+  text = each(
+    "x + 1 {comparison.symbol} |y|",
+    "defined(1/x)",
+    "defined(x) > 0",
+    "defined(defined(x, y))",
+  )
   expect "{parse_fact(text)}" == text
 }
 

@@ -12,8 +12,12 @@ import ./limits { Exponent, Limits, Problem, to_exponent }
 // A group has nothing left to take out, while a kept sum still has its numbers (clearing.stet).
 pub type Base =
   | variable(Text)
+  | call(Frozen<Call>)
   | group(Frozen<List<Term>>)
   | kept(Frozen<List<Term>>, Frozen<Content>)
+
+// Its arguments have been simplified, so no rewrite looks inside it.
+pub data Call { name: Text, arguments: List<List<Term>> }
 
 // The positive number that would come out of a kept sum, and whether nothing else would. If so, the
 // sum is a multiple of a group, as r/12 + 1 is of r + 12.
@@ -23,10 +27,12 @@ pub fn Base.terms(self) -> List<Term> {
   claim every point: Point { sum_at(result, point) == @at(point) }
 
   match self {
-    :variable(_) => [Term.of(self)]
+    :variable(_) | :call(_) => [Term.of(self)]
     :group(terms) | :kept(terms, _) => terms.value
   }
 }
+
+pub fn Base.is_sum(self) -> Bool { self is :group(_) | :kept(_, _) }
 
 // A power of the base, or of its absolute value.
 pub data Factor { base: Base, is_absolute: Bool = false, exponent: Exponent = 1 }
@@ -237,9 +243,12 @@ pub fn Term.length(self) -> Int {
   lone_number + @factors.sum(factor => factor.base.length())
 }
 
+// A call is as long as its arguments, or copies of it could make a nested formula grow
+// exponentially.
 pub fn Base.length(self) -> Int {
   match self {
     :variable(_) => 1
+    :call(call) => call.arguments.sum(argument => max(length(argument), 1))
     :group(terms) | :kept(terms, _) => length(terms)
   }
 }

@@ -23,11 +23,10 @@ pub fn factor_pair(a: [Term], b: [Term], limits: Limits) -> Factored? {
   found
 }
 
-// The two parts have values everywhere, and their product is the whole.
+// Wherever the whole has a value, it's the product of the two parts.
 pub spec fn is_factored(whole: [Term], a: [Term], b: [Term]) -> Bool {
   every point: Point {
-    sum_at(whole, point).is_defined()
-      and sum_at(whole, point) == sum_at(a, point).times(sum_at(b, point))
+    sum_at(whole, point).is_kept_by(sum_at(a, point).times(sum_at(b, point)))
   }
 }
 
@@ -35,9 +34,21 @@ fn check_factors(whole: [Term], a: [Term], b: [Term], limits: Limits) {
   claim if succeeds { is_factored(whole, a, b) }
 
   var budget = Budget { left: limits.max_effort }
-  if not is_polynomial(a) or not is_polynomial(b) or product(a, b, edit budget) != whole {
+  if not is_part_of(a, whole) or not is_part_of(b, whole) or product(a, b, edit budget) != whole {
     panic("a common factor leaves no remainder")
   }
+}
+
+// Whether the part is a polynomial in the whole's own unknowns.
+fn is_part_of(part: [Term], whole: [Term]) -> Bool {
+  claim if result {
+    every point: Point {
+      if sum_at(whole, point).is_defined() { sum_at(part, point).is_defined() }
+    }
+  }
+
+  bases = Set.of(whole.flat_map(term => term.factors).map(factor => factor.base))
+  part.all(term => term.factors.all(factor => factor.exponent > 0 and bases.has(factor.base)))
 }
 
 fn divide_by_gcd(a: [Term], b: [Term], edit budget: Budget) -> Factored? {

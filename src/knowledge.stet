@@ -5,7 +5,7 @@
 
 part proofs/knowledge
 
-import ./expr { Point }
+import ./point { Point }
 import ./form { Base, Factor, Term, factors_at, gather, sum_at }
 import ./fraction { Fraction }
 import ./limits { Limits, Problem }
@@ -321,7 +321,7 @@ pub fn Knowledge.signs_of_base(self, base: Base) -> Signs {
   claim every point: Point { @vouches_for(result, base.at(point), point) }
 
   match base {
-    :variable(_) => @recorded(base.terms())
+    :variable(_) | :call(_) => @recorded(base.terms())
     :group(terms) | :kept(terms, _) => @signs_of_sum(terms)
   }
 }

@@ -31,6 +31,8 @@ pub type Problem =
   | no_value(Text)
   | power_too_large
   | exponent_too_large
+  | wrong_arguments(Text)
+  | no_function(Text)
 
 // The others say that something is wrong with the formula or the facts.
 pub spec fn Problem.is_a_limit(self) -> Bool { self is :power_too_large | :exponent_too_large }
@@ -43,6 +45,8 @@ pub Problem is Shown {
       :no_value(name) => "no value was given for {name}"
       :power_too_large => "a power of a number is larger than Limits.max_power_bits allows"
       :exponent_too_large => "an exponent doesn't fit in 64 bits"
+      :wrong_arguments(name) => "{name} is called with the wrong number of arguments"
+      :no_function(name) => "no function was given for {name}"
     }
   }
 }

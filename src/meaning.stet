@@ -2,12 +2,14 @@
 
 part of form
 
-import ./expr { Point, variable_at }
+import ./expr { call_at }
+import ./point { Point, variable_at }
 import ./value { Value, product, total }
 
 pub spec fn Base.at(self, point: Point) -> Value {
   match self {
     :variable(name) => variable_at(name, point)
+    :call(call) => call_at(call.name, arguments_at(call.arguments, point), point)
     :group(terms) | :kept(terms, _) => sum_at(terms, point)
   }
 }
@@ -26,6 +28,10 @@ pub spec fn Term.at(self, point: Point) -> Value {
 
 pub spec fn sum_at(terms: [Term], point: Point) -> Value {
   total(terms.map(term => term.at(point)))
+}
+
+pub spec fn arguments_at(arguments: [List<Term>], point: Point) -> List<Value> {
+  arguments.map(sum => sum_at(sum, point))
 }
 
 pub spec fn product_at(terms: [Term], point: Point) -> Value {

@@ -28,6 +28,7 @@ pub fn value(expression: Expr, point: Map<Text, Fraction>) -> Fraction? {
       if exponent < 0 { Fraction(1).over(total) } else { total }
     }
     :absolute(inner) => (try value(inner, point)).abs()
+    :call(_, _) => panic("the samples have no calls")
   }
 }
 

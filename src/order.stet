@@ -3,20 +3,34 @@
 
 part of form
 
-// Variables go by name, and before groups, which go before kept sums.
+// Variables go first, by name, and then calls, groups and kept sums.
 pub fn compare_bases(a: Base, b: Base) -> Int {
   claim (result == 0) == (a == b)
 
   match (a, b) {
     (:variable(x), :variable(y)) => compare(x[..], y[..])
+    (:call(x), :call(y)) => compare_calls(x, y)
     (:group(x), :group(y)) => compare_sums(x, y)
     (:kept(x, of_x), :kept(y, of_y)) => {
       by_terms = compare_sums(x, y)
       if by_terms != 0 { by_terms } else { compare_contents(of_x, of_y) }
     }
-    (:variable(_), _) | (:group(_), :kept(_, _)) => -1
-    (_, :variable(_)) | (:kept(_, _), :group(_)) => 1
+    (:variable(_), _) | (:call(_), :group(_) | :kept(_, _)) | (:group(_), :kept(_, _)) => -1
+    (_, :variable(_) | :call(_)) | (:kept(_, _), :group(_)) => 1
   }
+}
+
+fn compare_calls(a: Call, b: Call) -> Int {
+  claim (result == 0) == (a == b)
+
+  if a.name != b.name { return compare(a.name[..], b.name[..]) }
+  if a.arguments.size != b.arguments.size { return compare(a.arguments.size, b.arguments.size) }
+  for at, left in a.arguments {
+    by_argument = compare_sums(left, b.arguments[at])
+    if by_argument != 0 { return by_argument }
+  }
+
+  0
 }
 
 // Compares what two factors are powers of, where b goes before |b|.

@@ -4,7 +4,8 @@
 //     sum     = product { ("+" | "-") product }
 //     product = factor { ("*" | "/") factor }
 //     factor  = ("+" | "-") factor | atom [ "^" exponent ]
-//     atom    = number | name | "'" any text "'" | "(" sum ")" | "|" sum "|" | "abs(" sum ")"
+//     atom    = number | name [ "(" sum { "," sum } ")" ] | "(" sum ")" | "|" sum "|"
+//     name    = letters, digits and "_" | "'" any text "'"
 
 import big { Integer }
 import scan { ParseError, Scanner }
@@ -102,13 +103,22 @@ fn parse_exponent(edit input: Scanner) -> Int {
 fn parse_atom(edit input: Scanner) -> Expr {
   if input.eat_token("(") { return parse_until(edit input, ")") }
   if input.eat_token("|") { return :absolute(parse_until(edit input, "|")) }
-  if input.eat_token("'") { return :variable(parse_quoted_name(edit input)) }
   if input.skip_to_token() is some('0'..='9' | '.') { return :number(parse_number(edit input)) }
 
+  name = parse_name(edit input)
+  if not input.eat_token("(") { return :variable(name) }
+  if name == "abs" { return :absolute(parse_until(edit input, ")")) }
+  var arguments: List<Expr> = [parse_sum(edit input)]
+  while input.eat_token(",") { arguments.push(parse_sum(edit input)) }
+  input.expect_token(")")
+  :call(name, arguments)
+}
+
+fn parse_name(edit input: Scanner) -> Text {
+  if input.eat_token("'") { return parse_quoted_name(edit input) }
   name = input.eat_chars_while(c => expr.is_name_char(c))
   if name.is_empty() { fail input.error("expected a number, a name, ( or |") }
-  if name == "abs" and input.eat_token("(") { return :absolute(parse_until(edit input, ")")) }
-  :variable(name)
+  name
 }
 
 fn parse_until(edit input: Scanner, closer: Str) -> Expr {

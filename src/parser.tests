@@ -42,7 +42,20 @@ test "a decimal is worth just what its digits say" (whole: [Digit], decimals: [D
 }
 
 test "text that isn't an expression is refused" {
-  text = each("", "x +", "2x", "1e3", "(x", "|x", "'x", ".", "sin(x)", "x²", "a−b")
+  text = each("", "x +", "2x", "1e3", "(x", "|x", "'x", ".", "x²", "a−b")
+  expect parse(text) fails ParseError { .. }
+}
+
+test "a name with arguments is a call" {
+  (x, f) = (Expr.variable("x"), Expr.variable("f"))
+  expect parse("f (x, f)^2") == Expr.call("f", [x, f]).pow(2)
+  expect parse("'abs'(x)") == x.abs()
+  text = each("f(g(x), -1, |f(|x|)|)/f(x + 1)", "'a+b'(x)", "''(x)")
+  expect "{parse(text)}" == text
+}
+
+test "a call has at least one argument, and abs has just one" {
+  text = each("f()", "max()", "abs()", "abs(x, y)", "f(x,)", "f(x", "f(x)(y)", "(x, y)", "2(x)")
   expect parse(text) fails ParseError { .. }
 }
 
@@ -54,7 +67,7 @@ test "an exponent is one whole number" {
 expect parse("x +\n  * y") fails ParseError { line: 2, column: 3, .. }
 
 test "text that's nested too deeply is refused" {
-  expect parse(each("(", "-", "|").repeat(100_000)) fails TooDeep {}
+  expect parse(each("(", "-", "|", "f(").repeat(100_000)) fails TooDeep {}
 }
 
 test "any name reads back" (name: Text) { expect parse("{Expr.variable(name)}") == :variable(name) }

@@ -5,7 +5,7 @@
 
 part gcd, proofs/polynomial
 
-import ./expr { Point }
+import ./point { Point }
 import ./form { Base, Factor, Term, add_like_terms, factors_at, keeps_product, keeps_value, sum_at }
 import ./limits { Exponent, Limits }
 import ./value
@@ -26,36 +26,18 @@ pub fn expanded(term: Term, limits: Limits) -> List<Term>? {
   some(expand(term, edit budget)) catch GaveUp(_) { none }
 }
 
-// Whether there's no divisor anywhere in the sum.
-pub fn is_polynomial(sum: [Term]) -> Bool {
-  claim if result {
-    every point: Point { sum_at(sum, point).is_defined() }
-  }
-
-  sum.all(term => is_monomial(term))
-}
-
-fn is_monomial(term: Term) -> Bool {
-  claim if result {
-    every point: Point { term.at(point).is_defined() }
-  }
-
-  term.factors.all(factor => factor.exponent > 0 and has_no_divisor(factor.base))
-}
-
+// A call counts as an unknown, whatever its arguments are.
 pub fn has_no_divisor(base: Base) -> Bool {
-  claim if result {
-    every point: Point { base.at(point).is_defined() }
-  }
-
   match base {
-    :variable(_) => true
-    :group(terms) | :kept(terms, _) => is_polynomial(terms)
+    :variable(_) | :call(_) => true
+    :group(terms) | :kept(terms, _) => terms.all(
+      term => term.factors.all(factor => factor.exponent > 0 and has_no_divisor(factor.base))
+    )
   }
 }
 
 pub fn is_expandable(factor: Factor) -> Bool {
-  factor.base is not :variable(_) and not factor.is_absolute and factor.exponent > 0
+  factor.base.is_sum() and not factor.is_absolute and factor.exponent > 0
 }
 
 // allow(may-not-terminate): it only goes into the term's own groups.

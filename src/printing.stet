@@ -21,7 +21,7 @@ fn binding_of(expression: Expr) -> Binding {
     :product(_) | :negation(_) | :power(_, -1) => :product
     :number(number) if number.is_negative() or not number.is_whole() => :product
     :power(_, _) => :power
-    :number(_) | :variable(_) | :absolute(_) => :atom
+    :number(_) | :variable(_) | :absolute(_) | :call(_, _) => :atom
   }
 }
 
@@ -51,6 +51,7 @@ fn write(edit out: Text, expression: Expr, needed: Binding) {
       write(edit out, inner, :sum)
       out.add("|")
     }
+    :call(name, arguments) => write_call(edit out, name, arguments)
   }
 
   if is_too_loose { out.add(")") }
@@ -82,6 +83,16 @@ fn write_product(edit out: Text, factors: [Expr]) {
       write(edit out, factor, :power)
     }
   }
+}
+
+fn write_call(edit out: Text, name: Str, arguments: [Expr]) {
+  out.add("{written_name(name)}(")
+  for at, argument in arguments {
+    if at > 0 { out.add(", ") }
+    write(edit out, argument, :sum)
+  }
+
+  out.add(")")
 }
 
 pub fn is_name_char(c: Char) -> Bool { unicode.is_letter(c) or c is '0'..='9' | '_' }

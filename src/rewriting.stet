@@ -3,7 +3,7 @@
 
 part canceling, clearing, shortening, proofs/clearing, proofs/rewriting
 
-import ./expr { Point }
+import ./point { Point }
 import ./form {
   Base, Content, Factor, Term, factors_at, gather, keeps_value, length, multiply, product_at,
   sum_at,

@@ -97,6 +97,7 @@ pub fn with_huge_powers(edit rng: Rng, original: Expr) -> Expr {
     :negation(inner) => with_huge_powers(edit rng, inner).negated()
     :power(base, exponent) => with_huge_powers(edit rng, base).pow(exponent)
     :absolute(inner) => with_huge_powers(edit rng, inner).abs()
+    :call(name, arguments) => :call(name, arguments.map(part => with_huge_powers(edit rng, part)))
   }
 
   if not (original is :variable(_) | :sum(_)) or rng.chance(0.75) { return changed }
@@ -121,6 +122,7 @@ pub fn reordered(edit rng: Rng, original: Expr) -> Expr {
     :negation(inner) => reordered(edit rng, inner).negated()
     :power(base, exponent) => reordered(edit rng, base).pow(exponent)
     :absolute(inner) => reordered(edit rng, inner).abs()
+    :call(name, arguments) => :call(name, arguments.map(part => reordered(edit rng, part)))
   }
 }
 
@@ -149,7 +151,7 @@ fn part_of(edit rng: Rng, whole: Expr) -> Expr {
   if rng.chance(0.25) { return whole }
   match whole {
     :number(_) | :variable(_) => whole
-    :sum(parts) | :product(parts) => {
+    :sum(parts) | :product(parts) | :call(_, parts) => {
       if parts.is_empty() { return whole }
       at = rng.below(parts.size)
       part_of(edit rng, parts[at])

@@ -221,5 +221,5 @@ fn as_shorter_fraction(terms: [Term], limits: Limits) -> List<Term>? {
 }
 
 fn dividing_groups(term: Term) -> List<Base> {
-  term.divisors().map(factor => factor.base).filter(base => base is not :variable(_))
+  term.divisors().map(factor => factor.base).filter(base => base.is_sum())
 }

@@ -1,19 +1,21 @@
-// Walks an expression from the inside out, and notes each divisor before anything can cancel it.
+// Walks an expression from the inside out, and notes each divisor and each call before anything can
+// cancel it.
 
-part matching, proofs/simplifier
+part calls, matching, proofs/simplifier
 
-import ./expr { Expr, Point, values_of }
+import ./expr { Expr, values_of }
 import ./fact { Fact, hold_at }
-import ./form { Base, Factor, Term, factors_at, gather, multiply, product_at, sum_at }
+import ./form { Base, Call, Factor, Term, factors_at, gather, multiply, product_at, sum_at }
 import ./knowledge { Knowledge, Premise }
 import ./limits { Limits, Problem, max_nesting, to_exponent }
+import ./point { Point }
 import ./rewriting {
   as_kept_term, cancel, cleared, settled, settled_sum, shorten, small_powers_in, unsettled,
 }
 import ./value { Value, product, total }
 import ./variable_index { VariableIndex }
 
-// Each condition says that something isn't zero.
+// Each condition says that something isn't zero, or that a call has a value.
 pub data Simplified { expression: Expr, conditions: List<Fact> }
 
 pub Simplified is Shown {
@@ -121,21 +123,30 @@ fn check_depth(expression: Expr) {
 
   match expression {
     :number(_) | :variable(_) => {}
-    :sum(parts) | :product(parts) => for part in parts { check_depth(part) }
+    :sum(parts) | :product(parts) | :call(_, parts) => for part in parts { check_depth(part) }
     :negation(inner) | :power(inner, _) | :absolute(inner) => check_depth(inner)
   }
 }
 
-type Simplifier { knowledge: Knowledge, limits: Limits, assumed_nonzero: Set<Base> = Set() }
-
-// Everything that's assumed has a value other than zero, so the conditions hold.
-spec fn Simplifier.assumes_rightly(self, point: Point) -> Bool {
-  every base in @assumed_nonzero { base.at(point).is_nonzero() }
+type Simplifier {
+  knowledge: Knowledge,
+  limits: Limits,
+  assumed_nonzero: Set<Base> = Set(),
+  assumed_defined: Set<Base> = Set(),
 }
 
-// This is weaker, since it lets something that's assumed have no value.
+// Everything that's assumed is true, so the conditions hold.
+spec fn Simplifier.assumes_rightly(self, point: Point) -> Bool {
+  @has_calls_defined(point) and every base in @assumed_nonzero { base.at(point).is_nonzero() }
+}
+
+// This is weaker, since it lets a divisor have no value.
 spec fn Simplifier.assumes_no_zero(self, point: Point) -> Bool {
-  every base in @assumed_nonzero { base.at(point) != value.zero() }
+  @has_calls_defined(point) and every base in @assumed_nonzero { base.at(point) != value.zero() }
+}
+
+spec fn Simplifier.has_calls_defined(self, point: Point) -> Bool {
+  every call in @assumed_defined { call.at(point).is_defined() }
 }
 
 // What's been assumed since `earlier` is enough to make `goal` true, and `goal` is enough for it.
@@ -144,7 +155,7 @@ spec fn Simplifier.assumes_just(self, earlier: Simplifier, goal: Bool, point: Po
     and (not goal or not earlier.assumes_rightly(point) or @assumes_rightly(point))
 }
 
-// The divisors in the expression have been noted, and the sum has its value.
+// The divisors and calls in the expression have been noted, and the sum has its value.
 spec fn Simplifier.has_reduced(self, earlier: Simplifier, expression: Expr, sum: [Term]) -> Bool {
   every point: Point {
     if earlier.knowledge.holds_at(point) {
@@ -154,10 +165,10 @@ spec fn Simplifier.has_reduced(self, earlier: Simplifier, expression: Expr, sum:
   }
 }
 
-// Unless a limit was reached, the expression divides by zero wherever the knowledge holds.
+// Unless a limit was reached, the expression has no value wherever the knowledge holds.
 spec fn Simplifier.rightly_refuses(self, expression: Expr, problem: Problem) -> Bool {
   problem.is_a_limit()
-    or (problem is :division_by_zero and every point: Point {
+    or (problem is :division_by_zero | :wrong_arguments(_) and every point: Point {
       if @knowledge.holds_at(point) { not expression.at(point).is_defined() }
     })
 }
@@ -225,6 +236,7 @@ fn Simplifier.collect_terms(edit self, expression: Expr, is_negated: Bool, edit 
     :variable(name) => [Term.of(:variable(name))]
     :product(_) | :power(_, _) => @reduce_product(expression)
     :absolute(inner) => @knowledge.absolute(@gathered(inner), @limits)
+    :call(name, arguments) => @reduce_call(name, arguments)
   }
 
   prove @has_reduced(old self, expression, found)
@@ -378,7 +390,7 @@ fn Simplifier.collect_operands(
       proof operand_added(operands, operand)
       operands.push(operand)
     }
-    :sum(_) | :absolute(_) => {
+    :sum(_) | :absolute(_) | :call(_, _) => {
       // A lone term isn't settled yet, so the powers in (b^3 + 0)*b^3 still combine.
       written = @gathered(expression)
       sum = unsettled(written, shorten(settled_sum(written, @limits), @limits), @limits)
@@ -521,7 +533,7 @@ fn left_after(base: Base, others: [Base], limits: Limits) -> Term {
   cancel(multiply([Term.of(base), Term { factors: divisors }]), limits)
 }
 
-// allow(may-not-terminate): it only goes into the sum's own groups.
+// allow(may-not-terminate): it only goes into the sum's own groups and calls.
 fn Simplifier.note_divisors_in(edit self, sum: [Term]) {
   claim every point: Point {
     if (old self).assumes_rightly(point) and sum_at(sum, point).is_defined() {
@@ -543,15 +555,23 @@ fn Simplifier.note_divisors_in(edit self, sum: [Term]) {
 
     if factor.exponent < 0 { @note_divisor(Term.of(factor.base)) }
     if factor.base is :group(terms) | :kept(terms, _) { @note_divisors_in(terms) }
+    if factor.base is :call(call) {
+      for argument in call.arguments { @note_divisors_in(argument) }
+    }
   }
 }
 
 fn Simplifier.conditions(self) -> List<Fact> {
   claim every point: Point { hold_at(result, point) == @assumes_rightly(point) }
 
-  var bases = @assumed_nonzero.keys()
+  in_order(@assumed_nonzero).map(is_not_zero)
+    + in_order(@assumed_defined).map(call => Fact.defined(form.render_base(call)))
+}
+
+fn in_order(assumed: Set<Base>) -> List<Base> {
+  var bases = assumed.keys()
   bases.sort_with((a, b) => form.compare_bases(a, b) < 0)
-  bases.map(is_not_zero)
+  bases
 }
 
 fn is_not_zero(base: Base) -> Fact {

@@ -1,14 +1,14 @@
-// Finds the bases that share a variable with another, since only those can have a common factor.
-// Without it, a long product would try every factor against every divisor.
+// Finds the bases that share a variable or a call with another, since only those can have a common
+// factor. Without it, a long product would try every factor against every divisor.
 
 import ./form { Base }
 
-pub type VariableIndex { positions: Map<Text, List<Size>> }
+pub type VariableIndex { positions: Map<Base, List<Size>> }
 
 pub fn VariableIndex.new(bases: [Base]) -> VariableIndex {
-  var positions = Map<Text, List<Size>>()
+  var positions = Map<Base, List<Size>>()
   for at, base in bases {
-    for name in Set.of(names_in(base)) { positions.get_or_insert(name, []).push(at) }
+    for unknown in Set.of(unknowns_in(base)) { positions.get_or_insert(unknown, []).push(at) }
   }
 
   VariableIndex { positions }
@@ -17,8 +17,8 @@ pub fn VariableIndex.new(bases: [Base]) -> VariableIndex {
 // Returns their positions, in order.
 pub fn VariableIndex.related_to(self, base: Base) -> List<Size> {
   var found = List<Size>()
-  for name in Set.of(names_in(base)) {
-    if @positions.get(name) is some(positions) { found.extend(positions) }
+  for unknown in Set.of(unknowns_in(base)) {
+    if @positions.get(unknown) is some(positions) { found.extend(positions) }
   }
 
   found.sort()
@@ -26,10 +26,10 @@ pub fn VariableIndex.related_to(self, base: Base) -> List<Size> {
   found
 }
 
-fn names_in(base: Base) -> List<Text> {
+fn unknowns_in(base: Base) -> List<Base> {
   match base {
-    :variable(name) => [name]
+    :variable(_) | :call(_) => [base]
     :group(terms) | :kept(terms, _) =>
-      terms.flat_map(term => term.factors.flat_map(factor => names_in(factor.base)))
+      terms.flat_map(term => term.factors.flat_map(factor => unknowns_in(factor.base)))
   }
 }

@@ -48,7 +48,8 @@ fn check_too_deep(name: Str, text: Str) {
 fn levels_in(expression: algebra.Expr) -> Int {
   1 + match expression {
     :number(_) | :variable(_) => 0
-    :sum(parts) | :product(parts) => parts.map(part => levels_in(part)).max() else 0
+    :sum(parts) | :product(parts) | :call(_, parts) =>
+      parts.map(part => levels_in(part)).max() else 0
     :negation(inner) | :power(inner, _) | :absolute(inner) => levels_in(inner)
   }
 }

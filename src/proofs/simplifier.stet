@@ -64,7 +64,8 @@ spec fn has_operands(expression: Expr, point: Point) -> Bool {
       has_operands(base, point)
     }
     :negation(inner) => has_operands(inner, point)
-    :number(_) | :variable(_) | :sum(_) | :absolute(_) => expression.at(point).is_defined()
+    :number(_) | :variable(_) | :sum(_) | :absolute(_) | :call(_, _) =>
+      expression.at(point).is_defined()
   }
 }
 
