@@ -4,28 +4,29 @@ pub module
 
 import scan
 import ./src/expr
-import ./src/point
 import ./src/fact { hold_at }
 import ./src/fraction
 import ./src/limits as bounds
 import ./src/parser
+import ./src/point
 import ./src/simplifier
 import ./src/value
-
-pub type Answer = point.Answer
-
-pub type Point = point.Point
 
 pub type Expr = expr.Expr
 pub type Fact = fact.Fact
 pub type Relation = fact.Relation
 pub type Fraction = fraction.Fraction
+pub type Function = point.Function
 pub type Limits = bounds.Limits
 pub type Problem = bounds.Problem
 pub type Simplified = simplifier.Simplified
 
 // What an expression comes to at a point, for claims. It's a rational number, or undefined.
 pub type Value = value.Value
+
+// What the variables and functions stand for, in claims.
+pub type Point = point.Point
+pub type Answer = point.Answer
 
 // Reads an expression such as "(x^2 - 1)/(x - 1) + 0.5*|y|".
 pub fn parse(text: Str) -> Expr fails scan.ParseError | TooDeep { parser.parse(text) }

@@ -364,3 +364,60 @@ test "a call that's built in code has to have the right number of arguments" {
   expect simplify(Expr.call(name, []).pow(0)) fails Problem.wrong_arguments(name)
   expect Expr.call(name, []).evaluate(Map()) fails Problem.wrong_arguments(name)
 }
+
+fn root(arguments: [Fraction]) -> Fraction? {
+  [square] = arguments else return none
+  top = square.numerator.magnitude.sqrt().to_integer()
+  found = Fraction.ratio(top, square.denominator.magnitude.sqrt().to_integer())
+  if found.times(found) == square { found } else { none }
+}
+
+fn only_root() -> Map<Text, Function> {
+  var functions = Map<Text, Function>()
+  functions["root"] = root
+  functions
+}
+
+fn where_x_is(number: Fraction) -> Map<Text, Fraction> { Map.of_pairs([("x", number)]) }
+
+test "a function that's supplied gives a call its value" {
+  values = where_x_is(Fraction(9, 4))
+  expect parse("root(x) + 1").evaluate(values, functions: only_root()) == Fraction(5, 2)
+  expect parse_fact("defined(root(x))").holds(values, functions: only_root())
+}
+
+test "a call that has no value leaves its formula with none, and makes a fact false" {
+  values = where_x_is(Fraction(-1))
+  formula = parse(each("0*root(x)", "root(x)^0", "root(root(x))"))
+  expect formula.evaluate(values, functions: only_root()) fails Problem.undefined_call("root")
+  given = parse_fact(each("defined(root(x))", "root(x) != 5"))
+  expect not given.holds(values, functions: only_root())
+}
+
+test "a function that isn't supplied is reported by name" {
+  values = where_x_is(Fraction(-1))
+  expect parse("0*root(x)").evaluate(values) fails Problem.no_function("root")
+  given = parse_fact("defined(log(root(x)))")
+  expect given.holds(values, functions: only_root()) fails Problem.no_function("log")
+}
+
+test "a call that a fact contains needs no condition" {
+  given = each("defined(log(x))", "log(x) > 1", "1 > 0*log(x + 0)", "f(log(x)) != y")
+  expect tidied(each("log(x) - log(x)", "0*log(x)"), [given]) == "0"
+  expect tidied("log(y) + log(x, x)", [given])
+    == "log(y) + log(x, x) if defined(log(y)) and defined(log(x, x))"
+  expect tidied("log(1/x)", ["defined(log(1/x))"]) == "log(1/x)"
+}
+
+test "a call in a fact is matched once all the facts have simplified its arguments" {
+  facts = ["defined(log(|x|))", "x > 0"].map(parse_fact)
+  expect "{simplify(parse("log(|x|)"), facts, Limits { max_rereadings: each(0, 10) })}" == "log(x)"
+}
+
+test "a fact about a call settles its sign" {
+  derivative = "(exp(x)*(1 + exp(x)) - exp(x)*exp(x))/(1 + exp(x))^2"
+  expect tidied(derivative, ["exp(x) > 0"]) == "exp(x)/(exp(x) + 1)^2"
+  expect tidied("|exp(x)|", ["exp(x) > 0"]) == "exp(x)"
+  expect tidied("|y|", ["y > exp(x)", "exp(x) > 0"]) == "y"
+  expect tidied("|exp(y)|", ["exp(x) > 0", "y > 0"]) == "|exp(y)| if defined(exp(y))"
+}

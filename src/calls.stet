@@ -11,3 +11,25 @@ fn Simplifier.reduce_call(edit self, name: Text, arguments: [Expr]) -> List<Term
   @assumed_defined.add(call)
   [Term.of(call)]
 }
+
+// A fact only holds where all its parts have values, so what its calls assume needs no condition.
+// They're read with all that's known, so that their arguments come out as the expression's do.
+fn Simplifier.drop_implied_by(edit self, facts: [Fact]) {
+  nonzero = replace(edit @assumed_nonzero, Set())
+  defined = replace(edit @assumed_defined, Set())
+  for given in facts {
+    if has_call(given.left) or has_call(given.right) { _ = @reduce(given.left.minus(given.right)) }
+  }
+
+  @assumed_nonzero = nonzero.difference(@assumed_nonzero)
+  @assumed_defined = defined.difference(@assumed_defined)
+}
+
+fn has_call(expression: Expr) -> Bool {
+  match expression {
+    :number(_) | :variable(_) => false
+    :sum(parts) | :product(parts) => parts.any(part => has_call(part))
+    :negation(inner) | :power(inner, _) | :absolute(inner) => has_call(inner)
+    :call(_, _) => true
+  }
+}

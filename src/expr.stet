@@ -4,7 +4,7 @@ part printing
 
 import ./fraction { Fraction }
 import ./limits { Limits, Problem, max_nesting }
-import ./point { Point, variable_at }
+import ./point { Function, Point, variable_at }
 import ./value { Value, product, total }
 
 // A difference is a sum with a negation in it, and a quotient is a product with a power of -1 in
@@ -84,48 +84,74 @@ pub fn Expr.pow(take self, exponent: Int) -> Expr { :power(self, exponent) }
 pub fn Expr.negated(take self) -> Expr { :negation(self) }
 pub fn Expr.abs(take self) -> Expr { :absolute(self) }
 
-// Returns the exact value. Any division by zero fails, even in a part that's multiplied by 0.
-pub fn Expr.evaluate(self, values: Map<Text, Fraction>, limits: Limits = Limits {}) -> Fraction
-    fails Problem | TooDeep {
+// Returns the exact value. Any part that has none fails, even if it's multiplied by 0.
+pub fn Expr.evaluate(
+  self,
+  values: Map<Text, Fraction>,
+  limits: Limits = Limits {},
+  functions: Map<Text, Function> = Map(),
+) -> Fraction fails Problem | TooDeep {
   max_depth max_nesting
-  spec point = Point { values, answers: [] }
-  claim if succeeds { result.value() == @at(point) }
-  claim if fails Problem.division_by_zero { not @at(point).is_defined() }
+  claim if succeeds {
+    every point: Point {
+      if point.follows(values, functions) { result.value() == @at(point) }
+    }
+  }
+
+  claim if fails Problem.division_by_zero or fails Problem.undefined_call(_) {
+    every point: Point {
+      if point.follows(values, functions) { not @at(point).is_defined() }
+    }
+  }
 
   match self {
     :number(number) => number
     :variable(name) => values.get(name) else fail Problem.no_value(name)
     :sum(terms) => {
       var sum = Fraction(0)
-      spec parts = terms.map(term => term.at(point))
       for at, term in terms {
-        invariant sum.value() == total(parts[..at])
+        invariant every point: Point {
+          if point.follows(values, functions) {
+            sum.value() == total(values_of(terms[..at], point))
+          }
+        }
 
-        sum = sum.plus(term.evaluate(values, limits))
+        sum = sum.plus(term.evaluate(values, limits, functions))
       }
 
       sum
     }
     :product(factors) => {
       var multiple = Fraction(1)
-      spec parts = factors.map(factor => factor.at(point))
       for at, factor in factors {
-        invariant multiple.value() == product(parts[..at])
+        invariant every point: Point {
+          if point.follows(values, functions) {
+            multiple.value() == product(values_of(factors[..at], point))
+          }
+        }
 
-        multiple = multiple.times(factor.evaluate(values, limits))
+        multiple = multiple.times(factor.evaluate(values, limits, functions))
       }
 
       multiple
     }
-    :negation(inner) => inner.evaluate(values, limits).negated()
-    :power(base, exponent) => limits.power(base.evaluate(values, limits), exponent)
-    :absolute(inner) => inner.evaluate(values, limits).abs()
+    :negation(inner) => inner.evaluate(values, limits, functions).negated()
+    :power(base, exponent) => limits.power(base.evaluate(values, limits, functions), exponent)
+    :absolute(inner) => inner.evaluate(values, limits, functions).abs()
     :call(name, arguments) => {
       if not takes(name, arguments.size) { fail Problem.wrong_arguments(name) }
-      if name != "abs" { fail Problem.no_function(name) }
-      arguments[0].evaluate(values, limits).abs()
+      if name != "abs" and not functions.has(name) { fail Problem.no_function(name) }
+      var numbers = List<Fraction>()
+      for argument in arguments { numbers.push(argument.evaluate(values, limits, functions)) }
+      applied(name, numbers, functions) else fail Problem.undefined_call(name)
     }
   }
+}
+
+fn applied(name: Text, arguments: [Fraction], functions: Map<Text, Function>) -> Fraction? {
+  if name == "abs" { return arguments[0].abs() }
+  function = functions.get(name) else panic("the function was looked for")
+  function(arguments)
 }
 
 pub spec fn values_of(parts: [Expr], point: Point) -> List<Value> {

@@ -4,7 +4,7 @@
 import ./expr { Expr }
 import ./fraction { Fraction }
 import ./limits { Limits, Problem }
-import ./point { Point }
+import ./point { Function, Point }
 import ./signs { Signs, unknown }
 
 // The parser tries these in order, so <= has to come before <.
@@ -88,14 +88,22 @@ pub spec fn Fact.holds_at(self, point: Point) -> Bool {
   difference.is_defined() and @relation.allows(difference.sign())
 }
 
-pub fn Fact.holds(self, values: Map<Text, Fraction>, limits: Limits = Limits {}) -> Bool
-    fails Problem | TooDeep {
-  claim if succeeds { result == @holds_at(Point { values, answers: [] }) }
+pub fn Fact.holds(
+  self,
+  values: Map<Text, Fraction>,
+  limits: Limits = Limits {},
+  functions: Map<Text, Function> = Map(),
+) -> Bool fails Problem | TooDeep {
+  claim if succeeds {
+    every point: Point {
+      if point.follows(values, functions) { result == @holds_at(point) }
+    }
+  }
 
   @relation.holds(
-    @left.evaluate(values, limits),
-    @right.evaluate(values, limits),
-  ) catch Problem.division_by_zero {
+    @left.evaluate(values, limits, functions),
+    @right.evaluate(values, limits, functions),
+  ) catch Problem.division_by_zero | Problem.undefined_call(_) {
     false
   }
 }

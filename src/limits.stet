@@ -33,6 +33,7 @@ pub type Problem =
   | exponent_too_large
   | wrong_arguments(Text)
   | no_function(Text)
+  | undefined_call(Text)
 
 // The others say that something is wrong with the formula or the facts.
 pub spec fn Problem.is_a_limit(self) -> Bool { self is :power_too_large | :exponent_too_large }
@@ -47,6 +48,7 @@ pub Problem is Shown {
       :exponent_too_large => "an exponent doesn't fit in 64 bits"
       :wrong_arguments(name) => "{name} is called with the wrong number of arguments"
       :no_function(name) => "no function was given for {name}"
+      :undefined_call(name) => "{name} has no value for its arguments"
     }
   }
 }

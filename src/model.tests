@@ -5,7 +5,7 @@ import ./expr { Expr }
 import ./fact { Fact }
 import ./fraction { Fraction }
 
-// Returns none if the expression divides by zero.
+// Returns none if the expression divides by zero, or has a call that has no value.
 pub fn value(expression: Expr, point: Map<Text, Fraction>) -> Fraction? {
   match expression {
     :number(number) => number
@@ -28,8 +28,20 @@ pub fn value(expression: Expr, point: Map<Text, Fraction>) -> Fraction? {
       if exponent < 0 { Fraction(1).over(total) } else { total }
     }
     :absolute(inner) => (try value(inner, point)).abs()
-    :call(_, _) => panic("the samples have no calls")
+    :call(name, arguments) => {
+      var numbers = List<Fraction>()
+      for argument in arguments { numbers.push(try value(argument, point)) }
+      answer(name, numbers, point)
+    }
   }
+}
+
+// The samples' functions. Their answers are scattered over a few small numbers, differ from point
+// to point, and depend on the order of the arguments. Only h has a value everywhere.
+pub fn answer(name: Str, arguments: [Fraction], point: Map<Text, Fraction>) -> Fraction? {
+  var mixed = 0
+  for byte in "{name}{arguments}{point}".bytes { mixed = (mixed * 31 + byte) % 1_000_003 }
+  if name != "h" and mixed % 5 == 0 { none } else { Fraction(mixed % 7 - 3) }
 }
 
 pub fn holds(claimed: Fact, point: Map<Text, Fraction>) -> Bool {

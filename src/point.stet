@@ -1,9 +1,12 @@
-// What the names in a formula stand for. Only claims use this.
+// What the names in a formula stand for.
 
 import ./fraction { Fraction }
 import ./value { Value }
 
-// A value for each variable, and an answer to each call of the user's functions. A formula only
+// One of the user's functions. It returns none where it has no value.
+pub type Function = fn([Fraction]) -> Fraction?
+
+// For claims, a value for each variable, and an answer to each call of a function. A formula only
 // makes so many calls, so a list of answers can stand for any functions at all.
 pub spec data Point { values: Map<Text, Fraction>, answers: List<Answer> }
 
@@ -22,4 +25,21 @@ pub spec fn Point.answer(self, name: Text, arguments: [Value]) -> Value {
   at = @answers.find_where(answer => answer.name == name and answer.arguments == arguments)
     else return value.zero()
   @answers[at].value
+}
+
+// The point has these values, and answers just as these functions do.
+pub spec fn Point.follows(
+  self,
+  values: Map<Text, Fraction>,
+  functions: Map<Text, Function>,
+) -> Bool {
+  identical(@values, values) and every name, function in functions {
+    every arguments: List<Fraction> {
+      @answer(name, arguments.map(argument => argument.value())) == value_of(function(arguments))
+    }
+  }
+}
+
+pub spec fn value_of(answer: Fraction?) -> Value {
+  if answer is some(number) { number.value() } else { value.undefined() }
 }

@@ -10,14 +10,18 @@ import ./parser { parse }
 
 // A narrow sample has three variables and small numbers. A wide one has eight variables, some with
 // odd names, numbers past 64 bits, higher powers, and sums and products of any length. A
-// scaled one is a narrow one with sums that keep their numbers at low powers.
+// scaled one is a narrow one with sums that keep their numbers at low powers. The last is a narrow
+// one with calls, and a few of those sums.
 pub table Range | variables: Size {
   narrow        | 3
   wide          | 8
   scaled        | 3
+  with_calls    | 3
 }
 
 const names: List<Text> = ["x", "y", "z", "x1", "abs", "θ", "a+b", ""]
+
+pub const function_names: List<Text> = ["f", "h", "x"]
 
 // Multiples of a few sums, some with a factor or a divisor to give up as well as a number.
 const scaled_sums: List<Text> = [
@@ -46,6 +50,11 @@ pub fn expression(edit rng: Rng, range: Range, steps: Int) -> Expr {
   for _ in 0..steps {
     a = if rng.chance(0.7) { parts[parts.size - 1] } else { operand(edit rng, range, parts) }
     b = operand(edit rng, range, parts)
+    if range == :with_calls and rng.chance(0.35) {
+      parts.push(call(edit rng, a, b))
+      continue
+    }
+
     next: Expr = match rng.below(if range == :wide { 16 } else { 12 }) {
       0 | 1 => :sum([a, b])
       2 => a.minus(b)
@@ -69,6 +78,11 @@ pub fn expression(edit rng: Rng, range: Range, steps: Int) -> Expr {
   parts[parts.size - 1]
 }
 
+fn call(edit rng: Rng, a: Expr, b: Expr) -> Expr {
+  name = function_names[rng.below(function_names.size)]
+  :call(name, if rng.chance(0.7) { [a] } else { [a, b] })
+}
+
 fn operand(edit rng: Rng, range: Range, parts: [Expr]) -> Expr {
   if rng.chance(0.5) { leaf(edit rng, range) } else { parts[rng.below(parts.size)] }
 }
@@ -78,7 +92,7 @@ fn operands(edit rng: Rng, range: Range, parts: [Expr]) -> List<Expr> {
 }
 
 fn leaf(edit rng: Rng, range: Range) -> Expr {
-  if range == :scaled and rng.chance(0.5) {
+  if (range == :scaled and rng.chance(0.5)) or (range == :with_calls and rng.chance(0.05)) {
     sum = parse(scaled_sums[rng.below(scaled_sums.size)]) catch e { panic("{e}") }
     return if rng.chance(0.5) { sum } else { sum.pow(rng.below(9) - 4) }
   }

@@ -53,6 +53,7 @@ pub fn simplify(expression: Expr, facts: [Fact], limits: Limits) -> Simplified
   var simplifier = Simplifier { knowledge: learn(facts, limits), limits }
   sum = simplifier.reduce(expression)
   simplifier.note_new_divisors(sum)
+  simplifier.drop_implied_by(facts)
   tidy = Simplified { expression: form.render(sum), conditions: simplifier.conditions() }
 
   // The answer has to be accepted again, and it can be deeper than the question was, as

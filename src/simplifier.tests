@@ -23,7 +23,10 @@ fn broken_rule(seed: Int, range: Range, limits: Limits) -> Text? {
   for point in points {
     value = model.value(original, point)
     is_allowed = tidy.conditions.all(condition => model.holds(condition, point))
-    if is_allowed and value is none { return "{report}, which hides a zero divisor at {point}" }
+    if is_allowed and value is none {
+      return "{report}, which hides that there's no value at {point}"
+    }
+
     if not is_allowed and value is not none { return "{report}, which rules out {point}" }
     if is_allowed and model.value(tidy.expression, point) != value {
       return "{report}, which has another value at {point}"
@@ -137,6 +140,14 @@ test "the rules hold on both sides of the six digits" {
 
     expect broken_rule(seed, :scaled, limits) == none
     expect ignored_sign(seed, :scaled) == none
+  }
+}
+
+test "the rules hold with calls" {
+  set_time_limit(120s)
+  for seed in 0..2_000 {
+    expect broken_rule(seed, :with_calls, Limits {}) == none
+    expect ignored_sign(seed, :with_calls) == none
   }
 }
 
