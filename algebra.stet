@@ -31,7 +31,7 @@ pub type Answer = point.Answer
 // Reads an expression such as "(x^2 - 1)/(x - 1) + 0.5*|y|".
 pub fn parse(text: Str) -> Expr fails scan.ParseError | TooDeep { parser.parse(text) }
 
-// Reads a comparison such as "x > 0" or "a != b".
+// Reads a fact such as "x > 0", "a != b", "defined(log(x))" or "defined_everywhere(sin)".
 pub fn parse_fact(text: Str) -> Fact fails scan.ParseError | TooDeep { parser.parse_fact(text) }
 
 // Returns a tidy expression that has the original's value wherever the facts and the returned
@@ -47,7 +47,8 @@ pub fn simplify(expression: Expr, facts: [Fact] = [], limits: Limits = Limits {}
     }
   }
 
-  // No divisor is canceled silently. Where the original divides by zero, a condition is false.
+  // No divisor is canceled silently. Nor is a call that might have no value. Where the original has
+  // none, a condition is false.
   claim if succeeds {
     every point: Point {
       if hold_at(facts, point) and not expression.at(point).is_defined() {

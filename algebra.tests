@@ -421,3 +421,10 @@ test "a fact about a call settles its sign" {
   expect tidied("|y|", ["y > exp(x)", "exp(x) > 0"]) == "y"
   expect tidied("|exp(y)|", ["exp(x) > 0", "y > 0"]) == "|exp(y)| if defined(exp(y))"
 }
+
+test "a function that's defined everywhere needs only the conditions of its arguments" {
+  given = ["defined_everywhere(sin)"]
+  expect tidied("sin(x)^3/sin(x)", given) == "sin(x)^2 if sin(x) != 0"
+  expect tidied("0*sin(1/x)", given) == "0 if x != 0"
+  expect tidied("0*sin(log(x))", given) == "0 if defined(log(x))"
+}

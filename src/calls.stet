@@ -8,7 +8,7 @@ fn Simplifier.reduce_call(edit self, name: Text, arguments: [Expr]) -> List<Term
   var sums = List<List<Term>>()
   for argument in arguments { sums.push(@reduce(argument)) }
   call = Base.call(Frozen.of(Call { name, arguments: sums }))
-  @assumed_defined.add(call)
+  if not @knowledge.is_defined_everywhere(name) { @assumed_defined.add(call) }
   [Term.of(call)]
 }
 

@@ -8,25 +8,27 @@ import ./point { Function, Point }
 import ./signs { Signs, unknown }
 
 // The parser tries these in order, so <= has to come before <.
-pub table Relation | symbol: Str | is_comparison: Bool {
-  at_most          | "<="        | true
-  at_least         | ">="        | true
-  less             | "<"         | true
-  greater          | ">"         | true
-  equal            | "=="        | true
-  unequal          | "!="        | true
-  defined          | "defined"   | false
+pub table Relation   | symbol: Str          | is_comparison: Bool {
+  at_most            | "<="                 | true
+  at_least           | ">="                 | true
+  less               | "<"                  | true
+  greater            | ">"                  | true
+  equal              | "=="                 | true
+  unequal            | "!="                 | true
+  defined            | "defined"            | false
+  defined_everywhere | "defined_everywhere" | false
 }
 
 // What a relation says of the left side minus the right.
 pub table signs_of_difference(relation: Relation) -> Signs {
-  :at_most  => Signs { negative: true, zero: true }
-  :at_least => Signs { zero: true, positive: true }
-  :less     => Signs { negative: true }
-  :greater  => Signs { positive: true }
-  :equal    => Signs { zero: true }
-  :unequal  => Signs { negative: true, positive: true }
-  :defined  => unknown
+  :at_most            => Signs { negative: true, zero: true }
+  :at_least           => Signs { zero: true, positive: true }
+  :less               => Signs { negative: true }
+  :greater            => Signs { positive: true }
+  :equal              => Signs { zero: true }
+  :unequal            => Signs { negative: true, positive: true }
+  :defined            => unknown
+  :defined_everywhere => unknown
 }
 
 // Whether the relation holds, given the sign of the left side minus the right.
@@ -38,7 +40,7 @@ pub spec fn Relation.allows(self, sign: Int) -> Bool {
     :greater => sign > 0
     :equal => sign == 0
     :unequal => sign != 0
-    :defined => true
+    :defined | :defined_everywhere => true
   }
 }
 
@@ -53,7 +55,7 @@ pub fn Relation.holds(self, left: Fraction, right: Fraction) -> Bool {
     :greater => a > b
     :equal => a == b
     :unequal => a != b
-    :defined => true
+    :defined | :defined_everywhere => true
   }
 
   claim result == @allows(left.value().plus(right.value().negated()).sign())
@@ -66,13 +68,24 @@ pub fn Relation.holds(self, left: Fraction, right: Fraction) -> Bool {
 // `Fact { left: x, relation: :greater }` says that x is positive. Only a comparison has a right
 // side.
 pub data Fact { left: Expr, relation: Relation, right: Expr = :number(Fraction(0)) }
-  where relation.is_comparison or (right is :number(number) and number.is_zero())
+  where relation.is_comparison or (right is :number(number) and number.is_zero()),
+    relation != :defined_everywhere or left is :variable(_)
 
 // Says that the expression has a value.
 pub fn Fact.defined(take expression: Expr) -> Fact {
   claim every point: Point { result.holds_at(point) == expression.at(point).is_defined() }
 
   Fact { left: expression, relation: :defined }
+}
+
+// Says that the function has a value wherever its arguments do. Its name is the left side.
+pub fn Fact.defined_everywhere(take name: Text) -> Fact {
+  Fact { left: :variable(name), relation: :defined_everywhere }
+}
+
+// Returns the function that this says is defined everywhere, if it's that kind of fact.
+pub fn Fact.function_name(self) -> Text? {
+  if @relation == :defined_everywhere and @left is :variable(name) { name } else { none }
 }
 
 pub Fact is Shown {
@@ -84,6 +97,7 @@ pub Fact is Shown {
 
 // A fact doesn't hold where either side has no value.
 pub spec fn Fact.holds_at(self, point: Point) -> Bool {
+  if @function_name() is some(name) { return point.is_defined_everywhere(name) }
   difference = @left.at(point).plus(@right.at(point).negated())
   difference.is_defined() and @relation.allows(difference.sign())
 }
@@ -100,6 +114,7 @@ pub fn Fact.holds(
     }
   }
 
+  if @function_name() is some(name) { fail Problem.untestable(name) }
   @relation.holds(
     @left.evaluate(values, limits, functions),
     @right.evaluate(values, limits, functions),

@@ -7,6 +7,8 @@ test "a fact reads and prints with each relation" {
     "x + 1 {comparison.symbol} |y|",
     "defined(1/x)",
     "defined(x) > 0",
+    "defined_everywhere('a+b')",
+    "defined_everywhere(x) > 0",
     "defined(defined(x, y))",
   )
   expect "{parse_fact(text)}" == text
@@ -25,4 +27,9 @@ test "a fact holds only where both sides have values" {
   expect parse_fact("defined(1/x)").holds(values)
   expect not parse_fact("defined(1/(3*x - 1))").holds(values)
   expect parse_fact("y > 0").holds(values) fails Problem.no_value("y")
+}
+
+test "defined_everywhere takes just a name, and can't be tested" {
+  expect parse_fact("defined_everywhere({each("sin(x)", "2", "f, g", "")})") fails ParseError { .. }
+  expect parse_fact("defined_everywhere(sin)").holds(Map()) fails Problem.untestable("sin")
 }

@@ -1,4 +1,4 @@
-// What the caller's facts say about signs.
+// What the caller's facts say about signs, and about the functions that always have a value.
 //
 // An answer may include a sign that can't occur, which only costs a simplification. It must never
 // leave out one that can.
@@ -18,18 +18,23 @@ import ./value { Value }
 import ./variable_index { VariableIndex }
 
 // Facts are filed by shape, so that x > 1 answers questions about x, x + 3 and 2 - 2*x.
-pub type Knowledge { by_shape: Map<List<Term>, List<Bound>>, limits: Limits }
+pub type Knowledge {
+  by_shape: Map<List<Term>, List<Bound>>,
+  defined_everywhere: Set<Text> = Set(),
+  limits: Limits,
+}
 
 // The signs of a shape plus this offset.
 type Bound { offset: Fraction, signs: Signs }
 
-// Every bound is true at the point.
+// Everything that's known is true at the point.
 pub spec fn Knowledge.holds_at(self, point: Point) -> Bool {
-  every shape, bounds in @by_shape {
-    every bound in bounds {
-      bound.signs.include(sum_at(shape, point).plus(bound.offset.value()))
+  (every name in @defined_everywhere { point.is_defined_everywhere(name) })
+    and every shape, bounds in @by_shape {
+      every bound in bounds {
+        bound.signs.include(sum_at(shape, point).plus(bound.offset.value()))
+      }
     }
-  }
 }
 
 // A sum, written as scale*(shape + offset). The shape's first coefficient is 1.
@@ -105,6 +110,22 @@ pub fn Knowledge.new(premises: [Premise], limits: Limits) -> Knowledge fails Pro
   }
 
   known
+}
+
+pub fn Knowledge.learn_defined_everywhere(edit self, name: Text) {
+  claim every point: Point {
+    if (old self).holds_at(point) and point.is_defined_everywhere(name) { @holds_at(point) }
+  }
+
+  @defined_everywhere.add(name)
+}
+
+pub fn Knowledge.is_defined_everywhere(self, name: Text) -> Bool {
+  claim every point: Point {
+    if result and @holds_at(point) { point.is_defined_everywhere(name) }
+  }
+
+  @defined_everywhere.has(name)
 }
 
 // Works out each term's sign from the rest of its premise, so b > a and a > 0 give b > 0. A premise

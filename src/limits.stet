@@ -34,6 +34,7 @@ pub type Problem =
   | wrong_arguments(Text)
   | no_function(Text)
   | undefined_call(Text)
+  | untestable(Text)
 
 // The others say that something is wrong with the formula or the facts.
 pub spec fn Problem.is_a_limit(self) -> Bool { self is :power_too_large | :exponent_too_large }
@@ -49,6 +50,7 @@ pub Problem is Shown {
       :wrong_arguments(name) => "{name} is called with the wrong number of arguments"
       :no_function(name) => "no function was given for {name}"
       :undefined_call(name) => "{name} has no value for its arguments"
+      :untestable(name) => "there's no way to test that {name} is defined everywhere"
     }
   }
 }

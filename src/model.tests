@@ -45,6 +45,7 @@ pub fn answer(name: Str, arguments: [Fraction], point: Map<Text, Fraction>) -> F
 }
 
 pub fn holds(claimed: Fact, point: Map<Text, Fraction>) -> Bool {
+  if claimed.relation == :defined_everywhere { return claimed.left == :variable("h") }
   left = value(claimed.left, point) else return false
   right = value(claimed.right, point) else return false
   sign = left.minus(right).numerator.sign()
@@ -55,6 +56,6 @@ pub fn holds(claimed: Fact, point: Map<Text, Fraction>) -> Bool {
     :unequal => sign != 0
     :at_least => sign >= 0
     :greater => sign > 0
-    :defined => true
+    :defined | :defined_everywhere => true
   }
 }

@@ -1,6 +1,6 @@
 // Reads expressions and facts from text.
 //
-//     fact    = sum relation sum | "defined(" sum ")"
+//     fact    = sum relation sum | "defined(" sum ")" | "defined_everywhere(" name ")"
 //     sum     = product { ("+" | "-") product }
 //     product = factor { ("*" | "/") factor }
 //     factor  = ("+" | "-") factor | atom [ "^" exponent ]
@@ -25,6 +25,10 @@ pub fn parse(text: Str) -> Expr fails ParseError | TooDeep {
 
 pub fn parse_fact(text: Str) -> Fact fails ParseError | TooDeep {
   if only_argument(text, :defined) is some(expression) { return Fact.defined(expression) }
+  if only_argument(text, :defined_everywhere) is some(:variable(name)) {
+    return Fact.defined_everywhere(name)
+  }
+
   var input = scan.new(text)
   left = parse_sum(edit input)
   relation = parse_relation(edit input)

@@ -27,6 +27,10 @@ pub spec fn Point.answer(self, name: Text, arguments: [Value]) -> Value {
   @answers[at].value
 }
 
+pub spec fn Point.is_defined_everywhere(self, name: Text) -> Bool {
+  every arguments: List<Value> { @answer(name, arguments).is_defined() }
+}
+
 // The point has these values, and answers just as these functions do.
 pub spec fn Point.follows(
   self,

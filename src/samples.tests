@@ -158,6 +158,10 @@ pub fn facts(edit rng: Rng, range: Range, subject: Expr, at: Map<Text, Fraction>
     if model.holds(candidate, at) { chosen.push(candidate) }
   }
 
+  if range != :with_calls { return chosen }
+  defined = Fact.defined(part_of(edit rng, subject))
+  if rng.chance(0.3) and model.holds(defined, at) { chosen.push(defined) }
+  if rng.chance(0.5) { chosen.push(Fact.defined_everywhere("h")) }
   chosen
 }
 

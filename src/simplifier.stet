@@ -91,6 +91,10 @@ fn learn(facts: [Fact], limits: Limits) -> Knowledge {
     known = Knowledge(premises, limits)
   }
 
+  for given in facts {
+    if given.function_name() is some(name) { known.learn_defined_everywhere(name) }
+  }
+
   known
 }
 
@@ -109,6 +113,7 @@ fn premises_of(facts: [Fact], known: Knowledge, limits: Limits) -> List<Premise>
 
   var reader = Simplifier { knowledge: known, limits }, premises = List<Premise>()
   for given in facts {
+    if given.function_name() is not none { continue }
     check_depth(given.left)
     check_depth(given.right)
     sum = reader.reduce(given.left.minus(given.right))
