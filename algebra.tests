@@ -382,13 +382,13 @@ fn where_x_is(number: Fraction) -> Map<Text, Fraction> { Map.of_pairs([("x", num
 
 test "a function that's supplied gives a call its value" {
   values = where_x_is(Fraction(9, 4))
-  expect parse("root(x) + 1").evaluate(values, functions: only_root()) == Fraction(5, 2)
+  expect parse("max(root(x), 1) + 1").evaluate(values, functions: only_root()) == Fraction(5, 2)
   expect parse_fact("defined(root(x))").holds(values, functions: only_root())
 }
 
 test "a call that has no value leaves its formula with none, and makes a fact false" {
   values = where_x_is(Fraction(-1))
-  formula = parse(each("0*root(x)", "root(x)^0", "root(root(x))"))
+  formula = parse(each("0*root(x)", "root(x)^0", "root(root(x))", "max(1, root(x))"))
   expect formula.evaluate(values, functions: only_root()) fails Problem.undefined_call("root")
   given = parse_fact(each("defined(root(x))", "root(x) != 5"))
   expect not given.holds(values, functions: only_root())
@@ -427,4 +427,51 @@ test "a function that's defined everywhere needs only the conditions of its argu
   expect tidied("sin(x)^3/sin(x)", given) == "sin(x)^2 if sin(x) != 0"
   expect tidied("0*sin(1/x)", given) == "0 if x != 0"
   expect tidied("0*sin(log(x))", given) == "0 if defined(log(x))"
+}
+
+test "min and max are flattened, sorted and rid of repeats" {
+  expect tidied("max(y, max(x, 2), 1/2, x + 0)") == "max(x, y, 2)"
+  expect tidied("min(z, 1*min(y, x) + 0, max(y, x))") == "min(x, y, z, max(x, y))"
+  expect tidied("max(x, y) - max(y, x)") == "0"
+  expect tidied("max(x, 0)/max(0, x)") == "1 if max(x, 0) != 0"
+  expect tidied("max(x + x)") == "2*x"
+  expect simplify(Expr.call("max", [parse("x"), :call("max", [])])) fails Problem.wrong_arguments(
+    "max"
+  )
+}
+
+test "an argument goes if another is known to cover it, and its conditions stay" {
+  expect tidied("min(x, x + 1)") == "x"
+  expect tidied("min(1/x^2, 0)") == "0 if x != 0"
+  expect tidied("max(0, -log(x)^2)") == "0 if defined(log(x))"
+  expect tidied("max((x - 1)^2 + (x - 2)^2, 0)") == "2*x^2 - 6*x + 5"
+  expect tidied("max(x*y*z, 0)", ["x/y > 0", "z < 0"]) == "0"
+  expect tidied("max(1/a, 1/b)", ["b > a", "a > 0"]) == "1/a"
+  expect tidied("max(x, y)", ["x > 0", "y > 0"]) == "max(x, y)"
+}
+
+test "an argument that goes still makes others go, and one of several equal ones stays" {
+  (a, b, c) = each(
+    ("x", "y", "z"),
+    ("x", "z", "y"),
+    ("y", "x", "z"),
+    ("y", "z", "x"),
+    ("z", "x", "y"),
+    ("z", "y", "x"),
+  )
+  expect tidied("max({a}, {b})", ["{a} == {b}"]) == min(a, b)
+  expect tidied("max(x, y, z)", ["{a} >= {b}", "{b} >= {c}"]) == a
+  expect tidied("min(x, y, z)", ["{a} <= {b}", "{b} == {c}"]) == a
+  expect tidied("max(x, y, z)", ["{a} >= {b}", "{b} >= {c}", "{c} >= {a}"]) == "x"
+}
+
+test "a tax is worked out for each band" {
+  tax = "0.2*max(0, min(pay, 50000) - 12000) + 0.4*max(0, pay - 50000)"
+  expect tidied(tax, ["pay >= 50000"]) == "2*pay/5 - 12400"
+  expect tidied(tax, ["pay >= 12000", "pay <= 50000"]) == "pay/5 - 2400"
+  expect tidied(tax, ["pay <= 12000"]) == "0"
+}
+
+test "the argument that's left can be part of a large power" {
+  expect tidied("max((1 + r/12)^3, 0)^120", ["r > 0"]) == "(r/12 + 1)^360"
 }

@@ -2,6 +2,7 @@
 
 part printing
 
+import ./extreme
 import ./fraction { Fraction }
 import ./limits { Limits, Problem, max_nesting }
 import ./point { Function, Point, variable_at }
@@ -19,6 +20,9 @@ pub type Expr =
   | absolute(Expr)
   | call(Text, List<Expr>)
 
+// Any other name is one of the user's functions.
+fn is_built_in(name: Str) -> Bool { name == "abs" or extreme.named(name) is not none }
+
 // Whether a function can be called with this many arguments.
 pub fn takes(name: Str, count: Int) -> Bool {
   if name == "abs" { count == 1 } else { count > 0 }
@@ -33,7 +37,7 @@ pub spec fn call_at(name: Text, arguments: [Value], point: Point) -> Value {
     return if arguments.size == 1 { arguments[0].abs() } else { value.undefined() }
   }
 
-  point.answer(name, arguments)
+  if extreme.named(name) is some(kind) { kind.of(arguments) } else { point.answer(name, arguments) }
 }
 
 // What an expression means. It's undefined if any part of it divides by zero, or is a call that has
@@ -140,7 +144,7 @@ pub fn Expr.evaluate(
     :absolute(inner) => inner.evaluate(values, limits, functions).abs()
     :call(name, arguments) => {
       if not takes(name, arguments.size) { fail Problem.wrong_arguments(name) }
-      if name != "abs" and not functions.has(name) { fail Problem.no_function(name) }
+      if not is_built_in(name) and not functions.has(name) { fail Problem.no_function(name) }
       var numbers = List<Fraction>()
       for argument in arguments { numbers.push(argument.evaluate(values, limits, functions)) }
       applied(name, numbers, functions) else fail Problem.undefined_call(name)
@@ -150,6 +154,7 @@ pub fn Expr.evaluate(
 
 fn applied(name: Text, arguments: [Fraction], functions: Map<Text, Function>) -> Fraction? {
   if name == "abs" { return arguments[0].abs() }
+  if extreme.named(name) is some(kind) { return kind.pick(arguments) }
   function = functions.get(name) else panic("the function was looked for")
   function(arguments)
 }

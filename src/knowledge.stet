@@ -397,10 +397,7 @@ pub fn Knowledge.absolute(self, written: [Term], limits: Limits) -> List<Term> f
   sum = shorten(gathered, limits)
   whole = as_term(sum, limits)
   inner = unsettled(written, sum, limits)
-
-  // Each form can show a sign that the others hide, as a sum of squares does until it's expanded.
-  signs =
-    @signs_of_sum(gathered).intersection(@signs_of_sum(sum)).intersection(@signs_of_term(whole))
+  signs = @signs_of_forms(gathered, sum, whole)
   if signs.is_one_sided() {
     return if signs.negative { form.negated(inner) } else { inner }
   }
@@ -419,6 +416,37 @@ pub fn Knowledge.absolute(self, written: [Term], limits: Limits) -> List<Term> f
   if inner == sum { return [resolved] }
   barred = @with_bars(as_term(inner, limits), limits)
   [if cancel(barred, limits) == resolved { barred } else { resolved }]
+}
+
+// Each form can show a sign that the others hide, as a sum of squares does until it's expanded.
+fn Knowledge.signs_of_forms(self, gathered: [Term], sum: [Term], whole: Term) -> Signs {
+  @signs_of_sum(gathered).intersection(@signs_of_sum(sum)).intersection(@signs_of_term(whole))
+}
+
+// Looks for a sum's sign in all the ways that `absolute` does. It's slower than signs_of_sum.
+pub fn Knowledge.best_signs(self, written: [Term], limits: Limits) -> Signs {
+  claim every point: Point { @vouches_for(result, sum_at(written, point), point) }
+
+  // This only fails on a limit, which the formula itself needn't have reached.
+  @searched_signs(written, limits) catch _ { unknown }
+}
+
+fn Knowledge.searched_signs(self, written: [Term], limits: Limits) -> Signs {
+  claim if succeeds {
+    every point: Point { @vouches_for(result, sum_at(written, point), point) }
+  }
+
+  gathered = settled_sum(written, limits)
+  sum = shorten(gathered, limits)
+  whole = as_term(sum, limits)
+  signs = @signs_of_forms(gathered, sum, whole)
+  if signs.is_one_sided() or (whole.factors.size < 2 and not whole.has_kept_sum()) { return signs }
+
+  // The bars may still go one factor at a time.
+  resolved = cancel(@with_bars(settled(whole, limits), limits), limits)
+  plain = cancel(whole, limits)
+  if resolved == plain { return Signs { ..signs, negative: false } }
+  if resolved == plain.negated() { Signs { ..signs, positive: false } } else { signs }
 }
 
 fn Knowledge.with_bars(self, whole: Term, limits: Limits) -> Term {

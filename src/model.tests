@@ -31,9 +31,18 @@ pub fn value(expression: Expr, point: Map<Text, Fraction>) -> Fraction? {
     :call(name, arguments) => {
       var numbers = List<Fraction>()
       for argument in arguments { numbers.push(try value(argument, point)) }
-      answer(name, numbers, point)
+      match name[..] {
+        "min" => in_order(numbers).first()
+        "max" => in_order(numbers).last()
+        else => answer(name, numbers, point)
+      }
     }
   }
+}
+
+fn in_order(take numbers: List<Fraction>) -> List<Fraction> {
+  numbers.sort_with((a, b) => a.minus(b).is_negative())
+  numbers
 }
 
 // The samples' functions. Their answers are scattered over a few small numbers, differ from point

@@ -56,6 +56,14 @@ fn compare_factors(a: [Factor], b: [Factor]) -> Int {
   compare(b.size, a.size)
 }
 
+// The order of the arguments of min and max, where a number goes last, as it does in a sum.
+pub fn compare_arguments(a: [Term], b: [Term]) -> Int {
+  by_kind = compare(is_number(a), is_number(b))
+  if by_kind != 0 { by_kind } else { compare_sums(a, b) }
+}
+
+fn is_number(sum: [Term]) -> Bool { sum.all(term => term.factors.is_empty()) }
+
 fn compare_sums(a: [Term], b: [Term]) -> Int {
   claim (result == 0) == (a == b)
 

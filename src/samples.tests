@@ -50,8 +50,9 @@ pub fn expression(edit rng: Rng, range: Range, steps: Int) -> Expr {
   for _ in 0..steps {
     a = if rng.chance(0.7) { parts[parts.size - 1] } else { operand(edit rng, range, parts) }
     b = operand(edit rng, range, parts)
-    if range == :with_calls and rng.chance(0.35) {
-      parts.push(call(edit rng, a, b))
+    if range == :with_calls and rng.chance(0.4) {
+      more = operands(edit rng, range, parts)
+      parts.push(call(edit rng, a, b, more))
       continue
     }
 
@@ -78,7 +79,14 @@ pub fn expression(edit rng: Rng, range: Range, steps: Int) -> Expr {
   parts[parts.size - 1]
 }
 
-fn call(edit rng: Rng, a: Expr, b: Expr) -> Expr {
+fn call(edit rng: Rng, a: Expr, b: Expr, more: [Expr]) -> Expr {
+  if rng.chance(0.6) {
+    return :call(
+      if rng.chance(0.5) { "min" } else { "max" },
+      [a, b] + more.first_items(rng.below(3)),
+    )
+  }
+
   name = function_names[rng.below(function_names.size)]
   :call(name, if rng.chance(0.7) { [a] } else { [a, b] })
 }
@@ -119,7 +127,8 @@ pub fn with_huge_powers(edit rng: Rng, original: Expr) -> Expr {
   changed.pow(if rng.chance(0.5) { exponent } else { -exponent })
 }
 
-// Shuffles the terms of every sum and the factors of every product, and sometimes regroups them.
+// Shuffles the terms of every sum, the factors of every product and the arguments of every min and
+// max, and sometimes regroups the terms.
 pub fn reordered(edit rng: Rng, original: Expr) -> Expr {
   match original {
     :number(_) | :variable(_) => original
@@ -136,6 +145,8 @@ pub fn reordered(edit rng: Rng, original: Expr) -> Expr {
     :negation(inner) => reordered(edit rng, inner).negated()
     :power(base, exponent) => reordered(edit rng, base).pow(exponent)
     :absolute(inner) => reordered(edit rng, inner).abs()
+    :call(name, arguments) if name == "min" or name == "max" =>
+      :call(name, shuffled(edit rng, arguments))
     :call(name, arguments) => :call(name, arguments.map(part => reordered(edit rng, part)))
   }
 }

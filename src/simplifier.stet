@@ -3,7 +3,9 @@
 
 part calls, matching, proofs/simplifier
 
+import ./arguments as choosing { Argument }
 import ./expr { Expr, values_of }
+import ./extreme { Extreme }
 import ./fact { Fact, hold_at }
 import ./form { Base, Call, Factor, Term, factors_at, gather, multiply, product_at, sum_at }
 import ./knowledge { Knowledge, Premise }

@@ -85,6 +85,31 @@ fn ignored_sign(seed: Int, range: Range) -> Text? {
   "0/({plain.expression}), given {facts}, gave {divided}"
 }
 
+// Returns what went wrong if the bars around a difference go, but a max or a min keeps both sides.
+fn missed_order(seed: Int, range: Range) -> Text? {
+  var rng = random.new(seed)
+  (left_steps, right_steps) = (rng.below(5), rng.below(3))
+  a = samples.expression(edit rng, range, left_steps)
+  b = samples.expression(edit rng, range, right_steps)
+  point = samples.point(edit rng, range)
+  _ = try model.value(a.minus(b), point)
+  facts = samples.facts(edit rng, range, a.minus(b), point)
+  if tidy_part(a.minus(b).abs().minus(a.minus(b)), facts) != :number(Fraction(0)) { return none }
+  sides: List<Expr> = [tidy_part(a, facts), tidy_part(b, facts)]
+  for name in ["min", "max"] {
+    // This side would be flattened, and then it's no longer an argument.
+    if (sides + [a, b]).any(side => side is :call(inner, _) and inner == name) { continue }
+    kept = tidy_part(:call(name, [a, b]), facts)
+    if not sides.has(kept) { return "{name}({a}, {b}), given {facts}, gave {kept}" }
+  }
+
+  none
+}
+
+fn tidy_part(formula: Expr, facts: [Fact]) -> Expr {
+  simplify(formula, facts, Limits {}).expression
+}
+
 // Tries rules 4 and 5, which need no values, so the formula can be too large to evaluate. If one
 // order is refused, the other has to be too.
 fn order_or_repeat_matters(original: Expr, reordered: Expr, limits: Limits) -> Text? {
@@ -149,6 +174,11 @@ test "the rules hold with calls" {
     expect broken_rule(seed, :with_calls, Limits {}) == none
     expect ignored_sign(seed, :with_calls) == none
   }
+}
+
+test "an argument goes wherever the bars around its difference from another would" {
+  set_time_limit(120s)
+  for seed in 0..3_000 { expect missed_order(seed, Range.all[seed % 4]) == none }
 }
 
 test "a sign that a fact states is used, whatever the other facts are" {
