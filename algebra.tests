@@ -475,3 +475,21 @@ test "a tax is worked out for each band" {
 test "the argument that's left can be part of a large power" {
   expect tidied("max((1 + r/12)^3, 0)^120", ["r > 0"]) == "(r/12 + 1)^360"
 }
+
+test "the signs of its arguments resolve the bars around a min or a max" {
+  expect tidied("|max(x, 0)|") == "max(x, 0)"
+  expect tidied("|min(x, -1)|") == "-min(x, -1)"
+  expect tidied("|max(x, y)| + |min(x, y)|", ["x <= 0", "y < 0"]) == "-max(x, y) - min(x, y)"
+  expect tidied("|max(x, y)| + |min(x, y)|", ["x < 0"]) == "|max(x, y)| - min(x, y)"
+  expect tidied("|max(x*y + x, z)|", ["x > 0", "y > -1"]) == "max(z, x*y + x)"
+  expect tidied("|min(2*max(x, 0), y^2)|") == "min(y^2, 2*max(x, 0))"
+  expect tidied("|z|", ["z > max(x, y)", "y > w", "w > 0"]) == "z"
+  expect tidied("|max(x, y)|", ["max(y, x) < -1"]) == "-max(x, y)"
+}
+
+test "the signs of its arguments spare a min or a max its condition" {
+  expect tidied("y/max(x, 1)") == "y/max(x, 1)"
+  expect tidied("1/max(x, y)", ["x < 0", "y < 0"]) == "1/max(x, y)"
+  expect tidied("1/max(x, y)", ["x < 0", "y <= 0"]) == "1/max(x, y) if max(x, y) != 0"
+  expect tidied("1/min(x, y)", ["x > 0"]) == "1/min(x, y) if min(x, y) != 0"
+}

@@ -35,6 +35,30 @@ pub fn Extreme.is_covered(self, difference: Signs) -> Bool {
   }
 }
 
+// The signs of the min or the max of two values, given theirs.
+pub fn Extreme.signs(self, a: Signs, b: Signs) -> Signs {
+  claim every x: Value {
+    every y: Value {
+      if a.include(x) and b.include(y) {
+        result.include(if @covers(x, y) { x } else { y })
+      }
+    }
+  }
+
+  match self {
+    :min => signs_of_max(a.negated(), b.negated()).negated()
+    :max => signs_of_max(a, b)
+  }
+}
+
+fn signs_of_max(a: Signs, b: Signs) -> Signs {
+  Signs {
+    negative: a.negative and b.negative,
+    zero: (a.zero and (b.zero or b.negative)) or (b.zero and a.negative),
+    positive: a.positive or b.positive,
+  }
+}
+
 pub fn Extreme.pick(self, numbers: [Fraction]) -> Fraction {
   require not numbers.is_empty()
   claim result.value() == @of(numbers.map(number => number.value()))

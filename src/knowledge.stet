@@ -6,6 +6,7 @@
 part proofs/knowledge
 
 import ./point { Point }
+import ./extreme { Extreme }
 import ./form { Base, Factor, Term, factors_at, gather, sum_at }
 import ./fraction { Fraction }
 import ./limits { Limits, Problem }
@@ -342,9 +343,36 @@ pub fn Knowledge.signs_of_base(self, base: Base) -> Signs {
   claim every point: Point { @vouches_for(result, base.at(point), point) }
 
   match base {
+    :call(call) if extreme.named(call.name) is some(kind) =>
+      @signs_of_extreme(kind, call.arguments).intersection(@recorded(base.terms()))
     :variable(_) | :call(_) => @recorded(base.terms())
     :group(terms) | :kept(terms, _) => @signs_of_sum(terms)
   }
+}
+
+fn Knowledge.signs_of_extreme(self, kind: Extreme, arguments: [List<Term>]) -> Signs {
+  claim every point: Point {
+    @vouches_for(result, kind.of(form.arguments_at(arguments, point)), point)
+  }
+
+  var signs = @signs_of_argument(arguments[0])
+  for argument in arguments[1..] { signs = kind.signs(signs, @signs_of_argument(argument)) }
+  signs
+}
+
+// best_signs looks at a sum in several forms, so it would take exponential time on nested calls.
+fn Knowledge.signs_of_argument(self, argument: [Term]) -> Signs {
+  claim every point: Point { @vouches_for(result, sum_at(argument, point), point) }
+
+  if has_extreme(argument) { @signs_of_sum(argument) } else { @best_signs(argument, @limits) }
+}
+
+fn has_extreme(sum: [Term]) -> Bool {
+  sum.any(term => term.factors.any(factor => match factor.base {
+    :variable(_) => false
+    :call(call) => extreme.named(call.name) is not none
+    :group(terms) | :kept(terms, _) => has_extreme(terms)
+  }))
 }
 
 fn Knowledge.recorded(self, sum: [Term]) -> Signs {

@@ -71,6 +71,8 @@ pub fn Signs.over(self, divisor: Fraction) -> Signs {
   if divisor.is_zero() { unknown } else { @times(Signs.of(divisor)) }
 }
 
+pub fn Signs.negated(self) -> Signs { Signs { ..self, negative: @positive, positive: @negative } }
+
 pub fn Signs.abs(self) -> Signs { Signs { zero: @zero, positive: @negative or @positive } }
 
 fn Signs.may_oppose(self, other: Signs) -> Bool {

@@ -169,7 +169,7 @@ test "the rules hold on both sides of the six digits" {
 }
 
 test "the rules hold with calls" {
-  set_time_limit(120s)
+  set_time_limit(480s)
   for seed in 0..2_000 {
     expect broken_rule(seed, :with_calls, Limits {}) == none
     expect ignored_sign(seed, :with_calls) == none

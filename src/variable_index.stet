@@ -1,7 +1,8 @@
 // Finds the bases that share a variable or a call with another, since only those can have a common
 // factor. Without it, a long product would try every factor against every divisor.
 
-import ./form { Base }
+import ./extreme
+import ./form { Base, Term }
 
 pub type VariableIndex { positions: Map<Base, List<Size>> }
 
@@ -26,10 +27,16 @@ pub fn VariableIndex.related_to(self, base: Base) -> List<Size> {
   found
 }
 
+// The variables and the calls of the user's functions. All that's known of a base comes from these.
 fn unknowns_in(base: Base) -> List<Base> {
   match base {
+    :call(call) if extreme.named(call.name) is not none =>
+      call.arguments.flat_map(argument => unknowns_in_sum(argument))
     :variable(_) | :call(_) => [base]
-    :group(terms) | :kept(terms, _) =>
-      terms.flat_map(term => term.factors.flat_map(factor => unknowns_in(factor.base)))
+    :group(terms) | :kept(terms, _) => unknowns_in_sum(terms)
   }
+}
+
+pub fn unknowns_in_sum(sum: [Term]) -> List<Base> {
+  sum.flat_map(term => term.factors.flat_map(factor => unknowns_in(factor.base)))
 }
