@@ -21,6 +21,8 @@ pub fn misleads(
     }
   }
 
+  spec plain = Point { values, answers: [] }
+  prove not functions.is_empty() or plain.follows(values, functions)
   tidy = algebra.simplify(formula, facts, limits)
   if not all_hold(facts, values, functions) or not all_hold(tidy.conditions, values, functions) {
     return false

@@ -1,12 +1,26 @@
 // Decides which arguments of a min or a max are needed.
 
 import ./extreme { Extreme }
-import ./form { Term, compare_arguments, gather }
+import ./form { Term, compare_arguments, gather, sum_at }
 import ./knowledge { Knowledge }
 import ./limits { Limits }
+import ./point { Point }
+import ./value { Value }
 
 // An argument before and after it's simplified. Each can show a sign that the other hides.
 pub data Argument { written: List<Term>, sum: List<Term> }
+
+pub spec fn values_at(arguments: [Argument], point: Point) -> List<Value> {
+  arguments.map(argument => sum_at(argument.sum, point))
+}
+
+// Each argument has a value, which is the same in both its forms.
+pub spec fn have_values(arguments: [Argument], point: Point) -> Bool {
+  every argument in arguments {
+    sum_at(argument.sum, point).is_defined()
+      and sum_at(argument.written, point) == sum_at(argument.sum, point)
+  }
+}
 
 // Returns them in order, without any that another is known to cover.
 //
@@ -18,20 +32,59 @@ pub fn needed(
   knowledge: Knowledge,
   limits: Limits,
 ) -> List<Argument> {
-  arguments.sort_with(goes_before)
-  contest = Contest { kind, arguments, knowledge, limits }
-
-  // For each argument, one that covers it and hasn't gone. That may be the argument itself.
-  var stand_ins = List.filled_by(arguments.size, at => Size(at))
-  for at in reverse 0..arguments.size {
-    other = contest.replacement(at, stand_ins) else continue
-    stand_ins = stand_ins.map(stand_in => if stand_in == at { other } else { stand_in })
+  claim every point: Point {
+    if knowledge.holds_at(point) and have_values(arguments, point) and arguments.size > 0 {
+      have_values(result, point)
+        and kind.of(values_at(result, point)) == kind.of(values_at(arguments, point))
+    }
   }
 
-  List
+  arguments.sort_with(goes_before)
+  contest = Contest { kind, arguments, knowledge, limits }
+  stand_ins = contest.stand_ins()
+  left = List
     .filled_by(arguments.size, at => Size(at))
     .filter(at => stand_ins[at] == at)
     .map(at => arguments[at])
+  prove every argument in left { (old arguments).has(argument) }
+  prove every at in 0..arguments.size { left.has(arguments[stand_ins[at]]) }
+  prove every argument in old arguments { arguments.has(argument) }
+  prove every point: Point {
+    if knowledge.holds_at(point) and have_values(old arguments, point) and arguments.size > 0 {
+      kind.of(values_at(left, point)) == kind.of(values_at(old arguments, point))
+    }
+  } by {
+    prove have_values(arguments, point)
+    prove every at in 0..arguments.size {
+      kind.covers(sum_at(arguments[stand_ins[at]].sum, point), sum_at(arguments[at].sum, point))
+    }
+
+    prove every argument in old arguments {
+      any other in left {
+        kind.covers(sum_at(other.sum, point), sum_at(argument.sum, point))
+      }
+    }
+
+    covered_dropped(kind, old arguments, left, point)
+  }
+
+  left
+}
+
+proof fn covered_dropped(kind: Extreme, all: [Argument], left: [Argument], point: Point) {
+  require all.size > 0, have_values(all, point), every argument in left { all.has(argument) }
+  require every argument in all {
+    any other in left {
+      kind.covers(sum_at(other.sum, point), sum_at(argument.sum, point))
+    }
+  }
+
+  claim kind.of(values_at(left, point)) == kind.of(values_at(all, point))
+
+  prove every argument in all { values_at(all, point).has(sum_at(argument.sum, point)) }
+  prove every argument in left { values_at(left, point).has(sum_at(argument.sum, point)) }
+
+  extreme.covered_dropped(kind, values_at(all, point), values_at(left, point))
 }
 
 fn goes_before(a: Argument, b: Argument) -> Bool {
@@ -41,13 +94,83 @@ fn goes_before(a: Argument, b: Argument) -> Bool {
 
 type Contest { kind: Extreme, arguments: [Argument], knowledge: read Knowledge, limits: Limits }
 
+// The first argument really covers the second, wherever the facts hold and they all have values.
+spec fn Contest.covers(self, first: Int, second: Int) -> Bool {
+  0 <= first < @arguments.size and 0 <= second < @arguments.size and every point: Point {
+    if @knowledge.holds_at(point) and have_values(@arguments, point) {
+      @kind.covers(sum_at(@arguments[first].sum, point), sum_at(@arguments[second].sum, point))
+    }
+  }
+}
+
+proof fn covers_in_turn(contest: Contest, a: Int, b: Int, c: Int) {
+  claim if contest.covers(a, b) and contest.covers(b, c) { contest.covers(a, c) }
+
+  if contest.covers(a, b) and contest.covers(b, c) {
+    prove every point: Point {
+      if contest.knowledge.holds_at(point) and have_values(contest.arguments, point) {
+        contest.kind.covers(
+          sum_at(contest.arguments[a].sum, point),
+          sum_at(contest.arguments[c].sum, point),
+        )
+      }
+    } by {
+      extreme.is_transitive(
+        contest.kind,
+        sum_at(contest.arguments[a].sum, point),
+        sum_at(contest.arguments[b].sum, point),
+        sum_at(contest.arguments[c].sum, point),
+      )
+    }
+  }
+}
+
+spec fn Contest.are_stand_ins(self, stand_ins: [Size]) -> Bool {
+  stand_ins.size == @arguments.size and every at in 0..stand_ins.size {
+    stand_ins[at] < stand_ins.size
+      and @covers(stand_ins[at], at)
+      and stand_ins[stand_ins[at]] == stand_ins[at]
+  }
+}
+
+// For each argument, returns one that covers it and stays. That may be the argument itself.
+fn Contest.stand_ins(self) -> List<Size> {
+  claim @are_stand_ins(result)
+
+  var stand_ins = List.filled_by(@arguments.size, at => Size(at))
+  for at in reverse 0..@arguments.size {
+    invariant @are_stand_ins(stand_ins)
+
+    other = @replacement(at, stand_ins) else continue
+    prove every item in 0..stand_ins.size { stand_ins[item] != at or @covers(other, item) } by {
+      covers_in_turn(self, other, at, item)
+    }
+
+    stand_ins = stand_ins.map(stand_in => if stand_in == at { other } else { stand_in })
+  }
+
+  stand_ins
+}
+
 // Finds another argument that hasn't gone, and that covers this one. If one that it stands in for
 // covers it, the two are equal, so whatever covers that one will do too.
 fn Contest.replacement(self, at: Size, stand_ins: [Size]) -> Size? {
+  proved require at < @arguments.size, @are_stand_ins(stand_ins)
+  claim if result is some(other) {
+    @covers(other, at) and other != at and stand_ins[other] == other
+  }
+
   var equals = Set.of([at]), waiting: List<Size> = [at]
-  while waiting.pop() is some(equal) {
+  while not waiting.is_empty() {
+    invariant every equal in waiting { @covers(equal, at) }
+
+    equal = waiting.remove(waiting.size - 1)
     for other in @rivals(equal) {
+      invariant every next in waiting { @covers(next, at) }
+
       if equals.has(other) or not @is_known_to_cover(other, equal) { continue }
+      proof covers_in_turn(self, other, equal, at)
+      proof covers_in_turn(self, stand_ins[other], other, at)
       if stand_ins[other] != at { return stand_ins[other] }
       equals.add(other)
       waiting.push(other)
@@ -65,6 +188,8 @@ fn Contest.rivals(self, at: Size) -> List<Size> {
 }
 
 fn Contest.is_known_to_cover(self, first: Size, second: Size) -> Bool {
+  claim if result { @covers(first, second) }
+
   a = @arguments[first]
   b = @arguments[second]
   @sum_covers(a.sum, b.sum)
@@ -72,5 +197,16 @@ fn Contest.is_known_to_cover(self, first: Size, second: Size) -> Bool {
 }
 
 fn Contest.sum_covers(self, a: [Term], b: [Term]) -> Bool {
+  claim every point: Point {
+    if result
+        and @knowledge.holds_at(point)
+        and sum_at(a, point).is_defined()
+        and sum_at(b, point).is_defined() {
+      @kind.covers(sum_at(a, point), sum_at(b, point))
+    }
+  } by {
+    extreme.covers_by_difference(@kind, sum_at(a, point), sum_at(b, point))
+  }
+
   @kind.is_covered(@knowledge.best_signs(gather(a + form.negated(b)), @limits))
 }

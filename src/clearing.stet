@@ -349,6 +349,7 @@ fn has_longer_number(a: [Term], b: [Term]) -> Bool {
 }
 
 // Whether there's a kept sum anywhere under an exponent that's past a cube.
+// allow(may-not-terminate): it only goes into the term's own sums.
 fn hides_high_power(term: Term) -> Bool {
   exponents_in(term).any(((base, exponent)) => match base {
     :variable(_) | :call(_) => false

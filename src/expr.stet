@@ -5,7 +5,7 @@ part printing
 import ./extreme
 import ./fraction { Fraction }
 import ./limits { Limits, Problem, max_nesting }
-import ./point { Function, Point, variable_at }
+import ./point { Function, Point, value_of, variable_at }
 import ./value { Value, product, total }
 
 // A difference is a sum with a negation in it, and a quotient is a product with a power of -1 in
@@ -120,6 +120,7 @@ pub fn Expr.evaluate(
           }
         }
 
+        proof next_part(terms, at)
         sum = sum.plus(term.evaluate(values, limits, functions))
       }
 
@@ -134,6 +135,7 @@ pub fn Expr.evaluate(
           }
         }
 
+        proof next_part(factors, at)
         multiple = multiple.times(factor.evaluate(values, limits, functions))
       }
 
@@ -146,13 +148,36 @@ pub fn Expr.evaluate(
       if not takes(name, arguments.size) { fail Problem.wrong_arguments(name) }
       if not is_built_in(name) and not functions.has(name) { fail Problem.no_function(name) }
       var numbers = List<Fraction>()
-      for argument in arguments { numbers.push(argument.evaluate(values, limits, functions)) }
+      for at, argument in arguments {
+        invariant numbers.size == at
+        invariant every point: Point {
+          if point.follows(values, functions) {
+            every done in 0..at { numbers[done].value() == arguments[done].at(point) }
+          }
+        }
+
+        numbers.push(argument.evaluate(values, limits, functions))
+      }
+
+      prove every point: Point {
+        if point.follows(values, functions) {
+          numbers.map(number => number.value()) == arguments.map(argument => argument.at(point))
+        }
+      }
+
       applied(name, numbers, functions) else fail Problem.undefined_call(name)
     }
   }
 }
 
 fn applied(name: Text, arguments: [Fraction], functions: Map<Text, Function>) -> Fraction? {
+  proved require takes(name, arguments.size)
+  claim every point: Point {
+    if point.follows(point.values, functions) {
+      value_of(result) == call_at(name, arguments.map(argument => argument.value()), point)
+    }
+  }
+
   if name == "abs" { return arguments[0].abs() }
   if extreme.named(name) is some(kind) { return kind.pick(arguments) }
   function = functions.get(name) else panic("the function was looked for")
@@ -172,4 +197,18 @@ pub proof fn one_part_more(parts: [Expr], last: Expr) {
     value.one_value(last.at(point))
     value.joined(values_of(parts, point), [last.at(point)])
   }
+}
+
+proof fn next_part(parts: [Expr], at: Int) {
+  require 0 <= at < parts.size
+  claim every point: Point {
+    total(values_of(parts[..at + 1], point))
+        == total(values_of(parts[..at], point)).plus(parts[at].at(point))
+      and product(values_of(parts[..at + 1], point))
+        == product(values_of(parts[..at], point)).times(parts[at].at(point))
+  }
+
+  prove parts[..at + 1] == parts[..at] + [parts[at]]
+
+  one_part_more(parts[..at], parts[at])
 }

@@ -47,8 +47,47 @@ fn is_part_of(part: [Term], whole: [Term]) -> Bool {
     }
   }
 
-  bases = Set.of(whole.flat_map(term => term.factors).map(factor => factor.base))
-  part.all(term => term.factors.all(factor => factor.exponent > 0 and bases.has(factor.base)))
+  bases = bases_in(whole)
+  for at, term in part {
+    invariant every point: Point {
+      if sum_at(whole, point).is_defined() {
+        every done in part[..at] { done.at(point).is_defined() }
+      }
+    }
+
+    if not is_monomial_in(term, bases) { return false }
+  }
+
+  true
+}
+
+fn bases_in(sum: [Term]) -> Set<Base> {
+  claim every point: Point {
+    if sum_at(sum, point).is_defined() {
+      every base in result { base.at(point).is_defined() }
+    }
+  }
+
+  var bases = Set<Base>()
+  for factor in sum.flat_map(term => term.factors) {
+    prove every point: Point {
+      if sum_at(sum, point).is_defined() { factor.at(point).is_defined() }
+    }
+
+    bases.add(factor.base)
+  }
+
+  bases
+}
+
+fn is_monomial_in(term: Term, bases: Set<Base>) -> Bool {
+  claim every point: Point {
+    if result and (every base in bases { base.at(point).is_defined() }) {
+      term.at(point).is_defined()
+    }
+  }
+
+  term.factors.all(factor => factor.exponent > 0 and bases.has(factor.base))
 }
 
 fn divide_by_gcd(a: [Term], b: [Term], edit budget: Budget) -> Factored? {

@@ -356,7 +356,27 @@ fn Knowledge.signs_of_extreme(self, kind: Extreme, arguments: [List<Term>]) -> S
   }
 
   var signs = @signs_of_argument(arguments[0])
-  for argument in arguments[1..] { signs = kind.signs(signs, @signs_of_argument(argument)) }
+  for at in 1..arguments.size {
+    invariant every point: Point {
+      @vouches_for(signs, kind.of(form.arguments_at(arguments, point)[..at]), point)
+    }
+
+    next = @signs_of_argument(arguments[at])
+    prove every point: Point {
+      @vouches_for(
+        kind.signs(signs, next),
+        kind.of(form.arguments_at(arguments, point)[..at + 1]),
+        point,
+      )
+    } by {
+      values = form.arguments_at(arguments, point)
+      extreme.next_value(kind, values, at)
+      extreme.no_sign_is_missed(kind, signs, next, kind.of(values[..at]), values[at])
+    }
+
+    signs = kind.signs(signs, next)
+  }
+
   signs
 }
 
@@ -448,6 +468,9 @@ pub fn Knowledge.absolute(self, written: [Term], limits: Limits) -> List<Term> f
 
 // Each form can show a sign that the others hide, as a sum of squares does until it's expanded.
 fn Knowledge.signs_of_forms(self, gathered: [Term], sum: [Term], whole: Term) -> Signs {
+  proved require form.keeps_value(gathered, sum), form.keeps_value(sum, [whole])
+  claim every point: Point { @vouches_for(result, sum_at(gathered, point), point) }
+
   @signs_of_sum(gathered).intersection(@signs_of_sum(sum)).intersection(@signs_of_term(whole))
 }
 
@@ -472,7 +495,18 @@ fn Knowledge.searched_signs(self, written: [Term], limits: Limits) -> Signs {
 
   // The bars may still go one factor at a time.
   resolved = cancel(@with_bars(settled(whole, limits), limits), limits)
+  spec factored = whole
   plain = cancel(whole, limits)
+  prove every point: Point {
+    if @holds_at(point) and factored.at(point).is_defined() {
+      resolved.at(point).sign() >= 0
+        and plain.at(point) == factored.at(point)
+        and plain.at(point).negated().sign() == -factored.at(point).sign()
+    }
+  } by {
+    value.sign_of_product(value.minus_one(), factored.at(point))
+  }
+
   if resolved == plain { return Signs { ..signs, negative: false } }
   if resolved == plain.negated() { Signs { ..signs, positive: false } } else { signs }
 }

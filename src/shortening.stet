@@ -68,6 +68,7 @@ fn expands_past_cube(term: Term) -> Bool {
 // Terms whose expansions overlap are tried together. So x*(y + 1) - x*y becomes x, while a
 // (a + b)^5 beside it stays as it is.
 fn multiplied_out_except(sum: [Term], left_alone: Set<Size>, limits: Limits) -> List<Term>? {
+  proved require sum.size > 0
   claim if succeeds and result is some(shorter) { keeps_value(sum, shorter) }
   claim if fails problem { problem.is_a_limit() }
 

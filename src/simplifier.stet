@@ -1,7 +1,7 @@
 // Walks an expression from the inside out, and notes each divisor and each call before anything can
 // cancel it.
 
-part calls, matching, proofs/simplifier
+part calls, matching, proofs/calls, proofs/simplifier
 
 import ./arguments as choosing { Argument }
 import ./expr { Expr, values_of }
