@@ -54,5 +54,15 @@ fn all_hold(facts: [Fact], values: Map<Text, Fraction>, functions: Map<Text, Fun
     }
   }
 
-  facts.all(given => given.holds(values, functions: functions))
+  for at, given in facts {
+    invariant every point: Point {
+      if point.follows(values, functions) {
+        every done in facts[..at] { done.holds_at(point) }
+      }
+    }
+
+    if not given.holds(values, Limits {}, functions) { return false }
+  }
+
+  true
 }

@@ -5,6 +5,7 @@ import ./form { Term, compare_arguments, gather, sum_at }
 import ./knowledge { Knowledge }
 import ./limits { Limits }
 import ./point { Point }
+import ./trials { Trials }
 import ./value { Value }
 
 // An argument before and after it's simplified. Each can show a sign that the other hides.
@@ -40,12 +41,9 @@ pub fn needed(
   }
 
   arguments.sort_with(goes_before)
-  contest = Contest { kind, arguments, knowledge, limits }
+  contest = Contest { kind, arguments, knowledge, limits, trials: trials_for(arguments, knowledge) }
   stand_ins = contest.stand_ins()
-  left = List
-    .filled_by(arguments.size, at => Size(at))
-    .filter(at => stand_ins[at] == at)
-    .map(at => arguments[at])
+  left = those_left(arguments, stand_ins)
   prove every argument in left { (old arguments).has(argument) }
   prove every at in 0..arguments.size { left.has(arguments[stand_ins[at]]) }
   prove every argument in old arguments { arguments.has(argument) }
@@ -71,6 +69,22 @@ pub fn needed(
   left
 }
 
+fn those_left(arguments: [Argument], stand_ins: [Size]) -> List<Argument> {
+  proved require stand_ins.size == arguments.size
+  claim every argument in result { arguments.has(argument) }
+  claim every at in 0..arguments.size { stand_ins[at] != at or result.has(arguments[at]) }
+
+  var left = List<Argument>()
+  for at, argument in arguments {
+    invariant every kept in left { arguments.has(kept) }
+    invariant every done in 0..at { stand_ins[done] != done or left.has(arguments[done]) }
+
+    if stand_ins[at] == at { left.push(argument) }
+  }
+
+  left
+}
+
 proof fn covered_dropped(kind: Extreme, all: [Argument], left: [Argument], point: Point) {
   require all.size > 0, have_values(all, point), every argument in left { all.has(argument) }
   require every argument in all {
@@ -87,12 +101,27 @@ proof fn covered_dropped(kind: Extreme, all: [Argument], left: [Argument], point
   extreme.covered_dropped(kind, values_at(all, point), values_at(left, point))
 }
 
+// With only a few arguments, it's quicker to compare every pair.
+fn trials_for(arguments: [Argument], knowledge: Knowledge) -> Trials? {
+  if arguments.size < 8 {
+    none
+  } else {
+    Trials(arguments.map(argument => argument.written), knowledge)
+  }
+}
+
 fn goes_before(a: Argument, b: Argument) -> Bool {
   by_sum = compare_arguments(a.sum, b.sum)
   if by_sum != 0 { by_sum < 0 } else { compare_arguments(a.written, b.written) < 0 }
 }
 
-type Contest { kind: Extreme, arguments: [Argument], knowledge: read Knowledge, limits: Limits }
+type Contest {
+  kind: Extreme,
+  arguments: [Argument],
+  knowledge: read Knowledge,
+  limits: Limits,
+  trials: Trials?,
+}
 
 // The first argument really covers the second, wherever the facts hold and they all have values.
 spec fn Contest.covers(self, first: Int, second: Int) -> Bool {
@@ -182,7 +211,11 @@ fn Contest.replacement(self, at: Size, stand_ins: [Size]) -> Size? {
 
 // The nearest go first, since the arguments that can be compared tend to sort together.
 fn Contest.rivals(self, at: Size) -> List<Size> {
-  var others = List.filled_by(@arguments.size, other => Size(other))
+  var others = match @trials {
+    some(trials) => trials.rivals(@kind, at)
+    none => List.filled_by(@arguments.size, other => Size(other))
+  }
+
   others.sort_by_int(other => (other - at).abs())
   others
 }

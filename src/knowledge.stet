@@ -113,6 +113,21 @@ pub fn Knowledge.new(premises: [Premise], limits: Limits) -> Knowledge fails Pro
   known
 }
 
+// All that's known of signs. Each sum ends in its constant, even if that's 0.
+pub fn Knowledge.premises(self) -> List<Premise> {
+  var premises = List<Premise>()
+  for shape, bounds in @by_shape {
+    for bound in bounds {
+      premises.push(Premise {
+        sum: shape + [Term { coefficient: bound.offset }],
+        signs: bound.signs,
+      })
+    }
+  }
+
+  premises
+}
+
 pub fn Knowledge.learn_defined_everywhere(edit self, name: Text) {
   claim every point: Point {
     if (old self).holds_at(point) and point.is_defined_everywhere(name) { @holds_at(point) }

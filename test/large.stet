@@ -82,7 +82,35 @@ fn check_cash_flows(name: Str, amount: fn(Int) -> Text) {
   }
 }
 
+// Calls max on a thousand arguments, and checks how many stay.
+fn check_max(name: Str, left: Int, given: [Text], argument: fn(Int) -> Text) {
+  written = tidied("max of {name}", "max({repeated(1_000, ", ", argument)})", given)
+  if written.count(",") + 1 != left {
+    fail Failed { what: "max of {name} hasn't {left} arguments" }
+  }
+}
+
+fn check_calls() {
+  check_max("variables", 1_000, [], n => "x{n}")
+  check_max("shifts", 1, [], n => "x + {n}")
+  check_max("lines", 1_000, ["x > 0"], n => "{n}*x - {n * n}")
+  check_max("squares", 1_000, [], n => "(x - {n})^2")
+  check_max("fractions", 1_000, [], n => "y{n}/(x + {n})")
+  check_max("payoffs", 1_000, ["r > 0"], n => "c{n}/(1 + r/12)^{n}")
+  check_max("calls", 1_000, [], n => "|f(x + {n}) - y|")
+  check_max("a chain", 1, List.filled_by(1_000, n => "x{n} > x{n + 1}"), n => "x{n}")
+  _ = tidied("max in max", nested(1_000, n => "max(x{n}, ", ")"))
+  _ = tidied("floored balance", nested(120, _ => "max(0, ", "*(1 + r) - c)"), ["r > 0"])
+  _ = tidied("nested calls", nested(100, _ => "1/(1/b + 1/f(", "))"))
+  deepest = nested(3_999, _ => "f(", ")")
+  _ = algebra.parse_fact("defined({deepest})")
+  if tidied("deepest calls", deepest, ["defined_everywhere(f)"]) != deepest {
+    fail Failed { what: "the deepest calls changed" }
+  }
+}
+
 fn main() {
+  check_calls()
   check_deep_results()
   check_cash_flows("cash flows", n => "c{n}")
   check_cash_flows("equal cash flows", _ => "c")
