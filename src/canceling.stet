@@ -34,7 +34,7 @@ fn low_powers_canceled(term: Term, limits: Limits) -> Term? {
 
   if not term.has_kept_sum() or term.factors.size < 2 { return none }
   low = exponents_in(term)
-    .filter(((base, exponent)) => base is :kept(_, _) and not is_past_cube(exponent))
+    .filter(((base, exponent)) => not is_past_cube(exponent) and is_quick_to_clear(base))
   if low.is_empty() { return none }
   tried = cleared_and_canceled(term, low.map(((base, _)) => base), limits)
   left = Map.of_pairs(exponents_in(tried))
@@ -42,6 +42,12 @@ fn low_powers_canceled(term: Term, limits: Limits) -> Term? {
   if lowered.is_empty() { return none }
   lower = cleared_and_canceled(term, lowered.map(((base, _)) => base), limits)
   if length([lower]) > length([term]) and has_longer_number([lower], [term]) { none } else { lower }
+}
+
+// Taking a factor or a divisor out of a sum cancels in its terms. If that tried the kept sums
+// inside it too, nested ones would take exponential time.
+fn is_quick_to_clear(base: Base) -> Bool {
+  base is :kept(terms, content) and (content.is_multiple or not terms.any(hides_kept_sum))
 }
 
 fn cleared_and_canceled(term: Term, bases: [Base], limits: Limits) -> Term {
