@@ -28,6 +28,8 @@
 - `min` and `max` have a value where all their arguments do. A `max` directly inside a `max` is flattened, and with one argument left the call goes.
 - An argument of `max` goes if another is known to be at least as large, which is at least wherever the bars around their difference would go. Of equal arguments, one stays. An argument that goes still has its conditions listed.
 - A `max` is positive if any argument is, and negative if all are, and the same goes for "not negative" and "not positive". `min` mirrors all that's said of `max`.
+- The arguments of `min` and `max` are sorted, with a number last, and of equal ones the first stays. Conditions on divisors come before those on calls.
+- `defined(...)` can hold any formula. The divisors in a fact that has a call need no condition either.
 - A divisor that stays in the result is listed as a condition, so `1/x` gives `1/x` if `x != 0`.
 - `0^0` is 1, so `x^0` becomes 1 with no condition.
 - Negative powers are allowed, and `x^-2` divides by `x`.

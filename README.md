@@ -1,6 +1,6 @@
 # algebra
 
-A Stet package that tidies formulas. It folds constants as exact fractions, gathers like terms, combines whole-number powers, cancels factors, flattens fractions inside fractions, and resolves absolute values whose signs are known. It returns every condition that it relied on.
+A Stet package that tidies formulas. It folds constants as exact fractions, gathers like terms, combines whole-number powers, cancels factors, flattens fractions inside fractions, and resolves absolute values whose signs are known. Formulas can call `min`, `max` and your own functions. It returns every condition that it relied on.
 
 Add it with `stet add PATH/TO/THIS/FOLDER careful/algebra`, and then:
 
@@ -26,6 +26,8 @@ fn main() {
 | `1/(1/a + 1/b)` | `a > 0`, `b > a` | `a*b/(a + b)` |
 | `((x + h)^3 - x^3)/h` | | `h^2 + 3*h*x + 3*x^2 if h != 0` |
 | `abs(a - b)` | `a <= b` | `b - a` |
+| `log(x) - log(x)` | | `0 if defined(log(x))` |
+| `max(y, max(x, 2), 1/2)` | | `max(x, y, 2)` |
 
 demo/main.stet builds a formula in code, and also takes one of your own, with any facts after it:
 
@@ -38,21 +40,43 @@ demo/main.stet builds a formula in code, and also takes one of your own, with an
 | Call | What it does |
 |-|-|
 | `simplify(expression, facts, limits)` | Returns an `expression` and its `conditions`. The last two arguments are optional. |
-| `parse(text)` | Reads numbers, decimals, names, `+ - * /`, `^` with a whole number, parentheses, and `abs(x)` or bars. Quote any unusual name, as in `'rate[1]'`. |
-| `parse_fact(text)` | Reads two expressions with `<`, `<=`, `>`, `>=`, `==` or `!=` between them. |
-| `Expr.variable("x")`, `Expr.number(Fraction(1, 2))` | Start an expression. Go on with `plus`, `minus`, `times`, `over`, `pow`, `negated` and `abs`. `Expr` is a variant, so you can `match` on a result. |
+| `parse(text)` | Reads numbers, decimals, names, `+ - * /`, `^` with a whole number, parentheses, `abs(x)` or bars, and calls such as `f(x, y)`. Quote any unusual name, as in `'rate[1]'`. |
+| `parse_fact(text)` | Reads two expressions with `<`, `<=`, `>`, `>=`, `==` or `!=` between them, or `defined(log(x))`, or `defined_everywhere(sin)`. |
+| `Expr.variable("x")`, `Expr.number(Fraction(1, 2))`, `Expr.call("max", [a, b])` | Start an expression. Go on with `plus`, `minus`, `times`, `over`, `pow`, `negated` and `abs`. `Expr` is a variant, so you can `match` on a result. |
 | `Fact { left, relation: :greater, right }` | A fact. `right` is 0 if you leave it out. |
+| `Fact.defined(expression)`, `Fact.defined_everywhere("sin")` | The other two kinds of fact. Their relations have the same names, and `left` is the expression, or the function's name as a variable. |
 | `expression.evaluate(values)`, `fact.holds(values)` | Work out an exact value, or test a fact or a condition, from a `Map<Text, Fraction>`. |
+| `expression.evaluate_with(values, functions)`, `fact.holds_with(values, functions)` | The same, with your own functions. |
 
-Each condition is a `Fact` that something isn't zero. Together they rule out exactly the points where your facts hold and the original divides by zero, whether or not that divisor was canceled.
+Each condition is a `Fact` that something isn't zero, or that a call is `defined`. Together they rule out exactly the points where your facts hold and the original has no value, whether or not the divisor or the call was canceled.
 
-`simplify` fails with a `Problem` if it finds a divisor that's always zero, facts that conflict, or a power that's too large. It fails with `TooDeep` for a tree of more than 4,000 levels, or if the result or a condition would have more than that. So whatever it returns can be passed back in, even as text. A sum or a product can be any length.
+`simplify` fails with a `Problem` if it finds a divisor that's always zero, facts that conflict, a power that's too large, or a call that was built with the wrong number of arguments. It fails with `TooDeep` for a tree of more than 4,000 levels, or if the result or a condition would have more than that. So whatever it returns can be passed back in, even as text. A sum or a product can be any length.
+
+## Your own functions
+
+Any name but `abs`, `min` and `max` is a function of yours. All that's known of it is that the same arguments, in the same order, give the same answer, which may be that there's no value. So `sqrt(4)` and `sqrt(x)^2` stay as they are.
+
+Each distinct call is listed as a `defined` condition, unless its function is `defined_everywhere` or one of your facts contains the call. To work out a value, or to test a fact, supply each function by name. It's a named `fn([Fraction]) -> Fraction?`, which returns none where it has no value:
+
+```stet
+var functions = Map<Text, algebra.Function>()
+functions["root"] = root
+value = formula.evaluate_with(values, functions)
+```
+
+If a call has no value, `evaluate_with` fails with `undefined_call`, and a fact is false. A function that you didn't supply fails with `no_function`, and testing `defined_everywhere` fails with `untestable`. Each has the function's name.
+
+## min and max
+
+These take one or more arguments, and have a value where all of those do. A `max` inside a `max` is flattened, and an argument goes if another is known to be at least as large, which is wherever the bars around their difference would go. A `max` is positive if any argument is, and negative if all are, so `|max(x, 0)|` gives `max(x, 0)`. `min` mirrors this.
 
 ## Numbers in a power of a sum
 
 A number comes out of a power of a sum, unless it would have more than six digits above or below its line. Then the sum is written as it would be alone, apart from a minus sign. So `(1 + r/12)^5` gives `(r + 12)^5/248832`, and `(1 + r/12)^6` gives `(r/12 + 1)^6`. That goes for bars and for conditions too. Each power is judged alone, once its repeated factors are combined, and an exponent of 1 or -1 always gives up its number.
 
-Two sums that differ only by a multiple, such as `1 + r/12` and `r + 12`, are always matched if neither keeps its numbers. If one does:
+A power with an exponent from -3 to 3 is still multiplied out or canceled where that's shorter, even into a long number. So `(x + 0.001)^2 - x^2` gives `x/500 + 1/1000000`, while `(x + 0.001)^2` alone gives `(x + 1/1000)^2`. Canceling that only lowers a power counts as shorter.
+
+Two sums that differ only by a multiple, such as `1 + r/12` and `r + 12`, are always matched if neither keeps its numbers. If one does, and it isn't a square or a cube that cancels:
 
 | The other one | What's done | Example |
 |-|-|-|
@@ -64,7 +88,9 @@ Two sums that differ only by a multiple, such as `1 + r/12` and `r + 12`, are al
 
 - Parentheses are only multiplied out, and fractions only added, where that's shorter. So two equal formulas don't always give the same result.
 - A hidden factor isn't canceled if that would more than double the fraction's length, as in `(x^99 - 1)/(x - 1)`, or if it's inside bars, as in `|x^2 - 1|/|x - 1|`.
-- No hidden factor is canceled out of a sum that keeps its numbers, as in `(x^2 - 1)/(2*x + 2)^20`. Nor is its power multiplied out where that would leave a long number, as in `((1 + r/12)^6 - 1)/r`.
+- Past a cube, no hidden factor is canceled out of a sum that keeps its numbers, as in `(x^2 - 1)/(2*x + 2)^20`. Nor is its power multiplied out where that would leave a long number, as in `((1 + r/12)^6 - 1)/r`. A square or a cube isn't canceled either if its sum has both a factor or a divisor to give up and another such sum inside it.
+- A call counts as long as its arguments, so one with long arguments is copied into fewer places than a variable would be.
+- Only the sign of a `min` or a `max` is worked out, so the bars stay in `|max(x, 5) - 3|`. An argument that has another `min` or `max` in it isn't factored to find its sign, and a fact about `max(x, y)` says nothing of `x` or of `max(x, y, z)`.
 - Facts only settle signs, so `x == 3` doesn't put 3 in place of `x`. Some signs are missed, such as that of `x^2 - 1` when `x > 1`. Then the bars stay, or a condition is listed that wasn't needed.
 - Multiplying out, adding fractions, canceling and rereading the facts are cut short by `Limits.max_effort`, `max_growth` and `max_rereadings`, which you can raise (src/limits.stet).
 
@@ -73,20 +99,22 @@ Two sums that differ only by a multiple, such as `1 + r/12` and `r + 12`, are al
 - Powers of numbers and of products are always worked out, as in `1.05^30`, `(x/2)^100` and `((12 + r)/12)^360`. So are those of a sum that's really a product, such as `(x + x)^100`.
 - The six digits are for each power, and the numbers from several still multiply. `(1 + r/12)^5/12` has a divisor of seven digits, and a sum of small powers can get longer ones when it's multiplied out or put over one divisor. A balance that's built up as `((P*(1 + r/12) + c)*(1 + r/12) + c)*...` has no power in it, so its numbers grow with each month.
 - Time grows with the square of the nesting, and of the number of divisors or facts that share a variable. A few thousand of any of these can take from seconds to minutes.
+- A `min` or a `max` of a thousand arguments usually takes under a second, since most pairs are ruled out by trying numbers. Every pair is compared in full if the arguments are in order but that can't be shown, or if a fact such as `x == y` ties their variables together. For long arguments, that can take minutes.
+- Each call in a nest of calls is a condition, so the conditions grow with the square of its depth.
 - Printing has no limit of depth, so a tree of a million levels runs out of stack and panics.
 
 ## What's proved, and what's tested
 
 ### Proved
 
-These hold for every expression, list of facts and limits, with any fractions for the variables. They're the claims of `simplify` in algebra.stet, and are about the calls that return or fail.
+These hold for every expression, list of facts and limits, with any fractions for the variables, and whatever your functions are. They're the claims of `simplify` in algebra.stet, and are about the calls that return or fail.
 
 - **The value is kept.** Wherever the facts and the returned conditions hold, the original has a value, and the result has exactly the same one.
-- **No divisor is canceled silently.** Where the facts hold and the original divides by zero, a returned condition is false.
+- **No divisor or call is dropped silently.** Where the facts hold and the original divides by zero, or has a call with no value, a returned condition is false.
 - **The conditions rule out nothing else.** Where the facts hold and the original has a value, they all hold.
-- **A refusal is deserved.** `division_by_zero` means that the original has no value wherever the facts hold, and `contradictory_facts` that the facts never all hold. When it refuses for a limit (`power_too_large`, `exponent_too_large` or `TooDeep`) is only tested, and a step along the way can pass a limit that the formula doesn't.
+- **A refusal is deserved.** `division_by_zero` and `wrong_arguments` mean that the original has no value wherever the facts hold, and `contradictory_facts` that the facts never all hold. When it refuses for a limit (`power_too_large`, `exponent_too_large` or `TooDeep`) is only tested, and a step along the way can pass a limit that the formula doesn't.
 
-A "value" there is what `Expr.at` in src/expr.stet says, in the arithmetic of src/value.stet. Also proved:
+A "value" there is what `Expr.at` in src/expr.stet says, in the arithmetic of src/value.stet and src/extreme.stet. Also proved:
 
 - A number from `evaluate` is exactly that value, `evaluate` only reports a division by zero if there is one, and an answer from `Fact.holds` is right. So a program that checks the facts and the conditions with `holds` never gets a different number from the result than from its formula (proved.stet).
 - Sums, differences, products, quotients, powers and comparisons of fractions are exact, and an exponent never changes a value by wrapping around.
@@ -102,11 +130,14 @@ The proofs stop at `Expr` trees, so they don't cover reading or printing text. T
 
 ### Only tested
 
-- Reordering or regrouping terms, or reordering factors or facts, gives the same result and conditions.
+- Reordering or regrouping terms, or reordering factors, facts or the arguments of `min` and `max`, gives the same result and conditions.
 - Simplifying again gives the same expression and no new condition, even by way of the printed text. Passing the conditions back as facts leaves none, if they can all hold.
 - Where a fact says that a formula is positive, the bars around that formula go, whatever the other facts are, within `Limits.max_rereadings`.
 - A power of a sum keeps its numbers just where the rule says, and isn't refused for them, however it's split into factors, nested or reordered.
+- Squares and cubes are multiplied out and canceled where the rule says.
+- Which calls are spared their conditions, which arguments of `min` and `max` go, and that trying numbers never keeps one that would go.
+- That `evaluate_with` and `holds_with` use the functions that you supply rightly, and report those that you don't.
 - Parsing and printing, including that decimals are read exactly.
 - That fractions are kept in lowest terms, that the clutter in the examples is removed, and that every call ends without a panic.
 
-The first three are tried on thousands of random formulas, with up to eight variables, numbers past 64 bits, and powers on both sides of the six digits. Reordering and simplifying again are also tried, without facts, on long sums, on exponents near 2^63, and on every sum of three terms from a list of awkward ones. Simplifying again is also tried on sums that hide a factor, inside and outside bars. The random tests also compare values with a separate plain evaluator. test/large.stet runs formulas of up to 100,000 terms, ten years of daily cash flows, and results on both sides of the 4,000-level limit.
+The first three are tried on thousands of random formulas, with up to eight variables, numbers past 64 bits, calls, and powers on both sides of the six digits. Reordering and simplifying again are also tried, without facts, on long sums, on exponents near 2^63, and on every sum of three terms from a list of awkward ones. Simplifying again is also tried on sums that hide a factor, inside and outside bars. The random tests also compare values with a separate plain evaluator. test/large.stet runs formulas of up to 100,000 terms, ten years of daily cash flows, a `max` of a thousand arguments, and results on both sides of the 4,000-level limit.

@@ -16,7 +16,7 @@ pub type Expr = expr.Expr
 pub type Fact = fact.Fact
 pub type Relation = fact.Relation
 pub type Fraction = fraction.Fraction
-pub type Function = point.Function
+pub type Function = expr.Function
 pub type Limits = bounds.Limits
 pub type Problem = bounds.Problem
 pub type Simplified = simplifier.Simplified

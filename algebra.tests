@@ -382,23 +382,23 @@ fn where_x_is(number: Fraction) -> Map<Text, Fraction> { Map.of_pairs([("x", num
 
 test "a function that's supplied gives a call its value" {
   values = where_x_is(Fraction(9, 4))
-  expect parse("max(root(x), 1) + 1").evaluate(values, functions: only_root()) == Fraction(5, 2)
-  expect parse_fact("defined(root(x))").holds(values, functions: only_root())
+  expect parse("max(root(x), 1) + 1").evaluate_with(values, only_root()) == Fraction(5, 2)
+  expect parse_fact("defined(root(x))").holds_with(values, only_root())
 }
 
 test "a call that has no value leaves its formula with none, and makes a fact false" {
   values = where_x_is(Fraction(-1))
   formula = parse(each("0*root(x)", "root(x)^0", "root(root(x))", "max(1, root(x))"))
-  expect formula.evaluate(values, functions: only_root()) fails Problem.undefined_call("root")
+  expect formula.evaluate_with(values, only_root()) fails Problem.undefined_call("root")
   given = parse_fact(each("defined(root(x))", "root(x) != 5"))
-  expect not given.holds(values, functions: only_root())
+  expect not given.holds_with(values, only_root())
 }
 
 test "a function that isn't supplied is reported by name" {
   values = where_x_is(Fraction(-1))
   expect parse("0*root(x)").evaluate(values) fails Problem.no_function("root")
   given = parse_fact("defined(log(root(x)))")
-  expect given.holds(values, functions: only_root()) fails Problem.no_function("log")
+  expect given.holds_with(values, only_root()) fails Problem.no_function("log")
 }
 
 test "a call that a fact contains needs no condition" {

@@ -5,7 +5,7 @@ part printing
 import ./extreme
 import ./fraction { Fraction }
 import ./limits { Limits, Problem, max_nesting }
-import ./point { Function, Point, value_of, variable_at }
+import ./point { Point, point_of, variable_at }
 import ./value { Value, product, total }
 
 // A difference is a sum with a negation in it, and a quotient is a product with a power of -1 in
@@ -88,100 +88,102 @@ pub fn Expr.pow(take self, exponent: Int) -> Expr { :power(self, exponent) }
 pub fn Expr.negated(take self) -> Expr { :negation(self) }
 pub fn Expr.abs(take self) -> Expr { :absolute(self) }
 
-// Returns the exact value. Any part that has none fails, even if it's multiplied by 0.
-pub fn Expr.evaluate(
-  self,
-  values: Map<Text, Fraction>,
-  limits: Limits = Limits {},
-  functions: Map<Text, Function> = Map(),
-) -> Fraction fails Problem | TooDeep {
+// Returns the exact value. Any division by zero fails, even in a part that's multiplied by 0. So
+// does a call of one of the user's functions, which needs evaluate_with.
+pub fn Expr.evaluate(self, values: Map<Text, Fraction>, limits: Limits = Limits {}) -> Fraction
+    fails Problem | TooDeep {
   max_depth max_nesting
-  claim if succeeds {
-    every point: Point {
-      if point.follows(values, functions) { result.value() == @at(point) }
-    }
-  }
-
-  claim if fails Problem.division_by_zero or fails Problem.undefined_call(_) {
-    every point: Point {
-      if point.follows(values, functions) { not @at(point).is_defined() }
-    }
-  }
+  spec point = point_of(values)
+  claim if succeeds { result.value() == @at(point) }
+  claim if fails Problem.division_by_zero { not @at(point).is_defined() }
 
   match self {
     :number(number) => number
     :variable(name) => values.get(name) else fail Problem.no_value(name)
     :sum(terms) => {
       var sum = Fraction(0)
+      spec parts = terms.map(term => term.at(point))
       for at, term in terms {
-        invariant every point: Point {
-          if point.follows(values, functions) {
-            sum.value() == total(values_of(terms[..at], point))
-          }
-        }
+        invariant sum.value() == total(parts[..at])
 
-        proof next_part(terms, at)
-        sum = sum.plus(term.evaluate(values, limits, functions))
+        sum = sum.plus(term.evaluate(values, limits))
       }
 
       sum
     }
     :product(factors) => {
       var multiple = Fraction(1)
+      spec parts = factors.map(factor => factor.at(point))
       for at, factor in factors {
-        invariant every point: Point {
-          if point.follows(values, functions) {
-            multiple.value() == product(values_of(factors[..at], point))
-          }
-        }
+        invariant multiple.value() == product(parts[..at])
 
-        proof next_part(factors, at)
-        multiple = multiple.times(factor.evaluate(values, limits, functions))
+        multiple = multiple.times(factor.evaluate(values, limits))
       }
 
       multiple
     }
-    :negation(inner) => inner.evaluate(values, limits, functions).negated()
-    :power(base, exponent) => limits.power(base.evaluate(values, limits, functions), exponent)
-    :absolute(inner) => inner.evaluate(values, limits, functions).abs()
+    :negation(inner) => inner.evaluate(values, limits).negated()
+    :power(base, exponent) => limits.power(base.evaluate(values, limits), exponent)
+    :absolute(inner) => inner.evaluate(values, limits).abs()
     :call(name, arguments) => {
       if not takes(name, arguments.size) { fail Problem.wrong_arguments(name) }
-      if not is_built_in(name) and not functions.has(name) { fail Problem.no_function(name) }
+      if name == "abs" { return arguments[0].evaluate(values, limits).abs() }
+      kind = extreme.named(name) else fail Problem.no_function(name)
+      spec parts = arguments.map(argument => argument.at(point))
       var numbers = List<Fraction>()
       for at, argument in arguments {
         invariant numbers.size == at
-        invariant every point: Point {
-          if point.follows(values, functions) {
-            every done in 0..at { numbers[done].value() == arguments[done].at(point) }
-          }
-        }
+          and every done in 0..at { numbers[done].value() == parts[done] }
 
-        numbers.push(argument.evaluate(values, limits, functions))
+        numbers.push(argument.evaluate(values, limits))
       }
 
-      prove every point: Point {
-        if point.follows(values, functions) {
-          numbers.map(number => number.value()) == arguments.map(argument => argument.at(point))
-        }
-      }
-
-      applied(name, numbers, functions) else fail Problem.undefined_call(name)
+      prove numbers.map(number => number.value()) == parts
+      kind.pick(numbers)
     }
   }
 }
 
-fn applied(name: Text, arguments: [Fraction], functions: Map<Text, Function>) -> Fraction? {
-  proved require takes(name, arguments.size)
-  claim every point: Point {
-    if point.follows(point.values, functions) {
-      value_of(result) == call_at(name, arguments.map(argument => argument.value()), point)
+// One of the user's functions. It returns none where it has no value.
+pub type Function = fn([Fraction]) -> Fraction?
+
+// Like evaluate, with the user's functions. Any call that has no value fails.
+pub fn Expr.evaluate_with(
+  self,
+  values: Map<Text, Fraction>,
+  functions: Map<Text, Function>,
+  limits: Limits = Limits {},
+) -> Fraction fails Problem | TooDeep {
+  @answered(values, functions, limits).evaluate(values, limits)
+}
+
+// Puts its answer in the place of each call of the user's functions.
+fn Expr.answered(
+  self,
+  values: Map<Text, Fraction>,
+  functions: Map<Text, Function>,
+  limits: Limits,
+) -> Expr {
+  max_depth max_nesting
+
+  match self {
+    :number(_) | :variable(_) => self
+    :sum(terms) => :sum(terms.map(term => term.answered(values, functions, limits)))
+    :product(factors) => :product(factors.map(factor => factor.answered(values, functions, limits)))
+    :negation(inner) => inner.answered(values, functions, limits).negated()
+    :power(base, exponent) => base.answered(values, functions, limits).pow(exponent)
+    :absolute(inner) => inner.answered(values, functions, limits).abs()
+    :call(name, arguments) if is_built_in(name) =>
+      :call(name, arguments.map(argument => argument.answered(values, functions, limits)))
+    :call(name, arguments) => {
+      if not takes(name, arguments.size) { fail Problem.wrong_arguments(name) }
+      function = functions.get(name) else fail Problem.no_function(name)
+      numbers = arguments.map(
+        argument => argument.answered(values, functions, limits).evaluate(values, limits)
+      )
+      :number(function(numbers) else fail Problem.undefined_call(name))
     }
   }
-
-  if name == "abs" { return arguments[0].abs() }
-  if extreme.named(name) is some(kind) { return kind.pick(arguments) }
-  function = functions.get(name) else panic("the function was looked for")
-  function(arguments)
 }
 
 pub spec fn values_of(parts: [Expr], point: Point) -> List<Value> {
@@ -197,18 +199,4 @@ pub proof fn one_part_more(parts: [Expr], last: Expr) {
     value.one_value(last.at(point))
     value.joined(values_of(parts, point), [last.at(point)])
   }
-}
-
-proof fn next_part(parts: [Expr], at: Int) {
-  require 0 <= at < parts.size
-  claim every point: Point {
-    total(values_of(parts[..at + 1], point))
-        == total(values_of(parts[..at], point)).plus(parts[at].at(point))
-      and product(values_of(parts[..at + 1], point))
-        == product(values_of(parts[..at], point)).times(parts[at].at(point))
-  }
-
-  prove parts[..at + 1] == parts[..at] + [parts[at]]
-
-  one_part_more(parts[..at], parts[at])
 }

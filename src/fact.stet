@@ -1,10 +1,10 @@
 // Statements about formulas, which serve both as a caller's facts and as the conditions that come
 // back.
 
-import ./expr { Expr }
+import ./expr { Expr, Function }
 import ./fraction { Fraction }
 import ./limits { Limits, Problem }
-import ./point { Function, Point }
+import ./point { Point, point_of }
 import ./signs { Signs, unknown }
 
 // The parser tries these in order, so <= has to come before <.
@@ -102,22 +102,30 @@ pub spec fn Fact.holds_at(self, point: Point) -> Bool {
   difference.is_defined() and @relation.allows(difference.sign())
 }
 
-pub fn Fact.holds(
-  self,
-  values: Map<Text, Fraction>,
-  limits: Limits = Limits {},
-  functions: Map<Text, Function> = Map(),
-) -> Bool fails Problem | TooDeep {
-  claim if succeeds {
-    every point: Point {
-      if point.follows(values, functions) { result == @holds_at(point) }
-    }
-  }
+pub fn Fact.holds(self, values: Map<Text, Fraction>, limits: Limits = Limits {}) -> Bool
+    fails Problem | TooDeep {
+  claim if succeeds { result == @holds_at(point_of(values)) }
 
   if @function_name() is some(name) { fail Problem.untestable(name) }
   @relation.holds(
-    @left.evaluate(values, limits, functions),
-    @right.evaluate(values, limits, functions),
+    @left.evaluate(values, limits),
+    @right.evaluate(values, limits),
+  ) catch Problem.division_by_zero {
+    false
+  }
+}
+
+// Like holds, with the user's functions.
+pub fn Fact.holds_with(
+  self,
+  values: Map<Text, Fraction>,
+  functions: Map<Text, Function>,
+  limits: Limits = Limits {},
+) -> Bool fails Problem | TooDeep {
+  if @function_name() is some(name) { fail Problem.untestable(name) }
+  @relation.holds(
+    @left.evaluate_with(values, functions, limits),
+    @right.evaluate_with(values, functions, limits),
   ) catch Problem.division_by_zero | Problem.undefined_call(_) {
     false
   }

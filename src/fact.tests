@@ -31,5 +31,7 @@ test "a fact holds only where both sides have values" {
 
 test "defined_everywhere takes just a name, and can't be tested" {
   expect parse_fact("defined_everywhere({each("sin(x)", "2", "f, g", "")})") fails ParseError { .. }
-  expect parse_fact("defined_everywhere(sin)").holds(Map()) fails Problem.untestable("sin")
+  given = parse_fact("defined_everywhere(sin)")
+  expect given.holds(Map()) fails Problem.untestable("sin")
+  expect given.holds_with(Map(), Map()) fails Problem.untestable("sin")
 }

@@ -1,7 +1,6 @@
 import random
 import ./limits { Problem }
 import ./model
-import ./point { Function }
 import ./samples { Range }
 
 fn value_of(text: Str) -> Text { "{parse(text).evaluate(Map())}" }
@@ -82,12 +81,11 @@ test "printed text reads back, and has the model's value" (seed: Int, range: Ran
   original = samples.expression(edit rng, range, 8)
   point = samples.point(edit rng, range)
   reread = parse("{original}")
-  var functions = Map<Text, Function>()
+  var functions = Map<Text, expr.Function>()
   for name in samples.function_names { functions[name] = model.answer(name, _, point) }
   match model.value(original, point) {
-    some(value) => expect reread.evaluate(point, functions: functions) == value
-    none if range == :with_calls =>
-      expect not Fact.defined(reread).holds(point, functions: functions)
+    some(value) => expect reread.evaluate_with(point, functions) == value
+    none if range == :with_calls => expect not Fact.defined(reread).holds_with(point, functions)
     none => expect reread.evaluate(point) fails Problem.division_by_zero
   }
 }

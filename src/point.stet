@@ -1,12 +1,9 @@
-// What the names in a formula stand for.
+// What the names in a formula stand for. Only claims use this.
 
 import ./fraction { Fraction }
 import ./value { Value }
 
-// One of the user's functions. It returns none where it has no value.
-pub type Function = fn([Fraction]) -> Fraction?
-
-// For claims, a value for each variable, and an answer to each call of a function. A formula only
+// A value for each variable, and an answer to each call of a function. A formula only
 // makes so many calls, so a list of answers can stand for any functions at all.
 pub spec data Point { values: Map<Text, Fraction>, answers: List<Answer> }
 
@@ -31,19 +28,5 @@ pub spec fn Point.is_defined_everywhere(self, name: Text) -> Bool {
   every arguments: List<Value> { @answer(name, arguments).is_defined() }
 }
 
-// The point has these values, and answers just as these functions do.
-pub spec fn Point.follows(
-  self,
-  values: Map<Text, Fraction>,
-  functions: Map<Text, Function>,
-) -> Bool {
-  identical(@values, values) and every name, function in functions {
-    every arguments: List<Fraction> {
-      @answer(name, arguments.map(argument => argument.value())) == value_of(function(arguments))
-    }
-  }
-}
-
-pub spec fn value_of(answer: Fraction?) -> Value {
-  if answer is some(number) { number.value() } else { value.undefined() }
-}
+// For a formula that calls none of the user's functions, the answers don't matter.
+pub spec fn point_of(values: Map<Text, Fraction>) -> Point { Point { values, answers: [] } }
