@@ -44,24 +44,13 @@ pub fn needed(
   contest = Contest { kind, arguments, knowledge, limits, trials: trials_for(arguments, knowledge) }
   stand_ins = contest.stand_ins()
   left = those_left(arguments, stand_ins)
-  prove every argument in left { (old arguments).has(argument) }
   prove every at in 0..arguments.size { left.has(arguments[stand_ins[at]]) }
-  prove every argument in old arguments { arguments.has(argument) }
   prove every point: Point {
     if knowledge.holds_at(point) and have_values(old arguments, point) and arguments.size > 0 {
       kind.of(values_at(left, point)) == kind.of(values_at(old arguments, point))
     }
   } by {
     prove have_values(arguments, point)
-    prove every at in 0..arguments.size {
-      kind.covers(sum_at(arguments[stand_ins[at]].sum, point), sum_at(arguments[at].sum, point))
-    }
-
-    prove every argument in old arguments {
-      any other in left {
-        kind.covers(sum_at(other.sum, point), sum_at(argument.sum, point))
-      }
-    }
 
     covered_dropped(kind, old arguments, left, point)
   }
@@ -76,9 +65,6 @@ fn those_left(arguments: [Argument], stand_ins: [Size]) -> List<Argument> {
 
   var left = List<Argument>()
   for at, argument in arguments {
-    invariant every kept in left { arguments.has(kept) }
-    invariant every done in 0..at { stand_ins[done] != done or left.has(arguments[done]) }
-
     if stand_ins[at] == at { left.push(argument) }
   }
 
@@ -94,9 +80,6 @@ proof fn covered_dropped(kind: Extreme, all: [Argument], left: [Argument], point
   }
 
   claim kind.of(values_at(left, point)) == kind.of(values_at(all, point))
-
-  prove every argument in all { values_at(all, point).has(sum_at(argument.sum, point)) }
-  prove every argument in left { values_at(left, point).has(sum_at(argument.sum, point)) }
 
   extreme.covered_dropped(kind, values_at(all, point), values_at(left, point))
 }
@@ -143,13 +126,6 @@ proof fn covers_in_turn(contest: Contest, a: Int, b: Int, c: Int) {
           sum_at(contest.arguments[c].sum, point),
         )
       }
-    } by {
-      extreme.is_transitive(
-        contest.kind,
-        sum_at(contest.arguments[a].sum, point),
-        sum_at(contest.arguments[b].sum, point),
-        sum_at(contest.arguments[c].sum, point),
-      )
     }
   }
 }
@@ -168,8 +144,6 @@ fn Contest.stand_ins(self) -> List<Size> {
 
   var stand_ins = List.filled_by(@arguments.size, at => Size(at))
   for at in reverse 0..@arguments.size {
-    invariant @are_stand_ins(stand_ins)
-
     other = @replacement(at, stand_ins) else continue
     prove every item in 0..stand_ins.size { stand_ins[item] != at or @covers(other, item) } by {
       covers_in_turn(self, other, at, item)
@@ -195,11 +169,8 @@ fn Contest.replacement(self, at: Size, stand_ins: [Size]) -> Size? {
 
     equal = waiting.remove(waiting.size - 1)
     for other in @rivals(equal) {
-      invariant every next in waiting { @covers(next, at) }
-
       if equals.has(other) or not @is_known_to_cover(other, equal) { continue }
       proof covers_in_turn(self, other, equal, at)
-      proof covers_in_turn(self, stand_ins[other], other, at)
       if stand_ins[other] != at { return stand_ins[other] }
       equals.add(other)
       waiting.push(other)

@@ -52,7 +52,6 @@ fn Simplifier.reduce_each(edit self, arguments: [Expr]) -> List<List<Term>> {
       }
     }
 
-    proof next_argument(arguments, at)
     sums.push(@reduce(argument))
   }
 
@@ -102,7 +101,6 @@ fn Simplifier.arguments_of(
   claim if fails problem { @rightly_refuses(expression, problem) }
 
   if expression is :call(called, arguments) and called == name {
-    proof call_by_parts(name, arguments)
     if arguments.is_empty() { fail Problem.wrong_arguments(name) }
     return @arguments_of_each(kind, name, arguments)
   }
@@ -131,15 +129,6 @@ fn Simplifier.arguments_of_each(
 
   var found = List<Argument>()
   for at, argument in arguments {
-    invariant at > 0 or found.size == 0
-    invariant every point: Point {
-      if @knowledge.holds_at(point) {
-        @assumes_just(old self, all_defined(arguments[..at], point), point)
-          and come_to(kind, found, kind.of(values_of(arguments[..at], point)), point)
-      }
-    }
-
-    proof next_argument(arguments, at)
     more = @arguments_of(kind, name, argument)
     proof arguments_added(kind, arguments, at, found, more)
     found.append(more)

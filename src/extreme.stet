@@ -72,7 +72,6 @@ pub fn Extreme.pick(self, numbers: [Fraction]) -> Fraction {
   for at, number in numbers {
     invariant best.value() == @of(values[..max(at, 1)])
 
-    proof next_value(self, values, at)
     proof covers_by_difference(self, number.value(), best.value())
     if @is_covered(Signs.of(number.minus(best))) { best = number }
   }

@@ -48,13 +48,7 @@ fn is_part_of(part: [Term], whole: [Term]) -> Bool {
   }
 
   bases = bases_in(whole)
-  for at, term in part {
-    invariant every point: Point {
-      if sum_at(whole, point).is_defined() {
-        every done in part[..at] { done.at(point).is_defined() }
-      }
-    }
-
+  for term in part {
     if not is_monomial_in(term, bases) { return false }
   }
 

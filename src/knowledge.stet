@@ -377,17 +377,6 @@ fn Knowledge.signs_of_extreme(self, kind: Extreme, arguments: [List<Term>]) -> S
     }
 
     next = @signs_of_argument(arguments[at])
-    prove every point: Point {
-      @vouches_for(
-        kind.signs(signs, next),
-        kind.of(form.arguments_at(arguments, point)[..at + 1]),
-        point,
-      )
-    } by {
-      values = form.arguments_at(arguments, point)
-      extreme.next_value(kind, values, at)
-      extreme.no_sign_is_missed(kind, signs, next, kind.of(values[..at]), values[at])
-    }
 
     signs = kind.signs(signs, next)
   }

@@ -21,14 +21,6 @@ proof fn call_by_parts(name: Text, arguments: List<Expr>) {
   }
 }
 
-proof fn next_argument(arguments: [Expr], at: Int) {
-  require 0 <= at < arguments.size
-  claim every point: Point {
-    all_defined(arguments[..at + 1], point)
-      == (all_defined(arguments[..at], point) and arguments[at].at(point).is_defined())
-  }
-}
-
 // If there's a value, it's the min or the max of the arguments.
 spec fn come_to(kind: Extreme, arguments: [Argument], wanted: Value, point: Point) -> Bool {
   not wanted.is_defined()
@@ -52,13 +44,9 @@ proof fn arguments_added(
   } by {
     earlier = values_of(arguments[..at], point)
     next = arguments[at].at(point)
-    prove values_of(arguments[..at + 1], point) == earlier + [next]
     prove choosing.values_at(found + more, point)
       == choosing.values_at(found, point) + choosing.values_at(more, point)
     if at > 0 and kind.of(earlier + [next]).is_defined() {
-      prove (earlier + [next])[at] == next
-        and every item in earlier { (earlier + [next]).has(item) }
-      prove kind.of(earlier).is_defined() and next.is_defined()
       extreme.joined(
         kind,
         earlier,

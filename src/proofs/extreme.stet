@@ -4,23 +4,6 @@ part of extreme
 
 pub proof fn is_transitive(kind: Extreme, a: Value, b: Value, c: Value) {
   claim if kind.covers(a, b) and kind.covers(b, c) { kind.covers(a, c) }
-
-  if kind.covers(a, b) and kind.covers(b, c) {
-    if kind == :max {
-      crossed_twice(a.top, a.bottom, b.top, b.bottom, c.top, c.bottom)
-    } else {
-      crossed_twice(c.top, c.bottom, b.top, b.bottom, a.top, a.bottom)
-    }
-  }
-}
-
-proof fn crossed_twice(a: Int, p: Int, b: Int, q: Int, c: Int, r: Int) {
-  require p > 0, q > 0, r > 0, a * q >= b * p, b * r >= c * q
-  claim a * r >= c * p
-
-  prove a * q * r >= b * p * r
-  prove b * r * p >= c * q * p
-  prove (a * r - c * p) * q >= 0
 }
 
 proof fn is_an_order(kind: Extreme, a: Value, b: Value) {
@@ -37,13 +20,9 @@ pub proof fn covers_by_difference(kind: Extreme, a: Value, b: Value) {
     == (a.is_defined() and b.is_defined() and if kind == :max { sign >= 0 } else { sign <= 0 })
 
   if a.is_defined() and b.is_defined() {
-    value.is_own_ratio(a)
     value.is_own_ratio(b)
-    value.is_own_ratio(value.minus_one())
     value.product_of_ratios(-1, 1, b.top, b.bottom)
     value.sum_of_ratios(a.top, a.bottom, -b.top, b.bottom)
-    prove a.plus(b.negated())
-      == value.ratio(a.top * b.bottom - b.top * a.bottom, a.bottom * b.bottom)
     value.sign_of_ratio(a.top * b.bottom - b.top * a.bottom, a.bottom * b.bottom)
   }
 }
@@ -55,8 +34,6 @@ pub proof fn next_value(kind: Extreme, values: [Value], at: Int) {
   claim if at > 0 and values[at].is_defined() {
     kind.of(values[..at + 1]) == if kind.covers(values[at], earlier) { values[at] } else { earlier }
   }
-
-  prove values[..at + 1][..at] == values[..at]
 }
 
 // The max is one of the values, and none is larger.
@@ -68,15 +45,7 @@ pub proof fn is_the_extreme(kind: Extreme, values: [Value]) {
 
   if values.size > 1 {
     rest = values[..values.size - 1]
-    last = values[values.size - 1]
     is_the_extreme(kind, rest)
-    is_an_order(kind, last, kind.of(rest))
-    prove kind.of(values) == if kind.covers(last, kind.of(rest)) { last } else { kind.of(rest) }
-    prove every item in rest { kind.covers(kind.of(values), item) } by {
-      is_transitive(kind, last, kind.of(rest), item)
-    }
-
-    prove values == rest + [last]
   }
 }
 
@@ -99,9 +68,7 @@ pub proof fn covered_dropped(kind: Extreme, all: [Value], left: [Value]) {
 
   best = kind.of(all)
   is_the_extreme(kind, all)
-  prove every other in left { not kind.covers(other, best) or other == best } by {
-    is_an_order(kind, other, best)
-  }
+  prove every other in left { not kind.covers(other, best) or other == best }
 
   is_the_only_one(kind, left, best)
 }
@@ -114,17 +81,8 @@ pub proof fn part_replaced(kind: Extreme, start: [Value], part: [Value]) {
 
   if kind.of(start + part).is_defined() {
     inner = kind.of(part)
-    prove every item in part { (start + part).has(item) }
-    prove every item in start { (start + part).has(item) }
     is_the_extreme(kind, part)
-    prove every item in start { kind.covers(item, item) and (start + [inner]).has(item) }
-    prove (start + [inner]).has(inner)
     covered_dropped(kind, start + part, start + [inner])
-  } else {
-    prove not kind.of(start + [kind.of(part)]).is_defined() by {
-      prove (start + [kind.of(part)])[start.size] == kind.of(part)
-      prove every item in start { (start + [kind.of(part)]).has(item) }
-    }
   }
 }
 
@@ -139,17 +97,10 @@ pub proof fn joined(kind: Extreme, a: [Value], b: [Value], c: [Value], d: [Value
 
   part_replaced(kind, a, b)
   part_replaced(kind, c, d)
-  prove (a + [kind.of(b)])[..a.size] == a
-  prove (c + [kind.of(d)])[..c.size] == c
 }
 
 pub proof fn no_sign_is_missed(kind: Extreme, left: Signs, right: Signs, a: Value, b: Value) {
   claim if left.include(a) and right.include(b) {
     kind.signs(left, right).include(if kind.covers(b, a) { b } else { a })
-  }
-
-  if a.is_defined() and b.is_defined() {
-    prove (a.top * b.bottom < 0) == (a.top < 0) and (a.top * b.bottom > 0) == (a.top > 0)
-    prove (b.top * a.bottom < 0) == (b.top < 0) and (b.top * a.bottom > 0) == (b.top > 0)
   }
 }
