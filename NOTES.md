@@ -1,7 +1,7 @@
 # Notes
 
 ## Open questions about the spec
-- Is canceling a square or a cube "shorter" if it only lowers a power, as in `(x^2 - 1)/(2000*x + 2000)^2`? I took it to be, so that gives `(x - 1)/(4000000*(x + 1))`. It's only held back where it would both add names or numbers and leave a long number.
+- Do bars, `min` and `max` count as "arithmetic on numbers alone"? I took them to, so `x == max(1, |-2|)` puts 2 in. A call of one of my own functions doesn't, so `x == sqrt(4)` puts nothing in.
 
 ## Rules that must always hold
 1. Wherever my facts and the returned conditions hold, the result has exactly the value of my expression.
@@ -12,6 +12,8 @@
 6. A number is never rounded, and never wraps around.
 7. Clearing the numbers out of a power of a sum never makes a number of more than six digits, and never gets my formula refused. Multiplying out or canceling a power with an exponent from -3 to 3 doesn't count as clearing.
 8. A call that might have no value is never dropped silently. Whatever my functions are, where my facts hold, the conditions hold just where my formula has a value, and there the result has exactly that value.
+9. A variable whose value I gave appears in neither the result nor its conditions.
+10. A value that I gave goes in exactly, and is never rounded.
 
 ## Other rules
 - A sum, in parentheses or in bars, with an exponent of 2 or more, or of -2 or less, keeps its numbers if the number that would come out of that power has more than six digits above or below its line. It's then written as it would be alone, except that a minus sign may be taken out. This holds in the conditions too.
@@ -21,6 +23,7 @@
 - `b^5*|b|` counts as one power of `b`, with the exponent 6.
 - A sum that keeps its numbers goes after a product's other factors. If it's a divisor, its conditions are those of its factors, so `1/(1 + r/12)^360` needs `r + 12 != 0`.
 - A power with an exponent from -3 to 3 is multiplied out or canceled where that's shorter, even if that leaves a long number. Otherwise it keeps its numbers like any other, so `(x + 0.001)^2` gives `(x + 1/1000)^2`.
+- Canceling that only lowers a power counts as shorter, so `(x^2 - 1)/(2000*x + 2000)^2` gives `(x - 1)/(4000000*(x + 1))`. Canceling a square or a cube is only held back where it would both add names or numbers and leave a long number.
 - A name followed by one or more arguments in parentheses is a call, and the same name may also be a variable. A call with no arguments is an error, and so is `abs` with more than one.
 - Arguments are simplified like any formula, and their conditions are listed. Calls with the same name and the same simplified arguments gather, combine and cancel as a variable does, and facts about a call settle its sign.
 - Any name but `abs`, `min` and `max` is my function. Each distinct call of one is listed as a `defined` condition, whether or not it stays in the result, unless its function is `defined_everywhere` or one of my facts contains the call.
@@ -34,6 +37,9 @@
 - `0^0` is 1, so `x^0` becomes 1 with no condition.
 - Negative powers are allowed, and `x^-2` divides by `x`.
 - A second pass may list fewer conditions than the first. `x/x` gives `1` if `x != 0`, and `1` alone needs none.
+- A fact gives a variable its value if it's an `==` with just that variable on either side, and arithmetic on numbers alone on the other. The value takes the variable's place throughout my formula, but a function with the same name is left alone. Two different values for one variable are refused as conflicting facts.
+- Nothing is solved for. Each fact is judged as I wrote it, so `1*x == 3` and `x == 0*y` put nothing in, and `a == b` with `b == 3` only replaces `b`.
+- My other facts count both as I wrote them and with the values in. One that the values plainly make false, or make divide by zero, is a conflict. One in which they'd make a power too large only counts as I wrote it, unless it takes other facts to show that, and then the power is refused.
 - A fact holds only where both its sides have values, so `1/x <= 0` also says that `x` isn't zero.
 - Passing the conditions back as facts, with the result, gives the same expression and no conditions. If no point meets them all, it may be refused.
 - The bars in a fact are resolved by all the facts, so `|x| > y` and `x > 0` also say that `x > y`. That's repeated at most `Limits.max_rereadings` times, which is ten unless the caller changes it.
