@@ -21,7 +21,7 @@ pub type Expr =
   | call(Text, List<Expr>)
 
 // Any other name is one of the user's functions.
-fn is_built_in(name: Str) -> Bool { name == "abs" or extreme.named(name) is not none }
+pub fn is_built_in(name: Str) -> Bool { name == "abs" or extreme.named(name) is not none }
 
 // Whether a function can be called with this many arguments.
 pub fn takes(name: Str, count: Int) -> Bool {
