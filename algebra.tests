@@ -493,3 +493,69 @@ test "the signs of its arguments spare a min or a max its condition" {
   expect tidied("1/max(x, y)", ["x < 0", "y <= 0"]) == "1/max(x, y) if max(x, y) != 0"
   expect tidied("1/min(x, y)", ["x > 0"]) == "1/min(x, y) if min(x, y) != 0"
 }
+
+test "a value that a fact gives is put in" {
+  expect tidied("x*y + x^2 + y", [each("x == 3", "3 == x")]) == "4*y + 9"
+  expect tidied("x*y + x^2 + y", ["x == 3", "y == 0.25"]) == "10"
+  expect tidied("a*x^2 + |x|", ["x == -1/2"]) == "a/4 + 1/2"
+  expect tidied("P*(1 + r)^2", ["r == 0.06/12"]) == "40401*P/40000"
+  expect tidied("3*x - 2^70", ["x == (2^70 + 1)/3"]) == "1"
+  expect "{simplify(parse("x + y"), [Fact { left: :variable("x"), relation: :equal }])}" == "y"
+}
+
+test "a tax is worked out from its rates and thresholds" {
+  tax = "lo*max(0, min(pay, top) - free) + hi*max(0, pay - top)"
+  band = each("pay >= 60000", "pay >= top")
+  expect tidied(tax, ["lo == 0.2", "hi == 0.4", "free == 12000", "top == 50000", band])
+    == "2*pay/5 - 12400"
+}
+
+test "a value goes into calls and conditions, and leaves a function of the same name alone" {
+  expect tidied("sqrt(x) + x", ["x == 4"]) == "sqrt(4) + 4 if defined(sqrt(4))"
+  expect tidied("x(x) + x", ["x == 3"]) == "x(3) + 3 if defined(x(3))"
+  expect tidied("x(x) + x", ["x == 3", "defined_everywhere(x)"]) == "x(3) + 3"
+  expect tidied("(y - x)/(y - x)", ["x == 3"]) == "1 if y - 3 != 0"
+}
+
+test "a value may be given twice, but two values conflict" {
+  expect tidied("x + y", ["x == 1/2", "x == 0.5"]) == "y + 1/2"
+  formula = each("x + y", "y", "1/(x - 3)", "1/(x - 4)")
+  expect tidied(formula, ["x == 3", "x == 4"]) fails Problem.contradictory_facts
+}
+
+test "nothing is solved for" {
+  expect tidied("a - b", ["a == b"]) == "a - b"
+  expect tidied("x + 1", ["2*x == 6"]) == "x + 1"
+  expect tidied("f(x) + 1", ["f(x) == 2"]) == "f(x) + 1"
+  expect tidied("a + b", [each("a == b", "a == b + 1"), "b == 3"]) == "a + 3"
+}
+
+test "the other facts still count once the values are in" {
+  expect tidied("|y - x|", ["y > x", "x == 3"]) == "y - 3"
+  expect tidied("1/(y - x)", ["y != x", "x == 3"]) == "1/(y - 3)"
+  expect tidied("sqrt(x)", ["defined(sqrt(x))", "x == 4"]) == "sqrt(4)"
+  expect tidied("|f(x)|", ["f(x) > 0", "x == 4"]) == "f(4)"
+  expect tidied("|y|", ["y > (z - a)^2 + (z - b)^2", "a == 1", "b == 2"]) == "y"
+  facts = ["y > x", "x == 3"].map(parse_fact)
+  expect "{simplify(parse("|y - x|"), facts, Limits { max_rereadings: 0 })}" == "y - 3"
+}
+
+test "a fact that the values make false is a conflict" {
+  given = each("x > 5", "x^2 == 4", "1/(x - 3) > 0", "defined(1/(x^2 - 9))")
+  expect tidied("y", ["x == 3", given]) fails Problem.contradictory_facts
+}
+
+test "a value never hides a division by zero" {
+  expect tidied(each("(x^2 - 9)/(x - 3)", "0*f(1/(x - 3))"), [
+    "x == 3",
+  ]) fails Problem.division_by_zero
+  expect tidied("x/y + x*log(y)", ["x == 0"]) == "0 if y != 0 and defined(log(y))"
+  expect tidied("x", ["x == 1/0"]) fails Problem.division_by_zero
+}
+
+test "a power that a value makes too large is refused in the formula, but not in a fact" {
+  expect tidied("x^99999999998", ["x == 3"]) fails Problem.power_too_large
+  expect tidied("x*|f(y)|", ["x == 3", "f(y) > x^99999999998"]) == "3*f(y)"
+  limits = Limits { max_power_bits: 4 }
+  expect "{simplify(parse("x"), [parse_fact("x == (3*3)^2")], limits)}" == "81"
+}

@@ -1,19 +1,21 @@
 // Walks an expression from the inside out, and notes each divisor and each call before anything can
 // cancel it.
 
-part calls, matching, proofs/calls, proofs/simplifier
+part calls, known_values, matching, proofs/calls, proofs/simplifier
 
 import ./arguments as choosing { Argument }
 import ./expr { Expr, values_of }
 import ./extreme { Extreme }
 import ./fact { Fact, hold_at }
 import ./form { Base, Call, Factor, Term, factors_at, gather, multiply, product_at, sum_at }
+import ./fraction { Fraction }
 import ./knowledge { Knowledge, Premise }
 import ./limits { Limits, Problem, max_nesting, to_exponent }
 import ./point { Point }
 import ./rewriting {
   as_kept_term, cancel, cleared, settled, settled_sum, shorten, small_powers_in, unsettled,
 }
+import ./substitution { assignment_in, uses_any, with_values }
 import ./value { Value, product, total }
 import ./variable_index { VariableIndex }
 
@@ -52,10 +54,18 @@ pub fn simplify(expression: Expr, facts: [Fact], limits: Limits) -> Simplified
   }
 
   check_depth(expression)
-  var simplifier = Simplifier { knowledge: learn(facts, limits), limits }
-  sum = simplifier.reduce(expression)
+  var known = learn(facts, limits)
+  values = values_given(facts, limits)
+
+  // The facts still count as they were written, since values can hide a sign. They do in
+  // (z - a)^2 + (z - b)^2, which is multiplied out once a and b are numbers.
+  all_facts = facts + restated(facts, values, limits)
+  if all_facts.size > facts.size { known = learn(all_facts, limits) }
+
+  var simplifier = Simplifier { knowledge: known, limits }
+  sum = simplifier.reduce(with_values(expression, values))
   simplifier.note_new_divisors(sum)
-  simplifier.drop_implied_by(facts)
+  simplifier.drop_implied_by(all_facts)
   tidy = Simplified { expression: form.render(sum), conditions: simplifier.conditions() }
 
   // The answer has to be accepted again, and it can be deeper than the question was, as
