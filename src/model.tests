@@ -40,6 +40,15 @@ pub fn value(expression: Expr, point: Map<Text, Fraction>) -> Fraction? {
   }
 }
 
+pub fn variables_in(expression: Expr) -> List<Text> {
+  match expression {
+    :number(_) => []
+    :variable(name) => [name]
+    :sum(parts) | :product(parts) | :call(_, parts) => parts.flat_map(part => variables_in(part))
+    :negation(inner) | :power(inner, _) | :absolute(inner) => variables_in(inner)
+  }
+}
+
 fn in_order(take numbers: List<Fraction>) -> List<Fraction> {
   numbers.sort_with((a, b) => a.minus(b).is_negative())
   numbers

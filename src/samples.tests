@@ -176,6 +176,18 @@ pub fn facts(edit rng: Rng, range: Range, subject: Expr, at: Map<Text, Fraction>
   chosen
 }
 
+// Returns a fact that gives the variable this value, as a number or as a difference.
+pub fn assignment(edit rng: Rng, range: Range, name: Text, value: Fraction) -> Fact {
+  offset = number(edit rng, range)
+  var left = Expr.variable(name), right = Expr.number(value)
+  if rng.chance(0.5) {
+    right = Expr.number(value.plus(offset)).minus(:number(offset))
+  }
+
+  if rng.chance(0.5) { swap(edit left, edit right) }
+  Fact { left, relation: :equal, right }
+}
+
 fn part_of(edit rng: Rng, whole: Expr) -> Expr {
   if rng.chance(0.25) { return whole }
   match whole {

@@ -6,13 +6,20 @@ import ./model
 import ./parser { parse, parse_fact }
 import ./samples { Range }
 
-// Returns what went wrong with the case that this seed makes, if anything did.
-fn broken_rule(seed: Int, range: Range, limits: Limits) -> Text? {
+// Returns what went wrong with the case that this seed makes, if anything did. The variables in
+// `known` are given their values.
+fn broken_rule(seed: Int, range: Range, limits: Limits, known: [Text] = []) -> Text? {
   var rng = random.new(seed)
   steps = 1 + rng.below(9)
   original = samples.expression(edit rng, range, steps)
   var points = List.filled_by(16, _ => samples.point(edit rng, range))
-  facts = samples.facts(edit rng, range, original, points[0])
+  var facts = samples.facts(edit rng, range, original, points[0])
+  for name in known {
+    number = points[0].get(name) else panic("the point has every variable")
+    facts.push(samples.assignment(edit rng, range, name, number))
+    for edit point in points { point[name] = number }
+  }
+
   points.retain(point => facts.all(given => model.holds(given, point)))
   has_value = points.any(point => model.value(original, point) is not none)
   tidy = simplify(original, facts, limits) catch Problem.division_by_zero {
@@ -20,6 +27,12 @@ fn broken_rule(seed: Int, range: Range, limits: Limits) -> Text? {
   }
 
   report = "{original}, given {facts}, gave {tidy}"
+  shown =
+    [tidy.expression] + tidy.conditions.flat_map(condition => [condition.left, condition.right])
+  for name in shown.flat_map(model.variables_in) {
+    if known.has(name) { return "{report}, which still has {name}" }
+  }
+
   for point in points {
     value = model.value(original, point)
     is_allowed = tidy.conditions.all(condition => model.holds(condition, point))
@@ -173,6 +186,15 @@ test "the rules hold with calls" {
   for seed in 0..2_000 {
     expect broken_rule(seed, :with_calls, Limits {}) == none
     expect ignored_sign(seed, :with_calls) == none
+  }
+}
+
+test "the rules hold when some values are given" {
+  set_time_limit(240s)
+  names: List<Text> = ["x", "y", "z"]
+  for seed in 0..2_000 {
+    known = names[seed % 3..].first_items(if seed % 5 == 0 { 3 } else { 1 })
+    expect broken_rule(seed, Range.all[seed % 4], Limits {}, known) == none
   }
 }
 

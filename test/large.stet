@@ -109,8 +109,22 @@ fn check_calls() {
   }
 }
 
+fn check_known_values() {
+  values = List.filled_by(100_000, n => "x{n + 1} == {n + 1}/2")
+  if tidied("many values", repeated(100_000, " + ", n => "x{n}*y"), values) != "2500025000*y" {
+    fail Failed { what: "the many values have the wrong total" }
+  }
+
+  given: List<Text> = ["x == {"-".repeat(3_999)}2", "defined_everywhere(f)"]
+  deepest = tidied("deepest value", nested(3_999, _ => "f(", ")"), given)
+  if deepest != nested(3_999, _ => "f(", ")", "-2") {
+    fail Failed { what: "the deepest value wasn't put in" }
+  }
+}
+
 fn main() {
   check_calls()
+  check_known_values()
   check_deep_results()
   check_cash_flows("cash flows", n => "c{n}")
   check_cash_flows("equal cash flows", _ => "c")
