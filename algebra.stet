@@ -10,6 +10,7 @@ import ./src/limits as bounds
 import ./src/parser
 import ./src/point
 import ./src/simplifier
+import ./src/substitution { gives_value }
 import ./src/value
 
 pub type Expr = expr.Expr
@@ -63,6 +64,13 @@ pub fn simplify(expression: Expr, facts: [Fact] = [], limits: Limits = Limits {}
       if hold_at(facts, point) and expression.at(point).is_defined() {
         hold_at(result.conditions, point)
       }
+    }
+  }
+
+  // A variable whose value was given is in neither the result nor its conditions.
+  claim if succeeds {
+    every name: Text {
+      if any given in facts { gives_value(given, name) } { not result.mentions(name) }
     }
   }
 

@@ -15,7 +15,9 @@ import ./point { Point }
 import ./rewriting {
   as_kept_term, cancel, cleared, settled, settled_sum, shorten, small_powers_in, unsettled,
 }
-import ./substitution { assignment_in, uses_any, with_values }
+import ./substitution {
+  are_values_at, assignment_in, gives_value, has_variable, uses_any, with_values,
+}
 import ./value { Value, product, total }
 import ./variable_index { VariableIndex }
 
@@ -35,6 +37,12 @@ pub spec fn Simplified.stands_for(self, original: Expr, point: Point) -> Bool {
     and original.at(point).is_kept_by(@expression.at(point))
 }
 
+pub spec fn Simplified.mentions(self, name: Text) -> Bool {
+  has_variable(@expression, name) or any condition in @conditions {
+    has_variable(condition.left, name) or has_variable(condition.right, name)
+  }
+}
+
 pub fn simplify(expression: Expr, facts: [Fact], limits: Limits) -> Simplified
     fails Problem | TooDeep {
   claim if succeeds {
@@ -51,6 +59,12 @@ pub fn simplify(expression: Expr, facts: [Fact], limits: Limits) -> Simplified
 
   claim if fails Problem.contradictory_facts {
     every point: Point { not hold_at(facts, point) }
+  }
+
+  claim if succeeds {
+    every name: Text {
+      if any given in facts { gives_value(given, name) } { not result.mentions(name) }
+    }
   }
 
   check_depth(expression)
@@ -72,6 +86,7 @@ pub fn simplify(expression: Expr, facts: [Fact], limits: Limits) -> Simplified
   // a - 2*(...) is than a + (-2)*(...).
   check_depth(tidy.expression)
   for condition in tidy.conditions { check_depth(condition.left) }
+  tidy.check_free_of(values)
   tidy
 }
 

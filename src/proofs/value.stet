@@ -175,6 +175,15 @@ pub proof fn negation_cancels(a: Value) {
   times_distributes(a, one(), minus_one())
 }
 
+pub proof fn same_by_difference(a: Value, b: Value) {
+  spec difference = a.plus(b.negated())
+  claim if difference.is_defined() and difference.sign() == 0 { a == b }
+
+  zero_by_top(difference)
+  negation_cancels(b)
+  plus_associates(a, b.negated(), b)
+}
+
 pub proof fn sign_of_ratio(top: Int, bottom: Int) {
   require bottom > 0
   claim (ratio(top, bottom).sign() < 0) == (top < 0)
