@@ -1,6 +1,6 @@
 # algebra
 
-A Stet package that tidies formulas. It folds constants as exact fractions, gathers like terms, combines whole-number powers, cancels factors, flattens fractions inside fractions, and resolves absolute values whose signs are known. Formulas can call `min`, `max` and your own functions. It returns every condition that it relied on.
+A Stet package that tidies formulas. It folds constants as exact fractions, gathers like terms, combines whole-number powers, cancels factors, flattens fractions inside fractions, resolves absolute values whose signs are known, and puts in the values that you give. Formulas can call `min`, `max` and your own functions. It returns every condition that it relied on.
 
 Add it with `stet add PATH/TO/THIS/FOLDER careful/algebra`, and then:
 
@@ -26,6 +26,7 @@ fn main() {
 | `1/(1/a + 1/b)` | `a > 0`, `b > a` | `a*b/(a + b)` |
 | `((x + h)^3 - x^3)/h` | | `h^2 + 3*h*x + 3*x^2 if h != 0` |
 | `abs(a - b)` | `a <= b` | `b - a` |
+| `P*(1 + r)^2` | `r == 0.06/12` | `40401*P/40000` |
 | `log(x) - log(x)` | | `0 if defined(log(x))` |
 | `max(y, max(x, 2), 1/2)` | | `max(x, y, 2)` |
 
@@ -51,6 +52,21 @@ demo/main.stet builds a formula in code, and also takes one of your own, with an
 Each condition is a `Fact` that something isn't zero, or that a call is `defined`. Together they rule out exactly the points where your facts hold and the original has no value, whether or not the divisor or the call was canceled.
 
 `simplify` fails with a `Problem` if it finds a divisor that's always zero, facts that conflict, a power that's too large, or a call that was built with the wrong number of arguments. It fails with `TooDeep` for a tree of more than 4,000 levels, or if the result or a condition would have more than that. So whatever it returns can be passed back in, even as text. A sum or a product can be any length.
+
+## Values that you know
+
+A fact puts a value in if it's an `==` with a variable alone on either side, and on the other a number, or arithmetic on numbers alone. That arithmetic can use powers, bars, `min` and `max`, but no variable and no function of yours. The fact can be read from text or built in code.
+
+| Facts | What's put in |
+|-|-|
+| `x == 3`, or `3 == x` | 3 for `x` |
+| `r == 0.06/12` | Exactly 1/200 for `r` |
+| `a == b`, `2*x == 6`, `f(x) == 2` or `x == sqrt(4)` | Nothing, since nothing is solved for |
+| Both `a == b` and `b == 3` | 3 for `b`, and nothing for `a` |
+
+The value takes the variable's place throughout the formula, even inside bars and calls, so the variable is in neither the result nor its conditions. A function with the same name is left alone. You can give the same value twice, but two different ones are refused as conflicting facts.
+
+The values go into your other facts too. So given `top == 50000` and `pay >= top`, `|pay - top|` gives `pay - 50000`, and given `x == 4` and `defined(sqrt(x))`, `sqrt(x)` gives `sqrt(4)` with no condition.
 
 ## Your own functions
 
@@ -91,12 +107,13 @@ Two sums that differ only by a multiple, such as `1 + r/12` and `r + 12`, are al
 - Past a cube, no hidden factor is canceled out of a sum that keeps its numbers, as in `(x^2 - 1)/(2*x + 2)^20`. Nor is its power multiplied out where that would leave a long number, as in `((1 + r/12)^6 - 1)/r`. A square or a cube isn't canceled either if its sum has both a factor or a divisor to give up and another such sum inside it.
 - A call counts as long as its arguments, so one with long arguments is copied into fewer places than a variable would be.
 - Only the sign of a `min` or a `max` is worked out, so the bars stay in `|max(x, 5) - 3|`. An argument that has another `min` or `max` in it isn't factored to find its sign, and a fact about `max(x, y)` says nothing of `x` or of `max(x, y, z)`.
-- Facts only settle signs, so `x == 3` doesn't put 3 in place of `x`. Some signs are missed, such as that of `x^2 - 1` when `x > 1`. Then the bars stay, or a condition is listed that wasn't needed.
+- A comparison that doesn't give a value only settles signs, so `2*x == 6` doesn't put 3 in place of `x`. Some signs are missed, such as that of `x^2 - 1` when `x > 1`. Then the bars stay, or a condition is listed that wasn't needed.
 - Multiplying out, adding fractions, canceling and rereading the facts are cut short by `Limits.max_effort`, `max_growth` and `max_rereadings`, which you can raise (src/limits.stet).
 
 ## What can get large or slow
 
 - Powers of numbers and of products are always worked out, as in `1.05^30`, `(x/2)^100` and `((12 + r)/12)^360`. So are those of a sum that's really a product, such as `(x + x)^100`.
+- A value can turn a power of a sum into a power of a number. Given `r == 0.06`, `(1 + r/12)^360` is a fraction with over 800 digits on each side, and a power past `Limits.max_power_bits` is refused. Ten years of daily cash flows at a known rate take 10 to 20 s, and can come to 50 MB of text.
 - The six digits are for each power, and the numbers from several still multiply. `(1 + r/12)^5/12` has a divisor of seven digits, and a sum of small powers can get longer ones when it's multiplied out or put over one divisor. A balance that's built up as `((P*(1 + r/12) + c)*(1 + r/12) + c)*...` has no power in it, so its numbers grow with each month.
 - Time grows with the square of the nesting, and of the number of divisors or facts that share a variable. A few thousand of any of these can take from seconds to minutes.
 - A `min` or a `max` of a thousand arguments usually takes under a second, since most pairs are ruled out by trying numbers. Every pair is compared in full if the arguments are in order but that can't be shown, or if a fact such as `x == y` ties their variables together. That takes about 20 s for a thousand short arguments, and can take minutes for long ones.
@@ -110,6 +127,7 @@ Two sums that differ only by a multiple, such as `1 + r/12` and `r + 12`, are al
 These hold for every expression, list of facts and limits, with any fractions for the variables, and whatever your functions are. They're the claims of `simplify` in algebra.stet, and are about the calls that return or fail.
 
 - **The value is kept.** Wherever the facts and the returned conditions hold, the original has a value, and the result has exactly the same one.
+- **A value that you give is never rounded.** That follows from the last, since your facts only hold where the variable has exactly that value.
 - **No divisor or call is dropped silently.** Where the facts hold and the original divides by zero, or has a call with no value, a returned condition is false.
 - **The conditions rule out nothing else.** Where the facts hold and the original has a value, they all hold.
 - **A refusal is deserved.** `division_by_zero` and `wrong_arguments` mean that the original has no value wherever the facts hold, and `contradictory_facts` that the facts never all hold. When it refuses for a limit (`power_too_large`, `exponent_too_large` or `TooDeep`) is only tested, and a step along the way can pass a limit that the formula doesn't.
@@ -117,6 +135,7 @@ These hold for every expression, list of facts and limits, with any fractions fo
 A "value" there is what `Expr.at` in src/expr.stet says, in the arithmetic of src/value.stet and src/extreme.stet. Also proved:
 
 - A number from `evaluate` is exactly that value, `evaluate` only reports a division by zero if there is one, and an answer from `Fact.holds` is right. So a program that checks the facts and the conditions with `holds` never gets a different number from the result than from its formula (proved.stet).
+- The variables that get a value are just those that a fact gives one, and none of them is left in the formula that goes on to be tidied.
 - Sums, differences, products, quotients, powers and comparisons of fractions are exact, and an exponent never changes a value by wrapping around.
 - The test for six digits is exact, for any number and exponent. That it's applied to each power of a sum, with the right number, is only tested.
 - A number is only refused a power that really has more than `Limits.max_power_bits` bits, and 0, 1 and -1 never are.
@@ -126,6 +145,7 @@ The proofs stop at `Expr` trees, so they don't cover reading or printing text. T
 ### Checked on every call
 
 - A result or a condition that's too deep to be passed back in is refused with `TooDeep`.
+- A variable whose value you gave is in neither the result nor its conditions. It isn't proved that tidying never brings one back, or that arithmetic on numbers always tidies to one number, so the call would panic if either went wrong.
 - The searches for common factors aren't proved. A common divisor of two integers has to leave no remainder, a common factor of two polynomials is multiplied back, and a factor that's taken out of a sum has to be in each term. If one of these checks failed, the call would panic, and not return a wrong answer.
 
 ### Only tested
@@ -133,6 +153,7 @@ The proofs stop at `Expr` trees, so they don't cover reading or printing text. T
 - Reordering or regrouping terms, or reordering factors, facts or the arguments of `min` and `max`, gives the same result and conditions.
 - Simplifying again gives the same expression and no new condition, even by way of the printed text. Passing the conditions back as facts leaves none, if they can all hold.
 - Where a fact says that a formula is positive, the bars around that formula go, whatever the other facts are, within `Limits.max_rereadings`.
+- Your other facts still settle signs and spare conditions once the values are in, and two different values for one variable are refused.
 - A power of a sum keeps its numbers just where the rule says, and isn't refused for them, however it's split into factors, nested or reordered.
 - Squares and cubes are multiplied out and canceled where the rule says.
 - Which calls are spared their conditions, which arguments of `min` and `max` go, and that trying numbers never keeps one that would go.
@@ -140,4 +161,4 @@ The proofs stop at `Expr` trees, so they don't cover reading or printing text. T
 - Parsing and printing, including that decimals are read exactly.
 - That fractions are kept in lowest terms, that the clutter in the examples is removed, and that every call ends without a panic.
 
-The first three are tried on thousands of random formulas, with up to eight variables, numbers past 64 bits, calls, and powers on both sides of the six digits. Reordering and simplifying again are also tried, without facts, on long sums, on exponents near 2^63, and on every sum of three terms from a list of awkward ones. Simplifying again is also tried on sums that hide a factor, inside and outside bars. The random tests also compare values with a separate plain evaluator. test/large.stet runs formulas of up to 100,000 terms, ten years of daily cash flows, a `max` of a thousand arguments, and results on both sides of the 4,000-level limit.
+The first three are tried on thousands of random formulas, with up to eight variables, numbers past 64 bits, calls, known values, and powers on both sides of the six digits. Reordering and simplifying again are also tried, without facts, on long sums, on exponents near 2^63, and on every sum of three terms from a list of awkward ones. Simplifying again is also tried on sums that hide a factor, inside and outside bars. The random tests also compare values with a separate plain evaluator. test/large.stet runs formulas of up to 100,000 terms, as many known values, ten years of daily cash flows, a `max` of a thousand arguments, and results on both sides of the 4,000-level limit.
