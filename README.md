@@ -124,23 +124,25 @@ Two sums that differ only by a multiple, such as `1 + r/12` and `r + 12`, are al
 
 ### Proved
 
-These hold for every expression, list of facts and limits, with any fractions for the variables, and whatever your functions are. They're the claims of `simplify` in algebra.stet, and are about the calls that return or fail.
+These hold for every expression, list of facts and limits, with any fractions for the variables, and whatever your functions are. They're the claims of `simplify` in algebra.stet. They don't say how long a call takes, or that it can't panic.
 
 - **The value is kept.** Wherever the facts and the returned conditions hold, the original has a value, and the result has exactly the same one.
-- **A value that you give is never rounded.** That follows from the last, since your facts only hold where the variable has exactly that value.
+- **A value that you give is never rounded.** The result is exactly what your formula comes to with that value.
 - **No divisor or call is dropped silently.** Where the facts hold and the original divides by zero, or has a call with no value, a returned condition is false.
 - **The conditions rule out nothing else.** Where the facts hold and the original has a value, they all hold.
-- **A refusal is deserved.** `division_by_zero` and `wrong_arguments` mean that the original has no value wherever the facts hold, and `contradictory_facts` that the facts never all hold. When it refuses for a limit (`power_too_large`, `exponent_too_large` or `TooDeep`) is only tested, and a step along the way can pass a limit that the formula doesn't.
+- **A refusal is deserved.** `division_by_zero` and `wrong_arguments` mean that the original has no value wherever the facts hold, and `contradictory_facts` that the facts never all hold. This doesn't cover refusals for a limit (`power_too_large`, `exponent_too_large` or `TooDeep`). Those are only tested, and a step along the way can pass a limit that the formula doesn't.
 
-A "value" there is what `Expr.at` in src/expr.stet says, in the arithmetic of src/value.stet and src/extreme.stet. Also proved:
+It isn't proved that conflicting facts are refused, and some aren't noticed. You then get a result that these rules say nothing about.
 
-- A number from `evaluate` is exactly that value, `evaluate` only reports a division by zero if there is one, and an answer from `Fact.holds` is right. So a program that checks the facts and the conditions with `holds` never gets a different number from the result than from its formula (proved.stet).
-- The variables that get a value are just those that a fact gives one, and none of them is left in the formula that goes on to be tidied.
+A formula's value is what `Expr.at` in src/expr.stet says, in the arithmetic of src/value.stet and src/extreme.stet. Also proved:
+
+- A number from `evaluate` is exactly that value, `evaluate` only reports a division by zero if there is one, and an answer from `Fact.holds` is right. So a program that checks the facts and the conditions with `holds` never gets a different number from the result than from its formula (proved.stet). This doesn't cover formulas that call your own functions, which need `evaluate_with`.
+- Only the facts under "Values that you know" put a value in, and it replaces its variable throughout your formula before that's tidied.
 - Sums, differences, products, quotients, powers and comparisons of fractions are exact, and an exponent never changes a value by wrapping around.
 - The test for six digits is exact, for any number and exponent. That it's applied to each power of a sum, with the right number, is only tested.
-- A number is only refused a power that really has more than `Limits.max_power_bits` bits, and 0, 1 and -1 never are.
+- A power of a number is only refused if it really has more bits than the limit, and a power of 0, 1 or -1 never is. It isn't proved that the limit used is your `Limits.max_power_bits`: a square or a cube of a sum can be refused at the default, even if you've raised it (REVIEWS.md).
 
-The proofs stop at `Expr` trees, so they don't cover reading or printing text. They say nothing of irrational values, or of how tidy a result is. They assume the claims of the `big` library.
+The proofs stop at `Expr` trees, so they don't cover reading or printing text, such as the `0.06` in a fact. They say nothing of irrational values, or of how tidy a result is. They assume the claims of the `big` library.
 
 ### Checked on every call
 
@@ -154,7 +156,7 @@ The proofs stop at `Expr` trees, so they don't cover reading or printing text. T
 - Simplifying again gives the same expression and no new condition, even by way of the printed text. Passing the conditions back as facts leaves none, if they can all hold.
 - Where a fact says that a formula is positive, the bars around that formula go, whatever the other facts are, within `Limits.max_rereadings`.
 - Your other facts still settle signs and spare conditions once the values are in, and two different values for one variable are refused.
-- A power of a sum keeps its numbers just where the rule says, and isn't refused for them, however it's split into factors, nested or reordered.
+- A power of a sum keeps its numbers just where the rule says, and isn't refused for them, however it's split into factors, nested or reordered. A square or a cube with huge numbers is a known exception (REVIEWS.md).
 - Squares and cubes are multiplied out and canceled where the rule says.
 - Which calls are spared their conditions, which arguments of `min` and `max` go, and that trying numbers never keeps one that would go.
 - That `evaluate_with` and `holds_with` use the functions that you supply rightly, and report those that you don't.
