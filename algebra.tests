@@ -195,6 +195,31 @@ test "a large power of a sum in bars keeps its numbers" {
   expect tidied("|(1 + r/12)*(x^2 - 1)/(x - 1)|^6", ["x > 1"]) == "(x + 1)^6*(r/12 + 1)^6"
 }
 
+test "a sum keeps its numbers in bars that hold other factors too" {
+  given = each("r/n > 0", "1 + r/(12*n) > 0")
+  months = each(6, 360, 1_000_000)
+  expect tidied("|P*(1 + r/(12*n))|^{months}", [given]) == "P^{months}*(r/(12*n) + 1)^{months}"
+  expect tidied("|P*(1 + r/(12*n))|^361", [given]) == "|P|^361*(r/(12*n) + 1)^361"
+  expect tidied("|P*(1 + r/(12*n))|^4", [given]) == "P^4*(12*n + r)^4/(20736*n^4)"
+  expect tidied("|P*(1 + r/(12*n))|", [given]) == "|P|*|12*n + r|/(12*|n|)"
+}
+
+test "facts about a sum or its factors bring no long number out of bars" {
+  expect tidied("|w*(2*y^2 - 2*y)|^20", ["y^2 - y > 1"]) == "w^20*(2*y^2 - 2*y)^20"
+  expect tidied("|1/(1 + r/(12*n))|^361", ["r/n > 0"]) == "1/(r/(12*n) + 1)^361"
+  expect tidied("|(1 + r/(12*n))^3|^120", ["r/n > 0"]) == "(r/(12*n) + 1)^360"
+  expect tidied("|x*(2*y^2 - 2*y)|^21", ["y > 0", "x*(y - 1) > 0"]) == "x^21*y^21*(2*y - 2)^21"
+  expect tidied("|2*x*y*(x + 1)^500 + 2*y*(x + 1)^500|^20", ["y > 0"])
+    == "y^20*(x + 1)^10000*(2*x + 2)^20"
+}
+
+test "a square or a canceled factor brings no long number out of bars" {
+  expect tidied("|w*(1366 + 1/(y^2 + y/1000 + 3))^2|^20", ["y > 0"])
+    == "w^20*(1366*y^2 + 683*y/500 + 4099)^40/(y^2 + y/1000 + 3)^40"
+  expect not has_long_number(tidied("|w*(1366 + 1/(y^2 + y/1000 + 3))^2|^20"))
+  expect tidied("|y*(x^2 - 1)/(2*x + 2)|^20", ["x > 0"]) == "y^20*(x/2 - 1/2)^20"
+}
+
 test "large powers of one sum combine, cancel and gather" {
   expect tidied("(1 + r/12)^360/(1 + r/12)^359") == "r/12 + 1 if r + 12 != 0"
   expect tidied("(1 + r/12)^360 - (r/12 + 1)^360") == "0"
