@@ -3,8 +3,10 @@
 
 import random { Rng }
 import ./expr { Expr }
+import ./fact { Fact }
 import ./fraction { Fraction }
 import ./limits { Limits }
+import ./model
 import ./parser { parse }
 import ./samples
 import ./simplifier { simplify }
@@ -70,5 +72,60 @@ test "a power of a sum keeps its numbers just where they'd have more than six di
     // No limit on the powers of numbers may get it refused.
     formula = disguised(edit rng, power.sum, power.exponent, rng.below(4))
     expect "{formula}: {tidied(formula, Limits { max_power_bits: 0 })}" == "{formula}: {expected}"
+  }
+}
+
+// Clearing one of these clears the divisor inside it too.
+const nested_sums: List<Text> = ["683 + 1/(y^2 + y/1000 + 3)", "y/(1 + z/12) + 2"]
+
+// Puts a sum inside bars, products, small powers and clutter. Returns the sum, and then each layer.
+fn wrapped_sum(edit rng: Rng) -> List<Expr> {
+  power = drawn_power(edit rng)
+  nested = parse(nested_sums[rng.below(nested_sums.size)])
+  var layers: List<Expr> = [if rng.chance(0.2) { nested } else { power.sum }]
+  for _ in 0..rng.between(1, 5) {
+    inner = layers[layers.size - 1]
+    other = parse(["x", "y", "z", "-1", "1 + z/12"][rng.below(5)])
+    layers.push(match rng.below(8) {
+      0 | 1 | 2 => inner.abs()
+      3 => other.times(inner)
+      4 => other.over(inner)
+      5 => inner.pow([2, 3, -2, 7][rng.below(4)])
+      6 => inner.plus(parse("0*x"))
+      else => :call("max", [inner])
+    })
+  }
+
+  layers
+}
+
+// States the signs of some of the layers and of some of their factors, as they are at one point.
+fn signs_given(edit rng: Rng, layers: [Expr]) -> List<Fact> {
+  point = samples.point(edit rng, :narrow)
+  subjects = layers + ["x", "y", "x + 1", "x*y", "y*(x + 1)", "z + 1"].map(text => parse(text))
+  var facts = List<Fact>()
+  for _ in 0..rng.below(4) {
+    left = subjects[if rng.chance(0.4) { 0 } else { rng.below(subjects.size) }]
+    number = model.value(left, point) else continue
+    if number.is_zero() { continue }
+    facts.push(Fact { left, relation: if number.is_negative() { :less } else { :greater } })
+  }
+
+  facts
+}
+
+test "no number comes out of a huge power of a sum, whatever bars and facts there are" {
+  set_time_limit(240s)
+  for seed in 0..3_000 {
+    var rng = random.new(seed)
+    layers = wrapped_sum(edit rng)
+    facts = signs_given(edit rng, layers)
+    formula = layers[layers.size - 1].pow([10_000_000, 10_000_001, -10_000_001][rng.below(3)])
+
+    // Under this exponent, any number that came out would be refused.
+    tidy = simplify(formula, facts, Limits {}) catch e { panic("{formula}, given {facts}: {e}") }
+    again = simplify(tidy.expression, facts, Limits {})
+    expect "{formula}, given {facts}: {again.expression}"
+      == "{formula}, given {facts}: {tidy.expression}"
   }
 }
