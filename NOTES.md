@@ -10,7 +10,7 @@
 4. Reordering the terms of a sum, or the arguments of `min` or `max`, gives the same result, with the same conditions.
 5. Simplifying the result again, directly or from its printed text, gives the same expression, and no new condition.
 6. A number is never rounded, and never wraps around.
-7. Clearing the numbers out of a power of a sum never makes a number of more than six digits, and never gets my formula refused. Multiplying out or canceling a power with an exponent from -3 to 3 doesn't count as clearing.
+7. Clearing the numbers out of a power of a sum never makes a number of more than six digits, and never gets my formula refused, whatever bars and facts there are. Multiplying out or canceling a power with an exponent from -3 to 3 doesn't count as clearing.
 8. A call that might have no value is never dropped silently. Whatever my functions are, where my facts hold, the conditions hold just where my formula has a value, and there the result has exactly that value.
 9. A variable whose value I gave appears in neither the result nor its conditions.
 10. A value that I gave goes in exactly, and is never rounded.
@@ -20,6 +20,7 @@
 - Each power is judged alone, by the exponent that it has once repeated factors are combined. Powers of the same sum combine, cancel and gather whatever their exponents, and facts settle their signs.
 - A sum that simplifies to one term counts as a product, so `(x + x)^100` is `(2*x)^100`. But if that term has parentheses with an exponent of 1 or -1, its number stays in the last of those, so `(2 - 2/(x + 1))^100` gives `x^100/(x/2 + 1/2)^100`.
 - If the facts settle the sign of just one factor of a sum in bars, that factor comes out and the rest keeps the numbers. Given `n > 0`, `|1 + r/(12*n)|^361` gives `|n + r/12|^361/n^361`.
+- Bars that also hold other factors make no difference to that. Where a sum's number can't stay in the whole sum, because a factor of it cancels or has its own sign, it stays in the last parentheses that are left. So given `x > 0`, `|y*(x^2 - 1)/(2*x + 2)|^20` gives `y^20*(x/2 - 1/2)^20`. If canceling leaves no parentheses, what's left counts as a product.
 - `b^5*|b|` counts as one power of `b`, with the exponent 6.
 - A sum that keeps its numbers goes after a product's other factors. If it's a divisor, its conditions are those of its factors, so `1/(1 + r/12)^360` needs `r + 12 != 0`.
 - A power with an exponent from -3 to 3 is multiplied out or canceled where that's shorter, even if that leaves a long number. Otherwise it keeps its numbers like any other, so `(x + 0.001)^2` gives `(x + 1/1000)^2`.

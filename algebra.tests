@@ -206,7 +206,7 @@ test "a sum keeps its numbers in bars that hold other factors too" {
 
 test "facts about a sum or its factors bring no long number out of bars" {
   expect tidied("|w*(2*y^2 - 2*y)|^20", ["y^2 - y > 1"]) == "w^20*(2*y^2 - 2*y)^20"
-  expect tidied("|1/(1 + r/(12*n))|^361", ["r/n > 0"]) == "1/(r/(12*n) + 1)^361"
+  expect tidied("|1/(1 + r/(12*n))|^361", ["r/n > 0"]) == "1/(r/(12*n) + 1)^361 if 12*n + r != 0"
   expect tidied("|(1 + r/(12*n))^3|^120", ["r/n > 0"]) == "(r/(12*n) + 1)^360"
   expect tidied("|x*(2*y^2 - 2*y)|^21", ["y > 0", "x*(y - 1) > 0"]) == "x^21*y^21*(2*y - 2)^21"
   expect tidied("|2*x*y*(x + 1)^500 + 2*y*(x + 1)^500|^20", ["y > 0"])

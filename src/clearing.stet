@@ -117,7 +117,7 @@ fn exponents_in(term: Term) -> List<(Base, i128)> {
   runs.map(powers => (powers[0].base, powers.sum(power => i128(power.exponent))))
 }
 
-fn small_kept_sums(term: Term) -> List<Base> {
+pub fn small_kept_sums(term: Term) -> List<Base> {
   if not term.has_kept_sum() { return [] }
   exponents_in(term)
     .filter(
@@ -251,39 +251,64 @@ pub fn unsettled(written: [Term], take sum: List<Term>, limits: Limits) -> List<
   claim if fails problem { problem.is_a_limit() }
 
   [only] = sum else return sum
-  var term = if written is [first] { first } else { with_number_inside(only, limits) }
+  var term = if written is [first] { first } else { with_sum_kept(only, limits) }
   if not term.has_kept_sum() { return sum }
   while cancel_round(term, limits) is some(lower) { term = lower }
 
-  // A kept sum may have canceled once it was cleared, and then there's no going back. But a square
-  // or a cube waits to be canceled, since it may yet be part of a higher power.
+  // A kept sum may have canceled once it was cleared, and then only its number can go back. But a
+  // square or a cube waits to be canceled, since it may yet be part of a higher power.
   tidy = settled(term, limits)
   if tidy == only or (cancel_round(tidy, limits) is none and cancel(tidy, limits) == only) {
     [term]
   } else {
-    sum
+    [with_new_number_inside(only, term, limits) else only]
   }
 }
 
-// Moves a term's number into its last group that isn't a higher power, if it has one. For example,
-// x*|y + 1|/2 becomes x*|y/2 + 1/2|.
-pub fn with_number_inside(take term: Term, limits: Limits) -> Term fails Problem {
+// A sum that has become one term is a product, unless it has a group that isn't a higher power.
+fn with_sum_kept(take term: Term, limits: Limits) -> Term {
   claim if succeeds { keeps_value([term], [result]) }
   claim if fails problem { problem.is_a_limit() }
 
-  size = term.coefficient.abs()
-  if size.is_one() { return term }
-  last = term.factors.last_where(factor => factor.base is :group(_) and factor.exponent.abs() == 1)
+  if not term.factors.any(is_plain_group) { return term }
+  with_number_inside(term, term.coefficient, limits)
+}
+
+fn is_plain_group(factor: Factor) -> Bool {
+  factor.base is :group(_) and factor.exponent.abs() == 1
+}
+
+// Moves into a group the number that the term has gained since an earlier form of it. Returns none
+// if no group takes it, or if that makes a long number.
+pub fn with_new_number_inside(term: Term, earlier: Term, limits: Limits) -> Term? fails Problem {
+  claim if succeeds and result is some(moved) { keeps_value([term], [moved]) }
+  claim if fails problem { problem.is_a_limit() }
+
+  moved = with_number_inside(term, try term.coefficient.over(earlier.coefficient), limits)
+  if moved.coefficient.abs() != earlier.coefficient.abs() { return none }
+  if has_longer_number([moved], [earlier]) { none } else { moved }
+}
+
+// Moves this part of a term's number into its last group that isn't a higher power, or else into
+// one power of its last group. For example, x*|y + 1|/2 becomes x*|y/2 + 1/2|.
+pub fn with_number_inside(take term: Term, part: Fraction, limits: Limits) -> Term fails Problem {
+  claim if succeeds { keeps_value([term], [result]) }
+  claim if fails problem { problem.is_a_limit() }
+
+  size = part.abs()
+  if size.is_one() or size.is_zero() { return term }
+  at = term.factors.find_last_where(is_plain_group)
+    else term.factors.find_last_where(factor => factor.base is :group(_))
     else return term
+  last = Factor { ..term.factors[at], exponent: term.factors[at].exponent.sign() }
   number = if last.exponent > 0 { size } else { reciprocal(size) }
   sum = shorten(settled_sum(form.scaled(last.base.terms(), number), limits), limits)
   inverse = reciprocal(number)
   proof scaled_back(inverse.value(), number.value())
   multiple = as_kept_term(sum, limits).scaled(inverse)
   if multiple.coefficient.is_zero() { return term }
-  var substitutes = Substitutes()
-  substitutes[last.base] = multiple
-  substituted(term, substitutes)
+  term.factors[at].exponent -= last.exponent
+  multiply([term, with_base(last, multiple)])
 }
 
 fn reciprocal(number: Fraction) -> Fraction {

@@ -3,7 +3,7 @@
 // An answer may include a sign that can't occur, which only costs a simplification. It must never
 // leave out one that can.
 
-part proofs/knowledge
+part bars, proofs/knowledge
 
 import ./point { Point }
 import ./extreme { Extreme }
@@ -12,7 +12,7 @@ import ./fraction { Fraction }
 import ./limits { Limits, Problem }
 import ./rewriting {
   as_kept_term, as_term, cancel, cleared, kept_whole, rebuilt, settled, settled_sum, shorten,
-  unsettled, with_base, with_number_inside,
+  small_kept_sums, unsettled, with_base, with_new_number_inside, with_number_inside,
 }
 import ./signs { Signs, no_value_is_missed, nonzero, unknown }
 import ./value { Value }
@@ -454,20 +454,13 @@ pub fn Knowledge.absolute(self, written: [Term], limits: Limits) -> List<Term> f
     return if signs.negative { form.negated(inner) } else { inner }
   }
 
-  // Factors that have lost their bars may share one that the sum didn't show.
-  resolved = cancel(@with_bars(settled(whole, limits), limits), limits)
-
   // These bars may be raised to a power, so the numbers stay inside them for now.
+  resolved = @resolved_bars(whole, limits)
   if sum.size > 1 and not whole.coefficient.abs().is_one() {
-    kept = kept_whole(sum, whole).abs()
-    return [
-      if cancel(kept, limits) == resolved { kept } else { with_number_inside(resolved, limits) },
-    ]
+    return [@sum_in_bars(kept_whole(sum, whole), resolved, limits)]
   }
 
-  if inner == sum { return [resolved] }
-  barred = @with_bars(as_term(inner, limits), limits)
-  [if cancel(barred, limits) == resolved { barred } else { resolved }]
+  [@product_in_bars(if sum.size > 1 { whole } else { as_term(inner, limits) }, resolved, limits)]
 }
 
 // Each form can show a sign that the others hide, as a sum of squares does until it's expanded.
@@ -498,7 +491,7 @@ fn Knowledge.searched_signs(self, written: [Term], limits: Limits) -> Signs {
   if signs.is_one_sided() or (whole.factors.size < 2 and not whole.has_kept_sum()) { return signs }
 
   // The bars may still go one factor at a time.
-  resolved = cancel(@with_bars(settled(whole, limits), limits), limits)
+  resolved = @resolved_bars(whole, limits)
   spec factored = whole
   plain = cancel(whole, limits)
   prove every point: Point {
@@ -536,6 +529,18 @@ fn Knowledge.with_bars(self, whole: Term, limits: Limits) -> Term {
   // The open factors may still have a known product, as x and y do if x*y > 0.
   proof bars_shared_out(unsplit, known, open)
   barred = form.multiply([@absolute_term(known), @absolute_term(open)])
+  @with_kept_sums_resolved(barred, Set(), limits)
+}
+
+fn Knowledge.with_kept_sums_resolved(
+  self,
+  barred: Term,
+  skipped: Set<Base>,
+  limits: Limits,
+) -> Term {
+  claim if succeeds { @keeps_value(barred, result) }
+  claim if fails problem { problem.is_a_limit() }
+
   if not barred.has_kept_sum() { return barred }
   var parts = List<Term>()
   for at, factor in barred.factors {
@@ -548,7 +553,13 @@ fn Knowledge.with_bars(self, whole: Term, limits: Limits) -> Term {
       }
     }
 
-    parts.push(@without_needless_bars(factor, limits))
+    parts.push(
+      if skipped.has(factor.base) {
+        Term { factors: [factor] }
+      } else {
+        @without_needless_bars(factor, limits)
+      }
+    )
   }
 
   prove every point: Point {

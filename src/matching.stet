@@ -24,7 +24,17 @@ fn tidier_operands(operands: [Operand], limits: Limits) -> List<Operand>? {
 
   matched = operands.map(operand => operand.as_written(limits))
   if matched == operands { return none }
-  if rewriting.is_tidier(trial(matched, limits), trial(operands, limits)) { matched } else { none }
+  if not rewriting.is_tidier(trial(matched, limits), trial(operands, limits)) { return none }
+  List.filled_by(matched.size, at => matched[at].with_number_back(operands[at], limits))
+}
+
+// The product may yet be raised to a power, so the number that came out of a sum goes back in.
+fn Operand.with_number_back(self, original: Operand, limits: Limits) -> Operand {
+  claim if succeeds { result.is_rewritten_from(self) }
+
+  if self == original { return self }
+  [term] = @sum else return self
+  Operand { ..self, sum: [rewriting.with_number_inside(term, term.coefficient, limits)] }
 }
 
 fn Operand.as_written(self, limits: Limits) -> Operand {

@@ -285,7 +285,8 @@ fn Simplifier.reduce_product(edit self, expression: Expr) -> List<Term> {
   spec collected = operands
   matched = with_powers_matched(operands, @limits)
   proof operands_rewritten(collected, matched)
-  @multiply_operands(matched)
+  sum = @multiply_operands(matched)
+  if sum is [only] { [@knowledge.with_large_powers_resolved(only, @limits)] } else { sum }
 }
 
 fn Simplifier.multiply_operands(edit self, take operands: List<Operand>) -> List<Term> {
