@@ -1,0 +1,56 @@
+// Runs the kinds of formula that once took minutes, and checks that each is answered in seconds.
+
+import algebra { Expr, Fact, Fraction, Simplified }
+
+data Failed { what: Text }
+
+// The owner allows 10 s. This leaves room for a slow or busy machine.
+const longest_wait = 20s
+
+fn answered(name: Str, text: Str, given: [Text] = []) -> Simplified {
+  facts = given.map(fact => algebra.parse_fact(fact))
+  formula = algebra.parse(text)
+  start = Clock.monotonic()
+  tidy = algebra.simplify(formula, facts)
+  wait = Clock.monotonic() - start
+  Log.line("{name}: {wait}")
+  if wait > longest_wait { fail Failed { what: "{name} took {wait}" } }
+  tidy
+}
+
+// Discounts a period at a time, as in ((0 + c2)/(1 + r2/12) + c1)/(1 + r1/12).
+fn discounted(periods: Size, flow: fn(Int) -> Text, rate: fn(Int) -> Text) -> Text {
+  steps = List.filled_by(periods, at => " + {flow(periods - at)})/(1 + {rate(periods - at)})")
+  "{"(".repeat(periods)}0{steps.join("")}"
+}
+
+fn check_months() {
+  tidy = answered("360 months", discounted(360, n => "c{n}", n => "r{n}/12"))
+  wanted = List.filled_by(360, at => "r{at + 1} + 12 != 0")
+  if tidy.conditions.map(condition => "{condition}").sorted() != wanted.sorted() {
+    fail Failed { what: "the months have the conditions {tidy.conditions}" }
+  }
+
+  var values = Map<Text, Fraction>()
+  for n in 1..=360 {
+    values["c{n}"] = Fraction(1)
+    values["r{n}"] = Fraction(12)
+  }
+
+  if tidy.expression.evaluate(values) != Fraction(1).minus(Fraction(1, 2).power(360)) {
+    fail Failed { what: "the months have the wrong value" }
+  }
+
+  if "{tidy.expression}".size > 122_017 { fail Failed { what: "the months got longer" } }
+  if algebra.simplify(tidy.expression) != tidy { fail Failed { what: "the months changed again" } }
+}
+
+fn check_days() {
+  tidy = answered("730 days", discounted(730, n => "c{n}", n => "r{n}/365"))
+  if "{tidy.expression}".size > 294_990 { fail Failed { what: "the days got longer" } }
+}
+
+fn main() {
+  check_months()
+  check_days()
+}
