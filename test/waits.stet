@@ -50,7 +50,22 @@ fn check_days() {
   if "{tidy.expression}".size > 294_990 { fail Failed { what: "the days got longer" } }
 }
 
+// It mustn't matter how the flows and the rates are written.
+fn check_other_discounting() {
+  flows: List<Text> = ["c", "100", "aN - bN", "p*qN"]
+  rates: List<Text> = ["rN", "rN/1200", "(r + sN)/12"]
+  for at, flow in flows {
+    rate = rates[at % rates.size]
+    text = discounted(360, n => flow.replace("N", "{n}"), n => rate.replace("N", "{n}"))
+    _ = answered("{flow} at {rate}", text)
+  }
+
+  positive = List.filled_by(360, at => "r{at + 1} > 0")
+  _ = answered("positive rates", discounted(360, n => "c{n}", n => "r{n}/12"), positive)
+}
+
 fn main() {
+  check_other_discounting()
   check_months()
   check_days()
 }
