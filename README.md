@@ -115,6 +115,7 @@ Two sums that differ only by a multiple, such as `1 + r/12` and `r + 12`, are al
 - Powers of numbers and of products are always worked out, as in `1.05^30`, `(x/2)^100` and `((12 + r)/12)^360`. So are those of a sum that's really a product, such as `(x + x)^100`.
 - A value can turn a power of a sum into a power of a number. Given `r == 0.06`, `(1 + r/12)^360` is a fraction with over 800 digits on each side, and a power past `Limits.max_power_bits` is refused. Ten years of daily cash flows at a known rate take 10 to 20 s, and can come to 50 MB of text.
 - The six digits are for each power, and the numbers from several still multiply. `(1 + r/12)^5/12` has a divisor of seven digits, and a sum of small powers can get longer ones when it's multiplied out or put over one divisor. A balance that's built up as `((P*(1 + r/12) + c)*(1 + r/12) + c)*...` has no power in it, so its numbers grow with each month.
+- Discounting a period at a time, with a rate for each period, gives a result that's much longer than the formula, since up to fifty periods are put over one divisor. For `((0 + c2)/(1 + r2/12) + c1)/(1 + r1/12)`, carried on for 360 months, it's 15 times as long, and for 730 days 17 times. Those take a few seconds at most. With `Limits.max_growth` at 0, the result stays nested, and about as long as the formula.
 - Time grows with the square of the nesting, and of the number of divisors or facts that share a variable. A few thousand of any of these can take from seconds to minutes.
 - A `min` or a `max` of a thousand arguments usually takes under a second, since most pairs are ruled out by trying numbers. Every pair is compared in full if the arguments are in order but that can't be shown, or if a fact such as `x == y` ties their variables together. That takes about 20 s for a thousand short arguments, and can take minutes for long ones.
 - Each call in a nest of calls is a condition, so the conditions grow with the square of its depth.

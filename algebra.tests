@@ -299,6 +299,11 @@ test "payments that are discounted one month at a time get no long number" {
   expect not has_long_number(tidied("{"(".repeat(16)}0{months.join("")}"))
 }
 
+test "a power that's above and below the lines of a sum's terms combines with itself" {
+  expect tidied("w*(x*(1 + r/1200) + y/(1 + r/1200))", ["r > 0"])
+    == "1200*w*(x*(r/1200 + 1)^2 + y)/(r + 1200)"
+}
+
 test "a sum that becomes one fraction keeps its number in that fraction's parentheses" {
   expect tidied("(a/(1 + r/12) + b/(1 + r/12))^360", ["r > 0"]) == "(a + b)^360/(r/12 + 1)^360"
   expect tidied("(2 - 2/(x + 1))^1000000", ["x > 0"]) == "x^1000000/(x/2 + 1/2)^1000000"

@@ -3,7 +3,7 @@
 
 part of rewriting
 
-import ./variable_index { VariableIndex }
+import ./variable_index { VariableIndex, unknowns_in_sum }
 
 // A term's factor, with its position there and its base multiplied out.
 type Candidate { at: Size, factor: Factor, expansion: List<Term> }
@@ -127,7 +127,7 @@ fn candidate(at: Size, factor: Factor, limits: Limits) -> Candidate? {
 }
 
 fn is_linear(base: Base) -> Bool {
-  :group(terms) = base else return true
+  :group(terms, _) = base else return true
   terms.all(
     term => term.factors is [] | [Factor { base: :variable(_) | :call(_), exponent: 1, .. }]
   )

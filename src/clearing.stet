@@ -57,7 +57,7 @@ pub fn kept_whole(sum: [Term], take factored: Term) -> Term {
 
   number = factored.coefficient.abs()
   if sum.size < 2 or number.is_one() or factored.factors.is_empty() { return factored }
-  is_multiple = factored.factors is [Factor { base: :group(_), is_absolute: false, exponent: 1 }]
+  is_multiple = factored.factors is [Factor { base: :group(_, _), is_absolute: false, exponent: 1 }]
     and gather([factored]) == sum
   content = Frozen.of(Content { number, is_multiple })
   if sum[0].coefficient.is_negative() {
@@ -85,7 +85,7 @@ pub fn cleared(base: Base, limits: Limits) -> Term fails Problem {
 
   inverse = reciprocal(content.number)
   proof scaled_back(inverse.value(), content.number.value())
-  Term.of(:group(Frozen.of(form.scaled(terms, inverse)))).scaled(content.number)
+  Term.of(Base.in_parentheses(form.scaled(terms, inverse))).scaled(content.number)
 }
 
 // A term to put in the place of each of some bases.
@@ -144,7 +144,7 @@ fn multiples_in(factors: [Factor]) -> Substitutes {
     :kept(terms, content) = factor.base else continue
     if not content.is_multiple { continue }
     inverse = reciprocal(content.number)
-    group = Base.group(Frozen.of(form.scaled(terms, inverse)))
+    group = Base.in_parentheses(form.scaled(terms, inverse))
     multiple = Term.of(factor.base).scaled(inverse)
     prove stands_for(multiple, group)
     if not substitutes.has(group) { substitutes[group] = multiple }
@@ -275,7 +275,7 @@ fn with_sum_kept(take term: Term, limits: Limits) -> Term {
 }
 
 fn is_plain_group(factor: Factor) -> Bool {
-  factor.base is :group(_) and factor.exponent.abs() == 1
+  factor.base is :group(_, _) and factor.exponent.abs() == 1
 }
 
 // Moves into a group the number that the term has gained since an earlier form of it. Returns none
@@ -298,7 +298,7 @@ pub fn with_number_inside(take term: Term, part: Fraction, limits: Limits) -> Te
   size = part.abs()
   if size.is_one() or size.is_zero() { return term }
   at = term.factors.find_last_where(is_plain_group)
-    else term.factors.find_last_where(factor => factor.base is :group(_))
+    else term.factors.find_last_where(factor => factor.base is :group(_, _))
     else return term
   last = Factor { ..term.factors[at], exponent: term.factors[at].exponent.sign() }
   number = if last.exponent > 0 { size } else { reciprocal(size) }
@@ -323,6 +323,18 @@ fn reciprocal(number: Fraction) -> Fraction {
 pub fn small_powers_in(sum: [Term]) -> List<Factor> {
   if sum.size < 2 { return [] }
   sum.flat_map(term => small_kept_sums(term).map(base => Factor { base }))
+}
+
+// Whether the sum has no kept sum, and has each of these powers' groups at most once, with the
+// exponent 1 or -1.
+pub fn are_lone_in(powers: [Factor], sum: [Term]) -> Bool {
+  if sum.any(term => term.has_kept_sum()) { return false }
+  groups = multiples_in(powers).keys()
+  factors = sum.flat_map(term => term.factors)
+  groups.all(
+    group => factors.filter(factor => factor.base == group) is []
+      | [Factor { exponent: 1 | -1, .. }]
+  )
 }
 
 // Like as_term, but these powers get their numbers back before they come out of the sum. Returns
@@ -378,8 +390,8 @@ fn has_longer_number(a: [Term], b: [Term]) -> Bool {
 fn hides_high_power(term: Term) -> Bool {
   exponents_in(term).any(((base, exponent)) => match base {
     :variable(_) | :call(_) => false
-    :group(terms) if is_past_cube(exponent) => terms.any(hides_kept_sum)
-    :group(terms) => terms.any(hides_high_power)
+    :group(terms, _) if is_past_cube(exponent) => terms.any(hides_kept_sum)
+    :group(terms, _) => terms.any(hides_high_power)
     :kept(terms, _) => is_past_cube(exponent) or terms.any(hides_high_power)
   })
 }
@@ -387,7 +399,7 @@ fn hides_high_power(term: Term) -> Bool {
 fn hides_kept_sum(term: Term) -> Bool {
   term.factors.any(factor => match factor.base {
     :variable(_) | :call(_) => false
-    :group(terms) => terms.any(hides_kept_sum)
+    :group(terms, _) => terms.any(hides_kept_sum)
     :kept(_, _) => true
   })
 }
@@ -398,7 +410,7 @@ fn longest_number(sum: [Term]) -> Nat {
   for term in sum {
     longest = larger(longest, larger_part(term.coefficient))
     for factor in term.factors {
-      if factor.base is :group(terms) | :kept(terms, _) {
+      if factor.base is :group(terms, _) | :kept(terms, _) {
         longest = larger(longest, longest_number(terms))
       }
     }

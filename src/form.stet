@@ -8,12 +8,13 @@ part meaning, order, rendering, proofs/form, proofs/products, proofs/rendering
 import ./fraction { Fraction }
 import ./limits { Exponent, Limits, Problem, to_exponent }
 
-// A group is a sum in parentheses. It's shared, since expanding a product copies it many times.
+// A group is a sum in parentheses. It's shared, since expanding a product copies it many times,
+// and it has its length with it, since that's asked for at each level of a nested formula.
 // A group has nothing left to take out, while a kept sum still has its numbers (clearing.stet).
 pub type Base =
   | variable(Text)
   | call(Frozen<Call>)
-  | group(Frozen<List<Term>>)
+  | group(Frozen<List<Term>>, Int)
   | kept(Frozen<List<Term>>, Frozen<Content>)
 
 // Its arguments have been simplified, so no rewrite looks inside it.
@@ -23,16 +24,23 @@ pub data Call { name: Text, arguments: List<List<Term>> }
 // sum is a multiple of a group, as r/12 + 1 is of r + 12.
 pub data Content { number: Fraction, is_multiple: Bool }
 
+pub fn Base.in_parentheses(take sum: List<Term>) -> Base {
+  claim every point: Point { result.at(point) == sum_at(sum, point) }
+
+  measured = length(sum)
+  :group(Frozen.of(sum), measured)
+}
+
 pub fn Base.terms(self) -> List<Term> {
   claim every point: Point { sum_at(result, point) == @at(point) }
 
   match self {
     :variable(_) | :call(_) => [Term.of(self)]
-    :group(terms) | :kept(terms, _) => terms.value
+    :group(terms, _) | :kept(terms, _) => terms.value
   }
 }
 
-pub fn Base.is_sum(self) -> Bool { self is :group(_) | :kept(_, _) }
+pub fn Base.is_sum(self) -> Bool { self is :group(_, _) | :kept(_, _) }
 
 // A power of the base, or of its absolute value.
 pub data Factor { base: Base, is_absolute: Bool = false, exponent: Exponent = 1 }
@@ -111,7 +119,7 @@ pub fn gather(take terms: List<Term>) -> List<Term> {
     invariant every point: Point { sum_at(flat, point) == sum_at((old terms)[..at], point) }
 
     proof next_term(old terms, at)
-    if term.factors is [Factor { base: :group(inner), is_absolute: false, exponent: 1 }] {
+    if term.factors is [Factor { base: :group(inner, _), is_absolute: false, exponent: 1 }] {
       flat.append(scaled(inner, term.coefficient))
     } else {
       flat.push(term)
@@ -249,6 +257,7 @@ pub fn Base.length(self) -> Int {
   match self {
     :variable(_) => 1
     :call(call) => call.arguments.sum(argument => max(length(argument), 1))
-    :group(terms) | :kept(terms, _) => length(terms)
+    :group(_, measured) => measured
+    :kept(terms, _) => length(terms)
   }
 }

@@ -10,7 +10,7 @@ test "like terms are added, and come out in order" {
 }
 
 test "a multiple of a group loses its parentheses" {
-  group = Term.of(:group(Frozen.of([power_of("x"), Term { coefficient: Fraction(-1) }])))
+  group = Term.of(Base.in_parentheses([power_of("x"), Term { coefficient: Fraction(-1) }]))
   expect "{render(gather([group.scaled(Fraction(-2))]))}" == "2 - 2*x"
   expect "{render(gather([multiply([group, group])]))}" == "(x - 1)^2"
 }
@@ -44,9 +44,9 @@ fn assorted_terms() -> List<Term> {
     [x, power_of("y"), Term {}],
   ]
 
-  groups = sums.map(sum => Term.of(:group(Frozen.of(sum))))
+  groups = sums.map(sum => Term.of(Base.in_parentheses(sum)))
   nested = groups.first_items(2)
-    .map(group => Term.of(:group(Frozen.of([multiply([copy x, group]), Term {}]))))
+    .map(group => Term.of(Base.in_parentheses([multiply([copy x, group]), Term {}])))
   singles = [
     Term {},
     x,

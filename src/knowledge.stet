@@ -151,7 +151,7 @@ fn Knowledge.follow_chains(edit self, premises: [Premise], limits: Limits) {
   claim @follows_from(premises)
 
   chains = premises.filter(premise => premise.sum.count(term => not term.factors.is_empty()) > 1)
-  index = VariableIndex(chains.map(premise => Base.group(Frozen.of(premise.sum))))
+  index = VariableIndex(chains.map(premise => Base.in_parentheses(premise.sum)))
   var waiting = Set.of(List.filled_by(chains.size, at => Size(at)))
   var found = Set<(List<Factor>, Signs)>()
   while not waiting.is_empty() {
@@ -361,7 +361,7 @@ pub fn Knowledge.signs_of_base(self, base: Base) -> Signs {
     :call(call) if extreme.named(call.name) is some(kind) =>
       @signs_of_extreme(kind, call.arguments).intersection(@recorded(base.terms()))
     :variable(_) | :call(_) => @recorded(base.terms())
-    :group(terms) | :kept(terms, _) => @signs_of_sum(terms)
+    :group(terms, _) | :kept(terms, _) => @signs_of_sum(terms)
   }
 }
 
@@ -395,7 +395,7 @@ fn has_extreme(sum: [Term]) -> Bool {
   sum.any(term => term.factors.any(factor => match factor.base {
     :variable(_) => false
     :call(call) => extreme.named(call.name) is not none
-    :group(terms) | :kept(terms, _) => has_extreme(terms)
+    :group(terms, _) | :kept(terms, _) => has_extreme(terms)
   }))
 }
 

@@ -13,10 +13,29 @@ fn with_powers_matched(take operands: List<Operand>, limits: Limits) -> List<Ope
   // Nothing comes out of a sum that's only multiplied by numbers.
   varying = operands.filter(operand => operand.sum.any(term => not term.factors.is_empty()))
   if varying is [only] and not only.is_divisor and only.exponent == 1 { return operands }
+  if have_lone_powers(operands) { return operands }
 
   // This is only an attempt, so reaching a limit just ends it.
   better = tidier_operands(operands, limits) catch _ { none }
   better else operands
+}
+
+// Whether no power that was cleared has anything to combine with. Each would then keep the exponent
+// 1 or -1, and be cleared again.
+fn have_lone_powers(operands: [Operand]) -> Bool {
+  for at, operand in operands {
+    if operand.cleared_powers.is_empty() { continue }
+    if operand.exponent.abs() > 1 { return false }
+    if not rewriting.are_lone_in(operand.cleared_powers, operand.sum) { return false }
+    own = Set.of(unknowns_in_sum([Term { factors: operand.cleared_powers }]))
+    for other_at, other in operands {
+      if other_at != at and unknowns_in_sum(other.sum).any(unknown => own.has(unknown)) {
+        return false
+      }
+    }
+  }
+
+  true
 }
 
 fn tidier_operands(operands: [Operand], limits: Limits) -> List<Operand>? {

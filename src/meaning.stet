@@ -10,7 +10,7 @@ pub spec fn Base.at(self, point: Point) -> Value {
   match self {
     :variable(name) => variable_at(name, point)
     :call(call) => call_at(call.name, arguments_at(call.arguments, point), point)
-    :group(terms) | :kept(terms, _) => sum_at(terms, point)
+    :group(terms, _) | :kept(terms, _) => sum_at(terms, point)
   }
 }
 

@@ -10,13 +10,16 @@ pub fn compare_bases(a: Base, b: Base) -> Int {
   match (a, b) {
     (:variable(x), :variable(y)) => compare(x[..], y[..])
     (:call(x), :call(y)) => compare_calls(x, y)
-    (:group(x), :group(y)) => compare_sums(x, y)
+    (:group(x, of_x), :group(y, of_y)) => {
+      by_terms = compare_sums(x, y)
+      if by_terms != 0 { by_terms } else { compare(of_x, of_y) }
+    }
     (:kept(x, of_x), :kept(y, of_y)) => {
       by_terms = compare_sums(x, y)
       if by_terms != 0 { by_terms } else { compare_contents(of_x, of_y) }
     }
-    (:variable(_), _) | (:call(_), :group(_) | :kept(_, _)) | (:group(_), :kept(_, _)) => -1
-    (_, :variable(_) | :call(_)) | (:kept(_, _), :group(_)) => 1
+    (:variable(_), _) | (:call(_), :group(_, _) | :kept(_, _)) | (:group(_, _), :kept(_, _)) => -1
+    (_, :variable(_) | :call(_)) | (:kept(_, _), :group(_, _)) => 1
   }
 }
 

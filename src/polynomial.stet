@@ -9,6 +9,7 @@ import ./point { Point }
 import ./form { Base, Factor, Term, add_like_terms, factors_at, keeps_product, keeps_value, sum_at }
 import ./limits { Exponent, Limits }
 import ./value
+import ./variable_index { unknowns_in }
 
 type Budget { left: Int }
 type GaveUp {}
@@ -17,6 +18,9 @@ fn Budget.spend(edit self, cost: Int) {
   if cost > @left { fail GaveUp {} }
   @left -= cost
 }
+
+// Whether there's enough left for the 2^count terms of a product of that many sums.
+fn Budget.covers(self, count: Int) -> Bool { count == 0 or (@left >> min(count, 62)) > 0 }
 
 // Multiplies out the groups above a term's line, or returns none if that's too much work.
 pub fn expanded(term: Term, limits: Limits) -> List<Term>? {
@@ -30,7 +34,7 @@ pub fn expanded(term: Term, limits: Limits) -> List<Term>? {
 pub fn has_no_divisor(base: Base) -> Bool {
   match base {
     :variable(_) | :call(_) => true
-    :group(terms) | :kept(terms, _) => terms.all(
+    :group(terms, _) | :kept(terms, _) => terms.all(
       term => term.factors.all(factor => factor.exponent > 0 and has_no_divisor(factor.base))
     )
   }
@@ -40,6 +44,20 @@ pub fn is_expandable(factor: Factor) -> Bool {
   factor.base.is_sum() and not factor.is_absolute and factor.exponent > 0
 }
 
+// Counts the sums above the line that have an unknown which no other factor has. Each at least
+// doubles the number of terms that the product multiplies out to.
+pub fn doublings(term: Term) -> Int {
+  var owners = Map<Base, Size?>()
+  for at, factor in term.factors {
+    for unknown in unknowns_in(factor.base) {
+      edit owner = owners.get_or_insert(unknown, at)
+      if owner != at { owner = none }
+    }
+  }
+
+  Set.of(owners.filter_map((_, owner) => owner)).count(at => is_expandable(term.factors[at]))
+}
+
 // allow(may-not-terminate): it only goes into the term's own groups.
 fn expand(term: Term, edit budget: Budget) -> List<Term> {
   claim if succeeds { keeps_value([term], result) }
@@ -47,6 +65,10 @@ fn expand(term: Term, edit budget: Budget) -> List<Term> {
   budget.spend(1)
   kept = term.factors.filter(factor => not is_expandable(factor))
   groups = term.factors.filter(is_expandable)
+
+  // Don't start on a product that has more terms than the budget could pay for.
+  if not budget.covers(groups.size) and not budget.covers(doublings(term)) { fail GaveUp {} }
+
   proof form.factors_shared_out(term, kept, groups)
   var result: List<Term> = [Term { coefficient: term.coefficient, factors: kept }]
   spec start = result

@@ -34,7 +34,7 @@ pub fn render_base(base: Base) -> Expr {
   match base {
     :variable(name) => :variable(name)
     :call(call) => :call(call.name, call.arguments.map(argument => render(argument)))
-    :group(terms) | :kept(terms, _) => render(terms)
+    :group(terms, _) | :kept(terms, _) => render(terms)
   }
 }
 

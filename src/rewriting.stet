@@ -31,7 +31,7 @@ pub fn as_term(take sum: List<Term>, limits: Limits) -> Term fails Problem {
     scale = common_scale(sum, limits)
     shared = Term { factors: shared_numerator(sum) }
     if scale.is_one() and shared.is_one() {
-      return multiply([outside, Term.of(:group(Frozen.of(sum)))])
+      return multiply([outside, Term.of(Base.in_parentheses(sum))])
     }
 
     common = multiply([copy scale, copy shared])

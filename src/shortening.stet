@@ -50,7 +50,7 @@ fn multiplied_out(sum: [Term], limits: Limits) -> List<Term>? {
   if multiplied_out_except(sum, too_high, limits) is some(shorter) { return shorter }
 
   // The squares and cubes may have been held back by the numbers of a higher power beside them.
-  if not sum.any(hides_high_power) { return none }
+  if not sum.any(hides_kept_sum) or not sum.any(hides_high_power) { return none }
   high = Set.of(List.filled_by(sum.size, at => Size(at)).filter(at => expands_past_cube(sum[at])))
   if high.size == too_high.size or high.size == sum.count(is_expandable) { return none }
   multiplied_out_except(sum, high, limits)
@@ -65,9 +65,61 @@ fn expands_past_cube(term: Term) -> Bool {
   )
 }
 
+// Nothing gets shorter with a sprawling term in it. So unless the other terms get shorter by
+// themselves, there's no need to multiply it out.
+fn multiplied_out_except(sum: [Term], left_alone: Set<Size>, limits: Limits) -> List<Term>? {
+  proved require sum.size > 0
+  claim if succeeds and result is some(shorter) { keeps_value(sum, shorter) }
+  claim if fails problem { problem.is_a_limit() }
+
+  if sum.any(is_wide) {
+    tried = List.filled_by(sum.size, at => Size(at)).filter(at => not left_alone.has(at))
+    others = without_sprawling(tried.map(at => sum[at]), limits)
+    if others.size < 2 { return none }
+    if others.size < tried.size and overlaps_added(others, Set(), limits) is none { return none }
+  }
+
+  overlaps_added(sum, left_alone, limits)
+}
+
+// A term sprawls if what's sure to be left of it, once it's multiplied out and added to the
+// narrower terms, is as long as they and it are now. A wider term could cancel that, so those have
+// to sprawl too. This also leaves out the terms that are too large to multiply out.
+fn without_sprawling(take terms: List<Term>, limits: Limits) -> List<Term> {
+  terms.sort_by_int(width)
+  var narrower = List<Term>(), needed: Size = 0
+  var unknowns = Set<Base>(), total_length = 0
+  for term in take terms {
+    if not is_wide(term) or lasting_length(term, unknowns) < total_length + term.length() {
+      if polynomial.expanded(term, limits) is none { continue }
+      needed = narrower.size + 1
+    }
+
+    unknowns.extend(unknowns_in_sum([term]))
+    total_length += term.length()
+    narrower.push(term)
+  }
+
+  narrower.truncate(needed)
+  narrower
+}
+
+fn width(term: Term) -> Int { term.factors.count(polynomial.is_expandable) }
+
+// Fewer sums than this are quick to multiply out.
+fn is_wide(term: Term) -> Bool { width(term) >= 5 }
+
+// The least that's left of a term once it's multiplied out and added to terms in these unknowns.
+// With n doublings, another unknown is in 2^(n - 1) terms, whose length is n/2 on average.
+fn lasting_length(term: Term, others: Set<Base>) -> Int {
+  if unknowns_in_sum([term]).all(unknown => others.has(unknown)) { return 0 }
+  doublings = min(polynomial.doublings(term), 50)
+  doublings * (1 << doublings) / 4
+}
+
 // Terms whose expansions overlap are tried together. So x*(y + 1) - x*y becomes x, while a
 // (a + b)^5 beside it stays as it is.
-fn multiplied_out_except(sum: [Term], left_alone: Set<Size>, limits: Limits) -> List<Term>? {
+fn overlaps_added(sum: [Term], left_alone: Set<Size>, limits: Limits) -> List<Term>? {
   proved require sum.size > 0
   claim if succeeds and result is some(shorter) { keeps_value(sum, shorter) }
   claim if fails problem { problem.is_a_limit() }

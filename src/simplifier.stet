@@ -19,7 +19,7 @@ import ./substitution {
   are_values_at, assignment_in, gives_value, has_variable, uses_any, with_values,
 }
 import ./value { Value, product, total }
-import ./variable_index { VariableIndex }
+import ./variable_index { VariableIndex, unknowns_in_sum }
 
 // Each condition says that something isn't zero, or that a call has a value.
 pub data Simplified { expression: Expr, conditions: List<Fact> }
@@ -588,7 +588,7 @@ fn Simplifier.note_divisors_in(edit self, sum: [Term]) {
     }
 
     if factor.exponent < 0 { @note_divisor(Term.of(factor.base)) }
-    if factor.base is :group(terms) | :kept(terms, _) { @note_divisors_in(terms) }
+    if factor.base is :group(terms, _) | :kept(terms, _) { @note_divisors_in(terms) }
     if factor.base is :call(call) {
       for argument in call.arguments { @note_divisors_in(argument) }
     }

@@ -177,6 +177,6 @@ fn outcomes_of_base(base: Base, values: Map<Base, Outcomes>) -> Outcomes {
       best
     }
     :variable(_) | :call(_) => values.get(base) else panic("each unknown has its values")
-    :group(terms) | :kept(terms, _) => outcomes_of(terms, values)
+    :group(terms, _) | :kept(terms, _) => outcomes_of(terms, values)
   }
 }

@@ -28,12 +28,12 @@ pub fn VariableIndex.related_to(self, base: Base) -> List<Size> {
 }
 
 // The variables and the calls of the user's functions. All that's known of a base comes from these.
-fn unknowns_in(base: Base) -> List<Base> {
+pub fn unknowns_in(base: Base) -> List<Base> {
   match base {
     :call(call) if extreme.named(call.name) is not none =>
       call.arguments.flat_map(argument => unknowns_in_sum(argument))
     :variable(_) | :call(_) => [base]
-    :group(terms) | :kept(terms, _) => unknowns_in_sum(terms)
+    :group(terms, _) | :kept(terms, _) => unknowns_in_sum(terms)
   }
 }
 

@@ -46,8 +46,11 @@ fn check_months() {
 }
 
 fn check_days() {
-  tidy = answered("730 days", discounted(730, n => "c{n}", n => "r{n}/365"))
+  text = discounted(730, n => "c{n}", n => "r{n}/365")
+  tidy = answered("730 days", text)
   if "{tidy.expression}".size > 294_990 { fail Failed { what: "the days got longer" } }
+  nested = algebra.simplify(algebra.parse(text), [], algebra.Limits { max_growth: 0 })
+  if "{nested.expression}".size > 2 * text.size { fail Failed { what: "the nested days grew" } }
 }
 
 // It mustn't matter how the flows and the rates are written.
