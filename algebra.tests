@@ -495,6 +495,35 @@ test "an argument that goes still makes others go, and one of several equal ones
   expect tidied("max(x, y, z)", ["{a} >= {b}", "{b} >= {c}", "{c} >= {a}"]) == "x"
 }
 
+test "a min or a max inside another goes or stays as a whole" {
+  expect tidied("max(max(x, y), max(x, y) + 1)") == "max(x, y) + 1"
+  expect tidied("max(max(x, y), max(x, y) - 1)") == "max(x, y)"
+  expect tidied("min(min(a, b), min(a, b) - fee)", ["fee > 0"]) == "min(a, b) - fee"
+  expect tidied("max(max(1/x, y), max(1/x, y) + 1)") == "max(1/x, y) + 1 if x != 0"
+  expect tidied("max(max(a, b), c)", ["max(a, b) <= c"]) == "c"
+  expect tidied("max(max(a, b), c)", ["max(a, b) >= c"]) == "max(a, b)"
+  expect tidied("max(max(a, b), c)") == "max(a, b, c)"
+}
+
+test "an inner max is compared however it's written, and however deep it is" {
+  expect tidied("max(1*max(y, x) + 0, max(x, y) + 1)") == "max(x, y) + 1"
+  expect tidied("max(max(x, max(y, x - 1)), max(x, y) + 1)") == "max(x, y) + 1"
+  expect tidied("max(z, max(w, max(max(x, y), max(x, y) + 1)))") == "max(w, z, max(x, y) + 1)"
+  expect tidied("max(max(a, b), max(c, d))", ["max(a, b) < max(c, d)"]) == "max(c, d)"
+  expect tidied("max(max(a, b), c)", ["max(a, b) >= c", "c >= a"]) == "max(a, b)"
+}
+
+test "an inner max is compared by its sign" {
+  expect tidied("max(max(x - y, w), -z^2)", ["x > y"]) == "max(w, x - y)"
+  expect tidied("max(max(y - x, y - x - h^2, -w^2), z^2)", ["x > y"]) == "z^2"
+}
+
+test "the arguments of an inner max still make others go" {
+  expect tidied("max(max(a, b), c)", ["a >= b", "b >= c"]) == "a"
+  expect tidied("max(max(a, z), b, c)", ["c >= b", "b >= a", "max(a, z) > 0"]) == "max(c, z)"
+  expect tidied("max(a, b, c)", ["max(a, b) <= c"]) == "max(a, b, c)"
+}
+
 test "a tax is worked out for each band" {
   tax = "0.2*max(0, min(pay, 50000) - 12000) + 0.4*max(0, pay - 50000)"
   expect tidied(tax, ["pay >= 50000"]) == "2*pay/5 - 12400"
