@@ -107,11 +107,42 @@ fn missed_order(seed: Int, range: Range) -> Text? {
   point = samples.point(edit rng, range)
   _ = try model.value(a.minus(b), point)
   facts = samples.facts(edit rng, range, a.minus(b), point)
+  missed_order_of(a, b, facts)
+}
+
+// The same, where one side is a min or a max, and the other has it too or is ordered by a fact.
+fn missed_nested_order(seed: Int) -> Text? {
+  var rng = random.new(seed)
+  name = if seed % 2 == 0 { "min" } else { "max" }
+  parts = List.filled_by(5, at => samples.expression(edit rng, :with_calls, (seed + at) % 3))
+  var a = Expr.call(name, [parts[0], parts[1]])
+  if rng.chance(0.3) { a = :call(name, [parts[2], a]) }
+  b = match rng.below(4) {
+    0 => a.plus(parts[3].abs())
+    1 => a.minus(parts[3])
+    2 => Expr.call(name, [parts[3], parts[4]])
+    else => parts[3]
+  }
+
+  point = samples.point(edit rng, :with_calls)
+  difference = try model.value(a.minus(b), point)
+  var facts = samples.facts(edit rng, :with_calls, a.minus(b), point)
+  relation: fact.Relation = if difference.is_negative() { :less } else { :at_least }
+  if rng.chance(0.5) { facts.push(Fact { left: a, relation, right: b }) }
+  missed_order_of(a, b, facts) else broken_by_nesting(edit rng, :call(name, [a, b]), facts)
+}
+
+fn broken_by_nesting(edit rng: random.Rng, nested: Expr, facts: [Fact]) -> Text? {
+  tidy = simplify(nested, facts, Limits {})
+  reordered = simplify(samples.reordered(edit rng, nested), facts, Limits {})
+  change = try (if reordered != tidy { reordered } else { second_thoughts(tidy, facts, Limits {}) })
+  "{nested}, given {facts}, gave {tidy}, and then {change}"
+}
+
+fn missed_order_of(a: Expr, b: Expr, facts: [Fact]) -> Text? {
   if tidy_part(a.minus(b).abs().minus(a.minus(b)), facts) != :number(Fraction(0)) { return none }
   sides: List<Expr> = [tidy_part(a, facts), tidy_part(b, facts)]
   for name in ["min", "max"] {
-    // This side would be flattened, and then it's no longer an argument.
-    if (sides + [a, b]).any(side => side is :call(inner, _) and inner == name) { continue }
     kept = tidy_part(:call(name, [a, b]), facts)
     if not sides.has(kept) { return "{name}({a}, {b}), given {facts}, gave {kept}" }
   }
@@ -201,6 +232,11 @@ test "the rules hold when some values are given" {
 test "an argument goes wherever the bars around its difference from another would" {
   set_time_limit(120s)
   for seed in 0..3_000 { expect missed_order(seed, Range.all[seed % 4]) == none }
+}
+
+test "that holds for a min inside a min, and a max inside a max" {
+  set_time_limit(240s)
+  for seed in 0..1_500 { expect missed_nested_order(seed) == none }
 }
 
 test "a sign that a fact states is used, whatever the other facts are" {
