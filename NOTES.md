@@ -14,6 +14,7 @@
 8. A call that might have no value is never dropped silently. Whatever my functions are, where my facts hold, the conditions hold just where my formula has a value, and there the result has exactly that value.
 9. A variable whose value I gave appears in neither the result nor its conditions.
 10. A value that I gave goes in exactly, and is never rounded.
+11. Of two arguments of `max` or `min`, one goes wherever the bars around their difference would, even if either is such a call itself.
 
 ## Other rules
 - A sum, in parentheses or in bars, with an exponent of 2 or more, or of -2 or less, keeps its numbers if the number that would come out of that power has more than six digits above or below its line. It's then written as it would be alone, except that a minus sign may be taken out. This holds in the conditions too.
@@ -29,7 +30,7 @@
 - Arguments are simplified like any formula, and their conditions are listed. Calls with the same name and the same simplified arguments gather, combine and cancel as a variable does, and facts about a call settle its sign.
 - Any name but `abs`, `min` and `max` is my function. Each distinct call of one is listed as a `defined` condition, whether or not it stays in the result, unless its function is `defined_everywhere` or one of my facts contains the call.
 - A formula has no value if any call in it has none, and a fact is then false. A function that I didn't supply is reported by name, and testing `defined_everywhere` is an error.
-- `min` and `max` have a value where all their arguments do. A `max` directly inside a `max` is flattened, and with one argument left the call goes.
+- `min` and `max` have a value where all their arguments do. A `max` directly inside a `max` first counts as one argument, which can go or make another go, and what's left is flattened. Arguments that I write flat aren't compared as a group. With one argument left, the call goes.
 - An argument of `max` goes if another is known to be at least as large, which is at least wherever the bars around their difference would go. Of equal arguments, one stays. An argument that goes still has its conditions listed.
 - A `max` is positive if any argument is, and negative if all are, and the same goes for "not negative" and "not positive". `min` mirrors all that's said of `max`.
 - The arguments of `min` and `max` are sorted, with a number last, and of equal ones the first stays. Conditions on divisors come before those on calls.

@@ -84,7 +84,7 @@ If a call has no value, `evaluate_with` fails with `undefined_call`, and a fact 
 
 ## min and max
 
-These take one or more arguments, and have a value where all of those do. A `max` inside a `max` is flattened, and an argument goes if another is known to be at least as large, which is wherever the bars around their difference would go. A `max` is positive if any argument is, and negative if all are, so `|max(x, 0)|` gives `max(x, 0)`. `min` mirrors this.
+These take one or more arguments, and have a value where all of those do. An argument goes if another is known to be at least as large, which is wherever the bars around their difference would go. A `max` inside a `max` counts as an argument like any other, so `max(max(x, y), max(x, y) + 1)` gives `max(x, y) + 1`, and what's left is flattened. A `max` is positive if any argument is, and negative if all are, so `|max(x, 0)|` gives `max(x, 0)`. `min` mirrors this.
 
 ## Numbers in a power of a sum
 

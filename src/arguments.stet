@@ -1,7 +1,9 @@
 // Decides which arguments of a min or a max are needed.
 
+part nesting
+
 import ./extreme { Extreme }
-import ./form { Term, compare_arguments, gather, sum_at }
+import ./form { Call, Factor, Term, calls_in, compare_arguments, gather, sum_at }
 import ./knowledge { Knowledge }
 import ./limits { Limits }
 import ./point { Point }
@@ -23,11 +25,17 @@ pub spec fn have_values(arguments: [Argument], point: Point) -> Bool {
   }
 }
 
+// If there's a value, it's the min or the max of the arguments.
+pub spec fn come_to(kind: Extreme, arguments: [Argument], wanted: Value, point: Point) -> Bool {
+  not wanted.is_defined()
+    or (have_values(arguments, point) and kind.of(values_at(arguments, point)) == wanted)
+}
+
 // Returns them in order, without any that another is known to cover.
 //
 // What's known isn't transitive. Given a >= b and b >= c, only b is known to cover c, so an
 // argument that has gone can still make another go.
-pub fn needed(
+fn needed(
   kind: Extreme,
   take arguments: List<Argument>,
   knowledge: Knowledge,

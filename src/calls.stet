@@ -68,32 +68,18 @@ fn Simplifier.reduce_extreme(
   claim if succeeds { @has_reduced(old self, :call(name, arguments), result) }
   claim if fails problem { @rightly_refuses(:call(name, arguments), problem) }
 
-  needed =
-    choosing.needed(kind, @arguments_of(kind, name, :call(name, arguments)), @knowledge, @limits)
-
-  // It may yet be raised to a power, so it mustn't be settled.
-  if needed is [only] { return only.written }
-  sums = needed.map(argument => argument.sum)
-  prove every point: Point {
-    form.arguments_at(sums, point) == choosing.values_at(needed, point)
-  }
-
-  [Term.of(:call(Frozen.of(Call { name, arguments: sums })))]
+  nests = @nests_of(kind, name, arguments)
+  choosing.combined(kind, choosing.needed_in(kind, nests, @knowledge, @limits)).written
 }
 
-// Nested calls become one list, whether they were written that way or simplify to it.
-fn Simplifier.arguments_of(
-  edit self,
-  kind: Extreme,
-  name: Text,
-  expression: Expr,
-) -> List<Argument> {
+// A nested call stays apart, whether it was written that way or simplifies to it.
+fn Simplifier.nest_of(edit self, kind: Extreme, name: Text, expression: Expr) -> Nest {
   proved require extreme.named(name) == kind
   claim if succeeds {
     every point: Point {
       if @knowledge.holds_at(point) {
         @assumes_just(old self, expression.at(point).is_defined(), point)
-          and come_to(kind, result, expression.at(point), point)
+          and come_to(kind, result.leaves(), expression.at(point), point)
       }
     }
   }
@@ -102,63 +88,34 @@ fn Simplifier.arguments_of(
 
   if expression is :call(called, arguments) and called == name {
     if arguments.is_empty() { fail Problem.wrong_arguments(name) }
-    return @arguments_of_each(kind, name, arguments)
+    return :inner(@nests_of(kind, name, arguments))
   }
 
   written = @gathered(expression)
-  flattened(kind, name, written, shorten(settled_sum(written, @limits), @limits))
+  Nest.of(kind, Argument { written, sum: shorten(settled_sum(written, @limits), @limits) })
 }
 
-fn Simplifier.arguments_of_each(
-  edit self,
-  kind: Extreme,
-  name: Text,
-  arguments: [Expr],
-) -> List<Argument> {
+fn Simplifier.nests_of(edit self, kind: Extreme, name: Text, arguments: [Expr]) -> List<Nest> {
   proved require extreme.named(name) == kind
   claim if succeeds {
     every point: Point {
       if @knowledge.holds_at(point) {
         @assumes_just(old self, all_defined(arguments, point), point)
-          and come_to(kind, result, kind.of(values_of(arguments, point)), point)
+          and come_to(kind, leaves(result), kind.of(values_of(arguments, point)), point)
       }
     }
   }
 
   claim if fails problem { @rightly_refuses_one(arguments, problem) }
 
-  var found = List<Argument>()
+  var found = List<Nest>()
   for at, argument in arguments {
-    more = @arguments_of(kind, name, argument)
-    proof arguments_added(kind, arguments, at, found, more)
-    found.append(more)
+    more = @nest_of(kind, name, argument)
+    proof arguments_added(kind, arguments, at, leaves(found), more.leaves())
+    found.push(more)
   }
 
   found
-}
-
-fn flattened(kind: Extreme, name: Text, written: List<Term>, sum: List<Term>) -> List<Argument> {
-  proved require extreme.named(name) == kind, form.keeps_value(written, sum)
-  claim every point: Point { come_to(kind, result, sum_at(written, point), point) }
-
-  if sum is [
-    Term { coefficient, factors: [Factor { base: :call(call), is_absolute: false, exponent: 1 }] },
-  ]
-      and coefficient.is_one()
-      and call.name == name {
-    found = call.arguments.map(inner => Argument { written: inner, sum: inner })
-    prove every point: Point {
-      choosing.values_at(found, point) == form.arguments_at(call.arguments, point)
-    }
-
-    prove every point: Point {
-      sum_at(sum, point) == expr.call_at(name, choosing.values_at(found, point), point)
-    }
-
-    return found
-  }
-
-  [Argument { written, sum }]
 }
 
 // A fact only holds where all its parts have values, so what its calls assume needs no condition.

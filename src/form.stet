@@ -242,6 +242,22 @@ pub fn Term.power(self, exponent: Int, limits: Limits) -> Term fails Problem {
   multiply([Term { coefficient, factors }])
 }
 
+// The calls in a sum, apart from those in another call's arguments.
+pub fn calls_in(sum: [Term]) -> List<Frozen<Call>> {
+  var calls = List<Frozen<Call>>()
+  for term in sum {
+    for factor in term.factors {
+      match factor.base {
+        :variable(_) => {}
+        :call(call) => calls.push(call)
+        :group(terms, _) | :kept(terms, _) => calls.append(calls_in(terms))
+      }
+    }
+  }
+
+  calls
+}
+
 // The measure of clutter. It counts each use of a variable, and each number that stands alone or
 // is a whole numerator. Other coefficients and exponents are free, so 3*x^2 + 1/y has length 3.
 pub fn length(sum: [Term]) -> Int { sum.sum(term => term.length()) }

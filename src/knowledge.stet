@@ -7,7 +7,7 @@ part bars, proofs/knowledge
 
 import ./point { Point }
 import ./extreme { Extreme }
-import ./form { Base, Factor, Term, factors_at, gather, sum_at }
+import ./form { Base, Call, Factor, Term, factors_at, gather, sum_at }
 import ./fraction { Fraction }
 import ./limits { Limits, Problem }
 import ./rewriting {
@@ -126,6 +126,13 @@ pub fn Knowledge.premises(self) -> List<Premise> {
   }
 
   premises
+}
+
+// The calls that something is known about.
+pub fn Knowledge.calls(self) -> List<Frozen<Call>> {
+  var calls = List<Frozen<Call>>()
+  for shape, _ in @by_shape { calls.append(form.calls_in(shape)) }
+  calls
 }
 
 pub fn Knowledge.learn_defined_everywhere(edit self, name: Text) {

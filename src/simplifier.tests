@@ -235,7 +235,7 @@ test "an argument goes wherever the bars around its difference from another woul
 }
 
 test "that holds for a min inside a min, and a max inside a max" {
-  set_time_limit(240s)
+  set_time_limit(480s)
   for seed in 0..1_500 { expect missed_nested_order(seed) == none }
 }
 

@@ -67,7 +67,15 @@ fn check_other_discounting() {
   _ = answered("positive rates", discounted(360, n => "c{n}", n => "r{n}/12"), positive)
 }
 
+// Only the innermost max has anything to be compared with, so the others mustn't each take a turn.
+fn check_nested_max() {
+  outer = List.filled_by(2_000, at => "max(x{at}, ").join("")
+  tidy = answered("max in max", "{outer}max(max(a, b), c){")".repeat(2_000)}", ["max(a, b) <= c"])
+  if "{tidy}".count(",") != 2_000 { fail Failed { what: "the innermost max didn't go" } }
+}
+
 fn main() {
+  check_nested_max()
   check_other_discounting()
   check_months()
   check_days()

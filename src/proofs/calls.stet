@@ -21,13 +21,6 @@ proof fn call_by_parts(name: Text, arguments: List<Expr>) {
   }
 }
 
-// If there's a value, it's the min or the max of the arguments.
-spec fn come_to(kind: Extreme, arguments: [Argument], wanted: Value, point: Point) -> Bool {
-  not wanted.is_defined()
-    or (choosing.have_values(arguments, point)
-      and kind.of(choosing.values_at(arguments, point)) == wanted)
-}
-
 proof fn arguments_added(
   kind: Extreme,
   arguments: [Expr],
