@@ -604,6 +604,12 @@ test "a fact that the values make false is a conflict" {
   expect tidied("y", ["x == 3", given]) fails Problem.contradictory_facts
 }
 
+test "values go into a fact about cash flows" {
+  expect tidied("|x|", ["x > 0", "r == 0.0437", "r > 1"]) fails Problem.contradictory_facts
+  flows = "c1/(1 + r) + c2/(1 + r)^2"
+  expect tidied("|{flows}|", ["r == 0.25", "{flows} > 0"]) == "4*c1/5 + 16*c2/25"
+}
+
 test "a value never hides a division by zero" {
   expect tidied(each("(x^2 - 9)/(x - 3)", "0*f(1/(x - 3))"), [
     "x == 3",

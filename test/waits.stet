@@ -74,7 +74,20 @@ fn check_nested_max() {
   if "{tidy}".count(",") != 2_000 { fail Failed { what: "the innermost max didn't go" } }
 }
 
+// Passes a long fact that the formula doesn't need, along with the values in it.
+fn check_needless(name: Str, long_fact: Text, values: [Text] = ["r == 0.0437"]) {
+  tidy = answered(name, "|x|", ["x > 0", long_fact] + values)
+  if "{tidy}" != "x" { fail Failed { what: "{name} gave {tidy}" } }
+}
+
+fn joined(count: Size, separator: Str, part: fn(Int) -> Text) -> Text {
+  List.filled_by(count, at => part(at + 1)).join(separator)
+}
+
+fn daily_flows(days: Size) -> Text { joined(days, " + ", n => "c{n}/(1 + r/365)^{n}") }
+
 fn main() {
+  check_needless("ten years of flows", "{daily_flows(3_650)} > 0")
   check_nested_max()
   check_other_discounting()
   check_months()
