@@ -86,7 +86,26 @@ fn joined(count: Size, separator: Str, part: fn(Int) -> Text) -> Text {
 
 fn daily_flows(days: Size) -> Text { joined(days, " + ", n => "c{n}/(1 + r/365)^{n}") }
 
+// Values can make long numbers by powers, by products, by nesting, or by many different divisors.
+// Each way is tried at sizes on both sides of the limit.
+fn check_long_facts() {
+  for count in [1_300, 500, 250, 60] {
+    flows = daily_flows(count)
+    check_needless("one power of {35 * count}", "P*(1 + r/365)^{35 * count} > T")
+    check_needless("{count} flows in a max", "max(0, {flows}) > y")
+    check_needless("{count} flows about x", "x > {flows}")
+    check_needless("{count} nested flows", "{discounted(count, n => "c{n}", _ => "r/365")} > 0")
+    check_needless("{4 * count} factors", "P*{joined(4 * count, "*", _ => "(1 + r/365)")} > T")
+    simple = joined(3 * count, " + ", n => "c{n}/(1 + r*{n}/365)")
+    check_needless("{3 * count} flows at simple interest", "{simple} > 0")
+    curve = joined(count, " + ", n => "c{n}/(1 + r{n}/12)^{n}")
+    rates = List.filled_by(count, at => "r{at + 1} == {4_001 + at}/100000")
+    check_needless("a curve of {count} rates", "{curve} > 0", rates)
+  }
+}
+
 fn main() {
+  check_long_facts()
   check_needless("ten years of flows", "{daily_flows(3_650)} > 0")
   check_nested_max()
   check_other_discounting()
