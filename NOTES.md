@@ -41,7 +41,7 @@
 - A second pass may list fewer conditions than the first. `x/x` gives `1` if `x != 0`, and `1` alone needs none.
 - A fact gives a variable its value if it's an `==` with just that variable on either side, and arithmetic on numbers alone on the other. The value takes the variable's place throughout my formula, but a function with the same name is left alone. Two different values for one variable are refused as conflicting facts.
 - Nothing is solved for. Each fact is judged as I wrote it, so `1*x == 3` and `x == 0*y` put nothing in, and `a == b` with `b == 3` only replaces `b`.
-- My other facts count both as I wrote them and with the values in. One that the values plainly make false, or make divide by zero, is a conflict. One in which they'd make a power too large only counts as I wrote it, unless it takes other facts to show that, and then the power is refused.
+- My other facts count both as I wrote them and with the values in. One that the values plainly make false, or make divide by zero, is a conflict. One in which they'd pass `Limits.max_fact_bits` only counts as I wrote it. So does one in which they'd make a power too large, unless it takes other facts to show that, and then the power is refused.
 - A fact holds only where both its sides have values, so `1/x <= 0` also says that `x` isn't zero.
 - Passing the conditions back as facts, with the result, gives the same expression and no conditions. If no point meets them all, it may be refused.
 - The bars in a fact are resolved by all the facts, so `|x| > y` and `x > 0` also say that `x > y`. That's repeated at most `Limits.max_rereadings` times, which is ten unless the caller changes it.

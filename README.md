@@ -68,6 +68,8 @@ The value takes the variable's place throughout the formula, even inside bars an
 
 The values go into your other facts too. So given `top == 50000` and `pay >= top`, `|pay - top|` gives `pay - 50000`, and given `x == 4` and `defined(sqrt(x))`, `sqrt(x)` gives `sqrt(4)` with no condition.
 
+There's one limit to that, so that a fact can't take minutes. Values don't go into a fact if they could make a number with more bits than `Limits.max_fact_bits`, which is 500,000, divided by the square root of the fact's size. The size counts each name and number once for each sum that it's in. The number is judged as if the terms were put over one divisor, with nothing canceled. At a rate such as 0.0437, that allows a sum of 40 years of monthly cash flows, or of 400 daily ones, or one power for 25 years of daily interest. A fact past the limit only counts as you wrote it, so bars may stay, a condition may be listed, or a conflict may go unnoticed. Values always go into the formula itself.
+
 ## Your own functions
 
 Any name but `abs`, `min` and `max` is a function of yours. All that's known of it is that the same arguments, in the same order, give the same answer, which may be that there's no value. So `sqrt(4)` and `sqrt(x)^2` stay as they are.

@@ -610,6 +610,25 @@ test "values go into a fact about cash flows" {
   expect tidied("|{flows}|", ["r == 0.25", "{flows} > 0"]) == "4*c1/5 + 16*c2/25"
 }
 
+// The bars go just if the value went into the fact that says that the subject is positive.
+fn takes_value(subject: Str, limits: Limits = Limits {}) -> Bool {
+  facts = ["r == 0.0437", "f({subject}) > 0"].map(parse_fact)
+  simplify(parse("|f({subject})|"), facts, limits).expression is :call(_, _)
+}
+
+test "values stop going into a fact where their numbers would get too long" {
+  expect takes_value("P*(1 + r/365)^1000 - T")
+  expect takes_value("(P + r/365)^1000000000 - T")
+  expect takes_value("P*(1 + r/365)^100", Limits { max_fact_bits: 5_000 })
+  expect not takes_value("P*(1 + r/365)^100", Limits { max_fact_bits: 4_800 })
+  expect not takes_value("P{"*(1 + r/365)".repeat(100)}", Limits { max_fact_bits: 5_000 })
+}
+
+test "a fact that's too long for values still counts as it's written" {
+  given: List<Str> = ["r == 0.0437", "x > (1 + r/365)^40000"]
+  expect tidied("|x|", given) == "x"
+}
+
 test "a value never hides a division by zero" {
   expect tidied(each("(x^2 - 9)/(x - 3)", "0*f(1/(x - 3))"), [
     "x == 3",

@@ -73,11 +73,15 @@ fn restated(facts: [Fact], values: Map<Text, Fraction>, limits: Limits) -> List<
   changed
 }
 
-// A power that's too large in a restated fact is no reason to refuse the expression. But a fact
+// Long numbers in a restated fact are no reason to refuse the expression, or to wait. But a fact
 // that divides by zero once the values are in conflicts with them.
 fn is_within_limits(filled: Fact, limits: Limits) -> Bool {
   claim if fails Problem(_) {
     every point: Point { not filled.holds_at(point) }
+  }
+
+  if not number_sizes.are_within(filled, limits.max_fact_bits) {
+    return false
   }
 
   _ = premises_of([filled], Knowledge([], limits), limits) catch Problem(problem) {

@@ -23,6 +23,10 @@ pub data Limits {
   // How often the facts may be read again, to resolve their own bars by what they've shown so far.
   // Otherwise a chain in which each fact resolves the next would take quadratic time.
   max_rereadings: Size = 10,
+
+  // Values don't go into a fact if they could make a number with more bits than this, divided by
+  // the square root of its size (number_sizes.stet). Otherwise a fact could take minutes.
+  max_fact_bits: Size = 500_000,
 }
 
 pub type Problem =

@@ -11,6 +11,7 @@ import ./form { Base, Call, Factor, Term, factors_at, gather, multiply, product_
 import ./fraction { Fraction }
 import ./knowledge { Knowledge, Premise }
 import ./limits { Limits, Problem, max_nesting, to_exponent }
+import ./number_sizes
 import ./point { Point }
 import ./rewriting {
   as_kept_term, cancel, cleared, settled, settled_sum, shorten, small_powers_in, unsettled,

@@ -67,7 +67,7 @@ fn assignment_to(side: Expr, other: Expr) -> Assignment? {
 }
 
 // Whether it's made of numbers alone. Nothing says what a call of the user's functions comes to.
-fn is_arithmetic(expression: Expr) -> Bool {
+pub fn is_arithmetic(expression: Expr) -> Bool {
   claim result == has_only_numbers(expression)
 
   match expression {

@@ -94,7 +94,8 @@ fn check_long_facts() {
     check_needless("one power of {35 * count}", "P*(1 + r/365)^{35 * count} > T")
     check_needless("{count} flows in a max", "max(0, {flows}) > y")
     check_needless("{count} flows about x", "x > {flows}")
-    check_needless("{count} nested flows", "{discounted(count, n => "c{n}", _ => "r/365")} > 0")
+    balance = "{"(".repeat(count)}P{joined(count, "", n => "*q + c{n})")}"
+    check_needless("{count} nested flows", "{balance} > 0", ["q == 1 + 0.0437/365"])
     check_needless("{4 * count} factors", "P*{joined(4 * count, "*", _ => "(1 + r/365)")} > T")
     simple = joined(3 * count, " + ", n => "c{n}/(1 + r*{n}/365)")
     check_needless("{3 * count} flows at simple interest", "{simple} > 0")
@@ -104,7 +105,15 @@ fn check_long_facts() {
   }
 }
 
+// Thirty years of months are within the limit, so the value still goes into the fact.
+fn check_needed_fact() {
+  flows = joined(360, " + ", n => "c{n}/(1 + r/12)^{n}")
+  tidy = answered("a needed fact", "|{flows}|", ["r == 0.0437", "{flows} > 0"])
+  if "{tidy}".contains("|") { fail Failed { what: "the needed fact wasn't used" } }
+}
+
 fn main() {
+  check_needed_fact()
   check_long_facts()
   check_needless("ten years of flows", "{daily_flows(3_650)} > 0")
   check_nested_max()
