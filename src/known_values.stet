@@ -80,9 +80,7 @@ fn is_within_limits(filled: Fact, limits: Limits) -> Bool {
     every point: Point { not filled.holds_at(point) }
   }
 
-  if not number_sizes.are_within(filled, limits.max_fact_bits) {
-    return false
-  }
+  if not number_sizes.are_within(filled, limits.max_fact_bits) { return false }
 
   _ = premises_of([filled], Knowledge([], limits), limits) catch Problem(problem) {
     if problem is :division_by_zero { fail Problem.contradictory_facts }
