@@ -50,4 +50,4 @@
 - If an expression has several faults, such as `1/0 + 9^99999999999`, the first one met is reported, so that can depend on the order of its terms.
 - Variables are sorted by the bytes of their names, higher powers go first, and the constant goes last. A sum of two terms starts with a positive one if it has one, as in `1 - x`.
 - A number is multiplied into a sum, so `(x + 1)/2` gives `x/2 + 1/2`.
-- An exponent's absolute value has to stay below 2^63. A power of a number is refused if it's sure to pass `Limits.max_power_bits`, which is a million bits unless the caller changes it. That limit doesn't apply to a number that comes out of a sum.
+- An exponent's absolute value has to stay below 2^63. A power of a number is refused if it's sure to pass `Limits.max_power_bits`, which is a million bits unless the caller changes it. That limit never refuses a number that comes out of a sum. But a square or a cube isn't canceled if its sum's number has more than six digits, and that number's power would pass the limit.

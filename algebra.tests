@@ -359,6 +359,15 @@ test "a square that doesn't cancel keeps its numbers, and so does a higher power
     == "y^1000000*(2000*x + 2000)^2000000/(x + 1)^1000000"
 }
 
+test "a limit on powers holds back the canceling of a long number, and never refuses it" {
+  low = Limits { max_power_bits: 40 }
+  short = parse("(2000*x + 2000)^3/(x + 1)^3")
+  expect "{simplify(short, [], Limits { max_power_bits: 0 }).expression}" == "8000000000"
+  long = "(2000000*x + 2000000)^3/(x + 1)^3"
+  expect "{simplify(parse(long), [], low).expression}" == long
+  expect "{simplify(parse(long)).expression}" == "8000000000000000000"
+}
+
 test "calls with the same arguments gather, and each is listed" {
   expect tidied("f(x + x, 0*y + 1) + 2*f(2*x, 1)") == "3*f(2*x, 1) if defined(f(2*x, 1))"
   expect tidied("f(x, y) - f(y, x)") == "f(x, y) - f(y, x) if defined(f(x, y)) and defined(f(y, x))"

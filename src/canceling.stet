@@ -33,8 +33,11 @@ fn low_powers_canceled(term: Term, limits: Limits) -> Term? {
   claim if fails problem { problem.is_a_limit() }
 
   if not term.has_kept_sum() or term.factors.size < 2 { return none }
-  low = exponents_in(term)
-    .filter(((base, exponent)) => not is_past_cube(exponent) and is_quick_to_clear(base))
+  low = exponents_in(term).filter(
+    ((base, exponent)) => base is :kept(_, content)
+      and may_come_out(content.number, exponent, limits)
+      and is_quick_to_clear(base)
+  )
   if low.is_empty() { return none }
   tried = cleared_and_canceled(term, low.map(((base, _)) => base), limits)
   left = Map.of_pairs(exponents_in(tried))
@@ -157,21 +160,26 @@ fn cancel_pair(above: Candidate, below: Candidate, limits: Limits) -> Term? {
   if divisor.coefficient.is_zero() { return none }
 
   // Multiplying a group out can show a number that it hid.
-  if holds_back(numerator.coefficient, above.factor.exponent)
-      or holds_back(divisor.coefficient, below.factor.exponent) {
+  if not may_come_out(numerator.coefficient, above.factor.exponent, limits)
+      or not may_come_out(divisor.coefficient, below.factor.exponent, limits) {
     return none
   }
 
   piece = multiply([
-    short_power(numerator, above.factor.exponent),
-    short_power(divisor, below.factor.exponent),
+    allowed_power(numerator, above.factor.exponent),
+    allowed_power(divisor, below.factor.exponent),
   ])
   pair = Term { factors: [above.factor, below.factor] }
   if spills_numbers([pair], [copy piece]) { none } else { piece }
 }
 
-fn holds_back(number: Fraction, exponent: Int) -> Bool {
-  is_past_cube(exponent) and stays_inside(number, exponent)
+// Whether canceling may take this number out of a power. A square or a cube may give up a long one,
+// but no more than the user's limit on powers allows, or nested cubes could use up all memory.
+fn may_come_out(number: Fraction, exponent: i128, limits: Limits) -> Bool {
+  if is_past_cube(exponent) { return not stays_inside(number, exponent) }
+  if is_short(number) { return true }
+  _ = limits.power(number, Int(exponent)) catch _ { return false }
+  true
 }
 
 fn polynomial_as_term(terms: [Term], limits: Limits) -> Term {

@@ -211,11 +211,13 @@ pub fn with_base(factor: Factor, base: Term) -> Term fails Problem {
 
   claim if fails problem { problem.is_a_limit() }
 
-  short_power(if factor.is_absolute { base.abs() } else { base }, factor.exponent)
+  allowed_power(if factor.is_absolute { base.abs() } else { base }, factor.exponent)
 }
 
-// For a term whose number is known to stay short, so the user's limit on powers doesn't apply.
-fn short_power(term: Term, exponent: Int) -> Term { term.power(exponent, Limits {}) }
+// For a term whose number has been allowed to come out, so no limit on powers may refuse it.
+fn allowed_power(term: Term, exponent: Int) -> Term {
+  term.power(exponent, Limits { max_power_bits: 1 << 56 })
+}
 
 // Settles a gathered sum's terms, and cancels in those that waited for that. Gathering them again
 // changes their numbers, and so may let more be settled.
