@@ -1,6 +1,6 @@
 // Decides which arguments of a min or a max are needed.
 
-part nesting
+part nesting, proofs/nesting
 
 import ./extreme { Extreme }
 import ./form { Call, Factor, Term, calls_in, compare_arguments, gather, sum_at }
@@ -25,12 +25,6 @@ pub spec fn have_values(arguments: [Argument], point: Point) -> Bool {
   }
 }
 
-// If there's a value, it's the min or the max of the arguments.
-pub spec fn come_to(kind: Extreme, arguments: [Argument], wanted: Value, point: Point) -> Bool {
-  not wanted.is_defined()
-    or (have_values(arguments, point) and kind.of(values_at(arguments, point)) == wanted)
-}
-
 // Returns them in order, without any that another is known to cover.
 //
 // What's known isn't transitive. Given a >= b and b >= c, only b is known to cover c, so an
@@ -46,6 +40,15 @@ fn needed(
       have_values(result, point)
         and kind.of(values_at(result, point)) == kind.of(values_at(arguments, point))
     }
+  }
+
+  claim every point: Point {
+    if knowledge.holds_at(point) {
+      extreme_at(kind, arguments, point).is_kept_by(extreme_at(kind, result, point))
+    }
+  } by {
+    by_values(old arguments, point)
+    by_values(result, point)
   }
 
   arguments.sort_with(goes_before)

@@ -74,7 +74,30 @@ fn Knowledge.each_in_bars(self, term: Term, limits: Limits) -> Term {
   claim if fails problem { problem.is_a_limit() }
 
   small = Set.of(small_kept_sums(term))
-  parts = term.factors.map(factor => @factor_in_bars(factor, small.has(factor.base), limits))
+  var parts = List<Term>()
+  for at, factor in term.factors {
+    invariant parts.size == at
+    invariant every point: Point {
+      if @holds_at(point) {
+        every done in 0..at {
+          term.factors[done].at(point).abs().is_kept_by(parts[done].at(point))
+        }
+      }
+    }
+
+    parts.push(@factor_in_bars(factor, small.has(factor.base), limits))
+  }
+
+  prove every point: Point {
+    if @holds_at(point) {
+      term.at(point)
+        .abs()
+        .is_kept_by(term.coefficient.value().abs().times(form.product_at(parts, point)))
+    }
+  } by {
+    each_made_absolute(term, parts, point)
+  }
+
   rebuilt(Term { coefficient: term.coefficient.abs() }, parts)
 }
 
@@ -92,6 +115,17 @@ fn Knowledge.factor_in_bars(self, factor: Factor, is_small: Bool, limits: Limits
   resolved = cancel(@each_in_bars(settled(kept, limits), limits), limits)
   barred = @sum_in_bars(kept, resolved, limits)
   if barred.coefficient.is_zero() { return Term { factors: [factor] }.abs() }
+  prove every point: Point {
+    if @holds_at(point) { factor.base.at(point).abs().is_kept_by(barred.at(point)) }
+  }
+
+  prove every point: Point {
+    factor.at(point).abs() == factor.base.at(point).abs().power(factor.exponent)
+  } by {
+    value.power_of_abs(factor.base.at(point), factor.exponent)
+    value.sign_of_product(value.minus_one(), factor.base.at(point).power(factor.exponent))
+  }
+
   barred.power(factor.exponent, limits)
 }
 

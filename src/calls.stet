@@ -64,7 +64,7 @@ fn Simplifier.reduce_extreme(
   name: Text,
   arguments: List<Expr>,
 ) -> List<Term> {
-  proved require extreme.named(name) == kind
+  proved require extreme.named(name) == kind, arguments.size > 0
   claim if succeeds { @has_reduced(old self, :call(name, arguments), result) }
   claim if fails problem { @rightly_refuses(:call(name, arguments), problem) }
 
@@ -79,7 +79,7 @@ fn Simplifier.nest_of(edit self, kind: Extreme, name: Text, expression: Expr) ->
     every point: Point {
       if @knowledge.holds_at(point) {
         @assumes_just(old self, expression.at(point).is_defined(), point)
-          and come_to(kind, result.leaves(), expression.at(point), point)
+          and expression.at(point).is_kept_by(result.at(kind, point))
       }
     }
   }
@@ -101,7 +101,7 @@ fn Simplifier.nests_of(edit self, kind: Extreme, name: Text, arguments: [Expr]) 
     every point: Point {
       if @knowledge.holds_at(point) {
         @assumes_just(old self, all_defined(arguments, point), point)
-          and come_to(kind, leaves(result), kind.of(values_of(arguments, point)), point)
+          and kind.of(values_of(arguments, point)).is_kept_by(nests_at(kind, result, point))
       }
     }
   }
@@ -110,9 +110,30 @@ fn Simplifier.nests_of(edit self, kind: Extreme, name: Text, arguments: [Expr]) 
 
   var found = List<Nest>()
   for at, argument in arguments {
-    more = @nest_of(kind, name, argument)
-    proof arguments_added(kind, arguments, at, leaves(found), more.leaves())
-    found.push(more)
+    invariant found.size == at
+    invariant every point: Point {
+      if @knowledge.holds_at(point) {
+        @assumes_just(old self, all_defined(arguments[..at], point), point)
+      }
+    }
+
+    invariant every point: Point {
+      if @knowledge.holds_at(point) {
+        every done in 0..at {
+          arguments[done].at(point).is_kept_by(found[done].at(kind, point))
+        }
+      }
+    }
+
+    found.push(@nest_of(kind, name, argument))
+  }
+
+  prove every point: Point {
+    if @knowledge.holds_at(point) {
+      kind.of(values_of(arguments, point)).is_kept_by(nests_at(kind, found, point))
+    }
+  } by {
+    choosing.each_kept(kind, values_of(arguments, point), found.map(nest => nest.at(kind, point)))
   }
 
   found

@@ -309,8 +309,17 @@ pub fn with_number_inside(take term: Term, part: Fraction, limits: Limits) -> Te
   proof scaled_back(inverse.value(), number.value())
   multiple = as_kept_term(sum, limits).scaled(inverse)
   if multiple.coefficient.is_zero() { return term }
+  prove stands_for(multiple, last.base)
+  piece = with_base(last, multiple)
+  prove every point: Point { last.at(point).is_kept_by(piece.at(point)) }
   term.factors[at].exponent -= last.exponent
-  multiply([term, with_base(last, multiple)])
+  prove every point: Point {
+    (old term).at(point).is_kept_by(term.at(point).times(last.at(point)))
+  } by {
+    power_split_off(old term, at, last, point)
+  }
+
+  multiply([term, piece])
 }
 
 fn reciprocal(number: Fraction) -> Fraction {

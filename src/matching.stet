@@ -44,12 +44,13 @@ fn tidier_operands(operands: [Operand], limits: Limits) -> List<Operand>? {
   matched = operands.map(operand => operand.as_written(limits))
   if matched == operands { return none }
   if not rewriting.is_tidier(trial(matched, limits), trial(operands, limits)) { return none }
+  prove are_rewritten(operands, matched)
   List.filled_by(matched.size, at => matched[at].with_number_back(operands[at], limits))
 }
 
 // The product may yet be raised to a power, so the number that came out of a sum goes back in.
 fn Operand.with_number_back(self, original: Operand, limits: Limits) -> Operand {
-  claim if succeeds { result.is_rewritten_from(self) }
+  claim if succeeds and @is_rewritten_from(original) { result.is_rewritten_from(original) }
 
   if self == original { return self }
   [term] = @sum else return self

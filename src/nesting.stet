@@ -5,41 +5,40 @@ part of arguments
 // What a max was given: a plain argument, or another max.
 pub type Nest = plain(Argument) | inner(List<Nest>)
 
-// The arguments once they're flattened.
-pub fn leaves(nests: [Nest]) -> List<Argument> { nests.flat_map(nest => nest.leaves()) }
-
-pub fn Nest.leaves(self) -> List<Argument> {
-  match self {
-    :plain(argument) => [argument]
-    :inner(nests) => leaves(nests)
-  }
-}
-
 // An argument that simplifies to a max counts as one.
 pub fn Nest.of(kind: Extreme, take argument: Argument) -> Nest {
-  claim every point: Point {
-    if have_values([argument], point) {
-      come_to(kind, result.leaves(), sum_at(argument.sum, point), point)
-    }
-  }
+  claim every point: Point { argument.at(point).is_kept_by(result.at(kind, point)) }
 
   [Term { coefficient, factors: [Factor { base: :call(call), is_absolute: false, exponent: 1 }] }] =
     argument.sum else return :plain(argument)
   if not coefficient.is_one() or extreme.named(call.name) != kind { return :plain(argument) }
-  :inner(call.arguments.map(sum => Nest.plain(Argument { written: sum, sum })))
+  nests = call.arguments.map(sum => Nest.plain(Argument { written: sum, sum }))
+  prove every point: Point {
+    nests.map(nest => nest.at(kind, point)) == form.arguments_at(call.arguments, point)
+  }
+
+  prove every point: Point {
+    sum_at(argument.sum, point) == kind.of(form.arguments_at(call.arguments, point))
+  }
+
+  :inner(nests)
 }
 
 // The min or the max of these arguments. It may yet be raised to a power, so a lone argument isn't
 // settled.
 pub fn combined(kind: Extreme, arguments: [Argument]) -> Argument {
   claim every point: Point {
-    if have_values(arguments, point) and arguments.size > 0 {
-      come_to(kind, [result], kind.of(values_at(arguments, point)), point)
-    }
+    extreme_at(kind, arguments, point).is_kept_by(result.at(point))
+  } by {
+    by_values(arguments, point)
   }
 
   if arguments is [only] { return only }
   call = Call { name: kind.name, arguments: arguments.map(argument => argument.sum) }
+  prove every point: Point {
+    form.arguments_at(call.arguments, point) == values_at(arguments, point)
+  }
+
   sum: List<Term> = [Term.of(:call(Frozen.of(call)))]
   Argument { written: sum, sum }
 }
@@ -53,45 +52,103 @@ pub fn needed_in(
   limits: Limits,
 ) -> List<Argument> {
   claim every point: Point {
-    if knowledge.holds_at(point) and have_values(leaves(nests), point) {
-      come_to(kind, result, kind.of(values_at(leaves(nests), point)), point)
+    if knowledge.holds_at(point) {
+      nests_at(kind, nests, point).is_kept_by(extreme_at(kind, result, point))
     }
   }
 
-  all = leaves(nests)
+  all = flattened(kind, nests, none, knowledge, limits)
   flat = needed(kind, all, knowledge, limits)
   if nests.all(nest => nest is :plain(_)) { return flat }
   clues = clues_to(kind, all, flat, knowledge, limits) else return flat
-  needed(kind, thinned(kind, nests, clues, knowledge, limits), knowledge, limits)
+  needed(kind, flattened(kind, nests, clues, knowledge, limits), knowledge, limits)
 }
 
-// Flattens the arguments from the inside out, without those that go before that.
+// Flattens the arguments from the inside out. Given clues, it leaves out those that go before that.
 // allow(may-not-terminate): it only goes into the inner calls.
-fn thinned(
+fn flattened(
   kind: Extreme,
   nests: [Nest],
-  clues: Clues,
+  clues: Clues?,
   knowledge: Knowledge,
   limits: Limits,
 ) -> List<Argument> {
   claim every point: Point {
-    if knowledge.holds_at(point) and have_values(leaves(nests), point) {
-      come_to(kind, result, kind.of(values_at(leaves(nests), point)), point)
+    if knowledge.holds_at(point) {
+      nests_at(kind, nests, point).is_kept_by(extreme_at(kind, result, point))
     }
   }
 
-  parts: List<List<Argument>> = nests.map(nest => match nest {
-    :plain(argument) => [argument]
-    :inner(inner) => thinned(kind, inner, clues, knowledge, limits)
-  })
+  var parts = List<List<Argument>>()
+  for at, nest in nests {
+    invariant parts.size == at
+    invariant every point: Point {
+      if knowledge.holds_at(point) {
+        every done in 0..at {
+          nests[done].at(kind, point).is_kept_by(extreme_at(kind, parts[done], point))
+        }
+      }
+    }
+
+    parts.push(match nest {
+      :plain(argument) => [argument]
+      :inner(inner) => flattened(kind, inner, clues, knowledge, limits)
+    })
+  }
 
   all = parts.flat_map(part => part)
-  if not clues.might_order(parts) { return all }
-  wholes = parts.map(part => combined(kind, needed(kind, part, knowledge, limits)))
-  left = leaves(needed(kind, wholes, knowledge, limits).map(whole => Nest.of(kind, whole)))
+  prove every point: Point {
+    if knowledge.holds_at(point) {
+      nests_at(kind, nests, point).is_kept_by(parts_at(kind, parts, point))
+        and parts_at(kind, parts, point).is_kept_by(extreme_at(kind, all, point))
+    }
+  } by {
+    each_kept(
+      kind,
+      nests.map(nest => nest.at(kind, point)),
+      parts.map(part => extreme_at(kind, part, point)),
+    )
+    parts_joined(kind, parts, point)
+  }
+
+  if not (clues is some(given) and given.might_order(parts)) { return all }
+  left = needed_whole(kind, parts, knowledge, limits)
 
   // Those that would go anyway stay for now, since they can still make others go.
   if sums_of(left).has_all(sums_of(needed(kind, all, knowledge, limits))) { all } else { left }
+}
+
+// Takes the max of each part as one argument, and flattens those that are needed.
+fn needed_whole(
+  kind: Extreme,
+  parts: [List<Argument>],
+  knowledge: Knowledge,
+  limits: Limits,
+) -> List<Argument> {
+  claim every point: Point {
+    if knowledge.holds_at(point) {
+      parts_at(kind, parts, point).is_kept_by(extreme_at(kind, result, point))
+    }
+  }
+
+  wholes = parts.map(part => combined(kind, needed(kind, part, knowledge, limits)))
+  spec before = wholes
+  left = needed(kind, wholes, knowledge, limits)
+  nests = left.map(whole => Nest.of(kind, whole))
+  prove every point: Point {
+    if knowledge.holds_at(point) {
+      parts_at(kind, parts, point).is_kept_by(nests_at(kind, nests, point))
+    }
+  } by {
+    each_kept(
+      kind,
+      parts.map(part => extreme_at(kind, part, point)),
+      before.map(whole => whole.at(point)),
+    )
+    each_kept(kind, left.map(whole => whole.at(point)), nests.map(nest => nest.at(kind, point)))
+  }
+
+  flattened(kind, nests, none, knowledge, limits)
 }
 
 type Sums = Set<List<Term>>

@@ -38,7 +38,9 @@ proof fn power_split_off(term: Term, at: Int, part: Factor, point: Point) {
   spec whole = term.factors[at]
 
   require part.base == whole.base, part.is_absolute == whole.is_absolute
-  require part.exponent == whole.exponent or 0 < part.exponent < whole.exponent
+  require 0 < part.exponent < whole.exponent
+    or whole.exponent < part.exponent < 0
+    or part.exponent == whole.exponent
 
   spec rest = with_exponent(term, at, whole.exponent - part.exponent)
   claim term.at(point).is_kept_by(rest.at(point).times(part.at(point)))
