@@ -1,7 +1,7 @@
 # Notes
 
 ## Open questions about the spec
-- Do bars, `min` and `max` count as "arithmetic on numbers alone"? I took them to, so `x == max(1, |-2|)` puts 2 in. A call of one of my own functions doesn't, so `x == sqrt(4)` puts nothing in.
+- Is it still clearing if all the sums inside bars cancel, and leave just their number? I took it to be canceling, which rule 7 allows. So `|y*(2*x^2 - 2)/((x + 1)*(x - 1))|^100` is `|2*y|^100`, and its number is worked out, though without the bars the sums stay.
 
 ## Rules that must always hold
 1. Wherever my facts and the returned conditions hold, the result has exactly the value of my expression.
@@ -40,6 +40,7 @@
 - Negative powers are allowed, and `x^-2` divides by `x`.
 - A second pass may list fewer conditions than the first. `x/x` gives `1` if `x != 0`, and `1` alone needs none.
 - A fact gives a variable its value if it's an `==` with just that variable on either side, and arithmetic on numbers alone on the other. The value takes the variable's place throughout my formula, but a function with the same name is left alone. Two different values for one variable are refused as conflicting facts.
+- Bars, `min` and `max` of numbers count as arithmetic on numbers alone, so `x == max(1, |-2|)` puts 2 in. My own functions don't, so `x == sqrt(4)` puts nothing in.
 - Nothing is solved for. Each fact is judged as I wrote it, so `1*x == 3` and `x == 0*y` put nothing in, and `a == b` with `b == 3` only replaces `b`.
 - My other facts count both as I wrote them and with the values in. One that the values plainly make false, or make divide by zero, is a conflict. One in which they'd pass `Limits.max_fact_bits` only counts as I wrote it. So does one in which they'd make a power too large, unless it takes other facts to show that, and then the power is refused.
 - A fact holds only where both its sides have values, so `1/x <= 0` also says that `x` isn't zero.

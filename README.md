@@ -90,9 +90,9 @@ These take one or more arguments, and have a value where all of those do. An arg
 
 ## Numbers in a power of a sum
 
-A number comes out of a power of a sum, unless it would have more than six digits above or below its line. Then the sum is written as it would be alone, apart from a minus sign. So `(1 + r/12)^5` gives `(r + 12)^5/248832`, and `(1 + r/12)^6` gives `(r/12 + 1)^6`. That goes for bars and for conditions too. Each power is judged alone, once its repeated factors are combined, and an exponent of 1 or -1 always gives up its number.
+A number comes out of a power of a sum, unless it would have more than six digits above or below its line. Then the sum is written as it would be alone, apart from a minus sign. So `(1 + r/12)^5` gives `(r + 12)^5/248832`, and `(1 + r/12)^6` gives `(r/12 + 1)^6`. That goes for conditions too, and for bars, whatever else is in them and whatever the facts are. Each power is judged alone, once its repeated factors are combined, and an exponent of 1 or -1 always gives up its number.
 
-A power with an exponent from -3 to 3 is still multiplied out or canceled where that's shorter, even into a long number. So `(x + 0.001)^2 - x^2` gives `x/500 + 1/1000000`, while `(x + 0.001)^2` alone gives `(x + 1/1000)^2`. Canceling that only lowers a power counts as shorter.
+A power with an exponent from -3 to 3 is still multiplied out or canceled where that's shorter, even into a long number. So `(x + 0.001)^2 - x^2` gives `x/500 + 1/1000000`, while `(x + 0.001)^2` alone gives `(x + 1/1000)^2`. Canceling that only lowers a power counts as shorter. If the sum's own number has more than six digits, and its square or cube would pass `Limits.max_power_bits`, the sum stays whole. It's never refused for that.
 
 Two sums that differ only by a multiple, such as `1 + r/12` and `r + 12`, are always matched if neither keeps its numbers. If one does, and it isn't a square or a cube that cancels:
 
@@ -114,12 +114,13 @@ Two sums that differ only by a multiple, such as `1 + r/12` and `r + 12`, are al
 
 ## What can get large or slow
 
-- Powers of numbers and of products are always worked out, as in `1.05^30`, `(x/2)^100` and `((12 + r)/12)^360`. So are those of a sum that's really a product, such as `(x + x)^100`.
+- Powers of numbers and of products are always worked out, as in `1.05^30`, `(x/2)^100` and `((12 + r)/12)^360`. So are those of a sum that's really a product, such as `(x + x)^100`, and of bars in which all the sums cancel, such as `|y*(2*x^2 - 2)/((x + 1)*(x - 1))|^100`.
 - A value can turn a power of a sum into a power of a number. Given `r == 0.06`, `(1 + r/12)^360` is a fraction with over 800 digits on each side, and a power past `Limits.max_power_bits` is refused. Ten years of daily cash flows at a known rate take 10 to 20 s, and can come to 50 MB of text.
 - The six digits are for each power, and the numbers from several still multiply. `(1 + r/12)^5/12` has a divisor of seven digits, and a sum of small powers can get longer ones when it's multiplied out or put over one divisor. A balance that's built up as `((P*(1 + r/12) + c)*(1 + r/12) + c)*...` has no power in it, so its numbers grow with each month.
 - Discounting a period at a time, with a rate for each period, gives a result that's much longer than the formula, since up to fifty periods are put over one divisor. For `((0 + c2)/(1 + r2/12) + c1)/(1 + r1/12)`, carried on for 360 months, it's 15 times as long, and for 730 days 17 times. Those take a few seconds at most. With `Limits.max_growth` at 0, the result stays nested, and about as long as the formula.
 - Time grows with the square of the nesting, and of the number of divisors or facts that share a variable. A few thousand of any of these can take from seconds to minutes.
 - A `min` or a `max` of a thousand arguments usually takes under a second, since most pairs are ruled out by trying numbers. Every pair is compared in full if the arguments are in order but that can't be shown, or if a fact such as `x == y` ties their variables together. That takes about 20 s for a thousand short arguments, and can take minutes for long ones.
+- A `max` in a `max` is only simplified by itself where that could matter, so a nest of a thousand usually takes under a second too. It can take many seconds if it could matter at most levels, as where each adds an argument that's known to be positive or negative.
 - Each call in a nest of calls is a condition, so the conditions grow with the square of its depth.
 - Printing has no limit of depth, so a tree of a million levels runs out of stack and panics.
 
@@ -143,7 +144,7 @@ A formula's value is what `Expr.at` in src/expr.stet says, in the arithmetic of 
 - Only the facts under "Values that you know" put a value in, and it replaces its variable throughout your formula before that's tidied.
 - Sums, differences, products, quotients, powers and comparisons of fractions are exact, and an exponent never changes a value by wrapping around.
 - The test for six digits is exact, for any number and exponent. That it's applied to each power of a sum, with the right number, is only tested.
-- A power of a number is only refused if it really has more bits than the limit, and a power of 0, 1 or -1 never is. It isn't proved that the limit used is your `Limits.max_power_bits`: a square or a cube of a sum can be refused at the default, even if you've raised it (REVIEWS.md).
+- A power of a number is only refused if it really has more bits than the limit, and a power of 0, 1 or -1 never is. That the limit used is your `Limits.max_power_bits` is only tested.
 
 The proofs stop at `Expr` trees, so they don't cover reading or printing text, such as the `0.06` in a fact. They say nothing of irrational values, or of how tidy a result is. They assume the claims of the `big` library.
 
@@ -157,13 +158,13 @@ The proofs stop at `Expr` trees, so they don't cover reading or printing text, s
 
 - Reordering or regrouping terms, or reordering factors, facts or the arguments of `min` and `max`, gives the same result and conditions.
 - Simplifying again gives the same expression and no new condition, even by way of the printed text. Passing the conditions back as facts leaves none, if they can all hold.
-- Where a fact says that a formula is positive, the bars around that formula go, whatever the other facts are, within `Limits.max_rereadings`.
-- Your other facts still settle signs and spare conditions once the values are in, and two different values for one variable are refused.
-- A power of a sum keeps its numbers just where the rule says, and isn't refused for them, however it's split into factors, nested or reordered. A square or a cube with huge numbers is a known exception (REVIEWS.md).
+- Where a fact says that a formula is positive, the bars around that formula go, whatever the other facts are, within `Limits.max_rereadings` and `max_fact_bits`.
+- Your other facts still settle signs and spare conditions once the values are in, up to `Limits.max_fact_bits`, and two different values for one variable are refused.
+- A power of a sum keeps its numbers just where the rule says, and isn't refused for them, however it's split into factors, nested or reordered. No number comes out of a huge power, whatever bars and facts about signs there are.
 - Squares and cubes are multiplied out and canceled where the rule says.
-- Which calls are spared their conditions, which arguments of `min` and `max` go, and that trying numbers never keeps one that would go.
+- Which calls are spared their conditions, which arguments of `min` and `max` go, even if they're such calls themselves, and that trying numbers never keeps one that would go.
 - That `evaluate_with` and `holds_with` use the functions that you supply rightly, and report those that you don't.
 - Parsing and printing, including that decimals are read exactly.
 - That fractions are kept in lowest terms, that the clutter in the examples is removed, and that every call ends without a panic.
 
-The first three are tried on thousands of random formulas, with up to eight variables, numbers past 64 bits, calls, known values, and powers on both sides of the six digits. Reordering and simplifying again are also tried, without facts, on long sums, on exponents near 2^63, and on every sum of three terms from a list of awkward ones. Simplifying again is also tried on sums that hide a factor, inside and outside bars. The random tests also compare values with a separate plain evaluator. test/large.stet runs formulas of up to 100,000 terms, as many known values, ten years of daily cash flows, a `max` of a thousand arguments, and results on both sides of the 4,000-level limit.
+The first three are tried on thousands of random formulas, with up to eight variables, numbers past 64 bits, calls, known values, and powers on both sides of the six digits. Reordering and simplifying again are also tried, without facts, on long sums, on exponents near 2^63, and on every sum of three terms from a list of awkward ones. Simplifying again is also tried on sums that hide a factor, inside and outside bars. The random tests also compare values with a separate plain evaluator. test/large.stet runs formulas of up to 100,000 terms, as many known values, ten years of daily cash flows, a `max` of a thousand arguments, and results on both sides of the 4,000-level limit. test/waits.stet times nested discounting and long facts, and test/huge_numbers.stet runs squares and cubes whose numbers have half a million bits.
