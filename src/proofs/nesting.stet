@@ -41,11 +41,6 @@ pub proof fn each_kept(kind: Extreme, before: [Value], after: [Value]) {
   claim if every at in 0..before.size { before[at].is_kept_by(after[at]) } {
     kind.of(before).is_kept_by(kind.of(after))
   }
-
-  if kind.of(before).is_defined()
-      and every at in 0..before.size { before[at].is_kept_by(after[at]) } {
-    prove before == after
-  }
 }
 
 proof fn parts_joined(kind: Extreme, parts: [List<Argument>], point: Point) {
@@ -59,13 +54,9 @@ proof fn parts_joined(kind: Extreme, parts: [List<Argument>], point: Point) {
     found = earlier.flat_map(part => part).map(argument => argument.at(point))
     more = last.map(argument => argument.at(point))
     extremes = earlier.map(part => extreme_at(kind, part, point))
-    prove parts == earlier + [last]
-    prove parts.flat_map(part => part) == earlier.flat_map(part => part) + last
     prove parts.flat_map(part => part).map(argument => argument.at(point)) == found + more
     prove parts.map(part => extreme_at(kind, part, point)) == extremes + [kind.of(more)]
-    prove kind.of(more).is_defined()
     if earlier.size > 0 {
-      prove kind.of(extremes).is_defined()
       parts_joined(kind, earlier, point)
       extreme.joined(kind, extremes, [kind.of(more)], found, more)
     }
