@@ -23,15 +23,20 @@ fn with_powers_matched(take operands: List<Operand>, limits: Limits) -> List<Ope
 // Whether no power that was cleared has anything to combine with. Each would then keep the exponent
 // 1 or -1, and be cleared again.
 fn have_lone_powers(operands: [Operand]) -> Bool {
+  var owners = Map<Base, Size>()
   for at, operand in operands {
     if operand.cleared_powers.is_empty() { continue }
     if operand.exponent.abs() > 1 { return false }
     if not rewriting.are_lone_in(operand.cleared_powers, operand.sum) { return false }
-    own = Set.of(unknowns_in_sum([Term { factors: operand.cleared_powers }]))
-    for other_at, other in operands {
-      if other_at != at and unknowns_in_sum(other.sum).any(unknown => own.has(unknown)) {
-        return false
-      }
+    for unknown in unknowns_in_sum([Term { factors: operand.cleared_powers }]) {
+      if owners.get_or_insert(unknown, at) != at { return false }
+    }
+  }
+
+  for at, operand in operands {
+    if owners.all((_, owner) => owner == at) { continue }
+    if unknowns_in_sum(operand.sum).any(unknown => (owners.get(unknown) else at) != at) {
+      return false
     }
   }
 

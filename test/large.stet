@@ -146,6 +146,7 @@ fn main() {
   _ = tidied("distinct factors", repeated(100_000, "*", n => "x{n}"))
   _ = tidied("wide fraction", "(a + b)*{repeated(5_000, "*", n => "x{n}/y{n}")}")
   _ = tidied("unrelated groups", repeated(1_000, "*", n => "(x{n}^2 - 2)/(y{n}^2 - 2)"))
+  _ = tidied("discounted factors", repeated(2_000, "*", n => "(1 + c{n}/(1 + r{n}/12))"))
   _ = tidied("coprime groups", repeated(1_000, "*", n => "(x + {n})/(x - {n})"))
   _ = tidied("many fractions", repeated(5_000, " + ", n => "1/(x + {n})"))
   _ = tidied("many new divisors", repeated(1_000, " + ", n => "(x{n} - 1)/(x{n}^2 - 1)"))
