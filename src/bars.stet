@@ -135,7 +135,10 @@ pub fn Knowledge.with_large_powers_resolved(self, take term: Term, limits: Limit
   claim if succeeds { @keeps_value(term, result) }
   claim if fails problem { problem.is_a_limit() }
 
-  if not term.factors.any(factor => factor.is_absolute and factor.base is :kept(_, _)) {
+  // A multiple of a group has just that one factor, so it never keeps bars that it doesn't need.
+  if not term.factors.any(
+    factor => factor.is_absolute and factor.base is :kept(_, content) and not content.is_multiple
+  ) {
     return term
   }
 
