@@ -1,20 +1,14 @@
 # Notes
 
-## Open questions about the spec
-- Is it still clearing if all the sums inside bars cancel, and leave just their number? I took it to be canceling, which rule 7 allows. So `|y*(2*x^2 - 2)/((x + 1)*(x - 1))|^100` is `|2*y|^100`, and its number is worked out, though without the bars the sums stay.
-
 ## Rules that must always hold
-1. Wherever my facts and the returned conditions hold, the result has exactly the value of my expression.
-2. A divisor that might be zero is never canceled silently: where my facts hold and my expression divides by zero, a returned condition is false.
-3. The conditions never rule out a point where my facts hold and my expression has a value.
-4. Reordering the terms of a sum, or the arguments of `min` or `max`, gives the same result, with the same conditions.
-5. Simplifying the result again, directly or from its printed text, gives the same expression, and no new condition.
-6. A number is never rounded, and never wraps around.
-7. Clearing the numbers out of a power of a sum never makes a number of more than six digits, and never gets my formula refused, whatever bars and facts there are. Multiplying out or canceling a power with an exponent from -3 to 3 doesn't count as clearing.
-8. A call that might have no value is never dropped silently. Whatever my functions are, where my facts hold, the conditions hold just where my formula has a value, and there the result has exactly that value.
-9. A variable whose value I gave appears in neither the result nor its conditions.
-10. A value that I gave goes in exactly, and is never rounded.
-11. Of two arguments of `max` or `min`, one goes wherever the bars around their difference would, even if either is such a call itself.
+1. **The value is kept.** Wherever my facts and the returned conditions hold, the result has exactly the value of my expression.
+2. **The conditions are exact.** Whatever my functions are, where my facts hold, the conditions hold just where my expression has a value. So a divisor that might be zero, or a call that might have no value, is never dropped silently, and no other point is ruled out.
+3. **Order doesn't matter.** Reordering the terms of a sum, or the arguments of `min` or `max`, gives the same result, with the same conditions.
+4. **Once is enough.** Simplifying the result again, directly or from its printed text, gives the same expression, and no new condition.
+5. **Numbers are exact.** No number is rounded or wraps around, and that includes a value that I gave.
+6. **A value replaces its variable.** A variable whose value I gave appears in neither the result nor its conditions.
+7. **Clearing makes no long number.** Clearing, which takes the numbers out of a power of a sum, never makes a number of more than six digits, and never gets my formula refused, whatever bars and facts there are. Multiplying out or canceling a power with an exponent from -3 to 3 doesn't count as clearing. Nor does canceling all the sums inside bars, so `|y*(2*x^2 - 2)/((x + 1)*(x - 1))|^100` is `|2*y|^100`, whose number is worked out.
+8. **`min` and `max` know what bars know.** Of two arguments of `max` or `min`, one goes wherever the bars around their difference would, even if either is such a call itself.
 
 ## Other rules
 - A sum, in parentheses or in bars, with an exponent of 2 or more, or of -2 or less, keeps its numbers if the number that would come out of that power has more than six digits above or below its line. It's then written as it would be alone, except that a minus sign may be taken out. This holds in the conditions too.

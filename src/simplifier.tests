@@ -154,8 +154,8 @@ fn tidy_part(formula: Expr, facts: [Fact]) -> Expr {
   simplify(formula, facts, Limits {}).expression
 }
 
-// Tries rules 4 and 5, which need no values, so the formula can be too large to evaluate. If one
-// order is refused, the other has to be too.
+// Tries reordering and repeating, which need no values, so the formula can be too large to
+// evaluate. If one order is refused, the other has to be too.
 fn order_or_repeat_matters(original: Expr, reordered: Expr, limits: Limits) -> Text? {
   first = some(simplify(original, [], limits)) catch Problem(_) { none }
   second = some(simplify(reordered, [], limits)) catch Problem(_) { none }
