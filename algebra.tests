@@ -18,6 +18,14 @@ test "like terms are gathered" {
   expect answer("1/a + 1/b + 1/a") == "2/a + 1/b if a != 0 and b != 0"
 }
 
+test "variables are sorted by the bytes of their names" {
+  expect answer("x2 + x10 + X + a") == "X + a + x10 + x2"
+}
+
+test "an unusual name is read and printed in quotes" {
+  expect answer("'rate[1]' + 'rate[1]'") == "2*'rate[1]'"
+}
+
 test "powers are combined" {
   expect answer("x*x^2*(x*y)^3") == "x^6*y^3"
   expect answer("(x + 1)*(2 + 2*x)^2") == "4*(x + 1)^3"
@@ -84,6 +92,10 @@ test "a hidden common factor is canceled, and listed" {
   expect answer("((x + h)^3 - x^3)/h") == "h^2 + 3*h*x + 3*x^2 if h != 0"
   expect answer("(a^3 - b^3)/(a^2 - b^2)")
     == "(a^2 + a*b + b^2)/(a + b) if a - b != 0 and a + b != 0"
+}
+
+test "a factor that's hidden inside bars isn't canceled" {
+  expect answer("|x^2 - 1|/|x - 1|") == "|x^2 - 1|/|x - 1| if x - 1 != 0"
 }
 
 test "a fraction stays if canceling would make it much longer" {

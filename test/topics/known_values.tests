@@ -39,6 +39,11 @@ test "nothing is solved for" {
   expect answer("a + b", [each("a == b", "a == b + 1"), "b == 3"]) == "a + 3"
 }
 
+test "a fact is judged as it's written, and its numbers may be in bars, a min or a max" {
+  expect answer("x*y", ["x == max(1, |-2|)"]) == "2*y"
+  expect answer("x*y", ["1*x == 3"]) == "x*y"
+}
+
 test "the other facts still count once the values are in" {
   expect answer("|y - x|", ["y > x", "x == 3"]) == "y - 3"
   expect answer("1/(y - x)", ["y != x", "x == 3"]) == "1/(y - 3)"

@@ -60,6 +60,11 @@ test "a square or a canceled factor brings no long number out of bars" {
   expect answer("|y*(x^2 - 1)/(2*x + 2)|^20", ["x > 0"]) == "y^20*(x/2 - 1/2)^20"
 }
 
+test "if all the sums in bars cancel, the power of their number is worked out" {
+  expect answer("|y*(2*x^2 - 2)/((x + 1)*(x - 1))|^100")
+    == "1267650600228229401496703205376*y^100 if x - 1 != 0 and x + 1 != 0"
+}
+
 test "large powers of one sum combine, cancel and gather" {
   expect answer("(1 + r/12)^360/(1 + r/12)^359") == "r/12 + 1 if r + 12 != 0"
   expect answer("(1 + r/12)^360 - (r/12 + 1)^360") == "0"
@@ -72,6 +77,12 @@ test "powers of numbers and of products are worked out" {
   expect answer("(x/2)^100") == "x^100/{Fraction(2).power(100)}"
   expect answer("((x + 1)/2)^100") == "(x + 1)^100/{Fraction(2).power(100)}"
   expect answer("(x/1000000)^1000000") fails Problem.power_too_large
+}
+
+test "a number outside the sum isn't held to the six digits" {
+  expect answer("(1 + r/12)^5/12") == "(r + 12)^5/2985984"
+  expect answer("((12 + r)/12)^6") == "(r + 12)^6/2985984"
+  expect answer("(x + x)^1000000") fails Problem.power_too_large
 }
 
 test "a fact about one power of a sum settles the sign of another" {
@@ -96,6 +107,10 @@ test "other multiples of one sum are judged apart" {
   expect answer("(1 + r/12)^6/(r + 12) + 11*(1 + r/12)^6/(r + 12)", ["r > 0"])
     == "(r + 12)^5/248832"
   expect answer("(2*x + 2)^19*(x + 1)") == "524288*(x + 1)^20"
+}
+
+test "multiples of one sum in different terms are gathered if both can be multiplied out" {
+  expect answer("(2*x + 2)^20 - 1048576*(x + 1)^20") == "0"
 }
 
 fn has_long_number(text: Str) -> Bool {

@@ -1,6 +1,7 @@
 // Which arguments of min and max go, and what is known of their signs.
 
 import algebra { Expr, Problem, parse, simplify }
+import scan { ParseError }
 import ./helpers { answer }
 
 test "min and max are flattened, sorted and rid of repeats" {
@@ -12,6 +13,12 @@ test "min and max are flattened, sorted and rid of repeats" {
   expect simplify(Expr.call("max", [parse("x"), :call("max", [])])) fails Problem.wrong_arguments(
     "max"
   )
+}
+
+test "a comma always separates arguments, and is never part of a number" {
+  expect answer("min(pay, 50,000)") == "min(pay, 0)"
+  expect answer("max(x-12,500)") == "max(x - 12, 500)"
+  expect parse("50,000") fails ParseError { .. }
 }
 
 test "an argument goes if another is known to cover it, and its conditions stay" {
@@ -95,4 +102,9 @@ test "the signs of its arguments spare a min or a max its condition" {
   expect answer("1/max(x, y)", ["x < 0", "y < 0"]) == "1/max(x, y)"
   expect answer("1/max(x, y)", ["x < 0", "y <= 0"]) == "1/max(x, y) if max(x, y) != 0"
   expect answer("1/min(x, y)", ["x > 0"]) == "1/min(x, y) if min(x, y) != 0"
+}
+
+test "only the sign of a max is worked out, and a fact about it says nothing of its arguments" {
+  expect answer("|max(x, 5) - 3|") == "|max(x, 5) - 3|"
+  expect answer("|x|", ["max(x, y) < 0"]) == "|x|"
 }
