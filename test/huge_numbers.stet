@@ -1,26 +1,14 @@
 // Runs squares and cubes of sums whose numbers have hundreds of thousands of bits.
 
-import algebra { Expr, Fraction, Limits }
-
-data Failed { what: Text }
+import algebra { Fraction, Limits }
+import ./helpers { Failed, run }
 
 const raised = Limits { max_power_bits: 100_000_000 }
 
-fn tidied(text: Str, given: [Str], limits: Limits) -> Expr {
-  facts = given.map(fact => algebra.parse_fact(fact))
-  tidy = algebra.simplify(algebra.parse(text), facts, limits) catch e {
-    fail Failed { what: "{text} was refused: {e}" }
+fn check(text: Str, given: [Text], limits: Limits, expected: Str) {
+  if "{run(text, text, given, limits).stable_result()}" != expected {
+    fail Failed { what: "{text} has another form" }
   }
-
-  if algebra.simplify(tidy.expression, facts, limits).expression != tidy.expression {
-    fail Failed { what: "{text} changed again" }
-  }
-
-  tidy.expression
-}
-
-fn check(text: Str, given: [Str], limits: Limits, expected: Str) {
-  if "{tidied(text, given, limits)}" != expected { fail Failed { what: "{text} has another form" } }
 }
 
 fn check_products() {
@@ -45,7 +33,8 @@ fn check_places() {
     for place in places {
       for exponent in [2, 3] {
         for limits in [Limits { max_power_bits: 600_000 }, Limits {}, raised] {
-          _ = tidied(place.replace("S", "({sum})^{exponent}"), ["x > 0"], limits)
+          text = place.replace("S", "({sum})^{exponent}")
+          _ = run(text, text, ["x > 0"], limits).stable_result()
         }
       }
     }

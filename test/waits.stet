@@ -1,21 +1,20 @@
 // Runs the kinds of formula that once took minutes, and checks that each is answered in seconds.
 
-import algebra { Expr, Fact, Fraction, Simplified }
-
-data Failed { what: Text }
+import algebra { Fraction, Limits, Simplified }
+import ./helpers { Failed, joined, nested, run }
 
 // The owner allows 10 s. This leaves room for a slow or busy machine.
 const longest_wait = 20s
 
-fn answered(name: Str, text: Str, given: [Text] = []) -> Simplified {
-  facts = given.map(fact => algebra.parse_fact(fact))
-  formula = algebra.parse(text)
-  start = Clock.monotonic()
-  tidy = algebra.simplify(formula, facts)
-  wait = Clock.monotonic() - start
-  Log.line("{name}: {wait}")
-  if wait > longest_wait { fail Failed { what: "{name} took {wait}" } }
-  tidy
+// How many bytes the results of check_months and check_days had before they were made quick. They
+// may get shorter, but speed mustn't be bought with a longer result.
+const longest_months_result = 122_017
+const longest_days_result = 294_990
+
+fn answered_in_time(name: Str, text: Str, given: [Text] = []) -> Simplified {
+  timed = run(name, text, given)
+  if timed.wait > longest_wait { fail Failed { what: "{name} took {timed.wait}" } }
+  timed.tidy
 }
 
 // Discounts a period at a time, as in ((0 + c2)/(1 + r2/12) + c1)/(1 + r1/12).
@@ -25,7 +24,7 @@ fn discounted(periods: Size, flow: fn(Int) -> Text, rate: fn(Int) -> Text) -> Te
 }
 
 fn check_months() {
-  tidy = answered("360 months", discounted(360, n => "c{n}", n => "r{n}/12"))
+  tidy = answered_in_time("360 months", discounted(360, n => "c{n}", n => "r{n}/12"))
   wanted = List.filled_by(360, at => "r{at + 1} + 12 != 0")
   if tidy.conditions.map(condition => "{condition}").sorted() != wanted.sorted() {
     fail Failed { what: "the months have the conditions {tidy.conditions}" }
@@ -41,16 +40,19 @@ fn check_months() {
     fail Failed { what: "the months have the wrong value" }
   }
 
-  if "{tidy.expression}".size > 122_017 { fail Failed { what: "the months got longer" } }
+  if "{tidy.expression}".size > longest_months_result {
+    fail Failed { what: "the months got longer" }
+  }
+
   if algebra.simplify(tidy.expression) != tidy { fail Failed { what: "the months changed again" } }
 }
 
 fn check_days() {
   text = discounted(730, n => "c{n}", n => "r{n}/365")
-  tidy = answered("730 days", text)
-  if "{tidy.expression}".size > 294_990 { fail Failed { what: "the days got longer" } }
-  nested = algebra.simplify(algebra.parse(text), [], algebra.Limits { max_growth: 0 })
-  if "{nested.expression}".size > 2 * text.size { fail Failed { what: "the nested days grew" } }
+  tidy = answered_in_time("730 days", text)
+  if "{tidy.expression}".size > longest_days_result { fail Failed { what: "the days got longer" } }
+  short = run("730 nested days", text, [], Limits { max_growth: 0 }).tidy
+  if "{short.expression}".size > 2 * text.size { fail Failed { what: "the nested days grew" } }
 }
 
 // It mustn't matter how the flows and the rates are written.
@@ -60,28 +62,24 @@ fn check_other_discounting() {
   for at, flow in flows {
     rate = rates[at % rates.size]
     text = discounted(360, n => flow.replace("N", "{n}"), n => rate.replace("N", "{n}"))
-    _ = answered("{flow} at {rate}", text)
+    _ = answered_in_time("{flow} at {rate}", text)
   }
 
   positive = List.filled_by(360, at => "r{at + 1} > 0")
-  _ = answered("positive rates", discounted(360, n => "c{n}", n => "r{n}/12"), positive)
+  _ = answered_in_time("positive rates", discounted(360, n => "c{n}", n => "r{n}/12"), positive)
 }
 
 // Only the innermost max has anything to be compared with, so the others mustn't each take a turn.
 fn check_nested_max() {
-  outer = List.filled_by(2_000, at => "max(x{at}, ").join("")
-  tidy = answered("max in max", "{outer}max(max(a, b), c){")".repeat(2_000)}", ["max(a, b) <= c"])
+  text = nested(2_000, n => "max(x{n - 1}, ", ")", "max(max(a, b), c)")
+  tidy = answered_in_time("max in max", text, ["max(a, b) <= c"])
   if "{tidy}".count(",") != 2_000 { fail Failed { what: "the innermost max didn't go" } }
 }
 
 // Passes a long fact that the formula doesn't need, along with the values in it.
 fn check_needless(name: Str, long_fact: Text, values: [Text] = ["r == 0.0437"]) {
-  tidy = answered(name, "|x|", ["x > 0", long_fact] + values)
+  tidy = answered_in_time(name, "|x|", ["x > 0", long_fact] + values)
   if "{tidy}" != "x" { fail Failed { what: "{name} gave {tidy}" } }
-}
-
-fn joined(count: Size, separator: Str, part: fn(Int) -> Text) -> Text {
-  List.filled_by(count, at => part(at + 1)).join(separator)
 }
 
 fn daily_flows(days: Size) -> Text { joined(days, " + ", n => "c{n}/(1 + r/365)^{n}") }
@@ -108,7 +106,7 @@ fn check_long_facts() {
 // Thirty years of months are within the limit, so the value still goes into the fact.
 fn check_needed_fact() {
   flows = joined(360, " + ", n => "c{n}/(1 + r/12)^{n}")
-  tidy = answered("a needed fact", "|{flows}|", ["r == 0.0437", "{flows} > 0"])
+  tidy = answered_in_time("a needed fact", "|{flows}|", ["r == 0.0437", "{flows} > 0"])
   if "{tidy}".contains("|") { fail Failed { what: "the needed fact wasn't used" } }
 }
 
