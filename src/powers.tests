@@ -52,7 +52,7 @@ fn disguised(edit rng: Rng, sum: Expr, exponent: Int, depth: Int) -> Expr {
   }
 }
 
-fn tidied(formula: Expr, limits: Limits = Limits {}) -> Text {
+fn result_text(formula: Expr, limits: Limits = Limits {}) -> Text {
   "{simplify(formula, [], limits).expression}"
 }
 
@@ -62,7 +62,9 @@ test "a power of a sum keeps its numbers just where they'd have more than six di
     var rng = random.new(seed)
     power = drawn_power(edit rng)
     expected = if not power.keeps_numbers() {
-      tidied(Expr.number(power.number).pow(power.exponent).times(power.bare.pow(power.exponent)))
+      result_text(
+        Expr.number(power.number).pow(power.exponent).times(power.bare.pow(power.exponent))
+      )
     } else if power.exponent > 0 {
       "({power.sum})^{power.exponent}"
     } else {
@@ -71,7 +73,8 @@ test "a power of a sum keeps its numbers just where they'd have more than six di
 
     // No limit on the powers of numbers may get it refused.
     formula = disguised(edit rng, power.sum, power.exponent, rng.below(4))
-    expect "{formula}: {tidied(formula, Limits { max_power_bits: 0 })}" == "{formula}: {expected}"
+    expect "{formula}: {result_text(formula, Limits { max_power_bits: 0 })}"
+      == "{formula}: {expected}"
   }
 }
 

@@ -46,10 +46,8 @@ fn broken_rule(seed: Int, range: Range, limits: Limits, known: [Text] = []) -> T
     }
   }
 
-  reordered = simplify(samples.reordered(edit rng, original), facts.reversed(), limits)
-  if reordered != tidy { return "{report}, but reordered it gave {reordered}" }
-
-  if second_thoughts(tidy, facts, limits) is some(change) { return "{report}, and then {change}" }
+  reordered = samples.reordered(edit rng, original)
+  if instability(tidy, reordered, facts, limits) is some(change) { return "{report}, {change}" }
 
   // The conditions can be passed back as facts, as long as some point meets them all.
   if not has_value { return none }
@@ -59,6 +57,18 @@ fn broken_rule(seed: Int, range: Range, limits: Limits, known: [Text] = []) -> T
   }
 
   none
+}
+
+// Takes a formula's answer, and the formula in another order. Returns what went wrong if reordering
+// it and its facts, or simplifying again, changes that answer.
+fn instability(tidy: Simplified, reordered: Expr, facts: [Fact], limits: Limits) -> Text? {
+  {
+    other = simplify(reordered, facts.reversed(), limits)
+    if other != tidy { return "but {reordered} gave {other}" }
+    "and then {try second_thoughts(tidy, facts, limits)}"
+  } catch e {
+    "and then, reordered or simplified again, it failed with {e}"
+  }
 }
 
 // Simplifies a result again, directly and by way of its text, and returns any answer that's new.
@@ -129,43 +139,42 @@ fn missed_nested_order(seed: Int) -> Text? {
   var facts = samples.facts(edit rng, :with_calls, a.minus(b), point)
   relation: fact.Relation = if difference.is_negative() { :less } else { :at_least }
   if rng.chance(0.5) { facts.push(Fact { left: a, relation, right: b }) }
-  missed_order_of(a, b, facts) else broken_by_nesting(edit rng, :call(name, [a, b]), facts)
-}
-
-fn broken_by_nesting(edit rng: random.Rng, nested: Expr, facts: [Fact]) -> Text? {
+  if missed_order_of(a, b, facts) is some(missed) { return missed }
+  nested = Expr.call(name, [a, b])
   tidy = simplify(nested, facts, Limits {})
-  reordered = simplify(samples.reordered(edit rng, nested), facts, Limits {})
-  change = try (if reordered != tidy { reordered } else { second_thoughts(tidy, facts, Limits {}) })
-  "{nested}, given {facts}, gave {tidy}, and then {change}"
+  change = try instability(tidy, samples.reordered(edit rng, nested), facts, Limits {})
+  "{nested}, given {facts}, gave {tidy}, {change}"
 }
 
 fn missed_order_of(a: Expr, b: Expr, facts: [Fact]) -> Text? {
-  if tidy_part(a.minus(b).abs().minus(a.minus(b)), facts) != :number(Fraction(0)) { return none }
-  sides: List<Expr> = [tidy_part(a, facts), tidy_part(b, facts)]
+  if result_of(a.minus(b).abs().minus(a.minus(b)), facts) != :number(Fraction(0)) { return none }
+  sides: List<Expr> = [result_of(a, facts), result_of(b, facts)]
   for name in ["min", "max"] {
-    kept = tidy_part(:call(name, [a, b]), facts)
+    kept = result_of(:call(name, [a, b]), facts)
     if not sides.has(kept) { return "{name}({a}, {b}), given {facts}, gave {kept}" }
   }
 
   none
 }
 
-fn tidy_part(formula: Expr, facts: [Fact]) -> Expr {
+fn result_of(formula: Expr, facts: [Fact]) -> Expr {
   simplify(formula, facts, Limits {}).expression
 }
 
-// Tries reordering and repeating, which need no values, so the formula can be too large to
-// evaluate. If one order is refused, the other has to be too.
+// Looks for instability alone, which needs no values, so the formula can be too large to evaluate.
+// If one order is refused, the other has to be too.
 fn order_or_repeat_matters(original: Expr, reordered: Expr, limits: Limits) -> Text? {
-  first = some(simplify(original, [], limits)) catch Problem(_) { none }
-  second = some(simplify(reordered, [], limits)) catch Problem(_) { none }
-  if first != second { return "{original} and {reordered} differ" }
-  tidy = try first
-  change = try (second_thoughts(tidy, [], limits) catch e {
-    return "{original} gave {tidy}, and then {e}"
-  })
+  tidy = simplify(original, [], limits) catch Problem(_) {
+    _ = simplify(reordered, [], limits) catch Problem(_) { return none }
+    return "{original} was refused, but {reordered} wasn't"
+  }
 
-  "{original} gave {tidy}, and then {change}"
+  "{original} gave {tidy}, {try instability(tidy, reordered, [], limits)}"
+}
+
+// Limits that cut the work short, at a place that depends on the seed.
+fn lowered_limits(seed: Size) -> Limits {
+  Limits { max_growth: seed % 5, max_effort: seed % 7 * 60 }
 }
 
 test "the rules hold for any seed" (seed: Int, range: Range) {
@@ -180,20 +189,14 @@ test "the rules hold for a run of seeds" {
 test "the rules hold when the limits cut the work short" {
   set_time_limit(120s)
   for seed in 3_000..6_000 {
-    limits = Limits { max_growth: seed % 5, max_effort: seed % 7 * 60 }
-    expect broken_rule(seed, :narrow, limits) == none
+    expect broken_rule(seed, :narrow, lowered_limits(seed)) == none
   }
 }
 
 test "the rules hold with more variables and larger numbers" {
   set_time_limit(120s)
   for seed in 0..2_000 {
-    limits = if seed % 3 == 0 {
-      Limits { max_growth: seed % 5, max_effort: seed % 7 * 60 }
-    } else {
-      Limits {}
-    }
-
+    limits = if seed % 3 == 0 { lowered_limits(seed) } else { Limits {} }
     expect broken_rule(seed, :wide, limits) == none
   }
 }
@@ -201,12 +204,7 @@ test "the rules hold with more variables and larger numbers" {
 test "the rules hold on both sides of the six digits" {
   set_time_limit(120s)
   for seed in 0..600 {
-    limits = if seed % 3 == 0 {
-      Limits { max_growth: seed % 5, max_effort: seed % 7 * 60 }
-    } else {
-      Limits {}
-    }
-
+    limits = if seed % 3 == 0 { lowered_limits(seed) } else { Limits {} }
     expect broken_rule(seed, :scaled, limits) == none
     expect ignored_sign(seed, :scaled) == none
   }
@@ -234,7 +232,7 @@ test "an argument goes wherever the bars around its difference from another woul
   for seed in 0..3_000 { expect missed_order(seed, Range.all[seed % 4]) == none }
 }
 
-test "that holds for a min inside a min, and a max inside a max" {
+test "a min inside a min, or a max inside a max, goes wherever the bars around a difference would" {
   set_time_limit(480s)
   for seed in 0..1_500 { expect missed_nested_order(seed) == none }
 }
