@@ -1,34 +1,153 @@
-// Keeps the numbers inside the sums that bars hold, since the bars may yet be raised to a power.
+// Resolves absolute values, by dropping the bars wherever a sign is known. It takes three steps:
 //
-// If they aren't, the answer is the resolved one, which has each factor of each sum by itself. So
-// the forms that keep the numbers are tried in turn, for one that settles to just that.
+// 1. `absolute` looks for the sign of the whole sum. If it finds one, that's all.
+// 2. `settled_abs` takes the sum's factors, and leaves bars only around those whose signs aren't
+//    known. That's the answer, unless the bars are then raised to a power.
+// 3. They may yet be, so the numbers have to stay inside the sums. `unsettled_abs_of_sum` and
+//    `unsettled_abs_of_product` try the forms that keep them, for one that settles to that answer.
+//
+// Those steps put bars on a term in three ways: `abs_as_whole`, `abs_by_known_factors` and
+// `abs_by_each_factor`. Bars that are left on a kept sum are rechecked, with that sum alone.
 
 part of knowledge
 
-// Wherever the knowledge holds, the first term is the absolute value of the second.
-spec fn Knowledge.is_absolute_of(self, barred: Term, term: Term) -> Bool {
-  every point: Point {
-    if @holds_at(point) { term.at(point).abs().is_kept_by(barred.at(point)) }
+// Returns a sum's absolute value, with bars only around the factors whose signs aren't known.
+// Neither the sum nor the result has to be settled.
+// allow(may-not-terminate): it only goes into the sum's own kept sums.
+pub fn Knowledge.absolute(self, written: [Term], limits: Limits) -> List<Term> fails Problem {
+  claim if succeeds {
+    every point: Point {
+      if @holds_at(point) {
+        sum_at(written, point).abs().is_kept_by(sum_at(result, point))
+      }
+    }
   }
+
+  claim if fails problem { problem.is_a_limit() }
+
+  gathered = settled_sum(written, limits)
+  sum = shorten(gathered, limits)
+  whole = as_term(sum, limits)
+  inner = unsettled(written, sum, limits)
+  signs = @signs_of_forms(gathered, sum, whole)
+  if signs.is_one_sided() {
+    return if signs.negative { form.negated(inner) } else { inner }
+  }
+
+  // These bars may be raised to a power, so the numbers stay inside them for now.
+  resolved = @settled_abs(whole, limits)
+  if sum.size > 1 and not whole.coefficient.abs().is_one() {
+    return [@unsettled_abs_of_sum(kept_whole(sum, whole), resolved, limits)]
+  }
+
+  [
+    @unsettled_abs_of_product(
+      if sum.size > 1 { whole } else { as_term(inner, limits) },
+      resolved,
+      limits,
+    ),
+  ]
 }
 
-pub spec fn Knowledge.keeps_value(self, before: Term, after: Term) -> Bool {
-  every point: Point {
-    if @holds_at(point) { before.at(point).is_kept_by(after.at(point)) }
-  }
+// Looks for a sum's sign in all the ways that `absolute` does. It's slower than signs_of_sum.
+pub fn Knowledge.best_signs(self, written: [Term], limits: Limits) -> Signs {
+  claim every point: Point { @vouches_for(result, sum_at(written, point), point) }
+
+  // This only fails on a limit, which the formula itself needn't have reached.
+  @searched_signs(written, limits) catch _ { unknown }
 }
 
-// Factors that have lost their bars may share one that the term didn't show.
-fn Knowledge.resolved_bars(self, term: Term, limits: Limits) -> Term {
+fn Knowledge.searched_signs(self, written: [Term], limits: Limits) -> Signs {
+  claim if succeeds {
+    every point: Point { @vouches_for(result, sum_at(written, point), point) }
+  }
+
+  gathered = settled_sum(written, limits)
+  sum = shorten(gathered, limits)
+  whole = as_term(sum, limits)
+  signs = @signs_of_forms(gathered, sum, whole)
+  if signs.is_one_sided() or (whole.factors.size < 2 and not whole.has_kept_sum()) { return signs }
+
+  // The bars may still go one factor at a time.
+  resolved = @settled_abs(whole, limits)
+  spec factored = whole
+  plain = cancel(whole, limits)
+  prove every point: Point {
+    if @holds_at(point) and factored.at(point).is_defined() {
+      resolved.at(point).sign() >= 0
+        and plain.at(point) == factored.at(point)
+        and plain.at(point).negated().sign() == -factored.at(point).sign()
+    }
+  } by {
+    value.sign_of_product(value.minus_one(), factored.at(point))
+  }
+
+  if resolved == plain { return Signs { ..signs, negative: false } }
+  if resolved == plain.negated() { Signs { ..signs, positive: false } } else { signs }
+}
+
+// Each form can show a sign that the others hide, as a sum of squares does until it's expanded.
+fn Knowledge.signs_of_forms(self, gathered: [Term], sum: [Term], whole: Term) -> Signs {
+  proved require form.keeps_value(gathered, sum), form.keeps_value(sum, [whole])
+  claim every point: Point { @vouches_for(result, sum_at(gathered, point), point) }
+
+  @signs_of_sum(gathered).intersection(@signs_of_sum(sum)).intersection(@signs_of_term(whole))
+}
+
+// The absolute value, with the numbers out of its small powers. It cancels again, since factors
+// that have lost their bars may share one that the term didn't show.
+fn Knowledge.settled_abs(self, term: Term, limits: Limits) -> Term {
   claim if succeeds { @is_absolute_of(result, term) }
   claim if fails problem { problem.is_a_limit() }
 
-  cancel(@with_bars(settled(term, limits), limits), limits)
+  cancel(@abs_by_known_factors(settled(term, limits), limits), limits)
 }
 
+// Takes the factors whose signs are known as one product, and the open ones as another.
+fn Knowledge.abs_by_known_factors(self, whole: Term, limits: Limits) -> Term {
+  claim if succeeds {
+    every point: Point {
+      if @holds_at(point) { whole.at(point).abs().is_kept_by(result.at(point)) }
+    }
+  }
+
+  claim if fails problem { problem.is_a_limit() }
+
+  spec unsplit = whole
+  var known = Term { coefficient: whole.coefficient }, open = Term {}
+  for at, factor in whole.factors {
+    invariant is_permutation(known.factors + open.factors, unsplit.factors[..at])
+
+    edit part = if @signs_of_base(factor.base).is_one_sided() { known } else { open }
+    part.factors.push(factor)
+  }
+
+  // The open factors may still have a known product, as x and y do if x*y > 0.
+  proof bars_shared_out(unsplit, known, open)
+  barred = form.multiply([@abs_as_whole(known), @abs_as_whole(open)])
+  @with_bars_rechecked(barred, Set(), limits)
+}
+
+// If the whole term's sign isn't known, every factor gets bars.
+fn Knowledge.abs_as_whole(self, term: Term) -> Term {
+  claim if succeeds {
+    every point: Point {
+      if @holds_at(point) { term.at(point).abs().is_kept_by(result.at(point)) }
+    }
+  }
+
+  claim if fails problem { problem.is_a_limit() }
+
+  signs = @signs_of_term(term)
+  if not signs.is_one_sided() { return term.abs() }
+  if signs.negative { term.negated() } else { term }
+}
+
+// Returns `resolved`, which is the settled absolute value of a kept sum, with its number inside.
+//
 // A kept sum's sign may be known while those of its factors aren't. Then it keeps its bars until
-// with_large_powers_resolved sees that it stays whole.
-fn Knowledge.sum_in_bars(self, kept: Term, resolved: Term, limits: Limits) -> Term {
+// with_large_powers_rechecked sees that it stays whole.
+fn Knowledge.unsettled_abs_of_sum(self, kept: Term, resolved: Term, limits: Limits) -> Term {
   claim if succeeds {
     every point: Point {
       if @holds_at(point) and resolved.at(point) == kept.at(point).abs() {
@@ -39,14 +158,15 @@ fn Knowledge.sum_in_bars(self, kept: Term, resolved: Term, limits: Limits) -> Te
 
   claim if fails problem { problem.is_a_limit() }
 
-  signed = @absolute_term(kept)
+  signed = @abs_as_whole(kept)
   if cancel(signed, limits) == resolved { return signed }
   barred = kept.abs()
   if barred != signed and cancel(barred, limits) == resolved { return barred }
   with_number_inside(resolved, resolved.coefficient, limits)
 }
 
-fn Knowledge.product_in_bars(self, term: Term, resolved: Term, limits: Limits) -> Term {
+// The same, for a term that may have kept sums among its factors.
+fn Knowledge.unsettled_abs_of_product(self, term: Term, resolved: Term, limits: Limits) -> Term {
   claim if succeeds {
     every point: Point {
       if @holds_at(point) and resolved.at(point) == term.at(point).abs() {
@@ -58,9 +178,9 @@ fn Knowledge.product_in_bars(self, term: Term, resolved: Term, limits: Limits) -
   claim if fails problem { problem.is_a_limit() }
 
   if not term.has_kept_sum() { return resolved }
-  together = @with_bars(term, limits)
+  together = @abs_by_known_factors(term, limits)
   if cancel(together, limits) == resolved { return together }
-  apart = @each_in_bars(term, limits)
+  apart = @abs_by_each_factor(term, limits)
   if cancel(apart, limits) == resolved { return apart }
 
   // If there's no place for the numbers, keeping them in matters more than the form does.
@@ -69,7 +189,7 @@ fn Knowledge.product_in_bars(self, term: Term, resolved: Term, limits: Limits) -
 
 // Takes the factors one at a time, so what's only known of a product goes unused.
 // allow(may-not-terminate): it only goes into the factors of the term's own kept sums.
-fn Knowledge.each_in_bars(self, term: Term, limits: Limits) -> Term {
+fn Knowledge.abs_by_each_factor(self, term: Term, limits: Limits) -> Term {
   claim if succeeds { @is_absolute_of(result, term) }
   claim if fails problem { problem.is_a_limit() }
 
@@ -85,7 +205,7 @@ fn Knowledge.each_in_bars(self, term: Term, limits: Limits) -> Term {
       }
     }
 
-    parts.push(@factor_in_bars(factor, small.has(factor.base), limits))
+    parts.push(@abs_of_factor(factor, small.has(factor.base), limits))
   }
 
   prove every point: Point {
@@ -101,7 +221,7 @@ fn Knowledge.each_in_bars(self, term: Term, limits: Limits) -> Term {
   rebuilt(Term { coefficient: term.coefficient.abs() }, parts)
 }
 
-fn Knowledge.factor_in_bars(self, factor: Factor, is_small: Bool, limits: Limits) -> Term {
+fn Knowledge.abs_of_factor(self, factor: Factor, is_small: Bool, limits: Limits) -> Term {
   claim if succeeds {
     every point: Point {
       if @holds_at(point) { factor.at(point).abs().is_kept_by(result.at(point)) }
@@ -110,10 +230,13 @@ fn Knowledge.factor_in_bars(self, factor: Factor, is_small: Bool, limits: Limits
 
   claim if fails problem { problem.is_a_limit() }
 
-  if not is_small { return @with_bars(Term { factors: [factor] }, limits) }
+  if not is_small {
+    return @abs_by_known_factors(Term { factors: [factor] }, limits)
+  }
+
   kept = Term.of(factor.base)
-  resolved = cancel(@each_in_bars(settled(kept, limits), limits), limits)
-  barred = @sum_in_bars(kept, resolved, limits)
+  resolved = cancel(@abs_by_each_factor(settled(kept, limits), limits), limits)
+  barred = @unsettled_abs_of_sum(kept, resolved, limits)
   if barred.coefficient.is_zero() { return Term { factors: [factor] }.abs() }
   prove every point: Point {
     if @holds_at(point) { factor.base.at(point).abs().is_kept_by(barred.at(point)) }
@@ -130,7 +253,7 @@ fn Knowledge.factor_in_bars(self, factor: Factor, is_small: Bool, limits: Limits
 }
 
 // Drops the needless bars around each sum whose power is large enough for it to stay whole.
-pub fn Knowledge.with_large_powers_resolved(self, take term: Term, limits: Limits) -> Term
+pub fn Knowledge.with_large_powers_rechecked(self, take term: Term, limits: Limits) -> Term
     fails Problem {
   claim if succeeds { @keeps_value(term, result) }
   claim if fails problem { problem.is_a_limit() }
@@ -142,5 +265,59 @@ pub fn Knowledge.with_large_powers_resolved(self, take term: Term, limits: Limit
     return term
   }
 
-  @with_kept_sums_resolved(term, Set.of(small_kept_sums(term)), limits)
+  @with_bars_rechecked(term, Set.of(small_kept_sums(term)), limits)
+}
+
+// Drops the needless bars around the term's kept sums, apart from those that are skipped.
+fn Knowledge.with_bars_rechecked(self, barred: Term, skipped: Set<Base>, limits: Limits) -> Term {
+  claim if succeeds { @keeps_value(barred, result) }
+  claim if fails problem { problem.is_a_limit() }
+
+  if not barred.has_kept_sum() { return barred }
+  var parts = List<Term>()
+  for at, factor in barred.factors {
+    invariant parts.size == at
+    invariant every point: Point {
+      if @holds_at(point) {
+        every done in 0..at {
+          barred.factors[done].at(point).is_kept_by(parts[done].at(point))
+        }
+      }
+    }
+
+    parts.push(
+      if skipped.has(factor.base) {
+        Term { factors: [factor] }
+      } else {
+        @rechecked_factor(factor, limits)
+      }
+    )
+  }
+
+  prove every point: Point {
+    if @holds_at(point) {
+      barred.at(point).is_kept_by(barred.coefficient.value().times(form.product_at(parts, point)))
+    }
+  } by {
+    rewriting.factors_replaced(barred, parts, point)
+  }
+
+  rebuilt(barred, parts)
+}
+
+// A kept sum can show more of its sign when it's taken alone, as it would be by a second call.
+fn Knowledge.rechecked_factor(self, factor: Factor, limits: Limits) -> Term {
+  claim if succeeds {
+    every point: Point {
+      if @holds_at(point) { factor.at(point).is_kept_by(result.at(point)) }
+    }
+  }
+
+  claim if fails problem { problem.is_a_limit() }
+
+  unchanged = Term { factors: [factor] }
+  if not factor.is_absolute or factor.base is not :kept(_, _) { return unchanged }
+  resolved = as_kept_term(@absolute(factor.base.terms(), limits), limits)
+  if resolved.coefficient.is_zero() { return unchanged }
+  resolved.power(factor.exponent, limits)
 }

@@ -1,9 +1,10 @@
 // What the caller's facts say about signs, and about the functions that always have a value.
+// bars.stet resolves absolute values by those signs.
 //
 // An answer may include a sign that can't occur, which only costs a simplification. It must never
 // leave out one that can.
 
-part bars, proofs/knowledge
+part bars, proofs/bars, proofs/knowledge
 
 import ./point { Point }
 import ./extreme { Extreme }
@@ -436,179 +437,6 @@ fn Knowledge.recorded(self, sum: [Term]) -> Signs {
   }
 
   of_scale.times(signs)
-}
-
-// Returns a sum's absolute value, with bars only around the factors whose signs aren't known.
-// Neither the sum nor the result has to be settled.
-// allow(may-not-terminate): it only goes into the sum's own kept sums.
-pub fn Knowledge.absolute(self, written: [Term], limits: Limits) -> List<Term> fails Problem {
-  claim if succeeds {
-    every point: Point {
-      if @holds_at(point) {
-        sum_at(written, point).abs().is_kept_by(sum_at(result, point))
-      }
-    }
-  }
-
-  claim if fails problem { problem.is_a_limit() }
-
-  gathered = settled_sum(written, limits)
-  sum = shorten(gathered, limits)
-  whole = as_term(sum, limits)
-  inner = unsettled(written, sum, limits)
-  signs = @signs_of_forms(gathered, sum, whole)
-  if signs.is_one_sided() {
-    return if signs.negative { form.negated(inner) } else { inner }
-  }
-
-  // These bars may be raised to a power, so the numbers stay inside them for now.
-  resolved = @resolved_bars(whole, limits)
-  if sum.size > 1 and not whole.coefficient.abs().is_one() {
-    return [@sum_in_bars(kept_whole(sum, whole), resolved, limits)]
-  }
-
-  [@product_in_bars(if sum.size > 1 { whole } else { as_term(inner, limits) }, resolved, limits)]
-}
-
-// Each form can show a sign that the others hide, as a sum of squares does until it's expanded.
-fn Knowledge.signs_of_forms(self, gathered: [Term], sum: [Term], whole: Term) -> Signs {
-  proved require form.keeps_value(gathered, sum), form.keeps_value(sum, [whole])
-  claim every point: Point { @vouches_for(result, sum_at(gathered, point), point) }
-
-  @signs_of_sum(gathered).intersection(@signs_of_sum(sum)).intersection(@signs_of_term(whole))
-}
-
-// Looks for a sum's sign in all the ways that `absolute` does. It's slower than signs_of_sum.
-pub fn Knowledge.best_signs(self, written: [Term], limits: Limits) -> Signs {
-  claim every point: Point { @vouches_for(result, sum_at(written, point), point) }
-
-  // This only fails on a limit, which the formula itself needn't have reached.
-  @searched_signs(written, limits) catch _ { unknown }
-}
-
-fn Knowledge.searched_signs(self, written: [Term], limits: Limits) -> Signs {
-  claim if succeeds {
-    every point: Point { @vouches_for(result, sum_at(written, point), point) }
-  }
-
-  gathered = settled_sum(written, limits)
-  sum = shorten(gathered, limits)
-  whole = as_term(sum, limits)
-  signs = @signs_of_forms(gathered, sum, whole)
-  if signs.is_one_sided() or (whole.factors.size < 2 and not whole.has_kept_sum()) { return signs }
-
-  // The bars may still go one factor at a time.
-  resolved = @resolved_bars(whole, limits)
-  spec factored = whole
-  plain = cancel(whole, limits)
-  prove every point: Point {
-    if @holds_at(point) and factored.at(point).is_defined() {
-      resolved.at(point).sign() >= 0
-        and plain.at(point) == factored.at(point)
-        and plain.at(point).negated().sign() == -factored.at(point).sign()
-    }
-  } by {
-    value.sign_of_product(value.minus_one(), factored.at(point))
-  }
-
-  if resolved == plain { return Signs { ..signs, negative: false } }
-  if resolved == plain.negated() { Signs { ..signs, positive: false } } else { signs }
-}
-
-fn Knowledge.with_bars(self, whole: Term, limits: Limits) -> Term {
-  claim if succeeds {
-    every point: Point {
-      if @holds_at(point) { whole.at(point).abs().is_kept_by(result.at(point)) }
-    }
-  }
-
-  claim if fails problem { problem.is_a_limit() }
-
-  spec unsplit = whole
-  var known = Term { coefficient: whole.coefficient }, open = Term {}
-  for at, factor in whole.factors {
-    invariant is_permutation(known.factors + open.factors, unsplit.factors[..at])
-
-    edit part = if @signs_of_base(factor.base).is_one_sided() { known } else { open }
-    part.factors.push(factor)
-  }
-
-  // The open factors may still have a known product, as x and y do if x*y > 0.
-  proof bars_shared_out(unsplit, known, open)
-  barred = form.multiply([@absolute_term(known), @absolute_term(open)])
-  @with_kept_sums_resolved(barred, Set(), limits)
-}
-
-fn Knowledge.with_kept_sums_resolved(
-  self,
-  barred: Term,
-  skipped: Set<Base>,
-  limits: Limits,
-) -> Term {
-  claim if succeeds { @keeps_value(barred, result) }
-  claim if fails problem { problem.is_a_limit() }
-
-  if not barred.has_kept_sum() { return barred }
-  var parts = List<Term>()
-  for at, factor in barred.factors {
-    invariant parts.size == at
-    invariant every point: Point {
-      if @holds_at(point) {
-        every done in 0..at {
-          barred.factors[done].at(point).is_kept_by(parts[done].at(point))
-        }
-      }
-    }
-
-    parts.push(
-      if skipped.has(factor.base) {
-        Term { factors: [factor] }
-      } else {
-        @without_needless_bars(factor, limits)
-      }
-    )
-  }
-
-  prove every point: Point {
-    if @holds_at(point) {
-      barred.at(point).is_kept_by(barred.coefficient.value().times(form.product_at(parts, point)))
-    }
-  } by {
-    rewriting.factors_replaced(barred, parts, point)
-  }
-
-  rebuilt(barred, parts)
-}
-
-// A kept sum can show more of its sign when it's taken alone, as it would be by a second call.
-fn Knowledge.without_needless_bars(self, factor: Factor, limits: Limits) -> Term {
-  claim if succeeds {
-    every point: Point {
-      if @holds_at(point) { factor.at(point).is_kept_by(result.at(point)) }
-    }
-  }
-
-  claim if fails problem { problem.is_a_limit() }
-
-  unchanged = Term { factors: [factor] }
-  if not factor.is_absolute or factor.base is not :kept(_, _) { return unchanged }
-  resolved = as_kept_term(@absolute(factor.base.terms(), limits), limits)
-  if resolved.coefficient.is_zero() { return unchanged }
-  resolved.power(factor.exponent, limits)
-}
-
-fn Knowledge.absolute_term(self, term: Term) -> Term {
-  claim if succeeds {
-    every point: Point {
-      if @holds_at(point) { term.at(point).abs().is_kept_by(result.at(point)) }
-    }
-  }
-
-  claim if fails problem { problem.is_a_limit() }
-
-  signs = @signs_of_term(term)
-  if not signs.is_one_sided() { return term.abs() }
-  if signs.negative { term.negated() } else { term }
 }
 
 fn hides_sign(factor: Factor) -> Bool { factor.is_absolute or factor.exponent % 2 == 0 }

@@ -287,7 +287,7 @@ fn Simplifier.reduce_product(edit self, expression: Expr) -> List<Term> {
   matched = with_powers_matched(operands, @limits)
   proof operands_rewritten(collected, matched)
   sum = @multiply_operands(matched)
-  if sum is [only] { [@knowledge.with_large_powers_resolved(only, @limits)] } else { sum }
+  if sum is [only] { [@knowledge.with_large_powers_rechecked(only, @limits)] } else { sum }
 }
 
 fn Simplifier.multiply_operands(edit self, take operands: List<Operand>) -> List<Term> {
