@@ -25,11 +25,8 @@ pub fn Knowledge.absolute(self, written: [Term], limits: Limits) -> List<Term> f
 
   claim if fails problem { problem.is_a_limit() }
 
-  gathered = settled_sum(written, limits)
-  sum = shorten(gathered, limits)
-  whole = as_term(sum, limits)
+  Survey { sum, whole, signs } = @survey(written, limits)
   inner = unsettled(written, sum, limits)
-  signs = @signs_of_forms(gathered, sum, whole)
   if signs.is_one_sided() {
     return if signs.negative { form.negated(inner) } else { inner }
   }
@@ -62,10 +59,7 @@ fn Knowledge.searched_signs(self, written: [Term], limits: Limits) -> Signs {
     every point: Point { @vouches_for(result, sum_at(written, point), point) }
   }
 
-  gathered = settled_sum(written, limits)
-  sum = shorten(gathered, limits)
-  whole = as_term(sum, limits)
-  signs = @signs_of_forms(gathered, sum, whole)
+  Survey { whole, signs, .. } = @survey(written, limits)
   if signs.is_one_sided() or (whole.factors.size < 2 and not whole.has_kept_sum()) { return signs }
 
   // The bars may still go one factor at a time.
@@ -86,12 +80,29 @@ fn Knowledge.searched_signs(self, written: [Term], limits: Limits) -> Signs {
   if resolved == plain.negated() { Signs { ..signs, positive: false } } else { signs }
 }
 
-// Each form can show a sign that the others hide, as a sum of squares does until it's expanded.
-fn Knowledge.signs_of_forms(self, gathered: [Term], sum: [Term], whole: Term) -> Signs {
-  proved require form.keeps_value(gathered, sum), form.keeps_value(sum, [whole])
-  claim every point: Point { @vouches_for(result, sum_at(gathered, point), point) }
+// A sum once it's tidy, the same as a single term, and the signs that it may have.
+type Survey { sum: List<Term>, whole: Term, signs: Signs }
 
-  @signs_of_sum(gathered).intersection(@signs_of_sum(sum)).intersection(@signs_of_term(whole))
+// Both `absolute` and `best_signs` start here, since an argument of a min or a max has to go
+// wherever the bars around its difference from another would.
+fn Knowledge.survey(self, written: [Term], limits: Limits) -> Survey {
+  claim if succeeds {
+    form.keeps_value(written, result.sum) and form.keeps_value(result.sum, [result.whole])
+  }
+
+  claim if succeeds {
+    every point: Point { @vouches_for(result.signs, sum_at(written, point), point) }
+  }
+
+  claim if fails problem { problem.is_a_limit() }
+
+  // Each form can show a sign that the others hide, as a sum of squares does until it's expanded.
+  unshortened = settled_sum(written, limits)
+  sum = shorten(unshortened, limits)
+  whole = as_term(sum, limits)
+  of_sums = @signs_of_sum(unshortened).intersection(@signs_of_sum(sum))
+  signs = of_sums.intersection(@signs_of_term(whole))
+  Survey { sum, whole, signs }
 }
 
 // The absolute value, with the numbers out of its small powers. It cancels again, since factors
@@ -194,40 +205,13 @@ fn Knowledge.abs_by_each_factor(self, term: Term, limits: Limits) -> Term {
   claim if fails problem { problem.is_a_limit() }
 
   small = Set.of(small_kept_sums(term))
-  var parts = List<Term>()
-  for at, factor in term.factors {
-    invariant parts.size == at
-    invariant every point: Point {
-      if @holds_at(point) {
-        every done in 0..at {
-          term.factors[done].at(point).abs().is_kept_by(parts[done].at(point))
-        }
-      }
-    }
-
-    parts.push(@abs_of_factor(factor, small.has(factor.base), limits))
-  }
-
-  prove every point: Point {
-    if @holds_at(point) {
-      term.at(point)
-        .abs()
-        .is_kept_by(term.coefficient.value().abs().times(form.product_at(parts, point)))
-    }
-  } by {
-    each_made_absolute(term, parts, point)
-  }
-
+  parts = term.factors.map(factor => @abs_of_factor(factor, small.has(factor.base), limits))
+  proof each_made_absolute(self, term, parts)
   rebuilt(Term { coefficient: term.coefficient.abs() }, parts)
 }
 
 fn Knowledge.abs_of_factor(self, factor: Factor, is_small: Bool, limits: Limits) -> Term {
-  claim if succeeds {
-    every point: Point {
-      if @holds_at(point) { factor.at(point).abs().is_kept_by(result.at(point)) }
-    }
-  }
-
+  claim if succeeds { @is_absolute_of_factor(result, factor) }
   claim if fails problem { problem.is_a_limit() }
 
   if not is_small {
@@ -274,49 +258,19 @@ fn Knowledge.with_bars_rechecked(self, barred: Term, skipped: Set<Base>, limits:
   claim if fails problem { problem.is_a_limit() }
 
   if not barred.has_kept_sum() { return barred }
-  var parts = List<Term>()
-  for at, factor in barred.factors {
-    invariant parts.size == at
-    invariant every point: Point {
-      if @holds_at(point) {
-        every done in 0..at {
-          barred.factors[done].at(point).is_kept_by(parts[done].at(point))
-        }
-      }
-    }
-
-    parts.push(
-      if skipped.has(factor.base) {
-        Term { factors: [factor] }
-      } else {
-        @rechecked_factor(factor, limits)
-      }
-    )
-  }
-
-  prove every point: Point {
-    if @holds_at(point) {
-      barred.at(point).is_kept_by(barred.coefficient.value().times(form.product_at(parts, point)))
-    }
-  } by {
-    rewriting.factors_replaced(barred, parts, point)
-  }
-
+  parts = barred.factors.map(factor => @rechecked_factor(factor, skipped, limits))
+  proof each_factor_kept(self, barred, parts)
   rebuilt(barred, parts)
 }
 
 // A kept sum can show more of its sign when it's taken alone, as it would be by a second call.
-fn Knowledge.rechecked_factor(self, factor: Factor, limits: Limits) -> Term {
-  claim if succeeds {
-    every point: Point {
-      if @holds_at(point) { factor.at(point).is_kept_by(result.at(point)) }
-    }
-  }
-
+fn Knowledge.rechecked_factor(self, factor: Factor, skipped: Set<Base>, limits: Limits) -> Term {
+  claim if succeeds { @keeps_factor(factor, result) }
   claim if fails problem { problem.is_a_limit() }
 
   unchanged = Term { factors: [factor] }
   if not factor.is_absolute or factor.base is not :kept(_, _) { return unchanged }
+  if skipped.has(factor.base) { return unchanged }
   resolved = as_kept_term(@absolute(factor.base.terms(), limits), limits)
   if resolved.coefficient.is_zero() { return unchanged }
   resolved.power(factor.exponent, limits)

@@ -15,6 +15,18 @@ pub spec fn Knowledge.keeps_value(self, before: Term, after: Term) -> Bool {
   }
 }
 
+spec fn Knowledge.is_absolute_of_factor(self, barred: Term, factor: Factor) -> Bool {
+  every point: Point {
+    if @holds_at(point) { factor.at(point).abs().is_kept_by(barred.at(point)) }
+  }
+}
+
+spec fn Knowledge.keeps_factor(self, before: Factor, after: Term) -> Bool {
+  every point: Point {
+    if @holds_at(point) { before.at(point).is_kept_by(after.at(point)) }
+  }
+}
+
 proof fn bars_shared_out(whole: Term, known: Term, open: Term) {
   require known.coefficient == whole.coefficient, open.coefficient.value() == value.one()
   require is_permutation(known.factors + open.factors, whole.factors)
@@ -26,23 +38,33 @@ proof fn bars_shared_out(whole: Term, known: Term, open: Term) {
   }
 }
 
-proof fn each_made_absolute(term: Term, parts: [Term], point: Point) {
+proof fn each_made_absolute(known: Knowledge, term: Term, parts: [Term]) {
   require parts.size == term.factors.size
-
-  spec are_absolute = every at in 0..parts.size {
-    term.factors[at].at(point).abs().is_kept_by(parts[at].at(point))
+  require every at in 0..parts.size { known.is_absolute_of_factor(parts[at], term.factors[at]) }
+  claim every point: Point {
+    if known.holds_at(point) {
+      term.at(point)
+        .abs()
+        .is_kept_by(term.coefficient.value().abs().times(form.product_at(parts, point)))
+    }
+  } by {
+    if known.holds_at(point) {
+      sizes = term.factors.map(factor => factor.at(point).abs())
+      value.each_absolute(term.factors.map(factor => factor.at(point)), sizes)
+      value.each_kept(sizes, parts.map(part => part.at(point)))
+      value.abs_of_product(term.coefficient.value(), factors_at(term.factors, point))
+    }
   }
+}
 
-  claim if are_absolute {
-    term.at(point)
-      .abs()
-      .is_kept_by(term.coefficient.value().abs().times(form.product_at(parts, point)))
-  }
-
-  if are_absolute {
-    sizes = term.factors.map(factor => factor.at(point).abs())
-    value.each_absolute(term.factors.map(factor => factor.at(point)), sizes)
-    value.each_kept(sizes, parts.map(part => part.at(point)))
-    value.abs_of_product(term.coefficient.value(), factors_at(term.factors, point))
+proof fn each_factor_kept(known: Knowledge, term: Term, parts: [Term]) {
+  require parts.size == term.factors.size
+  require every at in 0..parts.size { known.keeps_factor(term.factors[at], parts[at]) }
+  claim every point: Point {
+    if known.holds_at(point) {
+      term.at(point).is_kept_by(term.coefficient.value().times(form.product_at(parts, point)))
+    }
+  } by {
+    rewriting.factors_replaced(term, parts, point)
   }
 }
