@@ -1,7 +1,7 @@
 // Rewrites that keep a value the same wherever it has one. They may drop a divisor, so the caller
 // has to have noted those.
 
-part canceling, clearing, shortening, proofs/clearing, proofs/rewriting
+part canceling, clearing, comparing, restoring, shortening, proofs/clearing, proofs/rewriting
 
 import ./point { Point }
 import ./form {
@@ -41,6 +41,11 @@ pub fn as_term(take sum: List<Term>, limits: Limits) -> Term fails Problem {
   }
 
   if sum is [only] { multiply([outside, only]) } else { Term { coefficient: Fraction(0) } }
+}
+
+// The bases of the factors and the divisors that as_term would take out first.
+pub fn bases_taken_out(sum: [Term], limits: Limits) -> Set<Base> fails Problem {
+  Set.of((shared_numerator(sum) + common_scale(sum, limits).factors).map(factor => factor.base))
 }
 
 // The term has a value other than zero wherever the sum has a value.

@@ -13,9 +13,7 @@ import ./knowledge { Knowledge, Premise }
 import ./limits { Limits, Problem, max_nesting, to_exponent }
 import ./number_sizes
 import ./point { Point }
-import ./rewriting {
-  as_kept_term, cancel, cleared, settled, settled_sum, shorten, small_powers_in, unsettled,
-}
+import ./rewriting { as_kept_term, cancel, cleared, settled, settled_sum, shorten, unsettled }
 import ./substitution {
   are_values_at, assignment_in, gives_value, has_variable, uses_any, with_values,
 }

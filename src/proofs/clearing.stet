@@ -29,7 +29,7 @@ pub spec fn stands_for(term: Term, base: Base) -> Bool {
   term.coefficient.top() != 0 and every point: Point { base.at(point).is_kept_by(term.at(point)) }
 }
 
-spec fn are_equivalent(substitutes: Substitutes) -> Bool {
+pub spec fn are_equivalent(substitutes: Substitutes) -> Bool {
   every base, term in substitutes { stands_for(term, base) }
 }
 

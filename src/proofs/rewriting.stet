@@ -2,7 +2,7 @@
 
 part of rewriting
 
-proof fn each_term_kept(before: [Term], after: [Term]) {
+pub proof fn each_term_kept(before: [Term], after: [Term]) {
   require before.size == after.size
   require every at in 0..before.size {
     every point: Point { before[at].at(point).is_kept_by(after[at].at(point)) }
