@@ -92,7 +92,7 @@ fn Simplifier.nest_of(edit self, kind: Extreme, name: Text, expression: Expr) ->
   }
 
   written = @gathered(expression)
-  Nest.of(kind, Argument { written, sum: shorten(settled_sum(written, @limits), @limits) })
+  Nest.of(kind, Argument { written, sum: tidy_sum(written, @limits) })
 }
 
 fn Simplifier.nests_of(edit self, kind: Extreme, name: Text, arguments: [Expr]) -> List<Nest> {

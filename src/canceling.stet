@@ -186,7 +186,7 @@ fn polynomial_as_term(terms: [Term], limits: Limits) -> Term {
   claim if succeeds { keeps_value(terms, [result]) }
   claim if fails problem { problem.is_a_limit() }
 
-  as_term(shorten(settled_sum(gather(merged(terms)), limits), limits), limits)
+  as_term(tidy_sum(gather(merged(terms)), limits), limits)
 }
 
 // Multiplying out treats x and |x| as unrelated, so their powers have to be merged afterward.

@@ -1,8 +1,6 @@
 // Decides whether the number comes out of a power of a sum, as 1/144 does out of (r/12 + 1)^2.
-//
-// That depends on the exponent once repeated factors are combined. So every sum that has a number
-// to give up is kept whole at first, and its term is settled when nothing more will multiply it.
-// The terms inside parentheses, and those of a result, are always settled.
+// It does unless it would have more than six digits. The top of rewriting.stet explains the words
+// that are used here, and the order of the steps.
 
 part of rewriting
 
@@ -13,7 +11,7 @@ const largest_short_number = 999_999
 
 // Squares and cubes are multiplied out or canceled where that's shorter, whatever numbers it
 // leaves.
-fn is_past_cube(exponent: i128) -> Bool { exponent < -3 or exponent > 3 }
+pub fn is_past_cube(exponent: i128) -> Bool { exponent < -3 or exponent > 3 }
 
 // Whether a power is too large for this number to be taken out of it.
 pub fn stays_inside(number: Fraction, exponent: i128) -> Bool {
@@ -214,10 +212,11 @@ pub fn with_base(factor: Factor, base: Term) -> Term fails Problem {
   allowed_power(if factor.is_absolute { base.abs() } else { base }, factor.exponent)
 }
 
+// 2^56 is the largest Size, and far more bits than would fit in memory.
+const no_limit_on_powers = Limits { max_power_bits: 1 << 56 }
+
 // For a term whose number has been allowed to come out, so no limit on powers may refuse it.
-fn allowed_power(term: Term, exponent: Int) -> Term {
-  term.power(exponent, Limits { max_power_bits: 1 << 56 })
-}
+fn allowed_power(term: Term, exponent: Int) -> Term { term.power(exponent, no_limit_on_powers) }
 
 // Settles a gathered sum's terms, and cancels in those that waited for that. Gathering them again
 // changes their numbers, and so may let more be settled.
@@ -237,6 +236,7 @@ pub fn settled_sum(take sum: List<Term>, limits: Limits) -> List<Term> fails Pro
   sum
 }
 
+// A term without a kept sum was canceled when it was multiplied.
 fn finished(term: Term, limits: Limits) -> Term {
   claim if succeeds { keeps_value([term], [result]) }
   claim if fails problem { problem.is_a_limit() }

@@ -10,7 +10,7 @@ import ./limits { Exponent, Limits, Problem, to_exponent }
 
 // A group is a sum in parentheses. It's shared, since expanding a product copies it many times,
 // and it has its length with it, since that's asked for at each level of a nested formula.
-// A group has nothing left to take out, while a kept sum still has its numbers (clearing.stet).
+// A group has nothing left to take out, while a kept sum still has its numbers (rewriting.stet).
 pub type Base =
   | variable(Text)
   | call(Frozen<Call>)

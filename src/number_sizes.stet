@@ -3,6 +3,7 @@
 import big { Nat }
 import ./expr { Expr }
 import ./fact { Fact }
+import ./rewriting { is_past_cube }
 import ./substitution { is_arithmetic }
 
 // Each term can get a number as long as the longest, at each level of nesting, and each of those
@@ -63,7 +64,7 @@ fn bound(expression: Expr, exponent: Int, allowed: Int) -> Bound {
 // No number comes out of a user's function, and no long one out of a sum that's past a cube.
 fn keeps_numbers(expression: Expr, exponent: Int) -> Bool {
   (expression is :call(name, _) and not expr.is_built_in(name))
-    or (not (-3 <= exponent <= 3) and not is_arithmetic(expression))
+    or (is_past_cube(exponent) and not is_arithmetic(expression))
 }
 
 fn Bound.bits(self) -> Int { max(@top.bit_length(), @bottom.bit_length()) }

@@ -63,7 +63,7 @@ pub fn with_number_inside(take term: Term, part: Fraction, limits: Limits) -> Te
     else return term
   last = Factor { ..term.factors[at], exponent: term.factors[at].exponent.sign() }
   number = if last.exponent > 0 { size } else { reciprocal(size) }
-  sum = shorten(settled_sum(form.scaled(last.base.terms(), number), limits), limits)
+  sum = tidy_sum(form.scaled(last.base.terms(), number), limits)
   inverse = reciprocal(number)
   proof scaled_back(inverse.value(), number.value())
   multiple = as_kept_term(sum, limits).scaled(inverse)

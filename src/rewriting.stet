@@ -1,5 +1,27 @@
 // Rewrites that keep a value the same wherever it has one. They may drop a divisor, so the caller
 // has to have noted those.
+//
+// A sum that's a factor of a term has one of two forms:
+//
+// - A "group", such as r + 12, has nothing left to take out.
+// - A "kept" sum, such as r/12 + 1, still has its number inside. Only its sign has come out.
+//
+// A kept sum is "cleared" by taking out all that it can give up, which turns r/12 + 1 into the
+// number 1/12 and the group r + 12. That's only allowed under a small exponent, and the exponent
+// isn't known until repeated factors are combined. So the steps come in this order:
+//
+// 1. Each sum that has a number to give up is kept (`as_kept_term`). The others become groups.
+// 2. The factors are multiplied, which combines their exponents.
+// 3. Once nothing more will multiply a term, it's "settled": each kept sum whose power is small
+//    enough is cleared, and the rest stay kept (clearing.stet).
+// 4. The term is "finished" by canceling in it (canceling.stet). Canceling would settle it, so a
+//    term with a kept sum has waited until now.
+// 5. A sum is settled once its terms are finished and gathered, and it's "tidy" once it's been
+//    shortened too (shortening.stet). `tidy_sum` takes steps 3 to 5.
+// 6. A tidy sum of one term may be multiplied again, as b^3 + 0 is in (b^3 + 0)*b^3. Then it's
+//    "unsettled", which puts its numbers back for step 2 (restoring.stet).
+//
+// The terms inside parentheses, and those of a result, are always settled.
 
 part canceling, clearing, comparing, restoring, shortening, proofs/clearing, proofs/rewriting
 
@@ -12,11 +34,20 @@ import ./fraction { Fraction, common_measure }
 import ./limits { Exponent, Limits, Problem }
 import ./value { Value }
 
-// Writes a shortened sum as a single term, so that it can be multiplied, raised to a power or
+// Settles and shortens a sum that's been gathered.
+pub fn tidy_sum(take sum: List<Term>, limits: Limits) -> List<Term> fails Problem {
+  claim if succeeds { keeps_value(sum, result) }
+  claim if fails problem { problem.is_a_limit() }
+
+  shorten(settled_sum(sum, limits), limits)
+}
+
+// Writes a tidy sum as a single term, so that it can be multiplied, raised to a power or
 // canceled. For example, 2*x + 2/y becomes 2*(x*y + 1)/y.
 //
-// Every group is made here, and has nothing left to take out. So two sums that differ only by a
-// factor give the same group, and a group's own terms give that group again. The result isn't
+// The group that this makes has nothing left to take out. So two sums that differ only by a factor
+// give the same group, and a group's own terms give that group again. `cleared` and `multiples_in`
+// make that same group by a shortcut, where only a number has to come out. The result isn't
 // settled.
 pub fn as_term(take sum: List<Term>, limits: Limits) -> Term fails Problem {
   claim if succeeds { keeps_value(sum, [result]) }
@@ -35,7 +66,7 @@ pub fn as_term(take sum: List<Term>, limits: Limits) -> Term fails Problem {
     }
 
     common = multiply([copy scale, copy shared])
-    sum = shorten(settled_sum(gather(divided(sum, scale, shared.factors, limits)), limits), limits)
+    sum = tidy_sum(gather(divided(sum, scale, shared.factors, limits)), limits)
     proof moved_outside(outside, common, sum)
     outside = multiply([outside, common])
   }

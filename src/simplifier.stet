@@ -13,7 +13,7 @@ import ./knowledge { Knowledge, Premise }
 import ./limits { Limits, Problem, max_nesting, to_exponent }
 import ./number_sizes
 import ./point { Point }
-import ./rewriting { as_kept_term, cancel, cleared, settled, settled_sum, shorten, unsettled }
+import ./rewriting { as_kept_term, cancel, cleared, settled, tidy_sum, unsettled }
 import ./substitution {
   are_values_at, assignment_in, gives_value, has_variable, uses_any, with_values,
 }
@@ -214,7 +214,7 @@ fn Simplifier.reduce(edit self, expression: Expr) -> List<Term> {
   claim if succeeds { @has_reduced(old self, expression, result) }
   claim if fails problem { @rightly_refuses(expression, problem) }
 
-  shorten(settled_sum(@gathered(expression), @limits), @limits)
+  tidy_sum(@gathered(expression), @limits)
 }
 
 // The terms aren't settled yet.
@@ -426,7 +426,7 @@ fn Simplifier.collect_operands(
     :sum(_) | :absolute(_) | :call(_, _) => {
       // A lone term isn't settled yet, so the powers in (b^3 + 0)*b^3 still combine.
       written = @gathered(expression)
-      sum = unsettled(written, shorten(settled_sum(written, @limits), @limits), @limits)
+      sum = unsettled(written, tidy_sum(written, @limits), @limits)
       operand = Operand { sum, exponent, is_divisor, cleared_powers: small_powers_in(written) }
       proof operand_added(operands, operand)
       operands.push(operand)
