@@ -3,7 +3,7 @@
 
 part calls, known_values, matching, proofs/calls, proofs/simplifier
 
-import ./arguments as choosing { Argument, Nest, nests_at }
+import ./choosing { Argument, Nest, nests_at }
 import ./expr { Expr, values_of }
 import ./extreme { Extreme }
 import ./fact { Fact, hold_at }

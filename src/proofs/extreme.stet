@@ -2,10 +2,6 @@
 
 part of extreme
 
-pub proof fn is_transitive(kind: Extreme, a: Value, b: Value, c: Value) {
-  claim if kind.covers(a, b) and kind.covers(b, c) { kind.covers(a, c) }
-}
-
 proof fn is_an_order(kind: Extreme, a: Value, b: Value) {
   require a.is_defined(), b.is_defined()
   claim kind.covers(a, b) or kind.covers(b, a)
@@ -24,15 +20,6 @@ pub proof fn covers_by_difference(kind: Extreme, a: Value, b: Value) {
     value.product_of_ratios(-1, 1, b.top, b.bottom)
     value.sum_of_ratios(a.top, a.bottom, -b.top, b.bottom)
     value.sign_of_ratio(a.top * b.bottom - b.top * a.bottom, a.bottom * b.bottom)
-  }
-}
-
-pub proof fn next_value(kind: Extreme, values: [Value], at: Int) {
-  require 0 <= at < values.size
-
-  spec earlier = kind.of(values[..at])
-  claim if at > 0 and values[at].is_defined() {
-    kind.of(values[..at + 1]) == if kind.covers(values[at], earlier) { values[at] } else { earlier }
   }
 }
 

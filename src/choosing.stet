@@ -1,6 +1,6 @@
 // Decides which arguments of a min or a max are needed.
 
-part nesting, proofs/nesting
+part inner_extremes, proofs/choosing
 
 import ./extreme { Extreme }
 import ./form { Call, Factor, Term, calls_in, compare_arguments, gather, sum_at }

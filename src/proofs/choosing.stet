@@ -1,6 +1,6 @@
 // Why flattening a min or a max, or grouping its arguments, keeps its value.
 
-part of arguments
+part of choosing
 
 // It only has a value if both its forms have that one.
 pub spec fn Argument.at(self, point: Point) -> Value {

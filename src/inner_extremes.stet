@@ -1,6 +1,6 @@
 // Compares a max inside a max as a whole, before it's flattened. A min mirrors all of this.
 
-part of arguments
+part of choosing
 
 // What a max was given: a plain argument, or another max.
 pub type Nest = plain(Argument) | inner(List<Nest>)
