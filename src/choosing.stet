@@ -13,16 +13,17 @@ import ./value { Value }
 // An argument before and after it's simplified. Each can show a sign that the other hides.
 pub data Argument { written: List<Term>, sum: List<Term> }
 
-pub spec fn values_at(arguments: [Argument], point: Point) -> List<Value> {
-  arguments.map(argument => sum_at(argument.sum, point))
+// It only has a value if both its forms have that one.
+pub spec fn Argument.at(self, point: Point) -> Value {
+  if sum_at(@written, point) == sum_at(@sum, point) {
+    sum_at(@sum, point)
+  } else {
+    value.undefined()
+  }
 }
 
-// Each argument has a value, which is the same in both its forms.
-pub spec fn have_values(arguments: [Argument], point: Point) -> Bool {
-  every argument in arguments {
-    sum_at(argument.sum, point).is_defined()
-      and sum_at(argument.written, point) == sum_at(argument.sum, point)
-  }
+pub spec fn extreme_at(kind: Extreme, arguments: [Argument], point: Point) -> Value {
+  kind.of(arguments.map(argument => argument.at(point)))
 }
 
 // Returns them in order, without any that another is known to cover.
@@ -36,19 +37,9 @@ fn needed(
   limits: Limits,
 ) -> List<Argument> {
   claim every point: Point {
-    if knowledge.holds_at(point) and have_values(arguments, point) and arguments.size > 0 {
-      have_values(result, point)
-        and kind.of(values_at(result, point)) == kind.of(values_at(arguments, point))
-    }
-  }
-
-  claim every point: Point {
     if knowledge.holds_at(point) {
       extreme_at(kind, arguments, point).is_kept_by(extreme_at(kind, result, point))
     }
-  } by {
-    by_values(old arguments, point)
-    by_values(result, point)
   }
 
   arguments.sort_with(goes_before)
@@ -57,12 +48,11 @@ fn needed(
   left = those_left(arguments, stand_ins)
   prove every at in 0..arguments.size { left.has(arguments[stand_ins[at]]) }
   prove every point: Point {
-    if knowledge.holds_at(point) and have_values(old arguments, point) and arguments.size > 0 {
-      kind.of(values_at(left, point)) == kind.of(values_at(old arguments, point))
+    if knowledge.holds_at(point) and extreme_at(kind, old arguments, point).is_defined() {
+      extreme_at(kind, left, point) == extreme_at(kind, old arguments, point)
     }
   } by {
-    prove have_values(arguments, point)
-
+    prove extreme_at(kind, arguments, point).is_defined()
     covered_dropped(kind, old arguments, left, point)
   }
 
@@ -80,19 +70,6 @@ fn those_left(arguments: [Argument], stand_ins: [Size]) -> List<Argument> {
   }
 
   left
-}
-
-proof fn covered_dropped(kind: Extreme, all: [Argument], left: [Argument], point: Point) {
-  require all.size > 0, have_values(all, point), every argument in left { all.has(argument) }
-  require every argument in all {
-    any other in left {
-      kind.covers(sum_at(other.sum, point), sum_at(argument.sum, point))
-    }
-  }
-
-  claim kind.of(values_at(left, point)) == kind.of(values_at(all, point))
-
-  extreme.covered_dropped(kind, values_at(all, point), values_at(left, point))
 }
 
 // With only a few arguments, it's quicker to compare every pair.
@@ -120,23 +97,8 @@ type Contest {
 // The first argument really covers the second, wherever the facts hold and they all have values.
 spec fn Contest.covers(self, first: Int, second: Int) -> Bool {
   0 <= first < @arguments.size and 0 <= second < @arguments.size and every point: Point {
-    if @knowledge.holds_at(point) and have_values(@arguments, point) {
-      @kind.covers(sum_at(@arguments[first].sum, point), sum_at(@arguments[second].sum, point))
-    }
-  }
-}
-
-proof fn covers_in_turn(contest: Contest, a: Int, b: Int, c: Int) {
-  claim if contest.covers(a, b) and contest.covers(b, c) { contest.covers(a, c) }
-
-  if contest.covers(a, b) and contest.covers(b, c) {
-    prove every point: Point {
-      if contest.knowledge.holds_at(point) and have_values(contest.arguments, point) {
-        contest.kind.covers(
-          sum_at(contest.arguments[a].sum, point),
-          sum_at(contest.arguments[c].sum, point),
-        )
-      }
+    if @knowledge.holds_at(point) and extreme_at(@kind, @arguments, point).is_defined() {
+      @kind.covers(@arguments[first].at(point), @arguments[second].at(point))
     }
   }
 }

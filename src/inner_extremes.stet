@@ -29,14 +29,14 @@ pub fn Nest.of(kind: Extreme, take argument: Argument) -> Nest {
 pub fn combined(kind: Extreme, arguments: [Argument]) -> Argument {
   claim every point: Point {
     extreme_at(kind, arguments, point).is_kept_by(result.at(point))
-  } by {
-    by_values(arguments, point)
   }
 
   if arguments is [only] { return only }
   call = Call { name: kind.name, arguments: arguments.map(argument => argument.sum) }
   prove every point: Point {
-    form.arguments_at(call.arguments, point) == values_at(arguments, point)
+    if extreme_at(kind, arguments, point).is_defined() {
+      form.arguments_at(call.arguments, point) == arguments.map(argument => argument.at(point))
+    }
   }
 
   sum: List<Term> = [Term.of(:call(Frozen.of(call)))]

@@ -1,19 +1,6 @@
-// Why flattening a min or a max, or grouping its arguments, keeps its value.
+// Why dropping, grouping or flattening the arguments of a min or a max keeps its value.
 
 part of choosing
-
-// It only has a value if both its forms have that one.
-pub spec fn Argument.at(self, point: Point) -> Value {
-  if sum_at(@written, point) == sum_at(@sum, point) {
-    sum_at(@sum, point)
-  } else {
-    value.undefined()
-  }
-}
-
-pub spec fn extreme_at(kind: Extreme, arguments: [Argument], point: Point) -> Value {
-  kind.of(arguments.map(argument => argument.at(point)))
-}
 
 pub spec fn Nest.at(self, kind: Extreme, point: Point) -> Value {
   match self {
@@ -28,12 +15,6 @@ pub spec fn nests_at(kind: Extreme, nests: [Nest], point: Point) -> Value {
 
 spec fn parts_at(kind: Extreme, parts: [List<Argument>], point: Point) -> Value {
   kind.of(parts.map(part => extreme_at(kind, part, point)))
-}
-
-proof fn by_values(arguments: [Argument], point: Point) {
-  spec values = arguments.map(argument => argument.at(point))
-  claim have_values(arguments, point) == every item in values { item.is_defined() }
-  claim if have_values(arguments, point) { values == values_at(arguments, point) }
 }
 
 pub proof fn each_kept(kind: Extreme, before: [Value], after: [Value]) {
@@ -59,6 +40,34 @@ proof fn parts_joined(kind: Extreme, parts: [List<Argument>], point: Point) {
     if earlier.size > 0 {
       parts_joined(kind, earlier, point)
       extreme.joined(kind, extremes, [kind.of(more)], found, more)
+    }
+  }
+}
+
+proof fn covered_dropped(kind: Extreme, all: [Argument], left: [Argument], point: Point) {
+  require extreme_at(kind, all, point).is_defined(), every argument in left { all.has(argument) }
+  require every argument in all {
+    any other in left { kind.covers(other.at(point), argument.at(point)) }
+  }
+
+  claim extreme_at(kind, left, point) == extreme_at(kind, all, point)
+
+  extreme.covered_dropped(
+    kind,
+    all.map(argument => argument.at(point)),
+    left.map(argument => argument.at(point)),
+  )
+}
+
+proof fn covers_in_turn(contest: Contest, a: Int, b: Int, c: Int) {
+  claim if contest.covers(a, b) and contest.covers(b, c) { contest.covers(a, c) }
+
+  if contest.covers(a, b) and contest.covers(b, c) {
+    prove every point: Point {
+      if contest.knowledge.holds_at(point)
+          and extreme_at(contest.kind, contest.arguments, point).is_defined() {
+        contest.kind.covers(contest.arguments[a].at(point), contest.arguments[c].at(point))
+      }
     }
   }
 }
