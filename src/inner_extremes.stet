@@ -57,19 +57,46 @@ pub fn needed_in(
     }
   }
 
-  all = flattened(kind, nests, none, knowledge, limits)
+  all = flattened(kind, nests)
   flat = needed(kind, all, knowledge, limits)
   if nests.all(nest => nest is :plain(_)) { return flat }
   clues = clues_to(kind, all, flat, knowledge, limits) else return flat
-  needed(kind, flattened(kind, nests, clues, knowledge, limits), knowledge, limits)
+  needed(kind, compared_then_flattened(kind, nests, clues, knowledge, limits), knowledge, limits)
 }
 
-// Flattens the arguments from the inside out. Given clues, it leaves out those that go before that.
+// All the plain arguments, however deep they are.
 // allow(may-not-terminate): it only goes into the inner calls.
-fn flattened(
+fn flattened(kind: Extreme, nests: [Nest]) -> List<Argument> {
+  claim every point: Point {
+    nests_at(kind, nests, point).is_kept_by(extreme_at(kind, result, point))
+  }
+
+  parts = nests.map(nest => match nest {
+    :plain(argument) => [argument]
+    :inner(inner) => flattened(kind, inner)
+  })
+
+  all = parts.flat_map(part => part)
+  prove every at in 0..nests.size {
+    every point: Point { nests[at].is_kept_by(kind, parts[at], point) }
+  }
+
+  prove every point: Point {
+    nests_at(kind, nests, point).is_kept_by(extreme_at(kind, all, point))
+  } by {
+    nests_flattened(kind, nests, parts, point)
+  }
+
+  all
+}
+
+// Works from the inside out. Wherever the clues say that it might matter, each inner max is
+// compared as a whole, and those that go are left out.
+// allow(may-not-terminate): it only goes into the inner calls.
+fn compared_then_flattened(
   kind: Extreme,
   nests: [Nest],
-  clues: Clues?,
+  clues: Clues,
   knowledge: Knowledge,
   limits: Limits,
 ) -> List<Argument> {
@@ -79,39 +106,28 @@ fn flattened(
     }
   }
 
-  var parts = List<List<Argument>>()
-  for at, nest in nests {
-    invariant parts.size == at
-    invariant every point: Point {
-      if knowledge.holds_at(point) {
-        every done in 0..at {
-          nests[done].at(kind, point).is_kept_by(extreme_at(kind, parts[done], point))
-        }
-      }
-    }
-
-    parts.push(match nest {
-      :plain(argument) => [argument]
-      :inner(inner) => flattened(kind, inner, clues, knowledge, limits)
-    })
-  }
+  parts = nests.map(nest => match nest {
+    :plain(argument) => [argument]
+    :inner(inner) => compared_then_flattened(kind, inner, clues, knowledge, limits)
+  })
 
   all = parts.flat_map(part => part)
+  prove every at in 0..nests.size {
+    every point: Point {
+      if knowledge.holds_at(point) { nests[at].is_kept_by(kind, parts[at], point) }
+    }
+  }
+
   prove every point: Point {
     if knowledge.holds_at(point) {
       nests_at(kind, nests, point).is_kept_by(parts_at(kind, parts, point))
-        and parts_at(kind, parts, point).is_kept_by(extreme_at(kind, all, point))
+        and nests_at(kind, nests, point).is_kept_by(extreme_at(kind, all, point))
     }
   } by {
-    each_kept(
-      kind,
-      nests.map(nest => nest.at(kind, point)),
-      parts.map(part => extreme_at(kind, part, point)),
-    )
-    parts_joined(kind, parts, point)
+    nests_flattened(kind, nests, parts, point)
   }
 
-  if not (clues is some(given) and given.might_order(parts)) { return all }
+  if not clues.might_order(parts) { return all }
   left = needed_whole(kind, parts, knowledge, limits)
 
   // Those that would go anyway stay for now, since they can still make others go.
@@ -148,7 +164,7 @@ fn needed_whole(
     each_kept(kind, left.map(whole => whole.at(point)), nests.map(nest => nest.at(kind, point)))
   }
 
-  flattened(kind, nests, none, knowledge, limits)
+  flattened(kind, nests)
 }
 
 type Sums = Set<List<Term>>
@@ -196,13 +212,31 @@ fn is_mixed(sum: [Term], knowledge: Knowledge) -> Bool {
   signs.any(of_term => of_term.negative) and signs.any(of_term => of_term.positive)
 }
 
-// Whether one of these might go before they're flattened.
+// Whether comparing these parts as wholes might drop more than comparing their arguments does. A
+// wrong yes only costs time, but a wrong no would keep an argument that has to go.
+//
+// Once it's simplified, an inner max is a call with all of its part's lasting arguments, and
+// perhaps some of its others. Nothing looks inside a call to find the sign of a difference, except
+// to find the call's own sign. That leaves two ways for the difference of two parts to have a known
+// sign:
+//
+// - The same call is in the other part, or in a fact. Then it's one of those that are named.
+// - One part is at least 0, and the other is at most 0. A max is at least 0 if any argument is, and
+//   at most 0 only if all are, which includes the lasting ones.
+//
+// A plain 0 isn't low, since a high argument makes it go with no help. And a part that's one mixed
+// sum tells nothing, since the difference only has that sum's terms.
 fn Clues.might_order(self, parts: [List<Argument>]) -> Bool {
   telling = parts.map(sums_of).filter(sums => sums.size > 1 or not sums.has_any(@mixed))
   has_high = telling.any(sums => sums.has_any(@high))
-  telling.any(sums => {
-    lasting = sums.intersection(@lasting)
-    (has_high and sums.has_any(@low) and @low.has_all(lasting))
-      or @named.any(call => call.has_all(lasting) and sums.has_all(call))
-  })
+  telling.any(sums => (has_high and @might_be_low(sums)) or @might_be_named(sums))
+}
+
+fn Clues.might_be_low(self, part: Sums) -> Bool {
+  part.has_any(@low) and @low.has_all(part.intersection(@lasting))
+}
+
+fn Clues.might_be_named(self, part: Sums) -> Bool {
+  lasting = part.intersection(@lasting)
+  @named.any(call => call.has_all(lasting) and part.has_all(call))
 }

@@ -44,6 +44,26 @@ proof fn parts_joined(kind: Extreme, parts: [List<Argument>], point: Point) {
   }
 }
 
+// Wherever the nest has a value, the min or the max of the part is the same.
+spec fn Nest.is_kept_by(self, kind: Extreme, part: [Argument], point: Point) -> Bool {
+  @at(kind, point).is_kept_by(extreme_at(kind, part, point))
+}
+
+proof fn nests_flattened(kind: Extreme, nests: [Nest], parts: [List<Argument>], point: Point) {
+  require parts.size == nests.size
+  require every at in 0..nests.size { nests[at].is_kept_by(kind, parts[at], point) }
+  claim nests_at(kind, nests, point).is_kept_by(parts_at(kind, parts, point))
+  claim nests_at(kind, nests, point)
+    .is_kept_by(extreme_at(kind, parts.flat_map(part => part), point))
+
+  each_kept(
+    kind,
+    nests.map(nest => nest.at(kind, point)),
+    parts.map(part => extreme_at(kind, part, point)),
+  )
+  parts_joined(kind, parts, point)
+}
+
 proof fn covered_dropped(kind: Extreme, all: [Argument], left: [Argument], point: Point) {
   require extreme_at(kind, all, point).is_defined(), every argument in left { all.has(argument) }
   require every argument in all {
