@@ -138,43 +138,3 @@ fn Simplifier.nests_of(edit self, kind: Extreme, name: Text, arguments: [Expr]) 
 
   found
 }
-
-// A fact only holds where all its parts have values, so what its calls assume needs no condition.
-// They're read with all that's known, so that their arguments come out as the expression's do.
-fn Simplifier.drop_implied_by(edit self, facts: [Fact]) {
-  claim if succeeds {
-    every point: Point {
-      if @knowledge.holds_at(point) and hold_at(facts, point) {
-        @assumes_rightly(point) == (old self).assumes_rightly(point)
-      }
-    }
-  }
-
-  claim if fails problem {
-    problem.is_a_limit()
-      or every point: Point { not (@knowledge.holds_at(point) and hold_at(facts, point)) }
-  }
-
-  nonzero = replace(edit @assumed_nonzero, Set())
-  defined = replace(edit @assumed_defined, Set())
-  for given in facts {
-    invariant every point: Point {
-      if @knowledge.holds_at(point) and hold_at(facts, point) { @assumes_rightly(point) }
-    }
-
-    if given.function_name() is not none { continue }
-    if has_call(given.left) or has_call(given.right) { _ = @reduce(given.left.minus(given.right)) }
-  }
-
-  @assumed_nonzero = nonzero.difference(@assumed_nonzero)
-  @assumed_defined = defined.difference(@assumed_defined)
-}
-
-fn has_call(expression: Expr) -> Bool {
-  match expression {
-    :number(_) | :variable(_) => false
-    :sum(parts) | :product(parts) => parts.any(part => has_call(part))
-    :negation(inner) | :power(inner, _) | :absolute(inner) => has_call(inner)
-    :call(_, _) => true
-  }
-}
