@@ -205,7 +205,7 @@ fn Simplifier.drop_implied_by(edit self, facts: [Fact]) {
       if @knowledge.holds_at(point) and hold_at(facts, point) { @assumes_rightly(point) }
     }
 
-    if given.function_name() is not none { continue }
+    if given.relation == :defined_everywhere { continue }
     if has_call(given.left) or has_call(given.right) { _ = @reduce(given.left.minus(given.right)) }
   }
 

@@ -2,7 +2,8 @@
 
 part of simplifier
 
-// `learn` has to have accepted the facts, so that none is too deep and no variable has two values.
+// `knowledge_from` has to have accepted the facts, so that none is too deep and no variable has two
+// values.
 fn values_given(facts: [Fact], limits: Limits) -> Map<Text, Fraction> {
   claim if succeeds {
     every name: Text {
@@ -30,7 +31,8 @@ fn values_given(facts: [Fact], limits: Limits) -> Map<Text, Fraction> {
   values
 }
 
-// `evaluate` takes powers in other steps, so it could refuse one that `learn` has accepted.
+// `evaluate` takes powers in other steps, so it could refuse one that `knowledge_from` has
+// accepted.
 fn Simplifier.worked_out(edit self, arithmetic: Expr) -> Fraction {
   claim if succeeds {
     every point: Point {
@@ -59,7 +61,7 @@ fn restated(facts: [Fact], values: Map<Text, Fraction>, limits: Limits) -> List<
 
   var changed = List<Fact>()
   for given in facts {
-    if given.function_name() is not none or assignment_in(given) is not none { continue }
+    if given.relation == :defined_everywhere or assignment_in(given) is not none { continue }
     if not is_about_any(given, values) { continue }
     filled = Fact {
       left: with_values(given.left, values),

@@ -11,7 +11,7 @@ import ./substitution { is_arithmetic }
 pub fn are_within(given: Fact, bits: Size) -> Bool {
   size = size_of(given.left, 0, false) + size_of(given.right, 0, false)
   allowed = (F64(bits) / F64(size).sqrt()).to_int_clamped(0, bits)
-  _ = bound(given.left.minus(given.right), 1, allowed) catch TooLong(_) { return false }
+  _ = estimate(given.left.minus(given.right), 1, allowed) catch TooLong(_) { return false }
   true
 }
 
@@ -31,31 +31,34 @@ type TooLong {}
 
 // What something comes to over one divisor, if each variable is 1 and nothing is negative. Nothing
 // is canceled either, so both parts only grow, and the order of the terms doesn't matter.
-type Bound { top: Nat = Nat.from_u64(1), bottom: Nat = Nat.from_u64(1) }
+type Estimate { top: Nat = Nat.from_u64(1), bottom: Nat = Nat.from_u64(1) }
 
-// Returns the bound of a power of the expression.
-fn bound(expression: Expr, exponent: Int, allowed: Int) -> Bound {
+// Returns the estimate of a power of the expression.
+fn estimate(expression: Expr, exponent: Int, allowed: Int) -> Estimate {
   match expression {
-    :variable(_) => Bound {}
-    :number(number) if number.is_zero() => Bound {}
-    :number(number) => Bound {
+    :variable(_) => Estimate {}
+    :number(number) if number.is_zero() => Estimate {}
+    :number(number) => Estimate {
       top: number.numerator.magnitude,
       bottom: number.denominator.magnitude,
     }.power(exponent, allowed)
-    :negation(inner) | :absolute(inner) => bound(inner, exponent, allowed)
-    :power(base, power) => bound(base, exponent.checked_mul(power) else fail TooLong {}, allowed)
+    :negation(inner) | :absolute(inner) => estimate(inner, exponent, allowed)
+    :power(base, power) => estimate(base, exponent.checked_mul(power) else fail TooLong {}, allowed)
     :product(parts) => {
-      var total = Bound {}
+      var total = Estimate {}
       for part in parts {
-        total = total.times(bound(part, exponent, allowed)).checked(allowed)
+        total = total.times(estimate(part, exponent, allowed)).checked(allowed)
       }
 
       total
     }
     :sum(parts) | :call(_, parts) => {
-      var total = Bound { top: Nat.zero() }
-      for part in parts { total = total.plus(bound(part, 1, allowed)).checked(allowed) }
-      if parts.is_empty() or keeps_numbers(expression, exponent) { return Bound {} }
+      var total = Estimate { top: Nat.zero() }
+      for part in parts {
+        total = total.plus(estimate(part, 1, allowed)).checked(allowed)
+      }
+
+      if parts.is_empty() or keeps_numbers(expression, exponent) { return Estimate {} }
       total.power(exponent, allowed)
     }
   }
@@ -67,33 +70,35 @@ fn keeps_numbers(expression: Expr, exponent: Int) -> Bool {
     or (is_past_cube(exponent) and not is_arithmetic(expression))
 }
 
-fn Bound.bits(self) -> Int { max(@top.bit_length(), @bottom.bit_length()) }
+fn Estimate.bits(self) -> Int { max(@top.bit_length(), @bottom.bit_length()) }
 
-fn Bound.checked(take self, allowed: Int) -> Bound {
+fn Estimate.checked(take self, allowed: Int) -> Estimate {
   if @bits() > allowed { fail TooLong {} }
   self
 }
 
-fn Bound.times(self, other: Bound) -> Bound {
-  Bound { top: @top.mul(other.top), bottom: @bottom.mul(other.bottom) }
+fn Estimate.times(self, other: Estimate) -> Estimate {
+  Estimate { top: @top.mul(other.top), bottom: @bottom.mul(other.bottom) }
 }
 
-fn Bound.plus(self, other: Bound) -> Bound {
+fn Estimate.plus(self, other: Estimate) -> Estimate {
   shared = @bottom.gcd(other.bottom)
   (own, others) = (quotient(@bottom, shared), quotient(other.bottom, shared))
-  Bound { top: @top.mul(others).add(other.top.mul(own)), bottom: @bottom.mul(others) }
+  Estimate { top: @top.mul(others).add(other.top.mul(own)), bottom: @bottom.mul(others) }
 }
 
 fn quotient(number: Nat, divisor: Nat) -> Nat {
-  (number.div_rem(divisor) else panic("no part of a bound is zero")).quotient
+  (number.div_rem(divisor) else panic("no part of an estimate is zero")).quotient
 }
 
-fn Bound.power(self, exponent: Int, allowed: Int) -> Bound {
+fn Estimate.power(self, exponent: Int, allowed: Int) -> Estimate {
   if @bits() == 1 { return self }
   count = max(i128(exponent), -i128(exponent))
   if count * (@bits() - 1) > allowed { fail TooLong {} }
   (top, bottom) = (@top.pow(Size(count)), @bottom.pow(Size(count)))
-  (if exponent < 0 { Bound { top: bottom, bottom: top } } else { Bound { top, bottom } }).checked(
-    allowed
-  )
+  (if exponent < 0 {
+    Estimate { top: bottom, bottom: top }
+  } else {
+    Estimate { top, bottom }
+  }).checked(allowed)
 }

@@ -1,11 +1,16 @@
 // Walks an expression from the inside out, and notes each divisor and each call before anything can
-// cancel it.
+// cancel it. This file has the walk and its sums, and the parts have the rest:
+//
+// - reading_facts.stet and known_values.stet read the facts, before the walk.
+// - multiplying.stet and matching.stet take the products, and calls.stet takes the calls.
+// - conditions.stet keeps what's been noted, and lists it at the end.
 
 part calls
 part conditions
 part known_values
 part matching
 part multiplying
+part reading_facts
 part proofs/calls
 part proofs/multiplying
 part proofs/simplifier
@@ -74,13 +79,13 @@ pub fn simplify(expression: Expr, facts: [Fact], limits: Limits) -> Simplified
   }
 
   check_depth(expression)
-  var known = learn(facts, limits)
+  var known = knowledge_from(facts, limits)
   values = values_given(facts, limits)
 
   // The facts still count as they were written, since values can hide a sign. They do in
   // (z - a)^2 + (z - b)^2, which is multiplied out once a and b are numbers.
   all_facts = facts + restated(facts, values, limits)
-  if all_facts.size > facts.size { known = learn(all_facts, limits) }
+  if all_facts.size > facts.size { known = knowledge_from(all_facts, limits) }
 
   var simplifier = Simplifier { knowledge: known, limits }
   sum = simplifier.reduce(with_values(expression, values))
@@ -94,66 +99,6 @@ pub fn simplify(expression: Expr, facts: [Fact], limits: Limits) -> Simplified
   for condition in tidy.conditions { check_depth(condition.left) }
   tidy.check_free_of(values)
   tidy
-}
-
-// Given x > 0, an expression's |x| - y becomes x - y, so the fact |x| > y has to become x > y too.
-// The facts are read in rounds, each with what the last one knew, so their order doesn't matter.
-fn learn(facts: [Fact], limits: Limits) -> Knowledge {
-  claim if succeeds {
-    every point: Point {
-      if hold_at(facts, point) { result.holds_at(point) }
-    }
-  }
-
-  claim if fails Problem(problem) {
-    problem.is_a_limit() or every point: Point { not hold_at(facts, point) }
-  }
-
-  var known = Knowledge([], limits), premises = List<Premise>()
-  for _ in 0..=limits.max_rereadings {
-    invariant every point: Point {
-      if hold_at(facts, point) {
-        known.holds_at(point) and knowledge.all_hold(premises, point)
-      }
-    }
-
-    earlier = Set.of(premises)
-    added = premises_of(facts, known, limits).filter(premise => not earlier.has(premise))
-    if added.is_empty() { break }
-    premises.append(added)
-    known = Knowledge(premises, limits)
-  }
-
-  for given in facts {
-    if given.function_name() is some(name) { known.learn_defined_everywhere(name) }
-  }
-
-  known
-}
-
-// A fact only holds where it has a value, so its own divisors aren't conditions.
-fn premises_of(facts: [Fact], known: Knowledge, limits: Limits) -> List<Premise> {
-  claim if succeeds {
-    every point: Point {
-      if known.holds_at(point) and hold_at(facts, point) { knowledge.all_hold(result, point) }
-    }
-  }
-
-  claim if fails Problem(problem) {
-    problem.is_a_limit()
-      or every point: Point { not (known.holds_at(point) and hold_at(facts, point)) }
-  }
-
-  var reader = Simplifier { knowledge: known, limits }, premises = List<Premise>()
-  for given in facts {
-    if given.function_name() is not none { continue }
-    check_depth(given.left)
-    check_depth(given.right)
-    sum = reader.reduce(given.left.minus(given.right))
-    premises.push(Premise { sum, signs: fact.signs_of_difference(given.relation) })
-  }
-
-  premises
 }
 
 // Every later recursion follows this tree, so one check covers them all.
