@@ -37,13 +37,8 @@ pub fn Knowledge.absolute(self, written: [Term], limits: Limits) -> List<Term> f
     return [@unsettled_abs_of_sum(kept_whole(sum, whole), resolved, limits)]
   }
 
-  [
-    @unsettled_abs_of_product(
-      if sum.size > 1 { whole } else { as_term(inner, limits) },
-      resolved,
-      limits,
-    ),
-  ]
+  product = if sum.size > 1 { whole } else { as_term(inner, limits) }
+  [@unsettled_abs_of_product(product, resolved, limits)]
 }
 
 // Looks for a sum's sign in all the ways that `absolute` does. It's slower than signs_of_sum.

@@ -96,9 +96,9 @@ fn Estimate.power(self, exponent: Int, allowed: Int) -> Estimate {
   count = max(i128(exponent), -i128(exponent))
   if count * (@bits() - 1) > allowed { fail TooLong {} }
   (top, bottom) = (@top.pow(Size(count)), @bottom.pow(Size(count)))
-  (if exponent < 0 {
-    Estimate { top: bottom, bottom: top }
-  } else {
-    Estimate { top, bottom }
-  }).checked(allowed)
+  if exponent < 0 {
+    return Estimate { top: bottom, bottom: top }.checked(allowed)
+  }
+
+  Estimate { top, bottom }.checked(allowed)
 }
